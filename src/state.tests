@@ -1,0 +1,32 @@
+// These tests break each rule in `State.rules` on purpose. The routes never do, so nothing else
+// would notice if a rule were weakened or removed.
+
+fn staffed() -> State {
+  var state = State {}
+  for country in people.Country.all {
+    for role in people.Role.all {
+      state.appointments.put("{country.name} {role.name}", Appointment { role, country })
+    }
+  }
+
+  state
+}
+
+// Returns whether the rules let `user_id` make this edit.
+fn is_allowed(before: State, user_id: Str, make_edit: fn(edit State)) -> Bool {
+  var after = copy before, tx = saved_state.fake_tx(user_id, Moment.epoch())
+  make_edit(edit after)
+  saved_state.run_rules(before, after, edit tx)
+  tx.broken_rule is none
+}
+
+test "nobody but the admin changes an appointment" {
+  promoted = Appointment { role: :coordinator, country: :norway }
+  user_id = each("norway tracker", "norway coordinator", "")
+  expect not is_allowed(
+    staffed(),
+    user_id,
+    state => state.appointments.put(user_id + "2", promoted),
+  )
+  expect not is_allowed(staffed(), user_id, state => state.appointments.remove("sweden officer"))
+}
