@@ -1,6 +1,7 @@
 // Helpers for the tests that run the real server on a simulated network, disk and clock.
 import json
 import server/scenarios { TestClient, anonymous, as_user }
+import ./samples
 
 pub const settings: List<Text> = ["ADMIN_NAME=admin", "ADMIN_PASSWORD=the admin's password"]
 
@@ -18,4 +19,31 @@ pub fn join(name: Str) -> (TestClient, Text) {
 pub fn appoint(member: Str, role: Str, country: Str) {
   appointment = json.object().put("role", role).put("country", country).finish()
   expect admin().put("/appointments/{member}", appointment).status() == 200
+}
+
+// One country's people.
+pub data Team { tracker: TestClient, officer: TestClient, coordinator: TestClient }
+
+pub fn appointed(name: Str, role: Str, country: Str) -> TestClient {
+  (client, id) = join(name)
+  appoint(id, role, country)
+  client
+}
+
+fn team(prefix: Str, country: Str) -> Team {
+  Team {
+    tracker: appointed("{prefix}{country}-tracker", "tracker", country),
+    officer: appointed("{prefix}{country}-officer", "officer", country),
+    coordinator: appointed("{prefix}{country}-coordinator", "coordinator", country),
+  }
+}
+
+// An open season, and everyone who works on it. `path` is the season's address.
+pub data Winter { path: Text, norway: Team, sweden: Team }
+
+// `prefix` goes before each person's name.
+pub fn open_winter(prefix: Str = "") -> Winter {
+  (norway, sweden) = (team(prefix, "norway"), team(prefix, "sweden"))
+  id = norway.coordinator.post("/seasons", json.encode(samples.plan())).text_at("id")
+  Winter { path: "/seasons/{id}", norway, sweden }
 }

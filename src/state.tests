@@ -1,5 +1,6 @@
 // These tests break each rule in `State.rules` on purpose. The routes never do, so nothing else
 // would notice if a rule were weakened or removed.
+import ./samples
 
 fn staffed() -> State {
   var state = State {}
@@ -9,6 +10,7 @@ fn staffed() -> State {
     }
   }
 
+  state.seasons.insert("winter", Season { plan: samples.plan() })
   state
 }
 
@@ -29,4 +31,14 @@ test "nobody but the admin changes an appointment" {
     state => state.appointments.put(user_id + "2", promoted),
   )
   expect not is_allowed(staffed(), user_id, state => state.appointments.remove("sweden officer"))
+}
+
+test "a coordinator opens a season, and its plan is fixed" {
+  season = Season { plan: samples.plan() }
+  expect is_allowed(staffed(), "sweden coordinator", state => state.seasons.put("next", season))
+  expect not is_allowed(staffed(), "sweden officer", state => state.seasons.put("next", season))
+  expect not is_allowed(staffed(), "sweden coordinator", state => state.seasons.remove("winter"))
+  expect not is_allowed(staffed(), "sweden coordinator", state => {
+    _ = state.seasons.update("winter", winter => { winter.plan.criteria.min_wolves = 2 })
+  })
 }

@@ -1,0 +1,21 @@
+// Values for tests to start from.
+import time { Date }
+import ./season { Criteria, Plan }
+
+pub const criteria = Criteria {
+  link_km: 10,
+  link_days: 30,
+  same_wolf_km: 50,
+  neighbor_km: 30,
+  min_wolves: 3,
+  min_scent_marks: 1,
+}
+
+// Day 0 is the season's first.
+pub fn day(number: Int) -> Date {
+  Date.of(2026, 10, 1)?.plus_days(number) else panic("that's a date")
+}
+
+pub fn plan() -> Plan {
+  Plan { name: "2026/27", first_day: day(0), last_day: day(181), criteria }
+}

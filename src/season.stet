@@ -1,0 +1,32 @@
+// A season, and the criteria by which its reports become packs.
+import json { Json }
+import time { Date }
+
+pub type Name = Text where not it.is_blank() and it.char_count() <= 100, "takes 1 to 100 characters"
+
+// No two places in Norway and Sweden are as much as 3,000 km apart.
+pub type Kilometers = Int where 1 <= it <= 3_000
+
+pub data Criteria is Json {
+  // Two reports are in one group if they're at most this far apart, in both distance and time.
+  link_km: Kilometers,
+  link_days: Size,
+
+  // So are two samples of one wolf that are at most this far apart, whenever they were found.
+  same_wolf_km: Kilometers,
+
+  // Two groups that come this close, or that share a wolf, need a coordinator's ruling.
+  neighbor_km: Kilometers,
+
+  // A group needs at least this much to be a pack.
+  min_wolves: PackSize,
+  min_scent_marks: Size,
+} where link_km <= neighbor_km, "neighbor_km can't be less than link_km"
+
+pub type PackSize = Int where it >= 2, "a pack has at least 2 wolves"
+
+// What's fixed when a season opens.
+pub data Plan is Json { name: Name, first_day: Date, last_day: Date, criteria: Criteria }
+  where first_day <= last_day, "last_day can't be before first_day"
+
+pub data Season { plan: Plan }
