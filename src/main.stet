@@ -9,15 +9,22 @@ import server/config
 import server/http
 import server/members
 import server/saved_state
+import ./access
+import ./location
 import ./routes/accounts
 import ./routes/appointments
 import ./routes/seasons
+import ./routes/reports
 import ./state { admin_role, database }
+
+// A stored position or note gets out in no other way, whichever route asks for it.
+claim never uses location.Hidden.disclose except [access.read_report]
 
 fn add_routes(edit router: http.Router<Text>) {
   accounts.add_routes(edit router)
   appointments.add_routes(edit router)
   seasons.add_routes(edit router)
+  reports.add_routes(edit router)
   router.health("/healthz", () => true)
 }
 

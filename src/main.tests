@@ -1,8 +1,9 @@
 // These tests run the real server on a simulated network, disk and clock.
 import json
-import server/scenarios { anonymous, kill, start }
+import server/scenarios { anonymous, kill, start, wait }
+import ./report { Sample, Trail }
 import ./samples
-import ./scenes { admin, appoint, join, open_winter }
+import ./scenes { admin, appoint, join, open_winter, report_body }
 
 with scenarios
 
@@ -54,5 +55,74 @@ test "a plan that makes no sense is refused" {
       plan = json.encode(samples.plan()).replace(good, bad)
       expect coordinator.post("/seasons", plan).status() == 400
     }
+  })
+}
+
+test "a report is shown to its reporter and its country's reviewers, and nobody else" {
+  with_server(() => {
+    winter = open_winter()
+    (norway, sweden) = (winter.norway, winter.sweden)
+    path = "{winter.path}/reports/{winter.file(:norway, 0, :scent_mark)}"
+    for reader in [norway.tracker, norway.officer, norway.coordinator] {
+      expect reader.get(path).json_at("position") == json.encode(samples.position(0))
+      expect reader.get("{winter.path}/reports").text_at("reports.0.note") == "by the old mill"
+    }
+
+    colleague = scenes.appointed("colleague", "tracker", "norway")
+    for outsider in [colleague, sweden.tracker, sweden.officer, sweden.coordinator] {
+      expect outsider.get(path).status() == 404
+      expect outsider.get("{winter.path}/reports").int_at("reports.size") == 0
+    }
+
+    expect admin().get(path).status() == 403
+    expect anonymous().get(path).status() == 401
+  })
+}
+
+test "a dismissed officer loses sight of the reports" {
+  with_server(() => {
+    (winter, (officer, id)) = (open_winter(), join("ola"))
+    appoint(id, "officer", "norway")
+    path = "{winter.path}/reports/{winter.file(:norway, 0, :scent_mark)}"
+    expect officer.get(path).status() == 200
+    expect admin().delete("/appointments/{id}").status() == 204
+    expect officer.get(path).status() == 403
+  })
+}
+
+test "reports come in pages, in the order that they were filed" {
+  with_server(() => {
+    winter = open_winter()
+    ids = [0, 1, 2].map(km => winter.file(:sweden, km, :snow_trail(Trail { wolves: 2 })))
+    first = winter.sweden.officer.get("{winter.path}/reports?limit=2")
+    expect first.text_at("reports.1.id") == ids[1]
+    rest = winter.sweden.officer.get("{winter.path}/reports?from={first.text_at("next")}")
+    expect rest.int_at("reports.size") == 1 and rest.text_at("reports.0.id") == ids[2]
+  })
+}
+
+test "a report that can't be true is refused" {
+  with_server(() => {
+    winter = open_winter()
+    sample = report_body(:norway, 0, :sample(Sample { wolf: "G1-26" }))
+    for (good, bad) in [
+      ("2027-01-09", "2026-09-30"),  // before the season
+      ("2027-01-09", "2027-03-02"),  // tomorrow
+      ("60.123456", "12.6"),
+      ("G1-26", "g1-26"),
+      (`"sample","wolf":"G1-26"`, `"snow_trail","wolves":0`),
+    ] {
+      reply = winter.norway.tracker.post("{winter.path}/reports", sample.replace(good, bad))
+      expect reply.status() == 400
+    }
+
+    today = sample.replace("2027-01-09", "2027-03-01")
+    expect winter.norway.tracker.post("{winter.path}/reports", today).status() == 201
+    expect winter.norway.tracker.post("/seasons/other/reports", today).status() == 404
+
+    wait(40 * 24h)
+    (tracker, late) =
+      (scenes.appointed("late", "tracker", "norway"), today.replace("03-01", "04-01"))
+    expect tracker.post("{winter.path}/reports", late).text_at("error") == "outside_season"
   })
 }

@@ -1,5 +1,8 @@
 // Values for tests to start from.
 import time { Date }
+import ./location { Hidden, Position }
+import ./people { Country }
+import ./report { Observation, Report, Sign }
 import ./season { Criteria, Plan }
 
 pub const criteria = Criteria {
@@ -18,4 +21,22 @@ pub fn day(number: Int) -> Date {
 
 pub fn plan() -> Plan {
   Plan { name: "2026/27", first_day: day(0), last_day: day(181), criteria }
+}
+
+// A place about `km` north of the first, to within 0.2%.
+pub fn position(km: Int) -> Position {
+  Position { latitude: 60.123456 + F64(km) / 111.4, longitude: 12.654321 }
+}
+
+pub fn report(country: Country, km: Int, sign: Sign, day_number: Int = 0) -> Report {
+  observation = Observation {
+    reporter: "{country.name} tracker",
+    country,
+    observed_on: day(day_number),
+    sign,
+    position: Hidden(position(km)),
+    note: Hidden(""),
+  }
+
+  Report { observation }
 }

@@ -1,6 +1,8 @@
 // Helpers for the tests that run the real server on a simulated network, disk and clock.
 import json
 import server/scenarios { TestClient, anonymous, as_user }
+import ./people { Country }
+import ./report { Sign }
 import ./samples
 
 pub const settings: List<Text> = ["ADMIN_NAME=admin", "ADMIN_PASSWORD=the admin's password"]
@@ -46,4 +48,26 @@ pub fn open_winter(prefix: Str = "") -> Winter {
   (norway, sweden) = (team(prefix, "norway"), team(prefix, "sweden"))
   id = norway.coordinator.post("/seasons", json.encode(samples.plan())).text_at("id")
   Winter { path: "/seasons/{id}", norway, sweden }
+}
+
+pub fn Winter.team(self, country: Country) -> Team {
+  match country {
+    :norway => @norway
+    :sweden => @sweden
+  }
+}
+
+pub fn report_body(country: Country, km: Int, sign: Sign) -> Text {
+  json.object()
+    .put("country", country)
+    .put("observed_on", samples.day(100))
+    .put("sign", sign)
+    .put("position", samples.position(km))
+    .put("note", "by the old mill")
+    .finish()
+}
+
+// Has that country's tracker file a report, and returns its id.
+pub fn Winter.file(self, country: Country, km: Int, sign: Sign) -> Text {
+  @team(country).tracker.post("{@path}/reports", report_body(country, km, sign)).text_at("id")
 }

@@ -3,14 +3,27 @@ import error
 import server/saved_state { Tx }
 import server/store
 import ./people { Appointment }
+import ./report { Report }
 import ./season { Season }
 
 // The admin's role in server/members. Everyone else has role 0 there.
 pub const admin_role = 1
 
+// A season's id, and then the id of something in that season.
+pub type Key = (Text, Text)
+
+pub data ReportIndexes { reporter: store.Index<Key> }
+
+pub ReportIndexes is store.Indexes<Key, Report> {
+  fn add_keys(edit self, key: Key, report: Report) {
+    @reporter.add((key.0, report.observation.reporter))
+  }
+}
+
 pub type State {
   pub appointments: store.Table<Text, Appointment> = store.Table(),  // by member
   pub seasons: store.Table<Text, Season> = store.Table(),
+  pub reports: store.Table<Key, Report, store.InMemory, ReportIndexes> = store.Table(),
 }
 
 pub State is store.Tables
@@ -24,7 +37,7 @@ pub State is saved_state.Stored {
 
   fn rules(before: State, after: State, edit tx: Tx) {
     // A new table won't compile until it's listed here.
-    State { appointments, seasons } = after
+    State { appointments, seasons, reports } = after
 
     by_admin = appointments.all_changes(before.appointments, (_, _, _) => tx.role >= admin_role)
     tx.guard_rule("only the admin appoints and dismisses", by_admin)
@@ -37,5 +50,16 @@ pub State is saved_state.Stored {
     kept_plans =
       tx.keeps_rule("a coordinator opens a season, and its plan is fixed", plans_are_fixed)
     proved require kept_plans
+
+    observations_are_fixed = reports.all_changes(before.reports, (_, was, now) => match was {
+      some(report) => now?.observation == report.observation
+      none => now?.observation.reporter == tx.user_id
+    })
+
+    kept_observations = tx.keeps_rule(
+      "a report is in its reporter's name, and is never altered",
+      observations_are_fixed,
+    )
+    proved require kept_observations
   }
 }

@@ -2,6 +2,8 @@
 // would notice if a rule were weakened or removed.
 import ./samples
 
+const filed: Key = ("winter", "filed")
+
 fn staffed() -> State {
   var state = State {}
   for country in people.Country.all {
@@ -11,6 +13,7 @@ fn staffed() -> State {
   }
 
   state.seasons.insert("winter", Season { plan: samples.plan() })
+  state.reports.insert(filed, samples.report(:norway, 0, :scent_mark))
   state
 }
 
@@ -41,4 +44,15 @@ test "a coordinator opens a season, and its plan is fixed" {
   expect not is_allowed(staffed(), "sweden coordinator", state => {
     _ = state.seasons.update("winter", winter => { winter.plan.criteria.min_wolves = 2 })
   })
+}
+
+test "a report is in its reporter's name, and is never altered" {
+  key: Key = ("winter", "new")
+  report = samples.report(:norway, 5, :scent_mark)
+  expect is_allowed(staffed(), "norway tracker", state => state.reports.put(key, report))
+  expect not is_allowed(staffed(), "sweden tracker", state => state.reports.put(key, report))
+
+  user_id = each("norway tracker", "norway officer")
+  expect not is_allowed(staffed(), user_id, state => state.reports.put(filed, report))
+  expect not is_allowed(staffed(), user_id, state => state.reports.remove(filed))
 }

@@ -1,0 +1,30 @@
+// What a tracker found.
+import json { Json }
+import time { Date }
+import ./location { Hidden, Note, Position }
+import ./people { Country }
+
+// The laboratory's name for one wolf, such as G17-26. There's only one way to write each, or a wolf
+// could be counted as two.
+pub type WolfId = Text
+  where 1 <= it.size <= 32 and it.bytes.all(c => c is 'A'..='Z' | '0'..='9' | '-'),
+    "takes 1 to 32 capital letters, digits and hyphens"
+
+pub type WolfCount = Int where it >= 1
+
+pub data Trail { wolves: WolfCount }  // how many traveled together
+pub data Sample { wolf: WolfId }
+
+pub type Sign = snow_trail(Trail) | scent_mark | sample(Sample)
+pub Sign is Json { tag = :member("kind") }
+
+pub data Observation {
+  reporter: Text,
+  country: Country,
+  observed_on: Date,
+  sign: Sign,
+  position: Hidden<Position>,
+  note: Hidden<Note>,
+}
+
+pub data Report { observation: Observation }

@@ -1,0 +1,90 @@
+// Filing reports and reading them.
+import error
+import json { Json }
+import time { Date }
+import server/http { Created, Reply, Request, Response, SignedIn }
+import server/verbs { Verbs }
+import /src/access { ReportView, Viewer }
+import /src/location { Hidden, Note, Position }
+import /src/people { Country }
+import /src/report { Observation, Report, Sign }
+import /src/state { database }
+
+pub fn add_routes(edit router: http.Router<Text>) {
+  router.write("POST /seasons/:season_id/reports", file)
+  router.read("GET /seasons/:season_id/reports", list)
+  router.read("GET /seasons/:season_id/reports/:id", show)
+}
+
+data NewReport is Json {
+  country: Country,
+  observed_on: Date,
+  sign: Sign,
+  position: Position,
+  note: Note = "",
+}
+
+const max_reports_per_person = 10_000  // in one season
+
+fn file(caller: SignedIn<Text>, request: Request, season_id: Str, new: NewReport) -> Response {
+  database.write(request, caller, (state, tx) => {
+    viewer = access.writer_for(state, tx)
+    plan = state.season(season_id).plan
+    if not plan.first_day <= new.observed_on <= plan.last_day {
+      fail error.bad_request("That day isn't in the season.", code: "outside_season")
+    }
+
+    // Both countries are at most two hours ahead of UTC.
+    if new.observed_on > time.date(tx.now + 2h) {
+      fail error.bad_request("That day hasn't come yet.", code: "in_the_future")
+    }
+
+    if state.reports.count_by(it => it.reporter, (season_id, viewer.id)) >= max_reports_per_person {
+      fail error.conflict("You've filed too many reports this season.", code: "over_quota")
+    }
+
+    observation = Observation {
+      reporter: viewer.id,
+      country: new.country,
+      observed_on: new.observed_on,
+      sign: new.sign,
+      position: Hidden(new.position),
+      note: Hidden(new.note),
+    }
+
+    (id, report) = (tx.new_id(), Report { observation })
+    state.reports.insert((season_id, id), report)
+    Created(view(viewer, id, report)).respond()
+  })
+}
+
+// A report that the viewer may not read gets 404, as if it didn't exist.
+fn view(viewer: Viewer, id: Str, report: Report) -> ReportView {
+  error.found(access.read_report(viewer, id, report))
+}
+
+type PageSize = Int where 1 <= it <= 200
+data Wanted is http.Query { from: Text = "", limit: PageSize = 50 }
+
+data ReportPage { reports: List<ReportView>, next: Text? }
+ReportPage is Json { writes_null = true }
+
+fn list(caller: SignedIn<Text>, request: Request, season_id: Str, wanted: Wanted) -> ReportPage {
+  database.read(request, state => {
+    viewer = access.viewer_for(state, caller)
+    _ = state.season(season_id)
+    rows = state.reports.all().under(season_id)
+    page = rows.page(wanted.from, wanted.limit, ((_, id), report) => {
+      access.read_report(viewer, id, report)
+    })
+
+    ReportPage { reports: page.items, next: page.next }
+  })
+}
+
+fn show(caller: SignedIn<Text>, request: Request, season_id: Str, id: Str) -> ReportView {
+  database.read(request, state => {
+    viewer = access.viewer_for(state, caller)
+    view(viewer, id, error.found(state.reports.get((season_id, id))))
+  })
+}
