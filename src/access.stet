@@ -6,7 +6,7 @@ import server/http
 import server/saved_state { Tx }
 import ./location { Note, Position }
 import ./people { Country, Role }
-import ./report { Observation, Report, Sign }
+import ./report { Decision, Observation, Report, Sign, Status }
 import ./state { State }
 
 // A caller who has an appointment.
@@ -44,6 +44,25 @@ pub fn Viewer.as_coordinator(self) -> Country {
   @country
 }
 
+// Refuses anyone but a field officer of the report's country, and refuses its own reporter.
+pub fn Viewer.check_may_review(self, report: Report) {
+  claim succeeds
+    == (@role is :officer
+      and @country == report.observation.country
+      and @id != report.observation.reporter)
+
+  if not @may_read(report) { fail error.not_found() }
+  if @role is not :officer {
+    fail error.forbidden("Only a field officer may do that.", code: "not_officer")
+  }
+
+  if report.observation.reporter == @id {
+    fail error.forbidden("Another officer has to review your report.", code: "own_report")
+  }
+}
+
+pub data ReviewView is Json { decision: Decision, officer: Text, at: Moment, note: Note }
+
 // All of a report, with its exact location.
 pub data ReportView is Json {
   id: Text,
@@ -53,13 +72,16 @@ pub data ReportView is Json {
   sign: Sign,
   position: Position,
   note: Note,
+  status: Status,
+  review: ReviewView?,
 }
 
 fn Viewer.may_read(self, report: Report) -> Bool {
   is_ours = report.observation.country == @country
   report.observation.reporter == @id or match @role {
     :tracker => false
-    :officer | :coordinator => is_ours
+    :officer => is_ours
+    :coordinator => is_ours or report.status() is :verified
   }
 }
 
@@ -67,7 +89,11 @@ fn Viewer.may_read(self, report: Report) -> Bool {
 pub fn read_report(viewer: Viewer, id: Str, report: Report) -> ReportView? {
   spec is_reporter = viewer.id == report.observation.reporter
   spec is_local = viewer.country == report.observation.country
-  claim (result is not none) == (is_reporter or (viewer.role is not :tracker and is_local))
+  spec is_evidence = report.review?.decision == :verified
+  claim (result is not none)
+    == (is_reporter
+      or (viewer.role is not :tracker and is_local)
+      or (viewer.role is :coordinator and is_evidence))
 
   if not viewer.may_read(report) { return none }
   Observation { reporter, country, observed_on, sign, position, note } = report.observation
@@ -79,5 +105,12 @@ pub fn read_report(viewer: Viewer, id: Str, report: Report) -> ReportView? {
     sign,
     position: position.disclose(),
     note: note.disclose(),
+    status: report.status(),
+    review: report.review.map(review => ReviewView {
+      decision: review.decision,
+      officer: review.officer,
+      at: review.at,
+      note: review.note.disclose(),
+    }),
   }
 }

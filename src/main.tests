@@ -1,6 +1,7 @@
 // These tests run the real server on a simulated network, disk and clock.
 import json
 import server/scenarios { anonymous, kill, start, wait }
+import ./people { Country }
 import ./report { Sample, Trail }
 import ./samples
 import ./scenes { admin, appoint, join, open_winter, report_body }
@@ -124,5 +125,40 @@ test "a report that can't be true is refused" {
     (tracker, late) =
       (scenes.appointed("late", "tracker", "norway"), today.replace("03-01", "04-01"))
     expect tracker.post("{winter.path}/reports", late).text_at("error") == "outside_season"
+  })
+}
+
+test "a report is reviewed by an officer of its country, who didn't make it" {
+  with_server(() => {
+    winter = open_winter()
+    (norway, sweden) = (winter.norway, winter.sweden)
+    id = winter.file(:norway, 0, :scent_mark)
+    expect winter.review(norway.tracker, id, "verified").text_at("error") == "not_officer"
+    expect winter.review(norway.coordinator, id, "verified").text_at("error") == "not_officer"
+    expect winter.review(sweden.officer, id, "verified").status() == 404
+
+    for country in Country.all {
+      own = norway.officer.post("{winter.path}/reports", report_body(country, 0, :scent_mark))
+      expect winter.review(norway.officer, own.text_at("id"), "verified").text_at("error")
+        == "own_report"
+    }
+
+    queue = "{winter.path}/reports?status=pending"
+    expect norway.officer.get(queue).int_at("reports.size") == 3
+    expect winter.review(norway.officer, id, "verified").text_at("status") == "verified"
+    expect norway.officer.get(queue).int_at("reports.size") == 2
+  })
+}
+
+test "the other country's coordinator sees a report only while it's verified" {
+  with_server(() => {
+    winter = open_winter()
+    id = winter.verified(:norway, 0, :scent_mark)
+    path = "{winter.path}/reports/{id}"
+    expect winter.sweden.coordinator.get(path).status() == 200
+    expect winter.sweden.officer.get(path).status() == 404
+
+    expect winter.review(winter.norway.officer, id, "rejected").text_at("status") == "rejected"
+    expect winter.sweden.coordinator.get(path).status() == 404
   })
 }

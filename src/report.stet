@@ -1,4 +1,4 @@
-// What a tracker found.
+// What a tracker found, and what a field officer made of it.
 import json { Json }
 import time { Date }
 import ./location { Hidden, Note, Position }
@@ -27,4 +27,20 @@ pub data Observation {
   note: Hidden<Note>,
 }
 
-pub data Report { observation: Observation }
+pub type Decision = verified | rejected
+pub Decision is Json
+
+pub data Review { decision: Decision, officer: Text, at: Moment, note: Hidden<Note> }
+
+pub data Report { observation: Observation, review: Review? = none }
+
+pub type Status = pending | verified | rejected
+pub Status is Json
+
+pub fn Report.status(self) -> Status {
+  match @review?.decision {
+    none => :pending
+    some(:verified) => :verified
+    some(:rejected) => :rejected
+  }
+}

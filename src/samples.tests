@@ -2,7 +2,7 @@
 import time { Date }
 import ./location { Hidden, Position }
 import ./people { Country }
-import ./report { Observation, Report, Sign }
+import ./report { Decision, Observation, Report, Review, Sign }
 import ./season { Criteria, Plan }
 
 pub const criteria = Criteria {
@@ -39,4 +39,8 @@ pub fn report(country: Country, km: Int, sign: Sign, day_number: Int = 0) -> Rep
   }
 
   Report { observation }
+}
+
+pub fn reviewed(report: Report, decision: Decision, officer: Str = "an officer") -> Report {
+  Report { ..report, review: Review { decision, officer, at: Moment.epoch(), note: Hidden("") } }
 }

@@ -1,6 +1,6 @@
 // Helpers for the tests that run the real server on a simulated network, disk and clock.
 import json
-import server/scenarios { TestClient, anonymous, as_user }
+import server/scenarios { Reply, TestClient, anonymous, as_user }
 import ./people { Country }
 import ./report { Sign }
 import ./samples
@@ -70,4 +70,15 @@ pub fn report_body(country: Country, km: Int, sign: Sign) -> Text {
 // Has that country's tracker file a report, and returns its id.
 pub fn Winter.file(self, country: Country, km: Int, sign: Sign) -> Text {
   @team(country).tracker.post("{@path}/reports", report_body(country, km, sign)).text_at("id")
+}
+
+pub fn Winter.review(self, officer: TestClient, id: Str, decision: Str) -> Reply {
+  officer.put("{@path}/reports/{id}/review", json.object().put("decision", decision).finish())
+}
+
+// Files a report, has it verified, and returns its id.
+pub fn Winter.verified(self, country: Country, km: Int, sign: Sign) -> Text {
+  id = @file(country, km, sign)
+  expect @review(@team(country).officer, id, "verified").status() == 200
+  id
 }

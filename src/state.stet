@@ -3,7 +3,7 @@ import error
 import server/saved_state { Tx }
 import server/store
 import ./people { Appointment }
-import ./report { Report }
+import ./report { Report, Status }
 import ./season { Season }
 
 // The admin's role in server/members. Everyone else has role 0 there.
@@ -12,11 +12,15 @@ pub const admin_role = 1
 // A season's id, and then the id of something in that season.
 pub type Key = (Text, Text)
 
-pub data ReportIndexes { reporter: store.Index<Key> }
+pub data ReportIndexes {
+  reporter: store.Index<Key>,  // by season and reporter
+  status: store.Index<Key>,    // by season and the status's name
+}
 
 pub ReportIndexes is store.Indexes<Key, Report> {
   fn add_keys(edit self, key: Key, report: Report) {
     @reporter.add((key.0, report.observation.reporter))
+    @status.add((key.0, report.status().name))
   }
 }
 
@@ -32,19 +36,28 @@ pub const database = saved_state.Database<State>.new()
 
 pub fn State.season(self, id: Str) -> Season { error.found(@seasons.get(id)) }
 
+pub fn State.report(self, season_id: Str, id: Str) -> Report {
+  error.found(@reports.get((season_id, id)))
+}
+
+pub fn State.count_reports(self, season_id: Str, status: Status) -> Int {
+  @reports.count_by(it => it.status, (season_id, status.name))
+}
+
 pub State is saved_state.Stored {
   keeps_members = true
 
   fn rules(before: State, after: State, edit tx: Tx) {
     // A new table won't compile until it's listed here.
     State { appointments, seasons, reports } = after
+    author = before.appointments.get(tx.user_id)
 
     by_admin = appointments.all_changes(before.appointments, (_, _, _) => tx.role >= admin_role)
     tx.guard_rule("only the admin appoints and dismisses", by_admin)
 
     plans_are_fixed = seasons.all_changes(before.seasons, (_, was, now) => match was {
       some(season) => now?.plan == season.plan
-      none => before.appointments.get(tx.user_id)?.role == :coordinator
+      none => author?.role == :coordinator
     })
 
     kept_plans =
@@ -61,5 +74,19 @@ pub State is saved_state.Stored {
       observations_are_fixed,
     )
     proved require kept_observations
+
+    reviewed_fairly = reports.all_changes(before.reports, (_, was, now) => {
+      Report { observation, review } = now else return true
+      review == was?.review
+        or (review?.officer == tx.user_id
+          and observation.reporter != tx.user_id
+          and author == Appointment { role: :officer, country: observation.country })
+    })
+
+    kept_reviews = tx.keeps_rule(
+      "a report is reviewed by its country's officer, and not its reporter",
+      reviewed_fairly,
+    )
+    proved require kept_reviews
   }
 }

@@ -56,3 +56,20 @@ test "a report is in its reporter's name, and is never altered" {
   expect not is_allowed(staffed(), user_id, state => state.reports.put(filed, report))
   expect not is_allowed(staffed(), user_id, state => state.reports.remove(filed))
 }
+
+fn may_verify(before: State, user_id: Str, named_officer: Str) -> Bool {
+  report = samples.reviewed(before.report("winter", "filed"), :verified, named_officer)
+  is_allowed(before, user_id, state => state.reports.put(filed, report))
+}
+
+test "a report is reviewed by its country's officer, and not its reporter" {
+  expect may_verify(staffed(), "norway officer", "norway officer")
+  expect not may_verify(staffed(), "norway officer", "someone else")
+  for user_id in ["sweden officer", "norway coordinator", "norway tracker"] {
+    expect not may_verify(staffed(), user_id, user_id)
+  }
+
+  var promoted = staffed()
+  promoted.appointments.put("norway tracker", Appointment { role: :officer, country: :norway })
+  expect not may_verify(promoted, "norway tracker", "norway tracker")
+}

@@ -1,4 +1,4 @@
-// Filing reports and reading them.
+// Filing reports, reading them and reviewing them.
 import error
 import json { Json }
 import time { Date }
@@ -7,13 +7,14 @@ import server/verbs { Verbs }
 import /src/access { ReportView, Viewer }
 import /src/location { Hidden, Note, Position }
 import /src/people { Country }
-import /src/report { Observation, Report, Sign }
+import /src/report { Decision, Observation, Report, Review, Sign, Status }
 import /src/state { database }
 
 pub fn add_routes(edit router: http.Router<Text>) {
   router.write("POST /seasons/:season_id/reports", file)
   router.read("GET /seasons/:season_id/reports", list)
   router.read("GET /seasons/:season_id/reports/:id", show)
+  router.write("PUT /seasons/:season_id/reports/:id/review", review)
 }
 
 data NewReport is Json {
@@ -64,7 +65,7 @@ fn view(viewer: Viewer, id: Str, report: Report) -> ReportView {
 }
 
 type PageSize = Int where 1 <= it <= 200
-data Wanted is http.Query { from: Text = "", limit: PageSize = 50 }
+data Wanted is http.Query { status: Status?, from: Text = "", limit: PageSize = 50 }
 
 data ReportPage { reports: List<ReportView>, next: Text? }
 ReportPage is Json { writes_null = true }
@@ -75,6 +76,7 @@ fn list(caller: SignedIn<Text>, request: Request, season_id: Str, wanted: Wanted
     _ = state.season(season_id)
     rows = state.reports.all().under(season_id)
     page = rows.page(wanted.from, wanted.limit, ((_, id), report) => {
+      if wanted.status is some(status) and report.status() != status { return none }
       access.read_report(viewer, id, report)
     })
 
@@ -85,6 +87,39 @@ fn list(caller: SignedIn<Text>, request: Request, season_id: Str, wanted: Wanted
 fn show(caller: SignedIn<Text>, request: Request, season_id: Str, id: Str) -> ReportView {
   database.read(request, state => {
     viewer = access.viewer_for(state, caller)
-    view(viewer, id, error.found(state.reports.get((season_id, id))))
+    view(viewer, id, state.report(season_id, id))
+  })
+}
+
+data NewReview is Json { decision: Decision, note: Note = "" }
+
+// A season's groups are worked out within one request, from this many reports at most.
+const max_verified_reports = 20_000
+
+// A later review replaces an earlier one, so a mistake can be undone.
+fn review(
+  caller: SignedIn<Text>,
+  request: Request,
+  season_id: Str,
+  id: Str,
+  new: NewReview,
+) -> Response {
+  database.write(request, caller, (state, tx) => {
+    viewer = access.writer_for(state, tx)
+    var report = state.report(season_id, id)
+    viewer.check_may_review(report)
+    report.review = Review {
+      decision: new.decision,
+      officer: viewer.id,
+      at: tx.now,
+      note: Hidden(new.note),
+    }
+
+    state.reports.put((season_id, id), report)
+    if state.count_reports(season_id, :verified) > max_verified_reports {
+      fail error.conflict("This season has too many verified reports.", code: "over_quota")
+    }
+
+    http.json_of(200, view(viewer, id, report))
   })
 }
