@@ -1,4 +1,5 @@
 // Where something was found, and the wrapper that keeps that from the wrong readers.
+import arrays
 import json { Json }
 import server/store
 
@@ -17,3 +18,54 @@ pub Hidden<T: store.Row> is store.Row
 
 pub fn Hidden.new<T>(take value: T) -> Hidden<T> { Hidden { value } }
 pub fn Hidden.disclose<T>(self) -> read T { @value }
+
+// ## Distances
+
+// No two places in Norway and Sweden are as much as 3,000 km apart.
+pub type Kilometers = Int where 1 <= it <= 3_000
+
+type Meters = Int where -6_400_000 <= it <= 6_400_000
+
+// A position that can be measured from, but not read. It's in meters from the earth's center.
+pub type Point { x: Meters, y: Meters, z: Meters }
+
+// The shape of the earth in WGS 84.
+const equator_radius = 6_378_137.0
+const eccentricity_squared = 0.006_694_379_990_14
+
+fn whole_meters(length: F64) -> Meters {
+  length.round().to_int(-6_400_000, 6_400_000) else panic("that's larger than the earth")
+}
+
+pub fn Point.at(position: Hidden<Position>) -> Point {
+  latitude = position.value.latitude.to_radians()
+  longitude = position.value.longitude.to_radians()
+  radius = equator_radius / (1.0 - eccentricity_squared * latitude.sin().powi(2)).sqrt()
+  Point {
+    x: whole_meters(radius * latitude.cos() * longitude.cos()),
+    y: whole_meters(radius * latitude.cos() * longitude.sin()),
+    z: whole_meters(radius * (1.0 - eccentricity_squared) * latitude.sin()),
+  }
+}
+
+// This goes by the straight line, which at 100 km is a meter shorter than the way over the ground.
+pub fn Point.is_within(self, km: Kilometers, other: Point) -> Bool {
+  (x, y, z, limit) = (@x - other.x, @y - other.y, @z - other.z, km * 1_000)
+  x * x + y * y + z * z <= limit * limit
+}
+
+// A square of a grid that's laid over the globe, as seen from above the pole. Two points that are
+// within its width of each other are in the same cell, or in two that touch.
+pub type Cell { column: Int, row: Int }
+
+pub fn Point.cell(self, width: Kilometers) -> Cell {
+  Cell { column: @x.floor_div(width * 1_000), row: @y.floor_div(width * 1_000) }
+}
+
+// This cell and the eight that touch it.
+pub fn Cell.surroundings(self) -> [Cell; 9] {
+  arrays.map([0, 1, 2, 3, 4, 5, 6, 7, 8], i => Cell {
+    column: @column + i % 3 - 1,
+    row: @row + i / 3 - 1,
+  })
+}

@@ -1,11 +1,9 @@
 // A season, and the criteria by which its reports become packs.
 import json { Json }
 import time { Date }
+import ./location { Kilometers }
 
 pub type Name = Text where not it.is_blank() and it.char_count() <= 100, "takes 1 to 100 characters"
-
-// No two places in Norway and Sweden are as much as 3,000 km apart.
-pub type Kilometers = Int where 1 <= it <= 3_000
 
 pub data Criteria is Json {
   // Two reports are in one group if they're at most this far apart, in both distance and time.
