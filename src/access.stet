@@ -35,6 +35,14 @@ pub fn viewer_for(state: State, caller: http.SignedIn<Text>) -> Viewer {
 // Whoever a change is made for. Use this inside a change, so that the rules' proofs know it too.
 pub fn writer_for(state: State, tx: Tx) -> Viewer { viewer_named(state, tx.user_id) }
 
+// While a season is open, its groups are for officers and coordinators. A tracker who could watch
+// them form could home in on other people's finds.
+pub fn Viewer.check_is_reviewer(self) {
+  if @role is :tracker {
+    fail error.forbidden("Only officers and coordinators may see that.", code: "not_reviewer")
+  }
+}
+
 // Returns the country that a coordinator speaks for, and refuses anyone else.
 pub fn Viewer.as_coordinator(self) -> Country {
   if @role is not :coordinator {

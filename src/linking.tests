@@ -1,12 +1,4 @@
-import ./report { Sample, Sign }
-import ./samples { criteria }
-
-fn seen(km: Int, day: Int, sign: Sign = :scent_mark) -> Evidence {
-  report = samples.reviewed(samples.report(:norway, km, sign, day), :verified)
-  Evidence.of("id", report) else panic("it's verified")
-}
-
-fn sample(wolf: Str) -> Sign { :sample(Sample { wolf }) }
+import ./samples { criteria, sample, seen }
 
 fn linked(evidence: [Evidence]) -> List<List<Int>> {
   clusters(evidence, criteria).map(cluster => cluster.sorted())

@@ -15,6 +15,7 @@ import ./routes/accounts
 import ./routes/appointments
 import ./routes/seasons
 import ./routes/reports
+import ./routes/groups
 import ./state { admin_role, database }
 
 // A stored position or note gets out in no other way, whichever route asks for it.
@@ -25,6 +26,7 @@ fn add_routes(edit router: http.Router<Text>) {
   appointments.add_routes(edit router)
   seasons.add_routes(edit router)
   reports.add_routes(edit router)
+  groups.add_routes(edit router)
   router.health("/healthz", () => true)
 }
 

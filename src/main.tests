@@ -2,8 +2,7 @@
 import json
 import server/scenarios { anonymous, kill, start, wait }
 import ./people { Country }
-import ./report { Sample, Trail }
-import ./samples
+import ./samples { sample, trail }
 import ./scenes { admin, appoint, join, open_winter, report_body }
 
 with scenarios
@@ -94,7 +93,7 @@ test "a dismissed officer loses sight of the reports" {
 test "reports come in pages, in the order that they were filed" {
   with_server(() => {
     winter = open_winter()
-    ids = [0, 1, 2].map(km => winter.file(:sweden, km, :snow_trail(Trail { wolves: 2 })))
+    ids = [0, 1, 2].map(km => winter.file(:sweden, km, trail(2)))
     first = winter.sweden.officer.get("{winter.path}/reports?limit=2")
     expect first.text_at("reports.1.id") == ids[1]
     rest = winter.sweden.officer.get("{winter.path}/reports?from={first.text_at("next")}")
@@ -105,7 +104,7 @@ test "reports come in pages, in the order that they were filed" {
 test "a report that can't be true is refused" {
   with_server(() => {
     winter = open_winter()
-    sample = report_body(:norway, 0, :sample(Sample { wolf: "G1-26" }))
+    body = report_body(:norway, 0, sample("G1-26"))
     for (good, bad) in [
       ("2027-01-09", "2026-09-30"),  // before the season
       ("2027-01-09", "2027-03-02"),  // tomorrow
@@ -113,11 +112,11 @@ test "a report that can't be true is refused" {
       ("G1-26", "g1-26"),
       (`"sample","wolf":"G1-26"`, `"snow_trail","wolves":0`),
     ] {
-      reply = winter.norway.tracker.post("{winter.path}/reports", sample.replace(good, bad))
+      reply = winter.norway.tracker.post("{winter.path}/reports", body.replace(good, bad))
       expect reply.status() == 400
     }
 
-    today = sample.replace("2027-01-09", "2027-03-01")
+    today = body.replace("2027-01-09", "2027-03-01")
     expect winter.norway.tracker.post("{winter.path}/reports", today).status() == 201
     expect winter.norway.tracker.post("/seasons/other/reports", today).status() == 404
 
@@ -160,5 +159,36 @@ test "the other country's coordinator sees a report only while it's verified" {
 
     expect winter.review(winter.norway.officer, id, "rejected").text_at("status") == "rejected"
     expect winter.sweden.coordinator.get(path).status() == 404
+  })
+}
+
+test "a group is a pack only while its verified reports meet the criteria" {
+  with_server(() => {
+    winter = open_winter()
+    officer = winter.sweden.officer
+    (tracks, mark) = (winter.file(:sweden, 0, trail(3)), winter.file(:sweden, 5, :scent_mark))
+    expect winter.total() == 0 and winter.census().int_at("unresolved.size") == 0
+
+    _ = winter.review(officer, tracks, "verified")
+    expect winter.census().json_at("unresolved.0.obstacles") == `["too_few_scent_marks"]`
+
+    _ = winter.review(officer, mark, "verified")
+    counted = winter.census()
+    expect counted.json_at("count") == `{"norway":0,"sweden":1,"border":0,"total":1}`
+    expect counted.text_at("packs.0.evidence.1.id") == mark
+
+    _ = winter.review(officer, tracks, "rejected")
+    expect winter.total() == 0
+    expect winter.census().json_at("unresolved.0.obstacles") == `["too_few_wolves"]`
+  })
+}
+
+test "an open season's census is for reviewers, and has only that season's evidence" {
+  with_server(() => {
+    (winter, other) = (open_winter(), open_winter("other-"))
+    _ = winter.pack(:norway, 0)
+    expect winter.sweden.officer.get("{winter.path}/census").int_at("count.norway") == 1
+    expect winter.norway.tracker.get("{winter.path}/census").status() == 403
+    expect other.total() == 0
   })
 }

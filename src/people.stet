@@ -9,3 +9,14 @@ pub Role is Json
 
 // The admin gives a member one of these. Without it, an account can do nothing.
 pub data Appointment is Json { role: Role, country: Country }
+
+// The countries that a group or a case concerns. A border case concerns both.
+pub type Reach = norway | sweden | border
+pub Reach is Json
+
+pub table Reach.includes(self, country: Country) -> Bool {
+  :border | _       => true
+  :norway | :norway => true
+  :sweden | :sweden => true
+  _       | _       => false
+}

@@ -1,8 +1,9 @@
 // Values for tests to start from.
 import time { Date }
+import ./evidence { Evidence }
 import ./location { Hidden, Position }
 import ./people { Country }
-import ./report { Decision, Observation, Report, Review, Sign }
+import ./report { Decision, Observation, Report, Review, Sample, Sign, Trail, WolfCount, WolfId }
 import ./season { Criteria, Plan }
 
 pub const criteria = Criteria {
@@ -44,3 +45,11 @@ pub fn report(country: Country, km: Int, sign: Sign, day_number: Int = 0) -> Rep
 pub fn reviewed(report: Report, decision: Decision, officer: Str = "an officer") -> Report {
   Report { ..report, review: Review { decision, officer, at: Moment.epoch(), note: Hidden("") } }
 }
+
+pub fn seen(km: Int, day_number: Int, sign: Sign = :scent_mark) -> Evidence {
+  Evidence.of("id", reviewed(report(:norway, km, sign, day_number), :verified))
+    else panic("it's verified")
+}
+
+pub fn sample(wolf: WolfId) -> Sign { :sample(Sample { wolf }) }
+pub fn trail(wolves: WolfCount) -> Sign { :snow_trail(Trail { wolves }) }

@@ -82,3 +82,13 @@ pub fn Winter.verified(self, country: Country, km: Int, sign: Sign) -> Text {
   expect @review(@team(country).officer, id, "verified").status() == 200
   id
 }
+
+// Verifies just enough for a pack at one place, and returns its first report's id.
+pub fn Winter.pack(self, country: Country, km: Int) -> Text {
+  id = @verified(country, km, samples.trail(3))
+  _ = @verified(country, km, :scent_mark)
+  id
+}
+
+pub fn Winter.census(self) -> Reply { @norway.coordinator.get("{@path}/census") }
+pub fn Winter.total(self) -> Int { @census().int_at("count.total") }

@@ -2,9 +2,11 @@
 import error
 import server/saved_state { Tx }
 import server/store
+import ./evidence { Evidence }
 import ./people { Appointment }
 import ./report { Report, Status }
 import ./season { Season }
+import ./survey { Survey }
 
 // The admin's role in server/members. Everyone else has role 0 there.
 pub const admin_role = 1
@@ -42,6 +44,16 @@ pub fn State.report(self, season_id: Str, id: Str) -> Report {
 
 pub fn State.count_reports(self, season_id: Str, status: Status) -> Int {
   @reports.count_by(it => it.status, (season_id, status.name))
+}
+
+pub fn State.survey(self, season_id: Str) -> Survey {
+  criteria = @season(season_id).plan.criteria
+  var evidence = List<Evidence>()
+  for row in @reports.all_with_key(it => it.status, (season_id, Status.verified.name)) {
+    evidence.push(Evidence.of(row.key().1, row.value()) else panic("the index says it's verified"))
+  }
+
+  Survey(criteria, evidence)
 }
 
 pub State is saved_state.Stored {

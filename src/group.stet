@@ -1,0 +1,40 @@
+// A candidate pack: evidence that's taken to come from the same wolves.
+import ./evidence { Evidence }
+import ./people { Country, Reach }
+
+// The evidence is in the order that it was filed.
+pub data Group { evidence: List<Evidence> } where not evidence.is_empty()
+
+pub fn Group.id(self) -> Str { @evidence[0].id }
+
+pub fn Group.reach(self) -> Reach {
+  claim every country: Country {
+    result.includes(country) == @evidence.any(item => item.country == country)
+  }
+
+  in_norway = @evidence.any(item => item.country is :norway)
+  in_sweden = @evidence.any(item => item.country is :sweden)
+  if in_norway and in_sweden { :border } else if in_norway { :norway } else { :sweden }
+}
+
+pub fn Group.identified_wolves(self) -> Set<Text> {
+  var wolves = Set<Text>()
+  for item in @evidence {
+    if item.wolf() is some(wolf) { wolves.add(wolf) }
+  }
+
+  wolves
+}
+
+// The fewest wolves that could have left this evidence. Trails and samples aren't added up, since
+// the same animals may have left them all.
+pub fn Group.wolves(self) -> Int {
+  var most = @identified_wolves().size
+  for item in @evidence {
+    if item.sign is :snow_trail(trail) { most = max(most, trail.wolves) }
+  }
+
+  most
+}
+
+pub fn Group.scent_marks(self) -> Int { @evidence.count(item => item.sign is :scent_mark) }
