@@ -5,9 +5,10 @@ import ./group { Group }
 import ./people { Country, Reach }
 import ./report { Sign }
 import ./season { Criteria }
+import ./signatures { Signatures }
 
 // A group, and what's known about it beyond its own evidence.
-pub data Candidate { group: Group }
+pub data Candidate { group: Group, signatures: Signatures }
 
 // Why a group isn't counted.
 pub type Obstacle = too_few_wolves | too_few_scent_marks | unsigned_by_norway | unsigned_by_sweden
@@ -16,10 +17,12 @@ pub data Exhibit { id: Text, country: Country, observed_on: Date, sign: Sign }
 
 pub data Entry {
   id: Text,
+  fingerprint: Text,
   reach: Reach,
   wolves: Int,
   scent_marks: Int,
   obstacles: List<Obstacle>,
+  signatures: Signatures,
   evidence: List<Exhibit>,
 }
 
@@ -33,8 +36,8 @@ fn Candidate.obstacles(self, criteria: Criteria) -> List<Obstacle> {
   if @group.wolves() < criteria.min_wolves { found.push(:too_few_wolves) }
   if @group.scent_marks() < criteria.min_scent_marks { found.push(:too_few_scent_marks) }
   if @group.reach() is :border {
-    found.push(:unsigned_by_norway)
-    found.push(:unsigned_by_sweden)
+    if @signatures.norway is none { found.push(:unsigned_by_norway) }
+    if @signatures.sweden is none { found.push(:unsigned_by_sweden) }
   }
 
   found
@@ -43,10 +46,12 @@ fn Candidate.obstacles(self, criteria: Criteria) -> List<Obstacle> {
 pub fn Candidate.entry(self, criteria: Criteria) -> Entry {
   Entry {
     id: @group.id(),
+    fingerprint: @group.fingerprint(),
     reach: @group.reach(),
     wolves: @group.wolves(),
     scent_marks: @group.scent_marks(),
     obstacles: @obstacles(criteria),
+    signatures: @signatures,
     evidence: @group.evidence.map(item => Exhibit {
       id: item.id,
       country: item.country,

@@ -1,4 +1,6 @@
 // A candidate pack: evidence that's taken to come from the same wolves.
+import codec
+import sha256
 import ./evidence { Evidence }
 import ./people { Country, Reach }
 
@@ -6,6 +8,11 @@ import ./people { Country, Reach }
 pub data Group { evidence: List<Evidence> } where not evidence.is_empty()
 
 pub fn Group.id(self) -> Str { @evidence[0].id }
+
+// Stands for exactly these reports, so a signature that's given for it covers no other evidence.
+pub fn Group.fingerprint(self) -> Text {
+  codec.hex(sha256.sha256(@evidence.map(item => item.id).join(" ")))
+}
 
 pub fn Group.reach(self) -> Reach {
   claim every country: Country {

@@ -1,5 +1,6 @@
 // These tests run the real server on a simulated network, disk and clock.
 import json
+import tasks
 import server/scenarios { anonymous, kill, start, wait }
 import ./people { Country }
 import ./samples { sample, trail }
@@ -190,5 +191,68 @@ test "an open season's census is for reviewers, and has only that season's evide
     expect winter.sweden.officer.get("{winter.path}/census").int_at("count.norway") == 1
     expect winter.norway.tracker.get("{winter.path}/census").status() == 403
     expect other.total() == 0
+  })
+}
+
+test "a border pack counts once, and only while both countries have signed" {
+  with_server(() => {
+    winter = open_winter()
+    (west, east) = (winter.pack(:norway, 0), winter.pack(:sweden, 5))
+    expect winter.census().json_at("unresolved.0.obstacles")
+      == `["unsigned_by_norway","unsigned_by_sweden"]`
+    expect winter.sign(winter.norway.officer, west).status() == 403
+
+    // A second Norwegian doesn't stand in for Sweden.
+    expect winter.sign(winter.norway.coordinator, west).status() == 200
+    expect winter.sign(scenes.appointed("kari", "coordinator", "norway"), west).status() == 200
+    expect winter.census().json_at("unresolved.0.obstacles") == `["unsigned_by_sweden"]`
+
+    expect winter.sign(winter.sweden.coordinator, east).status() == 200
+    expect winter.census().json_at("count") == `{"norway":0,"sweden":0,"border":1,"total":1}`
+
+    expect winter.norway.coordinator.delete("{winter.path}/groups/{east}/signature").status() == 204
+    expect winter.census().json_at("unresolved.0.obstacles") == `["unsigned_by_norway"]`
+  })
+}
+
+test "a signature covers only the evidence that the coordinator saw" {
+  with_server(() => {
+    winter = open_winter()
+    (id, _) = (winter.pack(:norway, 0), winter.pack(:sweden, 5))
+    for country in Country.all { _ = winter.sign(winter.team(country).coordinator, id) }
+    seen = json.object().put("fingerprint", winter.census().text_at("packs.0.fingerprint")).finish()
+
+    late = winter.file(:sweden, 8, :scent_mark)
+    expect winter.total() == 1
+    _ = winter.review(winter.sweden.officer, late, "verified")
+    expect winter.total() == 0
+    reply = winter.norway.coordinator.put("{winter.path}/groups/{id}/signature", seen)
+    expect reply.text_at("error") == "out_of_date"
+  })
+}
+
+test "one person can't sign for both countries, and nobody signs for a domestic pack" {
+  with_server(() => {
+    (winter, (mover, member)) = (open_winter(), join("mover"))
+    id = winter.pack(:norway, 0)
+    appoint(member, "coordinator", "norway")
+    expect winter.sign(mover, id).text_at("error") == "not_border"
+
+    _ = winter.pack(:sweden, 5)
+    expect winter.sign(mover, id).status() == 200
+    appoint(member, "coordinator", "sweden")
+    expect winter.sign(mover, id).text_at("error") == "signed_for_other"
+  })
+}
+
+test "when both countries sign at once, neither signature is lost" {
+  with_server(() => {
+    winter = open_winter()
+    (id, _) = (winter.pack(:norway, 0), winter.pack(:sweden, 5))
+    simulate(only: [], () => {
+      _ = tasks.map(Country.all, country => winter.sign(winter.team(country).coordinator, id))
+    })
+
+    expect winter.total() == 1
   })
 }

@@ -5,6 +5,7 @@ import ./location { Hidden, Position }
 import ./people { Country }
 import ./report { Decision, Observation, Report, Review, Sample, Sign, Trail, WolfCount, WolfId }
 import ./season { Criteria, Plan }
+import ./signatures { Signature }
 
 pub const criteria = Criteria {
   link_km: 10,
@@ -53,3 +54,5 @@ pub fn seen(km: Int, day_number: Int, sign: Sign = :scent_mark) -> Evidence {
 
 pub fn sample(wolf: WolfId) -> Sign { :sample(Sample { wolf }) }
 pub fn trail(wolves: WolfCount) -> Sign { :snow_trail(Trail { wolves }) }
+
+pub fn signature(coordinator: Str) -> Signature { Signature { coordinator, at: Moment.epoch() } }

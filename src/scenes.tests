@@ -1,6 +1,7 @@
 // Helpers for the tests that run the real server on a simulated network, disk and clock.
 import json
 import server/scenarios { Reply, TestClient, anonymous, as_user }
+import ./census { Census }
 import ./people { Country }
 import ./report { Sign }
 import ./samples
@@ -92,3 +93,13 @@ pub fn Winter.pack(self, country: Country, km: Int) -> Text {
 
 pub fn Winter.census(self) -> Reply { @norway.coordinator.get("{@path}/census") }
 pub fn Winter.total(self) -> Int { @census().int_at("count.total") }
+
+// Signs for the group that has this report, as it stands now.
+pub fn Winter.sign(self, coordinator: TestClient, id: Str) -> Reply {
+  listed = json.decode<Census>(@census().body)
+  entry = (listed.packs + listed.unresolved).first_where(
+    it => it.evidence.any(item => item.id == id)
+  ) else panic("that report isn't in a group")
+  reviewed = json.object().put("fingerprint", entry.fingerprint).finish()
+  coordinator.put("{@path}/groups/{id}/signature", reviewed)
+}

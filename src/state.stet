@@ -3,9 +3,10 @@ import error
 import server/saved_state { Tx }
 import server/store
 import ./evidence { Evidence }
-import ./people { Appointment }
+import ./people { Appointment, Country }
 import ./report { Report, Status }
 import ./season { Season }
+import ./signatures { Signatures }
 import ./survey { Survey }
 
 // The admin's role in server/members. Everyone else has role 0 there.
@@ -30,6 +31,7 @@ pub type State {
   pub appointments: store.Table<Text, Appointment> = store.Table(),  // by member
   pub seasons: store.Table<Text, Season> = store.Table(),
   pub reports: store.Table<Key, Report, store.InMemory, ReportIndexes> = store.Table(),
+  pub pack_signatures: store.Table<Key, Signatures> = store.Table(),  // by fingerprint
 }
 
 pub State is store.Tables
@@ -53,7 +55,8 @@ pub fn State.survey(self, season_id: Str) -> Survey {
     evidence.push(Evidence.of(row.key().1, row.value()) else panic("the index says it's verified"))
   }
 
-  Survey(criteria, evidence)
+  signed = @pack_signatures.all().under(season_id).to_list()
+  Survey(criteria, evidence, Map.of(signed, ((key, signatures)) => (key.1, signatures)))
 }
 
 pub State is saved_state.Stored {
@@ -61,7 +64,7 @@ pub State is saved_state.Stored {
 
   fn rules(before: State, after: State, edit tx: Tx) {
     // A new table won't compile until it's listed here.
-    State { appointments, seasons, reports } = after
+    State { appointments, seasons, reports, pack_signatures } = after
     author = before.appointments.get(tx.user_id)
 
     by_admin = appointments.all_changes(before.appointments, (_, _, _) => tx.role >= admin_role)
@@ -100,5 +103,24 @@ pub State is saved_state.Stored {
       reviewed_fairly,
     )
     proved require kept_reviews
+
+    signed_fairly = pack_signatures.all_changes(before.pack_signatures, (_, was, now) => {
+      is_fair_signing(was else Signatures {}, now else Signatures {}, tx.user_id, author)
+    })
+
+    kept_signatures =
+      tx.keeps_rule("a country's signature is up to its own coordinators", signed_fairly)
+    proved require kept_signatures
   }
+}
+
+// Returns whether each signature that differs was withdrawn by a coordinator of its country, or
+// given by one in their own name.
+fn is_fair_signing(was: Signatures, now: Signatures, user_id: Str, author: Appointment?) -> Bool {
+  [Country.norway, Country.sweden].all(country => {
+    signature = now.of(country)
+    signature == was.of(country)
+      or (author == Appointment { role: :coordinator, country }
+        and (signature is none or signature?.coordinator == user_id))
+  })
 }

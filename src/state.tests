@@ -73,3 +73,29 @@ test "a report is reviewed by its country's officer, and not its reporter" {
   promoted.appointments.put("norway tracker", Appointment { role: :officer, country: :norway })
   expect not may_verify(promoted, "norway tracker", "norway tracker")
 }
+
+test "a country's signature is up to its own coordinators" {
+  key: Key = ("winter", "fingerprint")
+  signed = Signatures { norway: samples.signature("norway coordinator") }
+  expect is_allowed(
+    staffed(),
+    "norway coordinator",
+    state => state.pack_signatures.put(key, signed),
+  )
+  for user_id in ["sweden coordinator", "norway officer"] {
+    forged = Signatures { norway: samples.signature(user_id) }
+    expect not is_allowed(staffed(), user_id, state => state.pack_signatures.put(key, forged))
+  }
+
+  misnamed = Signatures { norway: samples.signature("someone else") }
+  expect not is_allowed(
+    staffed(),
+    "norway coordinator",
+    state => state.pack_signatures.put(key, misnamed),
+  )
+
+  var before = staffed()
+  before.pack_signatures.put(key, signed)
+  expect is_allowed(before, "norway coordinator", state => state.pack_signatures.remove(key))
+  expect not is_allowed(before, "sweden coordinator", state => state.pack_signatures.remove(key))
+}

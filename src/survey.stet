@@ -5,16 +5,40 @@ import ./evidence { Evidence }
 import ./group { Group }
 import ./linking
 import ./season { Criteria }
+import ./signatures { Signatures }
 
-pub type Survey { criteria: Criteria, groups: List<Group> }
+pub type Survey {
+  criteria: Criteria,
+  pub readonly groups: List<Group>,
+  group_by_report: Map<Text, Int>,
+  pack_signatures: Map<Text, Signatures>,
+}
 
-// `evidence` is in the order that it was filed.
-pub fn Survey.new(criteria: Criteria, evidence: [Evidence]) -> Survey {
+// `evidence` is in the order that it was filed, and `pack_signatures` is by fingerprint.
+pub fn Survey.new(
+  criteria: Criteria,
+  evidence: [Evidence],
+  take pack_signatures: Map<Text, Signatures>,
+) -> Survey {
   clusters = linking.clusters(evidence, criteria)
   groups = clusters.map(cluster => Group { evidence: cluster.sorted().map(at => evidence[at]) })
-  Survey { criteria, groups }
+  var group_by_report = Map<Text, Int>()
+  for at, group in groups {
+    for item in group.evidence { group_by_report[item.id] = at }
+  }
+
+  Survey { criteria, groups, group_by_report, pack_signatures }
+}
+
+// The position in `groups` of the one that has this report. It's none unless the report is
+// verified.
+pub fn Survey.find(self, report_id: Str) -> Int? { @group_by_report.get(report_id) }
+
+fn Survey.candidate(self, at: Int) -> Candidate {
+  group = @groups[at]
+  Candidate { group, signatures: @pack_signatures.get(group.fingerprint()) else Signatures {} }
 }
 
 pub fn Survey.census(self) -> Census {
-  Census.of(@groups.map(group => Candidate { group }), @criteria)
+  Census.of(List.filled_by(@groups.size, at => @candidate(at)), @criteria)
 }

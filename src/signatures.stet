@@ -1,0 +1,40 @@
+// The countries' signatures on one thing.
+import error
+import json { Json }
+import ./people { Country }
+
+pub data Signature { coordinator: Text, at: Moment }
+
+pub data Signatures is Json { norway: Signature? = none, sweden: Signature? = none }
+  where norway is none or norway?.coordinator != sweden?.coordinator
+
+pub fn Signatures.of(self, country: Country) -> Signature? {
+  match country {
+    :norway => @norway
+    :sweden => @sweden
+  }
+}
+
+fn Signatures.replacing(self, country: Country, signature: Signature?) -> Signatures {
+  match country {
+    :norway => Signatures { norway: signature, sweden: @sweden }
+    :sweden => Signatures { norway: @norway, sweden: signature }
+  }
+}
+
+// Adds a country's signature, unless it has signed already. A coordinator who has moved from one
+// country's service to the other's can't sign for both.
+pub fn Signatures.signed(self, country: Country, signature: Signature) -> Signatures {
+  claim never panics
+  claim if succeeds { result.of(country) == (@of(country) else signature) }
+
+  if @of(country) is not none { return self }
+  if @norway?.coordinator == signature.coordinator
+      or @sweden?.coordinator == signature.coordinator {
+    fail error.conflict("You've signed this for the other country.", code: "signed_for_other")
+  }
+
+  @replacing(country, signature)
+}
+
+pub fn Signatures.withdrawn(self, country: Country) -> Signatures { @replacing(country, none) }
