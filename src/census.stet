@@ -8,10 +8,15 @@ import ./season { Criteria }
 import ./signatures { Signatures }
 
 // A group, and what's known about it beyond its own evidence.
-pub data Candidate { group: Group, signatures: Signatures }
+pub data Candidate { group: Group, has_unruled_neighbor: Bool, signatures: Signatures }
 
 // Why a group isn't counted.
-pub type Obstacle = too_few_wolves | too_few_scent_marks | unsigned_by_norway | unsigned_by_sweden
+pub type Obstacle =
+  | too_few_wolves
+  | too_few_scent_marks
+  | unruled_neighbor
+  | unsigned_by_norway
+  | unsigned_by_sweden
 
 pub data Exhibit { id: Text, country: Country, observed_on: Date, sign: Sign }
 
@@ -35,6 +40,7 @@ fn Candidate.obstacles(self, criteria: Criteria) -> List<Obstacle> {
   var found = List<Obstacle>()
   if @group.wolves() < criteria.min_wolves { found.push(:too_few_wolves) }
   if @group.scent_marks() < criteria.min_scent_marks { found.push(:too_few_scent_marks) }
+  if @has_unruled_neighbor { found.push(:unruled_neighbor) }
   if @group.reach() is :border {
     if @signatures.norway is none { found.push(:unsigned_by_norway) }
     if @signatures.sweden is none { found.push(:unsigned_by_sweden) }

@@ -62,10 +62,19 @@ pub fn Point.cell(self, width: Kilometers) -> Cell {
   Cell { column: @x.floor_div(width * 1_000), row: @y.floor_div(width * 1_000) }
 }
 
-// This cell and the eight that touch it.
+const steps: [(Int, Int); 9] = [
+  (0, 0),
+  (0, 1),
+  (0, -1),
+  (1, 0),
+  (-1, 0),
+  (1, 1),
+  (1, -1),
+  (-1, 1),
+  (-1, -1),
+]
+
+// This cell and the eight that touch it, nearest first.
 pub fn Cell.surroundings(self) -> [Cell; 9] {
-  arrays.map([0, 1, 2, 3, 4, 5, 6, 7, 8], i => Cell {
-    column: @column + i % 3 - 1,
-    row: @row + i / 3 - 1,
-  })
+  arrays.map(steps, ((across, down)) => Cell { column: @column + across, row: @row + down })
 }

@@ -256,3 +256,29 @@ test "when both countries sign at once, neither signature is lost" {
     expect winter.total() == 1
   })
 }
+
+test "neighbors aren't counted before a ruling, since they may be one pack" {
+  with_server(() => {
+    winter = open_winter()
+    (west, east) = (winter.pack(:norway, 0), winter.pack(:sweden, 20))
+    _ = winter.pack(:sweden, 100)
+    expect winter.total() == 1
+    expect winter.census().json_at("unresolved.1.obstacles") == `["unruled_neighbor"]`
+    expect winter.norway.officer.get("{winter.path}/groups/{west}").text_at("neighbors.0") == east
+  })
+}
+
+test "a group shows only the positions that its viewer may read" {
+  with_server(() => {
+    winter = open_winter()
+    (west, east) = (winter.pack(:norway, 0), winter.pack(:sweden, 5))
+    path = "{winter.path}/groups/{east}"
+    (in_norway, in_sweden) = (json.encode(samples.position(0)), json.encode(samples.position(5)))
+
+    for_officer = winter.norway.officer.get(path)
+    expect for_officer.json_at("positions.{west}") == in_norway
+    expect for_officer.int_at("group.evidence.size") == 4 and not for_officer.contains(in_sweden)
+    expect winter.norway.coordinator.get(path).json_at("positions.{east}") == in_sweden
+    expect winter.sweden.tracker.get(path).status() == 403
+  })
+}

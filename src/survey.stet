@@ -1,9 +1,10 @@
 // A season's groups as they stand. A survey isn't stored, but worked out whenever it's needed, so a
 // report that's no longer verified leaves no trace in it.
-import ./census { Candidate, Census }
+import ./census { Candidate, Census, Entry }
 import ./evidence { Evidence }
 import ./group { Group }
 import ./linking
+import ./neighborhood { Neighborhood }
 import ./season { Criteria }
 import ./signatures { Signatures }
 
@@ -11,6 +12,7 @@ pub type Survey {
   criteria: Criteria,
   pub readonly groups: List<Group>,
   group_by_report: Map<Text, Int>,
+  neighborhood: Neighborhood,
   pack_signatures: Map<Text, Signatures>,
 }
 
@@ -27,17 +29,26 @@ pub fn Survey.new(
     for item in group.evidence { group_by_report[item.id] = at }
   }
 
-  Survey { criteria, groups, group_by_report, pack_signatures }
+  neighborhood = Neighborhood(groups, criteria.neighbor_km)
+  Survey { criteria, groups, group_by_report, neighborhood, pack_signatures }
 }
 
 // The position in `groups` of the one that has this report. It's none unless the report is
 // verified.
 pub fn Survey.find(self, report_id: Str) -> Int? { @group_by_report.get(report_id) }
 
+pub fn Survey.neighbors(self, at: Int) -> Set<Int> { @neighborhood.of(at) }
+
 fn Survey.candidate(self, at: Int) -> Candidate {
   group = @groups[at]
-  Candidate { group, signatures: @pack_signatures.get(group.fingerprint()) else Signatures {} }
+  Candidate {
+    group,
+    has_unruled_neighbor: not @neighborhood.of(at, limit: 1).is_empty(),
+    signatures: @pack_signatures.get(group.fingerprint()) else Signatures {},
+  }
 }
+
+pub fn Survey.entry(self, at: Int) -> Entry { @candidate(at).entry(@criteria) }
 
 pub fn Survey.census(self) -> Census {
   Census.of(List.filled_by(@groups.size, at => @candidate(at)), @criteria)

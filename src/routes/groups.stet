@@ -4,13 +4,15 @@ import json { Json }
 import server/http { Request, Response, SignedIn }
 import server/verbs { Verbs }
 import /src/access
-import /src/census { Census }
+import /src/census { Census, Entry }
 import /src/group { Group }
+import /src/location { Position }
 import /src/signatures { Signature, Signatures }
 import /src/state { database, State }
 
 pub fn add_routes(edit router: http.Router<Text>) {
   router.read("GET /seasons/:season_id/census", show_census)
+  router.read("GET /seasons/:season_id/groups/:id", show)
   router.write("PUT /seasons/:season_id/groups/:id/signature", sign)
   router.write("DELETE /seasons/:season_id/groups/:id/signature", withdraw)
 }
@@ -19,6 +21,27 @@ fn show_census(caller: SignedIn<Text>, request: Request, season_id: Str) -> Cens
   database.read(request, state => {
     access.viewer_for(state, caller).check_is_reviewer()
     state.survey(season_id).census()
+  })
+}
+
+// `positions` is by report, and has only those that the caller may read.
+data GroupView is Json { group: Entry, neighbors: List<Text>, positions: Map<Text, Position> }
+
+fn show(caller: SignedIn<Text>, request: Request, season_id: Str, id: Str) -> GroupView {
+  database.read(request, state => {
+    viewer = access.viewer_for(state, caller)
+    viewer.check_is_reviewer()
+    survey = state.survey(season_id)
+    at = error.found(survey.find(id))
+    readable = survey.groups[at].evidence.filter_map(item => {
+      access.read_report(viewer, item.id, state.report(season_id, item.id))
+    })
+
+    GroupView {
+      group: survey.entry(at),
+      neighbors: survey.neighbors(at).keys().sorted().map(other => copy survey.groups[other].id()),
+      positions: Map.of(readable, report => (report.id, report.position)),
+    }
   })
 }
 
