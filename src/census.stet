@@ -8,13 +8,20 @@ import ./season { Criteria }
 import ./signatures { Signatures }
 
 // A group, and what's known about it beyond its own evidence.
-pub data Candidate { group: Group, has_unruled_neighbor: Bool, signatures: Signatures }
+pub data Candidate {
+  group: Group,
+  rulings: List<Text>,
+  has_unruled_neighbor: Bool,
+  has_contradicted_ruling: Bool,
+  signatures: Signatures,
+}
 
 // Why a group isn't counted.
 pub type Obstacle =
   | too_few_wolves
   | too_few_scent_marks
   | unruled_neighbor
+  | contradicted_ruling
   | unsigned_by_norway
   | unsigned_by_sweden
 
@@ -28,6 +35,7 @@ pub data Entry {
   scent_marks: Int,
   obstacles: List<Obstacle>,
   signatures: Signatures,
+  rulings: List<Text>,  // the signed ones that are about this group
   evidence: List<Exhibit>,
 }
 
@@ -41,6 +49,7 @@ fn Candidate.obstacles(self, criteria: Criteria) -> List<Obstacle> {
   if @group.wolves() < criteria.min_wolves { found.push(:too_few_wolves) }
   if @group.scent_marks() < criteria.min_scent_marks { found.push(:too_few_scent_marks) }
   if @has_unruled_neighbor { found.push(:unruled_neighbor) }
+  if @has_contradicted_ruling { found.push(:contradicted_ruling) }
   if @group.reach() is :border {
     if @signatures.norway is none { found.push(:unsigned_by_norway) }
     if @signatures.sweden is none { found.push(:unsigned_by_sweden) }
@@ -58,6 +67,7 @@ pub fn Candidate.entry(self, criteria: Criteria) -> Entry {
     scent_marks: @group.scent_marks(),
     obstacles: @obstacles(criteria),
     signatures: @signatures,
+    rulings: @rulings,
     evidence: @group.evidence.map(item => Exhibit {
       id: item.id,
       country: item.country,

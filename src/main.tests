@@ -264,7 +264,8 @@ test "neighbors aren't counted before a ruling, since they may be one pack" {
     _ = winter.pack(:sweden, 100)
     expect winter.total() == 1
     expect winter.census().json_at("unresolved.1.obstacles") == `["unruled_neighbor"]`
-    expect winter.norway.officer.get("{winter.path}/groups/{west}").text_at("neighbors.0") == east
+    expect winter.norway.officer.get("{winter.path}/groups/{west}").text_at("neighbors.0.id")
+      == east
   })
 }
 

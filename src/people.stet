@@ -20,3 +20,11 @@ pub table Reach.includes(self, country: Country) -> Bool {
   :sweden | :sweden => true
   _       | _       => false
 }
+
+pub fn Reach.joined(self, other: Reach) -> Reach {
+  claim every country: Country {
+    result.includes(country) == (@includes(country) or other.includes(country))
+  }
+
+  if self == other { self } else { :border }
+}

@@ -4,8 +4,9 @@ import ./evidence { Evidence }
 import ./location { Hidden, Position }
 import ./people { Country }
 import ./report { Decision, Observation, Report, Review, Sample, Sign, Trail, WolfCount, WolfId }
+import ./ruling { Finding, Ruling, Verdict }
 import ./season { Criteria, Plan }
-import ./signatures { Signature }
+import ./signatures { Signature, Signatures }
 
 pub const criteria = Criteria {
   link_km: 10,
@@ -56,3 +57,20 @@ pub fn sample(wolf: WolfId) -> Sign { :sample(Sample { wolf }) }
 pub fn trail(wolves: WolfCount) -> Sign { :snow_trail(Trail { wolves }) }
 
 pub fn signature(coordinator: Str) -> Signature { Signature { coordinator, at: Moment.epoch() } }
+
+pub fn signatures(signers: [Country]) -> Signatures {
+  Signatures {
+    norway: if signers.has(:norway) { signature("norway coordinator") } else { none },
+    sweden: if signers.has(:sweden) { signature("sweden coordinator") } else { none },
+  }
+}
+
+pub fn ruling(
+  first_report: Str,
+  verdict: Verdict,
+  second_report: Str,
+  signers: [Country],
+) -> Ruling {
+  finding = Finding { first_report, second_report, verdict, reason: Hidden("") }
+  Ruling { finding, signatures: signatures(signers) }
+}

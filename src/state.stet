@@ -7,7 +7,7 @@ import ./people { Appointment, Country }
 import ./report { Report, Status }
 import ./season { Season }
 import ./signatures { Signatures }
-import ./survey { Survey }
+import ./survey { Dossier, Survey }
 
 // The admin's role in server/members. Everyone else has role 0 there.
 pub const admin_role = 1
@@ -56,7 +56,8 @@ pub fn State.survey(self, season_id: Str) -> Survey {
   }
 
   signed = @pack_signatures.all().under(season_id).to_list()
-  Survey(criteria, evidence, Map.of(signed, ((key, signatures)) => (key.1, signatures)))
+  pack_signatures = Map.of(signed, ((key, signatures)) => (key.1, signatures))
+  Survey(Dossier { criteria, evidence, rulings: [], pack_signatures })
 }
 
 pub State is saved_state.Stored {

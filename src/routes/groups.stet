@@ -24,8 +24,10 @@ fn show_census(caller: SignedIn<Text>, request: Request, season_id: Str) -> Cens
   })
 }
 
+data Neighbor { id: Text, is_ruled_distinct: Bool }
+
 // `positions` is by report, and has only those that the caller may read.
-data GroupView is Json { group: Entry, neighbors: List<Text>, positions: Map<Text, Position> }
+data GroupView is Json { group: Entry, neighbors: List<Neighbor>, positions: Map<Text, Position> }
 
 fn show(caller: SignedIn<Text>, request: Request, season_id: Str, id: Str) -> GroupView {
   database.read(request, state => {
@@ -33,13 +35,16 @@ fn show(caller: SignedIn<Text>, request: Request, season_id: Str, id: Str) -> Gr
     viewer.check_is_reviewer()
     survey = state.survey(season_id)
     at = error.found(survey.find(id))
-    readable = survey.groups[at].evidence.filter_map(item => {
+    readable = survey.group(at).evidence.filter_map(item => {
       access.read_report(viewer, item.id, state.report(season_id, item.id))
     })
 
     GroupView {
       group: survey.entry(at),
-      neighbors: survey.neighbors(at).keys().sorted().map(other => copy survey.groups[other].id()),
+      neighbors: survey.neighbors(at).keys().sorted().map(other => Neighbor {
+        id: survey.group(other).id(),
+        is_ruled_distinct: survey.are_distinct(at, other),
+      }),
       positions: Map.of(readable, report => (report.id, report.position)),
     }
   })
@@ -47,7 +52,7 @@ fn show(caller: SignedIn<Text>, request: Request, season_id: Str, id: Str) -> Gr
 
 fn border_group(state: State, season_id: Str, id: Str) -> Group {
   survey = state.survey(season_id)
-  group = survey.groups[error.found(survey.find(id))]
+  group = survey.group(error.found(survey.find(id)))
   if group.reach() is not :border {
     fail error.conflict("Only a group that crosses the border is signed for.", code: "not_border")
   }

@@ -1,0 +1,33 @@
+// A coordinator's ruling on two neighboring groups.
+import json { Json }
+import ./location { Hidden, Note }
+import ./people { Country, Reach }
+import ./signatures { Signatures }
+
+pub type Verdict = same | distinct
+pub Verdict is Json
+
+// A ruling cites a report from each group. So it follows the groups as they grow, and it lapses if
+// one of those reports is no longer verified.
+pub data Finding { first_report: Text, second_report: Text, verdict: Verdict, reason: Hidden<Note> }
+
+pub data Ruling { finding: Finding, signatures: Signatures }
+
+// Returns whether the ruling can settle a case that concerns these countries.
+pub fn Ruling.is_signed_for(self, reach: Reach) -> Bool {
+  claim result == every country: Country {
+    if reach.includes(country) { @signatures.of(country) is not none }
+  }
+
+  (reach is :sweden or @signatures.norway is not none)
+    and (reach is :norway or @signatures.sweden is not none)
+}
+
+// `contradicted` means that it calls two groups distinct, and they've since become one.
+pub type Standing = in_force | unsigned | lapsed | contradicted
+pub Standing is Json
+
+// What a ruling comes to in a survey. `reach` says who has to sign it, unless it has lapsed.
+pub data Case { standing: Standing, reach: Reach? } where (standing is :lapsed) == (reach is none)
+
+pub const lapsed = Case { standing: :lapsed, reach: none }

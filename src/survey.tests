@@ -1,0 +1,104 @@
+import ./census { Count, Obstacle }
+import ./people { Country }
+import ./report { Sign }
+import ./ruling { Standing, Verdict }
+import ./samples { trail }
+
+fn Dossier.add(edit self, id: Str, country: Country, km: Int, sign: Sign) {
+  report = samples.reviewed(samples.report(country, km, sign), :verified)
+  @evidence.push(Evidence.of(id, report) else panic("it's verified"))
+}
+
+// Packs named a, b, c and so on, which are 20 km apart. So each is a neighbor of the next.
+fn row_of_packs(countries: [Country]) -> Dossier {
+  var dossier = Dossier {
+    criteria: samples.criteria,
+    evidence: [],
+    rulings: [],
+    pack_signatures: Map(),
+  }
+
+  for at, country in countries {
+    name = "abcdef"[at..at + 1]
+    dossier.add(name, country, at * 20, trail(3))
+    dossier.add("{name}2", country, at * 20, :scent_mark)
+  }
+
+  dossier
+}
+
+// Each ruling's id is its position.
+fn Dossier.rule(edit self, first: Str, verdict: Verdict, second: Str, signers: [Country]) {
+  @rulings.push(("{@rulings.size}", samples.ruling(first, verdict, second, signers)))
+}
+
+fn Dossier.count(self) -> Count { Survey(self).census().count }
+fn Dossier.standing(self, id: Str) -> Standing? { Survey(self).case(id)?.standing }
+
+fn Dossier.obstacles(self) -> List<List<Obstacle>> {
+  Survey(self).census().unresolved.map(entry => entry.obstacles)
+}
+
+test "neighbors in one country are settled by that country" {
+  verdict = each(Verdict.all)
+  var dossier = row_of_packs([:norway, :norway])
+  dossier.rule("a", verdict, "b", [:sweden])
+  expect dossier.count().total == 0 and dossier.standing("0") == :unsigned
+
+  dossier.rule("b2", verdict, "a", [:norway])
+  expect dossier.count().norway == if verdict is :same { 1 } else { 2 }
+  expect Survey(dossier).census().packs.all(pack => pack.rulings == ["1"])
+}
+
+test "one country alone can't settle a border case" {
+  var dossier = row_of_packs([:norway, :sweden])
+  dossier.rule("a", each(Verdict.all), "b", [each(Country.all)])
+  expect dossier.obstacles() == [[:unruled_neighbor], [:unruled_neighbor]]
+}
+
+test "both countries can separate neighbors, or make them one border pack" {
+  var apart = row_of_packs([:norway, :sweden]), together = row_of_packs([:norway, :sweden])
+  apart.rule("a", :distinct, "b", Country.all)
+  expect apart.count() == Count { norway: 1, sweden: 1, border: 0, total: 2 }
+
+  together.rule("a", :same, "b", Country.all)
+  expect together.obstacles() == [[:unsigned_by_norway, :unsigned_by_sweden]]
+}
+
+test "a group needs a ruling for each of its neighbors" {
+  var dossier = row_of_packs([:sweden, :sweden, :sweden])
+  dossier.rule("a", :distinct, "b", [:sweden])
+  expect Survey(dossier).census().unresolved.map(entry => entry.id) == ["b", "c"]
+}
+
+test "adding to a border group is a border case" {
+  var dossier = row_of_packs([:norway, :norway, :sweden])
+  dossier.rule("b", :same, "c", Country.all)
+  dossier.rule("a", each(Verdict.all), "b", [:norway])
+  expect Survey(dossier).case("1") == Case { standing: :unsigned, reach: :border }
+}
+
+test "a ruling needs the other country once a group has spread there" {
+  var dossier = row_of_packs([:norway, :norway])
+  dossier.rule("a", :distinct, "b", [:norway])
+  dossier.add("z", :sweden, 25, :scent_mark)
+  expect dossier.count().total == 0 and dossier.standing("0") == :unsigned
+}
+
+test "a ruling lapses with a report that it cites" {
+  var dossier = row_of_packs([:norway, :norway])
+  dossier.rule("a", each(Verdict.all), "no longer verified", [:norway])
+  expect dossier.count().total == 0 and dossier.standing("0") == :lapsed
+}
+
+test "a group that was also ruled to be two is unresolved" {
+  var dossier = row_of_packs([:norway, :norway])
+  dossier.rule("a", :distinct, "b", [:norway])
+  if each(true, false) {
+    for km in [7, 14] { dossier.add("bridge{km}", :norway, km, :scent_mark) }
+  } else {
+    dossier.rule("a", :same, "b", [:norway])
+  }
+
+  expect dossier.obstacles() == [[:contradicted_ruling]] and dossier.standing("0") == :contradicted
+}
