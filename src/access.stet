@@ -5,8 +5,9 @@ import time { Date }
 import server/http
 import server/saved_state { Tx }
 import ./location { Note, Position }
-import ./people { Country, Role }
+import ./people { Country, Reach, Role }
 import ./report { Decision, Observation, Report, Sign, Status }
+import ./ruling { Ruling }
 import ./state { State }
 
 // A caller who has an appointment.
@@ -50,6 +51,12 @@ pub fn Viewer.as_coordinator(self) -> Country {
   }
 
   @country
+}
+
+pub fn Viewer.check_has_say(self, reach: Reach) {
+  if not reach.includes(@as_coordinator()) {
+    fail error.forbidden("That case lies wholly in the other country.", code: "other_country")
+  }
 }
 
 // Refuses anyone but a field officer of the report's country, and refuses its own reporter.
@@ -121,4 +128,12 @@ pub fn read_report(viewer: Viewer, id: Str, report: Report) -> ReportView? {
       note: review.note.disclose(),
     }),
   }
+}
+
+// A ruling's reason may name the places in its evidence, which any coordinator may know.
+pub fn read_reason(viewer: Viewer, ruling: Ruling) -> Note {
+  claim succeeds == (viewer.role is :coordinator)
+
+  _ = viewer.as_coordinator()
+  ruling.finding.reason.disclose()
 }

@@ -16,10 +16,11 @@ import ./routes/appointments
 import ./routes/seasons
 import ./routes/reports
 import ./routes/groups
+import ./routes/rulings
 import ./state { admin_role, database }
 
 // A stored position or note gets out in no other way, whichever route asks for it.
-claim never uses location.Hidden.disclose except [access.read_report]
+claim never uses location.Hidden.disclose except [access.read_report, access.read_reason]
 
 fn add_routes(edit router: http.Router<Text>) {
   accounts.add_routes(edit router)
@@ -27,6 +28,7 @@ fn add_routes(edit router: http.Router<Text>) {
   seasons.add_routes(edit router)
   reports.add_routes(edit router)
   groups.add_routes(edit router)
+  rulings.add_routes(edit router)
   router.health("/healthz", () => true)
 }
 

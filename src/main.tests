@@ -283,3 +283,62 @@ test "a group shows only the positions that its viewer may read" {
     expect winter.sweden.tracker.get(path).status() == 403
   })
 }
+
+test "a border case is settled only while both countries have signed one ruling" {
+  with_server(() => {
+    winter = open_winter()
+    (norway, sweden) = (winter.norway.coordinator, winter.sweden.coordinator)
+    (west, east) = (winter.pack(:norway, 0), winter.pack(:sweden, 20))
+
+    // They disagree at first.
+    id = winter.rule(norway, west, "distinct", east).text_at("id")
+    expect winter.rule(sweden, west, "same", east).text_at("standing") == "unsigned"
+    expect winter.total() == 0
+    expect sweden.get("{winter.path}/rulings?standing=unsigned").int_at("rulings.size") == 2
+
+    expect winter.countersign(sweden, id).status() == 200
+    expect winter.census().json_at("count") == `{"norway":1,"sweden":1,"border":0,"total":2}`
+    expect sweden.get("{winter.path}/rulings?standing=unsigned").int_at("rulings.size") == 1
+
+    expect norway.delete("{winter.path}/rulings/{id}/signature").status() == 204
+    expect winter.total() == 0
+  })
+}
+
+test "an unverified report doesn't separate two packs" {
+  with_server(() => {
+    winter = open_winter()
+    team = winter.norway
+    (south, north) = (winter.pack(:norway, 0), winter.pack(:norway, 20))
+    cited = winter.file(:norway, 21, trail(4))
+    expect winter.rule(team.coordinator, south, "distinct", cited).text_at("error")
+      == "not_verified"
+
+    _ = winter.review(team.officer, cited, "verified")
+    id = winter.rule(team.coordinator, south, "distinct", cited).text_at("id")
+    expect winter.total() == 2
+
+    _ = winter.review(team.officer, cited, "rejected")
+    expect winter.total() == 0
+    expect team.coordinator.get("{winter.path}/rulings/{id}").text_at("standing") == "lapsed"
+    expect winter.countersign(team.coordinator, id).text_at("error") == "not_verified"
+    expect winter.rule(team.coordinator, south, "distinct", north).text_at("standing") == "in_force"
+  })
+}
+
+test "a ruling is on two neighbors, by a coordinator of a country that they're in" {
+  with_server(() => {
+    winter = open_winter()
+    (norway, sweden) = (winter.norway, winter.sweden)
+    (a, b, far) = (winter.pack(:norway, 0), winter.pack(:norway, 20), winter.pack(:norway, 100))
+    expect winter.rule(norway.coordinator, a, "same", far).text_at("error") == "not_neighbors"
+    expect winter.rule(norway.coordinator, a, "distinct", a).text_at("error") == "not_neighbors"
+    expect winter.rule(norway.officer, a, "same", b).text_at("error") == "not_coordinator"
+    expect winter.rule(sweden.coordinator, a, "same", b).text_at("error") == "other_country"
+
+    id = winter.rule(norway.coordinator, a, "same", b).text_at("id")
+    expect winter.countersign(sweden.coordinator, id).text_at("error") == "other_country"
+    expect norway.officer.get("{winter.path}/rulings/{id}").status() == 403
+    expect winter.total() == 2
+  })
+}

@@ -103,3 +103,17 @@ pub fn Winter.sign(self, coordinator: TestClient, id: Str) -> Reply {
   reviewed = json.object().put("fingerprint", entry.fingerprint).finish()
   coordinator.put("{@path}/groups/{id}/signature", reviewed)
 }
+
+pub fn Winter.rule(self, coordinator: TestClient, first: Str, verdict: Str, second: Str) -> Reply {
+  body = json.object()
+    .put("first_report", first)
+    .put("second_report", second)
+    .put("verdict", verdict)
+    .put("reason", "tracked on both shores of the lake")
+    .finish()
+  coordinator.post("{@path}/rulings", body)
+}
+
+pub fn Winter.countersign(self, coordinator: TestClient, ruling_id: Str) -> Reply {
+  coordinator.put("{@path}/rulings/{ruling_id}/signature", "")
+}

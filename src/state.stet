@@ -5,6 +5,7 @@ import server/store
 import ./evidence { Evidence }
 import ./people { Appointment, Country }
 import ./report { Report, Status }
+import ./ruling { Ruling }
 import ./season { Season }
 import ./signatures { Signatures }
 import ./survey { Dossier, Survey }
@@ -31,6 +32,7 @@ pub type State {
   pub appointments: store.Table<Text, Appointment> = store.Table(),  // by member
   pub seasons: store.Table<Text, Season> = store.Table(),
   pub reports: store.Table<Key, Report, store.InMemory, ReportIndexes> = store.Table(),
+  pub rulings: store.Table<Key, Ruling> = store.Table(),
   pub pack_signatures: store.Table<Key, Signatures> = store.Table(),  // by fingerprint
 }
 
@@ -44,6 +46,10 @@ pub fn State.report(self, season_id: Str, id: Str) -> Report {
   error.found(@reports.get((season_id, id)))
 }
 
+pub fn State.ruling(self, season_id: Str, id: Str) -> Ruling {
+  error.found(@rulings.get((season_id, id)))
+}
+
 pub fn State.count_reports(self, season_id: Str, status: Status) -> Int {
   @reports.count_by(it => it.status, (season_id, status.name))
 }
@@ -55,9 +61,10 @@ pub fn State.survey(self, season_id: Str) -> Survey {
     evidence.push(Evidence.of(row.key().1, row.value()) else panic("the index says it's verified"))
   }
 
+  rulings = @rulings.all().under(season_id).to_list().map(((key, ruling)) => (key.1, ruling))
   signed = @pack_signatures.all().under(season_id).to_list()
   pack_signatures = Map.of(signed, ((key, signatures)) => (key.1, signatures))
-  Survey(Dossier { criteria, evidence, rulings: [], pack_signatures })
+  Survey(Dossier { criteria, evidence, rulings, pack_signatures })
 }
 
 pub State is saved_state.Stored {
@@ -65,7 +72,7 @@ pub State is saved_state.Stored {
 
   fn rules(before: State, after: State, edit tx: Tx) {
     // A new table won't compile until it's listed here.
-    State { appointments, seasons, reports, pack_signatures } = after
+    State { appointments, seasons, reports, rulings, pack_signatures } = after
     author = before.appointments.get(tx.user_id)
 
     by_admin = appointments.all_changes(before.appointments, (_, _, _) => tx.role >= admin_role)
@@ -105,9 +112,26 @@ pub State is saved_state.Stored {
     )
     proved require kept_reviews
 
+    findings_are_fixed = rulings.all_changes(before.rulings, (_, was, now) => match was {
+      some(ruling) => now?.finding == ruling.finding
+      none => author?.role == :coordinator
+    })
+
+    kept_findings =
+      tx.keeps_rule("a coordinator makes a ruling, and it's never altered", findings_are_fixed)
+    proved require kept_findings
+
     signed_fairly = pack_signatures.all_changes(before.pack_signatures, (_, was, now) => {
       is_fair_signing(was else Signatures {}, now else Signatures {}, tx.user_id, author)
     })
+      and rulings.all_changes(before.rulings, (_, was, now) => {
+        is_fair_signing(
+          was?.signatures else Signatures {},
+          now?.signatures else Signatures {},
+          tx.user_id,
+          author,
+        )
+      })
 
     kept_signatures =
       tx.keeps_rule("a country's signature is up to its own coordinators", signed_fairly)

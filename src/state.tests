@@ -99,3 +99,18 @@ test "a country's signature is up to its own coordinators" {
   expect is_allowed(before, "norway coordinator", state => state.pack_signatures.remove(key))
   expect not is_allowed(before, "sweden coordinator", state => state.pack_signatures.remove(key))
 }
+
+test "a coordinator makes a ruling, which is never altered, and signs it for one country" {
+  key: Key = ("winter", "ruling")
+  (unsigned, signed) =
+    (samples.ruling("a", :same, "b", []), samples.ruling("a", :same, "b", [:norway]))
+  expect is_allowed(staffed(), "norway coordinator", state => state.rulings.put(key, signed))
+  expect not is_allowed(staffed(), "sweden coordinator", state => state.rulings.put(key, signed))
+  expect not is_allowed(staffed(), "norway officer", state => state.rulings.put(key, unsigned))
+
+  var before = staffed()
+  before.rulings.put(key, signed)
+  reversed = samples.ruling("a", :distinct, "b", [:norway])
+  expect not is_allowed(before, "norway coordinator", state => state.rulings.put(key, reversed))
+  expect not is_allowed(before, "norway coordinator", state => state.rulings.remove(key))
+}

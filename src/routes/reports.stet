@@ -9,6 +9,7 @@ import /src/location { Hidden, Note, Position }
 import /src/people { Country }
 import /src/report { Decision, Observation, Report, Review, Sign, Status }
 import /src/state { database }
+import ./paging { PageSize }
 
 pub fn add_routes(edit router: http.Router<Text>) {
   router.write("POST /seasons/:season_id/reports", file)
@@ -64,7 +65,6 @@ fn view(viewer: Viewer, id: Str, report: Report) -> ReportView {
   error.found(access.read_report(viewer, id, report))
 }
 
-type PageSize = Int where 1 <= it <= 200
 data Wanted is http.Query { status: Status?, from: Text = "", limit: PageSize = 50 }
 
 data ReportPage { reports: List<ReportView>, next: Text? }

@@ -1,0 +1,144 @@
+// Coordinators' rulings on whether neighboring groups are distinct.
+import error
+import json { Json }
+import server/http { Created, Reply, Request, Response, SignedIn }
+import server/verbs { Verbs }
+import /src/access { Viewer }
+import /src/location { Hidden, Note }
+import /src/people { Reach }
+import /src/ruling { Case, Finding, Ruling, Standing, Verdict }
+import /src/signatures { Signature, Signatures }
+import /src/state { database }
+import /src/survey { Survey }
+import ./paging { PageSize }
+
+pub fn add_routes(edit router: http.Router<Text>) {
+  router.write("POST /seasons/:season_id/rulings", make)
+  router.read("GET /seasons/:season_id/rulings", list)
+  router.read("GET /seasons/:season_id/rulings/:id", show)
+  router.write("PUT /seasons/:season_id/rulings/:id/signature", sign)
+  router.write("DELETE /seasons/:season_id/rulings/:id/signature", withdraw)
+}
+
+data RulingView is Json {
+  id: Text,
+  first_report: Text,
+  second_report: Text,
+  verdict: Verdict,
+  reason: Note,
+  signatures: Signatures,
+  standing: Standing,
+  reach: Reach?,
+}
+
+fn case_of(survey: Survey, id: Str) -> Case {
+  survey.case(id) else panic("a survey has each of its season's rulings")
+}
+
+fn view(viewer: Viewer, survey: Survey, id: Str, ruling: Ruling) -> RulingView {
+  Finding { first_report, second_report, verdict, .. } = ruling.finding
+  Case { standing, reach } = case_of(survey, id)
+  reason = access.read_reason(viewer, ruling)
+  RulingView {
+    id,
+    first_report,
+    second_report,
+    verdict,
+    reason,
+    signatures: ruling.signatures,
+    standing,
+    reach,
+  }
+}
+
+fn unverified() -> error.Error {
+  error.conflict("A ruling has to cite two verified reports of its season.", code: "not_verified")
+}
+
+data NewRuling is Json { first_report: Text, second_report: Text, verdict: Verdict, reason: Note }
+
+const max_rulings = 20_000  // in one season
+
+// Making a ruling also signs it for the coordinator's own country.
+fn make(caller: SignedIn<Text>, request: Request, season_id: Str, new: NewRuling) -> Response {
+  database.write(request, caller, (state, tx) => {
+    viewer = access.writer_for(state, tx)
+    country = viewer.as_coordinator()
+    survey = state.survey(season_id)
+    first = survey.find(new.first_report) else fail unverified()
+    second = survey.find(new.second_report) else fail unverified()
+    if not survey.neighbors(first).has(second) {
+      fail error.conflict("Those reports aren't in two neighboring groups.", code: "not_neighbors")
+    }
+
+    viewer.check_has_say(survey.group(first).reach().joined(survey.group(second).reach()))
+    if state.rulings.count_under(season_id) >= max_rulings {
+      fail error.conflict("This season has too many rulings.", code: "over_quota")
+    }
+
+    NewRuling { first_report, second_report, verdict, reason } = new
+    ruling = Ruling {
+      finding: Finding { first_report, second_report, verdict, reason: Hidden(reason) },
+      signatures: Signatures {}.signed(country, Signature { coordinator: tx.user_id, at: tx.now }),
+    }
+
+    id = tx.new_id()
+    state.rulings.insert((season_id, id), ruling)
+    Created(view(viewer, state.survey(season_id), id, ruling)).respond()
+  })
+}
+
+data Wanted is http.Query { standing: Standing?, from: Text = "", limit: PageSize = 50 }
+
+data RulingPage { rulings: List<RulingView>, next: Text? }
+RulingPage is Json { writes_null = true }
+
+fn list(caller: SignedIn<Text>, request: Request, season_id: Str, wanted: Wanted) -> RulingPage {
+  database.read(request, state => {
+    viewer = access.viewer_for(state, caller)
+    _ = viewer.as_coordinator()
+    survey = state.survey(season_id)
+    rows = state.rulings.all().under(season_id)
+    page = rows.page(wanted.from, wanted.limit, ((_, id), ruling) => {
+      if wanted.standing is some(standing) and case_of(survey, id).standing != standing {
+        return none
+      }
+
+      view(viewer, survey, id, ruling)
+    })
+
+    RulingPage { rulings: page.items, next: page.next }
+  })
+}
+
+fn show(caller: SignedIn<Text>, request: Request, season_id: Str, id: Str) -> RulingView {
+  database.read(request, state => {
+    viewer = access.viewer_for(state, caller)
+    _ = viewer.as_coordinator()
+    view(viewer, state.survey(season_id), id, state.ruling(season_id, id))
+  })
+}
+
+fn sign(caller: SignedIn<Text>, request: Request, season_id: Str, id: Str) -> Response {
+  database.write(request, caller, (state, tx) => {
+    viewer = access.writer_for(state, tx)
+    country = viewer.as_coordinator()
+    var ruling = state.ruling(season_id, id)
+    viewer.check_has_say(case_of(state.survey(season_id), id).reach else fail unverified())
+    ruling.signatures =
+      ruling.signatures.signed(country, Signature { coordinator: tx.user_id, at: tx.now })
+    state.rulings.put((season_id, id), ruling)
+    http.json_of(200, ruling.signatures)
+  })
+}
+
+// The ruling stays on record, but has no force without a signature that it needs.
+fn withdraw(caller: SignedIn<Text>, request: Request, season_id: Str, id: Str) -> Response {
+  database.write(request, caller, (state, tx) => {
+    country = access.writer_for(state, tx).as_coordinator()
+    var ruling = state.ruling(season_id, id)
+    ruling.signatures = ruling.signatures.withdrawn(country)
+    state.rulings.put((season_id, id), ruling)
+    http.empty(204)
+  })
+}
