@@ -117,3 +117,15 @@ pub fn Winter.rule(self, coordinator: TestClient, first: Str, verdict: Str, seco
 pub fn Winter.countersign(self, coordinator: TestClient, ruling_id: Str) -> Reply {
   coordinator.put("{@path}/rulings/{ruling_id}/signature", "")
 }
+
+pub fn Winter.consent(self, coordinator: TestClient, revision: Int) -> Reply {
+  coordinator.put("{@path}/closing", json.object().put("revision", revision).finish())
+}
+
+pub fn Winter.revision(self) -> Int { @census().int_at("revision") }
+
+pub fn Winter.close(self) {
+  for team in [@norway, @sweden] {
+    expect @consent(team.coordinator, @revision()).status() == 200
+  }
+}

@@ -2,6 +2,7 @@
 import json { Json }
 import time { Date }
 import ./location { Kilometers }
+import ./signatures { Signatures }
 
 pub type Name = Text where not it.is_blank() and it.char_count() <= 100, "takes 1 to 100 characters"
 
@@ -27,4 +28,10 @@ pub type PackSize = Int where it >= 2, "a pack has at least 2 wolves"
 pub data Plan is Json { name: Name, first_day: Date, last_day: Date, criteria: Criteria }
   where first_day <= last_day, "last_day can't be before first_day"
 
-pub data Season { plan: Plan }
+// `revision` goes up with each review, ruling or signature that may alter the census. `closing` is
+// the countries' consent to close the season at this revision.
+pub data Season { plan: Plan, revision: Size = 0, closing: Signatures = Signatures {} }
+
+pub fn Season.is_closed(self) -> Bool {
+  @closing.norway is not none and @closing.sweden is not none
+}

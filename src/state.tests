@@ -59,7 +59,7 @@ test "a report is in its reporter's name, and is never altered" {
 
 fn may_verify(before: State, user_id: Str, named_officer: Str) -> Bool {
   report = samples.reviewed(before.report("winter", "filed"), :verified, named_officer)
-  is_allowed(before, user_id, state => state.reports.put(filed, report))
+  is_allowed(before, user_id, state => state.save_review("winter", "filed", report))
 }
 
 test "a report is reviewed by its country's officer, and not its reporter" {
@@ -80,37 +80,124 @@ test "a country's signature is up to its own coordinators" {
   expect is_allowed(
     staffed(),
     "norway coordinator",
-    state => state.pack_signatures.put(key, signed),
+    state => state.save_signatures("winter", "fingerprint", signed),
   )
   for user_id in ["sweden coordinator", "norway officer"] {
     forged = Signatures { norway: samples.signature(user_id) }
-    expect not is_allowed(staffed(), user_id, state => state.pack_signatures.put(key, forged))
+    expect not is_allowed(
+      staffed(),
+      user_id,
+      state => state.save_signatures("winter", "fingerprint", forged),
+    )
   }
 
   misnamed = Signatures { norway: samples.signature("someone else") }
   expect not is_allowed(
     staffed(),
     "norway coordinator",
-    state => state.pack_signatures.put(key, misnamed),
+    state => state.save_signatures("winter", "fingerprint", misnamed),
   )
 
   var before = staffed()
   before.pack_signatures.put(key, signed)
-  expect is_allowed(before, "norway coordinator", state => state.pack_signatures.remove(key))
-  expect not is_allowed(before, "sweden coordinator", state => state.pack_signatures.remove(key))
+  expect is_allowed(
+    before,
+    "norway coordinator",
+    state => state.save_signatures("winter", "fingerprint", Signatures {}),
+  )
+  expect not is_allowed(
+    before,
+    "sweden coordinator",
+    state => state.save_signatures("winter", "fingerprint", Signatures {}),
+  )
 }
 
 test "a coordinator makes a ruling, which is never altered, and signs it for one country" {
   key: Key = ("winter", "ruling")
   (unsigned, signed) =
     (samples.ruling("a", :same, "b", []), samples.ruling("a", :same, "b", [:norway]))
-  expect is_allowed(staffed(), "norway coordinator", state => state.rulings.put(key, signed))
-  expect not is_allowed(staffed(), "sweden coordinator", state => state.rulings.put(key, signed))
-  expect not is_allowed(staffed(), "norway officer", state => state.rulings.put(key, unsigned))
+  expect is_allowed(
+    staffed(),
+    "norway coordinator",
+    state => state.save_ruling("winter", "ruling", signed),
+  )
+  expect not is_allowed(
+    staffed(),
+    "sweden coordinator",
+    state => state.save_ruling("winter", "ruling", signed),
+  )
+  expect not is_allowed(
+    staffed(),
+    "norway officer",
+    state => state.save_ruling("winter", "ruling", unsigned),
+  )
 
   var before = staffed()
   before.rulings.put(key, signed)
   reversed = samples.ruling("a", :distinct, "b", [:norway])
-  expect not is_allowed(before, "norway coordinator", state => state.rulings.put(key, reversed))
-  expect not is_allowed(before, "norway coordinator", state => state.rulings.remove(key))
+  expect not is_allowed(
+    before,
+    "norway coordinator",
+    state => state.save_ruling("winter", "ruling", reversed),
+  )
+  expect not is_allowed(before, "norway coordinator", state => {
+    state.revise("winter")
+    state.rulings.remove(key)
+  })
+}
+
+fn State.consent(edit self, country: Country) {
+  @consent_to_close("winter", country, samples.signature("{country.name} coordinator"))
+}
+
+test "a season closes only as both countries last saw it" {
+  expect not is_allowed(staffed(), "sweden coordinator", state => {
+    for country in Country.all { state.consent(country) }
+  })
+
+  var before = staffed()
+  before.consent(:norway)
+  expect is_allowed(before, "sweden coordinator", state => state.consent(:sweden))
+
+  // None of these may leave Norway's consent standing.
+  verified = samples.reviewed(before.report("winter", "filed"), :verified, "norway officer")
+  ruling = samples.ruling("a", :same, "b", [:sweden])
+  expect not is_allowed(before, "norway officer", state => state.reports.put(filed, verified))
+  expect not is_allowed(before, "sweden coordinator", state => state.rulings.put(filed, ruling))
+  expect not is_allowed(
+    before,
+    "sweden coordinator",
+    state => state.pack_signatures.put(filed, ruling.signatures),
+  )
+  expect not is_allowed(before, "sweden coordinator", state => {
+    _ = state.seasons.update("winter", winter => { winter.revision += 1 })
+  })
+}
+
+test "nothing in a closed season changes" {
+  var closed = staffed()
+  for country in Country.all { closed.consent(country) }
+  late = samples.report(:norway, 5, :scent_mark)
+  expect not is_allowed(
+    closed,
+    "norway tracker",
+    state => state.reports.put(("winter", "late"), late),
+  )
+  expect not is_allowed(closed, "norway coordinator", state => state.censuses.remove("winter"))
+  expect not is_allowed(closed, "norway coordinator", state => {
+    _ = state.seasons.update("winter", winter => {
+      winter.closing = winter.closing.withdrawn(:norway)
+    })
+  })
+}
+
+test "a census is stored just when its season closes" {
+  var before = staffed()
+  before.consent(:norway)
+  census = before.survey("winter").census()
+  expect not is_allowed(before, "sweden coordinator", state => state.censuses.put("winter", census))
+  expect not is_allowed(before, "sweden coordinator", state => {
+    state.consent(:sweden)
+    state.censuses.remove("winter")
+  })
 }

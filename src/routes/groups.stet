@@ -1,5 +1,6 @@
 // The count, and the groups that it's made from. A path names a group by any of its reports.
 import error
+import format
 import json { Json }
 import server/http { Request, Response, SignedIn }
 import server/verbs { Verbs }
@@ -7,7 +8,7 @@ import /src/access
 import /src/census { Census, Entry }
 import /src/group { Group }
 import /src/location { Position }
-import /src/signatures { Signature, Signatures }
+import /src/signatures { Signature }
 import /src/state { database, State }
 
 pub fn add_routes(edit router: http.Router<Text>) {
@@ -17,10 +18,30 @@ pub fn add_routes(edit router: http.Router<Text>) {
   router.write("DELETE /seasons/:season_id/groups/:id/signature", withdraw)
 }
 
-fn show_census(caller: SignedIn<Text>, request: Request, season_id: Str) -> Census {
+data CensusView is Json {
+  is_final: Bool,
+  revision: Int,
+  pending_reports: Int,
+  census: format.Flat<Census>,
+}
+
+fn show_census(caller: SignedIn<Text>, request: Request, season_id: Str) -> CensusView {
   database.read(request, state => {
-    access.viewer_for(state, caller).check_is_reviewer()
-    state.survey(season_id).census()
+    viewer = access.viewer_for(state, caller)
+    season = state.season(season_id)
+    census = if season.is_closed() {
+      state.censuses.get(season_id) else panic("closing a season stores its census")
+    } else {
+      viewer.check_is_reviewer()
+      state.survey(season_id).census()
+    }
+
+    CensusView {
+      is_final: season.is_closed(),
+      revision: season.revision,
+      pending_reports: state.count_reports(season_id, :pending),
+      census: format.Flat(census),
+    }
   })
 }
 
@@ -75,9 +96,9 @@ fn sign(
       fail error.conflict("The group's evidence has changed. Look again.", code: "out_of_date")
     }
 
-    earlier = state.pack_signatures.get((season_id, reviewed.fingerprint)) else Signatures {}
+    earlier = state.signatures_for(season_id, reviewed.fingerprint)
     signatures = earlier.signed(country, Signature { coordinator: tx.user_id, at: tx.now })
-    state.pack_signatures.put((season_id, reviewed.fingerprint), signatures)
+    state.save_signatures(season_id, reviewed.fingerprint, signatures)
     http.json_of(200, signatures)
   })
 }
@@ -86,8 +107,8 @@ fn withdraw(caller: SignedIn<Text>, request: Request, season_id: Str, id: Str) -
   database.write(request, caller, (state, tx) => {
     country = access.writer_for(state, tx).as_coordinator()
     fingerprint = border_group(state, season_id, id).fingerprint()
-    earlier = state.pack_signatures.get((season_id, fingerprint)) else Signatures {}
-    state.pack_signatures.put((season_id, fingerprint), earlier.withdrawn(country))
+    earlier = state.signatures_for(season_id, fingerprint)
+    state.save_signatures(season_id, fingerprint, earlier.withdrawn(country))
     http.empty(204)
   })
 }

@@ -31,7 +31,7 @@ const max_reports_per_person = 10_000  // in one season
 fn file(caller: SignedIn<Text>, request: Request, season_id: Str, new: NewReport) -> Response {
   database.write(request, caller, (state, tx) => {
     viewer = access.writer_for(state, tx)
-    plan = state.season(season_id).plan
+    plan = state.open_season(season_id).plan
     if not plan.first_day <= new.observed_on <= plan.last_day {
       fail error.bad_request("That day isn't in the season.", code: "outside_season")
     }
@@ -115,7 +115,7 @@ fn review(
       note: Hidden(new.note),
     }
 
-    state.reports.put((season_id, id), report)
+    state.save_review(season_id, id, report)
     if state.count_reports(season_id, :verified) > max_verified_reports {
       fail error.conflict("This season has too many verified reports.", code: "over_quota")
     }

@@ -83,7 +83,7 @@ fn make(caller: SignedIn<Text>, request: Request, season_id: Str, new: NewRuling
     }
 
     id = tx.new_id()
-    state.rulings.insert((season_id, id), ruling)
+    state.add_ruling(season_id, id, ruling)
     Created(view(viewer, state.survey(season_id), id, ruling)).respond()
   })
 }
@@ -127,7 +127,7 @@ fn sign(caller: SignedIn<Text>, request: Request, season_id: Str, id: Str) -> Re
     viewer.check_has_say(case_of(state.survey(season_id), id).reach else fail unverified())
     ruling.signatures =
       ruling.signatures.signed(country, Signature { coordinator: tx.user_id, at: tx.now })
-    state.rulings.put((season_id, id), ruling)
+    state.save_ruling(season_id, id, ruling)
     http.json_of(200, ruling.signatures)
   })
 }
@@ -138,7 +138,7 @@ fn withdraw(caller: SignedIn<Text>, request: Request, season_id: Str, id: Str) -
     country = access.writer_for(state, tx).as_coordinator()
     var ruling = state.ruling(season_id, id)
     ruling.signatures = ruling.signatures.withdrawn(country)
-    state.rulings.put((season_id, id), ruling)
+    state.save_ruling(season_id, id, ruling)
     http.empty(204)
   })
 }

@@ -1,4 +1,4 @@
-// Opening seasons and looking them up.
+// Opening seasons, looking them up and closing them.
 import error
 import json { Json }
 import time { Date }
@@ -6,6 +6,7 @@ import server/http { Created, Reply, Request, Response, SignedIn }
 import server/verbs { Verbs }
 import /src/access
 import /src/season { Criteria, Name, Plan, Season }
+import /src/signatures { Signature, Signatures }
 import /src/state { database }
 
 pub fn add_routes(edit router: http.Router<Text>) {
@@ -13,6 +14,8 @@ pub fn add_routes(edit router: http.Router<Text>) {
   router.write("POST /seasons", open)
   router.read("GET /seasons", list)
   router.read("GET /seasons/:season_id", show)
+  router.write("PUT /seasons/:season_id/closing", consent_to_close)
+  router.write("DELETE /seasons/:season_id/closing", withdraw_consent)
 }
 
 data SeasonView is Json {
@@ -21,13 +24,23 @@ data SeasonView is Json {
   first_day: Date,
   last_day: Date,
   criteria: Criteria,
+  closing: Signatures,
+  is_closed: Bool,
 }
 
 data SeasonList is Json { seasons: List<SeasonView> }
 
 fn view(id: Str, season: Season) -> SeasonView {
   Plan { name, first_day, last_day, criteria } = season.plan
-  SeasonView { id, name, first_day, last_day, criteria }
+  SeasonView {
+    id,
+    name,
+    first_day,
+    last_day,
+    criteria,
+    closing: season.closing,
+    is_closed: season.is_closed(),
+  }
 }
 
 const max_seasons = 1_000
@@ -56,5 +69,34 @@ fn show(caller: SignedIn<Text>, request: Request, season_id: Str) -> SeasonView 
   database.read(request, state => {
     _ = access.viewer_for(state, caller)
     view(season_id, state.season(season_id))
+  })
+}
+
+// The revision of the census that the coordinator agrees to.
+data Consent is Json { revision: Int }
+
+fn consent_to_close(
+  caller: SignedIn<Text>,
+  request: Request,
+  season_id: Str,
+  consent: Consent,
+) -> Response {
+  database.write(request, caller, (state, tx) => {
+    country = access.writer_for(state, tx).as_coordinator()
+    if state.open_season(season_id).revision != consent.revision {
+      fail error.conflict("The census has changed. Look again.", code: "out_of_date")
+    }
+
+    state.consent_to_close(season_id, country, Signature { coordinator: tx.user_id, at: tx.now })
+    http.json_of(200, view(season_id, state.season(season_id)))
+  })
+}
+
+fn withdraw_consent(caller: SignedIn<Text>, request: Request, season_id: Str) -> Response {
+  database.write(request, caller, (state, tx) => {
+    country = access.writer_for(state, tx).as_coordinator()
+    season = state.open_season(season_id)
+    state.seasons.put(season_id, Season { ..season, closing: season.closing.withdrawn(country) })
+    http.empty(204)
   })
 }
