@@ -1,4 +1,6 @@
-// The stored data, and the rules that every change to it has to follow.
+// The stored data. state_rules.stet has the rules that every change to it has to follow.
+part state_rules
+
 import error
 import server/saved_state { Tx }
 import server/store
@@ -125,137 +127,4 @@ pub fn State.consent_to_close(edit self, season_id: Str, country: Country, signa
   season.closing = season.closing.signed(country, signature)
   if season.is_closed() { @censuses.insert(season_id, @survey(season_id).census()) }
   @seasons.put(season_id, season)
-}
-
-// ## Rules
-
-pub State is saved_state.Stored {
-  keeps_members = true
-
-  fn rules(before: State, after: State, edit tx: Tx) {
-    // A new table won't compile until it's listed here.
-    State { appointments, seasons, reports, rulings, pack_signatures, censuses } = after
-    author = before.appointments.get(tx.user_id)
-
-    by_admin = appointments.all_changes(before.appointments, (_, _, _) => tx.role >= admin_role)
-    tx.guard_rule("only the admin appoints and dismisses", by_admin)
-
-    plans_are_fixed = seasons.all_changes(before.seasons, (_, was, now) => match was {
-      some(season) => now?.plan == season.plan
-      none => author?.role == :coordinator
-    })
-
-    kept_plans =
-      tx.keeps_rule("a coordinator opens a season, and its plan is fixed", plans_are_fixed)
-    proved require kept_plans
-
-    observations_are_fixed = reports.all_changes(before.reports, (_, was, now) => match was {
-      some(report) => now?.observation == report.observation
-      none => now?.observation.reporter == tx.user_id
-    })
-
-    kept_observations = tx.keeps_rule(
-      "a report is in its reporter's name, and is never altered",
-      observations_are_fixed,
-    )
-    proved require kept_observations
-
-    reviewed_fairly = reports.all_changes(before.reports, (_, was, now) => {
-      Report { observation, review } = now else return true
-      review == was?.review
-        or (review?.officer == tx.user_id
-          and observation.reporter != tx.user_id
-          and author == Appointment { role: :officer, country: observation.country })
-    })
-
-    kept_reviews = tx.keeps_rule(
-      "a report is reviewed by its country's officer, and not its reporter",
-      reviewed_fairly,
-    )
-    proved require kept_reviews
-
-    findings_are_fixed = rulings.all_changes(before.rulings, (_, was, now) => match was {
-      some(ruling) => now?.finding == ruling.finding
-      none => author?.role == :coordinator
-    })
-
-    kept_findings =
-      tx.keeps_rule("a coordinator makes a ruling, and it's never altered", findings_are_fixed)
-    proved require kept_findings
-
-    signed_fairly = pack_signatures.all_changes(before.pack_signatures, (_, was, now) => {
-      is_fair_signing(was else Signatures {}, now else Signatures {}, tx.user_id, author)
-    })
-      and rulings.all_changes(before.rulings, (_, was, now) => {
-        is_fair_signing(
-          was?.signatures else Signatures {},
-          now?.signatures else Signatures {},
-          tx.user_id,
-          author,
-        )
-      })
-
-    kept_signatures =
-      tx.keeps_rule("a country's signature is up to its own coordinators", signed_fairly)
-    proved require kept_signatures
-
-    closed_fairly = seasons.all_changes(before.seasons, (_, was, now) => {
-      season = now else return true
-      earlier = if was is some(it) and it.revision == season.revision {
-        it.closing
-      } else {
-        Signatures {}
-      }
-
-      season.revision >= (was?.revision else 0)
-        and is_fair_signing(earlier, season.closing, tx.user_id, author)
-    })
-      and reports.all_changes(
-        before.reports,
-        (key, was, now) => was?.review == now?.review or is_revised(before, after, key.0),
-      )
-      and rulings.all_changes(before.rulings, (key, _, _) => is_revised(before, after, key.0))
-      and pack_signatures.all_changes(
-        before.pack_signatures,
-        (key, _, _) => is_revised(before, after, key.0),
-      )
-
-    kept_closing =
-      tx.keeps_rule("a season closes only as both countries last saw it", closed_fairly)
-    proved require kept_closing
-
-    only_open_seasons = seasons.all_old_rows(before.seasons, season => not season.is_closed())
-      and reports.all_changes(before.reports, (key, _, _) => before.is_open(key.0))
-      and rulings.all_changes(before.rulings, (key, _, _) => before.is_open(key.0))
-      and pack_signatures.all_changes(before.pack_signatures, (key, _, _) => before.is_open(key.0))
-      and censuses.all_changes(before.censuses, (id, _, _) => before.is_open(id))
-
-    kept_closed = tx.keeps_rule("nothing in a closed season changes", only_open_seasons)
-    proved require kept_closed
-
-    census_at_closing = censuses.all_changes(before.censuses, (id, _, _) => not after.is_open(id))
-      and seasons.all_changes(before.seasons, (id, _, _) => after.is_open(id) or censuses.has(id))
-
-    kept_census = tx.keeps_rule("a census is stored just when its season closes", census_at_closing)
-    proved require kept_census
-  }
-}
-
-// Returns whether each signature that differs was withdrawn by a coordinator of its country, or
-// given by one in their own name.
-fn is_fair_signing(was: Signatures, now: Signatures, user_id: Str, author: Appointment?) -> Bool {
-  [Country.norway, Country.sweden].all(country => {
-    signature = now.of(country)
-    signature == was.of(country)
-      or (author == Appointment { role: :coordinator, country }
-        and (signature is none or signature?.coordinator == user_id))
-  })
-}
-
-fn State.is_open(self, season_id: Str) -> Bool {
-  @seasons.get(season_id) is some(season) and not season.is_closed()
-}
-
-fn is_revised(before: State, after: State, season_id: Str) -> Bool {
-  before.seasons.get(season_id)?.revision != after.seasons.get(season_id)?.revision
 }
