@@ -44,7 +44,23 @@ pub data Count { norway: Int, sweden: Int, border: Int, total: Int }
 
 pub data Census is Json { count: Count, packs: List<Entry>, unresolved: List<Entry> }
 
+spec fn Candidate.is_in(self, country: Country) -> Bool {
+  @group.evidence.any(item => item.country == country)
+}
+
+spec fn Candidate.is_pack(self, criteria: Criteria) -> Bool {
+  @group.wolves() >= criteria.min_wolves
+    and @group.evidence.count(item => item.sign is :scent_mark) >= criteria.min_scent_marks
+    and not @has_unruled_neighbor
+    and not @has_contradicted_ruling
+    and (not @is_in(:norway)
+      or not @is_in(:sweden)
+      or (@signatures.norway is not none and @signatures.sweden is not none))
+}
+
 fn Candidate.obstacles(self, criteria: Criteria) -> List<Obstacle> {
+  claim result.is_empty() == @is_pack(criteria)
+
   var found = List<Obstacle>()
   if @group.wolves() < criteria.min_wolves { found.push(:too_few_wolves) }
   if @group.scent_marks() < criteria.min_scent_marks { found.push(:too_few_scent_marks) }
@@ -58,7 +74,17 @@ fn Candidate.obstacles(self, criteria: Criteria) -> List<Obstacle> {
   found
 }
 
+spec fn Entry.is_signed_if_shared(self) -> Bool {
+  @evidence.all(item => item.country is :norway)
+    or @evidence.all(item => item.country is :sweden)
+    or (@signatures.norway is not none and @signatures.sweden is not none)
+}
+
 pub fn Candidate.entry(self, criteria: Criteria) -> Entry {
+  claim result.obstacles.is_empty() == @is_pack(criteria)
+  claim every country: Country { result.reach.includes(country) == @is_in(country) }
+  claim if result.obstacles.is_empty() { result.is_signed_if_shared() }
+
   Entry {
     id: @group.id(),
     fingerprint: @group.fingerprint(),
@@ -78,14 +104,43 @@ pub fn Candidate.entry(self, criteria: Criteria) -> Entry {
 }
 
 pub fn Census.of(candidates: [Candidate], criteria: Criteria) -> Census {
-  entries = candidates.map(candidate => candidate.entry(criteria))
-  packs = entries.filter(entry => entry.obstacles.is_empty())
-  count = Count {
-    norway: packs.count(pack => pack.reach is :norway),
-    sweden: packs.count(pack => pack.reach is :sweden),
-    border: packs.count(pack => pack.reach is :border),
-    total: packs.size,
+  // Each pack adds exactly one to the total, wherever it lives, and every other group is listed.
+  claim result.count.total == candidates.count(it => it.is_pack(criteria))
+  claim result.packs.size == result.count.total
+  claim result.packs.size + result.unresolved.size == candidates.size
+
+  // A border pack isn't in either country's own count as well.
+  claim result.count.border
+    == candidates.count(it => it.is_pack(criteria) and it.is_in(:norway) and it.is_in(:sweden))
+  claim result.count.total == result.count.norway + result.count.sweden + result.count.border
+
+  // No pack is listed with evidence from both countries unless both have signed.
+  claim every pack in result.packs { pack.is_signed_if_shared() }
+
+  var packs = List<Entry>(), unresolved = List<Entry>()
+  var norway = 0, sweden = 0, border = 0
+  for done, candidate in candidates {
+    invariant packs.size == candidates[..done].count(it => it.is_pack(criteria))
+    invariant border == candidates[..done].count(
+      it => it.is_pack(criteria) and it.is_in(:norway) and it.is_in(:sweden)
+    )
+    invariant packs.size + unresolved.size == done and packs.size == norway + sweden + border
+    invariant every pack in packs { pack.is_signed_if_shared() }
+
+    entry = candidate.entry(criteria)
+    if not entry.obstacles.is_empty() {
+      unresolved.push(entry)
+      continue
+    }
+
+    match entry.reach {
+      :norway => norway += 1
+      :sweden => sweden += 1
+      :border => border += 1
+    }
+
+    packs.push(entry)
   }
 
-  Census { count, packs, unresolved: entries.filter(entry => not entry.obstacles.is_empty()) }
+  Census { count: Count { norway, sweden, border, total: packs.size }, packs, unresolved }
 }
