@@ -1,6 +1,11 @@
+import random { Rng }
+import ./location { Hidden, Position }
+import ./model { Decree, Find, World }
+import ./samples
+
+// ## The rules
 // These tests break each rule in `State.rules` on purpose. The routes never do, so nothing else
 // would notice if a rule were weakened or removed.
-import ./samples
 
 const filed: Key = ("winter", "filed")
 
@@ -200,4 +205,89 @@ test "a census is stored just when its season closes" {
     state.consent(:sweden)
     state.censuses.remove("winter")
   })
+}
+
+// ## The census, against a plain model
+
+fn random_signers(edit rng: Rng) -> List<Country> { Country.all.filter(_ => rng.below(4) > 0) }
+
+// Finds are 8 km apart, on a strip that crosses the border. So no distance is so close to a limit
+// that the curve of the earth would matter.
+fn random_world(edit rng: Rng) -> World {
+  length = 2 + rng.below(20)
+  places = List.filled_by(1 + rng.below(5), _ => rng.below(length))  // Finds come in bunches.
+  finds = List.filled_by(1 + rng.below(24), _ => {
+    north = places[rng.below(places.size)] + rng.below(2)
+    Find {
+      east: 8 * rng.below(2),
+      north: 8 * north,
+      day: [0, 1, 1, 30, 30, 31][rng.below(6)],
+      country: if 2 * north < length { :norway } else { :sweden },
+      sign: match rng.below(3) {
+        0 => :scent_mark
+        1 => samples.trail(2 + rng.below(3))
+        else => samples.sample("G{rng.below(5)}")
+      },
+      decision: match rng.below(8) {
+        0 => none
+        1 => :rejected
+        else => :verified
+      },
+    }
+  })
+
+  decrees = List.filled_by(rng.below(10), _ => Decree {
+    first: rng.below(finds.size),
+    second: rng.below(finds.size),
+    verdict: if rng.below(2) == 0 { :same } else { :distinct },
+    signers: random_signers(edit rng),
+  })
+
+  World { finds, decrees, signers: random_signers(edit rng) }
+}
+
+fn stored(world: World) -> State {
+  var state = State {}
+  state.seasons.insert("winter", Season { plan: samples.plan() })
+  for at, find in world.finds {
+    var report = samples.report(find.country, find.north, find.sign, find.day)
+    latitude = samples.position(find.north).latitude
+    longitude = 12.0 + F64(find.east) / (111.6 * latitude.to_radians().cos())
+    report.observation.position = Hidden(Position { latitude, longitude })
+    if find.decision is some(decision) { report = samples.reviewed(report, decision) }
+    state.reports.insert(("winter", at.zero_pad(2)), report)
+  }
+
+  for at, Decree { first, second, verdict, signers } in world.decrees {
+    ruling = samples.ruling(first.zero_pad(2), verdict, second.zero_pad(2), signers)
+    state.add_ruling("winter", at.zero_pad(2), ruling)
+  }
+
+  for entry in state.survey("winter").census().unresolved {
+    state.save_signatures("winter", entry.fingerprint, samples.signatures(world.signers))
+  }
+
+  state
+}
+
+test "the census agrees with a plain model" {
+  set_time_limit(120s)
+  var rng = random.new(1), border_packs = 0, separated_packs = 0
+  for _ in 0..10_000 {
+    world = random_world(edit rng)
+    census = stored(world).survey("winter").census()
+    found = (census.packs + census.unresolved).map(entry => {
+      (entry.evidence.map(item => item.id.to_int() else panic("ids are numbers")), entry.obstacles)
+    })
+
+    expect found.sorted_by(((finds, _)) => finds[0]) == world.census()
+    border_packs += census.count.border
+    if census.packs.size >= 2
+        and census.packs[0].rulings.any(id => census.packs[1].rulings.has(id)) {
+      separated_packs += 1
+    }
+  }
+
+  // The worlds really do reach the cases that matter most.
+  expect border_packs >= 50 and separated_packs >= 50
 }
