@@ -1,7 +1,10 @@
 // These tests run the real server on a simulated network, disk and clock.
 import json
 import tasks
+import server/access_test { Customer }
+import server/request_search
 import server/scenarios { anonymous, kill, start, wait }
+import server/two_worlds
 import ./people { Country }
 import ./samples { sample, trail }
 import ./scenes { admin, appoint, join, open_winter, report_body }
@@ -415,5 +418,114 @@ test "when a rejection races the closing, just one of them succeeds" {
     }))
 
     expect (statuses, winter.total()) is ([200, 409], 1) | ([409, 200], 0)
+  })
+}
+
+// ## Every route at once
+
+// This runs in two worlds, whose reports differ only in where they were made. The outsiders then
+// try every route, and the test fails if they're sent anything different.
+test "no route tells an outsider where a report was made" {
+  set_time_limit(5m)
+  is_closed = each(false, true)
+  two_worlds.run(with_server, worlds => {
+    winter = open_winter()
+    (norway, sweden) = (winter.norway, winter.sweden)
+    colleague = scenes.appointed("colleague", "tracker", "norway")
+    _ = winter.pack(:norway, 0)
+    here = report_body(:norway, 1, trail(4))
+    there = report_body(:norway, 7, trail(4)).replace("old mill", "new bridge")
+    filed = worlds.secretly_either(
+      owner: norway.tracker,
+      outsiders: [colleague, sweden.tracker, sweden.officer, admin(), anonymous()],
+      () => norway.tracker.post("{winter.path}/reports", here),
+      () => norway.tracker.post("{winter.path}/reports", there),
+    )
+
+    expect winter.review(norway.officer, filed.text_at("id"), "verified").status() == 200
+    if is_closed { winter.close() }
+  })
+}
+
+// Takes a season through every kind of request, for the next two tests to copy and vary.
+fn set_up_season(name: Str) -> Customer {
+  winter = open_winter("{name}-")
+  (norway, sweden) = (winter.norway, winter.sweden)
+  (west, east) = (winter.pack(:norway, 0), winter.pack(:sweden, 20))
+  id = winter.rule(norway.coordinator, west, "same", east).text_at("id")
+  _ = winter.countersign(sweden.coordinator, id)
+  _ = winter.sign(norway.coordinator, west)
+  _ = winter.consent(norway.coordinator, winter.revision())
+  (stranger, _) = join("{name}-stranger")
+  Customer {
+    people: [
+      norway.coordinator,
+      sweden.coordinator,
+      norway.officer,
+      sweden.officer,
+      norway.tracker,
+      sweden.tracker,
+      stranger,
+    ],
+    staff: [admin()],
+    staff_only: ["/appointments/*"],
+    refused: [
+      (stranger, "/seasons/*"),
+      (norway.tracker, "POST PUT DELETE /seasons/* except /seasons/:season_id/reports"),
+      (norway.tracker, "GET /seasons/:season_id/groups/*"),
+      (norway.officer, "POST PUT DELETE /seasons/* except /seasons/:season_id/reports/*"),
+      (norway.officer, "GET /seasons/:season_id/rulings/*"),
+      (norway.coordinator, "/seasons/:season_id/reports/:id/review"),
+    ],
+  }
+}
+
+// Everyone works on the same seasons, so this is about roles.
+test "each route refuses the roles that it isn't for" {
+  set_time_limit(5m)
+  access_test.run(with_server, set_up_season, [:shared("/*")])
+}
+
+test "no sequence of requests breaks a rule" (seed: request_search.Seed) {
+  set_time_limit(5m)
+  request_search.run(with_server, seed, set_up_season)
+}
+
+// ## Crashes and bad disks
+
+test "whatever fails, an acknowledged report is kept and a retry doesn't file it twice" {
+  set_time_limit(5m)
+  with_server(() => {
+    winter = open_winter()
+    replies = simulate(() => tasks.map_index(2, i => file_once(winter, i)))
+    saved = winter.norway.tracker.get("{winter.path}/reports")
+    for reply in replies {
+      if reply.end is :status(201) { expect saved.contains(reply.text_at("id")) }
+    }
+
+    for i in 0..2 { expect file_once(winter, i).status() == 201 }
+    expect winter.census().int_at("pending_reports") == 2
+  })
+}
+
+fn file_once(winter: scenes.Winter, number: Int) -> scenarios.Reply {
+  tracker = winter.norway.tracker.with_header("idempotency-key", "key-{number}")
+  tracker.post("{winter.path}/reports", report_body(:norway, number, :scent_mark))
+}
+
+test "whatever fails, a season is either still open or closed with its census" {
+  set_time_limit(5m)
+  with_server(() => {
+    winter = open_winter()
+    _ = winter.pack(:norway, 0)
+    seen = winter.revision()
+    _ = winter.consent(winter.norway.coordinator, seen)
+    reply = simulate(() => winter.consent(winter.sweden.coordinator, seen))
+
+    is_closed = winter.census().json_at("is_final") == "true"
+    if reply.end is :status(200) { expect is_closed }
+    expect winter.consent(winter.sweden.coordinator, seen).status()
+      == if is_closed { 409 } else { 200 }
+    expect winter.norway.tracker.get("{winter.path}/census").int_at("count.total") == 1
   })
 }

@@ -96,7 +96,7 @@ pub fn Winter.total(self) -> Int { @census().int_at("count.total") }
 
 // Signs for the group that has this report, as it stands now.
 pub fn Winter.sign(self, coordinator: TestClient, id: Str) -> Reply {
-  listed = json.decode<Census>(@census().body)
+  listed = json.try_decode<Census>(@census().body) else panic("that is no census")
   entry = (listed.packs + listed.unresolved).first_where(
     it => it.evidence.any(item => item.id == id)
   ) else panic("that report isn't in a group")
