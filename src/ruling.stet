@@ -31,3 +31,8 @@ pub Standing is Json
 pub data Case { standing: Standing, reach: Reach? } where (standing is :lapsed) == (reach is none)
 
 pub const lapsed = Case { standing: :lapsed, reach: none }
+
+// What a ruling comes to between two groups that are still apart, and have this reach between them.
+pub fn Ruling.case(self, reach: Reach) -> Case {
+  Case { standing: if @is_signed_for(reach) { :in_force } else { :unsigned }, reach }
+}

@@ -80,6 +80,20 @@ pub fn State.survey(self, season_id: Str) -> Survey {
   Survey(Dossier { criteria, evidence, rulings, pack_signatures })
 }
 
+// A survey that's made ahead of a change. A crowded season's can take a second, which is longer
+// than a change may keep other writers waiting.
+pub type Prepared { season_id: Text, revision: Int, survey: Survey }
+
+pub fn State.prepare(self, season_id: Str) -> Prepared {
+  Prepared { season_id, revision: @season(season_id).revision, survey: @survey(season_id) }
+}
+
+// Returns the prepared survey, or a new one if another change has revised the season since.
+pub fn State.up_to_date(self, prepared: Prepared) -> Survey {
+  is_current = @season(prepared.season_id).revision == prepared.revision
+  if is_current { prepared.survey } else { @survey(prepared.season_id) }
+}
+
 // ## Changes to a season's census
 
 // Nobody has seen the new revision, so any consent to close the season ends here.
@@ -122,9 +136,15 @@ pub fn State.save_signatures(edit self, season_id: Str, fingerprint: Str, signat
 
 // The second country's consent closes the season. Its census is stored then, so that it stays as it
 // was agreed, whatever later versions of this program would make of the evidence.
-pub fn State.consent_to_close(edit self, season_id: Str, country: Country, signature: Signature) {
+pub fn State.consent_to_close(
+  edit self,
+  prepared: Prepared,
+  country: Country,
+  signature: Signature,
+) {
+  season_id = prepared.season_id
   var season = @open_season(season_id)
   season.closing = season.closing.signed(country, signature)
-  if season.is_closed() { @censuses.insert(season_id, @survey(season_id).census()) }
+  if season.is_closed() { @censuses.insert(season_id, @up_to_date(prepared).census()) }
   @seasons.put(season_id, season)
 }

@@ -152,7 +152,7 @@ test "a coordinator makes a ruling, which is never altered, and signs it for one
 }
 
 fn State.consent(edit self, country: Country) {
-  @consent_to_close("winter", country, samples.signature("{country.name} coordinator"))
+  @consent_to_close(@prepare("winter"), country, samples.signature("{country.name} coordinator"))
 }
 
 test "a season closes only as both countries last saw it" {
@@ -205,6 +205,15 @@ test "a census is stored just when its season closes" {
     state.consent(:sweden)
     state.censuses.remove("winter")
   })
+}
+
+// ## Surveys
+
+test "a prepared survey isn't used once the season has been revised" {
+  var state = staffed()
+  prepared = state.prepare("winter")
+  state.save_review("winter", "filed", samples.reviewed(state.report("winter", "filed"), :verified))
+  expect state.up_to_date(prepared).find("filed") == 0
 }
 
 // ## The census, against a plain model

@@ -49,12 +49,11 @@ fn Division.merged(self, rulings: [(Text, Ruling)], edit cases: Map<Text, Case>)
     if ruling.finding.verdict is not :same { continue }
     (first, second) = @sides(ruling) else continue
     reach = reaches[sets.find(first)].joined(reaches[sets.find(second)])
-    if ruling.is_signed_for(reach) {
+    case = ruling.case(reach)
+    cases[id] = case
+    if case.standing is :in_force {
       _ = sets.union(first, second)
       reaches[sets.find(first)] = reach
-      cases[id] = Case { standing: :in_force, reach }
-    } else {
-      cases[id] = Case { standing: :unsigned, reach }
     }
   }
 
@@ -68,9 +67,12 @@ fn Division.merged(self, rulings: [(Text, Ruling)], edit cases: Map<Text, Case>)
 
 // What a ruling that two groups are distinct comes to.
 fn Division.separation(self, ruling: Ruling, first: Int, second: Int) -> Case {
-  reach = @reaches[first].joined(@reaches[second])
-  if not ruling.is_signed_for(reach) { return Case { standing: :unsigned, reach } }
-  Case { standing: if first == second { :contradicted } else { :in_force }, reach }
+  case = ruling.case(@reaches[first].joined(@reaches[second]))
+  if case.standing is :in_force and first == second {
+    Case { ..case, standing: :contradicted }
+  } else {
+    case
+  }
 }
 
 // What the signed rulings say about one group.

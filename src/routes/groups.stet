@@ -9,7 +9,9 @@ import /src/census { Census, Entry }
 import /src/group { Group }
 import /src/location { Position }
 import /src/signatures { Signature }
-import /src/state { database, State }
+import /src/state { database }
+import /src/survey { Survey }
+import ./surveying
 
 pub fn add_routes(edit router: http.Router<Text>) {
   router.read("GET /seasons/:season_id/census", show_census)
@@ -71,8 +73,7 @@ fn show(caller: SignedIn<Text>, request: Request, season_id: Str, id: Str) -> Gr
   })
 }
 
-fn border_group(state: State, season_id: Str, id: Str) -> Group {
-  survey = state.survey(season_id)
+fn border_group(survey: Survey, id: Str) -> Group {
   group = survey.group(error.found(survey.find(id)))
   if group.reach() is not :border {
     fail error.conflict("Only a group that crosses the border is signed for.", code: "not_border")
@@ -90,9 +91,10 @@ fn sign(
   id: Str,
   reviewed: Reviewed,
 ) -> Response {
+  prepared = surveying.prepare(caller, request, season_id)
   database.write(request, caller, (state, tx) => {
     country = access.writer_for(state, tx).as_coordinator()
-    if border_group(state, season_id, id).fingerprint() != reviewed.fingerprint {
+    if border_group(state.up_to_date(prepared), id).fingerprint() != reviewed.fingerprint {
       fail error.conflict("The group's evidence has changed. Look again.", code: "out_of_date")
     }
 
@@ -104,9 +106,10 @@ fn sign(
 }
 
 fn withdraw(caller: SignedIn<Text>, request: Request, season_id: Str, id: Str) -> Response {
+  prepared = surveying.prepare(caller, request, season_id)
   database.write(request, caller, (state, tx) => {
     country = access.writer_for(state, tx).as_coordinator()
-    fingerprint = border_group(state, season_id, id).fingerprint()
+    fingerprint = border_group(state.up_to_date(prepared), id).fingerprint()
     earlier = state.signatures_for(season_id, fingerprint)
     state.save_signatures(season_id, fingerprint, earlier.withdrawn(country))
     http.empty(204)

@@ -11,6 +11,7 @@ import /src/signatures { Signature, Signatures }
 import /src/state { database }
 import /src/survey { Survey }
 import ./paging { PageSize }
+import ./surveying
 
 pub fn add_routes(edit router: http.Router<Text>) {
   router.write("POST /seasons/:season_id/rulings", make)
@@ -35,9 +36,9 @@ fn case_of(survey: Survey, id: Str) -> Case {
   survey.case(id) else panic("a survey has each of its season's rulings")
 }
 
-fn view(viewer: Viewer, survey: Survey, id: Str, ruling: Ruling) -> RulingView {
+fn view(viewer: Viewer, id: Str, ruling: Ruling, case: Case) -> RulingView {
   Finding { first_report, second_report, verdict, .. } = ruling.finding
-  Case { standing, reach } = case_of(survey, id)
+  Case { standing, reach } = case
   reason = access.read_reason(viewer, ruling)
   RulingView {
     id,
@@ -61,17 +62,19 @@ const max_rulings = 20_000  // in one season
 
 // Making a ruling also signs it for the coordinator's own country.
 fn make(caller: SignedIn<Text>, request: Request, season_id: Str, new: NewRuling) -> Response {
+  prepared = surveying.prepare(caller, request, season_id)
   database.write(request, caller, (state, tx) => {
     viewer = access.writer_for(state, tx)
     country = viewer.as_coordinator()
-    survey = state.survey(season_id)
+    survey = state.up_to_date(prepared)
     first = survey.find(new.first_report) else fail unverified()
     second = survey.find(new.second_report) else fail unverified()
     if not survey.neighbors(first).has(second) {
       fail error.conflict("Those reports aren't in two neighboring groups.", code: "not_neighbors")
     }
 
-    viewer.check_has_say(survey.group(first).reach().joined(survey.group(second).reach()))
+    reach = survey.group(first).reach().joined(survey.group(second).reach())
+    viewer.check_has_say(reach)
     if state.rulings.count_under(season_id) >= max_rulings {
       fail error.conflict("This season has too many rulings.", code: "over_quota")
     }
@@ -84,7 +87,7 @@ fn make(caller: SignedIn<Text>, request: Request, season_id: Str, new: NewRuling
 
     id = tx.new_id()
     state.add_ruling(season_id, id, ruling)
-    Created(view(viewer, state.survey(season_id), id, ruling)).respond()
+    Created(view(viewer, id, ruling, ruling.case(reach))).respond()
   })
 }
 
@@ -100,11 +103,10 @@ fn list(caller: SignedIn<Text>, request: Request, season_id: Str, wanted: Wanted
     survey = state.survey(season_id)
     rows = state.rulings.all().under(season_id)
     page = rows.page(wanted.from, wanted.limit, ((_, id), ruling) => {
-      if wanted.standing is some(standing) and case_of(survey, id).standing != standing {
-        return none
-      }
+      case = case_of(survey, id)
+      if wanted.standing is some(standing) and case.standing != standing { return none }
 
-      view(viewer, survey, id, ruling)
+      view(viewer, id, ruling, case)
     })
 
     RulingPage { rulings: page.items, next: page.next }
@@ -115,16 +117,18 @@ fn show(caller: SignedIn<Text>, request: Request, season_id: Str, id: Str) -> Ru
   database.read(request, state => {
     viewer = access.viewer_for(state, caller)
     _ = viewer.as_coordinator()
-    view(viewer, state.survey(season_id), id, state.ruling(season_id, id))
+    ruling = state.ruling(season_id, id)
+    view(viewer, id, ruling, case_of(state.survey(season_id), id))
   })
 }
 
 fn sign(caller: SignedIn<Text>, request: Request, season_id: Str, id: Str) -> Response {
+  prepared = surveying.prepare(caller, request, season_id)
   database.write(request, caller, (state, tx) => {
     viewer = access.writer_for(state, tx)
     country = viewer.as_coordinator()
     var ruling = state.ruling(season_id, id)
-    viewer.check_has_say(case_of(state.survey(season_id), id).reach else fail unverified())
+    viewer.check_has_say(case_of(state.up_to_date(prepared), id).reach else fail unverified())
     ruling.signatures =
       ruling.signatures.signed(country, Signature { coordinator: tx.user_id, at: tx.now })
     state.save_ruling(season_id, id, ruling)
