@@ -21,3 +21,23 @@ SPEC.md is silent on these. Each has the answer that the service uses until the 
 4. An exact location is shown only to the person who reported it and to authorized reviewers.
 5. A report is verified only by a field officer of its country, and never by its own reporter.
 6. Nobody alters what a tracker reported, and nothing in a closed season ever changes.
+
+## Other rules
+- An account can do nothing until the admin appoints it. The admin sees no reports without an appointment.
+- Someone who's dismissed loses sight of all reports, even their own. Their reviews and signatures stand.
+- Accounts can't be deleted, since the evidence names them.
+- Anyone appointed may report from either country. A trail that crosses the border is two reports.
+- A report's day has to be in its season, and not after today at UTC+2. Its position has to be within
+  55–72° N and 4–32° E. A wolf's id is in capital letters, digits and hyphens.
+- A wrong report is rejected and filed again. A later review replaces an earlier one.
+- Notes may name places, so they're as hidden as positions. A report that the caller may not read gets 404.
+- A group's id is that of its earliest filed report.
+- Making a ruling signs it for that coordinator's country. Only a country that the case concerns may sign.
+- A ruling follows its groups as they grow. It lapses while a report that it cites isn't verified, and
+  needs the other country's signature once either group reaches over the border.
+- `same` rulings apply oldest first, so adding to a group that's already a border group needs both countries.
+- A season's criteria are fixed when it opens, and seasons may overlap.
+- A season may be closed before its last day, or with reports pending. The census says how many were.
+- Any review, ruling or pack signature ends a country's consent to close. A new report doesn't.
+- Quotas, which get 409 `over_quota`: 1,000 seasons, and in each 10,000 reports a person, 20,000 verified
+  reports and 20,000 rulings. A note takes 1,000 characters.
