@@ -1,5 +1,4 @@
 // Where something was found, and the wrapper that keeps that from the wrong readers.
-import arrays
 import json { Json }
 import server/store
 
@@ -75,6 +74,6 @@ const steps: [(Int, Int); 9] = [
 ]
 
 // This cell and the eight that touch it, nearest first.
-pub fn Cell.surroundings(self) -> [Cell; 9] {
-  arrays.map(steps, ((across, down)) => Cell { column: @column + across, row: @row + down })
+pub fn Cell.surroundings(self) -> List<Cell> {
+  steps.map(((across, down)) => Cell { column: @column + across, row: @row + down })
 }
