@@ -13,14 +13,16 @@ import ./state { State }
 // A caller who has an appointment.
 pub check Viewer { pub readonly id: Text, role: Role, country: Country }
 
+spec fn Viewer.is_member(self, state: State, id: Str) -> Bool {
+  @id == id
+    and state.appointments.row(id) is some(held)
+    and held.role == @role
+    and held.country == @country
+}
+
 fn viewer_named(state: State, id: Str) -> Viewer {
   claim succeeds == state.appointments.has(id)
-  claim if succeeds {
-    result.id == id
-      and state.appointments.row(id) is some(held)
-      and held.role == result.role
-      and held.country == result.country
-  }
+  claim if succeeds { result.is_member(state, id) }
 
   appointment = state.appointments.get(id)
     else fail error.forbidden("Ask the admin for an appointment.", code: "not_appointed")
@@ -28,13 +30,17 @@ fn viewer_named(state: State, id: Str) -> Viewer {
 }
 
 pub fn viewer_for(state: State, caller: http.SignedIn<Text>) -> Viewer {
-  claim if succeeds { result.id == caller.id }
+  claim if succeeds { result.is_member(state, caller.id) }
 
   viewer_named(state, caller.id)
 }
 
 // Whoever a change is made for. Use this inside a change, so that the rules' proofs know it too.
-pub fn writer_for(state: State, tx: Tx) -> Viewer { viewer_named(state, tx.user_id) }
+pub fn writer_for(state: State, tx: Tx) -> Viewer {
+  claim if succeeds { result.is_member(state, tx.user_id) }
+
+  viewer_named(state, tx.user_id)
+}
 
 // While a season is open, its groups are for officers and coordinators. A tracker who could watch
 // them form could home in on other people's finds.

@@ -2,6 +2,7 @@
 import json { Json }
 import time { Date }
 import ./location { Kilometers }
+import ./people { Country }
 import ./signatures { Signatures }
 
 pub type Name = Text where not it.is_blank() and it.char_count() <= 100, "takes 1 to 100 characters"
@@ -33,5 +34,9 @@ pub data Plan is Json { name: Name, first_day: Date, last_day: Date, criteria: C
 pub data Season { plan: Plan, revision: Size = 0, closing: Signatures = Signatures {} }
 
 pub fn Season.is_closed(self) -> Bool {
+  // The routes and the rules on the stored data both call this, so only this claim would notice a
+  // slip.
+  claim result == every country: Country { @closing.of(country) is not none }
+
   @closing.norway is not none and @closing.sweden is not none
 }
