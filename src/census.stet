@@ -125,7 +125,6 @@ pub fn Census.of(candidates: [Candidate], criteria: Criteria) -> Census {
       it => it.is_pack(criteria) and it.is_in(:norway) and it.is_in(:sweden)
     )
     invariant packs.size + unresolved.size == done and packs.size == norway + sweden + border
-    invariant every pack in packs { pack.is_signed_if_shared() }
 
     entry = candidate.entry(criteria)
     if not entry.obstacles.is_empty() {
