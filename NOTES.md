@@ -3,6 +3,9 @@
 ## Open questions
 SPEC.md is silent on these. Each has the answer that the service uses until the owner gives another.
 
+- **Does one country's `same` ruling stand once its group is merged over the border?** Not until the other
+  country signs it too. Otherwise one country could add to a border group by reviving an older ruling.
+  Until then its two sides are neighbors again, and neither is counted.
 - **Who is an authorized reviewer?** The officers and coordinators of the country where a report was
   made. Once it's verified, so are the other country's coordinators, who answer for the combined count.
 - **What makes a group a pack?** Enough wolves and scent marks, by the season's criteria.
@@ -35,7 +38,7 @@ SPEC.md is silent on these. Each has the answer that the service uses until the 
 - Making a ruling signs it for that coordinator's country. Only a country that the case concerns may sign.
 - A ruling follows its groups as they grow. It lapses while a report that it cites isn't verified, and
   needs the other country's signature once either group reaches over the border.
-- `same` rulings apply oldest first, so adding to a group that's already a border group needs both countries.
+- Adding to a border group needs both countries, whichever ruling was made first.
 - A season's criteria are fixed when it opens, and seasons may overlap.
 - A season may be closed before its last day, or with reports pending. The census says how many were.
 - Any review, ruling or pack signature ends a country's consent to close. A new report doesn't.

@@ -308,6 +308,35 @@ test "a border case is settled only while both countries have signed one ruling"
   })
 }
 
+test "one country can't add to a border group by reviving an older ruling" {
+  is_withdrawn = each(true, false)
+  with_server(() => {
+    winter = open_winter()
+    (norway, sweden) = (winter.norway, winter.sweden)
+    (inland, west) = (winter.pack(:norway, 0), winter.pack(:norway, 20))
+    east = winter.pack(:sweden, 40)
+    older = winter.rule(norway.coordinator, inland, "same", west).text_at("id")
+    path = "{winter.path}/rulings/{older}"
+    if is_withdrawn {
+      expect norway.coordinator.delete("{path}/signature").status() == 204
+    } else {
+      expect winter.review(norway.officer, inland, "rejected").status() == 200
+    }
+
+    newer = winter.rule(norway.coordinator, west, "same", east).text_at("id")
+    expect winter.countersign(sweden.coordinator, newer).status() == 200
+
+    expect winter.review(norway.officer, inland, "verified").status() == 200
+    expect winter.countersign(norway.coordinator, older).status() == 200
+    expect norway.coordinator.get(path).text_at("standing") == "unsigned"
+    expect winter.census().int_at("unresolved.size") == 2
+
+    expect winter.countersign(sweden.coordinator, older).status() == 200
+    expect norway.coordinator.get(path).text_at("standing") == "in_force"
+    expect winter.census().int_at("unresolved.size") == 1
+  })
+}
+
 test "an unverified report doesn't separate two packs" {
   with_server(() => {
     winter = open_winter()

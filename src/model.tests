@@ -48,7 +48,8 @@ fn World.groups(self) -> List<List<Int>> {
     }
   }
 
-  for decree in @decrees {
+  // One country's ruling is judged by the groups that both countries' rulings have made.
+  for decree in @decrees.sorted_by(it => -it.signers.size) {
     if decree.verdict is :same and @is_signed(decree, groups) {
       join(edit groups, decree.first, decree.second)
     }

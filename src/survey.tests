@@ -78,6 +78,14 @@ test "adding to a border group is a border case" {
   expect Survey(dossier).case("1") == Case { standing: :unsigned, reach: :border }
 }
 
+test "an older merger needs the other country too, once its group is ruled over the border" {
+  var dossier = row_of_packs([:norway, :norway, :sweden])
+  dossier.rule("a", :same, "b", [:norway])
+  dossier.rule("b", :same, "c", Country.all)
+  expect Survey(dossier).case("0") == Case { standing: :unsigned, reach: :border }
+  expect Survey(dossier).census().unresolved.map(entry => entry.id) == ["a", "b"]
+}
+
 test "a ruling needs the other country once a group has spread there" {
   var dossier = row_of_packs([:norway, :norway])
   dossier.rule("a", :distinct, "b", [:norway])
