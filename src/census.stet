@@ -109,6 +109,12 @@ pub fn Census.of(candidates: [Candidate], criteria: Criteria) -> Census {
   claim result.packs.size == result.count.total
   claim result.packs.size + result.unresolved.size == candidates.size
 
+  // A country's own count is of the packs that have no evidence from the other.
+  claim result.count.norway
+    == candidates.count(it => it.is_pack(criteria) and not it.is_in(:sweden))
+  claim result.count.sweden
+    == candidates.count(it => it.is_pack(criteria) and not it.is_in(:norway))
+
   // A border pack isn't in either country's own count as well.
   claim result.count.border
     == candidates.count(it => it.is_pack(criteria) and it.is_in(:norway) and it.is_in(:sweden))
@@ -121,6 +127,10 @@ pub fn Census.of(candidates: [Candidate], criteria: Criteria) -> Census {
   var norway = 0, sweden = 0, border = 0
   for done, candidate in candidates {
     invariant packs.size == candidates[..done].count(it => it.is_pack(criteria))
+    invariant norway
+      == candidates[..done].count(it => it.is_pack(criteria) and not it.is_in(:sweden))
+    invariant sweden
+      == candidates[..done].count(it => it.is_pack(criteria) and not it.is_in(:norway))
     invariant border == candidates[..done].count(
       it => it.is_pack(criteria) and it.is_in(:norway) and it.is_in(:sweden)
     )

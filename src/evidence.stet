@@ -18,7 +18,9 @@ pub fn Evidence.of(id: Str, report: Report) -> Evidence? {
   claim if result is some(item) {
     item.id == id
       and item.country == report.observation.country
+      and item.observed_on == report.observation.observed_on
       and item.sign == report.observation.sign
+      and item.point == Point.at(report.observation.position)
   }
 
   if report.status() is not :verified { return none }
