@@ -1,6 +1,7 @@
 // Decides which groups are packs, and counts them. Nothing here has a location in it.
 import json { Json }
 import time { Date }
+import ./evidence { Evidence }
 import ./group { Group }
 import ./people { Country, Reach }
 import ./report { Sign }
@@ -27,6 +28,10 @@ pub type Obstacle =
 
 pub data Exhibit { id: Text, country: Country, observed_on: Date, sign: Sign }
 
+pub fn Exhibit.of(item: Evidence) -> Exhibit {
+  Exhibit { id: item.id, country: item.country, observed_on: item.observed_on, sign: item.sign }
+}
+
 pub data Entry {
   id: Text,
   fingerprint: Text,
@@ -43,6 +48,15 @@ pub data Entry {
 pub data Count { norway: Int, sweden: Int, border: Int, total: Int }
 
 pub data Census is Json { count: Count, packs: List<Entry>, unresolved: List<Entry> }
+
+// Every mention of a report, in a pack or in an unresolved group.
+pub spec fn Census.exhibits(self) -> List<Exhibit> {
+  @packs.flat_map(entry => entry.evidence) + @unresolved.flat_map(entry => entry.evidence)
+}
+
+pub spec fn Candidate.exhibits(self) -> List<Exhibit> {
+  @group.evidence.map(item => Exhibit.of(item))
+}
 
 spec fn Candidate.is_in(self, country: Country) -> Bool {
   @group.evidence.any(item => item.country == country)
@@ -83,6 +97,7 @@ spec fn Entry.is_signed_if_shared(self) -> Bool {
 pub fn Candidate.entry(self, criteria: Criteria) -> Entry {
   claim result.obstacles.is_empty() == @is_pack(criteria)
   claim every country: Country { result.reach.includes(country) == @is_in(country) }
+  claim result.evidence == @exhibits()
   claim if result.obstacles.is_empty() { result.is_signed_if_shared() }
 
   Entry {
@@ -94,12 +109,7 @@ pub fn Candidate.entry(self, criteria: Criteria) -> Entry {
     obstacles: @obstacles(criteria),
     signatures: @signatures,
     rulings: @rulings,
-    evidence: @group.evidence.map(item => Exhibit {
-      id: item.id,
-      country: item.country,
-      observed_on: item.observed_on,
-      sign: item.sign,
-    }),
+    evidence: @group.evidence.map(item => Exhibit.of(item)),
   }
 }
 
@@ -123,6 +133,9 @@ pub fn Census.of(candidates: [Candidate], criteria: Criteria) -> Census {
   // No pack is listed with evidence from both countries unless both have signed.
   claim every pack in result.packs { pack.is_signed_if_shared() }
 
+  // No group's evidence is left out, or listed twice.
+  claim is_permutation(result.exhibits(), candidates.flat_map(it => it.exhibits()))
+
   var packs = List<Entry>(), unresolved = List<Entry>()
   var norway = 0, sweden = 0, border = 0
   for done, candidate in candidates {
@@ -135,6 +148,10 @@ pub fn Census.of(candidates: [Candidate], criteria: Criteria) -> Census {
       it => it.is_pack(criteria) and it.is_in(:norway) and it.is_in(:sweden)
     )
     invariant packs.size + unresolved.size == done and packs.size == norway + sweden + border
+    invariant is_permutation(
+      packs.flat_map(it => it.evidence) + unresolved.flat_map(it => it.evidence),
+      candidates[..done].flat_map(it => it.exhibits()),
+    )
 
     entry = candidate.entry(criteria)
     if not entry.obstacles.is_empty() {

@@ -6,6 +6,9 @@ import ./season { Criteria }
 // Returns the clusters, each as its positions in `evidence`. Two reports are in the same one if a
 // chain of links joins them.
 pub fn clusters(evidence: [Evidence], criteria: Criteria) -> List<List<Int>> {
+  // Each report is in exactly one cluster.
+  claim is_permutation(result.flat_map(cluster => cluster), range_list(0, evidence.size))
+
   days = evidence.map(item => Int(item.observed_on.day_number()))
   periods = days.map(day => day.floor_div(criteria.link_days + 1))
 
@@ -19,10 +22,20 @@ pub fn clusters(evidence: [Evidence], criteria: Criteria) -> List<List<Int>> {
 
   var found = List<List<Int>>(), search = Search { is_taken: List.filled(evidence.size, false) }
   for first in 0..evidence.size {
+    invariant search.is_taken.size == evidence.size and search.to_visit.is_empty()
+    invariant every at in 0..first { search.is_taken[at] }
+    invariant every at: Int { found.flat_map(it => it).count_of(at) == search.visits(at) }
+
     if search.is_taken[first] { continue }
     search.add(first)
     var cluster = List<Int>()
     while search.to_visit.pop() is some(at) {
+      invariant search.is_taken.size == evidence.size
+      invariant every other in 0..=first { search.is_taken[other] }
+      invariant every other: Int {
+        found.flat_map(it => it).count_of(other) + cluster.count_of(other) == search.visits(other)
+      }
+
       cluster.push(at)
       point = evidence[at].point
       for cell in point.cell(criteria.link_km).surroundings() {
@@ -46,10 +59,25 @@ pub fn clusters(evidence: [Evidence], criteria: Criteria) -> List<List<Int>> {
     found.push(cluster)
   }
 
+  prove every at: Int {
+    range_list(0, evidence.size).count_of(at) == search.visits(at)
+  } by {
+    range_has_each_once(evidence.size, at)
+  }
+
   found
 }
 
+proof fn range_has_each_once(size: Int, at: Int) {
+  claim range_list(0, size).count_of(at) == if 0 <= at < size { 1 } else { 0 }
+}
+
 type Search { is_taken: List<Bool>, to_visit: List<Int> = [] }
+
+// How often a report has been visited: once if it's taken and no longer waiting its turn.
+spec fn Search.visits(self, at: Int) -> Int {
+  (if 0 <= at < @is_taken.size and @is_taken[at] { 1 } else { 0 }) - @to_visit.count_of(at)
+}
 
 fn Search.add(edit self, at: Int) {
   @is_taken[at] = true
@@ -58,6 +86,13 @@ fn Search.add(edit self, at: Int) {
 
 // Adds those of `waiting` that are linked, and leaves in it only the reports that are still free.
 fn Search.add_linked(edit self, edit waiting: List<Int>, is_linked: fn(Int) -> Bool) {
+  claim @is_taken.size == old @is_taken.size
+  claim every at, was_taken in old @is_taken {
+    if was_taken { @is_taken[at] }
+  }
+
+  claim every at: Int { @visits(at) == (old self).visits(at) }
+
   waiting.retain(at => {
     if not @is_taken[at] and is_linked(at) { @add(at) }
     not @is_taken[at]

@@ -1,10 +1,10 @@
 // The stored data. state_rules.stet has the rules that every change to it has to follow.
-part state_rules
+part state_census, state_rules, proofs/state
 
 import error
 import server/saved_state { Tx }
 import server/store
-import ./census { Census }
+import ./census { Census, Exhibit }
 import ./evidence { Evidence }
 import ./people { Appointment, Country }
 import ./report { Report, Status }
@@ -65,33 +65,6 @@ pub fn State.ruling(self, season_id: Str, id: Str) -> Ruling {
 
 pub fn State.count_reports(self, season_id: Str, status: Status) -> Int {
   @reports.count_by(it => it.status, (season_id, status.name))
-}
-
-pub fn State.survey(self, season_id: Str) -> Survey {
-  criteria = @season(season_id).plan.criteria
-  var evidence = List<Evidence>()
-  for row in @reports.all_with_key(it => it.status, (season_id, Status.verified.name)) {
-    evidence.push(Evidence.of(row.key().1, row.value()) else panic("the index says it's verified"))
-  }
-
-  rulings = @rulings.all().under(season_id).to_list().map(((key, ruling)) => (key.1, ruling))
-  signed = @pack_signatures.all().under(season_id).to_list()
-  pack_signatures = Map.of(signed, ((key, signatures)) => (key.1, signatures))
-  Survey(Dossier { criteria, evidence, rulings, pack_signatures })
-}
-
-// A survey that's made ahead of a change. A crowded season's can take a second, which is longer
-// than a change may keep other writers waiting.
-pub type Prepared { season_id: Text, revision: Int, survey: Survey }
-
-pub fn State.prepare(self, season_id: Str) -> Prepared {
-  Prepared { season_id, revision: @season(season_id).revision, survey: @survey(season_id) }
-}
-
-// Returns the prepared survey, or a new one if another change has revised the season since.
-pub fn State.up_to_date(self, prepared: Prepared) -> Survey {
-  is_current = @season(prepared.season_id).revision == prepared.revision
-  if is_current { prepared.survey } else { @survey(prepared.season_id) }
 }
 
 // ## Changes to a season's census

@@ -1,6 +1,8 @@
 // A season's groups as they stand. A survey isn't stored, but worked out whenever it's needed, so a
 // report that's no longer verified leaves no trace in it.
-import ./census { Candidate, Census, Entry }
+part proofs/survey
+
+import ./census { Candidate, Census, Entry, Exhibit }
 import ./division { Division }
 import ./evidence { Evidence }
 import ./group { Group }
@@ -35,17 +37,28 @@ data Ruled { ids: List<Text> = [], distinct_from: Set<Int> = Set(), is_contradic
 
 pub type Survey {
   criteria: Criteria,
-  division: Division,
+  pub readonly division: Division,
   neighborhood: Neighborhood,
   ruled: List<Ruled>,      // by group
   cases: Map<Text, Case>,  // by ruling
   pack_signatures: Map<Text, Signatures>,
 }
 
-pub fn Survey.new(take dossier: Dossier) -> Survey {
-  Dossier { criteria, evidence, rulings, pack_signatures } = take dossier
-  clusters = linking.clusters(evidence, criteria).map(cluster => cluster.map(at => evidence[at]))
-  division = Division(clusters).merged(rulings)
+// The groups that the criteria form, before any ruling.
+fn linked(evidence: [Evidence], criteria: Criteria) -> Division {
+  claim is_permutation(result.evidence(), evidence)
+
+  clusters = linking.clusters(evidence, criteria)
+  parts = clusters.map(cluster => cluster.map(at => evidence[at]))
+  proof picks_each_once(evidence, clusters, parts)
+  Division(parts)
+}
+
+pub fn Survey.new(dossier: Dossier) -> Survey {
+  claim is_permutation(result.division.evidence(), dossier.evidence)
+
+  Dossier { criteria, evidence, rulings, pack_signatures } = dossier
+  division = linked(evidence, criteria).merged(rulings)
 
   var cases = Map<Text, Case>(), ruled = List.filled(division.groups.size, Ruled {})
   for (id, made) in rulings {
@@ -79,6 +92,8 @@ pub fn Survey.are_distinct(self, a: Int, b: Int) -> Bool { @ruled[a].distinct_fr
 pub fn Survey.case(self, ruling_id: Str) -> Case? { @cases.get(ruling_id) }
 
 fn Survey.candidate(self, at: Int) -> Candidate {
+  claim result.group == @division.groups[at]
+
   (group, ruled) = (@group(at), @ruled[at])
 
   // Among one more neighbor than there are rulings, one is bound to have none.
@@ -95,5 +110,17 @@ fn Survey.candidate(self, at: Int) -> Candidate {
 pub fn Survey.entry(self, at: Int) -> Entry { @candidate(at).entry(@criteria) }
 
 pub fn Survey.census(self) -> Census {
-  Census.of(List.filled_by(@division.groups.size, at => @candidate(at)), @criteria)
+  claim is_permutation(result.exhibits(), @division.evidence().map(item => Exhibit.of(item)))
+
+  candidates = List.filled_by(@division.groups.size, at => @candidate(at))
+  proof exhibits_in_order(candidates, @division.groups)
+  Census.of(candidates, @criteria)
+}
+
+pub fn Dossier.census(self) -> Census {
+  claim is_permutation(result.exhibits(), @evidence.map(item => Exhibit.of(item)))
+
+  survey = Survey(self)
+  proof permutation_map(survey.division.evidence(), @evidence, item => Exhibit.of(item))
+  survey.census()
 }

@@ -35,7 +35,7 @@ fn show_census(caller: SignedIn<Text>, request: Request, season_id: Str) -> Cens
       state.censuses.get(season_id) else panic("closing a season stores its census")
     } else {
       viewer.check_is_reviewer()
-      state.survey(season_id).census()
+      state.census(season_id)
     }
 
     CensusView {

@@ -1,0 +1,73 @@
+// How a season's stored rows become its survey and its census.
+part of state
+
+spec fn State.is_verified(self, season_id: Str, id: Str) -> Bool {
+  @reports.row((season_id, id))?.review?.decision == :verified
+}
+
+fn State.verified_ids(self, season_id: Str) -> List<Text> {
+  claim result.strictly_sorted((a, b) => a < b)
+  claim every id: Text { result.has(id) == @is_verified(season_id, id) }
+
+  @reports.all_with_key(it => it.status, (season_id, Status.verified.name)).keys().map(key => key.1)
+}
+
+fn State.evidence(self, season_id: Str) -> List<Evidence> {
+  claim result.map(item => item.id) == @verified_ids(season_id)
+  claim every item in result {
+    @reports.row((season_id, item.id)) is some(report) and Evidence.of(item.id, report) == item
+  }
+
+  @verified_ids(season_id).map(id => {
+    report = @reports.get((season_id, id)) else panic("the index lists it")
+    Evidence.of(id, report) else panic("the index says it's verified")
+  })
+}
+
+// The census as it stands.
+pub fn State.census(self, season_id: Str) -> Census {
+  // Each verified report is listed exactly once, in a pack or an unresolved group, whatever the
+  // rulings are. No other report is listed at all.
+  claim if succeeds {
+    every id: Text {
+      result.exhibits().count(it => it.id == id) == if @is_verified(season_id, id) { 1 } else { 0 }
+    }
+  }
+
+  claim succeeds == @seasons.has(season_id)
+
+  dossier = @dossier(season_id)
+  census = dossier.census()
+  prove every id: Text {
+    census.exhibits().count(it => it.id == id)
+      == if @verified_ids(season_id).has(id) { 1 } else { 0 }
+  } by {
+    lists_each_once(@verified_ids(season_id), dossier.evidence, census.exhibits(), id)
+  }
+
+  census
+}
+
+pub fn State.survey(self, season_id: Str) -> Survey { Survey(@dossier(season_id)) }
+
+fn State.dossier(self, season_id: Str) -> Dossier {
+  criteria = @season(season_id).plan.criteria
+  rulings = @rulings.all().under(season_id).to_list().map(((key, ruling)) => (key.1, ruling))
+  signed = @pack_signatures.all().under(season_id).to_list()
+  pack_signatures = Map.of(signed, ((key, signatures)) => (key.1, signatures))
+  Dossier { criteria, evidence: @evidence(season_id), rulings, pack_signatures }
+}
+
+// A survey that's made ahead of a change. A crowded season's can take a second, which is longer
+// than a change may keep other writers waiting.
+pub type Prepared { season_id: Text, revision: Int, survey: Survey }
+
+pub fn State.prepare(self, season_id: Str) -> Prepared {
+  Prepared { season_id, revision: @season(season_id).revision, survey: @survey(season_id) }
+}
+
+// Returns the prepared survey, or a new one if another change has revised the season since.
+pub fn State.up_to_date(self, prepared: Prepared) -> Survey {
+  is_current = @season(prepared.season_id).revision == prepared.revision
+  if is_current { prepared.survey } else { @survey(prepared.season_id) }
+}
