@@ -50,12 +50,59 @@ pub fn State.census(self, season_id: Str) -> Census {
 
 pub fn State.survey(self, season_id: Str) -> Survey { Survey(@dossier(season_id)) }
 
+fn State.rulings_in(self, season_id: Str) -> List<(Text, Ruling)> {
+  claim result.strictly_sorted((a, b) => a.0 < b.0)
+  claim every id: Text {
+    result.any(row => row.0 == id) == @rulings.has((season_id, id))
+  }
+
+  claim every (id, ruling) in result { @rulings.row((season_id, id)) == ruling }
+
+  @rulings.all().under(season_id).to_list().map(((key, ruling)) => (key.1, ruling))
+}
+
+fn State.signatures_in(self, season_id: Str) -> List<(Text, Signatures)> {
+  claim result.strictly_sorted((a, b) => a.0 < b.0)
+  claim every id: Text {
+    result.any(row => row.0 == id) == @pack_signatures.has((season_id, id))
+  }
+
+  claim every (id, signed) in result { @pack_signatures.row((season_id, id)) == signed }
+
+  @pack_signatures.all().under(season_id).to_list().map(((key, signed)) => (key.1, signed))
+}
+
 fn State.dossier(self, season_id: Str) -> Dossier {
-  criteria = @season(season_id).plan.criteria
-  rulings = @rulings.all().under(season_id).to_list().map(((key, ruling)) => (key.1, ruling))
-  signed = @pack_signatures.all().under(season_id).to_list()
-  pack_signatures = Map.of(signed, ((key, signatures)) => (key.1, signatures))
-  Dossier { criteria, evidence: @evidence(season_id), rulings, pack_signatures }
+  Dossier {
+    criteria: @season(season_id).plan.criteria,
+    evidence: @evidence(season_id),
+    rulings: @rulings_in(season_id),
+    pack_signatures: @signatures_in(season_id),
+  }
+}
+
+// Whether a season has the same criteria, verified observations, rulings and pack signatures in
+// both states. They may differ in anything else.
+spec fn State.agrees_on(self, season_id: Str, other: State) -> Bool {
+  @seasons.row(season_id)?.plan.criteria == other.seasons.row(season_id)?.plan.criteria
+    and every id: Text {
+      @is_verified(season_id, id) == other.is_verified(season_id, id)
+        and (not @is_verified(season_id, id)
+          or identical(@reports.row((season_id, id)), other.reports.row((season_id, id))))
+        and @rulings.row((season_id, id)) == other.rulings.row((season_id, id))
+        and @pack_signatures.row((season_id, id)) == other.pack_signatures.row((season_id, id))
+    }
+}
+
+// The census is the same whatever pending and rejected reports the season has, and whatever is in
+// other seasons.
+pub proof fn unverified_reports_change_nothing(a: State, b: State, season_id: Str) {
+  require a.agrees_on(season_id, b)
+  claim if a.census(season_id) returns first and b.census(season_id) returns second {
+    first == second
+  }
+
+  same_dossier(a, b, season_id)
 }
 
 // A survey that's made ahead of a change. A crowded season's can take a second, which is longer

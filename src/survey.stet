@@ -18,7 +18,7 @@ pub data Dossier {
   criteria: Criteria,
   evidence: List<Evidence>,
   rulings: List<(Text, Ruling)>,
-  pack_signatures: Map<Text, Signatures>,  // by fingerprint
+  pack_signatures: List<(Text, Signatures)>,  // by fingerprint
 }
 
 // What a ruling comes to, once all the merging is done.
@@ -80,7 +80,14 @@ pub fn Survey.new(dossier: Dossier) -> Survey {
   }
 
   neighborhood = Neighborhood(division.groups, criteria.neighbor_km)
-  Survey { criteria, division, neighborhood, ruled, cases, pack_signatures }
+  Survey {
+    criteria,
+    division,
+    neighborhood,
+    ruled,
+    cases,
+    pack_signatures: Map.of_pairs(pack_signatures),
+  }
 }
 
 // The position of the group that has this report. It's none unless the report is verified.

@@ -15,7 +15,7 @@ fn row_of_packs(countries: [Country]) -> Dossier {
     criteria: samples.criteria,
     evidence: [],
     rulings: [],
-    pack_signatures: Map(),
+    pack_signatures: [],
   }
 
   for at, country in countries {

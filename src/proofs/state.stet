@@ -13,3 +13,53 @@ proof fn lists_each_once(ids: [Text], evidence: [Evidence], exhibits: [Exhibit],
   prove ids.all_distinct(it => it)
   prove ids.count_of(id) <= 1
 }
+
+proof fn same_dossier(a: State, b: State, season_id: Str) {
+  require a.agrees_on(season_id, b)
+  claim if a.dossier(season_id) returns first and b.dossier(season_id) returns second {
+    identical(first, second)
+  }
+
+  same_evidence(a, b, season_id)
+  same_rulings(a, b, season_id)
+  same_signatures(a, b, season_id)
+}
+
+proof fn same_evidence(a: State, b: State, season_id: Str) {
+  require a.agrees_on(season_id, b)
+  claim if a.evidence(season_id) returns first and b.evidence(season_id) returns second {
+    identical(first, second)
+  }
+
+  if a.evidence(season_id) returns first and b.evidence(season_id) returns second {
+    same_members_sorted(a.verified_ids(season_id), b.verified_ids(season_id), (x, y) => x < y)
+    prove first.size == second.size
+    prove every at, item in first {
+      item.id == second[at].id and a.is_verified(season_id, item.id)
+    }
+
+    prove every at, item in first { item == second[at] }
+  }
+}
+
+proof fn same_rulings(a: State, b: State, season_id: Str) {
+  require a.agrees_on(season_id, b)
+  claim if a.rulings_in(season_id) returns first and b.rulings_in(season_id) returns second {
+    identical(first, second)
+  }
+
+  if a.rulings_in(season_id) returns first and b.rulings_in(season_id) returns second {
+    same_members_sorted(first, second, (x, y) => x.0 < y.0)
+  }
+}
+
+proof fn same_signatures(a: State, b: State, season_id: Str) {
+  require a.agrees_on(season_id, b)
+  claim if a.signatures_in(season_id) returns first and b.signatures_in(season_id) returns second {
+    identical(first, second)
+  }
+
+  if a.signatures_in(season_id) returns first and b.signatures_in(season_id) returns second {
+    same_members_sorted(first, second, (x, y) => x.0 < y.0)
+  }
+}
