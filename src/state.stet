@@ -111,13 +111,20 @@ pub fn State.save_signatures(edit self, season_id: Str, fingerprint: Str, signat
 // was agreed, whatever later versions of this program would make of the evidence.
 pub fn State.consent_to_close(
   edit self,
-  prepared: Prepared,
+  season_id: Str,
+  seen_revision: Int,
+  tally: Tally,
   country: Country,
   signature: Signature,
 ) {
-  season_id = prepared.season_id
+  claim if succeeds { (old self).seasons.row(season_id)?.revision == seen_revision }
+
   var season = @open_season(season_id)
+  if season.revision != seen_revision {
+    fail error.conflict("The census has changed. Look again.", code: "out_of_date")
+  }
+
   season.closing = season.closing.signed(country, signature)
-  if season.is_closed() { @censuses.insert(season_id, @up_to_date(prepared).census()) }
+  if season.is_closed() { @censuses.insert(season_id, @final_census(season_id, tally)) }
   @seasons.put(season_id, season)
 }

@@ -152,7 +152,8 @@ test "a coordinator makes a ruling, which is never altered, and signs it for one
 }
 
 fn State.consent(edit self, country: Country) {
-  @consent_to_close(@prepare("winter"), country, samples.signature("{country.name} coordinator"))
+  signature = samples.signature("{country.name} coordinator")
+  @consent_to_close("winter", @season("winter").revision, @tally("winter"), country, signature)
 }
 
 test "a season closes only as both countries last saw it" {
@@ -214,6 +215,13 @@ test "a prepared survey isn't used once the season has been revised" {
   prepared = state.prepare("winter")
   state.save_review("winter", "filed", samples.reviewed(state.report("winter", "filed"), :verified))
   expect state.up_to_date(prepared).find("filed") == 0
+}
+
+test "a tally isn't stored once the evidence has changed" {
+  var state = staffed()
+  tally = state.tally("winter")
+  state.save_review("winter", "filed", samples.reviewed(state.report("winter", "filed"), :verified))
+  expect state.final_census("winter", tally).unresolved.size == 1
 }
 
 // ## The census, against a plain model

@@ -118,3 +118,20 @@ pub fn State.up_to_date(self, prepared: Prepared) -> Survey {
   is_current = @season(prepared.season_id).revision == prepared.revision
   if is_current { prepared.survey } else { @survey(prepared.season_id) }
 }
+
+// A census that's made ahead of the change that may store it for good. It keeps its dossier, so
+// that the change can tell from the rows themselves whether it still holds.
+pub type Tally { dossier: Dossier, census: Census }
+  claim @census == @dossier.census()
+
+pub fn State.tally(self, season_id: Str) -> Tally {
+  dossier = @dossier(season_id)
+  Tally { census: dossier.census(), dossier }
+}
+
+// Returns the tally's census, or a new one if the season's dossier has changed since.
+fn State.final_census(self, season_id: Str, tally: Tally) -> Census {
+  claim if succeeds and @census(season_id) returns current { result == current }
+
+  if @dossier(season_id) == tally.dossier { tally.census } else { @census(season_id) }
+}

@@ -57,6 +57,12 @@ pub State is saved_state.Stored {
     kept_census =
       tx.keeps_rule("a census is stored just when its season closes", stores_census(before, after))
     proved require kept_census
+
+    // These two are only proved, since testing them would group the season inside a change.
+    if not tx.skips_proof {
+      proved require stores_agreed_census(before, after)
+      proved require revises_with_dossier(before, after)
+    }
   }
 }
 
@@ -159,6 +165,21 @@ fn stores_census(before: State, after: State) -> Bool {
       before.seasons,
       (id, _, _) => after.is_open(id) or after.censuses.has(id),
     )
+}
+
+// The change that closes a season keeps its revision, and stores the census of that revision.
+spec fn stores_agreed_census(before: State, after: State) -> Bool {
+  every id: Text {
+    if before.is_open(id) and not after.is_open(id) {
+      not is_revised(before, after, id)
+        and if before.census(id) returns agreed { after.censuses.row(id) == agreed }
+    }
+  }
+}
+
+// While a season keeps its revision, all that its census depends on stays the same.
+spec fn revises_with_dossier(before: State, after: State) -> Bool {
+  every id: Text { is_revised(before, after, id) or before.agrees_on(id, after) }
 }
 
 fn State.is_open(self, season_id: Str) -> Bool {

@@ -8,7 +8,6 @@ import /src/access
 import /src/season { Criteria, Name, Plan, Season }
 import /src/signatures { Signature, Signatures }
 import /src/state { database }
-import ./surveying
 
 pub fn add_routes(edit router: http.Router<Text>) {
   // allow(mass-assignment): the coordinator is meant to set all of a plan.
@@ -82,14 +81,15 @@ fn consent_to_close(
   season_id: Str,
   consent: Consent,
 ) -> Response {
-  prepared = surveying.prepare(caller, request, season_id)
+  tally = database.read(request, state => {
+    _ = access.viewer_for(state, caller).as_coordinator()
+    state.tally(season_id)
+  })
+
   database.write(request, caller, (state, tx) => {
     country = access.writer_for(state, tx).as_coordinator()
-    if state.open_season(season_id).revision != consent.revision {
-      fail error.conflict("The census has changed. Look again.", code: "out_of_date")
-    }
-
-    state.consent_to_close(prepared, country, Signature { coordinator: tx.user_id, at: tx.now })
+    signature = Signature { coordinator: tx.user_id, at: tx.now }
+    state.consent_to_close(season_id, consent.revision, tally, country, signature)
     http.json_of(200, view(season_id, state.season(season_id)))
   })
 }
