@@ -1,8 +1,10 @@
 // A season's evidence, divided into groups, and how `same` rulings merge those groups.
+part proofs/division
+
 import graph { UnionFind }
 import ./evidence { Evidence }
 import ./group { Group }
-import ./people { Reach }
+import ./people { Country, Reach }
 import ./ruling { Ruling }
 
 // A group is known by its position in these lists.
@@ -11,12 +13,70 @@ pub type Division {
   reaches: List<Reach>,
   group_by_report: Map<Text, Int>,
 }
+  claim @evidence().all_distinct(item => item.id)
+  claim @reaches == @groups.map(group => group.reach())
+  claim indexes(@group_by_report, @groups)
+
+spec fn indexes(group_by_report: Map<Text, Int>, groups: [Group]) -> Bool {
+  (every id, at in group_by_report {
+    0 <= at < groups.size and groups[at].evidence.any(item => item.id == id)
+  })
+    and every at, group in groups {
+      every item in group.evidence { group_by_report.get(item.id) == at }
+    }
+}
 
 pub spec fn Division.evidence(self) -> List<Evidence> { @groups.flat_map(group => group.evidence) }
 
+pub spec fn Division.are_together(self, first_id: Str, second_id: Str) -> Bool {
+  @find(first_id) is not none and @find(first_id) == @find(second_id)
+}
+
+// Whether this report's group has evidence from the country.
+spec fn Division.is_in(self, id: Str, country: Country) -> Bool {
+  @find(id) is some(at) and @groups[at].evidence.any(item => item.country == country)
+}
+
+// Whether a ruling cites two verified reports, and each country that their groups are in signed it.
+pub spec fn Division.upholds(self, ruling: Ruling) -> Bool {
+  (first, second) = (ruling.finding.first_report, ruling.finding.second_report)
+  @find(first) is not none and @find(second) is not none and every country: Country {
+    if @is_in(first, country) or @is_in(second, country) {
+      ruling.signatures.of(country) is not none
+    }
+  }
+}
+
+// Whether no group has reports both in `ids` and outside it.
+pub spec fn Division.keeps_apart(self, ids: Set<Text>) -> Bool {
+  every a: Text {
+    every b: Text {
+      if @are_together(a, b) { ids.has(a) == ids.has(b) }
+    }
+  }
+}
+
+spec fn Division.keeps_together(self, earlier: Division) -> Bool {
+  every a: Text {
+    every b: Text {
+      if earlier.are_together(a, b) { @are_together(a, b) }
+    }
+  }
+}
+
+spec fn crosses(ruling: Ruling, ids: Set<Text>) -> Bool {
+  ids.has(ruling.finding.first_report) != ids.has(ruling.finding.second_report)
+}
+
 pub fn Division.new(parts: [List<Evidence>]) -> Division {
+  proved require parts.flat_map(part => part).all_distinct(item => item.id)
+  claim every at, part in parts {
+    every item in part { result.find(item.id) == at }
+  }
+
   claim is_permutation(result.evidence(), parts.flat_map(part => part))
 
+  proof parts_share_no_id(parts)
   var groups = List<Group>(), group_by_report = Map<Text, Int>()
   for at, part in parts {
     invariant is_permutation(
@@ -24,11 +84,31 @@ pub fn Division.new(parts: [List<Evidence>]) -> Division {
       parts[..at].flat_map(it => it),
     )
 
-    for item in part { group_by_report[item.id] = at }
+    invariant groups.size == at and indexes(group_by_report, groups)
+    invariant every done, group in groups { is_permutation(group.evidence, parts[done]) }
+    invariant every done in 0..at {
+      every item in parts[done] { group_by_report.get(item.id) == done }
+    }
+
+    add_part(edit group_by_report, part, at)
     groups.push(Group { evidence: part.sorted_by(item => item.id[..]) })
   }
 
+  proof permutation_distinct(
+    groups.flat_map(it => it.evidence),
+    parts.flat_map(it => it),
+    item => item.id,
+  )
   Division { reaches: groups.map(group => group.reach()), groups, group_by_report }
+}
+
+fn add_part(edit group_by_report: Map<Text, Int>, part: [Evidence], at: Int) {
+  claim every id: Text {
+    group_by_report.get(id)
+      == if part.any(item => item.id == id) { at } else { (old group_by_report).get(id) }
+  }
+
+  for item in part { group_by_report[item.id] = at }
 }
 
 // The position of the group that has this report.
@@ -44,13 +124,10 @@ pub fn Division.reach(self, first: Int, second: Int) -> Reach {
   @reaches[first].joined(@reaches[second])
 }
 
-// Makes one group of each pair.
-fn Division.joined(take self, pairs: [(Int, Int)]) -> Division {
-  claim is_permutation(result.evidence(), (old self).evidence())
-
-  if pairs.is_empty() { return self }
-  var sets = UnionFind()
-  for (first, second) in pairs { _ = sets.union(first, second) }
+// Makes one group of all those that have the same label.
+fn Division.regrouped(self, labels: [Size]) -> Division {
+  require labels.size == @groups.size
+  claim result.regroups(self, labels)
 
   var parts = Map<Int, List<Evidence>>()
   for at, group in @groups {
@@ -59,7 +136,11 @@ fn Division.joined(take self, pairs: [(Int, Int)]) -> Division {
         == @groups[..at].flat_map(it => it.evidence).count_of(item)
     }
 
-    parts.get_or_insert(sets.find(at), []).extend(group.evidence)
+    invariant every label, part in parts {
+      every item in part { @label_of(item.id, labels) == label }
+    }
+
+    parts.get_or_insert(labels[at], []).extend(group.evidence)
   }
 
   prove every item: Evidence {
@@ -68,11 +149,45 @@ fn Division.joined(take self, pairs: [(Int, Int)]) -> Division {
     counts_add_up(parts.values(), item)
   }
 
-  Division(parts.values())
+  proof permutation_distinct(parts.values().flat_map(part => part), @evidence(), item => item.id)
+  regrouped = Division(parts.values())
+  proof follows_labels(self, labels, parts, regrouped)
+  regrouped
 }
 
-proof fn counts_add_up(parts: [List<Evidence>], item: Evidence) {
-  claim parts.flat_map(part => part).count_of(item) == parts.sum(part => part.count_of(item))
+// Makes one group of each pair.
+fn Division.joined(take self, pairs: [(Int, Int)]) -> Division {
+  claim result.joins(old self, pairs)
+
+  if pairs.is_empty() { return self }
+  var sets = UnionFind()
+  for done, (first, second) in pairs {
+    invariant every at: Int { sets.smallest_in_set(at) == root(pairs[..done], at) }
+
+    _ = sets.union(first, second)
+  }
+
+  @regrouped(sets.labels(@groups.size))
+}
+
+// The two groups that a ruling makes one, if they're still apart and it's signed for them.
+fn Division.merger(self, ruling: Ruling, needs_both: Bool) -> (Int, Int)? {
+  claim result == if @is_merged_by(ruling, needs_both) { @sides(ruling) } else { none }
+
+  if ruling.finding.verdict is not :same { return none }
+  (first, second) = try @sides(ruling)
+  reach = if needs_both { Reach.border } else { @reach(first, second) }
+  if first != second and ruling.is_signed_for(reach) { (first, second) } else { none }
+}
+
+fn Division.with_mergers(take self, rulings: [(Text, Ruling)], needs_both: Bool) -> Division {
+  claim result.applies(old self, rulings, needs_both)
+
+  pairs = rulings.filter_map(((_, ruling)) => @merger(ruling, needs_both))
+  spec earlier = self
+  later = @joined(pairs)
+  proof applies_by_pairs(earlier, later, rulings, needs_both, pairs)
+  later
 }
 
 // Joins the groups that are ruled to be the same. The rulings that both countries have signed go
@@ -81,24 +196,30 @@ proof fn counts_add_up(parts: [List<Evidence>], item: Evidence) {
 pub fn Division.merged(take self, rulings: [(Text, Ruling)]) -> Division {
   claim is_permutation(result.evidence(), (old self).evidence())
 
-  by_both = rulings.filter_map(((_, ruling)) => {
-    if ruling.finding.verdict is :same and ruling.is_signed_for(:border) {
-      @sides(ruling)
-    } else {
-      none
-    }
-  })
+  // No group is split.
+  claim result.keeps_together(old self)
 
-  shared = @joined(by_both)
-  by_one = rulings.filter_map(((_, ruling)) => {
-    if ruling.finding.verdict is not :same { return none }
-    (first, second) = try shared.sides(ruling)
-    if first != second and ruling.is_signed_for(shared.reach(first, second)) {
-      (first, second)
-    } else {
-      none
+  // A ruling that's signed by every country concerned does merge its groups.
+  claim every (_, ruling) in rulings {
+    if ruling.finding.verdict is :same and result.upholds(ruling) {
+      result.are_together(ruling.finding.first_report, ruling.finding.second_report)
     }
-  })
+  }
 
-  shared.joined(by_one)
+  // Nothing else does. Any set of groups stays apart from the rest, unless such a ruling cites a
+  // report on each side.
+  claim every ids: Set<Text> {
+    if (old self).keeps_apart(ids) and not result.keeps_apart(ids) {
+      any (_, ruling) in rulings {
+        ruling.finding.verdict is :same and result.upholds(ruling) and crosses(ruling, ids)
+      }
+    }
+  }
+
+  spec linked = self
+  by_both = @with_mergers(rulings, needs_both: true)
+  spec halfway = by_both
+  merged = by_both.with_mergers(rulings, needs_both: false)
+  proof upholds_the_same(linked, halfway, merged, rulings)
+  merged
 }

@@ -19,10 +19,16 @@ pub data Dossier {
   evidence: List<Evidence>,
   rulings: List<(Text, Ruling)>,
   pack_signatures: List<(Text, Signatures)>,  // by fingerprint
-}
+} where every at in 1..evidence.size { evidence[at - 1].id < evidence[at].id }
 
 // What a ruling comes to, once all the merging is done.
 fn case_of(made: Ruling, division: Division) -> Case {
+  claim (result.standing is :in_force | :contradicted) == division.upholds(made)
+  claim (result.standing is :contradicted)
+    == (division.upholds(made)
+      and made.finding.verdict is :distinct
+      and division.are_together(made.finding.first_report, made.finding.second_report))
+
   (first, second) = division.sides(made) else return ruling.lapsed
   case = made.case(division.reach(first, second))
   if case.standing is :in_force and made.finding.verdict is :distinct and first == second {
@@ -46,37 +52,85 @@ pub type Survey {
 
 // The groups that the criteria form, before any ruling.
 fn linked(evidence: [Evidence], criteria: Criteria) -> Division {
+  proved require evidence.all_distinct(item => item.id)
   claim is_permutation(result.evidence(), evidence)
 
   clusters = linking.clusters(evidence, criteria)
   parts = clusters.map(cluster => cluster.map(at => evidence[at]))
   proof picks_each_once(evidence, clusters, parts)
+  proof permutation_distinct(parts.flat_map(part => part), evidence, item => item.id)
   Division(parts)
+}
+
+// Whether a ruling that's signed by every country concerned calls these groups distinct.
+spec fn are_ruled_distinct(division: Division, rulings: [(Text, Ruling)], a: Int, b: Int) -> Bool {
+  any (_, made) in rulings { separates(made, division, a, b) }
+}
+
+spec fn separates(made: Ruling, division: Division, a: Int, b: Int) -> Bool {
+  made.finding.verdict is :distinct
+    and division.upholds(made)
+    and division.sides(made) is some((first, second))
+    and ((first == a and second == b) or (first == b and second == a))
+}
+
+spec fn follows_rulings(ruled: [Ruled], division: Division, rulings: [(Text, Ruling)]) -> Bool {
+  ruled.size == division.groups.size and every a, group in ruled {
+    every b: Int {
+      group.is_apart(a, b) == are_ruled_distinct(division, rulings, a, b)
+    }
+  }
+}
+
+// Whether the group at `own` is ruled distinct from `other`. From itself, that's a contradiction.
+spec fn Ruled.is_apart(self, own: Int, other: Int) -> Bool {
+  if own == other {
+    @is_contradicted
+  } else {
+    any at in @distinct_from { at == other }
+  }
+}
+
+// Notes what a ruling says about its groups, and returns its case.
+fn note_ruling(edit ruled: List<Ruled>, id: Str, made: Ruling, division: Division) -> Case {
+  claim result == case_of(made, division)
+  claim notes(old ruled, ruled, made, division)
+
+  case = case_of(made, division)
+  (first, second) = division.sides(made) else return case
+  match (case.standing, made.finding.verdict) {
+    (:in_force, :same) => {}
+    (:in_force, :distinct) => {
+      ruled[first].distinct_from.add(second)
+      ruled[second].distinct_from.add(first)
+    }
+    (:contradicted, _) => ruled[first].is_contradicted = true
+    (:unsigned | :lapsed, _) => return case
+  }
+
+  ruled[first].ids.push(id)
+  if second != first { ruled[second].ids.push(id) }
+  case
 }
 
 pub fn Survey.new(dossier: Dossier) -> Survey {
   claim is_permutation(result.division.evidence(), dossier.evidence)
+  claim identical(
+    result.division,
+    linked(dossier.evidence, dossier.criteria).merged(dossier.rulings),
+  )
+  claim result.criteria == dossier.criteria
+  claim follows_rulings(result.ruled, result.division, dossier.rulings)
 
   Dossier { criteria, evidence, rulings, pack_signatures } = dossier
   division = linked(evidence, criteria).merged(rulings)
-
   var cases = Map<Text, Case>(), ruled = List.filled(division.groups.size, Ruled {})
-  for (id, made) in rulings {
-    case = case_of(made, division)
-    cases[id] = case
-    (first, second) = division.sides(made) else continue
-    match (case.standing, made.finding.verdict) {
-      (:in_force, :same) => {}
-      (:in_force, :distinct) => {
-        ruled[first].distinct_from.add(second)
-        ruled[second].distinct_from.add(first)
-      }
-      (:contradicted, _) => ruled[first].is_contradicted = true
-      (:unsigned | :lapsed, _) => continue
-    }
+  for done, (id, made) in rulings {
+    invariant follows_rulings(ruled, division, rulings[..done])
 
-    ruled[first].ids.push(id)
-    if second != first { ruled[second].ids.push(id) }
+    spec earlier = ruled
+    cases[id] = note_ruling(edit ruled, id, made, division)
+    proof follows_one_more(earlier, ruled, division, rulings, done)
   }
 
   neighborhood = Neighborhood(division.groups, criteria.neighbor_km)

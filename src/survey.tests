@@ -103,7 +103,9 @@ test "a group that was also ruled to be two is unresolved" {
   var dossier = row_of_packs([:norway, :norway])
   dossier.rule("a", :distinct, "b", [:norway])
   if each(true, false) {
-    for km in [7, 14] { dossier.add("bridge{km}", :norway, km, :scent_mark) }
+    for km in [7, 14] {
+      dossier.add("bridge{km.zero_pad(2)}", :norway, km, :scent_mark)
+    }
   } else {
     dossier.rule("a", :same, "b", [:norway])
   }

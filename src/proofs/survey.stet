@@ -47,3 +47,23 @@ proof fn exhibits_in_order(candidates: [Candidate], groups: [Group]) {
     exhibits_in_order(candidates[..groups.size - 1], groups[..groups.size - 1])
   }
 }
+
+spec fn notes(earlier: [Ruled], later: [Ruled], made: Ruling, division: Division) -> Bool {
+  later.size == earlier.size and every a, group in later {
+    every b: Int {
+      group.is_apart(a, b) == (earlier[a].is_apart(a, b) or separates(made, division, a, b))
+    }
+  }
+}
+
+proof fn follows_one_more(
+  earlier: [Ruled],
+  later: [Ruled],
+  division: Division,
+  rulings: [(Text, Ruling)],
+  done: Int,
+) {
+  require 0 <= done < rulings.size, follows_rulings(earlier, division, rulings[..done])
+  require notes(earlier, later, rulings[done].1, division)
+  claim follows_rulings(later, division, rulings[..done + 1])
+}

@@ -1,0 +1,343 @@
+// Lemmas for the claims in division.stet.
+part of division
+
+proof fn counts_add_up(parts: [List<Evidence>], item: Evidence) {
+  claim parts.flat_map(part => part).count_of(item) == parts.sum(part => part.count_of(item))
+}
+
+proof fn parts_share_no_id(parts: [List<Evidence>]) {
+  require parts.flat_map(part => part).all_distinct(item => item.id)
+  claim every j in 0..parts.size {
+    every i in 0..j {
+      every a in parts[i] {
+        every b in parts[j] { a.id != b.id }
+      }
+    }
+  }
+
+  if parts.last() is some(last) {
+    earlier = parts[..parts.size - 1]
+    halves_share_no_id(earlier.flat_map(part => part), last)
+    parts_share_no_id(earlier)
+    prove every part in earlier {
+      every item in part { earlier.flat_map(it => it).has(item) }
+    }
+  }
+}
+
+proof fn halves_share_no_id(front: [Evidence], back: [Evidence]) {
+  require (front + back).all_distinct(item => item.id)
+  claim front.all_distinct(item => item.id)
+  claim every a in front {
+    every b in back { a.id != b.id }
+  }
+
+  prove every at, item in front { (front + back)[at] == item }
+  prove every at, item in back { (front + back)[front.size + at] == item }
+}
+
+proof fn finds_its_evidence(division: Division) {
+  claim every id: Text {
+    (division.find(id) is not none) == division.evidence().any(item => item.id == id)
+  }
+
+  claim every item in division.evidence() {
+    division.find(item.id) is some(at) and division.groups[at].evidence.has(item)
+  }
+
+  claim every group in division.groups {
+    every item in group.evidence { division.evidence().has(item) }
+  }
+}
+
+// ## Joining groups
+
+spec fn Division.label_of(self, id: Str, labels: [Size]) -> Int? {
+  Int(try labels.get(try @find(id)))
+}
+
+spec fn Division.has_evidence_of(self, earlier: Division) -> Bool {
+  is_permutation(@evidence(), earlier.evidence())
+    and every id: Text { (@find(id) is none) == (earlier.find(id) is none) }
+}
+
+spec fn Division.regroups(self, earlier: Division, labels: [Size]) -> Bool {
+  @has_evidence_of(earlier) and every a: Text {
+    every b: Text {
+      if earlier.find(a) is some(i) and earlier.find(b) is some(j) {
+        @are_together(a, b) == (labels.get(i) == labels.get(j))
+      }
+    }
+  }
+}
+
+proof fn follows_labels(
+  earlier: Division,
+  labels: [Size],
+  parts: Map<Int, List<Evidence>>,
+  later: Division,
+) {
+  require labels.size == earlier.groups.size
+  require is_permutation(parts.values().flat_map(part => part), earlier.evidence())
+  require is_permutation(later.evidence(), earlier.evidence())
+  require every label, part in parts {
+    every item in part { earlier.label_of(item.id, labels) == label }
+  }
+
+  require every at, part in parts.values() {
+    every item in part { later.find(item.id) == at }
+  }
+
+  claim later.regroups(earlier, labels)
+
+  finds_its_evidence(earlier)
+  finds_its_evidence(later)
+  permutation_has_same_items(later.evidence(), earlier.evidence())
+  permutation_has_same_items(parts.values().flat_map(part => part), earlier.evidence())
+  prove later.has_evidence_of(earlier)
+  prove every part in parts.values() {
+    every item in part {
+      later.find(item.id) is some(at) and parts.keys().get(at) == earlier.label_of(item.id, labels)
+    }
+  }
+
+  prove every item in parts.values().flat_map(part => part) {
+    later.find(item.id) is some(at) and parts.keys().get(at) == earlier.label_of(item.id, labels)
+  }
+
+  prove every id: Text {
+    if later.find(id) is some(at) { parts.keys().get(at) == earlier.label_of(id, labels) }
+  }
+}
+
+// The first of the groups that a chain of these pairs joins to this one.
+spec fn root(pairs: [(Int, Int)], at: Int) -> Int {
+  (first, second) = pairs.last() else return at
+  earlier = pairs[..pairs.size - 1]
+  (a, b, own) = (root(earlier, first), root(earlier, second), root(earlier, at))
+  if own == a or own == b { min(a, b) } else { own }
+}
+
+spec fn Division.joins(self, earlier: Division, pairs: [(Int, Int)]) -> Bool {
+  @has_evidence_of(earlier) and every a: Text {
+    every b: Text {
+      if earlier.find(a) is some(i) and earlier.find(b) is some(j) {
+        @are_together(a, b) == (root(pairs, i) == root(pairs, j))
+      }
+    }
+  }
+}
+
+proof fn pairs_share_a_root(pairs: [(Int, Int)]) {
+  claim every (first, second) in pairs { root(pairs, first) == root(pairs, second) }
+
+  if pairs.size > 0 { pairs_share_a_root(pairs[..pairs.size - 1]) }
+}
+
+// Whatever each pair has in common, a group has in common with its root.
+proof fn root_is_alike<T: Exact>(pairs: [(Int, Int)], at: Int, feature: fn(Int) -> T) {
+  require every (first, second) in pairs { identical(feature(first), feature(second)) }
+  claim identical(feature(root(pairs, at)), feature(at))
+
+  if pairs.last() is some((first, second)) {
+    earlier = pairs[..pairs.size - 1]
+    root_is_alike(earlier, first, feature)
+    root_is_alike(earlier, second, feature)
+    root_is_alike(earlier, at, feature)
+  }
+}
+
+// ## Applying rulings
+
+spec fn is_signed_by_both(ruling: Ruling) -> Bool {
+  ruling.signatures.norway is not none and ruling.signatures.sweden is not none
+}
+
+spec fn Division.is_merged_by(self, ruling: Ruling, needs_both: Bool) -> Bool {
+  ruling.finding.verdict is :same
+    and @upholds(ruling)
+    and (not needs_both or is_signed_by_both(ruling))
+    and not @are_together(ruling.finding.first_report, ruling.finding.second_report)
+}
+
+spec fn Division.has_reaches_of(self, earlier: Division) -> Bool {
+  every id: Text {
+    every country: Country { @is_in(id, country) == earlier.is_in(id, country) }
+  }
+}
+
+spec fn Division.applies(
+  self,
+  earlier: Division,
+  rulings: [(Text, Ruling)],
+  needs_both: Bool,
+) -> Bool {
+  @has_evidence_of(earlier)
+    and @keeps_together(earlier)
+    and (every (_, ruling) in rulings {
+      if earlier.is_merged_by(ruling, needs_both) {
+        @are_together(ruling.finding.first_report, ruling.finding.second_report)
+      }
+    })
+    and (every ids: Set<Text> {
+      if earlier.keeps_apart(ids) and not @keeps_apart(ids) {
+        any (_, ruling) in rulings {
+          earlier.is_merged_by(ruling, needs_both) and crosses(ruling, ids)
+        }
+      }
+    })
+    and (@has_reaches_of(earlier) or any (_, ruling) in rulings {
+      earlier.is_merged_by(ruling, needs_both) and is_signed_by_both(ruling)
+    })
+}
+
+proof fn applies_by_pairs(
+  earlier: Division,
+  later: Division,
+  rulings: [(Text, Ruling)],
+  needs_both: Bool,
+  pairs: [(Int, Int)],
+) {
+  require later.joins(earlier, pairs)
+  require every (_, ruling) in rulings {
+    if earlier.is_merged_by(ruling, needs_both) {
+      any pair in pairs { earlier.sides(ruling) == pair }
+    }
+  }
+
+  require every pair in pairs {
+    any (_, ruling) in rulings {
+      earlier.is_merged_by(ruling, needs_both) and earlier.sides(ruling) == pair
+    }
+  }
+
+  claim later.applies(earlier, rulings, needs_both)
+
+  pairs_share_a_root(pairs)
+  prove every ids: Set<Text> {
+    if earlier.keeps_apart(ids) and not any (_, ruling) in rulings {
+      earlier.is_merged_by(ruling, needs_both) and crosses(ruling, ids)
+    } {
+      later.keeps_apart(ids)
+    }
+  } by {
+    prove every id: Text {
+      if earlier.find(id) is some(at) { earlier.is_among(at, ids) == ids.has(id) }
+    } by {
+      is_among_as_its_reports(earlier, id, ids)
+    }
+
+    stays_apart(earlier, later, pairs, ids)
+  }
+
+  if not any (_, ruling) in rulings {
+    earlier.is_merged_by(ruling, needs_both) and is_signed_by_both(ruling)
+  } {
+    prove every (_, ruling) in rulings {
+      if earlier.upholds(ruling) and not is_signed_by_both(ruling) {
+        earlier.sides(ruling) is some((first, second))
+          and earlier.reaches.get(first) == earlier.reaches.get(second)
+      }
+    } by {
+      one_signer_means_one_reach(earlier, ruling)
+    }
+
+    keeps_reaches(earlier, later, pairs)
+  }
+}
+
+proof fn one_signer_means_one_reach(division: Division, ruling: Ruling) {
+  require division.upholds(ruling), not is_signed_by_both(ruling)
+  claim division.sides(ruling) is some((first, second))
+    and division.reaches.get(first) == division.reaches.get(second)
+}
+
+spec fn Division.is_among(self, at: Int, ids: Set<Text>) -> Bool {
+  @groups.get(at) is some(group) and ids.has(group.evidence[0].id)
+}
+
+proof fn is_among_as_its_reports(division: Division, id: Str, ids: Set<Text>) {
+  require division.keeps_apart(ids)
+  claim if division.find(id) is some(at) { division.is_among(at, ids) == ids.has(id) }
+
+  if division.find(id) is some(at) {
+    prove division.are_together(id, division.groups[at].evidence[0].id)
+  }
+}
+
+proof fn stays_apart(earlier: Division, later: Division, pairs: [(Int, Int)], ids: Set<Text>) {
+  require later.joins(earlier, pairs), earlier.keeps_apart(ids)
+  require every (first, second) in pairs {
+    earlier.is_among(first, ids) == earlier.is_among(second, ids)
+  }
+
+  claim later.keeps_apart(ids)
+
+  prove every id: Text {
+    if earlier.find(id) is some(at) { earlier.is_among(root(pairs, at), ids) == ids.has(id) }
+  } by {
+    is_among_as_its_reports(earlier, id, ids)
+    root_is_alike(pairs, earlier.find(id) else 0, it => earlier.is_among(it, ids))
+  }
+}
+
+proof fn keeps_reaches(earlier: Division, later: Division, pairs: [(Int, Int)]) {
+  require later.joins(earlier, pairs)
+  require every (first, second) in pairs {
+    earlier.reaches.get(first) == earlier.reaches.get(second)
+  }
+
+  claim later.has_reaches_of(earlier)
+
+  prove every at: Int {
+    earlier.reaches.get(root(pairs, at)) == earlier.reaches.get(at)
+  } by {
+    root_is_alike(pairs, at, it => earlier.reaches.get(it))
+  }
+
+  prove every id: Text {
+    every country: Country { later.is_in(id, country) == earlier.is_in(id, country) }
+  } by {
+    keeps_country(earlier, later, id, :norway)
+    keeps_country(earlier, later, id, :sweden)
+  }
+}
+
+proof fn keeps_country(earlier: Division, later: Division, id: Str, country: Country) {
+  require later.has_evidence_of(earlier), later.keeps_together(earlier)
+  require every other: Text {
+    if later.are_together(id, other) {
+      earlier.find(id) is some(i)
+        and earlier.find(other) is some(j)
+        and earlier.reaches.get(i) == earlier.reaches.get(j)
+    }
+  }
+
+  claim later.is_in(id, country) == earlier.is_in(id, country)
+
+  permutation_has_same_items(later.evidence(), earlier.evidence())
+  finds_its_evidence(earlier)
+  finds_its_evidence(later)
+  if earlier.find(id) is some(i) and later.find(id) is some(at) {
+    prove every item in earlier.groups[i].evidence { later.groups[at].evidence.has(item) } by {
+      prove earlier.are_together(id, item.id) and later.evidence().has(item)
+    }
+
+    prove every item in later.groups[at].evidence { earlier.reaches[i].includes(item.country) } by {
+      prove later.are_together(id, item.id) and earlier.evidence().has(item)
+    }
+  }
+}
+
+// The second round takes no group over the border, so it changes no ruling's standing.
+proof fn upholds_the_same(
+  linked: Division,
+  halfway: Division,
+  merged: Division,
+  rulings: [(Text, Ruling)],
+) {
+  require halfway.applies(linked, rulings, true), merged.applies(halfway, rulings, false)
+  claim every (_, ruling) in rulings { merged.upholds(ruling) == halfway.upholds(ruling) }
+
+  prove merged.has_reaches_of(halfway)
+}
