@@ -2,7 +2,7 @@
 import json { Json }
 import time { Date }
 import ./evidence { Evidence }
-import ./group { Group }
+import ./group { Group, fingerprint_of }
 import ./people { Country, Reach }
 import ./report { Sign }
 import ./season { Criteria }
@@ -62,7 +62,7 @@ spec fn Candidate.is_in(self, country: Country) -> Bool {
   @group.evidence.any(item => item.country == country)
 }
 
-spec fn Candidate.is_pack(self, criteria: Criteria) -> Bool {
+pub spec fn Candidate.is_pack(self, criteria: Criteria) -> Bool {
   @group.wolves() >= criteria.min_wolves
     and @group.evidence.count(item => item.sign is :scent_mark) >= criteria.min_scent_marks
     and not @has_unruled_neighbor
@@ -88,7 +88,17 @@ fn Candidate.obstacles(self, criteria: Criteria) -> List<Obstacle> {
   found
 }
 
-spec fn Entry.is_signed_if_shared(self) -> Bool {
+pub spec fn Entry.stands_for(self, candidate: Candidate) -> Bool {
+  @evidence == candidate.exhibits()
+    and @fingerprint == candidate.group.fingerprint()
+    and @signatures == candidate.signatures
+}
+
+pub spec fn Entry.has_own_fingerprint(self) -> Bool {
+  @fingerprint == fingerprint_of(@evidence.map(item => item.id))
+}
+
+pub spec fn Entry.is_signed_if_shared(self) -> Bool {
   @evidence.all(item => item.country is :norway)
     or @evidence.all(item => item.country is :sweden)
     or (@signatures.norway is not none and @signatures.sweden is not none)
@@ -97,9 +107,10 @@ spec fn Entry.is_signed_if_shared(self) -> Bool {
 pub fn Candidate.entry(self, criteria: Criteria) -> Entry {
   claim result.obstacles.is_empty() == @is_pack(criteria)
   claim every country: Country { result.reach.includes(country) == @is_in(country) }
-  claim result.evidence == @exhibits()
+  claim result.stands_for(self) and result.has_own_fingerprint()
   claim if result.obstacles.is_empty() { result.is_signed_if_shared() }
 
+  prove identical(@exhibits().map(item => item.id), @group.evidence.map(item => item.id))
   Entry {
     id: @group.id(),
     fingerprint: @group.fingerprint(),
@@ -132,6 +143,11 @@ pub fn Census.of(candidates: [Candidate], criteria: Criteria) -> Census {
 
   // No pack is listed with evidence from both countries unless both have signed.
   claim every pack in result.packs { pack.is_signed_if_shared() }
+
+  claim every pack in result.packs {
+    pack.has_own_fingerprint()
+      and any candidate in candidates { pack.stands_for(candidate) and candidate.is_pack(criteria) }
+  }
 
   // No group's evidence is left out, or listed twice.
   claim is_permutation(result.exhibits(), candidates.flat_map(it => it.exhibits()))

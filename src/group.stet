@@ -10,9 +10,9 @@ pub data Group { evidence: List<Evidence> } where not evidence.is_empty()
 pub fn Group.id(self) -> Str { @evidence[0].id }
 
 // Stands for exactly these reports, so a signature that's given for it covers no other evidence.
-pub fn Group.fingerprint(self) -> Text {
-  codec.hex(sha256.sha256(@evidence.map(item => item.id).join(" ")))
-}
+pub fn fingerprint_of(ids: [Text]) -> Text { codec.hex(sha256.sha256(ids.join(" "))) }
+
+pub fn Group.fingerprint(self) -> Text { fingerprint_of(@evidence.map(item => item.id)) }
 
 pub fn Group.reach(self) -> Reach {
   claim every country: Country {

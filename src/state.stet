@@ -6,6 +6,7 @@ import server/saved_state { Tx }
 import server/store
 import ./census { Census, Exhibit }
 import ./evidence { Evidence }
+import ./group { fingerprint_of }
 import ./people { Appointment, Country }
 import ./report { Report, Status }
 import ./ruling { Ruling }

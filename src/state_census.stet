@@ -34,6 +34,20 @@ pub fn State.census(self, season_id: Str) -> Census {
     }
   }
 
+  // A pack with reports from both countries is counted only if both have stored a signature for the
+  // fingerprint of just those reports.
+  claim if succeeds {
+    every pack in result.packs {
+      if pack.evidence.any(it => it.country is :norway)
+          and pack.evidence.any(it => it.country is :sweden) {
+        @pack_signatures.row((season_id, fingerprint_of(pack.evidence.map(item => item.id))))
+            is some(signed)
+          and signed.norway is not none
+          and signed.sweden is not none
+      }
+    }
+  }
+
   claim succeeds == @seasons.has(season_id)
 
   dossier = @dossier(season_id)

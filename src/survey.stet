@@ -121,6 +121,9 @@ pub fn Survey.new(dossier: Dossier) -> Survey {
   )
   claim result.criteria == dossier.criteria
   claim follows_rulings(result.ruled, result.division, dossier.rulings)
+  claim every fingerprint, signed in result.pack_signatures {
+    dossier.pack_signatures.has((fingerprint, signed))
+  }
 
   Dossier { criteria, evidence, rulings, pack_signatures } = dossier
   division = linked(evidence, criteria).merged(rulings)
@@ -152,8 +155,13 @@ pub fn Survey.neighbors(self, at: Int) -> Set<Int> { @neighborhood.of(at) }
 pub fn Survey.are_distinct(self, a: Int, b: Int) -> Bool { @ruled[a].distinct_from.has(b) }
 pub fn Survey.case(self, ruling_id: Str) -> Case? { @cases.get(ruling_id) }
 
+fn Survey.signatures_for(self, fingerprint: Str) -> Signatures {
+  @pack_signatures.get(fingerprint) else Signatures {}
+}
+
 fn Survey.candidate(self, at: Int) -> Candidate {
   claim result.group == @division.groups[at]
+  claim result.signatures == @signatures_for(result.group.fingerprint())
 
   (group, ruled) = (@group(at), @ruled[at])
 
@@ -164,7 +172,7 @@ fn Survey.candidate(self, at: Int) -> Candidate {
     rulings: ruled.ids,
     has_unruled_neighbor: not ruled.distinct_from.has_all(neighbors),
     has_contradicted_ruling: ruled.is_contradicted,
-    signatures: @pack_signatures.get(group.fingerprint()) else Signatures {},
+    signatures: @signatures_for(group.fingerprint()),
   }
 }
 
@@ -172,6 +180,11 @@ pub fn Survey.entry(self, at: Int) -> Entry { @candidate(at).entry(@criteria) }
 
 pub fn Survey.census(self) -> Census {
   claim is_permutation(result.exhibits(), @division.evidence().map(item => Exhibit.of(item)))
+  claim every pack in result.packs {
+    pack.is_signed_if_shared()
+      and pack.has_own_fingerprint()
+      and pack.signatures == @signatures_for(pack.fingerprint)
+  }
 
   candidates = List.filled_by(@division.groups.size, at => @candidate(at))
   proof exhibits_in_order(candidates, @division.groups)
@@ -180,6 +193,12 @@ pub fn Survey.census(self) -> Census {
 
 pub fn Dossier.census(self) -> Census {
   claim is_permutation(result.exhibits(), @evidence.map(item => Exhibit.of(item)))
+  claim every pack in result.packs {
+    pack.is_signed_if_shared()
+      and pack.has_own_fingerprint()
+      and (pack.signatures == Signatures {}
+        or @pack_signatures.has((pack.fingerprint, pack.signatures)))
+  }
 
   survey = Survey(self)
   proof permutation_map(survey.division.evidence(), @evidence, item => Exhibit.of(item))
