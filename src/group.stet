@@ -25,6 +25,10 @@ pub fn Group.reach(self) -> Reach {
 }
 
 pub fn Group.identified_wolves(self) -> Set<Text> {
+  claim every wolf: Text {
+    result.has(wolf) == @evidence.any(item => item.sign is :sample(it) and it.wolf == wolf)
+  }
+
   var wolves = Set<Text>()
   for item in @evidence {
     if item.wolf() is some(wolf) { wolves.add(wolf) }
@@ -36,6 +40,14 @@ pub fn Group.identified_wolves(self) -> Set<Text> {
 // The fewest wolves that could have left this evidence. Trails and samples aren't added up, since
 // the same animals may have left them all.
 pub fn Group.wolves(self) -> Int {
+  claim result >= @identified_wolves().size
+  claim every item in @evidence {
+    if item.sign is :snow_trail(trail) { result >= trail.wolves }
+  }
+
+  claim result == @identified_wolves().size
+    or @evidence.any(item => item.sign is :snow_trail(trail) and trail.wolves == result)
+
   var most = @identified_wolves().size
   for item in @evidence {
     if item.sign is :snow_trail(trail) { most = max(most, trail.wolves) }

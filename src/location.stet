@@ -73,7 +73,29 @@ const steps: [(Int, Int); 9] = [
   (-1, -1),
 ]
 
+pub spec fn Cell.touches(self, other: Cell) -> Bool {
+  -1 <= @column - other.column <= 1 and -1 <= @row - other.row <= 1
+}
+
 // This cell and the eight that touch it, nearest first.
 pub fn Cell.surroundings(self) -> List<Cell> {
+  claim every other: Cell { result.has(other) == @touches(other) }
+
   steps.map(((across, down)) => Cell { column: @column + across, row: @row + down })
+}
+
+pub proof fn near_points_have_touching_cells(a: Point, b: Point, km: Kilometers) {
+  claim if a.is_within(km, b) { a.cell(km).touches(b.cell(km)) }
+
+  if a.is_within(km, b) {
+    differ_by_one_at_most(a.x, b.x, km * 1_000)
+    differ_by_one_at_most(a.y, b.y, km * 1_000)
+  }
+}
+
+proof fn differ_by_one_at_most(a: Int, b: Int, width: Int) {
+  require width > 0, (a - b) * (a - b) <= width * width
+  claim -1 <= a.floor_div(width) - b.floor_div(width) <= 1
+
+  prove -width <= a - b <= width
 }

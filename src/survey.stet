@@ -7,7 +7,7 @@ import ./division { Division }
 import ./evidence { Evidence }
 import ./group { Group }
 import ./linking
-import ./neighborhood { Neighborhood }
+import ./neighborhood { Neighborhood, are_neighbors }
 import ./ruling { Case, Ruling }
 import ./season { Criteria }
 import ./signatures { Signatures }
@@ -49,6 +49,7 @@ pub type Survey {
   cases: Map<Text, Case>,  // by ruling
   pack_signatures: Map<Text, Signatures>,
 }
+  claim @neighborhood.covers(@division.groups, @criteria.neighbor_km)
 
 // The groups that the criteria form, before any ruling.
 fn linked(evidence: [Evidence], criteria: Criteria) -> Division {
@@ -159,14 +160,34 @@ fn Survey.signatures_for(self, fingerprint: Str) -> Signatures {
   @pack_signatures.get(fingerprint) else Signatures {}
 }
 
+// Whether a group is ruled distinct from each of its neighbors, and not from itself.
+spec fn Survey.is_settled(self, at: Int) -> Bool {
+  @division.groups.get(at) is some(group)
+    and @ruled.get(at) is some(ruled)
+    and not ruled.is_apart(at, at)
+    and every other, neighbor in @division.groups {
+      if other != at and are_neighbors(group, neighbor, @criteria.neighbor_km) {
+        ruled.is_apart(at, other)
+      }
+    }
+}
+
 fn Survey.candidate(self, at: Int) -> Candidate {
   claim result.group == @division.groups[at]
   claim result.signatures == @signatures_for(result.group.fingerprint())
+  claim result.has_unruled_neighbor or result.has_contradicted_ruling or @is_settled(at)
 
   (group, ruled) = (@group(at), @ruled[at])
 
   // Among one more neighbor than there are rulings, one is bound to have none.
   neighbors = @neighborhood.of(at, limit: ruled.distinct_from.size + 1)
+  proof subset_is_no_larger(neighbors, ruled.distinct_from)
+  prove every other, neighbor in @division.groups {
+    if are_neighbors(group, neighbor, @criteria.neighbor_km) { @neighborhood.meets(at, other) }
+  } by {
+    neighborhood.neighbors_meet(@neighborhood, @division.groups, @criteria.neighbor_km, at, other)
+  }
+
   Candidate {
     group,
     rulings: ruled.ids,
@@ -178,12 +199,20 @@ fn Survey.candidate(self, at: Int) -> Candidate {
 
 pub fn Survey.entry(self, at: Int) -> Entry { @candidate(at).entry(@criteria) }
 
+spec fn shows(entry: Entry, group: Group) -> Bool {
+  entry.evidence == group.evidence.map(item => Exhibit.of(item))
+}
+
 pub fn Survey.census(self) -> Census {
   claim is_permutation(result.exhibits(), @division.evidence().map(item => Exhibit.of(item)))
   claim every pack in result.packs {
     pack.is_signed_if_shared()
       and pack.has_own_fingerprint()
       and pack.signatures == @signatures_for(pack.fingerprint)
+  }
+
+  claim every pack in result.packs {
+    any at, group in @division.groups { shows(pack, group) and @is_settled(at) }
   }
 
   candidates = List.filled_by(@division.groups.size, at => @candidate(at))
@@ -198,6 +227,21 @@ pub fn Dossier.census(self) -> Census {
       and pack.has_own_fingerprint()
       and (pack.signatures == Signatures {}
         or @pack_signatures.has((pack.fingerprint, pack.signatures)))
+  }
+
+  // One pack isn't counted as two, such as one in each country. A group counts only if a signed
+  // ruling separates it from each group that comes close or shares a wolf, and none divides it.
+  spec division = Survey(self).division
+  claim every pack in result.packs {
+    any at, group in division.groups {
+      shows(pack, group)
+        and not are_ruled_distinct(division, @rulings, at, at)
+        and every other, neighbor in division.groups {
+          if other != at and are_neighbors(group, neighbor, @criteria.neighbor_km) {
+            are_ruled_distinct(division, @rulings, at, other)
+          }
+        }
+    }
   }
 
   survey = Survey(self)

@@ -67,3 +67,9 @@ proof fn follows_one_more(
   require notes(earlier, later, rulings[done].1, division)
   claim follows_rulings(later, division, rulings[..done + 1])
 }
+
+proof fn subset_is_no_larger(part: Set<Int>, whole: Set<Int>) {
+  claim if whole.has_all(part) { part.size <= whole.size }
+
+  if whole.has_all(part) { pigeonhole(part.keys(), at => at, whole.keys()) }
+}
