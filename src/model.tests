@@ -1,9 +1,9 @@
 // A slow and plain census, written from README.md's rules. It shares no code with the real one.
-import ./census { Obstacle }
-import ./people { Country }
+import ./census { Count, Obstacle }
+import ./people { Country, Reach }
 import ./report { Decision, Sign }
-import ./ruling { Verdict }
-import ./samples { criteria }
+import ./ruling { Case, Verdict }
+import ./season { Criteria }
 
 // The land is flat here, and distances are in kilometers.
 pub data Find { east: Int, north: Int, day: Int, country: Country, sign: Sign, decision: Decision? }
@@ -11,8 +11,12 @@ pub data Find { east: Int, north: Int, day: Int, country: Country, sign: Sign, d
 // `first` and `second` are positions in `finds`.
 pub data Decree { first: Int, second: Int, verdict: Verdict, signers: List<Country> }
 
-// `signers` have signed for every group.
-pub data World { finds: List<Find>, decrees: List<Decree>, signers: List<Country> }
+pub data World {
+  criteria: Criteria,
+  finds: List<Find>,
+  decrees: List<Decree>,
+  signers: Map<List<Int>, List<Country>>,  // by the finds that they signed for
+}
 
 fn Find.is_within(self, km: Int, other: Find) -> Bool {
   (@east - other.east).pow(2) + (@north - other.north).pow(2) <= km * km
@@ -20,7 +24,7 @@ fn Find.is_within(self, km: Int, other: Find) -> Bool {
 
 fn Find.shares_wolf(self, other: Find) -> Bool { @sign is :sample(_) and @sign == other.sign }
 
-fn Find.is_linked(self, other: Find) -> Bool {
+fn Find.is_linked(self, other: Find, criteria: Criteria) -> Bool {
   (@is_within(criteria.link_km, other) and (@day - other.day).abs() <= criteria.link_days)
     or (@is_within(criteria.same_wolf_km, other) and @shares_wolf(other))
 }
@@ -38,13 +42,15 @@ fn World.is_signed(self, decree: Decree, groups: [List<Int>]) -> Bool {
     and sides.all(group => group.all(at => decree.signers.has(@finds[at].country)))
 }
 
-fn World.groups(self) -> List<List<Int>> {
+pub fn World.groups(self) -> List<List<Int>> {
   var groups = List<List<Int>>()
   for a, find in @finds {
     if find.decision != :verified { continue }
     groups.push([a])
     for b in 0..a {
-      if @finds[b].decision == :verified and find.is_linked(@finds[b]) { join(edit groups, a, b) }
+      if @finds[b].decision == :verified and find.is_linked(@finds[b], @criteria) {
+        join(edit groups, a, b)
+      }
     }
   }
 
@@ -70,34 +76,89 @@ fn World.are_ruled_distinct(self, a: [Int], b: [Int], groups: [List<Int>]) -> Bo
 fn World.are_neighbors(self, a: [Int], b: [Int]) -> Bool {
   a.any(
     i => b.any(
-      j => @finds[i].is_within(criteria.neighbor_km, @finds[j]) or @finds[i].shares_wolf(@finds[j])
+      j => @finds[i].is_within(@criteria.neighbor_km, @finds[j]) or @finds[i].shares_wolf(@finds[j])
     )
   )
 }
 
-fn World.obstacles(self, group: List<Int>, groups: [List<Int>]) -> List<Obstacle> {
-  finds = group.map(at => @finds[at])
-  sampled = Set.of(finds.filter_map(find => if find.sign is :sample(it) { it.wolf } else { none }))
-  has_wolves = sampled.size >= criteria.min_wolves
-    or finds.any(find => find.sign is :snow_trail(trail) and trail.wolves >= criteria.min_wolves)
-  is_border = Country.all.all(country => finds.any(find => find.country == country))
-
-  Obstacle.all.filter(obstacle => match obstacle {
-    :too_few_wolves => not has_wolves
-    :too_few_scent_marks => finds.count(find => find.sign is :scent_mark) < criteria.min_scent_marks
-    :unruled_neighbor => groups.any(other => {
-      other != group
-        and @are_neighbors(group, other)
-        and not @are_ruled_distinct(group, other, groups)
-    })
-    :contradicted_ruling => @are_ruled_distinct(group, group, groups)
-    :unsigned_by_norway => is_border and not @signers.has(:norway)
-    :unsigned_by_sweden => is_border and not @signers.has(:sweden)
-  })
+fn World.reach(self, finds: [Int]) -> Reach {
+  if finds.all(at => @finds[at].country is :norway) { return :norway }
+  if finds.all(at => @finds[at].country is :sweden) { :sweden } else { :border }
 }
 
-// Each group's finds, and what keeps it from being counted.
-pub fn World.census(self) -> List<(List<Int>, List<Obstacle>)> {
+// All that's shown of a group. A neighbor is known by its first find.
+pub data Summary {
+  finds: List<Int>,
+  reach: Reach,
+  wolves: Int,
+  scent_marks: Int,
+  obstacles: List<Obstacle>,
+  signers: List<Country>,
+  decrees: List<Int>,
+  neighbors: List<(Int, Bool)>,  // with whether each is ruled distinct
+}
+
+fn World.summary(self, group: List<Int>, groups: [List<Int>]) -> Summary {
+  finds = group.map(at => @finds[at])
+  sampled = Set.of(finds.filter_map(find => if find.sign is :sample(it) { it.wolf } else { none }))
+  trails = finds.map(find => if find.sign is :snow_trail(trail) { Int(trail.wolves) } else { 0 })
+  wolves = max(sampled.size, trails.max() else 0)
+  scent_marks = finds.count(find => find.sign is :scent_mark)
+  (reach, signers) = (@reach(group), @signers.get(group) else [])
+  neighbors = groups
+    .filter(other => other != group and @are_neighbors(group, other))
+    .map(other => (other[0], @are_ruled_distinct(group, other, groups)))
+
+  var decrees = List<Int>()
+  for at, decree in @decrees {
+    is_cited = group.has(decree.first) or group.has(decree.second)
+    if is_cited and @is_signed(decree, groups) { decrees.push(at) }
+  }
+
+  obstacles = Obstacle.all.filter(obstacle => match obstacle {
+    :too_few_wolves => wolves < @criteria.min_wolves
+    :too_few_scent_marks => scent_marks < @criteria.min_scent_marks
+    :unruled_neighbor => neighbors.any(((_, is_distinct)) => not is_distinct)
+    :contradicted_ruling => @are_ruled_distinct(group, group, groups)
+    :unsigned_by_norway => reach is :border and not signers.has(:norway)
+    :unsigned_by_sweden => reach is :border and not signers.has(:sweden)
+  })
+
+  Summary { finds: group, reach, wolves, scent_marks, obstacles, signers, decrees, neighbors }
+}
+
+fn World.case(self, decree: Decree, groups: [List<Int>]) -> Case {
+  if [decree.first, decree.second].any(at => @finds[at].decision != :verified) {
+    return Case { standing: :lapsed, reach: none }
+  }
+
+  sides = groups.filter(group => group.has(decree.first) or group.has(decree.second))
+  reach = @reach(sides.flat_map(group => group))
+  if not @is_signed(decree, groups) { return Case { standing: :unsigned, reach } }
+  is_contradicted = decree.verdict is :distinct and sides.size == 1
+  Case { standing: if is_contradicted { :contradicted } else { :in_force }, reach }
+}
+
+pub data Outcome {
+  count: Count,
+  packs: List<Summary>,
+  unresolved: List<Summary>,
+  cases: List<Case>,  // by decree
+}
+
+pub fn World.outcome(self) -> Outcome {
   groups = @groups()
-  groups.map(group => (group, @obstacles(group, groups)))
+  summaries = groups.map(group => @summary(group, groups))
+  packs = summaries.filter(it => it.obstacles.is_empty())
+  Outcome {
+    count: Count {
+      norway: packs.count(pack => pack.reach is :norway),
+      sweden: packs.count(pack => pack.reach is :sweden),
+      border: packs.count(pack => pack.reach is :border),
+      total: packs.size,
+    },
+    packs,
+    unresolved: summaries.filter(it => not it.obstacles.is_empty()),
+    cases: @decrees.map(decree => @case(decree, groups)),
+  }
 }

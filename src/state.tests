@@ -1,7 +1,10 @@
 import random { Rng }
+import ./census { Entry, Obstacle }
 import ./location { Hidden, Position }
-import ./model { Decree, Find, World }
+import ./model { Decree, Find, Outcome, Summary, World }
+import ./ruling { Standing }
 import ./samples
+import ./season { Criteria, Plan }
 
 // ## The rules
 // These tests break each rule in `State.rules` on purpose. The routes never do, so nothing else
@@ -228,9 +231,24 @@ test "a tally isn't stored once the evidence has changed" {
 
 fn random_signers(edit rng: Rng) -> List<Country> { Country.all.filter(_ => rng.below(4) > 0) }
 
+fn one_of(edit rng: Rng, choices: [Int]) -> Int { choices[rng.below(choices.size)] }
+
+fn random_criteria(edit rng: Rng) -> Criteria {
+  distances = [1, 10, 10, 13, 20, 30, 50, 3_000]
+  (a, b) = (one_of(edit rng, distances), one_of(edit rng, distances))
+  Criteria {
+    link_km: min(a, b),
+    link_days: one_of(edit rng, [0, 1, 28, 29, 30, 31, 1 << 56]),
+    same_wolf_km: one_of(edit rng, distances),
+    neighbor_km: max(a, b),
+    min_wolves: 2 + rng.below(4),
+    min_scent_marks: rng.below(3),
+  }
+}
+
 // Finds are 8 km apart, on a strip that crosses the border. So no distance is so close to a limit
 // that the curve of the earth would matter.
-fn random_world(edit rng: Rng) -> World {
+fn random_world(edit rng: Rng, criteria: Criteria) -> World {
   length = 2 + rng.below(20)
   places = List.filled_by(1 + rng.below(5), _ => rng.below(length))  // Finds come in bunches.
   finds = List.filled_by(1 + rng.below(24), _ => {
@@ -260,12 +278,23 @@ fn random_world(edit rng: Rng) -> World {
     signers: random_signers(edit rng),
   })
 
-  World { finds, decrees, signers: random_signers(edit rng) }
+  // Both countries have also signed for each group with one find more, and with one fewer.
+  var world = World { criteria, finds, decrees, signers: Map() }
+  for group in world.groups() {
+    world.signers[group + [finds.size]] = Country.all
+    world.signers[group[..group.size - 1]] = Country.all
+    world.signers[group] = random_signers(edit rng)
+  }
+
+  world
 }
 
 fn stored(world: World) -> State {
   var state = State {}
-  state.seasons.insert("winter", Season { plan: samples.plan() })
+  state.seasons.insert("winter", Season {
+    plan: Plan { ..samples.plan(), criteria: world.criteria },
+  })
+
   for at, find in world.finds {
     var report = samples.report(find.country, find.north, find.sign, find.day)
     latitude = samples.position(find.north).latitude
@@ -280,31 +309,72 @@ fn stored(world: World) -> State {
     state.add_ruling("winter", at.zero_pad(2), ruling)
   }
 
-  for entry in state.survey("winter").census().unresolved {
-    state.save_signatures("winter", entry.fingerprint, samples.signatures(world.signers))
+  for finds, signers in world.signers {
+    fingerprint = fingerprint_of(finds.map(at => at.zero_pad(2)))
+    state.save_signatures("winter", fingerprint, samples.signatures(signers))
   }
 
   state
 }
 
-test "the census agrees with a plain model" {
-  set_time_limit(120s)
-  var rng = random.new(1), border_packs = 0, separated_packs = 0
-  for _ in 0..10_000 {
-    world = random_world(edit rng)
-    census = stored(world).survey("winter").census()
-    found = (census.packs + census.unresolved).map(entry => {
-      (entry.evidence.map(item => item.id.to_int() else panic("ids are numbers")), entry.obstacles)
-    })
+fn number(id: Str) -> Int { id.to_int() else panic("ids are numbers") }
 
-    expect found.sorted_by(((finds, _)) => finds[0]) == world.census()
-    border_packs += census.count.border
-    if census.packs.size >= 2
-        and census.packs[0].rulings.any(id => census.packs[1].rulings.has(id)) {
+fn summary(survey: Survey, entry: Entry) -> Summary {
+  at = survey.find(entry.id) else panic("a group is named after a report")
+  expect entry.id == entry.evidence[0].id and survey.entry(at) == entry
+  Summary {
+    finds: entry.evidence.map(item => number(item.id)),
+    reach: entry.reach,
+    wolves: entry.wolves,
+    scent_marks: entry.scent_marks,
+    obstacles: entry.obstacles,
+    signers: Country.all.filter(country => entry.signatures.of(country) is not none),
+    decrees: entry.rulings.map(id => number(id)),
+    neighbors: survey.neighbors(at)
+      .map(other => (number(survey.group(other).id()), survey.are_distinct(at, other)))
+      .sorted(),
+  }
+}
+
+fn real_outcome(world: World) -> Outcome {
+  state = stored(world)
+  (survey, census) = (state.survey("winter"), state.census("winter"))
+  for item in (census.packs + census.unresolved).flat_map(entry => entry.evidence) {
+    Find { country, day, sign, .. } = world.finds[number(item.id)]
+    expect item == Exhibit { id: item.id, country, observed_on: samples.day(day), sign }
+  }
+
+  Outcome {
+    count: census.count,
+    packs: census.packs.map(entry => summary(survey, entry)),
+    unresolved: census.unresolved.map(entry => summary(survey, entry)),
+    cases: List.filled_by(world.decrees.size, at => {
+      survey.case(at.zero_pad(2)) else panic("each ruling has a case")
+    }),
+  }
+}
+
+test "the census agrees with a plain model" {
+  set_time_limit(5m)
+  varies_criteria = each(false, true)
+  var rng = random.new(1), border_packs = 0, separated_packs = 0
+  var obstacles = Set<Obstacle>(), standings = Set<Standing>()
+  for _ in 0..10_000 {
+    criteria = if varies_criteria { random_criteria(edit rng) } else { samples.criteria }
+    world = random_world(edit rng, criteria)
+    found = real_outcome(world)
+    expect found == world.outcome()
+
+    border_packs += found.count.border
+    if found.packs is [first, second, ..] and first.decrees.any(at => second.decrees.has(at)) {
       separated_packs += 1
     }
+
+    obstacles.extend(found.unresolved.flat_map(group => group.obstacles))
+    standings.extend(found.cases.map(case => case.standing))
   }
 
   // The worlds really do reach the cases that matter most.
   expect border_packs >= 50 and separated_packs >= 50
+  expect obstacles.size == Obstacle.all.size and standings.size == Standing.all.size
 }
