@@ -4,7 +4,7 @@ import json { Json }
 import time { Date }
 import server/http
 import server/saved_state { Tx }
-import ./location { Note, Position }
+import ./location { Hidden, Note, Position }
 import ./people { Country, Reach, Role }
 import ./report { Decision, Observation, Report, Sign, Status }
 import ./ruling { Ruling }
@@ -111,10 +111,11 @@ pub fn read_report(viewer: Viewer, id: Str, report: Report) -> ReportView? {
   spec is_reporter = viewer.id == report.observation.reporter
   spec is_local = viewer.country == report.observation.country
   spec is_evidence = report.review?.decision == :verified
-  claim (result is not none)
-    == (is_reporter
-      or (viewer.role is not :tracker and is_local)
-      or (viewer.role is :coordinator and is_evidence))
+  spec is_allowed = is_reporter
+    or (viewer.role is not :tracker and is_local)
+    or (viewer.role is :coordinator and is_evidence)
+  claim (result is not none) == is_allowed
+  claim before Hidden.disclose(_) { is_allowed }
 
   if not viewer.may_read(report) { return none }
   Observation { reporter, country, observed_on, sign, position, note } = report.observation
@@ -139,6 +140,9 @@ pub fn read_report(viewer: Viewer, id: Str, report: Report) -> ReportView? {
 // A ruling's reason may name the places in its evidence, which any coordinator may know.
 pub fn read_reason(viewer: Viewer, ruling: Ruling) -> Note {
   claim succeeds == (viewer.role is :coordinator)
+
+  // So a refusal can't quote it.
+  claim before Hidden.disclose(_) { viewer.role is :coordinator }
 
   _ = viewer.as_coordinator()
   ruling.finding.reason.disclose()

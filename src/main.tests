@@ -6,6 +6,7 @@ import server/request_search
 import server/scenarios { anonymous, kill, start, wait }
 import server/two_worlds
 import ./people { Country }
+import ./report { Status }
 import ./samples { sample, trail }
 import ./scenes { admin, appoint, join, open_winter, report_body }
 
@@ -91,6 +92,28 @@ test "a dismissed officer loses sight of the reports" {
     expect officer.get(path).status() == 200
     expect admin().delete("/appointments/{id}").status() == 204
     expect officer.get(path).status() == 403
+  })
+}
+
+test "repeating a review doesn't show the report to an officer who has lost sight of it" {
+  is_dismissed = each(true, false)
+  with_server(() => {
+    (winter, (client, member)) = (open_winter(), join("ola"))
+    appoint(member, "officer", "norway")
+    officer = client.with_header("idempotency-key", "review")
+    id = winter.file(:norway, 0, :scent_mark)
+    for _ in 0..2 {
+      expect winter.review(officer, id, "verified").contains("654321")
+    }
+
+    if is_dismissed {
+      expect admin().delete("/appointments/{member}").status() == 204
+    } else {
+      appoint(member, "officer", "sweden")
+    }
+
+    repeated = winter.review(officer, id, "verified")
+    expect repeated.status() == 409 and not repeated.contains("654321")
   })
 }
 
@@ -452,8 +475,8 @@ test "when a rejection races the closing, just one of them succeeds" {
 
 // ## Every route at once
 
-// This runs in two worlds, whose reports differ only in where they were made. The outsiders then
-// try every route, and the test fails if they're sent anything different.
+// The next four run in two worlds, which differ only in a place and the words that name it. The
+// outsiders then try every route, and a test fails if they're sent anything different.
 test "no route tells an outsider where a report was made" {
   set_time_limit(5m)
   is_closed = each(false, true)
@@ -462,16 +485,85 @@ test "no route tells an outsider where a report was made" {
     (norway, sweden) = (winter.norway, winter.sweden)
     colleague = scenes.appointed("colleague", "tracker", "norway")
     _ = winter.pack(:norway, 0)
-    here = report_body(:norway, 1, trail(4))
-    there = report_body(:norway, 7, trail(4)).replace("old mill", "new bridge")
-    filed = worlds.secretly_either(
+    _ = worlds.secretly_either(
       owner: norway.tracker,
       outsiders: [colleague, sweden.tracker, sweden.officer, admin(), anonymous()],
-      () => norway.tracker.post("{winter.path}/reports", here),
-      () => norway.tracker.post("{winter.path}/reports", there),
+      () => winter.trail_by("old mill", :norway, 1, :verified),
+      () => winter.trail_by("new bridge", :norway, 7, :verified),
     )
 
-    expect winter.review(norway.officer, filed.text_at("id"), "verified").status() == 200
+    if is_closed { winter.close() }
+  })
+}
+
+// Sends the requests that two_worlds can't make up, so that their refusals are compared too.
+fn try_signing(winter: scenes.Winter, outsider: scenarios.TestClient, id: Str, ruling_id: Str) {
+  _ = outsider.put("{winter.path}/groups/{id}/signature", `{"fingerprint":"a guess"}`)
+  _ = outsider.delete("{winter.path}/groups/{id}/signature")
+  _ = outsider.delete("{winter.path}/rulings/{ruling_id}/signature")
+  _ = winter.countersign(outsider, ruling_id)
+}
+
+// In one world the report lies between two packs, and would link them if it were verified.
+test "no route tells the other country's coordinator where an unverified report was made" {
+  set_time_limit(5m)
+  (status, is_closed) = (each(Status.pending, Status.rejected), each(false, true))
+  two_worlds.run(with_server, worlds => {
+    winter = open_winter()
+    (west, east) = (winter.verified(:norway, 0, trail(3)), winter.verified(:sweden, 16, trail(3)))
+    outsider = winter.sweden.coordinator
+    filed = worlds.secretly_either(
+      owner: winter.norway.tracker,
+      outsiders: [outsider],
+      () => winter.trail_by("old mill", :norway, 8, status),
+      () => winter.trail_by("new bridge", :norway, 300, status),
+    )
+
+    _ = winter.rule(outsider, filed.text_at("id"), "distinct", east)
+    ruling_id = winter.rule(outsider, west, "distinct", east).text_at("id")
+    for id in [filed.text_at("id"), west] { try_signing(winter, outsider, id, ruling_id) }
+
+    if is_closed { winter.close() }
+    worlds.also_get(["{winter.path}/reports?status={status.name}", "{winter.path}/reports?limit=1"])
+  })
+}
+
+test "no route tells an officer where the other country's part of a border group lies" {
+  set_time_limit(5m)
+  (ours, theirs) = each((Country.norway, Country.sweden), (Country.sweden, Country.norway))
+  two_worlds.run(with_server, worlds => {
+    winter = open_winter()
+    id = winter.verified(ours, 10, :scent_mark)
+    _ = worlds.secretly_either(
+      owner: winter.team(theirs).tracker,
+      outsiders: [winter.team(ours).officer],
+      () => winter.trail_by("old mill", theirs, 9, :verified),
+      () => winter.trail_by("new bridge", theirs, 17, :verified),
+    )
+
+    for country in Country.all { _ = winter.sign(winter.team(country).coordinator, id) }
+    expect winter.team(ours).officer.get("{winter.path}/census").int_at("count.border") == 1
+  })
+}
+
+test "no route tells a ruling's reason to anyone but a coordinator" {
+  set_time_limit(5m)
+  is_closed = each(false, true)
+  two_worlds.run(with_server, worlds => {
+    winter = open_winter()
+    (norway, sweden) = (winter.norway, winter.sweden)
+    (west, east) = (winter.verified(:norway, 0, trail(3)), winter.verified(:sweden, 20, trail(3)))
+    outsiders = [norway.officer, sweden.officer, norway.tracker]
+    made = worlds.secretly_either(
+      owner: norway.coordinator,
+      outsiders: outsiders,
+      () => winter.rule(norway.coordinator, west, "same", east, "one den by the old mill"),
+      () => winter.rule(norway.coordinator, west, "same", east, "they crossed the new bridge"),
+    )
+
+    expect winter.countersign(sweden.coordinator, made.text_at("id")).status() == 200
+    for outsider in outsiders { try_signing(winter, outsider, west, made.text_at("id")) }
+
     if is_closed { winter.close() }
   })
 }

@@ -3,7 +3,7 @@ import json
 import server/scenarios { Reply, TestClient, anonymous, as_user }
 import ./census { Census }
 import ./people { Country }
-import ./report { Sign }
+import ./report { Sign, Status }
 import ./samples
 
 pub const settings: List<Text> = ["ADMIN_NAME=admin", "ADMIN_PASSWORD=the admin's password"]
@@ -73,8 +73,16 @@ pub fn Winter.file(self, country: Country, km: Int, sign: Sign) -> Text {
   @team(country).tracker.post("{@path}/reports", report_body(country, km, sign)).text_at("id")
 }
 
-pub fn Winter.review(self, officer: TestClient, id: Str, decision: Str) -> Reply {
-  officer.put("{@path}/reports/{id}/review", json.object().put("decision", decision).finish())
+pub fn Winter.review(
+  self,
+  officer: TestClient,
+  id: Str,
+  decision: Str,
+  note: Str? = none,
+) -> Reply {
+  var body = json.object().put("decision", decision)
+  if note is some(text) { body = body.put("note", text) }
+  officer.put("{@path}/reports/{id}/review", body.finish())
 }
 
 // Files a report, has it verified, and returns its id.
@@ -82,6 +90,20 @@ pub fn Winter.verified(self, country: Country, km: Int, sign: Sign) -> Text {
   id = @file(country, km, sign)
   expect @review(@team(country).officer, id, "verified").status() == 200
   id
+}
+
+// Files a trail and has it reviewed, with the landmark in both notes. Returns the last reply.
+pub fn Winter.trail_by(self, landmark: Str, country: Country, km: Int, status: Status) -> Reply {
+  body = report_body(country, km, samples.trail(4)).replace("old mill", landmark)
+  filed = @team(country).tracker.post("{@path}/reports", body)
+  reply = if status is :pending {
+    filed
+  } else {
+    @review(@team(country).officer, filed.text_at("id"), status.name, "checked at the {landmark}")
+  }
+
+  expect reply.text_at("status") == status.name
+  reply
 }
 
 // Verifies just enough for a pack at one place, and returns its first report's id.
@@ -104,12 +126,19 @@ pub fn Winter.sign(self, coordinator: TestClient, id: Str) -> Reply {
   coordinator.put("{@path}/groups/{id}/signature", reviewed)
 }
 
-pub fn Winter.rule(self, coordinator: TestClient, first: Str, verdict: Str, second: Str) -> Reply {
+pub fn Winter.rule(
+  self,
+  coordinator: TestClient,
+  first: Str,
+  verdict: Str,
+  second: Str,
+  reason: Str = "tracked on both shores of the lake",
+) -> Reply {
   body = json.object()
     .put("first_report", first)
     .put("second_report", second)
     .put("verdict", verdict)
-    .put("reason", "tracked on both shores of the lake")
+    .put("reason", reason)
     .finish()
   coordinator.post("{@path}/rulings", body)
 }
