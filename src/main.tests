@@ -47,6 +47,18 @@ test "a coordinator opens a season, which everyone with an appointment can see" 
   })
 }
 
+test "there may be 1,000 seasons" {
+  set_time_limit(120s)
+  with_server(() => {
+    coordinator = scenes.appointed("kari", "coordinator", "norway")
+    plan = json.encode(samples.plan())
+    for _ in 0..1_000 { expect coordinator.post("/seasons", plan).status() == 201 }
+    refused = coordinator.post("/seasons", plan)
+    expect refused.status() == 409 and refused.text_at("error") == "over_quota"
+    expect coordinator.get("/seasons").int_at("seasons.size") == 1_000
+  })
+}
+
 test "a plan that makes no sense is refused" {
   with_server(() => {
     coordinator = scenes.appointed("kari", "coordinator", "norway")

@@ -68,6 +68,32 @@ pub fn State.count_reports(self, season_id: Str, status: Status) -> Int {
   @reports.count_by(it => it.status, (season_id, status.name))
 }
 
+// ## Quotas
+
+const max_seasons = 1_000
+
+// These are for one season, whose groups are worked out within one request.
+const max_reports_per_person = 10_000
+const max_verified_reports = 20_000
+const max_rulings = 20_000
+
+pub fn State.add_season(edit self, id: Str, season: Season) {
+  if @seasons.size() >= max_seasons {
+    fail error.conflict("There are too many seasons.", code: "over_quota")
+  }
+
+  @seasons.insert(id, season)
+}
+
+pub fn State.add_report(edit self, season_id: Str, id: Str, report: Report) {
+  earlier = @reports.count_by(it => it.reporter, (season_id, report.observation.reporter))
+  if earlier >= max_reports_per_person {
+    fail error.conflict("You've filed too many reports this season.", code: "over_quota")
+  }
+
+  @reports.insert((season_id, id), report)
+}
+
 // ## Changes to a season's census
 
 // Nobody has seen the new revision, so any consent to close the season ends here.
@@ -83,9 +109,16 @@ fn State.revise(edit self, season_id: Str) {
 pub fn State.save_review(edit self, season_id: Str, id: Str, report: Report) {
   @revise(season_id)
   @reports.put((season_id, id), report)
+  if @count_reports(season_id, :verified) > max_verified_reports {
+    fail error.conflict("This season has too many verified reports.", code: "over_quota")
+  }
 }
 
 pub fn State.add_ruling(edit self, season_id: Str, id: Str, ruling: Ruling) {
+  if @rulings.count_under(season_id) >= max_rulings {
+    fail error.conflict("This season has too many rulings.", code: "over_quota")
+  }
+
   @revise(season_id)
   @rulings.insert((season_id, id), ruling)
 }

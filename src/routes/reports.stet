@@ -26,8 +26,6 @@ data NewReport is Json {
   note: Note = "",
 }
 
-const max_reports_per_person = 10_000  // in one season
-
 fn file(caller: SignedIn<Text>, request: Request, season_id: Str, new: NewReport) -> Response {
   database.write(request, caller, (state, tx) => {
     viewer = access.writer_for(state, tx)
@@ -41,10 +39,6 @@ fn file(caller: SignedIn<Text>, request: Request, season_id: Str, new: NewReport
       fail error.bad_request("That day hasn't come yet.", code: "in_the_future")
     }
 
-    if state.reports.count_by(it => it.reporter, (season_id, viewer.id)) >= max_reports_per_person {
-      fail error.conflict("You've filed too many reports this season.", code: "over_quota")
-    }
-
     observation = Observation {
       reporter: viewer.id,
       country: new.country,
@@ -55,7 +49,7 @@ fn file(caller: SignedIn<Text>, request: Request, season_id: Str, new: NewReport
     }
 
     (id, report) = (tx.new_id(), Report { observation })
-    state.reports.insert((season_id, id), report)
+    state.add_report(season_id, id, report)
     Created(view(viewer, id, report)).respond()
   })
 }
@@ -93,9 +87,6 @@ fn show(caller: SignedIn<Text>, request: Request, season_id: Str, id: Str) -> Re
 
 data NewReview is Json { decision: Decision, note: Note = "" }
 
-// A season's groups are worked out within one request, from this many reports at most.
-const max_verified_reports = 20_000
-
 // A later review replaces an earlier one, so a mistake can be undone.
 fn review(
   caller: SignedIn<Text>,
@@ -116,10 +107,6 @@ fn review(
     }
 
     state.save_review(season_id, id, report)
-    if state.count_reports(season_id, :verified) > max_verified_reports {
-      fail error.conflict("This season has too many verified reports.", code: "over_quota")
-    }
-
     http.json_of(200, view(viewer, id, report))
   })
 }

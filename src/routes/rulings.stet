@@ -58,8 +58,6 @@ fn unverified() -> error.Error {
 
 data NewRuling is Json { first_report: Text, second_report: Text, verdict: Verdict, reason: Note }
 
-const max_rulings = 20_000  // in one season
-
 // Making a ruling also signs it for the coordinator's own country.
 fn make(caller: SignedIn<Text>, request: Request, season_id: Str, new: NewRuling) -> Response {
   prepared = surveying.prepare(caller, request, season_id)
@@ -75,9 +73,6 @@ fn make(caller: SignedIn<Text>, request: Request, season_id: Str, new: NewRuling
 
     reach = survey.group(first).reach().joined(survey.group(second).reach())
     viewer.check_has_say(reach)
-    if state.rulings.count_under(season_id) >= max_rulings {
-      fail error.conflict("This season has too many rulings.", code: "over_quota")
-    }
 
     NewRuling { first_report, second_report, verdict, reason } = new
     ruling = Ruling {

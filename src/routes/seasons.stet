@@ -1,5 +1,4 @@
 // Opening seasons, looking them up and closing them.
-import error
 import json { Json }
 import time { Date }
 import server/http { Created, Reply, Request, Response, SignedIn }
@@ -43,17 +42,11 @@ fn view(id: Str, season: Season) -> SeasonView {
   }
 }
 
-const max_seasons = 1_000
-
 fn open(caller: SignedIn<Text>, request: Request, plan: Plan) -> Response {
   database.write(request, caller, (state, tx) => {
     _ = access.writer_for(state, tx).as_coordinator()
-    if state.seasons.size() >= max_seasons {
-      fail error.conflict("There are too many seasons.", code: "over_quota")
-    }
-
     (id, season) = (tx.new_id(), Season { plan })
-    state.seasons.insert(id, season)
+    state.add_season(id, season)
     Created(view(id, season)).respond()
   })
 }
