@@ -1,0 +1,60 @@
+// Helpers for the scripts that run the built server. They're run in an empty folder, with the
+// program's path in PROGRAM and its address in URL.
+import exec
+import json { Json }
+import settings
+import web
+
+const password = "a long enough password"
+
+pub fn start() -> exec.Child {
+  program = settings.program("PROGRAM") else panic("PROGRAM isn't set")
+  options = exec.Start {
+    output: :pipe,
+    env: [
+      exec.Variable { name: "ADMIN_NAME", value: "admin" },
+      exec.Variable { name: "ADMIN_PASSWORD", value: password },
+    ],
+    overrides: exec.any_environment(),
+  }
+
+  :started(server) = exec.start(program, options) else panic("the server didn't start")
+  if Exec.stream(server, :output)?.next() is none { panic("the server didn't start") }
+  server
+}
+
+data Login is Json { id: Text, token: Text }
+pub data Made is Json { id: Text }
+
+// Returns a signed-in client, and the member's id. `path` is /join or /login.
+pub fn sign_in(path: Url, name: Str) -> (web.Client, Text) {
+  url = settings.url("URL") else panic("URL isn't set")
+  var client = web.Client { site: web.site(url) }
+  login = client.post_json<Login>(
+    path,
+    json.object().put("name", name).put("password", password).finish(),
+  )
+  client.auth = web.bearer_from_secret(copy login.token, url)
+  (client, login.id)
+}
+
+pub fn put(client: web.Client, path: Url, body: Str) {
+  _ = client.request(path, web.Request { method: "PUT", body: :bytes("application/json", body) })
+}
+
+pub data Team { country: Text, tracker: web.Client, officer: web.Client, coordinator: web.Client }
+
+fn appointed(admin: web.Client, role: Str, country: Str) -> web.Client {
+  (client, id) = sign_in("/join", "{country}-{role}")
+  put(admin, "/appointments/{id}", json.object().put("role", role).put("country", country).finish())
+  client
+}
+
+pub fn team(admin: web.Client, country: Str) -> Team {
+  Team {
+    country,
+    tracker: appointed(admin, "tracker", country),
+    officer: appointed(admin, "officer", country),
+    coordinator: appointed(admin, "coordinator", country),
+  }
+}
