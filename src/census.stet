@@ -163,7 +163,6 @@ pub fn Census.of(candidates: [Candidate], criteria: Criteria) -> Census {
     invariant border == candidates[..done].count(
       it => it.is_pack(criteria) and it.is_in(:norway) and it.is_in(:sweden)
     )
-    invariant packs.size + unresolved.size == done and packs.size == norway + sweden + border
     invariant is_permutation(
       packs.flat_map(it => it.evidence) + unresolved.flat_map(it => it.evidence),
       candidates[..done].flat_map(it => it.exhibits()),

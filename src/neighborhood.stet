@@ -28,11 +28,7 @@ pub fn Neighborhood.new(groups: [Group], km: Kilometers) -> Neighborhood {
   claim result.covers(groups, km)
 
   var near = Neighborhood { km, ranges: [], points: Map(), groups_by_wolf: Map() }
-  for at, group in groups {
-    invariant near.covers(groups[..at], km)
-
-    near.add(group)
-  }
+  for group in groups { near.add(group) }
 
   near
 }

@@ -59,7 +59,6 @@ fn linked(evidence: [Evidence], criteria: Criteria) -> Division {
   clusters = linking.clusters(evidence, criteria)
   parts = clusters.map(cluster => cluster.map(at => evidence[at]))
   proof picks_each_once(evidence, clusters, parts)
-  proof permutation_distinct(parts.flat_map(part => part), evidence, item => item.id)
   Division(parts)
 }
 
@@ -245,6 +244,5 @@ pub fn Dossier.census(self) -> Census {
   }
 
   survey = Survey(self)
-  proof permutation_map(survey.division.evidence(), @evidence, item => Exhibit.of(item))
   survey.census()
 }

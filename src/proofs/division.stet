@@ -17,23 +17,8 @@ proof fn parts_share_no_id(parts: [List<Evidence>]) {
 
   if parts.last() is some(last) {
     earlier = parts[..parts.size - 1]
-    halves_share_no_id(earlier.flat_map(part => part), last)
     parts_share_no_id(earlier)
-    prove every part in earlier {
-      every item in part { earlier.flat_map(it => it).has(item) }
-    }
   }
-}
-
-proof fn halves_share_no_id(front: [Evidence], back: [Evidence]) {
-  require (front + back).all_distinct(item => item.id)
-  claim front.all_distinct(item => item.id)
-  claim every a in front {
-    every b in back { a.id != b.id }
-  }
-
-  prove every at, item in front { (front + back)[at] == item }
-  prove every at, item in back { (front + back)[front.size + at] == item }
 }
 
 proof fn finds_its_evidence(division: Division) {
@@ -233,23 +218,9 @@ proof fn applies_by_pairs(
   if not any (_, ruling) in rulings {
     earlier.is_merged_by(ruling, needs_both) and is_signed_by_both(ruling)
   } {
-    prove every (_, ruling) in rulings {
-      if earlier.upholds(ruling) and not is_signed_by_both(ruling) {
-        earlier.sides(ruling) is some((first, second))
-          and earlier.reaches.get(first) == earlier.reaches.get(second)
-      }
-    } by {
-      one_signer_means_one_reach(earlier, ruling)
-    }
-
+    // A ruling that one country can uphold alone is on two groups in that country.
     keeps_reaches(earlier, later, pairs)
   }
-}
-
-proof fn one_signer_means_one_reach(division: Division, ruling: Ruling) {
-  require division.upholds(ruling), not is_signed_by_both(ruling)
-  claim division.sides(ruling) is some((first, second))
-    and division.reaches.get(first) == division.reaches.get(second)
 }
 
 spec fn Division.is_among(self, at: Int, ids: Set<Text>) -> Bool {
@@ -259,10 +230,6 @@ spec fn Division.is_among(self, at: Int, ids: Set<Text>) -> Bool {
 proof fn is_among_as_its_reports(division: Division, id: Str, ids: Set<Text>) {
   require division.keeps_apart(ids)
   claim if division.find(id) is some(at) { division.is_among(at, ids) == ids.has(id) }
-
-  if division.find(id) is some(at) {
-    prove division.are_together(id, division.groups[at].evidence[0].id)
-  }
 }
 
 proof fn stays_apart(earlier: Division, later: Division, pairs: [(Int, Int)], ids: Set<Text>) {
@@ -276,7 +243,6 @@ proof fn stays_apart(earlier: Division, later: Division, pairs: [(Int, Int)], id
   prove every id: Text {
     if earlier.find(id) is some(at) { earlier.is_among(root(pairs, at), ids) == ids.has(id) }
   } by {
-    is_among_as_its_reports(earlier, id, ids)
     root_is_alike(pairs, earlier.find(id) else 0, it => earlier.is_among(it, ids))
   }
 }
@@ -299,7 +265,7 @@ proof fn keeps_reaches(earlier: Division, later: Division, pairs: [(Int, Int)]) 
     every country: Country { later.is_in(id, country) == earlier.is_in(id, country) }
   } by {
     keeps_country(earlier, later, id, :norway)
-    keeps_country(earlier, later, id, :sweden)
+    keeps_country(earlier, later, id, :sweden)  // The same goes for both countries.
   }
 }
 
@@ -338,6 +304,4 @@ proof fn upholds_the_same(
 ) {
   require halfway.applies(linked, rulings, true), merged.applies(halfway, rulings, false)
   claim every (_, ruling) in rulings { merged.upholds(ruling) == halfway.upholds(ruling) }
-
-  prove merged.has_reaches_of(halfway)
 }

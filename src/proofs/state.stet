@@ -6,12 +6,11 @@ proof fn lists_each_once(ids: [Text], evidence: [Evidence], exhibits: [Exhibit],
   require is_permutation(exhibits, evidence.map(item => Exhibit.of(item)))
   claim exhibits.count(it => it.id == id) == if ids.has(id) { 1 } else { 0 }
 
-  permutation_map(exhibits, evidence.map(item => Exhibit.of(item)), it => it.id)
   prove evidence.map(item => Exhibit.of(item)).map(it => it.id) == ids
+
   permutation_count_of(exhibits.map(it => it.id), ids, id)
   prove exhibits.count(it => it.id == id) == exhibits.map(it => it.id).count_of(id)
   prove ids.all_distinct(it => it)
-  prove ids.count_of(id) <= 1
 }
 
 proof fn same_dossier(a: State, b: State, season_id: Str) {
@@ -34,11 +33,6 @@ proof fn same_evidence(a: State, b: State, season_id: Str) {
   if a.evidence(season_id) returns first and b.evidence(season_id) returns second {
     same_members_sorted(a.verified_ids(season_id), b.verified_ids(season_id), (x, y) => x < y)
     prove first.size == second.size
-    prove every at, item in first {
-      item.id == second[at].id and a.is_verified(season_id, item.id)
-    }
-
-    prove every at, item in first { item == second[at] }
   }
 }
 

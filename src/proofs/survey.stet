@@ -9,11 +9,6 @@ proof fn picks_each_once(evidence: [Evidence], clusters: [List<Int>], parts: [Li
 
   picks_when_joined(evidence, clusters, parts)
   if evidence.first() is some(first) {
-    permutation_map(
-      clusters.flat_map(it => it),
-      range_list(0, evidence.size),
-      at => evidence.get(at) else first,
-    )
     prove identical(range_list(0, evidence.size).map(at => evidence.get(at) else first), evidence)
     prove identical(
       clusters.flat_map(it => it).map(at => evidence.get(at) else first),
@@ -71,5 +66,6 @@ proof fn follows_one_more(
 proof fn subset_is_no_larger(part: Set<Int>, whole: Set<Int>) {
   claim if whole.has_all(part) { part.size <= whole.size }
 
+  // Each member of the part is a different member of the whole.
   if whole.has_all(part) { pigeonhole(part.keys(), at => at, whole.keys()) }
 }
