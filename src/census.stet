@@ -54,6 +54,19 @@ pub spec fn Census.exhibits(self) -> List<Exhibit> {
   @packs.flat_map(entry => entry.evidence) + @unresolved.flat_map(entry => entry.evidence)
 }
 
+spec fn Entry.is_in(self, country: Country) -> Bool {
+  @evidence.any(item => item.country == country)
+}
+
+// Whether each of the packs is in the total once, and in the one figure that its evidence calls
+// for.
+pub spec fn Count.is_of(self, packs: [Entry]) -> Bool {
+  @total == packs.size
+    and @norway == packs.count(pack => not pack.is_in(:sweden))
+    and @sweden == packs.count(pack => not pack.is_in(:norway))
+    and @border == packs.count(pack => pack.is_in(:norway) and pack.is_in(:sweden))
+}
+
 pub spec fn Candidate.exhibits(self) -> List<Exhibit> {
   @group.evidence.map(item => Exhibit.of(item))
 }
@@ -107,6 +120,7 @@ pub spec fn Entry.is_signed_if_shared(self) -> Bool {
 pub fn Candidate.entry(self, criteria: Criteria) -> Entry {
   claim result.obstacles.is_empty() == @is_pack(criteria)
   claim every country: Country { result.reach.includes(country) == @is_in(country) }
+  claim every country: Country { result.is_in(country) == @is_in(country) }
   claim result.stands_for(self) and result.has_own_fingerprint()
   claim if result.obstacles.is_empty() { result.is_signed_if_shared() }
 
@@ -141,6 +155,9 @@ pub fn Census.of(candidates: [Candidate], criteria: Criteria) -> Census {
     == candidates.count(it => it.is_pack(criteria) and it.is_in(:norway) and it.is_in(:sweden))
   claim result.count.total == result.count.norway + result.count.sweden + result.count.border
 
+  // The same figures come from the packs as they're listed.
+  claim result.count.is_of(result.packs)
+
   // No pack is listed with evidence from both countries unless both have signed.
   claim every pack in result.packs { pack.is_signed_if_shared() }
 
@@ -160,6 +177,7 @@ pub fn Census.of(candidates: [Candidate], criteria: Criteria) -> Census {
       == candidates[..done].count(it => it.is_pack(criteria) and not it.is_in(:sweden))
     invariant sweden
       == candidates[..done].count(it => it.is_pack(criteria) and not it.is_in(:norway))
+    invariant Count { norway, sweden, border, total: packs.size }.is_of(packs)
     invariant border == candidates[..done].count(
       it => it.is_pack(criteria) and it.is_in(:norway) and it.is_in(:sweden)
     )

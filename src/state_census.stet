@@ -48,6 +48,7 @@ pub fn State.census(self, season_id: Str) -> Census {
     }
   }
 
+  claim if succeeds { result.count.is_of(result.packs) }
   claim succeeds == @seasons.has(season_id)
 
   dossier = @dossier(season_id)
@@ -95,7 +96,7 @@ fn State.dossier(self, season_id: Str) -> Dossier {
   }
 }
 
-// Whether a season has the same criteria, verified observations, rulings and pack signatures in
+// Whether a season has the same criteria, verified reports, rulings and pack signatures in
 // both states. They may differ in anything else.
 spec fn State.agrees_on(self, season_id: Str, other: State) -> Bool {
   @seasons.row(season_id)?.plan.criteria == other.seasons.row(season_id)?.plan.criteria

@@ -203,6 +203,7 @@ spec fn shows(entry: Entry, group: Group) -> Bool {
 }
 
 pub fn Survey.census(self) -> Census {
+  claim result.count.is_of(result.packs)
   claim is_permutation(result.exhibits(), @division.evidence().map(item => Exhibit.of(item)))
   claim every pack in result.packs {
     pack.is_signed_if_shared()
@@ -220,6 +221,7 @@ pub fn Survey.census(self) -> Census {
 }
 
 pub fn Dossier.census(self) -> Census {
+  claim result.count.is_of(result.packs)
   claim is_permutation(result.exhibits(), @evidence.map(item => Exhibit.of(item)))
   claim every pack in result.packs {
     pack.is_signed_if_shared()
