@@ -5,7 +5,7 @@ import graph { UnionFind }
 import ./evidence { Evidence }
 import ./group { Group }
 import ./people { Country, Reach }
-import ./ruling { Ruling }
+import ./ruling { Holding }
 
 // A group is known by its position in these lists.
 pub type Division {
@@ -38,8 +38,8 @@ spec fn Division.is_in(self, id: Str, country: Country) -> Bool {
 }
 
 // Whether a ruling cites two verified reports, and each country that their groups are in signed it.
-pub spec fn Division.upholds(self, ruling: Ruling) -> Bool {
-  (first, second) = (ruling.finding.first_report, ruling.finding.second_report)
+pub spec fn Division.upholds(self, ruling: Holding) -> Bool {
+  (first, second) = (ruling.first_report, ruling.second_report)
   @find(first) is not none and @find(second) is not none and every country: Country {
     if @is_in(first, country) or @is_in(second, country) {
       ruling.signatures.of(country) is not none
@@ -64,8 +64,8 @@ spec fn Division.keeps_together(self, earlier: Division) -> Bool {
   }
 }
 
-spec fn crosses(ruling: Ruling, ids: Set<Text>) -> Bool {
-  ids.has(ruling.finding.first_report) != ids.has(ruling.finding.second_report)
+spec fn crosses(ruling: Holding, ids: Set<Text>) -> Bool {
+  ids.has(ruling.first_report) != ids.has(ruling.second_report)
 }
 
 pub fn Division.new(parts: [List<Evidence>]) -> Division {
@@ -115,8 +115,8 @@ fn add_part(edit group_by_report: Map<Text, Int>, part: [Evidence], at: Int) {
 pub fn Division.find(self, report_id: Str) -> Int? { @group_by_report.get(report_id) }
 
 // The two groups that a ruling is about, or none if it has lapsed.
-pub fn Division.sides(self, ruling: Ruling) -> (Int, Int)? {
-  (try @find(ruling.finding.first_report), try @find(ruling.finding.second_report))
+pub fn Division.sides(self, ruling: Holding) -> (Int, Int)? {
+  (try @find(ruling.first_report), try @find(ruling.second_report))
 }
 
 // The countries that a case between these two groups concerns.
@@ -171,16 +171,16 @@ fn Division.joined(take self, pairs: [(Int, Int)]) -> Division {
 }
 
 // The two groups that a ruling makes one, if they're still apart and it's signed for them.
-fn Division.merger(self, ruling: Ruling, needs_both: Bool) -> (Int, Int)? {
+fn Division.merger(self, ruling: Holding, needs_both: Bool) -> (Int, Int)? {
   claim result == if @is_merged_by(ruling, needs_both) { @sides(ruling) } else { none }
 
-  if ruling.finding.verdict is not :same { return none }
+  if ruling.verdict is not :same { return none }
   (first, second) = try @sides(ruling)
   reach = if needs_both { Reach.border } else { @reach(first, second) }
   if first != second and ruling.is_signed_for(reach) { (first, second) } else { none }
 }
 
-fn Division.with_mergers(take self, rulings: [(Text, Ruling)], needs_both: Bool) -> Division {
+fn Division.with_mergers(take self, rulings: [(Text, Holding)], needs_both: Bool) -> Division {
   claim result.applies(old self, rulings, needs_both)
 
   pairs = rulings.filter_map(((_, ruling)) => @merger(ruling, needs_both))
@@ -193,7 +193,7 @@ fn Division.with_mergers(take self, rulings: [(Text, Ruling)], needs_both: Bool)
 // Joins the groups that are ruled to be the same. The rulings that both countries have signed go
 // first, since only they can take a group over the border. So the rest are judged by the reach
 // that their groups end up with, and the order in which rulings were made doesn't matter.
-pub fn Division.merged(take self, rulings: [(Text, Ruling)]) -> Division {
+pub fn Division.merged(take self, rulings: [(Text, Holding)]) -> Division {
   claim is_permutation(result.evidence(), (old self).evidence())
 
   // No group is split.
@@ -201,8 +201,8 @@ pub fn Division.merged(take self, rulings: [(Text, Ruling)]) -> Division {
 
   // A ruling that's signed by every country concerned does merge its groups.
   claim every (_, ruling) in rulings {
-    if ruling.finding.verdict is :same and result.upholds(ruling) {
-      result.are_together(ruling.finding.first_report, ruling.finding.second_report)
+    if ruling.verdict is :same and result.upholds(ruling) {
+      result.are_together(ruling.first_report, ruling.second_report)
     }
   }
 
@@ -211,7 +211,7 @@ pub fn Division.merged(take self, rulings: [(Text, Ruling)]) -> Division {
   claim every ids: Set<Text> {
     if (old self).keeps_apart(ids) and not result.keeps_apart(ids) {
       any (_, ruling) in rulings {
-        ruling.finding.verdict is :same and result.upholds(ruling) and crosses(ruling, ids)
+        ruling.verdict is :same and result.upholds(ruling) and crosses(ruling, ids)
       }
     }
   }

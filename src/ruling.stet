@@ -13,8 +13,22 @@ pub data Finding { first_report: Text, second_report: Text, verdict: Verdict, re
 
 pub data Ruling { finding: Finding, signatures: Signatures }
 
+// A ruling without its reason, which is all that a survey needs. A season's reasons can come to
+// 80 MB, which is too much to copy into each dossier.
+pub data Holding {
+  first_report: Text,
+  second_report: Text,
+  verdict: Verdict,
+  signatures: Signatures,
+}
+
+pub fn Ruling.holding(self) -> Holding {
+  Finding { first_report, second_report, verdict, .. } = @finding
+  Holding { first_report, second_report, verdict, signatures: @signatures }
+}
+
 // Returns whether the ruling can settle a case that concerns these countries.
-pub fn Ruling.is_signed_for(self, reach: Reach) -> Bool {
+pub fn Holding.is_signed_for(self, reach: Reach) -> Bool {
   claim result == every country: Country {
     if reach.includes(country) { @signatures.of(country) is not none }
   }
@@ -33,6 +47,6 @@ pub data Case { standing: Standing, reach: Reach? } where (standing is :lapsed) 
 pub const lapsed = Case { standing: :lapsed, reach: none }
 
 // What a ruling comes to between two groups that are still apart, and have this reach between them.
-pub fn Ruling.case(self, reach: Reach) -> Case {
+pub fn Holding.case(self, reach: Reach) -> Case {
   Case { standing: if @is_signed_for(reach) { :in_force } else { :unsigned }, reach }
 }

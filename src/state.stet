@@ -9,7 +9,7 @@ import ./evidence { Evidence }
 import ./group { fingerprint_of }
 import ./people { Appointment, Country }
 import ./report { Report, Status }
-import ./ruling { Ruling }
+import ./ruling { Holding, Ruling }
 import ./season { Season }
 import ./signatures { Signature, Signatures }
 import ./survey { Dossier, Survey }

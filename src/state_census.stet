@@ -65,15 +65,24 @@ pub fn State.census(self, season_id: Str) -> Census {
 
 pub fn State.survey(self, season_id: Str) -> Survey { Survey(@dossier(season_id)) }
 
-fn State.rulings_in(self, season_id: Str) -> List<(Text, Ruling)> {
+fn State.rulings_in(self, season_id: Str) -> List<(Text, Holding)> {
   claim result.strictly_sorted((a, b) => a.0 < b.0)
   claim every id: Text {
     result.any(row => row.0 == id) == @rulings.has((season_id, id))
   }
 
-  claim every (id, ruling) in result { @rulings.row((season_id, id)) == ruling }
+  claim every (id, held) in result {
+    @rulings.row((season_id, id)) is some(Ruling { finding, signatures })
+      and held.first_report == finding.first_report
+      and held.second_report == finding.second_report
+      and held.verdict == finding.verdict
+      and held.signatures == signatures
+  }
 
-  @rulings.all().under(season_id).to_list().map(((key, ruling)) => (key.1, ruling))
+  @rulings.all().under(season_id).keys().map(key => {
+    ruling = @rulings.get(key) else panic("the table lists it")
+    (key.1, ruling.holding())
+  })
 }
 
 fn State.signatures_in(self, season_id: Str) -> List<(Text, Signatures)> {

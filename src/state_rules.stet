@@ -1,5 +1,5 @@
 // The rules that every change has to follow, whichever route makes it. A change that breaks one
-// saves nothing, and all but the first are also proved for every route.
+// that has a name saves nothing, and all but the first are proved for every route.
 part of state
 
 pub State is saved_state.Stored {

@@ -8,7 +8,7 @@ import ./evidence { Evidence }
 import ./group { Group }
 import ./linking
 import ./neighborhood { Neighborhood, are_neighbors }
-import ./ruling { Case, Ruling }
+import ./ruling { Case, Holding }
 import ./season { Criteria }
 import ./signatures { Signatures }
 
@@ -17,21 +17,21 @@ import ./signatures { Signatures }
 pub data Dossier {
   criteria: Criteria,
   evidence: List<Evidence>,
-  rulings: List<(Text, Ruling)>,
+  rulings: List<(Text, Holding)>,
   pack_signatures: List<(Text, Signatures)>,  // by fingerprint
 } where every at in 1..evidence.size { evidence[at - 1].id < evidence[at].id }
 
 // What a ruling comes to, once all the merging is done.
-fn case_of(made: Ruling, division: Division) -> Case {
+fn case_of(made: Holding, division: Division) -> Case {
   claim (result.standing is :in_force | :contradicted) == division.upholds(made)
   claim (result.standing is :contradicted)
     == (division.upholds(made)
-      and made.finding.verdict is :distinct
-      and division.are_together(made.finding.first_report, made.finding.second_report))
+      and made.verdict is :distinct
+      and division.are_together(made.first_report, made.second_report))
 
   (first, second) = division.sides(made) else return ruling.lapsed
   case = made.case(division.reach(first, second))
-  if case.standing is :in_force and made.finding.verdict is :distinct and first == second {
+  if case.standing is :in_force and made.verdict is :distinct and first == second {
     Case { ..case, standing: :contradicted }
   } else {
     case
@@ -63,18 +63,18 @@ fn linked(evidence: [Evidence], criteria: Criteria) -> Division {
 }
 
 // Whether a ruling that's signed by every country concerned calls these groups distinct.
-spec fn are_ruled_distinct(division: Division, rulings: [(Text, Ruling)], a: Int, b: Int) -> Bool {
+spec fn are_ruled_distinct(division: Division, rulings: [(Text, Holding)], a: Int, b: Int) -> Bool {
   any (_, made) in rulings { separates(made, division, a, b) }
 }
 
-spec fn separates(made: Ruling, division: Division, a: Int, b: Int) -> Bool {
-  made.finding.verdict is :distinct
+spec fn separates(made: Holding, division: Division, a: Int, b: Int) -> Bool {
+  made.verdict is :distinct
     and division.upholds(made)
     and division.sides(made) is some((first, second))
     and ((first == a and second == b) or (first == b and second == a))
 }
 
-spec fn follows_rulings(ruled: [Ruled], division: Division, rulings: [(Text, Ruling)]) -> Bool {
+spec fn follows_rulings(ruled: [Ruled], division: Division, rulings: [(Text, Holding)]) -> Bool {
   ruled.size == division.groups.size and every a, group in ruled {
     every b: Int {
       group.is_apart(a, b) == are_ruled_distinct(division, rulings, a, b)
@@ -92,13 +92,13 @@ spec fn Ruled.is_apart(self, own: Int, other: Int) -> Bool {
 }
 
 // Notes what a ruling says about its groups, and returns its case.
-fn note_ruling(edit ruled: List<Ruled>, id: Str, made: Ruling, division: Division) -> Case {
+fn note_ruling(edit ruled: List<Ruled>, id: Str, made: Holding, division: Division) -> Case {
   claim result == case_of(made, division)
   claim notes(old ruled, ruled, made, division)
 
   case = case_of(made, division)
   (first, second) = division.sides(made) else return case
-  match (case.standing, made.finding.verdict) {
+  match (case.standing, made.verdict) {
     (:in_force, :same) => {}
     (:in_force, :distinct) => {
       ruled[first].distinct_from.add(second)

@@ -29,7 +29,7 @@ fn row_of_packs(countries: [Country]) -> Dossier {
 
 // Each ruling's id is its position.
 fn Dossier.rule(edit self, first: Str, verdict: Verdict, second: Str, signers: [Country]) {
-  @rulings.push(("{@rulings.size}", samples.ruling(first, verdict, second, signers)))
+  @rulings.push(("{@rulings.size}", samples.ruling(first, verdict, second, signers).holding()))
 }
 
 fn Dossier.count(self) -> Count { Survey(self).census().count }

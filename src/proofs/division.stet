@@ -134,15 +134,15 @@ proof fn root_is_alike<T: Exact>(pairs: [(Int, Int)], at: Int, feature: fn(Int) 
 
 // ## Applying rulings
 
-spec fn is_signed_by_both(ruling: Ruling) -> Bool {
+spec fn is_signed_by_both(ruling: Holding) -> Bool {
   ruling.signatures.norway is not none and ruling.signatures.sweden is not none
 }
 
-spec fn Division.is_merged_by(self, ruling: Ruling, needs_both: Bool) -> Bool {
-  ruling.finding.verdict is :same
+spec fn Division.is_merged_by(self, ruling: Holding, needs_both: Bool) -> Bool {
+  ruling.verdict is :same
     and @upholds(ruling)
     and (not needs_both or is_signed_by_both(ruling))
-    and not @are_together(ruling.finding.first_report, ruling.finding.second_report)
+    and not @are_together(ruling.first_report, ruling.second_report)
 }
 
 spec fn Division.has_reaches_of(self, earlier: Division) -> Bool {
@@ -154,14 +154,14 @@ spec fn Division.has_reaches_of(self, earlier: Division) -> Bool {
 spec fn Division.applies(
   self,
   earlier: Division,
-  rulings: [(Text, Ruling)],
+  rulings: [(Text, Holding)],
   needs_both: Bool,
 ) -> Bool {
   @has_evidence_of(earlier)
     and @keeps_together(earlier)
     and (every (_, ruling) in rulings {
       if earlier.is_merged_by(ruling, needs_both) {
-        @are_together(ruling.finding.first_report, ruling.finding.second_report)
+        @are_together(ruling.first_report, ruling.second_report)
       }
     })
     and (every ids: Set<Text> {
@@ -179,7 +179,7 @@ spec fn Division.applies(
 proof fn applies_by_pairs(
   earlier: Division,
   later: Division,
-  rulings: [(Text, Ruling)],
+  rulings: [(Text, Holding)],
   needs_both: Bool,
   pairs: [(Int, Int)],
 ) {
@@ -300,7 +300,7 @@ proof fn upholds_the_same(
   linked: Division,
   halfway: Division,
   merged: Division,
-  rulings: [(Text, Ruling)],
+  rulings: [(Text, Holding)],
 ) {
   require halfway.applies(linked, rulings, true), merged.applies(halfway, rulings, false)
   claim every (_, ruling) in rulings { merged.upholds(ruling) == halfway.upholds(ruling) }

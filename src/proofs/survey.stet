@@ -43,7 +43,7 @@ proof fn exhibits_in_order(candidates: [Candidate], groups: [Group]) {
   }
 }
 
-spec fn notes(earlier: [Ruled], later: [Ruled], made: Ruling, division: Division) -> Bool {
+spec fn notes(earlier: [Ruled], later: [Ruled], made: Holding, division: Division) -> Bool {
   later.size == earlier.size and every a, group in later {
     every b: Int {
       group.is_apart(a, b) == (earlier[a].is_apart(a, b) or separates(made, division, a, b))
@@ -55,7 +55,7 @@ proof fn follows_one_more(
   earlier: [Ruled],
   later: [Ruled],
   division: Division,
-  rulings: [(Text, Ruling)],
+  rulings: [(Text, Holding)],
   done: Int,
 ) {
   require 0 <= done < rulings.size, follows_rulings(earlier, division, rulings[..done])

@@ -82,7 +82,7 @@ fn make(caller: SignedIn<Text>, request: Request, season_id: Str, new: NewRuling
 
     id = tx.new_id()
     state.add_ruling(season_id, id, ruling)
-    Created(view(viewer, id, ruling, ruling.case(reach))).respond()
+    Created(view(viewer, id, ruling, ruling.holding().case(reach))).respond()
   })
 }
 
