@@ -6,8 +6,6 @@ proof fn lists_each_once(ids: [Text], evidence: [Evidence], exhibits: [Exhibit],
   require is_permutation(exhibits, evidence.map(item => Exhibit.of(item)))
   claim exhibits.count(it => it.id == id) == if ids.has(id) { 1 } else { 0 }
 
-  prove evidence.map(item => Exhibit.of(item)).map(it => it.id) == ids
-
   permutation_count_of(exhibits.map(it => it.id), ids, id)
   prove exhibits.count(it => it.id == id) == exhibits.map(it => it.id).count_of(id)
   prove ids.all_distinct(it => it)
