@@ -269,6 +269,25 @@ test "a signature covers only the evidence that the coordinator saw" {
   })
 }
 
+test "a withdrawn signature doesn't come back when the group's evidence is as it was" {
+  is_domestic_meanwhile = each(false, true)
+  with_server(() => {
+    winter = open_winter()
+    (norway, sweden) = (winter.norway, winter.sweden)
+    (west, east) = (winter.pack(:norway, 0), winter.verified(:sweden, 5, :scent_mark))
+    for team in [norway, sweden] { _ = winter.sign(team.coordinator, west) }
+
+    late = winter.verified(:norway, 3, :scent_mark)
+    if is_domestic_meanwhile { _ = winter.review(sweden.officer, east, "rejected") }
+    expect sweden.coordinator.delete("{winter.path}/groups/{west}/signature").status() == 204
+
+    _ = winter.review(sweden.officer, east, "verified")
+    _ = winter.review(norway.officer, late, "rejected")
+    expect winter.total() == 0
+    expect winter.census().json_at("unresolved.0.obstacles") == `["unsigned_by_sweden"]`
+  })
+}
+
 test "one person can't sign for both countries, and nobody signs for a domestic pack" {
   with_server(() => {
     (winter, (mover, member)) = (open_winter(), join("mover"))
