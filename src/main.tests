@@ -1,10 +1,12 @@
 // These tests run the real server on a simulated network, disk and clock.
 import json
+import random
 import tasks
 import server/access_test { Customer }
 import server/request_search
 import server/scenarios { anonymous, kill, start, wait }
 import server/two_worlds
+import ./census { Census, Entry }
 import ./people { Country }
 import ./report { Status }
 import ./samples { sample, trail }
@@ -285,6 +287,53 @@ test "a withdrawn signature doesn't come back when the group's evidence is as it
     _ = winter.review(norway.officer, late, "rejected")
     expect winter.total() == 0
     expect winter.census().json_at("unresolved.0.obstacles") == `["unsigned_by_sweden"]`
+  })
+}
+
+fn groups_in(winter: scenes.Winter) -> List<Entry> {
+  listed = json.try_decode<Census>(winter.census().body) else panic("that is no census")
+  listed.packs + listed.unresolved
+}
+
+fn reports_in(group: Entry) -> List<Text> { group.evidence.map(item => item.id) }
+
+// The reports lie in a chain over the border, so their groups grow, split and join again.
+test "a country's signature shows only if that's its last word on each report" (seed: u32) {
+  set_time_limit(5m)
+  with_server(() => {
+    winter = open_winter()
+    places = [(Country.norway, 0), (:sweden, 1), (:norway, 8), (:sweden, 16), (:norway, 17)]
+    ids = places.map(((country, km)) => winter.verified(country, km, :scent_mark))
+    var rng = random.new(Int(seed)), signed = List<(Country, List<Text>)>()
+    var groups = groups_in(winter)
+    for _ in 0..60 {
+      (at, country, earlier) = (rng.below(ids.size), Country.all[rng.below(2)], groups)
+      (id, coordinator) = (ids[at], winter.team(country).coordinator)
+      named = groups.map(group => reports_in(group)).first_where(it => it.has(id)) else []
+      is_review = named.is_empty() or rng.below(4) == 0
+      if is_review {
+        decision = if named.is_empty() { "verified" } else { "rejected" }
+        expect winter.review(winter.team(places[at].0).officer, id, decision).status() == 200
+      } else if rng.below(2) == 0 {
+        if winter.sign(coordinator, id).status() == 200 { signed.push((country, named)) }
+      } else {
+        _ = coordinator.delete("{winter.path}/groups/{id}/signature")
+        signed.retain(((by, reports)) => by != country or not reports.any(it => named.has(it)))
+      }
+
+      groups = groups_in(winter)
+      for group in groups {
+        was = earlier.first_where(it => it.fingerprint == group.fingerprint)
+        for signer in Country.all {
+          signature = group.signatures.of(signer)
+          if signature is not none { expect signed.has((signer, reports_in(group))) }
+
+          // Nothing changes for the other country, or for the other groups.
+          is_meant = not is_review and signer == country and reports_in(group) == named
+          if was is some(it) and not is_meant { expect signature == it.signatures.of(signer) }
+        }
+      }
+    }
   })
 }
 
