@@ -35,6 +35,9 @@ SPEC.md is silent on these. Each has the answer that the service uses until the 
 - A wrong report is rejected and filed again. A later review replaces an earlier one.
 - Notes may name places, so they're as hidden as positions. A report that the caller may not read gets 404.
 - A group's id is that of its earliest filed report.
+- A signature for a pack counts again if its group goes back to the very reports that were signed for. So
+  withdrawing from a group, border or not, also ends that country's signatures for every group in the season
+  that has since changed.
 - Making a ruling signs it for that coordinator's country. Only a country that the case concerns may sign.
 - A ruling follows its groups as they grow. It lapses while a report that it cites isn't verified, and
   needs the other country's signature once either group reaches over the border.

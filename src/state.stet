@@ -141,6 +141,15 @@ pub fn State.save_signatures(edit self, season_id: Str, fingerprint: Str, signat
   @pack_signatures.put((season_id, fingerprint), signatures)
 }
 
+// Withdraws each of a country's pack signatures in the season, but for those on these fingerprints.
+pub fn State.withdraw_signatures(edit self, season_id: Str, country: Country, except: Set<Text>) {
+  _ = @open_season(season_id)
+  for (fingerprint, signatures) in @signatures_in(season_id) {
+    if except.has(fingerprint) { continue }
+    @save_signatures(season_id, fingerprint, signatures.withdrawn(country))
+  }
+}
+
 // The second country's consent closes the season. Its census is stored then, so that it stays as it
 // was agreed, whatever later versions of this program would make of the evidence.
 pub fn State.consent_to_close(

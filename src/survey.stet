@@ -155,6 +155,15 @@ pub fn Survey.neighbors(self, at: Int) -> Set<Int> { @neighborhood.of(at) }
 pub fn Survey.are_distinct(self, a: Int, b: Int) -> Bool { @ruled[a].distinct_from.has(b) }
 pub fn Survey.case(self, ruling_id: Str) -> Case? { @cases.get(ruling_id) }
 
+pub fn Survey.fingerprints_except(self, at: Int) -> Set<Text> {
+  var fingerprints = Set<Text>()
+  for other, group in @division.groups {
+    if other != at { fingerprints.add(group.fingerprint()) }
+  }
+
+  fingerprints
+}
+
 fn Survey.signatures_for(self, fingerprint: Str) -> Signatures {
   @pack_signatures.get(fingerprint) else Signatures {}
 }

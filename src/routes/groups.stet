@@ -105,13 +105,15 @@ fn sign(
   })
 }
 
+// A signature for reports that are no longer a group would count again if they became one. Its
+// fingerprint doesn't say which reports those are, so a withdrawal ends all such signatures too.
 fn withdraw(caller: SignedIn<Text>, request: Request, season_id: Str, id: Str) -> Response {
   prepared = surveying.prepare(caller, request, season_id)
   database.write(request, caller, (state, tx) => {
     country = access.writer_for(state, tx).as_coordinator()
-    fingerprint = border_group(state.up_to_date(prepared), id).fingerprint()
-    earlier = state.signatures_for(season_id, fingerprint)
-    state.save_signatures(season_id, fingerprint, earlier.withdrawn(country))
+    survey = state.up_to_date(prepared)
+    others = survey.fingerprints_except(error.found(survey.find(id)))
+    state.withdraw_signatures(season_id, country, except: others)
     http.empty(204)
   })
 }
