@@ -440,6 +440,26 @@ test "one country can't add to a border group by reviving an older ruling" {
   })
 }
 
+test "one country can't settle a border case by adding to a group that both have ruled on" {
+  with_server(() => {
+    winter = open_winter()
+    (norway, sweden) = (winter.norway.coordinator, winter.sweden.coordinator)
+    (stray, west) = (winter.verified(:norway, 0, :scent_mark), winter.pack(:norway, 15))
+    east = winter.pack(:sweden, 28)
+    agreed = winter.rule(norway, stray, "distinct", east).text_at("id")
+    expect winter.countersign(sweden, agreed).status() == 200
+
+    // Sweden holds that the two packs are one, and Norway that they're two.
+    expect winter.rule(sweden, west, "same", east).text_at("standing") == "unsigned"
+    merger = winter.rule(norway, west, "same", stray)
+    expect winter.total() == 0
+    expect merger.text_at("standing") == "unsigned" and merger.text_at("reach") == "border"
+
+    expect winter.countersign(sweden, merger.text_at("id")).status() == 200
+    expect winter.census().json_at("count") == `{"norway":1,"sweden":1,"border":0,"total":2}`
+  })
+}
+
 test "an unverified report doesn't separate two packs" {
   with_server(() => {
     winter = open_winter()
