@@ -2,7 +2,7 @@ import random { Rng }
 import ./census { Entry, Obstacle }
 import ./location { Hidden, Position }
 import ./model { Decree, Find, Outcome, Summary, World }
-import ./ruling { Standing }
+import ./ruling { Standing, Verdict }
 import ./samples
 import ./season { Criteria, Plan }
 
@@ -421,4 +421,32 @@ test "the census agrees with a plain model" {
   // The worlds really do reach the cases that matter most.
   expect border_packs >= 50 and separated_packs >= 50
   expect obstacles.size == Obstacle.all.size and standings.size == Standing.all.size
+}
+
+// For each verified find in Norway and each in Sweden, whether they're held to be from the same
+// wolves or from distinct ones, if that's settled.
+fn border_verdicts(world: World) -> List<(Int, Int, Verdict)> {
+  survey = stored(world).survey("winter")
+  var verdicts = List<(Int, Int, Verdict)>()
+  for a, west in world.finds {
+    for b, east in world.finds {
+      if west.country is not :norway or east.country is not :sweden { continue }
+      ours = survey.find(a.zero_pad(2)) else continue
+      theirs = survey.find(b.zero_pad(2)) else continue
+      if ours == theirs { verdicts.push((a, b, :same)) }
+      if survey.are_distinct(ours, theirs) { verdicts.push((a, b, :distinct)) }
+    }
+  }
+
+  verdicts
+}
+
+test "what's settled across the border doesn't depend on any ruling of one country alone" {
+  set_time_limit(5m)
+  var rng = random.new(2)
+  for _ in 0..5_000 {
+    world = random_world(edit rng, samples.criteria)
+    agreed = World { ..world, decrees: world.decrees.filter(it => it.signers == Country.all) }
+    expect border_verdicts(world) == border_verdicts(agreed)
+  }
 }
