@@ -3,9 +3,10 @@
 ## Open questions
 SPEC.md is silent on these. Each has the answer that the service uses until the owner gives another.
 
-- **Does one country's `same` ruling stand once its group is merged over the border?** Not until the other
-  country signs it too. Otherwise one country could add to a border group by reviving an older ruling.
-  Until then its two sides are neighbors again, and neither is counted.
+- **Does one country's `same` ruling stand once both countries have ruled on its group?** Not until the
+  other country signs it too, whether they merged the group over the border or called it distinct.
+  Otherwise one country could stretch their ruling over reports that the other never agreed to. Until
+  then its two sides are neighbors again, and neither is counted.
 - **Who is an authorized reviewer?** The officers and coordinators of the country where a report was
   made. Once it's verified, so are the other country's coordinators, who answer for the combined count.
 - **What makes a group a pack?** Enough wolves and scent marks, by the season's criteria.
@@ -41,7 +42,8 @@ SPEC.md is silent on these. Each has the answer that the service uses until the 
 - Making a ruling signs it for that coordinator's country. Only a country that the case concerns may sign.
 - A ruling follows its groups as they grow. It lapses while a report that it cites isn't verified, and
   needs the other country's signature once either group reaches over the border.
-- Adding to a border group needs both countries, whichever ruling was made first.
+- A ruling that adds to a border group, or to one that both countries have ruled distinct from another,
+  needs both countries, whichever ruling was made first. Either country may make it.
 - A season's criteria are fixed when it opens, and seasons may overlap.
 - A season may be closed before its last day, or with reports pending. The census says how many were.
 - A closed season's census is stored. Its group pages and its rulings' standings are still worked out anew.

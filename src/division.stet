@@ -5,7 +5,7 @@ import graph { UnionFind }
 import ./evidence { Evidence }
 import ./group { Group }
 import ./people { Country, Reach }
-import ./ruling { Holding }
+import ./ruling { Holding, Verdict }
 
 // A group is known by its position in these lists.
 pub type Division {
@@ -45,6 +45,30 @@ pub spec fn Division.upholds(self, ruling: Holding) -> Bool {
       ruling.signatures.of(country) is not none
     }
   }
+}
+
+spec fn is_signed_by_both(ruling: Holding) -> Bool {
+  ruling.signatures.norway is not none and ruling.signatures.sweden is not none
+}
+
+// Whether both countries have ruled this group distinct from another.
+pub spec fn Division.is_set_apart(self, at: Int, rulings: [(Text, Holding)]) -> Bool {
+  any (_, ruling) in rulings {
+    ruling.verdict is :distinct
+      and is_signed_by_both(ruling)
+      and @sides(ruling) is some((first, second))
+      and (first == at or second == at)
+  }
+}
+
+// Whether this is a `same` ruling that has all the signatures that it needs. To add to a group
+// that's set apart takes both, since their ruling on it would then cover what was added.
+pub spec fn Division.upholds_merger(self, ruling: Holding, rulings: [(Text, Holding)]) -> Bool {
+  ruling.verdict is :same
+    and @upholds(ruling)
+    and @sides(ruling) is some((first, second))
+    and (is_signed_by_both(ruling)
+      or not (@is_set_apart(first, rulings) or @is_set_apart(second, rulings)))
 }
 
 // Whether no group has reports both in `ids` and outside it.
@@ -119,8 +143,32 @@ pub fn Division.sides(self, ruling: Holding) -> (Int, Int)? {
   (try @find(ruling.first_report), try @find(ruling.second_report))
 }
 
-// The countries that a case between these two groups concerns.
-pub fn Division.reach(self, first: Int, second: Int) -> Reach {
+// The groups that both countries have ruled distinct from another.
+pub fn Division.set_apart(self, rulings: [(Text, Holding)]) -> Set<Int> {
+  claim every at: Int { result.has(at) == @is_set_apart(at, rulings) }
+
+  var groups = Set<Int>()
+  for done, (_, ruling) in rulings {
+    invariant every at: Int { groups.has(at) == @is_set_apart(at, rulings[..done]) }
+
+    if ruling.verdict is not :distinct or not ruling.is_signed_for(:border) { continue }
+    (first, second) = @sides(ruling) else continue
+    groups.add(first)
+    groups.add(second)
+  }
+
+  groups
+}
+
+// The countries that have to sign this verdict on these two groups.
+pub fn Division.reach(
+  self,
+  first: Int,
+  verdict: Verdict,
+  second: Int,
+  set_apart: Set<Int>,
+) -> Reach {
+  if verdict is :same and (set_apart.has(first) or set_apart.has(second)) { return :border }
   @reaches[first].joined(@reaches[second])
 }
 
@@ -171,19 +219,23 @@ fn Division.joined(take self, pairs: [(Int, Int)]) -> Division {
 }
 
 // The two groups that a ruling makes one, if they're still apart and it's signed for them.
-fn Division.merger(self, ruling: Holding, needs_both: Bool) -> (Int, Int)? {
-  claim result == if @is_merged_by(ruling, needs_both) { @sides(ruling) } else { none }
-
+fn Division.merger(self, ruling: Holding, needs_both: Bool, set_apart: Set<Int>) -> (Int, Int)? {
   if ruling.verdict is not :same { return none }
   (first, second) = try @sides(ruling)
-  reach = if needs_both { Reach.border } else { @reach(first, second) }
+  reach = if needs_both { Reach.border } else { @reach(first, :same, second, set_apart) }
   if first != second and ruling.is_signed_for(reach) { (first, second) } else { none }
 }
 
 fn Division.with_mergers(take self, rulings: [(Text, Holding)], needs_both: Bool) -> Division {
   claim result.applies(old self, rulings, needs_both)
 
-  pairs = rulings.filter_map(((_, ruling)) => @merger(ruling, needs_both))
+  set_apart = @set_apart(rulings)
+  pairs = rulings.filter_map(((_, ruling)) => @merger(ruling, needs_both, set_apart))
+  prove every (_, ruling) in rulings {
+    @merger(ruling, needs_both, set_apart)
+      == if @is_merged_by(ruling, needs_both, rulings) { @sides(ruling) } else { none }
+  }
+
   spec earlier = self
   later = @joined(pairs)
   proof applies_by_pairs(earlier, later, rulings, needs_both, pairs)
@@ -191,8 +243,8 @@ fn Division.with_mergers(take self, rulings: [(Text, Holding)], needs_both: Bool
 }
 
 // Joins the groups that are ruled to be the same. The rulings that both countries have signed go
-// first, since only they can take a group over the border. So the rest are judged by the reach
-// that their groups end up with, and the order in which rulings were made doesn't matter.
+// first, since only they can take a group over the border, or add to one that's set apart. So the
+// rest are judged by what their groups end up as, and the order of the rulings doesn't matter.
 pub fn Division.merged(take self, rulings: [(Text, Holding)]) -> Division {
   claim is_permutation(result.evidence(), (old self).evidence())
 
@@ -201,7 +253,7 @@ pub fn Division.merged(take self, rulings: [(Text, Holding)]) -> Division {
 
   // A ruling that's signed by every country concerned does merge its groups.
   claim every (_, ruling) in rulings {
-    if ruling.verdict is :same and result.upholds(ruling) {
+    if result.upholds_merger(ruling, rulings) {
       result.are_together(ruling.first_report, ruling.second_report)
     }
   }
@@ -211,7 +263,7 @@ pub fn Division.merged(take self, rulings: [(Text, Holding)]) -> Division {
   claim every ids: Set<Text> {
     if (old self).keeps_apart(ids) and not result.keeps_apart(ids) {
       any (_, ruling) in rulings {
-        ruling.verdict is :same and result.upholds(ruling) and crosses(ruling, ids)
+        result.upholds_merger(ruling, rulings) and crosses(ruling, ids)
       }
     }
   }

@@ -36,10 +36,29 @@ fn join(edit groups: List<List<Int>>, a: Int, b: Int) {
   groups.push(joined)
 }
 
+fn World.has_lapsed(self, decree: Decree) -> Bool {
+  [decree.first, decree.second].any(at => @finds[at].decision != :verified)
+}
+
+// Who has to sign a decree.
+fn World.concerned(self, decree: Decree, groups: [List<Int>]) -> Reach {
+  finds = groups.filter(it => it.has(decree.first) or it.has(decree.second)).flat_map(it => it)
+  widens_agreement = decree.verdict is :same and @decrees.any(other => {
+    other.verdict is :distinct
+      and other.signers == Country.all
+      and not @has_lapsed(other)
+      and (finds.has(other.first) or finds.has(other.second))
+  })
+
+  if widens_agreement { :border } else { @reach(finds) }
+}
+
 fn World.is_signed(self, decree: Decree, groups: [List<Int>]) -> Bool {
-  sides = groups.filter(group => group.has(decree.first) or group.has(decree.second))
-  [decree.first, decree.second].all(at => @finds[at].decision == :verified)
-    and sides.all(group => group.all(at => decree.signers.has(@finds[at].country)))
+  not @has_lapsed(decree) and match @concerned(decree, groups) {
+    :norway => decree.signers.has(:norway)
+    :sweden => decree.signers.has(:sweden)
+    :border => decree.signers == Country.all
+  }
 }
 
 pub fn World.groups(self) -> List<List<Int>> {
@@ -128,12 +147,10 @@ fn World.summary(self, group: List<Int>, groups: [List<Int>]) -> Summary {
 }
 
 fn World.case(self, decree: Decree, groups: [List<Int>]) -> Case {
-  if [decree.first, decree.second].any(at => @finds[at].decision != :verified) {
-    return Case { standing: :lapsed, reach: none }
-  }
+  if @has_lapsed(decree) { return Case { standing: :lapsed, reach: none } }
 
   sides = groups.filter(group => group.has(decree.first) or group.has(decree.second))
-  reach = @reach(sides.flat_map(group => group))
+  reach = @concerned(decree, groups)
   if not @is_signed(decree, groups) { return Case { standing: :unsigned, reach } }
   is_contradicted = decree.verdict is :distinct and sides.size == 1
   Case { standing: if is_contradicted { :contradicted } else { :in_force }, reach }

@@ -8,7 +8,8 @@ import ./evidence { Evidence }
 import ./group { Group }
 import ./linking
 import ./neighborhood { Neighborhood, are_neighbors }
-import ./ruling { Case, Holding }
+import ./people { Reach }
+import ./ruling { Case, Holding, Verdict }
 import ./season { Criteria }
 import ./signatures { Signatures }
 
@@ -22,15 +23,25 @@ pub data Dossier {
 } where every at in 1..evidence.size { evidence[at - 1].id < evidence[at].id }
 
 // What a ruling comes to, once all the merging is done.
-fn case_of(made: Holding, division: Division) -> Case {
-  claim (result.standing is :in_force | :contradicted) == division.upholds(made)
+fn case_of(made: Holding, division: Division, set_apart: Set<Int>) -> Case {
+  claim if made.verdict is :distinct {
+    (result.standing is :in_force | :contradicted) == division.upholds(made)
+  }
+
+  claim every rulings: List<(Text, Holding)> {
+    if made.verdict is :same
+        and every at: Int { set_apart.has(at) == division.is_set_apart(at, rulings) } {
+      (result.standing is :in_force) == division.upholds_merger(made, rulings)
+    }
+  }
+
   claim (result.standing is :contradicted)
     == (division.upholds(made)
       and made.verdict is :distinct
       and division.are_together(made.first_report, made.second_report))
 
   (first, second) = division.sides(made) else return ruling.lapsed
-  case = made.case(division.reach(first, second))
+  case = made.case(division.reach(first, made.verdict, second, set_apart))
   if case.standing is :in_force and made.verdict is :distinct and first == second {
     Case { ..case, standing: :contradicted }
   } else {
@@ -44,6 +55,7 @@ data Ruled { ids: List<Text> = [], distinct_from: Set<Int> = Set(), is_contradic
 pub type Survey {
   criteria: Criteria,
   pub readonly division: Division,
+  set_apart: Set<Int>,
   neighborhood: Neighborhood,
   ruled: List<Ruled>,      // by group
   cases: Map<Text, Case>,  // by ruling
@@ -92,11 +104,17 @@ spec fn Ruled.is_apart(self, own: Int, other: Int) -> Bool {
 }
 
 // Notes what a ruling says about its groups, and returns its case.
-fn note_ruling(edit ruled: List<Ruled>, id: Str, made: Holding, division: Division) -> Case {
-  claim result == case_of(made, division)
+fn note_ruling(
+  edit ruled: List<Ruled>,
+  id: Str,
+  made: Holding,
+  division: Division,
+  set_apart: Set<Int>,
+) -> Case {
+  claim result == case_of(made, division, set_apart)
   claim notes(old ruled, ruled, made, division)
 
-  case = case_of(made, division)
+  case = case_of(made, division, set_apart)
   (first, second) = division.sides(made) else return case
   match (case.standing, made.verdict) {
     (:in_force, :same) => {}
@@ -127,12 +145,13 @@ pub fn Survey.new(dossier: Dossier) -> Survey {
 
   Dossier { criteria, evidence, rulings, pack_signatures } = dossier
   division = linked(evidence, criteria).merged(rulings)
+  set_apart = division.set_apart(rulings)
   var cases = Map<Text, Case>(), ruled = List.filled(division.groups.size, Ruled {})
   for done, (id, made) in rulings {
     invariant follows_rulings(ruled, division, rulings[..done])
 
     spec earlier = ruled
-    cases[id] = note_ruling(edit ruled, id, made, division)
+    cases[id] = note_ruling(edit ruled, id, made, division, set_apart)
     proof follows_one_more(earlier, ruled, division, rulings, done)
   }
 
@@ -140,6 +159,7 @@ pub fn Survey.new(dossier: Dossier) -> Survey {
   Survey {
     criteria,
     division,
+    set_apart,
     neighborhood,
     ruled,
     cases,
@@ -154,6 +174,11 @@ pub fn Survey.group(self, at: Int) -> read Group { @division.groups[at] }
 pub fn Survey.neighbors(self, at: Int) -> Set<Int> { @neighborhood.of(at) }
 pub fn Survey.are_distinct(self, a: Int, b: Int) -> Bool { @ruled[a].distinct_from.has(b) }
 pub fn Survey.case(self, ruling_id: Str) -> Case? { @cases.get(ruling_id) }
+
+// The countries that have to sign this verdict on these two groups.
+pub fn Survey.reach(self, first: Int, verdict: Verdict, second: Int) -> Reach {
+  @division.reach(first, verdict, second, @set_apart)
+}
 
 pub fn Survey.fingerprints_except(self, at: Int) -> Set<Text> {
   var fingerprints = Set<Text>()

@@ -86,6 +86,18 @@ test "an older merger needs the other country too, once its group is ruled over 
   expect Survey(dossier).census().unresolved.map(entry => entry.id) == ["a", "b"]
 }
 
+test "a merger needs the other country while both have ruled one of its groups distinct" {
+  var dossier = row_of_packs([:norway, :norway, :sweden])
+  dossier.rule("a", :same, "b", [:norway])
+  dossier.rule("b", :distinct, "c", [:norway])
+  dossier.rule("b", :distinct, "no longer verified", Country.all)
+  expect Survey(dossier).case("0") == Case { standing: :in_force, reach: :norway }
+
+  dossier.rule("b", :distinct, "c", Country.all)
+  expect Survey(dossier).case("0") == Case { standing: :unsigned, reach: :border }
+  expect dossier.count() == Count { norway: 0, sweden: 1, border: 0, total: 1 }
+}
+
 test "a ruling needs the other country once a group has spread there" {
   var dossier = row_of_packs([:norway, :norway])
   dossier.rule("a", :distinct, "b", [:norway])

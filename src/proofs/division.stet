@@ -134,13 +134,13 @@ proof fn root_is_alike<T: Exact>(pairs: [(Int, Int)], at: Int, feature: fn(Int) 
 
 // ## Applying rulings
 
-spec fn is_signed_by_both(ruling: Holding) -> Bool {
-  ruling.signatures.norway is not none and ruling.signatures.sweden is not none
-}
-
-spec fn Division.is_merged_by(self, ruling: Holding, needs_both: Bool) -> Bool {
-  ruling.verdict is :same
-    and @upholds(ruling)
+spec fn Division.is_merged_by(
+  self,
+  ruling: Holding,
+  needs_both: Bool,
+  rulings: [(Text, Holding)],
+) -> Bool {
+  @upholds_merger(ruling, rulings)
     and (not needs_both or is_signed_by_both(ruling))
     and not @are_together(ruling.first_report, ruling.second_report)
 }
@@ -148,6 +148,14 @@ spec fn Division.is_merged_by(self, ruling: Holding, needs_both: Bool) -> Bool {
 spec fn Division.has_reaches_of(self, earlier: Division) -> Bool {
   every id: Text {
     every country: Country { @is_in(id, country) == earlier.is_in(id, country) }
+  }
+}
+
+spec fn Division.sets_apart_as(self, earlier: Division, rulings: [(Text, Holding)]) -> Bool {
+  every id: Text {
+    if earlier.find(id) is some(was) and @find(id) is some(at) {
+      @is_set_apart(at, rulings) == earlier.is_set_apart(was, rulings)
+    }
   }
 }
 
@@ -160,20 +168,21 @@ spec fn Division.applies(
   @has_evidence_of(earlier)
     and @keeps_together(earlier)
     and (every (_, ruling) in rulings {
-      if earlier.is_merged_by(ruling, needs_both) {
+      if earlier.is_merged_by(ruling, needs_both, rulings) {
         @are_together(ruling.first_report, ruling.second_report)
       }
     })
     and (every ids: Set<Text> {
       if earlier.keeps_apart(ids) and not @keeps_apart(ids) {
         any (_, ruling) in rulings {
-          earlier.is_merged_by(ruling, needs_both) and crosses(ruling, ids)
+          earlier.is_merged_by(ruling, needs_both, rulings) and crosses(ruling, ids)
         }
       }
     })
-    and (@has_reaches_of(earlier) or any (_, ruling) in rulings {
-      earlier.is_merged_by(ruling, needs_both) and is_signed_by_both(ruling)
-    })
+    and ((@has_reaches_of(earlier) and @sets_apart_as(earlier, rulings))
+      or any (_, ruling) in rulings {
+        earlier.is_merged_by(ruling, needs_both, rulings) and is_signed_by_both(ruling)
+      })
 }
 
 proof fn applies_by_pairs(
@@ -185,14 +194,14 @@ proof fn applies_by_pairs(
 ) {
   require later.joins(earlier, pairs)
   require every (_, ruling) in rulings {
-    if earlier.is_merged_by(ruling, needs_both) {
+    if earlier.is_merged_by(ruling, needs_both, rulings) {
       any pair in pairs { earlier.sides(ruling) == pair }
     }
   }
 
   require every pair in pairs {
     any (_, ruling) in rulings {
-      earlier.is_merged_by(ruling, needs_both) and earlier.sides(ruling) == pair
+      earlier.is_merged_by(ruling, needs_both, rulings) and earlier.sides(ruling) == pair
     }
   }
 
@@ -201,7 +210,7 @@ proof fn applies_by_pairs(
   pairs_share_a_root(pairs)
   prove every ids: Set<Text> {
     if earlier.keeps_apart(ids) and not any (_, ruling) in rulings {
-      earlier.is_merged_by(ruling, needs_both) and crosses(ruling, ids)
+      earlier.is_merged_by(ruling, needs_both, rulings) and crosses(ruling, ids)
     } {
       later.keeps_apart(ids)
     }
@@ -216,10 +225,12 @@ proof fn applies_by_pairs(
   }
 
   if not any (_, ruling) in rulings {
-    earlier.is_merged_by(ruling, needs_both) and is_signed_by_both(ruling)
+    earlier.is_merged_by(ruling, needs_both, rulings) and is_signed_by_both(ruling)
   } {
-    // A ruling that one country can uphold alone is on two groups in that country.
+    // A ruling that one country can uphold alone is on two groups in that country, and neither is
+    // set apart.
     keeps_reaches(earlier, later, pairs)
+    keeps_set_apart(earlier, later, pairs, rulings)
   }
 }
 
@@ -295,7 +306,28 @@ proof fn keeps_country(earlier: Division, later: Division, id: Str, country: Cou
   }
 }
 
-// The second round takes no group over the border, so it changes no ruling's standing.
+proof fn keeps_set_apart(
+  earlier: Division,
+  later: Division,
+  pairs: [(Int, Int)],
+  rulings: [(Text, Holding)],
+) {
+  require later.joins(earlier, pairs)
+  require every (first, second) in pairs {
+    earlier.is_set_apart(first, rulings) == earlier.is_set_apart(second, rulings)
+  }
+
+  claim later.sets_apart_as(earlier, rulings)
+
+  prove every at: Int {
+    earlier.is_set_apart(root(pairs, at), rulings) == earlier.is_set_apart(at, rulings)
+  } by {
+    root_is_alike(pairs, at, it => earlier.is_set_apart(it, rulings))
+  }
+}
+
+// The second round takes no group over the border, and adds to none that's set apart. So it changes
+// no ruling's standing.
 proof fn upholds_the_same(
   linked: Division,
   halfway: Division,
@@ -303,5 +335,7 @@ proof fn upholds_the_same(
   rulings: [(Text, Holding)],
 ) {
   require halfway.applies(linked, rulings, true), merged.applies(halfway, rulings, false)
-  claim every (_, ruling) in rulings { merged.upholds(ruling) == halfway.upholds(ruling) }
+  claim every (_, ruling) in rulings {
+    merged.upholds_merger(ruling, rulings) == halfway.upholds_merger(ruling, rulings)
+  }
 }

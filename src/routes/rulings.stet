@@ -71,7 +71,7 @@ fn make(caller: SignedIn<Text>, request: Request, season_id: Str, new: NewRuling
       fail error.conflict("Those reports aren't in two neighboring groups.", code: "not_neighbors")
     }
 
-    reach = survey.group(first).reach().joined(survey.group(second).reach())
+    reach = survey.reach(first, new.verdict, second)
     viewer.check_has_say(reach)
 
     NewRuling { first_report, second_report, verdict, reason } = new
