@@ -363,6 +363,24 @@ test "when both countries sign at once, neither signature is lost" {
   })
 }
 
+test "a withdrawal holds, whichever side of it a review and the other signature fall" {
+  with_server(() => {
+    winter = open_winter()
+    (norway, sweden) = (winter.norway, winter.sweden)
+    (id, _) = (winter.pack(:norway, 0), winter.pack(:sweden, 5))
+    for team in [norway, sweden] { _ = winter.sign(team.coordinator, id) }
+    late = winter.verified(:norway, 3, :scent_mark)
+    statuses = simulate(only: [], () => tasks.map_index(3, i => match i {
+      0 => sweden.coordinator.delete("{winter.path}/groups/{id}/signature").status()
+      1 => winter.review(norway.officer, late, "rejected").status()
+      else => winter.sign(norway.coordinator, id).status()
+    }))
+
+    expect statuses is [204, 200, 200 | 409]
+    expect winter.census().json_at("unresolved.0.obstacles") == `["unsigned_by_sweden"]`
+  })
+}
+
 test "neighbors aren't counted before a ruling, since they may be one pack" {
   with_server(() => {
     winter = open_winter()
