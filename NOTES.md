@@ -7,6 +7,17 @@ SPEC.md is silent on these. Each has the answer that the service uses until the 
   other country signs it too, whether they merged the group over the border or called it distinct.
   Otherwise one country could stretch their ruling over reports that the other never agreed to. Until
   then its two sides are neighbors again, and neither is counted.
+- **Does a border ruling cover reports that are verified after it's signed?** Yes, it follows its groups.
+  So one country's officer can verify a report that links a pack to a group that both have ruled on, and
+  the other country's next say is at the closing. A ruling could instead be signed for exact reports, as
+  a border pack is, but then each new report would need both signatures again.
+- **May officers watch the other country's groups form?** Yes. So an officer who verifies and rejects
+  made-up reports can find a report of the other country to within a meter, in about 60 tries. An open
+  season's census and groups could instead be for coordinators alone.
+- **Does a `same` ruling hold once its groups are no longer neighbors?** Yes, at any distance, until it's
+  withdrawn or a report that it cites is rejected. It could instead lapse.
+- **Does consent to close outlast a new version that counts differently?** Yes, since the revision stays
+  the same, so have it withdrawn before such an upgrade. It could instead be given for the census's contents.
 - **Who is an authorized reviewer?** The officers and coordinators of the country where a report was
   made. Once it's verified, so are the other country's coordinators, who answer for the combined count.
 - **What makes a group a pack?** Enough wolves and scent marks, by the season's criteria.
@@ -15,6 +26,8 @@ SPEC.md is silent on these. Each has the answer that the service uses until the 
 - **Who closes a season?** Both countries, since it's final and fixes the count for both.
 - **Can coordinators split a group?** No, they only rule between groups. Two packs that the criteria
   chain together count as one.
+- **How far is the admin trusted?** Wholly. The admin can appoint their own accounts in both countries,
+  and so read every location and sign for both. No route changes a password or removes the admin.
 - **Which country is a report in?** The one that its tracker names and an officer there confirms. The
   service has no map of the border.
 
