@@ -9,7 +9,7 @@ import server/two_worlds
 import ./census { Census, Entry }
 import ./people { Country }
 import ./report { Status }
-import ./samples { sample, trail }
+import ./samples { place, sample, trail }
 import ./scenes { admin, appoint, join, open_winter, report_body }
 
 with scenarios
@@ -231,6 +231,34 @@ test "an open season's census is for reviewers, and has only that season's evide
     expect winter.sweden.officer.get("{winter.path}/census").int_at("count.norway") == 1
     expect winter.norway.tracker.get("{winter.path}/census").status() == 403
     expect other.total() == 0
+  })
+}
+
+test "a season's census and groups are for coordinators alone until it's closed" {
+  with_server(() => {
+    winter = open_winter()
+    (norway, sweden) = (winter.norway, winter.sweden)
+    id = winter.verified_at(:sweden, place(60.7, 12.65), :scent_mark)
+    (census, page) = ("{winter.path}/census", "{winter.path}/groups/{id}")
+    outsiders = [norway.officer, sweden.officer, sweden.tracker]
+    for outsider in outsiders {
+      for path in [census, page, "{winter.path}/groups/nothing"] {
+        refused = outsider.get(path)
+        expect refused.status() == 403 and refused.text_at("error") == "not_coordinator"
+      }
+    }
+
+    for team in [norway, sweden] {
+      for path in [census, page] { expect team.coordinator.get(path).status() == 200 }
+    }
+
+    expect sweden.officer.get("{winter.path}/reports/{id}").status() == 200
+
+    winter.close()
+    for outsider in outsiders { expect outsider.get(census).status() == 200 }
+    expect norway.officer.get(page).json_at("positions") == `{}`
+    refused = sweden.tracker.get(page)
+    expect refused.status() == 403 and refused.text_at("error") == "not_reviewer"
   })
 }
 

@@ -1,7 +1,7 @@
 // Values for tests to start from.
 import time { Date }
 import ./evidence { Evidence }
-import ./location { Hidden, Position }
+import ./location { Hidden, Latitude, Longitude, Position }
 import ./people { Country }
 import ./report { Decision, Observation, Report, Review, Sample, Sign, Trail, WolfCount, WolfId }
 import ./ruling { Finding, Ruling, Verdict }
@@ -24,6 +24,10 @@ pub fn day(number: Int) -> Date {
 
 pub fn plan() -> Plan {
   Plan { name: "2026/27", first_day: day(0), last_day: day(181), criteria }
+}
+
+pub fn place(latitude: Latitude, longitude: Longitude) -> Position {
+  Position { latitude, longitude }
 }
 
 // A place about `km` north of the first, to within 0.2%.

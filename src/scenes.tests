@@ -2,6 +2,7 @@
 import json
 import server/scenarios { Reply, TestClient, anonymous, as_user }
 import ./census { Census }
+import ./location { Position }
 import ./people { Country }
 import ./report { Sign, Status }
 import ./samples
@@ -59,11 +60,15 @@ pub fn Winter.team(self, country: Country) -> Team {
 }
 
 pub fn report_body(country: Country, km: Int, sign: Sign) -> Text {
+  report_body_at(country, samples.position(km), sign)
+}
+
+fn report_body_at(country: Country, position: Position, sign: Sign) -> Text {
   json.object()
     .put("country", country)
     .put("observed_on", samples.day(100))
     .put("sign", sign)
-    .put("position", samples.position(km))
+    .put("position", position)
     .put("note", "by the old mill")
     .finish()
 }
@@ -87,7 +92,12 @@ pub fn Winter.review(
 
 // Files a report, has it verified, and returns its id.
 pub fn Winter.verified(self, country: Country, km: Int, sign: Sign) -> Text {
-  id = @file(country, km, sign)
+  @verified_at(country, samples.position(km), sign)
+}
+
+pub fn Winter.verified_at(self, country: Country, position: Position, sign: Sign) -> Text {
+  body = report_body_at(country, position, sign)
+  id = @team(country).tracker.post("{@path}/reports", body).text_at("id")
   expect @review(@team(country).officer, id, "verified").status() == 200
   id
 }
