@@ -621,7 +621,7 @@ test "when a rejection races the closing, just one of them succeeds" {
 
 // ## Every route at once
 
-// The next four run in two worlds, which differ only in a place and the words that name it. The
+// The next five run in two worlds, which differ only in a place and the words that name it. The
 // outsiders then try every route, and a test fails if they're sent anything different.
 test "no route tells an outsider where a report was made" {
   set_time_limit(5m)
@@ -639,6 +639,26 @@ test "no route tells an outsider where a report was made" {
     )
 
     if is_closed { winter.close() }
+  })
+}
+
+// In one world the report lies far from the rest. In the other it joins their group, or is its
+// neighbor, so the groups and the count differ too.
+test "nothing that an officer or a tracker sees of an open season depends on a hidden position" {
+  set_time_limit(5m)
+  (ours, theirs, km) =
+    each((Country.norway, Country.sweden, 5), (Country.sweden, Country.norway, 20))
+  two_worlds.run(with_server, worlds => {
+    winter = open_winter()
+    _ = winter.pack(ours, 0)
+    _ = worlds.secretly_either(
+      owner: winter.team(theirs).tracker,
+      outsiders: [winter.team(ours).officer, winter.team(ours).tracker],
+      () => winter.trail_by("old mill", theirs, 300, :verified),
+      () => winter.trail_by("new bridge", theirs, km, :verified),
+    )
+
+    for status in Status.all { _ = winter.trail_by("made-up place", ours, 2, status) }
   })
 }
 
