@@ -11,9 +11,6 @@ SPEC.md is silent on these. Each has the answer that the service uses until the 
   So one country's officer can verify a report that links a pack to a group that both have ruled on, and
   the other country's next say is at the closing. A ruling could instead be signed for exact reports, as
   a border pack is, but then each new report would need both signatures again.
-- **May officers watch the other country's groups form?** Yes. So an officer who verifies and rejects
-  made-up reports can find a report of the other country to within a meter, in about 60 tries. An open
-  season's census and groups could instead be for coordinators alone.
 - **Does a `same` ruling hold once its groups are no longer neighbors?** Yes, at any distance, until it's
   withdrawn or a report that it cites is rejected. It could instead lapse.
 - **Does consent to close outlast a new version that counts differently?** Yes, since the revision stays
@@ -38,6 +35,8 @@ SPEC.md is silent on these. Each has the answer that the service uses until the 
 4. An exact location is shown only to the person who reported it and to authorized reviewers.
 5. A report is verified only by a field officer of its country, and never by its own reporter.
 6. Nobody alters what a tracker reported, and nothing in a closed season ever changes.
+7. Nothing that an officer or a tracker is shown of an open season depends on the position of a report that
+   they may not read.
 
 ## Other rules
 - An account can do nothing until the admin appoints it. The admin sees no reports without an appointment.

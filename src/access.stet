@@ -42,9 +42,19 @@ pub fn writer_for(state: State, tx: Tx) -> Viewer {
   viewer_named(state, tx.user_id)
 }
 
-// While a season is open, its groups are for officers and coordinators. A tracker who could watch
-// them form could home in on other people's finds.
-pub fn Viewer.check_is_reviewer(self) {
+// While a season is open, its census is for coordinators, who may read every verified report.
+// Anyone else who could watch the groups form could home in on a find by making up others.
+pub fn Viewer.check_may_see_census(self, state: State, season_id: Str) {
+  claim succeeds == (@role is :coordinator or not state.is_open(season_id))
+
+  if state.is_open(season_id) { _ = @as_coordinator() }
+}
+
+// A group's page also names its neighbors, so it's never for trackers.
+pub fn Viewer.check_may_see_groups(self, state: State, season_id: Str) {
+  claim succeeds == (@role is :coordinator or (@role is :officer and not state.is_open(season_id)))
+
+  @check_may_see_census(state, season_id)
   if @role is :tracker {
     fail error.forbidden("Only officers and coordinators may see that.", code: "not_reviewer")
   }

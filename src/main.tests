@@ -224,11 +224,11 @@ test "a group is a pack only while its verified reports meet the criteria" {
   })
 }
 
-test "an open season's census is for reviewers, and has only that season's evidence" {
+test "an open season's census is for coordinators, and has only that season's evidence" {
   with_server(() => {
     (winter, other) = (open_winter(), open_winter("other-"))
     _ = winter.pack(:norway, 0)
-    expect winter.sweden.officer.get("{winter.path}/census").int_at("count.norway") == 1
+    expect winter.sweden.coordinator.get("{winter.path}/census").int_at("count.norway") == 1
     expect winter.norway.tracker.get("{winter.path}/census").status() == 403
     expect other.total() == 0
   })
@@ -416,7 +416,7 @@ test "neighbors aren't counted before a ruling, since they may be one pack" {
     _ = winter.pack(:sweden, 100)
     expect winter.total() == 1
     expect winter.census().json_at("unresolved.1.obstacles") == `["unruled_neighbor"]`
-    expect winter.norway.officer.get("{winter.path}/groups/{west}").text_at("neighbors.0.id")
+    expect winter.norway.coordinator.get("{winter.path}/groups/{west}").text_at("neighbors.0.id")
       == east
   })
 }
@@ -427,7 +427,9 @@ test "a group shows only the positions that its viewer may read" {
     (west, east) = (winter.pack(:norway, 0), winter.pack(:sweden, 5))
     path = "{winter.path}/groups/{east}"
     (in_norway, in_sweden) = (json.encode(samples.position(0)), json.encode(samples.position(5)))
+    expect winter.norway.coordinator.get(path).json_at("positions.{east}") == in_sweden
 
+    winter.close()
     for_officer = winter.norway.officer.get(path)
     expect for_officer.json_at("positions.{west}") == in_norway
     expect for_officer.int_at("group.evidence.size") == 4 and not for_officer.contains(in_sweden)
@@ -708,6 +710,7 @@ test "no route tells an officer where the other country's part of a border group
     )
 
     for country in Country.all { _ = winter.sign(winter.team(country).coordinator, id) }
+    winter.close()
     expect winter.team(ours).officer.get("{winter.path}/census").int_at("count.border") == 1
   })
 }

@@ -182,6 +182,6 @@ spec fn revises_with_dossier(before: State, after: State) -> Bool {
   every id: Text { is_revised(before, after, id) or before.agrees_on(id, after) }
 }
 
-fn State.is_open(self, season_id: Str) -> Bool {
+pub fn State.is_open(self, season_id: Str) -> Bool {
   @seasons.get(season_id) is some(season) and not season.is_closed()
 }

@@ -29,12 +29,11 @@ data CensusView is Json {
 
 fn show_census(caller: SignedIn<Text>, request: Request, season_id: Str) -> CensusView {
   database.read(request, state => {
-    viewer = access.viewer_for(state, caller)
+    access.viewer_for(state, caller).check_may_see_census(state, season_id)
     season = state.season(season_id)
     census = if season.is_closed() {
       state.censuses.get(season_id) else panic("closing a season stores its census")
     } else {
-      viewer.check_is_reviewer()
       state.census(season_id)
     }
 
@@ -55,7 +54,7 @@ data GroupView is Json { group: Entry, neighbors: List<Neighbor>, positions: Map
 fn show(caller: SignedIn<Text>, request: Request, season_id: Str, id: Str) -> GroupView {
   database.read(request, state => {
     viewer = access.viewer_for(state, caller)
-    viewer.check_is_reviewer()
+    viewer.check_may_see_groups(state, season_id)
     survey = state.survey(season_id)
     at = error.found(survey.find(id))
     readable = survey.group(at).evidence.filter_map(item => {
