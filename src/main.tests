@@ -529,6 +529,88 @@ test "an unverified report doesn't separate two packs" {
   })
 }
 
+test "a rejected report doesn't hold a pack together" {
+  with_server(() => {
+    winter = open_winter()
+    (team, south, north) = (winter.norway, place(60.0, 11.0), place(64.0, 11.0))
+    tracks = winter.verified_at(:norway, south, trail(4))
+    _ = winter.verified_at(:norway, south, sample("G1"))
+    mark = winter.verified_at(:norway, north, :scent_mark)
+    link = winter.verified_at(:norway, north, sample("G1"))
+    id = winter.rule(team.coordinator, tracks, "same", mark).text_at("id")
+    expect winter.total() == 1
+
+    _ = winter.review(team.officer, link, "rejected")
+    expect winter.total() == 0
+    listed = "{winter.path}/rulings?standing="
+    expect team.coordinator.get("{listed}unsupported").text_at("rulings.0.id") == id
+    expect team.coordinator.get("{listed}in_force").int_at("rulings.size") == 0
+    census = winter.census()
+    expect census.int_at("unresolved.size") == 1
+      and census.int_at("unresolved.0.evidence.size") == 3
+    expect census.json_at("unresolved.0.obstacles") == `["unsupported_ruling"]`
+    expect census.text_at("unresolved.0.rulings.0") == id
+
+    _ = winter.review(team.officer, link, "verified")
+    expect winter.standing(id) == "in_force" and winter.total() == 1
+  })
+}
+
+test "two packs that an unsupported ruling holds together count once it's withdrawn" {
+  with_server(() => {
+    winter = open_winter()
+    (team, signs) = (winter.norway, [trail(4), :scent_mark, sample("G1")])
+    south = signs.map(sign => winter.verified_at(:norway, place(60.0, 11.0), sign))
+    north = signs.map(sign => winter.verified_at(:norway, place(64.0, 11.0), sign))
+    id = winter.rule(team.coordinator, south[0], "same", north[0]).text_at("id")
+    expect winter.total() == 1
+
+    _ = winter.review(team.officer, north[2], "rejected")
+    expect winter.total() == 0
+
+    expect team.coordinator.delete("{winter.path}/rulings/{id}/signature").status() == 204
+    expect winter.standing(id) == "unsigned" and winter.total() == 2
+
+    expect winter.countersign(team.coordinator, id).status() == 200
+    expect winter.standing(id) == "unsupported" and winter.total() == 0
+  })
+}
+
+test "a ruling is supported only through parts of its own group" {
+  with_server(() => {
+    winter = open_winter()
+    coordinator = winter.norway.coordinator
+    tracks = winter.verified_at(:norway, place(60.0, 11.0), trail(4))
+    middle = winter.verified_at(:norway, place(60.2, 11.0), sample("G2"))
+    mark = winter.verified_at(:norway, place(60.4, 11.0), :scent_mark)
+    ids = [middle, mark].map(other => winter.rule(coordinator, tracks, "same", other).text_at("id"))
+    expect ids.all(id => winter.standing(id) == "in_force") and winter.total() == 1
+
+    expect coordinator.delete("{winter.path}/rulings/{ids[0]}/signature").status() == 204
+    expect winter.standing(ids[1]) == "unsupported" and winter.total() == 0
+    census = winter.census()
+    expect census.text_at("unresolved.0.evidence.1.id") == mark
+    expect census.json_at("unresolved.0.obstacles") == `["unruled_neighbor","unsupported_ruling"]`
+  })
+}
+
+// The trail and the mark are one group, but 50 km apart. The last report is near the mark.
+test "a new ruling's reply says whether it's supported" {
+  (km, standing) = each((25, "in_force"), (75, "unsupported"))
+  with_server(() => {
+    winter = open_winter()
+    team = winter.norway
+    (tracks, mark) =
+      (winter.verified(:norway, 0, trail(4)), winter.verified(:norway, 50, :scent_mark))
+    links = [0, 55].map(at => winter.verified(:norway, at, sample("G1")))
+    expect winter.rule(team.coordinator, tracks, "same", mark).text_at("standing") == "in_force"
+    for link in links { _ = winter.review(team.officer, link, "rejected") }
+
+    made = winter.rule(team.coordinator, tracks, "same", winter.verified(:norway, km, :scent_mark))
+    expect made.text_at("standing") == standing and winter.standing(made.text_at("id")) == standing
+  })
+}
+
 test "a ruling is on two neighbors, by a coordinator of a country that they're in" {
   with_server(() => {
     winter = open_winter()

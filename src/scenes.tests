@@ -157,6 +157,10 @@ pub fn Winter.countersign(self, coordinator: TestClient, ruling_id: Str) -> Repl
   coordinator.put("{@path}/rulings/{ruling_id}/signature", "")
 }
 
+pub fn Winter.standing(self, ruling_id: Str) -> Text {
+  @norway.coordinator.get("{@path}/rulings/{ruling_id}").text_at("standing")
+}
+
 pub fn Winter.consent(self, coordinator: TestClient, revision: Int) -> Reply {
   coordinator.put("{@path}/closing", json.object().put("revision", revision).finish())
 }
