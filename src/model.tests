@@ -100,6 +100,14 @@ fn World.are_neighbors(self, a: [Int], b: [Int]) -> Bool {
   )
 }
 
+// Whether one can get from the first of these finds to all the rest, by steps between two of them
+// that are close or of one wolf.
+pub fn World.hangs_together(self, finds: [Int]) -> Bool {
+  var reached: List<Int> = [finds[0]]
+  for _ in finds { reached = finds.filter(at => @are_neighbors(reached, [at])) }
+  reached == finds
+}
+
 fn World.reach(self, finds: [Int]) -> Reach {
   if finds.all(at => @finds[at].country is :norway) { return :norway }
   if finds.all(at => @finds[at].country is :sweden) { :sweden } else { :border }

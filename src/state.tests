@@ -423,6 +423,19 @@ test "the census agrees with a plain model" {
   expect obstacles.size == Obstacle.all.size and standings.size == Standing.all.size
 }
 
+test "each pack hangs together by its own verified reports" {
+  set_time_limit(5m)
+  var rng = random.new(3)
+  for _ in 0..5_000 {
+    criteria = random_criteria(edit rng)
+    world = random_world(edit rng, criteria)
+    for pack in stored(world).census("winter").packs {
+      finds = pack.evidence.map(item => number(item.id))
+      expect finds.all(at => world.finds[at].decision == :verified) and world.hangs_together(finds)
+    }
+  }
+}
+
 // For each verified find in Norway and each in Sweden, whether they're held to be from the same
 // wolves or from distinct ones, if that's settled.
 fn border_verdicts(world: World) -> List<(Int, Int, Verdict)> {
