@@ -11,8 +11,6 @@ SPEC.md is silent on these. Each has the answer that the service uses until the 
   So one country's officer can verify a report that links a pack to a group that both have ruled on, and
   the other country's next say is at the closing. A ruling could instead be signed for exact reports, as
   a border pack is, but then each new report would need both signatures again.
-- **Does a `same` ruling hold once its groups are no longer neighbors?** Yes, at any distance, until it's
-  withdrawn or a report that it cites is rejected. It could instead lapse.
 - **Does consent to close outlast a new version that counts differently?** Yes, since the revision stays
   the same, so have it withdrawn before such an upgrade. It could instead be given for the census's contents.
 - **Who is an authorized reviewer?** The officers and coordinators of the country where a report was
@@ -37,6 +35,7 @@ SPEC.md is silent on these. Each has the answer that the service uses until the 
 6. Nobody alters what a tracker reported, and nothing in a closed season ever changes.
 7. Nothing that an officer or a tracker is shown of an open season depends on the position of a report that
    they may not read.
+8. A pack counted in an open season hangs together by its own verified reports.
 
 ## Other rules
 - An account can do nothing until the admin appoints it. The admin sees no reports without an appointment.

@@ -14,6 +14,7 @@ pub data Candidate {
   rulings: List<Text>,
   has_unruled_neighbor: Bool,
   has_contradicted_ruling: Bool,
+  has_unsupported_ruling: Bool,
   signatures: Signatures,
 }
 
@@ -23,6 +24,7 @@ pub type Obstacle =
   | too_few_scent_marks
   | unruled_neighbor
   | contradicted_ruling
+  | unsupported_ruling
   | unsigned_by_norway
   | unsigned_by_sweden
 
@@ -80,6 +82,7 @@ pub spec fn Candidate.is_pack(self, criteria: Criteria) -> Bool {
     and @group.evidence.count(item => item.sign is :scent_mark) >= criteria.min_scent_marks
     and not @has_unruled_neighbor
     and not @has_contradicted_ruling
+    and not @has_unsupported_ruling
     and (not @is_in(:norway)
       or not @is_in(:sweden)
       or (@signatures.norway is not none and @signatures.sweden is not none))
@@ -93,6 +96,7 @@ fn Candidate.obstacles(self, criteria: Criteria) -> List<Obstacle> {
   if @group.scent_marks() < criteria.min_scent_marks { found.push(:too_few_scent_marks) }
   if @has_unruled_neighbor { found.push(:unruled_neighbor) }
   if @has_contradicted_ruling { found.push(:contradicted_ruling) }
+  if @has_unsupported_ruling { found.push(:unsupported_ruling) }
   if @group.reach() is :border {
     if @signatures.norway is none { found.push(:unsigned_by_norway) }
     if @signatures.sweden is none { found.push(:unsigned_by_sweden) }

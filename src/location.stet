@@ -20,8 +20,10 @@ pub fn Hidden.disclose<T>(self) -> read T { @value }
 
 // ## Distances
 
-// No two places in Norway and Sweden are as much as 3,000 km apart.
-pub type Kilometers = Int where 1 <= it <= 3_000
+// No two places in Norway and Sweden are this many kilometers apart.
+pub const any_distance = 3_000
+
+pub type Kilometers = Int where 1 <= it <= any_distance
 
 type Meters = Int where -6_400_000 <= it <= 6_400_000
 

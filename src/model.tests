@@ -61,7 +61,8 @@ fn World.is_signed(self, decree: Decree, groups: [List<Int>]) -> Bool {
   }
 }
 
-pub fn World.groups(self) -> List<List<Int>> {
+// The groups that the criteria alone form.
+fn World.parts(self) -> List<List<Int>> {
   var groups = List<List<Int>>()
   for a, find in @finds {
     if find.decision != :verified { continue }
@@ -72,6 +73,12 @@ pub fn World.groups(self) -> List<List<Int>> {
       }
     }
   }
+
+  groups
+}
+
+pub fn World.groups(self) -> List<List<Int>> {
+  var groups = @parts()
 
   // One country's ruling is judged by the groups that both countries' rulings have made.
   for decree in @decrees.sorted_by(it => -it.signers.size) {
@@ -98,6 +105,18 @@ fn World.are_neighbors(self, a: [Int], b: [Int]) -> Bool {
       j => @finds[i].is_within(@criteria.neighbor_km, @finds[j]) or @finds[i].shares_wolf(@finds[j])
     )
   )
+}
+
+fn World.is_unsupported(self, decree: Decree, groups: [List<Int>]) -> Bool {
+  if decree.verdict is not :same or not @is_signed(decree, groups) { return false }
+  group = groups.first_where(it => it.has(decree.first)) else panic("it hasn't lapsed")
+  parts = @parts().filter(part => group.has(part[0]))
+  var reached = parts.filter(part => part.has(decree.first))
+  for _ in parts {
+    reached = parts.filter(part => reached.any(it => @are_neighbors(it, part)))
+  }
+
+  not reached.any(part => part.has(decree.second))
 }
 
 // Whether one can get from the first of these finds to all the rest, by steps between two of them
@@ -147,6 +166,7 @@ fn World.summary(self, group: List<Int>, groups: [List<Int>]) -> Summary {
     :too_few_scent_marks => scent_marks < @criteria.min_scent_marks
     :unruled_neighbor => neighbors.any(((_, is_distinct)) => not is_distinct)
     :contradicted_ruling => @are_ruled_distinct(group, group, groups)
+    :unsupported_ruling => decrees.any(at => @is_unsupported(@decrees[at], groups))
     :unsigned_by_norway => reach is :border and not signers.has(:norway)
     :unsigned_by_sweden => reach is :border and not signers.has(:sweden)
   })
@@ -160,6 +180,7 @@ fn World.case(self, decree: Decree, groups: [List<Int>]) -> Case {
   sides = groups.filter(group => group.has(decree.first) or group.has(decree.second))
   reach = @concerned(decree, groups)
   if not @is_signed(decree, groups) { return Case { standing: :unsigned, reach } }
+  if @is_unsupported(decree, groups) { return Case { standing: :unsupported, reach } }
   is_contradicted = decree.verdict is :distinct and sides.size == 1
   Case { standing: if is_contradicted { :contradicted } else { :in_force }, reach }
 }

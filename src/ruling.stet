@@ -38,7 +38,9 @@ pub fn Holding.is_signed_for(self, reach: Reach) -> Bool {
 }
 
 // `contradicted` means that it calls two groups distinct, and they've since become one.
-pub type Standing = in_force | unsigned | lapsed | contradicted
+// `unsupported` means that it holds a group together, but the group's reports don't connect the two
+// that it cites.
+pub type Standing = in_force | unsigned | lapsed | contradicted | unsupported
 pub Standing is Json
 
 // What a ruling comes to in a survey. `reach` says who has to sign it, unless it has lapsed.
@@ -46,7 +48,7 @@ pub data Case { standing: Standing, reach: Reach? } where (standing is :lapsed) 
 
 pub const lapsed = Case { standing: :lapsed, reach: none }
 
-// What a ruling comes to between two groups that are still apart, and have this reach between them.
+// What a ruling comes to by its signatures alone, in a case that has this reach.
 pub fn Holding.case(self, reach: Reach) -> Case {
   Case { standing: if @is_signed_for(reach) { :in_force } else { :unsigned }, reach }
 }

@@ -436,6 +436,35 @@ test "each pack hangs together by its own verified reports" {
   }
 }
 
+test "a new ruling comes to what was foreseen" {
+  set_time_limit(5m)
+  var rng = random.new(4), standings = Set<Standing>()
+  for _ in 0..5_000 {
+    // These distances leave room for many parts and stretches in one country.
+    world = random_world(edit rng, Criteria {
+      ..samples.criteria,
+      link_km: 1,
+      neighbor_km: 10,
+      same_wolf_km: 1,
+    })
+
+    var state = stored(world)
+    survey = state.survey("winter")
+    a = rng.below(world.finds.size).zero_pad(2)
+    first = survey.find(a) else continue
+    second = rng.choice(survey.neighbors(first).keys()) else continue
+    b = rng.choice(survey.group(second).evidence)?.id else panic("a group has evidence")
+
+    ruling = samples.ruling(a, Verdict.all[rng.below(2)], b, [Country.all[rng.below(2)]])
+    foreseen = survey.case_once_made(ruling.holding(), first, second)
+    state.add_ruling("winter", "new", ruling)
+    expect state.survey("winter").case("new") == foreseen
+    standings.add(foreseen.standing)
+  }
+
+  expect standings == Set.of([Standing.in_force, :unsigned, :unsupported])
+}
+
 // For each verified find in Norway and each in Sweden, whether they're held to be from the same
 // wolves or from distinct ones, if that's settled.
 fn border_verdicts(world: World) -> List<(Int, Int, Verdict)> {

@@ -12,6 +12,7 @@ import ./people { Reach }
 import ./ruling { Case, Holding, Verdict }
 import ./season { Criteria }
 import ./signatures { Signatures }
+import ./support { Support }
 
 // All that a survey goes by. Reports and rulings are in the order of their ids, which is the order
 // that they were made in.
@@ -23,7 +24,7 @@ pub data Dossier {
 } where every at in 1..evidence.size { evidence[at - 1].id < evidence[at].id }
 
 // What a ruling comes to, once all the merging is done.
-fn case_of(made: Holding, division: Division, set_apart: Set<Int>) -> Case {
+fn case_of(made: Holding, division: Division, set_apart: Set<Int>, support: Support) -> Case {
   claim if made.verdict is :distinct {
     (result.standing is :in_force | :contradicted) == division.upholds(made)
   }
@@ -31,7 +32,7 @@ fn case_of(made: Holding, division: Division, set_apart: Set<Int>) -> Case {
   claim every rulings: List<(Text, Holding)> {
     if made.verdict is :same
         and every at: Int { set_apart.has(at) == division.is_set_apart(at, rulings) } {
-      (result.standing is :in_force) == division.upholds_merger(made, rulings)
+      (result.standing is :in_force | :unsupported) == division.upholds_merger(made, rulings)
     }
   }
 
@@ -40,17 +41,36 @@ fn case_of(made: Holding, division: Division, set_apart: Set<Int>) -> Case {
       and made.verdict is :distinct
       and division.are_together(made.first_report, made.second_report))
 
+  claim if result.standing is :in_force | :unsupported {
+    (result.standing is :unsupported)
+      == (made.verdict is :same and not support.connects(made.first_report, made.second_report))
+  }
+
   (first, second) = division.sides(made) else return ruling.lapsed
   case = made.case(division.reach(first, made.verdict, second, set_apart))
   if case.standing is :in_force and made.verdict is :distinct and first == second {
     Case { ..case, standing: :contradicted }
+  } else {
+    with_support(case, made, support)
+  }
+}
+
+fn with_support(case: Case, made: Holding, support: Support) -> Case {
+  is_merger = case.standing is :in_force and made.verdict is :same
+  if is_merger and not support.connects(made.first_report, made.second_report) {
+    Case { ..case, standing: :unsupported }
   } else {
     case
   }
 }
 
 // What the signed rulings say about one group.
-data Ruled { ids: List<Text> = [], distinct_from: Set<Int> = Set(), is_contradicted: Bool = false }
+data Ruled {
+  ids: List<Text> = [],
+  distinct_from: Set<Int> = Set(),
+  is_contradicted: Bool = false,
+  is_unsupported: Bool = false,
+}
 
 pub type Survey {
   criteria: Criteria,
@@ -63,7 +83,7 @@ pub type Survey {
 }
   claim @neighborhood.covers(@division.groups, @criteria.neighbor_km)
 
-// The groups that the criteria form, before any ruling.
+// The parts, which are the groups that the criteria form before any ruling.
 fn linked(evidence: [Evidence], criteria: Criteria) -> Division {
   proved require evidence.all_distinct(item => item.id)
   claim is_permutation(result.evidence(), evidence)
@@ -72,6 +92,17 @@ fn linked(evidence: [Evidence], criteria: Criteria) -> Division {
   parts = clusters.map(cluster => cluster.map(at => evidence[at]))
   proof picks_each_once(evidence, clusters, parts)
   Division(parts)
+}
+
+fn support_in(division: Division, parts: Division, criteria: Criteria) -> Support {
+  var support = Support()
+  for group in division.groups {
+    first_part = parts.find(group.id())
+    is_merged = group.evidence.any(item => parts.find(item.id) != first_part)
+    if is_merged { support.add_group(group.evidence, criteria) }
+  }
+
+  support
 }
 
 // Whether a ruling that's signed by every country concerned calls these groups distinct.
@@ -110,11 +141,12 @@ fn note_ruling(
   made: Holding,
   division: Division,
   set_apart: Set<Int>,
+  support: Support,
 ) -> Case {
-  claim result == case_of(made, division, set_apart)
+  claim result == case_of(made, division, set_apart, support)
   claim notes(old ruled, ruled, made, division)
 
-  case = case_of(made, division, set_apart)
+  case = case_of(made, division, set_apart, support)
   (first, second) = division.sides(made) else return case
   match (case.standing, made.verdict) {
     (:in_force, :same) => {}
@@ -123,6 +155,7 @@ fn note_ruling(
       ruled[second].distinct_from.add(first)
     }
     (:contradicted, _) => ruled[first].is_contradicted = true
+    (:unsupported, _) => ruled[first].is_unsupported = true
     (:unsigned | :lapsed, _) => return case
   }
 
@@ -144,14 +177,16 @@ pub fn Survey.new(dossier: Dossier) -> Survey {
   }
 
   Dossier { criteria, evidence, rulings, pack_signatures } = dossier
-  division = linked(evidence, criteria).merged(rulings)
+  parts = linked(evidence, criteria)
+  division = parts.merged(rulings)
+  support = support_in(division, parts, criteria)
   set_apart = division.set_apart(rulings)
   var cases = Map<Text, Case>(), ruled = List.filled(division.groups.size, Ruled {})
   for done, (id, made) in rulings {
     invariant follows_rulings(ruled, division, rulings[..done])
 
     spec earlier = ruled
-    cases[id] = note_ruling(edit ruled, id, made, division, set_apart)
+    cases[id] = note_ruling(edit ruled, id, made, division, set_apart, support)
     proof follows_one_more(earlier, ruled, division, rulings, done)
   }
 
@@ -178,6 +213,19 @@ pub fn Survey.case(self, ruling_id: Str) -> Case? { @cases.get(ruling_id) }
 // The countries that have to sign this verdict on these two groups.
 pub fn Survey.reach(self, first: Int, verdict: Verdict, second: Int) -> Reach {
   @division.reach(first, verdict, second, @set_apart)
+}
+
+// What a new ruling on these two neighbors will come to, with its maker's signature.
+pub fn Survey.case_once_made(self, made: Holding, first: Int, second: Int) -> Case {
+  case = made.case(@reach(first, made.verdict, second))
+
+  // Two neighbors that each hang together do so as one group too.
+  var support = Support()
+  if made.verdict is :same and (@ruled[first].is_unsupported or @ruled[second].is_unsupported) {
+    support.add_group(@group(first).evidence + @group(second).evidence, @criteria)
+  }
+
+  with_support(case, made, support)
 }
 
 pub fn Survey.fingerprints_except(self, at: Int) -> Set<Text> {
@@ -226,6 +274,7 @@ fn Survey.candidate(self, at: Int) -> Candidate {
     rulings: ruled.ids,
     has_unruled_neighbor: not ruled.distinct_from.has_all(neighbors),
     has_contradicted_ruling: ruled.is_contradicted,
+    has_unsupported_ruling: ruled.is_unsupported,
     signatures: @signatures_for(group.fingerprint()),
   }
 }

@@ -82,7 +82,8 @@ fn make(caller: SignedIn<Text>, request: Request, season_id: Str, new: NewRuling
 
     id = tx.new_id()
     state.add_ruling(season_id, id, ruling)
-    Created(view(viewer, id, ruling, ruling.holding().case(reach))).respond()
+    case = survey.case_once_made(ruling.holding(), first, second)
+    Created(view(viewer, id, ruling, case)).respond()
   })
 }
 
