@@ -42,7 +42,7 @@ fn team(prefix: Str, country: Str) -> Team {
   }
 }
 
-// An open season, and everyone who works on it. `path` is the season's address.
+// A season, and everyone who works on it. `path` is the season's address.
 pub data Winter { path: Text, norway: Team, sweden: Team }
 
 // `prefix` goes before each person's name.
@@ -50,6 +50,11 @@ pub fn open_winter(prefix: Str = "") -> Winter {
   (norway, sweden) = (team(prefix, "norway"), team(prefix, "sweden"))
   id = norway.coordinator.post("/seasons", json.encode(samples.plan())).text_at("id")
   Winter { path: "/seasons/{id}", norway, sweden }
+}
+
+// Appoints people to work on a season that's already there.
+pub fn staff(season_id: Str) -> Winter {
+  Winter { path: "/seasons/{season_id}", norway: team("", "norway"), sweden: team("", "sweden") }
 }
 
 pub fn Winter.team(self, country: Country) -> Team {
