@@ -1,18 +1,20 @@
 // These tests start the real server on data that another version stored.
-import json
+import json { Json }
+import random { Rng }
 import server/rules
 import server/saved_state { Tx }
 import server/scenarios { run_command, start }
 import server/store
-import ./census { Census }
+import ./census { Census, Entry }
 import ./location { Hidden }
 import ./main
-import ./people { Country }
+import ./people { Country, Reach }
 import ./report { Report, Sign }
-import ./ruling { Ruling }
+import ./ruling { Ruling, Standing, Verdict }
 import ./samples { place, trail }
 import ./scenes { Winter }
-import ./season { Season }
+import ./season { Criteria, Season }
+import ./signatures { Signatures }
 import ./state { Key, State }
 
 with scenarios
@@ -119,5 +121,84 @@ test "a season that an earlier version closed reads as its stored census has it"
     // Nor does a refusal say that these aren't neighbors.
     expect winter.rule(coordinator, "1-trail", "same", "3-trail").text_at("error")
       == "season_closed"
+  })
+}
+
+// Any other version is played by today's, counting by other criteria than the season's.
+fn closed_by_another_version(edit rng: Rng) -> State {
+  var plan = samples.plan(), rows = State {}
+  plan.criteria = Criteria {
+    ..plan.criteria,
+    link_km: 1 + rng.below(20),
+    neighbor_km: 20 + rng.below(20),
+  }
+
+  rows.add_season("winter", Season { plan })
+  for number in 0..9 {
+    km = rng.below(120)
+    sign = [trail(3), :scent_mark, samples.sample("G{rng.below(4)}")][rng.below(3)]
+    report = samples.report(if km < 70 { :norway } else { :sweden }, km, sign)
+    rows.save_review(
+      "winter",
+      "{number}",
+      samples.reviewed(report, if number == 0 { :rejected } else { :verified }),
+    )
+  }
+
+  for number in 0..6 {
+    (verdict, signers) = (Verdict.all[rng.below(2)], Country.all.filter(_ => rng.below(3) > 0))
+    rows.add_ruling(
+      "winter",
+      "{number}",
+      samples.ruling("{rng.below(9)}", verdict, "{rng.below(9)}", signers),
+    )
+  }
+
+  rows.censuses.put("winter", rows.census("winter"))
+  rows.seasons.put("winter", Season {
+    plan: samples.plan(),
+    closing: samples.signatures(Country.all),
+  })
+
+  rows
+}
+
+data Neighbor { id: Text, is_ruled_distinct: Bool }
+data GroupPage is Json { group: Entry, neighbors: List<Neighbor> }
+data Listed { id: Text, standing: Standing, reach: Reach?, signatures: Signatures }
+data RulingPage is Json { rulings: List<Listed> }
+
+test "nothing shown of a closed season disagrees with its census, however that was counted" (
+  seed: u32,
+) {
+  set_time_limit(5m)
+  var rng = random.new(Int(seed))
+  after_upgrade(closed_by_another_version(edit rng), winter => {
+    coordinator = winter.norway.coordinator
+    census = json.decode<Census>(winter.census().body)
+    entries = census.packs + census.unresolved
+    rulings = json.decode<RulingPage>(coordinator.get("{winter.path}/rulings").body).rulings
+    for entry in entries {
+      for item in entry.evidence {
+        page = json.decode<GroupPage>(coordinator.get("{winter.path}/groups/{item.id}").body)
+        expect page.group == entry
+        for Neighbor { id, is_ruled_distinct } in page.neighbors {
+          other = entries.first_where(it => it.id == id) else panic("the census has no such group")
+          expect is_ruled_distinct == entry.rulings.any(it => other.rulings.has(it))
+          expect is_ruled_distinct or entry.obstacles.has(:unruled_neighbor)
+        }
+      }
+
+      standings = rulings.filter(it => entry.rulings.has(it.id)).map(it => it.standing)
+      expect standings.has(:contradicted) == entry.obstacles.has(:contradicted_ruling)
+      if entry.obstacles.is_empty() { expect standings.all(it => it is :in_force) }
+    }
+
+    for Listed { id, standing, reach, signatures } in rulings {
+      is_listed = entries.any(entry => entry.rulings.has(id))
+      is_signed = reach is some(needed)
+        and Country.all.all(it => not needed.includes(it) or signatures.of(it) is not none)
+      expect is_listed == (standing is not :unsigned | :lapsed) and is_listed == is_signed
+    }
   })
 }
