@@ -57,7 +57,7 @@ SPEC.md is silent on these. Each has the answer that the service uses until the 
   needs both countries, whichever ruling was made first. Either country may make it.
 - A season's criteria are fixed when it opens, and seasons may overlap.
 - A season may be closed before its last day, or with reports pending. The census says how many were.
-- A closed season's census is stored. Its group pages and its rulings' standings are still worked out anew.
+- A closed season's census is stored. Its group pages and its rulings' standings go by that census.
 - Any review, ruling or pack signature ends a country's consent to close. A new report doesn't.
 - Quotas, which get 409 `over_quota`: 1,000 seasons, and in each 10,000 reports a person, 20,000 verified
   reports and 20,000 rulings. A note takes 1,000 characters.

@@ -46,6 +46,8 @@ pub data Entry {
   evidence: List<Exhibit>,
 }
 
+pub data Neighbor { id: Text, is_ruled_distinct: Bool }
+
 // `norway` and `sweden` are the packs that were found in that country alone.
 pub data Count { norway: Int, sweden: Int, border: Int, total: Int }
 

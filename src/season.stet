@@ -1,4 +1,5 @@
 // A season, and the criteria by which its reports become packs.
+import error
 import json { Json }
 import time { Date }
 import ./location { Kilometers }
@@ -39,4 +40,8 @@ pub fn Season.is_closed(self) -> Bool {
   claim result == every country: Country { @closing.of(country) is not none }
 
   @closing.norway is not none and @closing.sweden is not none
+}
+
+pub fn closed_error() -> error.Error {
+  error.conflict("That season is closed.", code: "season_closed")
 }

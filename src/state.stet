@@ -4,13 +4,15 @@ part state_census, state_rules, proofs/state
 import error
 import server/saved_state { Tx }
 import server/store
+import ./archive { Archive }
 import ./census { Census, Exhibit }
 import ./evidence { Evidence }
 import ./group { fingerprint_of }
+import ./overview { Overview }
 import ./people { Appointment, Country }
 import ./report { Report, Status }
 import ./ruling { Holding, Ruling }
-import ./season { Season }
+import ./season { Season, closed_error }
 import ./signatures { Signature, Signatures }
 import ./survey { Dossier, Survey }
 
@@ -49,10 +51,7 @@ pub fn State.season(self, id: Str) -> Season { error.found(@seasons.get(id)) }
 
 pub fn State.open_season(self, id: Str) -> Season {
   season = @season(id)
-  if season.is_closed() {
-    fail error.conflict("That season is closed.", code: "season_closed")
-  }
-
+  if season.is_closed() { fail closed_error() }
   season
 }
 

@@ -63,7 +63,18 @@ pub fn State.census(self, season_id: Str) -> Census {
   census
 }
 
-pub fn State.survey(self, season_id: Str) -> Survey { Survey(@dossier(season_id)) }
+fn State.survey(self, season_id: Str) -> Survey { Survey(@dossier(season_id)) }
+
+pub fn State.closed_census(self, season_id: Str) -> Census {
+  @censuses.get(season_id) else panic("closing a season stores its census")
+}
+
+pub fn State.overview(self, season_id: Str) -> Overview {
+  claim if succeeds { (result is :open(_)) == @is_open(season_id) }
+
+  if not @season(season_id).is_closed() { return :open(@survey(season_id)) }
+  :closed(Archive(@closed_census(season_id), @dossier(season_id)))
+}
 
 fn State.rulings_in(self, season_id: Str) -> List<(Text, Holding)> {
   claim result.strictly_sorted((a, b) => a.0 < b.0)
@@ -129,18 +140,18 @@ pub proof fn unverified_reports_change_nothing(a: State, b: State, season_id: St
   same_dossier(a, b, season_id)
 }
 
-// A survey that's made ahead of a change. A crowded season's can take a second, which is longer
+// An overview that's made ahead of a change. A crowded season's can take a second, which is longer
 // than a change may keep other writers waiting.
-pub type Prepared { season_id: Text, revision: Int, survey: Survey }
+pub type Prepared { season_id: Text, revision: Int, overview: Overview }
 
 pub fn State.prepare(self, season_id: Str) -> Prepared {
-  Prepared { season_id, revision: @season(season_id).revision, survey: @survey(season_id) }
+  Prepared { season_id, revision: @season(season_id).revision, overview: @overview(season_id) }
 }
 
-// Returns the prepared survey, or a new one if another change has revised the season since.
-pub fn State.up_to_date(self, prepared: Prepared) -> Survey {
+// Returns the prepared overview, or a new one if another change has revised the season since.
+pub fn State.up_to_date(self, prepared: Prepared) -> Overview {
   is_current = @season(prepared.season_id).revision == prepared.revision
-  if is_current { prepared.survey } else { @survey(prepared.season_id) }
+  if is_current { prepared.overview } else { @overview(prepared.season_id) }
 }
 
 // A census that's made ahead of the change that may store it for good. It keeps its dossier, so

@@ -5,7 +5,7 @@ import server/rules
 import server/saved_state { Tx }
 import server/scenarios { run_command, start }
 import server/store
-import ./census { Census, Entry }
+import ./census { Census, Entry, Neighbor }
 import ./location { Hidden }
 import ./main
 import ./people { Country, Reach }
@@ -163,7 +163,6 @@ fn closed_by_another_version(edit rng: Rng) -> State {
   rows
 }
 
-data Neighbor { id: Text, is_ruled_distinct: Bool }
 data GroupPage is Json { group: Entry, neighbors: List<Neighbor> }
 data Listed { id: Text, standing: Standing, reach: Reach?, signatures: Signatures }
 data RulingPage is Json { rulings: List<Listed> }

@@ -5,12 +5,11 @@ import json { Json }
 import server/http { Request, Response, SignedIn }
 import server/verbs { Verbs }
 import /src/access
-import /src/census { Census, Entry }
-import /src/group { Group }
+import /src/census { Census, Entry, Neighbor }
 import /src/location { Position }
+import /src/overview { Overview }
 import /src/signatures { Signature }
 import /src/state { database }
-import /src/survey { Survey }
 import ./surveying
 
 pub fn add_routes(edit router: http.Router<Text>) {
@@ -32,7 +31,7 @@ fn show_census(caller: SignedIn<Text>, request: Request, season_id: Str) -> Cens
     access.viewer_for(state, caller).check_may_see_census(state, season_id)
     season = state.season(season_id)
     census = if season.is_closed() {
-      state.censuses.get(season_id) else panic("closing a season stores its census")
+      state.closed_census(season_id)
     } else {
       state.census(season_id)
     }
@@ -46,8 +45,6 @@ fn show_census(caller: SignedIn<Text>, request: Request, season_id: Str) -> Cens
   })
 }
 
-data Neighbor { id: Text, is_ruled_distinct: Bool }
-
 // `positions` is by report, and has only those that the caller may read.
 data GroupView is Json { group: Entry, neighbors: List<Neighbor>, positions: Map<Text, Position> }
 
@@ -55,30 +52,28 @@ fn show(caller: SignedIn<Text>, request: Request, season_id: Str, id: Str) -> Gr
   database.read(request, state => {
     viewer = access.viewer_for(state, caller)
     viewer.check_may_see_groups(state, season_id)
-    survey = state.survey(season_id)
-    at = error.found(survey.find(id))
-    readable = survey.group(at).evidence.filter_map(item => {
+    overview = state.overview(season_id)
+    at = error.found(overview.find(id))
+    group = overview.entry(at)
+    readable = group.evidence.filter_map(item => {
       access.read_report(viewer, item.id, state.report(season_id, item.id))
     })
 
     GroupView {
-      group: survey.entry(at),
-      neighbors: survey.neighbors(at).keys().sorted().map(other => Neighbor {
-        id: survey.group(other).id(),
-        is_ruled_distinct: survey.are_distinct(at, other),
-      }),
+      group,
+      neighbors: overview.neighbors(at),
       positions: Map.of(readable, report => (report.id, report.position)),
     }
   })
 }
 
-fn border_group(survey: Survey, id: Str) -> Group {
-  group = survey.group(error.found(survey.find(id)))
-  if group.reach() is not :border {
+fn border_fingerprint(overview: Overview, id: Str) -> Text {
+  (reach, fingerprint) = overview.reach_and_fingerprint(error.found(overview.find(id)))
+  if reach is not :border {
     fail error.conflict("Only a group that crosses the border is signed for.", code: "not_border")
   }
 
-  group
+  fingerprint
 }
 
 data Reviewed is Json { fingerprint: Text }
@@ -93,7 +88,7 @@ fn sign(
   prepared = surveying.prepare(caller, request, season_id)
   database.write(request, caller, (state, tx) => {
     country = access.writer_for(state, tx).as_coordinator()
-    if border_group(state.up_to_date(prepared), id).fingerprint() != reviewed.fingerprint {
+    if border_fingerprint(state.up_to_date(prepared), id) != reviewed.fingerprint {
       fail error.conflict("The group's evidence has changed. Look again.", code: "out_of_date")
     }
 
@@ -110,8 +105,9 @@ fn withdraw(caller: SignedIn<Text>, request: Request, season_id: Str, id: Str) -
   prepared = surveying.prepare(caller, request, season_id)
   database.write(request, caller, (state, tx) => {
     country = access.writer_for(state, tx).as_coordinator()
-    survey = state.up_to_date(prepared)
-    others = survey.fingerprints_except(error.found(survey.find(id)))
+    overview = state.up_to_date(prepared)
+    at = error.found(overview.find(id))
+    others = overview.open_survey().fingerprints_except(at)
     state.withdraw_signatures(season_id, country, except: others)
     http.empty(204)
   })

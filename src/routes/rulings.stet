@@ -5,11 +5,11 @@ import server/http { Created, Reply, Request, Response, SignedIn }
 import server/verbs { Verbs }
 import /src/access { Viewer }
 import /src/location { Hidden, Note }
+import /src/overview { Overview }
 import /src/people { Reach }
 import /src/ruling { Case, Finding, Ruling, Standing, Verdict }
 import /src/signatures { Signature, Signatures }
 import /src/state { database }
-import /src/survey { Survey }
 import ./paging { PageSize }
 import ./surveying
 
@@ -32,8 +32,8 @@ data RulingView is Json {
   reach: Reach?,
 }
 
-fn case_of(survey: Survey, id: Str) -> Case {
-  survey.case(id) else panic("a survey has each of its season's rulings")
+fn case_of(overview: Overview, id: Str) -> Case {
+  overview.case(id) else panic("an overview has each of its season's rulings")
 }
 
 fn view(viewer: Viewer, id: Str, ruling: Ruling, case: Case) -> RulingView {
@@ -64,14 +64,14 @@ fn make(caller: SignedIn<Text>, request: Request, season_id: Str, new: NewRuling
   database.write(request, caller, (state, tx) => {
     viewer = access.writer_for(state, tx)
     country = viewer.as_coordinator()
-    survey = state.up_to_date(prepared)
-    first = survey.find(new.first_report) else fail unverified()
-    second = survey.find(new.second_report) else fail unverified()
-    if not survey.neighbors(first).has(second) {
+    overview = state.up_to_date(prepared)
+    first = overview.find(new.first_report) else fail unverified()
+    second = overview.find(new.second_report) else fail unverified()
+    if not overview.neighbors(first).any(it => overview.find(it.id) == second) {
       fail error.conflict("Those reports aren't in two neighboring groups.", code: "not_neighbors")
     }
 
-    reach = survey.reach(first, new.verdict, second)
+    reach = overview.reach(first, new.verdict, second)
     viewer.check_has_say(reach)
 
     NewRuling { first_report, second_report, verdict, reason } = new
@@ -82,7 +82,7 @@ fn make(caller: SignedIn<Text>, request: Request, season_id: Str, new: NewRuling
 
     id = tx.new_id()
     state.add_ruling(season_id, id, ruling)
-    case = survey.case_once_made(ruling.holding(), first, second)
+    case = overview.open_survey().case_once_made(ruling.holding(), first, second)
     Created(view(viewer, id, ruling, case)).respond()
   })
 }
@@ -96,10 +96,10 @@ fn list(caller: SignedIn<Text>, request: Request, season_id: Str, wanted: Wanted
   database.read(request, state => {
     viewer = access.viewer_for(state, caller)
     _ = viewer.as_coordinator()
-    survey = state.survey(season_id)
+    overview = state.overview(season_id)
     rows = state.rulings.all().under(season_id)
     page = rows.page(wanted.from, wanted.limit, ((_, id), ruling) => {
-      case = case_of(survey, id)
+      case = case_of(overview, id)
       if wanted.standing is some(standing) and case.standing != standing { return none }
 
       view(viewer, id, ruling, case)
@@ -114,7 +114,7 @@ fn show(caller: SignedIn<Text>, request: Request, season_id: Str, id: Str) -> Ru
     viewer = access.viewer_for(state, caller)
     _ = viewer.as_coordinator()
     ruling = state.ruling(season_id, id)
-    view(viewer, id, ruling, case_of(state.survey(season_id), id))
+    view(viewer, id, ruling, case_of(state.overview(season_id), id))
   })
 }
 

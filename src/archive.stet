@@ -1,0 +1,91 @@
+// A closed season's groups and rulings. They're read from what was stored when it closed, since
+// this version may group or count in another way.
+import ./census { Census, Entry, Neighbor }
+import ./evidence { Evidence }
+import ./group { Group }
+import ./neighborhood { Neighborhood }
+import ./people { Reach }
+import ./ruling { Case, Holding, Verdict }
+import ./survey { Dossier }
+
+// A group is known by its position in `entries`.
+pub type Archive {
+  dossier: Dossier,
+  entries: List<Entry>,
+  group_by_report: Map<Text, Int>,
+  listed_rulings: Set<Text>,
+  set_apart: Set<Int>,  // the groups that both countries ruled distinct from another
+}
+
+pub fn Archive.new(take census: Census, take dossier: Dossier) -> Archive {
+  var entries = census.packs + census.unresolved
+  entries.sort_by(entry => entry.id[..])
+  var group_by_report = Map<Text, Int>(), listed_rulings = Set<Text>(), set_apart = Set<Int>()
+  for at, entry in entries {
+    for item in entry.evidence { group_by_report[item.id] = at }
+    listed_rulings.extend(entry.rulings)
+  }
+
+  for (_, made) in dossier.rulings {
+    if made.verdict is not :distinct or not made.is_signed_for(:border) { continue }
+    (first, second) = sides(made, group_by_report) else continue
+    set_apart.extend([first, second])
+  }
+
+  Archive { dossier, entries, group_by_report, listed_rulings, set_apart }
+}
+
+fn sides(made: Holding, group_by_report: Map<Text, Int>) -> (Int, Int)? {
+  (try group_by_report.get(made.first_report), try group_by_report.get(made.second_report))
+}
+
+pub fn Archive.find(self, report_id: Str) -> Int? { @group_by_report.get(report_id) }
+pub fn Archive.entry(self, at: Int) -> read Entry { @entries[at] }
+
+// The countries that had to sign this verdict on these two groups.
+pub fn Archive.reach(self, first: Int, verdict: Verdict, second: Int) -> Reach {
+  if verdict is :same and (@set_apart.has(first) or @set_apart.has(second)) { return :border }
+  @entries[first].reach.joined(@entries[second].reach)
+}
+
+pub fn Archive.neighbors(self, at: Int) -> List<Neighbor> {
+  rulings = Set.of(@entries[at].rulings)
+  @measured_neighbors(at).filter_map(other => {
+    // Only a `distinct` ruling that's in force is listed under two groups.
+    is_ruled_distinct = @entries[other].rulings.any(id => rulings.has(id))
+    is_unruled = [at, other].all(side => @entries[side].obstacles.has(:unruled_neighbor))
+    if not is_ruled_distinct and not is_unruled { return none }  // The census had no such pair.
+    Neighbor { id: @entries[other].id, is_ruled_distinct }
+  })
+}
+
+pub fn Archive.case(self, ruling_id: Str) -> Case? {
+  rulings = @dossier.rulings
+  (id, made) = try rulings.get(rulings.partition_point(row => row.0 < ruling_id))
+  if id == ruling_id { @inferred_case(id, made) } else { none }
+}
+
+fn Archive.measured_neighbors(self, at: Int) -> List<Int> {
+  var evidence = List.filled(@entries.size, List<Evidence>())
+  for item in @dossier.evidence {
+    evidence[@find(item.id) else panic("a census lists each verified report")].push(item)
+  }
+
+  groups = evidence.map(items => Group { evidence: items })
+  Neighborhood(groups, @dossier.criteria.neighbor_km).of(at).keys().sorted()
+}
+
+// A census lists a ruling just if it had the signatures that it needed.
+fn Archive.inferred_case(self, id: Str, made: Holding) -> Case {
+  (first, second) = sides(made, @group_by_report) else return ruling.lapsed
+  var reach = @reach(first, made.verdict, second)
+  if not @listed_rulings.has(id) { return Case { standing: :unsigned, reach } }
+
+  // The first versions let one country make some mergers that later took both.
+  if not made.is_signed_for(reach) {
+    reach = if made.is_signed_for(:norway) { :norway } else { :sweden }
+  }
+
+  is_contradicted = made.verdict is :distinct and first == second
+  Case { standing: if is_contradicted { :contradicted } else { :in_force }, reach }
+}
