@@ -36,6 +36,8 @@ SPEC.md is silent on these. Each has the answer that the service uses until the 
 7. Nothing that an officer or a tracker is shown of an open season depends on the position of a report that
    they may not read.
 8. A pack counted in an open season hangs together by its own verified reports.
+9. A season closes only on a census that both countries consented to, and afterward nothing shown of it
+   disagrees with that census.
 
 ## Other rules
 - An account can do nothing until the admin appoints it. The admin sees no reports without an appointment.
@@ -57,7 +59,11 @@ SPEC.md is silent on these. Each has the answer that the service uses until the 
   needs both countries, whichever ruling was made first. Either country may make it.
 - A season's criteria are fixed when it opens, and seasons may overlap.
 - A season may be closed before its last day, or with reports pending. The census says how many were.
-- A closed season's census is stored. Its group pages and its rulings' standings go by that census.
+- A closed season's groups, their neighbors, and its rulings' standings and reaches read for good as they did
+  at closing. Positions go by the caller's present appointment.
+- Earlier versions stored only a census. In a season that they closed, a group's page is its entry there, its
+  neighbors are measured between that census's groups, and a ruling is `in_force` or `contradicted` just if the
+  census lists it. A ruling's reach is by today's rule, unless the census took it on one country's signature.
 - Any review, ruling or pack signature ends a country's consent to close. A new report doesn't.
 - Quotas, which get 409 `over_quota`: 1,000 seasons, and in each 10,000 reports a person, 20,000 verified
   reports and 20,000 rulings. A note takes 1,000 characters.

@@ -3,6 +3,7 @@
 import ./census { Census, Entry, Neighbor }
 import ./evidence { Evidence }
 import ./group { Group }
+import ./minutes { Minutes }
 import ./neighborhood { Neighborhood }
 import ./people { Reach }
 import ./ruling { Case, Holding, Verdict }
@@ -12,12 +13,13 @@ import ./survey { Dossier }
 pub type Archive {
   dossier: Dossier,
   entries: List<Entry>,
+  minutes: Minutes?,
   group_by_report: Map<Text, Int>,
   listed_rulings: Set<Text>,
   set_apart: Set<Int>,  // the groups that both countries ruled distinct from another
 }
 
-pub fn Archive.new(take census: Census, take dossier: Dossier) -> Archive {
+pub fn Archive.new(take census: Census, take minutes: Minutes?, take dossier: Dossier) -> Archive {
   var entries = census.packs + census.unresolved
   entries.sort_by(entry => entry.id[..])
   var group_by_report = Map<Text, Int>(), listed_rulings = Set<Text>(), set_apart = Set<Int>()
@@ -32,7 +34,7 @@ pub fn Archive.new(take census: Census, take dossier: Dossier) -> Archive {
     set_apart.extend([first, second])
   }
 
-  Archive { dossier, entries, group_by_report, listed_rulings, set_apart }
+  Archive { dossier, entries, minutes, group_by_report, listed_rulings, set_apart }
 }
 
 fn sides(made: Holding, group_by_report: Map<Text, Int>) -> (Int, Int)? {
@@ -42,6 +44,10 @@ fn sides(made: Holding, group_by_report: Map<Text, Int>) -> (Int, Int)? {
 pub fn Archive.find(self, report_id: Str) -> Int? { @group_by_report.get(report_id) }
 pub fn Archive.entry(self, at: Int) -> read Entry { @entries[at] }
 
+fn Archive.position(self, report_id: Str) -> Int {
+  @find(report_id) else panic("a census lists each verified report")
+}
+
 // The countries that had to sign this verdict on these two groups.
 pub fn Archive.reach(self, first: Int, verdict: Verdict, second: Int) -> Reach {
   if verdict is :same and (@set_apart.has(first) or @set_apart.has(second)) { return :border }
@@ -49,34 +55,46 @@ pub fn Archive.reach(self, first: Int, verdict: Verdict, second: Int) -> Reach {
 }
 
 pub fn Archive.neighbors(self, at: Int) -> List<Neighbor> {
+  others = match @minutes {
+    some(minutes) => minutes.neighbors_of(@entries[at].id).map(id => @position(id))
+    none => @inferred_neighbors(at)
+  }
+
+  // Only a `distinct` ruling that's in force is listed under two groups.
   rulings = Set.of(@entries[at].rulings)
-  @measured_neighbors(at).filter_map(other => {
-    // Only a `distinct` ruling that's in force is listed under two groups.
-    is_ruled_distinct = @entries[other].rulings.any(id => rulings.has(id))
-    is_unruled = [at, other].all(side => @entries[side].obstacles.has(:unruled_neighbor))
-    if not is_ruled_distinct and not is_unruled { return none }  // The census had no such pair.
-    Neighbor { id: @entries[other].id, is_ruled_distinct }
+  others.map(other => Neighbor {
+    id: @entries[other].id,
+    is_ruled_distinct: @entries[other].rulings.any(id => rulings.has(id)),
   })
 }
 
 pub fn Archive.case(self, ruling_id: Str) -> Case? {
-  rulings = @dossier.rulings
-  (id, made) = try rulings.get(rulings.partition_point(row => row.0 < ruling_id))
-  if id == ruling_id { @inferred_case(id, made) } else { none }
+  match @minutes {
+    some(minutes) => minutes.cases.get(ruling_id)
+    none => @inferred_case(ruling_id)
+  }
 }
 
-fn Archive.measured_neighbors(self, at: Int) -> List<Int> {
+// ## Seasons that were closed before minutes were kept
+
+// The groups that come close or share a wolf, unless the census shows that they weren't neighbors.
+fn Archive.inferred_neighbors(self, at: Int) -> List<Int> {
   var evidence = List.filled(@entries.size, List<Evidence>())
-  for item in @dossier.evidence {
-    evidence[@find(item.id) else panic("a census lists each verified report")].push(item)
-  }
+  for item in @dossier.evidence { evidence[@position(item.id)].push(item) }
 
   groups = evidence.map(items => Group { evidence: items })
-  Neighborhood(groups, @dossier.criteria.neighbor_km).of(at).keys().sorted()
+  rulings = Set.of(@entries[at].rulings)
+  Neighborhood(groups, @dossier.criteria.neighbor_km).of(at).keys().sorted().filter(other => {
+    @entries[other].rulings.any(id => rulings.has(id))
+      or [at, other].all(side => @entries[side].obstacles.has(:unruled_neighbor))
+  })
 }
 
 // A census lists a ruling just if it had the signatures that it needed.
-fn Archive.inferred_case(self, id: Str, made: Holding) -> Case {
+fn Archive.inferred_case(self, ruling_id: Str) -> Case? {
+  (id, made) = try @dossier.rulings.get(@dossier.rulings.partition_point(row => row.0 < ruling_id))
+  if id != ruling_id { return none }
+
   (first, second) = sides(made, @group_by_report) else return ruling.lapsed
   var reach = @reach(first, made.verdict, second)
   if not @listed_rulings.has(id) { return Case { standing: :unsigned, reach } }

@@ -1,6 +1,7 @@
 // Finds the groups that might be one pack: those that come close, at any time, or share a wolf.
 part proofs/neighborhood
 
+import bitset { BitSet }
 import ./evidence { Evidence }
 import ./group { Group }
 import ./location { Cell, Kilometers, Point }
@@ -60,7 +61,7 @@ fn Neighborhood.add(edit self, group: Group) {
 }
 
 // Returns a group's neighbors, or any `limit` of them if it has more. A crowded season has too many
-// pairs to list them for every group.
+// pairs to list them for every group in each census.
 pub fn Neighborhood.of(self, group: Int, limit: Int = Int.max_value()) -> Set<Int> {
   require limit >= 1
   claim if result.size != limit {
@@ -126,4 +127,32 @@ fn Neighborhood.search_around(self, edit found: Set<Int>, group: Int, cell: Cell
       if found.size == limit { return }
     }
   }
+}
+
+// The neighbors that come before this group. This is for listing every pair, which would take `of`
+// many seconds in a crowded season.
+pub fn Neighborhood.earlier_than(self, group: Int) -> BitSet {
+  range = @ranges[group]
+  var found = BitSet()
+  for wolf in range.wolves {
+    sharing = @groups_by_wolf.get(wolf) else panic("every wolf was listed")
+    for other in sharing {
+      if other >= group { break }  // The groups were added in order.
+      found.add(other)
+    }
+  }
+
+  for cell in range.cells {
+    ours = @points.get(cell)?.get(group) else panic("the group has evidence in each of its cells")
+    for nearby in cell.surroundings() {
+      by_group = @points.get(nearby) else continue
+      for other, theirs in by_group {
+        if other >= group { break }
+        if found.has(other) { continue }
+        if ours.any(a => theirs.any(b => a.is_within(@km, b))) { found.add(other) }
+      }
+    }
+  }
+
+  found
 }

@@ -1,3 +1,4 @@
+import random
 import ./evidence { Evidence }
 import ./samples { sample, seen }
 
@@ -21,4 +22,17 @@ test "groups that share a wolf are neighbors at any distance" {
 test "the search stops at its limit" {
   crowd = near(List.filled_by(5, km => [seen(km, 0)]))
   expect crowd.of(0).size == 4 and crowd.of(0, limit: 2).size == 2
+}
+
+test "a group's earlier neighbors are those of its neighbors that come before it" (seed: u32) {
+  var rng = random.new(Int(seed))
+  groups = List.filled_by(rng.below(40), _ => {
+    List.filled_by(1 + rng.below(3), _ => seen(rng.below(900), 0, sample("G{rng.below(50)}")))
+  })
+
+  crowd = near(groups)
+  for at in 0..groups.size {
+    expect crowd.earlier_than(at).list().map(other => Int(other))
+      == crowd.of(at).keys().filter(other => other < at).sorted()
+  }
 }

@@ -8,6 +8,7 @@ import ./archive { Archive }
 import ./census { Census, Exhibit }
 import ./evidence { Evidence }
 import ./group { fingerprint_of }
+import ./minutes { Minutes }
 import ./overview { Overview }
 import ./people { Appointment, Country }
 import ./report { Report, Status }
@@ -40,7 +41,8 @@ pub type State {
   pub reports: store.Table<Key, Report, store.InMemory, ReportIndexes> = store.Table(),
   pub rulings: store.Table<Key, Ruling> = store.Table(),
   pub pack_signatures: store.Table<Key, Signatures> = store.Table(),  // by fingerprint
-  pub censuses: store.Table<Text, Census> = store.Table(),            // by closed season
+  pub censuses: store.Table<Text, Census> = store.Table(),  // by closed season
+  pub minutes: store.Table<Text, Minutes> = store.Table(),  // Earlier versions stored none.
 }
 
 pub State is store.Tables
@@ -149,8 +151,8 @@ pub fn State.withdraw_signatures(edit self, season_id: Str, country: Country, ex
   }
 }
 
-// The second country's consent closes the season. Its census is stored then, so that it stays as it
-// was agreed, whatever later versions of this program would make of the evidence.
+// The second country's consent closes the season. Its census and minutes are stored then, so that
+// it stays as it was agreed, whatever later versions of this program would make of the evidence.
 pub fn State.consent_to_close(
   edit self,
   season_id: Str,
@@ -160,6 +162,9 @@ pub fn State.consent_to_close(
   signature: Signature,
 ) {
   claim if succeeds { (old self).seasons.row(season_id)?.revision == seen_revision }
+  claim if succeeds and not @is_open(season_id) and (old self).survey(season_id) returns survey {
+    @minutes.row(season_id) == survey.minutes()
+  }
 
   var season = @open_season(season_id)
   if season.revision != seen_revision {
@@ -167,6 +172,11 @@ pub fn State.consent_to_close(
   }
 
   season.closing = season.closing.signed(country, signature)
-  if season.is_closed() { @censuses.insert(season_id, @final_census(season_id, tally)) }
+  if season.is_closed() {
+    agreed = @current_tally(season_id, tally)
+    @censuses.insert(season_id, agreed.census)
+    @minutes.insert(season_id, agreed.minutes)
+  }
+
   @seasons.put(season_id, season)
 }

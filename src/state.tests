@@ -1,8 +1,8 @@
 import random { Rng }
-import ./census { Entry, Obstacle }
+import ./census { Entry, Neighbor, Obstacle }
 import ./location { Hidden, Position }
 import ./model { Decree, Find, Outcome, Summary, World }
-import ./ruling { Standing, Verdict }
+import ./ruling { Case, Standing, Verdict }
 import ./samples
 import ./season { Criteria, Plan }
 
@@ -193,6 +193,7 @@ test "nothing in a closed season changes" {
     state => state.reports.put(("winter", "late"), late),
   )
   expect not is_allowed(closed, "norway coordinator", state => state.censuses.remove("winter"))
+  expect not is_allowed(closed, "norway coordinator", state => state.minutes.remove("winter"))
   expect not is_allowed(closed, "norway coordinator", state => {
     _ = state.seasons.update("winter", winter => {
       winter.closing = winter.closing.withdrawn(:norway)
@@ -200,7 +201,7 @@ test "nothing in a closed season changes" {
   })
 }
 
-test "a census is stored just when its season closes" {
+test "a census and minutes are stored just when their season closes" {
   var before = staffed()
   before.consent(:norway)
   census = before.survey("winter").census()
@@ -208,6 +209,13 @@ test "a census is stored just when its season closes" {
   expect not is_allowed(before, "sweden coordinator", state => {
     state.consent(:sweden)
     state.censuses.remove("winter")
+  })
+
+  minutes = before.survey("winter").minutes()
+  expect not is_allowed(before, "sweden coordinator", state => state.minutes.put("winter", minutes))
+  expect not is_allowed(before, "sweden coordinator", state => {
+    state.consent(:sweden)
+    state.minutes.remove("winter")
   })
 }
 
@@ -268,7 +276,7 @@ test "a tally isn't stored once the evidence has changed" {
   var state = staffed()
   tally = state.tally("winter")
   state.save_review("winter", "filed", samples.reviewed(state.report("winter", "filed"), :verified))
-  expect state.final_census("winter", tally).unresolved.size == 1
+  expect state.current_tally("winter", tally).census.unresolved.size == 1
 }
 
 // ## The census, against a plain model
@@ -421,6 +429,44 @@ test "the census agrees with a plain model" {
   // The worlds really do reach the cases that matter most.
   expect border_packs >= 50 and separated_packs >= 50
   expect obstacles.size == Obstacle.all.size and standings.size == Standing.all.size
+}
+
+// Each find's group and neighbors, and each decree's case.
+fn pages(state: State, world: World) -> (List<(Entry, List<Neighbor>)?>, List<Case?>) {
+  overview = state.overview("winter")
+  groups = List.filled_by(world.finds.size, find => {
+    overview.find(find.zero_pad(2)).map(at => (overview.entry(at), overview.neighbors(at)))
+  })
+
+  (groups, List.filled_by(world.decrees.size, at => overview.case(at.zero_pad(2))))
+}
+
+test "a closed season reads for good as it did just before it closed" {
+  set_time_limit(5m)
+  var rng = random.new(5)
+  for _ in 0..5_000 {
+    criteria = random_criteria(edit rng)
+    world = random_world(edit rng, criteria)
+    var state = stored(world)
+    at_closing = pages(state, world)
+    for country in Country.all { state.consent(country) }
+    expect pages(state, world) == at_closing
+
+    // Today's version plays a later one, by going by other criteria and overlooking signatures.
+    var later = copy state
+    other_criteria = random_criteria(edit rng)
+    _ = later.seasons.update("winter", winter => { winter.plan.criteria = other_criteria })
+    for key in later.rulings.all().keys() {
+      _ = later.rulings.update(key, ruling => { ruling.signatures = Signatures {} })
+    }
+
+    expect pages(later, world) == at_closing
+
+    // Earlier versions kept no minutes, and had no unsupported rulings.
+    if at_closing.1.any(case => case?.standing == :unsupported) { continue }
+    state.minutes.remove("winter")
+    expect pages(state, world) == at_closing
+  }
 }
 
 test "each pack hangs together by its own verified reports" {

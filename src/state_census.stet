@@ -73,7 +73,7 @@ pub fn State.overview(self, season_id: Str) -> Overview {
   claim if succeeds { (result is :open(_)) == @is_open(season_id) }
 
   if not @season(season_id).is_closed() { return :open(@survey(season_id)) }
-  :closed(Archive(@closed_census(season_id), @dossier(season_id)))
+  :closed(Archive(@closed_census(season_id), @minutes.get(season_id), @dossier(season_id)))
 }
 
 fn State.rulings_in(self, season_id: Str) -> List<(Text, Holding)> {
@@ -154,19 +154,22 @@ pub fn State.up_to_date(self, prepared: Prepared) -> Overview {
   if is_current { prepared.overview } else { @overview(prepared.season_id) }
 }
 
-// A census that's made ahead of the change that may store it for good. It keeps its dossier, so
-// that the change can tell from the rows themselves whether it still holds.
-pub type Tally { dossier: Dossier, census: Census }
+// A census and its minutes, made ahead of the change that may store them for good. It keeps its
+// dossier, so that the change can tell from the rows themselves whether it still holds.
+pub type Tally { dossier: Dossier, census: Census, minutes: Minutes }
   claim @census == @dossier.census()
+  claim @minutes == Survey(@dossier).minutes()
 
 pub fn State.tally(self, season_id: Str) -> Tally {
   dossier = @dossier(season_id)
-  Tally { census: dossier.census(), dossier }
+  survey = Survey(dossier)
+  Tally { census: survey.census(), minutes: survey.minutes(), dossier }
 }
 
-// Returns the tally's census, or a new one if the season's dossier has changed since.
-fn State.final_census(self, season_id: Str, tally: Tally) -> Census {
-  claim if succeeds and @census(season_id) returns current { result == current }
+// Returns the tally, or a new one if the season's dossier has changed since.
+fn State.current_tally(self, season_id: Str, tally: Tally) -> Tally {
+  claim if succeeds and @census(season_id) returns current { result.census == current }
+  claim if succeeds and @survey(season_id) returns current { result.minutes == current.minutes() }
 
-  if @dossier(season_id) == tally.dossier { tally.census } else { @census(season_id) }
+  if @dossier(season_id) == tally.dossier { tally } else { @tally(season_id) }
 }

@@ -7,8 +7,16 @@ pub State is saved_state.Stored {
 
   fn rules(before: State, after: State, edit tx: Tx) {
     // A new table won't compile until it's listed here.
-    State { appointments, seasons: _, reports: _, rulings: _, pack_signatures: _, censuses: _ } =
-      after
+    State {
+      appointments,
+      seasons: _,
+      reports: _,
+      rulings: _,
+      pack_signatures: _,
+      censuses: _,
+      minutes: _,
+    } = after
+
     by_admin = appointments.all_changes(before.appointments, (_, _, _) => tx.role >= admin_role)
     tx.guard_rule("only the admin appoints and dismisses", by_admin)
 
@@ -54,8 +62,10 @@ pub State is saved_state.Stored {
       tx.keeps_rule("nothing in a closed season changes", spares_closed_seasons(before, after))
     proved require kept_closed
 
-    kept_census =
-      tx.keeps_rule("a census is stored just when its season closes", stores_census(before, after))
+    kept_census = tx.keeps_rule(
+      "a census and minutes are stored just when their season closes",
+      stores_census(before, after),
+    )
     proved require kept_census
 
     // These two are only proved, since testing them would group the season inside a change.
@@ -157,13 +167,15 @@ fn spares_closed_seasons(before: State, after: State) -> Bool {
       (key, _, _) => before.is_open(key.0),
     )
     and after.censuses.all_changes(before.censuses, (id, _, _) => before.is_open(id))
+    and after.minutes.all_changes(before.minutes, (id, _, _) => before.is_open(id))
 }
 
 fn stores_census(before: State, after: State) -> Bool {
   after.censuses.all_changes(before.censuses, (id, _, _) => not after.is_open(id))
+    and after.minutes.all_changes(before.minutes, (id, _, _) => not after.is_open(id))
     and after.seasons.all_changes(
       before.seasons,
-      (id, _, _) => after.is_open(id) or after.censuses.has(id),
+      (id, _, _) => after.is_open(id) or (after.censuses.has(id) and after.minutes.has(id)),
     )
 }
 

@@ -7,6 +7,7 @@ import ./division { Division }
 import ./evidence { Evidence }
 import ./group { Group }
 import ./linking
+import ./minutes { Minutes }
 import ./neighborhood { Neighborhood, are_neighbors }
 import ./people { Reach }
 import ./ruling { Case, Holding, Verdict }
@@ -301,6 +302,14 @@ pub fn Survey.census(self) -> Census {
   candidates = List.filled_by(@division.groups.size, at => @candidate(at))
   proof exhibits_in_order(candidates, @division.groups)
   Census.of(candidates, @criteria)
+}
+
+pub fn Survey.minutes(self) -> Minutes {
+  Minutes {
+    groups: @division.groups.map(group => group.id()),
+    earlier_neighbors: List.filled_by(@division.groups.size, at => @neighborhood.earlier_than(at)),
+    cases: @cases,
+  }
 }
 
 pub fn Dossier.census(self) -> Census {
