@@ -48,7 +48,11 @@ pub data Case { standing: Standing, reach: Reach? } where (standing is :lapsed) 
 
 pub const lapsed = Case { standing: :lapsed, reach: none }
 
-// What a ruling comes to by its signatures alone, in a case that has this reach.
-pub fn Holding.case(self, reach: Reach) -> Case {
-  Case { standing: if @is_signed_for(reach) { :in_force } else { :unsigned }, reach }
+// What a ruling with this reach comes to, unless it's contradicted. Only `same` needs support.
+pub fn Holding.case(self, reach: Reach, is_supported: Bool) -> Case {
+  if not @is_signed_for(reach) { return Case { standing: :unsigned, reach } }
+  Case {
+    standing: if is_supported or @verdict is :distinct { :in_force } else { :unsupported },
+    reach,
+  }
 }

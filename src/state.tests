@@ -502,7 +502,8 @@ test "a new ruling comes to what was foreseen" {
     b = rng.choice(survey.group(second).evidence)?.id else panic("a group has evidence")
 
     ruling = samples.ruling(a, Verdict.all[rng.below(2)], b, [Country.all[rng.below(2)]])
-    foreseen = survey.case_once_made(ruling.holding(), first, second)
+    reach = survey.reach(first, ruling.finding.verdict, second)
+    foreseen = ruling.holding().case(reach, survey.would_support(a, b))
     state.add_ruling("winter", "new", ruling)
     expect state.survey("winter").case("new") == foreseen
     standings.add(foreseen.standing)

@@ -48,18 +48,10 @@ fn case_of(made: Holding, division: Division, set_apart: Set<Int>, support: Supp
   }
 
   (first, second) = division.sides(made) else return ruling.lapsed
-  case = made.case(division.reach(first, made.verdict, second, set_apart))
+  is_supported = support.connects(made.first_report, made.second_report)
+  case = made.case(division.reach(first, made.verdict, second, set_apart), is_supported)
   if case.standing is :in_force and made.verdict is :distinct and first == second {
     Case { ..case, standing: :contradicted }
-  } else {
-    with_support(case, made, support)
-  }
-}
-
-fn with_support(case: Case, made: Holding, support: Support) -> Case {
-  is_merger = case.standing is :in_force and made.verdict is :same
-  if is_merger and not support.connects(made.first_report, made.second_report) {
-    Case { ..case, standing: :unsupported }
   } else {
     case
   }
@@ -216,17 +208,18 @@ pub fn Survey.reach(self, first: Int, verdict: Verdict, second: Int) -> Reach {
   @division.reach(first, verdict, second, @set_apart)
 }
 
-// What a new ruling on these two neighbors will come to, with its maker's signature.
-pub fn Survey.case_once_made(self, made: Holding, first: Int, second: Int) -> Case {
-  case = made.case(@reach(first, made.verdict, second))
+// Whether a new `same` ruling on these reports would be supported, given that their groups are
+// neighbors.
+pub fn Survey.would_support(self, first_report: Str, second_report: Str) -> Bool {
+  (some(first), some(second)) = (@find(first_report), @find(second_report)) else return false
+  if first == second { return false }
 
   // Two neighbors that each hang together do so as one group too.
-  var support = Support()
-  if made.verdict is :same and (@ruled[first].is_unsupported or @ruled[second].is_unsupported) {
-    support.add_group(@group(first).evidence + @group(second).evidence, @criteria)
-  }
+  if not @ruled[first].is_unsupported and not @ruled[second].is_unsupported { return true }
 
-  with_support(case, made, support)
+  var support = Support()
+  support.add_group(@group(first).evidence + @group(second).evidence, @criteria)
+  support.connects(first_report, second_report)
 }
 
 pub fn Survey.fingerprints_except(self, at: Int) -> Set<Text> {

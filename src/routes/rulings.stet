@@ -58,9 +58,18 @@ fn unverified() -> error.Error {
 
 data NewRuling is Json { first_report: Text, second_report: Text, verdict: Verdict, reason: Note }
 
+fn NewRuling.is_supported(self, overview: Overview) -> Bool {
+  @verdict is :same
+    and overview is :open(survey)
+    and survey.would_support(@first_report, @second_report)
+}
+
 // Making a ruling also signs it for the coordinator's own country.
 fn make(caller: SignedIn<Text>, request: Request, season_id: Str, new: NewRuling) -> Response {
   prepared = surveying.prepare(caller, request, season_id)
+
+  // This can take as long as the survey did, so it's done ahead of the change too.
+  was_supported = request.compute(() => new.is_supported(prepared.overview))
   database.write(request, caller, (state, tx) => {
     viewer = access.writer_for(state, tx)
     country = viewer.as_coordinator()
@@ -73,6 +82,11 @@ fn make(caller: SignedIn<Text>, request: Request, season_id: Str, new: NewRuling
 
     reach = overview.reach(first, new.verdict, second)
     viewer.check_has_say(reach)
+    is_supported = if state.is_current(prepared) {
+      was_supported
+    } else {
+      new.is_supported(overview)
+    }
 
     NewRuling { first_report, second_report, verdict, reason } = new
     ruling = Ruling {
@@ -82,8 +96,7 @@ fn make(caller: SignedIn<Text>, request: Request, season_id: Str, new: NewRuling
 
     id = tx.new_id()
     state.add_ruling(season_id, id, ruling)
-    case = overview.open_survey().case_once_made(ruling.holding(), first, second)
-    Created(view(viewer, id, ruling, case)).respond()
+    Created(view(viewer, id, ruling, ruling.holding().case(reach, is_supported))).respond()
   })
 }
 
