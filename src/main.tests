@@ -686,6 +686,22 @@ test "a season closes only when both countries agree to the same census" {
   })
 }
 
+test "a consent outlasts a pending report and a restart" {
+  with_server(() => {
+    winter = open_winter()
+    for sign in [trail(4), :scent_mark] { _ = winter.verified_at(:norway, place(60.0, 11.0), sign) }
+    seen = winter.revision()
+    given = winter.consent(winter.norway.coordinator, seen).json_at("closing.norway")
+    _ = winter.file(:norway, 0, :scent_mark)
+    kill()
+    start([])
+
+    expect winter.norway.tracker.get(winter.path).json_at("closing.norway") == given
+    expect winter.consent(winter.sweden.coordinator, seen).json_at("is_closed") == "true"
+    expect winter.total() == 1 and winter.census().int_at("pending_reports") == 1
+  })
+}
+
 test "when a rejection races the closing, just one of them succeeds" {
   with_server(() => {
     winter = open_winter()

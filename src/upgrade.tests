@@ -201,3 +201,17 @@ test "nothing shown of a closed season disagrees with its census, however that w
     }
   })
 }
+
+test "a consent that an earlier version stored neither shows nor counts" {
+  earlier = stored_earlier([:norway])
+  after_upgrade(earlier, winter => {
+    (norway, sweden) = (winter.norway.coordinator, winter.sweden.coordinator)
+    expect winter.total() == 1 and norway.get(winter.path).json_at("closing") == `{}`
+    expect norway.get("/seasons").json_at("seasons.0.closing") == `{}`
+
+    revision = earlier.season("winter").revision
+    expect winter.consent(sweden, revision).json_at("is_closed") == "false"
+    expect winter.consent(norway, revision).json_at("is_closed") == "true"
+    expect winter.total() == 1
+  })
+}
