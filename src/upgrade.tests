@@ -3,7 +3,7 @@ import json { Json }
 import random { Rng }
 import server/rules
 import server/saved_state { Tx }
-import server/scenarios { run_command, start }
+import server/scenarios { kill, run_command, start, start_build }
 import server/store
 import ./census { Census, Entry, Neighbor }
 import ./location { Hidden }
@@ -213,5 +213,44 @@ test "a consent that an earlier version stored neither shows nor counts" {
     expect winter.consent(sweden, revision).json_at("is_closed") == "false"
     expect winter.consent(norway, revision).json_at("is_closed") == "true"
     expect winter.total() == 1
+  })
+}
+
+// Any build may count in its own way, so a country has seen the census only if it has looked since
+// the build last changed, by an upgrade or a rollback.
+test "a season closes just when both countries have seen its census and consented" (seed: u32) {
+  set_time_limit(5m)
+  scenarios.run(main.main, settings: scenes.settings, () => {
+    winter = scenes.open_winter()
+    var rng = random.new(Int(seed)), build = 0
+    var revisions = Map.of(Country.all, country => (country, winter.revision()))
+    var have_seen = Set.of(Country.all), have_agreed = Set<Country>()
+    for _ in 0..20 {
+      country = Country.all[rng.below(2)]
+      coordinator = winter.team(country).coordinator
+      match rng.below(3) {
+        0 => {
+          revisions[country] = winter.revision()
+          have_seen.add(country)
+        }
+        1 => {
+          _ = winter.consent(coordinator, revisions.get(country) else panic("both are listed"))
+          if have_seen.has(country) { have_agreed.add(country) }
+        }
+        else => {
+          is_other_build = replace(edit build, rng.below(2)) != build
+          kill()
+          start_build(build, [])
+          if is_other_build and have_agreed.size < 2 {
+            have_seen = Set()
+            have_agreed = Set()
+          }
+        }
+      }
+
+      closing = json.decode<Signatures>(coordinator.get(winter.path).json_at("closing"))
+      expect Set.of(Country.all.filter(it => closing.of(it) is not none)) == have_agreed
+      expect winter.census().json_at("is_final") == "{have_agreed.size == 2}"
+    }
   })
 }
