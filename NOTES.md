@@ -11,8 +11,9 @@ SPEC.md is silent on these. Each has the answer that the service uses until the 
   So one country's officer can verify a report that links a pack to a group that both have ruled on, and
   the other country's next say is at the closing. A ruling could instead be signed for exact reports, as
   a border pack is, but then each new report would need both signatures again.
-- **Does consent to close outlast a new version that counts differently?** Yes, since the revision stays
-  the same, so have it withdrawn before such an upgrade. It could instead be given for the census's contents.
+- **Should a consent outlast an upgrade that leaves the census as it was?** No, any new build ends it.
+  Officers and trackers are shown consents, and whether a census has changed depends on positions that they
+  may not read (rule 7). It could outlast one if an open season's consents were for coordinators alone.
 - **Who is an authorized reviewer?** The officers and coordinators of the country where a report was
   made. Once it's verified, so are the other country's coordinators, who answer for the combined count.
 - **What makes a group a pack?** Enough wolves and scent marks, by the season's criteria.
@@ -64,6 +65,10 @@ SPEC.md is silent on these. Each has the answer that the service uses until the 
 - Earlier versions stored only a census. In a season that they closed, a group's page is its entry there, its
   neighbors are measured between that census's groups, and a ruling is `in_force` or `contradicted` just if the
   census lists it. A ruling's reach is by today's rule, unless the census took it on one country's signature.
-- Any review, ruling or pack signature ends a country's consent to close. A new report doesn't.
+- Any review, ruling or pack signature ends a country's consent to close. A new report or a restart doesn't.
+- Starting another build, for an upgrade or a rollback, ends the consents in each open season and gives it a
+  new revision. So a coordinator who looked at the census before that has to look again.
+- Data from the versions that didn't record their build loses those consents too, but keeps its revisions, so a
+  new consent to one is taken. Have the coordinators read the census again after that upgrade.
 - Quotas, which get 409 `over_quota`: 1,000 seasons, and in each 10,000 reports a person, 20,000 verified
   reports and 20,000 rulings. A note takes 1,000 characters.

@@ -2,12 +2,14 @@
 // NOTES.md lists the rules that must always hold, and README.md says what checks each of them.
 
 import cores
+import runtime
 import settings
 import system
 import server/auth
 import server/config
 import server/http
 import server/members
+import server/rules
 import server/saved_state
 import ./access
 import ./location
@@ -36,6 +38,16 @@ fn sign_in(request: http.SignInRequest) -> auth.SignIn<Text> {
   members.identify_caller(request, database.members())
 }
 
+// The linker makes a build's id from its code, so nobody has to say that the counting has changed.
+fn take_over_data() {
+  build = runtime.read(:build_id) else panic("a native build has an id")
+  if database.state().build == build { return }
+  database.change(rules.no_caller(), (state, tx) => {
+    tx.allow_when_full()
+    state.hand_over(build)
+  })
+}
+
 fn main() {
   system.private_file_modes()  // so that this machine's other users can't read what it saves
   host = settings.host("HOST") else "127.0.0.1"
@@ -45,6 +57,7 @@ fn main() {
   // Check the settings first, since opening the data may upgrade it, and that can't be undone.
   http_config.validate(host)
   with saved_state.Store = database.open() {
+    take_over_data()
     members.add_admin_from_env("ADMIN_NAME", "ADMIN_PASSWORD", database, admin_role)
     cores.each(config.core_count(port), _ => {
       http.serve(

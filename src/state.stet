@@ -43,6 +43,9 @@ pub type State {
   pub pack_signatures: store.Table<Key, Signatures> = store.Table(),  // by fingerprint
   pub censuses: store.Table<Text, Census> = store.Table(),  // by closed season
   pub minutes: store.Table<Text, Minutes> = store.Table(),  // Earlier versions stored none.
+
+  // The id of the build that last opened the data. Earlier versions stored none.
+  pub build: Int? = none,
 }
 
 pub State is store.Tables
@@ -179,4 +182,26 @@ pub fn State.consent_to_close(
   }
 
   @seasons.put(season_id, season)
+}
+
+// Another build may make another census of the same rows, so no consent carries over to it. Nor
+// does a revision, or a coordinator could look at one build's census and consent to the other's.
+pub fn State.hand_over(edit self, build: Int) {
+  if @build == build { return }
+  ids = @seasons.all().keys()
+  for done, id in ids {
+    invariant every at in 0..done { starts_afresh(old self, self, ids[at]) }
+    invariant every at in done..ids.size {
+      @seasons.row(ids[at]) == (old self).seasons.row(ids[at])
+    }
+
+    season = @season(id)
+    if season.is_closed() { continue }
+
+    // Data that names no build keeps its revisions (see NOTES.md).
+    revision = if @build is none { season.revision } else { season.revision + 1 }
+    @seasons.put(id, Season { ..season, revision, closing: Signatures {} })
+  }
+
+  @build = build
 }

@@ -183,6 +183,21 @@ test "a season closes only as both countries last saw it" {
   })
 }
 
+test "a new build has to end each consent, and revise each open season" {
+  var before = staffed()
+  before.hand_over(1)
+  before.consent(:norway)
+  expect is_allowed(before, "", state => state.hand_over(2))
+  expect not is_allowed(before, "", state => { state.build = 2 })
+
+  unrevised = Season { ..before.season("winter"), closing: Signatures {} }
+  expect not is_allowed(before, "", state => state.seasons.put("winter", unrevised))
+  expect not is_allowed(before, "", state => {
+    state.seasons.put("winter", unrevised)
+    state.build = 2
+  })
+}
+
 test "nothing in a closed season changes" {
   var closed = staffed()
   for country in Country.all { closed.consent(country) }

@@ -15,6 +15,7 @@ pub State is saved_state.Stored {
       pack_signatures: _,
       censuses: _,
       minutes: _,
+      build: _,
     } = after
 
     by_admin = appointments.all_changes(before.appointments, (_, _, _) => tx.role >= admin_role)
@@ -54,7 +55,9 @@ pub State is saved_state.Stored {
 
     kept_closing = tx.keeps_rule(
       "a season closes only as both countries last saw it",
-      consents_fairly(before, after, author) and notes_revisions(before, after),
+      consents_fairly(before, after, author)
+        and notes_revisions(before, after)
+        and hands_over(before, after),
     )
     proved require kept_closing
 
@@ -132,13 +135,27 @@ fn signs_fairly(before: State, after: State, author: Author) -> Bool {
     )
 }
 
-// No consent to close carries over from one revision to another.
+// No consent to close carries over from one revision or build to another.
 fn consents_fairly(before: State, after: State, author: Author) -> Bool {
   after.seasons.all_changes(before.seasons, (_, was, now) => {
     season = now else return true
-    earlier = if was?.revision == season.revision { was?.closing } else { none }
+    is_same_census = was?.revision == season.revision and before.build == after.build
+    earlier = if is_same_census { was?.closing } else { none }
     season.revision >= (was?.revision else 0) and author.may_change(earlier, season.closing)
   })
+}
+
+// A new build starts with no consent in any open season, and with none of the last build's
+// revisions.
+fn hands_over(before: State, after: State) -> Bool {
+  before.build == after.build
+    or after.seasons.all().keys().all(id => starts_afresh(before, after, id))
+}
+
+fn starts_afresh(before: State, after: State, season_id: Str) -> Bool {
+  not before.is_open(season_id)
+    or (after.seasons.get(season_id)?.closing == Signatures {}
+      and (before.build is none or is_revised(before, after, season_id)))
 }
 
 // Each change to a review, a ruling or a pack's signatures makes a new revision.
