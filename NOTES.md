@@ -3,29 +3,12 @@
 ## Open questions
 SPEC.md is silent on these. Each has the answer that the service uses until the owner gives another.
 
-- **Does one country's `same` ruling stand once both countries have ruled on its group?** Not until the
-  other country signs it too, whether they merged the group over the border or called it distinct.
-  Otherwise one country could stretch their ruling over reports that the other never agreed to. Until
-  then its two sides are neighbors again, and neither is counted.
-- **Does a border ruling cover reports that are verified after it's signed?** Yes, it follows its groups.
-  So one country's officer can verify a report that links a pack to a group that both have ruled on, and
-  the other country's next say is at the closing. A ruling could instead be signed for exact reports, as
-  a border pack is, but then each new report would need both signatures again.
 - **Should a consent outlast an upgrade that leaves the census as it was?** No, any new build ends it.
   Officers and trackers are shown consents, and whether a census has changed depends on positions that they
   may not read (rule 7). It could outlast one if an open season's consents were for coordinators alone.
-- **Who is an authorized reviewer?** The officers and coordinators of the country where a report was
-  made. Once it's verified, so are the other country's coordinators, who answer for the combined count.
-- **What makes a group a pack?** Enough wolves and scent marks, by the season's criteria.
-- **Do two neighbors count while nobody has ruled on them?** No. Both are listed as unresolved, though
-  they may well hold one pack between them, so the count errs low.
-- **Who closes a season?** Both countries, since it's final and fixes the count for both.
-- **Can coordinators split a group?** No, they only rule between groups. Two packs that the criteria
-  chain together count as one.
-- **How far is the admin trusted?** Wholly. The admin can appoint their own accounts in both countries,
-  and so read every location and sign for both. No route changes a password or removes the admin.
-- **Which country is a report in?** The one that its tracker names and an officer there confirms. The
-  service has no map of the border.
+- **Should a closed census hide which reports are grouped?** No. So an officer who verifies many made-up
+  reports can still narrow down a place once the season closes (README.md). Officers and trackers could
+  instead be shown only the reports that they may read.
 
 ## Rules that must always hold
 1. A border pack counts exactly once in the combined total.
@@ -41,6 +24,11 @@ SPEC.md is silent on these. Each has the answer that the service uses until the 
    disagrees with that census.
 
 ## Other rules
+- The admin is wholly trusted, and can appoint their own accounts in both countries, to read every location
+  and sign for both. No route changes a password or removes the admin.
+- A report's authorized reviewers are the officers and coordinators of its country. Once it's verified, so
+  are the other country's coordinators.
+- A report is in the country that its tracker names and an officer there confirms. There's no map of the border.
 - An account can do nothing until the admin appoints it. The admin sees no reports without an appointment.
 - Someone who's dismissed loses sight of all reports, even their own. Their reviews and signatures stand.
 - Accounts can't be deleted, since the evidence names them.
@@ -49,6 +37,9 @@ SPEC.md is silent on these. Each has the answer that the service uses until the 
   55–72° N and 4–32° E. A wolf's id is in capital letters, digits and hyphens.
 - A wrong report is rejected and filed again. A later review replaces an earlier one.
 - Notes may name places, so they're as hidden as positions. A report that the caller may not read gets 404.
+- A pack takes enough wolves and scent marks, by the season's criteria.
+- Two neighbors that nobody has ruled on are both unresolved, so the count errs low.
+- Coordinators can't split a group. Two packs that the criteria chain together count as one.
 - A group's id is that of its earliest filed report.
 - A signature for a pack counts again if its group goes back to the very reports that were signed for. So
   withdrawing from a group, border or not, also ends that country's signatures for every group in the season
@@ -56,8 +47,12 @@ SPEC.md is silent on these. Each has the answer that the service uses until the 
 - Making a ruling signs it for that coordinator's country. Only a country that the case concerns may sign.
 - A ruling follows its groups as they grow. It lapses while a report that it cites isn't verified, and
   needs the other country's signature once either group reaches over the border.
-- A ruling that adds to a border group, or to one that both countries have ruled distinct from another,
-  needs both countries, whichever ruling was made first. Either country may make it.
+- A border ruling covers reports that are verified after it's signed. The other country's next say is at closing.
+- A `same` ruling that adds to a border group, or to one that both countries have ruled distinct from another,
+  needs both countries, whichever ruling was made first. Either country may make it. Until both have signed,
+  its two sides are neighbors again.
+- An `unsupported` ruling is listed in its group's `rulings`, and is signed and withdrawn like any other. A new
+  ruling is accepted even if it's unsupported from the start, and the reply says so.
 - A season's criteria are fixed when it opens, and seasons may overlap.
 - A season may be closed before its last day, or with reports pending. The census says how many were.
 - A closed season's groups, their neighbors, and its rulings' standings and reaches read for good as they did
