@@ -60,12 +60,19 @@ pub fn Archive.neighbors(self, at: Int) -> List<Neighbor> {
     none => @inferred_neighbors(at)
   }
 
-  // Only a `distinct` ruling that's in force is listed under two groups.
+  distinct = @ruled_distinct_from(at)
+  others.map(other => Neighbor { id: @entries[other].id, is_ruled_distinct: distinct.has(other) })
+}
+
+// Only a `distinct` ruling that's in force is listed under two groups.
+fn Archive.ruled_distinct_from(self, at: Int) -> Set<Int> {
   rulings = Set.of(@entries[at].rulings)
-  others.map(other => Neighbor {
-    id: @entries[other].id,
-    is_ruled_distinct: @entries[other].rulings.any(id => rulings.has(id)),
-  })
+  var found = Set<Int>()
+  for other, entry in @entries {
+    if other != at and entry.rulings.any(id => rulings.has(id)) { found.add(other) }
+  }
+
+  found
 }
 
 pub fn Archive.case(self, ruling_id: Str) -> Case? {
@@ -83,10 +90,9 @@ fn Archive.inferred_neighbors(self, at: Int) -> List<Int> {
   for item in @dossier.evidence { evidence[@position(item.id)].push(item) }
 
   groups = evidence.map(items => Group { evidence: items })
-  rulings = Set.of(@entries[at].rulings)
+  distinct = @ruled_distinct_from(at)
   Neighborhood(groups, @dossier.criteria.neighbor_km).of(at).keys().sorted().filter(other => {
-    @entries[other].rulings.any(id => rulings.has(id))
-      or [at, other].all(side => @entries[side].obstacles.has(:unruled_neighbor))
+    distinct.has(other) or [at, other].all(side => @entries[side].obstacles.has(:unruled_neighbor))
   })
 }
 
