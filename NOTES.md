@@ -3,12 +3,9 @@
 ## Open questions
 SPEC.md is silent on these. Each has the answer that the service uses until the owner gives another.
 
-- **Should a consent outlast an upgrade that leaves the census as it was?** No, any new build ends it.
-  Officers and trackers are shown consents, and whether a census has changed depends on positions that they
-  may not read (rule 7). It could outlast one if an open season's consents were for coordinators alone.
-- **Should a closed census hide which reports are grouped?** No. So an officer who verifies many made-up
-  reports can still narrow down a place once the season closes (README.md). Officers and trackers could
-  instead be shown only the reports that they may read.
+- **Should a split need both countries when its part merely neighbors a group over the border?** No, it needs
+  what a `same` ruling would. So one country can cut off the edge of its pack that lies near the other's stray.
+  If that edge is weak and the rest is out of range, the pack then counts with no border ruling.
 
 ## Rules that must always hold
 1. A border pack counts exactly once in the combined total.
@@ -22,6 +19,10 @@ SPEC.md is silent on these. Each has the answer that the service uses until the 
 8. A pack counted in an open season hangs together by its own verified reports.
 9. A season closes only on a census that both countries consented to, and afterward nothing shown of it
    disagrees with that census.
+10. Whatever is split, the census lists each verified report exactly once.
+11. A split never cuts a link between two samples of one wolf.
+12. No split by one country alone changes which reports are in a border group, or in one that both countries
+    have ruled distinct from another.
 
 ## Other rules
 - The admin is wholly trusted, and can appoint their own accounts in both countries, to read every location
@@ -38,8 +39,17 @@ SPEC.md is silent on these. Each has the answer that the service uses until the 
 - A wrong report is rejected and filed again. A later review replaces an earlier one.
 - Notes may name places, so they're as hidden as positions. A report that the caller may not read gets 404.
 - A pack takes enough wolves and scent marks, by the season's criteria.
-- Two neighbors that nobody has ruled on are both unresolved, so the count errs low.
-- Coordinators can't split a group. Two packs that the criteria chain together count as one.
+- Two neighbors that need a ruling and have none are both unresolved, so the count errs low. They need none if
+  both are weak, or if one is, they share no wolf and all their reports are from one country.
+- Coordinators can list the pairs that still need a ruling, until the season closes. A page goes on after the
+  last pair of the one before, and a `from` that isn't one of that list's gives the first page, as for rulings.
+- Distances, including a pair's `km`, go by the straight line. At 1,000 km that's 1 km less than over the ground.
+- A signed split makes anchors of its two reports, and each report of a part goes to the part's nearest anchor.
+  Ties, and whether two reports are at the same position, are judged to the millimeter.
+- A split that both countries have signed is their ruling that its groups are distinct. So every other split of
+  what would be that group uncut then needs both too, even one that was in force before.
+- In a closed season a new split never gets `cannot_split`, since the parts aren't stored. It gets
+  `season_closed`, unless `not_verified` or `other_country` comes first, going by the census's groups.
 - A group's id is that of its earliest filed report.
 - A signature for a pack counts again if its group goes back to the very reports that were signed for. So
   withdrawing from a group, border or not, also ends that country's signatures for every group in the season
@@ -57,13 +67,14 @@ SPEC.md is silent on these. Each has the answer that the service uses until the 
 - A season may be closed before its last day, or with reports pending. The census says how many were.
 - A closed season's groups, their neighbors, and its rulings' standings and reaches read for good as they did
   at closing. Positions go by the caller's present appointment.
+- A closed census shows everyone who's appointed which reports are grouped.
 - Earlier versions stored only a census. In a season that they closed, a group's page is its entry there, its
   neighbors are measured between that census's groups, and a ruling is `in_force` or `contradicted` just if the
   census lists it. A ruling's reach is by today's rule, unless the census took it on one country's signature.
 - Any review, ruling or pack signature ends a country's consent to close. A new report or a restart doesn't.
 - Starting another build, for an upgrade or a rollback, ends the consents in each open season and gives it a
-  new revision. So a coordinator who looked at the census before that has to look again.
+  new revision, even if the census is as it was. So a coordinator who looked before that has to look again.
 - Data from the versions that didn't record their build loses those consents too, but keeps its revisions, so a
   new consent to one is taken. Have the coordinators read the census again after that upgrade.
 - Quotas, which get 409 `over_quota`: 1,000 seasons, and in each 10,000 reports a person, 20,000 verified
-  reports and 20,000 rulings. A note takes 1,000 characters.
+  reports and 20,000 rulings. Of those 1,000 may be splits, withdrawn or not. A note takes 1,000 characters.
