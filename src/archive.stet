@@ -85,13 +85,14 @@ pub fn Archive.case(self, ruling_id: Str) -> Case? {
 // ## Seasons that were closed before minutes were kept
 
 // The groups that come close or share a wolf, unless the census shows that they weren't neighbors.
+// In those versions every two neighbors needed a ruling, even strays.
 fn Archive.inferred_neighbors(self, at: Int) -> List<Int> {
   var evidence = List.filled(@entries.size, List<Evidence>())
   for item in @dossier.evidence { evidence[@position(item.id)].push(item) }
 
   groups = evidence.map(items => Group { evidence: items })
   distinct = @ruled_distinct_from(at)
-  Neighborhood(groups, @dossier.criteria.neighbor_km).of(at).keys().sorted().filter(other => {
+  Neighborhood(groups, @dossier.criteria).of(at).keys().sorted().filter(other => {
     distinct.has(other) or [at, other].all(side => @entries[side].obstacles.has(:unruled_neighbor))
   })
 }

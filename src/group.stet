@@ -3,6 +3,7 @@ import codec
 import sha256
 import ./evidence { Evidence }
 import ./people { Country, Reach }
+import ./season { Criteria }
 
 // The evidence is in the order that it was filed.
 pub data Group { evidence: List<Evidence> } where not evidence.is_empty()
@@ -13,6 +14,10 @@ pub fn Group.id(self) -> Str { @evidence[0].id }
 pub fn fingerprint_of(ids: [Text]) -> Text { codec.hex(sha256.sha256(ids.join(" "))) }
 
 pub fn Group.fingerprint(self) -> Text { fingerprint_of(@evidence.map(item => item.id)) }
+
+pub spec fn Group.is_in(self, country: Country) -> Bool {
+  @evidence.any(item => item.country == country)
+}
 
 pub fn Group.reach(self) -> Reach {
   claim every country: Country {
@@ -57,3 +62,8 @@ pub fn Group.wolves(self) -> Int {
 }
 
 pub fn Group.scent_marks(self) -> Int { @evidence.count(item => item.sign is :scent_mark) }
+
+// Whether it has too few wolves or too few scent marks to be a pack.
+pub fn Group.is_weak(self, criteria: Criteria) -> Bool {
+  @wolves() < criteria.min_wolves or @scent_marks() < criteria.min_scent_marks
+}

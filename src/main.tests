@@ -421,6 +421,22 @@ test "neighbors aren't counted before a ruling, since they may be one pack" {
   })
 }
 
+test "a stray in a pack's own country doesn't hold it back, but can still be ruled on" {
+  with_server(() => {
+    winter = open_winter()
+    coordinator = winter.norway.coordinator
+    pack = [trail(4), :scent_mark, sample("G1")].map(sign => winter.found_at(60.0, sign))
+    stray = winter.found_at(60.2, sample("G2"))
+    expect winter.total() == 1
+    expect winter.census().json_at("unresolved.0.obstacles")
+      == `["too_few_wolves","too_few_scent_marks"]`
+    expect coordinator.get("{winter.path}/groups/{pack[0]}").text_at("neighbors.0.id") == stray
+
+    expect winter.rule(coordinator, pack[0], "same", stray).text_at("standing") == "in_force"
+    expect winter.census().int_at("packs.0.evidence.size") == 4
+  })
+}
+
 test "a group shows only the positions that its viewer may read" {
   with_server(() => {
     winter = open_winter()
@@ -590,7 +606,7 @@ test "a ruling is supported only through parts of its own group" {
     expect winter.standing(ids[1]) == "unsupported" and winter.total() == 0
     census = winter.census()
     expect census.text_at("unresolved.0.evidence.1.id") == mark
-    expect census.json_at("unresolved.0.obstacles") == `["unruled_neighbor","unsupported_ruling"]`
+    expect census.json_at("unresolved.0.obstacles") == `["unsupported_ruling"]`
   })
 }
 

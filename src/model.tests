@@ -144,12 +144,34 @@ pub data Summary {
   neighbors: List<(Int, Bool)>,  // with whether each is ruled distinct
 }
 
-fn World.summary(self, group: List<Int>, groups: [List<Int>]) -> Summary {
+fn World.wolves(self, group: [Int]) -> Int {
   finds = group.map(at => @finds[at])
   sampled = Set.of(finds.filter_map(find => if find.sign is :sample(it) { it.wolf } else { none }))
   trails = finds.map(find => if find.sign is :snow_trail(trail) { Int(trail.wolves) } else { 0 })
-  wolves = max(sampled.size, trails.max() else 0)
-  scent_marks = finds.count(find => find.sign is :scent_mark)
+  max(sampled.size, trails.max() else 0)
+}
+
+fn World.scent_marks(self, group: [Int]) -> Int {
+  group.count(at => @finds[at].sign is :scent_mark)
+}
+
+fn World.is_weak(self, group: [Int]) -> Bool {
+  @wolves(group) < @criteria.min_wolves or @scent_marks(group) < @criteria.min_scent_marks
+}
+
+fn World.await_ruling(self, a: List<Int>, b: List<Int>, groups: [List<Int>]) -> Bool {
+  if a == b or not @are_neighbors(a, b) { return false }
+  if @is_weak(a) and @is_weak(b) { return false }
+  share_wolf = a.any(i => b.any(j => @finds[i].shares_wolf(@finds[j])))
+  if (@is_weak(a) or @is_weak(b)) and not share_wolf and @reach(a + b) is not :border {
+    return false
+  }
+
+  not @are_ruled_distinct(a, b, groups)
+}
+
+fn World.summary(self, group: List<Int>, groups: [List<Int>]) -> Summary {
+  (wolves, scent_marks) = (@wolves(group), @scent_marks(group))
   (reach, signers) = (@reach(group), @signers.get(group) else [])
   neighbors = groups
     .filter(other => other != group and @are_neighbors(group, other))
@@ -164,7 +186,7 @@ fn World.summary(self, group: List<Int>, groups: [List<Int>]) -> Summary {
   obstacles = Obstacle.all.filter(obstacle => match obstacle {
     :too_few_wolves => wolves < @criteria.min_wolves
     :too_few_scent_marks => scent_marks < @criteria.min_scent_marks
-    :unruled_neighbor => neighbors.any(((_, is_distinct)) => not is_distinct)
+    :unruled_neighbor => groups.any(other => @await_ruling(group, other, groups))
     :contradicted_ruling => @are_ruled_distinct(group, group, groups)
     :unsupported_ruling => decrees.any(at => @is_unsupported(@decrees[at], groups))
     :unsigned_by_norway => reach is :border and not signers.has(:norway)

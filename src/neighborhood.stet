@@ -5,97 +5,165 @@ import bitset { BitSet }
 import ./evidence { Evidence }
 import ./group { Group }
 import ./location { Cell, Kilometers, Point }
+import ./profile { Profile }
+import ./season { Criteria }
 
-// A group is known by its position in the list that this was made from.
+// A group is known by its position in the list that this was made from. Groups are filed by their
+// profiles, so that a search for those that need a ruling doesn't wade through thousands of strays.
 pub type Neighborhood {
   km: Kilometers,
-  ranges: List<Range>,
-  points: Map<Cell, Map<Int, List<Point>>>,  // by cell, and then by group
-  groups_by_wolf: Map<Text, List<Int>>,
+  ranges: List<Range> = [],
+  profiles: List<Profile> = [],                                 // each that some group has
+  points: Map<(Profile, Cell), Map<Int, List<Point>>> = Map(),  // and then by group
+  groups_by_wolf: Map<(Profile, Text), List<Int>> = Map(),
 }
 
 // Where one group's evidence is, and from which wolves.
-data Range { cells: Set<Cell>, wolves: Set<Text> }
+data Range { profile: Profile, cells: Set<Cell>, wolves: Set<Text> }
 
-pub spec fn are_neighbors(ours: Group, theirs: Group, km: Kilometers) -> Bool {
+// Which of a group's neighbors a search is for.
+pub type Scope = every_neighbor | needing_ruling
+
+fn Scope.includes(self, ours: Profile, theirs: Profile, share_wolf: Bool) -> Bool {
+  self is :every_neighbor or ours.needs_ruling(theirs, share_wolf)
+}
+
+spec fn come_close(ours: Group, theirs: Group, km: Kilometers) -> Bool {
   any a in ours.evidence {
-    any b in theirs.evidence {
-      a.point.is_within(km, b.point) or (a.sign is :sample(_) and a.sign == b.sign)
-    }
+    any b in theirs.evidence { a.point.is_within(km, b.point) }
   }
 }
 
-pub fn Neighborhood.new(groups: [Group], km: Kilometers) -> Neighborhood {
-  claim result.covers(groups, km)
+spec fn share_a_wolf(ours: Group, theirs: Group) -> Bool {
+  any a in ours.evidence {
+    any b in theirs.evidence { a.sign is :sample(_) and a.sign == b.sign }
+  }
+}
 
-  var near = Neighborhood { km, ranges: [], points: Map(), groups_by_wolf: Map() }
-  for group in groups { near.add(group) }
+// Whether two groups are neighbors that need a ruling.
+pub spec fn need_ruling(ours: Group, theirs: Group, criteria: Criteria) -> Bool {
+  are_both_weak = ours.is_weak(criteria) and theirs.is_weak(criteria)
+  is_either_weak = ours.is_weak(criteria) or theirs.is_weak(criteria)
+  span_border = (ours.is_in(:norway) or theirs.is_in(:norway))
+    and (ours.is_in(:sweden) or theirs.is_in(:sweden))
+  not are_both_weak
+    and (share_a_wolf(ours, theirs)
+      or (come_close(ours, theirs, criteria.neighbor_km) and (span_border or not is_either_weak)))
+}
+
+pub fn Neighborhood.new(groups: [Group], criteria: Criteria) -> Neighborhood {
+  claim result.covers(groups, criteria)
+
+  var near = Neighborhood { km: criteria.neighbor_km }
+  for group in groups { near.add(group, Profile.of(group, criteria)) }
 
   near
 }
 
-fn Neighborhood.add(edit self, group: Group) {
+fn Neighborhood.add(edit self, group: Group, profile: Profile) {
   claim @extends(old self) and @lists(old @ranges.size, group)
+  claim @ranges[old @ranges.size].profile == profile
 
   at = @ranges.size
-  var range = Range { cells: Set(), wolves: group.identified_wolves() }
+  var range = Range { profile, cells: Set(), wolves: group.identified_wolves() }
   for wolf in range.wolves {
     invariant keeps_wolves(old @groups_by_wolf, @groups_by_wolf)
-    invariant every it in range.wolves { _rest.has(it) or has_wolf(@groups_by_wolf, it, at) }
+    invariant every it in range.wolves {
+      _rest.has(it) or has_wolf(@groups_by_wolf, (profile, it), at)
+    }
 
-    @groups_by_wolf.get_or_insert(wolf, []).push(at)
+    @groups_by_wolf.get_or_insert((profile, wolf), []).push(at)
   }
 
   for done, item in group.evidence {
     invariant keeps_points(old @points, @points)
     invariant every it in group.evidence[..done] {
-      range.cells.has(it.point.cell(@km)) and has_point(@points, it.point.cell(@km), at, it.point)
+      range.cells.has(it.point.cell(@km))
+        and has_point(@points, (profile, it.point.cell(@km)), at, it.point)
     }
 
     cell = item.point.cell(@km)
     range.cells.add(cell)
-    @points.get_or_insert(cell, Map()).get_or_insert(at, []).push(item.point)
+    @points.get_or_insert((profile, cell), Map()).get_or_insert(at, []).push(item.point)
   }
 
   @ranges.push(range)
+  @profiles.push_unique(profile)
 }
 
 // Returns a group's neighbors, or any `limit` of them if it has more. A crowded season has too many
 // pairs to list them for every group in each census.
-pub fn Neighborhood.of(self, group: Int, limit: Int = Int.max_value()) -> Set<Int> {
+pub fn Neighborhood.of(
+  self,
+  group: Int,
+  scope: Scope = :every_neighbor,
+  limit: Int = Int.max_value(),
+) -> Set<Int> {
   require limit >= 1
   claim if result.size != limit {
     every other: Int {
-      if other != group and @meets(group, other) { result.has(other) }
+      if other != group and @meets(group, other, scope) { result.has(other) }
     }
   }
 
-  range = @ranges[group]
   var found = Set<Int>()
-  for wolf in range.wolves {
-    invariant every it in range.wolves { _rest.has(it) or @has_found_by_wolf(found, group, it) }
+  for done, profile in @profiles {
+    invariant every it in @profiles[..done] { @has_found_among(found, group, it, scope) }
 
-    @search_by_wolf(edit found, group, wolf, limit)
-    if found.size == limit { return found }
-  }
-
-  spec by_wolves = found
-  for cell in range.cells {
-    invariant found.has_all(by_wolves)
-    invariant every it in range.cells { _rest.has(it) or @has_found_around(found, group, it) }
-
-    @search_around(edit found, group, cell, limit)
+    @search_among(edit found, group, profile, scope, limit)
     if found.size == limit { return found }
   }
 
   found
 }
 
-fn Neighborhood.search_by_wolf(self, edit found: Set<Int>, group: Int, wolf: Str, limit: Int) {
+fn Neighborhood.search_among(
+  self,
+  edit found: Set<Int>,
+  group: Int,
+  profile: Profile,
+  scope: Scope,
+  limit: Int,
+) {
   claim found.has_all(old found)
-  claim found.size == limit or @has_found_by_wolf(found, group, wolf)
+  claim found.size == limit or @has_found_among(found, group, profile, scope)
 
-  sharing = @groups_by_wolf.get(wolf) else panic("every wolf was listed")
+  range = @ranges[group]
+  if not scope.includes(range.profile, profile, share_wolf: true) { return }
+  for wolf in range.wolves {
+    invariant found.has_all(old found)
+    invariant every it in range.wolves {
+      _rest.has(it) or @has_found_by_wolf(found, group, (profile, it))
+    }
+
+    @search_by_wolf(edit found, group, (profile, wolf), limit)
+    if found.size == limit { return }
+  }
+
+  if not scope.includes(range.profile, profile, share_wolf: false) { return }
+  spec by_wolves = found
+  for cell in range.cells {
+    invariant found.has_all(by_wolves)
+    invariant every it in range.cells {
+      _rest.has(it) or @has_found_around(found, group, profile, it)
+    }
+
+    @search_around(edit found, group, profile, cell, limit)
+    if found.size == limit { return }
+  }
+}
+
+fn Neighborhood.search_by_wolf(
+  self,
+  edit found: Set<Int>,
+  group: Int,
+  key: (Profile, Text),
+  limit: Int,
+) {
+  claim found.has_all(old found)
+  claim found.size == limit or @has_found_by_wolf(found, group, key)
+
+  sharing = @groups_by_wolf.get(key) else return
   for done, other in sharing {
     invariant every it in sharing[..done] { it == group or found.has(it) }
 
@@ -104,22 +172,37 @@ fn Neighborhood.search_by_wolf(self, edit found: Set<Int>, group: Int, wolf: Str
   }
 }
 
-fn Neighborhood.search_around(self, edit found: Set<Int>, group: Int, cell: Cell, limit: Int) {
-  claim found.has_all(old found)
-  claim found.size == limit or @has_found_around(found, group, cell)
+fn Neighborhood.points_in(self, group: Int, cell: Cell) -> [Point] {
+  @points.get((@ranges[group].profile, cell))?.get(group)
+    else panic("the group has evidence in each of its cells")
+}
 
-  ours = @points.get(cell)?.get(group) else panic("the group has evidence in each of its cells")
+fn Neighborhood.search_around(
+  self,
+  edit found: Set<Int>,
+  group: Int,
+  profile: Profile,
+  cell: Cell,
+  limit: Int,
+) {
+  claim found.has_all(old found)
+  claim found.size == limit or @has_found_around(found, group, profile, cell)
+
+  ours = @points_in(group, cell)
   surroundings = cell.surroundings()
   for done, nearby in surroundings {
     invariant found.has_all(old found)
-    invariant every it in surroundings[..done] { @has_found_in(found, group, cell, it) }
+    invariant every it in surroundings[..done] { @has_found_in(found, group, cell, (profile, it)) }
 
-    by_group = @points.get(nearby) else continue
+    by_group = @points.get((profile, nearby)) else continue
     spec earlier = found
     for other, theirs in by_group {
       invariant found.has_all(earlier)
       invariant every it, _ in by_group {
-        _rest.has(it) or it == group or found.has(it) or not @comes_close(group, cell, it, nearby)
+        _rest.has(it)
+          or it == group
+          or found.has(it)
+          or not @comes_close(group, cell, it, (profile, nearby))
       }
 
       if other == group or found.has(other) { continue }
@@ -134,22 +217,24 @@ fn Neighborhood.search_around(self, edit found: Set<Int>, group: Int, cell: Cell
 pub fn Neighborhood.earlier_than(self, group: Int) -> BitSet {
   range = @ranges[group]
   var found = BitSet()
-  for wolf in range.wolves {
-    sharing = @groups_by_wolf.get(wolf) else panic("every wolf was listed")
-    for other in sharing {
-      if other >= group { break }  // The groups were added in order.
-      found.add(other)
+  for profile in @profiles {
+    for wolf in range.wolves {
+      sharing = @groups_by_wolf.get((profile, wolf)) else continue
+      for other in sharing {
+        if other >= group { break }  // The groups were added in order.
+        found.add(other)
+      }
     }
-  }
 
-  for cell in range.cells {
-    ours = @points.get(cell)?.get(group) else panic("the group has evidence in each of its cells")
-    for nearby in cell.surroundings() {
-      by_group = @points.get(nearby) else continue
-      for other, theirs in by_group {
-        if other >= group { break }
-        if found.has(other) { continue }
-        if ours.any(a => theirs.any(b => a.is_within(@km, b))) { found.add(other) }
+    for cell in range.cells {
+      ours = @points_in(group, cell)
+      for nearby in cell.surroundings() {
+        by_group = @points.get((profile, nearby)) else continue
+        for other, theirs in by_group {
+          if other >= group { break }
+          if found.has(other) { continue }
+          if ours.any(a => theirs.any(b => a.is_within(@km, b))) { found.add(other) }
+        }
       }
     }
   }

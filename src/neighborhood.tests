@@ -3,7 +3,7 @@ import ./evidence { Evidence }
 import ./samples { sample, seen }
 
 fn near(groups: [List<Evidence>]) -> Neighborhood {
-  Neighborhood(groups.map(evidence => Group { evidence }), 30)
+  Neighborhood(groups.map(evidence => Group { evidence }), samples.criteria)
 }
 
 test "groups are neighbors if any of their reports come close, at any time" {

@@ -2,7 +2,7 @@
 import json
 import server/scenarios { Reply, TestClient, anonymous, as_user }
 import ./census { Census }
-import ./location { Position }
+import ./location { Latitude, Position }
 import ./people { Country }
 import ./report { Sign, Status }
 import ./samples
@@ -105,6 +105,11 @@ pub fn Winter.verified_at(self, country: Country, position: Position, sign: Sign
   id = @team(country).tracker.post("{@path}/reports", body).text_at("id")
   expect @review(@team(country).officer, id, "verified").status() == 200
   id
+}
+
+// The same, on the meridian of 11° E.
+pub fn Winter.found_at(self, latitude: Latitude, sign: Sign, country: Country = :norway) -> Text {
+  @verified_at(country, samples.place(latitude, 11.0), sign)
 }
 
 // Files a trail and has it reviewed, with the landmark in both notes. Returns the last reply.

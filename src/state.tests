@@ -456,6 +456,24 @@ fn pages(state: State, world: World) -> (List<(Entry, List<Neighbor>)?>, List<Ca
   (groups, List.filled_by(world.decrees.size, at => overview.case(at.zero_pad(2))))
 }
 
+// Makes the stored census that of a version in which every two neighbors needed a ruling.
+fn State.count_strays_as_before(edit self) {
+  (overview, census) = (@overview("winter"), @closed_census("winter"))
+  var entries = census.packs + census.unresolved
+  for edit entry in entries {
+    at = overview.find(entry.id) else panic("a group is named after a report")
+    if overview.neighbors(at).any(it => not it.is_ruled_distinct) {
+      entry.obstacles.push_unique(:unruled_neighbor)
+    }
+  }
+
+  @censuses.put("winter", Census {
+    ..census,
+    packs: entries.filter(entry => entry.obstacles.is_empty()),
+    unresolved: entries.filter(entry => not entry.obstacles.is_empty()),
+  })
+}
+
 test "a closed season reads for good as it did just before it closed" {
   set_time_limit(5m)
   var rng = random.new(5)
@@ -479,8 +497,10 @@ test "a closed season reads for good as it did just before it closed" {
 
     // Earlier versions kept no minutes, and had no unsupported rulings.
     if at_closing.1.any(case => case?.standing == :unsupported) { continue }
+    state.count_strays_as_before()
+    as_counted = pages(state, world)
     state.minutes.remove("winter")
-    expect pages(state, world) == at_closing
+    expect pages(state, world) == as_counted
   }
 }
 

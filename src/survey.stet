@@ -8,7 +8,7 @@ import ./evidence { Evidence }
 import ./group { Group }
 import ./linking
 import ./minutes { Minutes }
-import ./neighborhood { Neighborhood, are_neighbors }
+import ./neighborhood { Neighborhood, need_ruling }
 import ./people { Reach }
 import ./ruling { Case, Holding, Verdict }
 import ./season { Criteria }
@@ -74,7 +74,7 @@ pub type Survey {
   cases: Map<Text, Case>,  // by ruling
   pack_signatures: Map<Text, Signatures>,
 }
-  claim @neighborhood.covers(@division.groups, @criteria.neighbor_km)
+  claim @neighborhood.covers(@division.groups, @criteria)
 
 // The parts, which are the groups that the criteria form before any ruling.
 fn linked(evidence: [Evidence], criteria: Criteria) -> Division {
@@ -183,7 +183,7 @@ pub fn Survey.new(dossier: Dossier) -> Survey {
     proof follows_one_more(earlier, ruled, division, rulings, done)
   }
 
-  neighborhood = Neighborhood(division.groups, criteria.neighbor_km)
+  neighborhood = Neighborhood(division.groups, criteria)
   Survey {
     criteria,
     division,
@@ -235,15 +235,13 @@ fn Survey.signatures_for(self, fingerprint: Str) -> Signatures {
   @pack_signatures.get(fingerprint) else Signatures {}
 }
 
-// Whether a group is ruled distinct from each of its neighbors, and not from itself.
+// Whether a group is ruled distinct from each neighbor that needs that, and not from itself.
 spec fn Survey.is_settled(self, at: Int) -> Bool {
   @division.groups.get(at) is some(group)
     and @ruled.get(at) is some(ruled)
     and not ruled.is_apart(at, at)
     and every other, neighbor in @division.groups {
-      if other != at and are_neighbors(group, neighbor, @criteria.neighbor_km) {
-        ruled.is_apart(at, other)
-      }
+      if other != at and need_ruling(group, neighbor, @criteria) { ruled.is_apart(at, other) }
     }
 }
 
@@ -255,12 +253,12 @@ fn Survey.candidate(self, at: Int) -> Candidate {
   (group, ruled) = (@group(at), @ruled[at])
 
   // Among one more neighbor than there are rulings, one is bound to have none.
-  neighbors = @neighborhood.of(at, limit: ruled.distinct_from.size + 1)
+  neighbors = @neighborhood.of(at, :needing_ruling, limit: ruled.distinct_from.size + 1)
   proof subset_is_no_larger(neighbors, ruled.distinct_from)
   prove every other, neighbor in @division.groups {
-    if are_neighbors(group, neighbor, @criteria.neighbor_km) { @neighborhood.meets(at, other) }
+    if need_ruling(group, neighbor, @criteria) { @neighborhood.meets(at, other, :needing_ruling) }
   } by {
-    neighborhood.neighbors_meet(@neighborhood, @division.groups, @criteria.neighbor_km, at, other)
+    neighborhood.neighbors_meet(@neighborhood, @division.groups, @criteria, at, other)
   }
 
   Candidate {
@@ -316,14 +314,14 @@ pub fn Dossier.census(self) -> Census {
   }
 
   // One pack isn't counted as two, such as one in each country. A group counts only if a signed
-  // ruling separates it from each group that comes close or shares a wolf, and none divides it.
+  // ruling separates it from each neighbor that needs one, and none divides it.
   spec division = Survey(self).division
   claim every pack in result.packs {
     any at, group in division.groups {
       shows(pack, group)
         and not are_ruled_distinct(division, @rulings, at, at)
         and every other, neighbor in division.groups {
-          if other != at and are_neighbors(group, neighbor, @criteria.neighbor_km) {
+          if other != at and need_ruling(group, neighbor, @criteria) {
             are_ruled_distinct(division, @rulings, at, other)
           }
         }

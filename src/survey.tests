@@ -71,6 +71,24 @@ test "a group needs a ruling for each of its neighbors" {
   expect Survey(dossier).census().unresolved.map(entry => entry.id) == ["b", "c"]
 }
 
+test "a stray holds back a pack only if they share a wolf or span the border" {
+  (country, wolf) = (each(Country.all), each("G1", "G2"))
+  var dossier = row_of_packs([:norway])
+  dossier.add("a3", :norway, 0, samples.sample("G1"))
+  dossier.add("stray", country, 20, samples.sample(wolf))
+  dossier.criteria.same_wolf_km = 10
+  expect dossier.count().total == if country is :norway and wolf == "G2" { 1 } else { 0 }
+}
+
+test "two weak groups need no ruling, even if they share a wolf across the border" {
+  var dossier = row_of_packs([])
+  dossier.add("a", :norway, 0, samples.sample("G1"))
+  dossier.add("a2", :norway, 0, trail(3))
+  dossier.add("b", :sweden, 100, samples.sample("G1"))
+  dossier.add("b2", :sweden, 100, :scent_mark)
+  expect dossier.obstacles() == [[:too_few_scent_marks], [:too_few_wolves]]
+}
+
 test "adding to a border group is a border case" {
   var dossier = row_of_packs([:norway, :norway, :sweden])
   dossier.rule("b", :same, "c", Country.all)

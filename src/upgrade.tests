@@ -5,9 +5,10 @@ import server/rules
 import server/saved_state { Tx }
 import server/scenarios { kill, run_command, start, start_build }
 import server/store
-import ./census { Census, Entry, Neighbor }
+import ./census { Census, Count, Entry, Neighbor }
 import ./location { Hidden }
 import ./main
+import ./minutes { Minutes }
 import ./people { Country, Reach }
 import ./report { Report, Sign }
 import ./ruling { Ruling, Standing, Verdict }
@@ -26,6 +27,7 @@ data Earlier {
   reports: store.Table<Key, Report> = store.Table(),
   rulings: store.Table<Key, Ruling> = store.Table(),
   censuses: store.Table<Text, Census> = store.Table(),
+  minutes: store.Table<Text, Minutes> = store.Table(),
 }
 
 Earlier is store.Tables
@@ -42,6 +44,7 @@ fn save(rows: State) {
       for (key, row) in rows.reports.all().to_list() { earlier.reports.put(key, row) }
       for (key, row) in rows.rulings.all().to_list() { earlier.rulings.put(key, row) }
       for (key, row) in rows.censuses.all().to_list() { earlier.censuses.put(key, row) }
+      for (key, row) in rows.minutes.all().to_list() { earlier.minutes.put(key, row) }
     })
 
     database.close()
@@ -121,6 +124,44 @@ test "a season that an earlier version closed reads as its stored census has it"
     // Nor does a refusal say that these aren't neighbors.
     expect winter.rule(coordinator, "1-trail", "same", "3-trail").text_at("error")
       == "season_closed"
+  })
+}
+
+// A pack and a stray, as 875edfe stored them. They needed a ruling then.
+fn pack_and_stray(is_closed: Bool) -> State {
+  var rows = State {}
+  rows.add_season("winter", Season { plan: samples.plan() })
+  for at, sign in [trail(4), :scent_mark, samples.sample("G1"), samples.sample("G2")] {
+    report = samples.report(:norway, if at < 3 { 0 } else { 22 }, sign)
+    rows.save_review("winter", "{at}", samples.reviewed(report, :verified))
+  }
+
+  if not is_closed { return rows }
+  for country in Country.all {
+    (revision, signature) = (rows.season("winter").revision, samples.signature(country.name))
+    rows.consent_to_close("winter", revision, rows.tally("winter"), country, signature)
+  }
+
+  today = rows.closed_census("winter")
+  var unresolved = today.packs + today.unresolved
+  for edit entry in unresolved { entry.obstacles.push(:unruled_neighbor) }
+  count = Count { norway: 0, sweden: 0, border: 0, total: 0 }
+  rows.censuses.put("winter", Census { count, packs: [], unresolved })
+  rows
+}
+
+test "after an upgrade a stray stops holding back a pack, unless the season is closed" {
+  is_closed = each(false, true)
+  rows = pack_and_stray(is_closed)
+  after_upgrade(rows, winter => {
+    expect winter.total() == if is_closed { 0 } else { 1 }
+    census = rows.censuses.get("winter") else return
+    expect json.decode<Census>(winter.census().body) == census
+    for at, entry in census.unresolved {
+      page = winter.norway.coordinator.get("{winter.path}/groups/{entry.id}")
+      neighbor = Neighbor { id: census.unresolved[1 - at].id, is_ruled_distinct: false }
+      expect json.decode<GroupPage>(page.body) == GroupPage { group: entry, neighbors: [neighbor] }
+    }
   })
 }
 

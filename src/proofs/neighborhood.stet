@@ -1,35 +1,42 @@
 // Terms and lemmas for the claims in neighborhood.stet.
 part of neighborhood
 
-spec fn has_wolf(groups_by_wolf: Map<Text, List<Int>>, wolf: Str, group: Int) -> Bool {
-  groups_by_wolf.get(wolf) is some(listed) and listed.any(it => it == group)
+spec fn has_wolf(
+  groups_by_wolf: Map<(Profile, Text), List<Int>>,
+  key: (Profile, Text),
+  group: Int,
+) -> Bool {
+  groups_by_wolf.get(key) is some(listed) and listed.any(it => it == group)
 }
 
 spec fn has_point(
-  points: Map<Cell, Map<Int, List<Point>>>,
-  cell: Cell,
+  points: Map<(Profile, Cell), Map<Int, List<Point>>>,
+  key: (Profile, Cell),
   group: Int,
   point: Point,
 ) -> Bool {
-  points.get(cell) is some(by_group) and by_group.get(group) is some(listed) and listed.has(point)
+  points.get(key) is some(by_group) and by_group.get(group) is some(listed) and listed.has(point)
 }
 
-spec fn keeps_wolves(earlier: Map<Text, List<Int>>, later: Map<Text, List<Int>>) -> Bool {
-  every wolf: Text {
+spec fn keeps_wolves(
+  earlier: Map<(Profile, Text), List<Int>>,
+  later: Map<(Profile, Text), List<Int>>,
+) -> Bool {
+  every key: (Profile, Text) {
     every group: Int {
-      if has_wolf(earlier, wolf, group) { has_wolf(later, wolf, group) }
+      if has_wolf(earlier, key, group) { has_wolf(later, key, group) }
     }
   }
 }
 
 spec fn keeps_points(
-  earlier: Map<Cell, Map<Int, List<Point>>>,
-  later: Map<Cell, Map<Int, List<Point>>>,
+  earlier: Map<(Profile, Cell), Map<Int, List<Point>>>,
+  later: Map<(Profile, Cell), Map<Int, List<Point>>>,
 ) -> Bool {
-  every cell: Cell {
+  every key: (Profile, Cell) {
     every group: Int {
       every point: Point {
-        if has_point(earlier, cell, group, point) { has_point(later, cell, group, point) }
+        if has_point(earlier, key, group, point) { has_point(later, key, group, point) }
       }
     }
   }
@@ -39,45 +46,84 @@ spec fn Neighborhood.extends(self, earlier: Neighborhood) -> Bool {
   @km == earlier.km
     and @ranges.size == earlier.ranges.size + 1
     and identical(@ranges[..earlier.ranges.size], earlier.ranges)
+    and (every profile in earlier.profiles { @profiles.has(profile) })
     and keeps_wolves(earlier.groups_by_wolf, @groups_by_wolf)
     and keeps_points(earlier.points, @points)
 }
 
 spec fn Neighborhood.lists(self, at: Int, group: Group) -> Bool {
-  0 <= at < @ranges.size and every item in group.evidence {
+  0 <= at < @ranges.size and @profiles.has(@ranges[at].profile) and every item in group.evidence {
     @ranges[at].cells.has(item.point.cell(@km))
-      and has_point(@points, item.point.cell(@km), at, item.point)
+      and has_point(@points, (@ranges[at].profile, item.point.cell(@km)), at, item.point)
       and if item.sign is :sample(sample) {
-        @ranges[at].wolves.has(sample.wolf) and has_wolf(@groups_by_wolf, sample.wolf, at)
+        @ranges[at].wolves.has(sample.wolf)
+          and has_wolf(@groups_by_wolf, (@ranges[at].profile, sample.wolf), at)
       }
   }
 }
 
 // Whether it was made from these groups.
-pub spec fn Neighborhood.covers(self, groups: [Group], km: Kilometers) -> Bool {
-  @km == km and @ranges.size == groups.size and every at, group in groups { @lists(at, group) }
+pub spec fn Neighborhood.covers(self, groups: [Group], criteria: Criteria) -> Bool {
+  @km == criteria.neighbor_km and @ranges.size == groups.size and every at, group in groups {
+    @lists(at, group) and @ranges[at].profile == Profile.of(group, criteria)
+  }
 }
 
-spec fn Neighborhood.comes_close(self, group: Int, cell: Cell, other: Int, nearby: Cell) -> Bool {
-  @points.get(cell)?.get(group) is some(ours)
+spec fn Neighborhood.comes_close(
+  self,
+  group: Int,
+  cell: Cell,
+  other: Int,
+  nearby: (Profile, Cell),
+) -> Bool {
+  @ranges.get(group) is some(range)
+    and @points.get((range.profile, cell))?.get(group) is some(ours)
     and @points.get(nearby)?.get(other) is some(theirs)
     and ours.any(a => theirs.any(b => a.is_within(@km, b)))
 }
 
-// `are_neighbors`, in terms of the cells and the wolves that are listed.
-pub spec fn Neighborhood.meets(self, group: Int, other: Int) -> Bool {
-  @ranges.get(group) is some(range)
-    and ((any wolf in range.wolves { has_wolf(@groups_by_wolf, wolf, other) })
-      or any cell in range.cells {
-        any nearby: Cell {
-          cell.touches(nearby) and @comes_close(group, cell, other, nearby)
-        }
-      })
+// Whether `other` is a neighbor that's in scope, by the cells and the wolves that are listed.
+pub spec fn Neighborhood.meets(self, group: Int, other: Int, scope: Scope) -> Bool {
+  any profile in @profiles { @meets_among(group, other, profile, scope) }
 }
 
-spec fn Neighborhood.has_found_by_wolf(self, found: Set<Int>, group: Int, wolf: Str) -> Bool {
+spec fn Neighborhood.meets_among(
+  self,
+  group: Int,
+  other: Int,
+  profile: Profile,
+  scope: Scope,
+) -> Bool {
+  range = @ranges.get(group) else return false
+  (scope.includes(range.profile, profile, share_wolf: true)
+      and any wolf in range.wolves { has_wolf(@groups_by_wolf, (profile, wolf), other) })
+    or (scope.includes(range.profile, profile, share_wolf: false) and any cell in range.cells {
+      any nearby: Cell {
+        cell.touches(nearby) and @comes_close(group, cell, other, (profile, nearby))
+      }
+    })
+}
+
+spec fn Neighborhood.has_found_among(
+  self,
+  found: Set<Int>,
+  group: Int,
+  profile: Profile,
+  scope: Scope,
+) -> Bool {
   every other: Int {
-    if other != group and has_wolf(@groups_by_wolf, wolf, other) { found.has(other) }
+    if other != group and @meets_among(group, other, profile, scope) { found.has(other) }
+  }
+}
+
+spec fn Neighborhood.has_found_by_wolf(
+  self,
+  found: Set<Int>,
+  group: Int,
+  key: (Profile, Text),
+) -> Bool {
+  every other: Int {
+    if other != group and has_wolf(@groups_by_wolf, key, other) { found.has(other) }
   }
 }
 
@@ -86,35 +132,46 @@ spec fn Neighborhood.has_found_in(
   found: Set<Int>,
   group: Int,
   cell: Cell,
-  nearby: Cell,
+  nearby: (Profile, Cell),
 ) -> Bool {
   every other: Int {
     if other != group and @comes_close(group, cell, other, nearby) { found.has(other) }
   }
 }
 
-spec fn Neighborhood.has_found_around(self, found: Set<Int>, group: Int, cell: Cell) -> Bool {
+spec fn Neighborhood.has_found_around(
+  self,
+  found: Set<Int>,
+  group: Int,
+  profile: Profile,
+  cell: Cell,
+) -> Bool {
   every nearby: Cell {
-    if cell.touches(nearby) { @has_found_in(found, group, cell, nearby) }
+    if cell.touches(nearby) { @has_found_in(found, group, cell, (profile, nearby)) }
   }
 }
 
 pub proof fn neighbors_meet(
   near: Neighborhood,
   groups: [Group],
-  km: Kilometers,
+  criteria: Criteria,
   group: Int,
   other: Int,
 ) {
-  require near.covers(groups, km), 0 <= group < groups.size, 0 <= other < groups.size
-  claim if are_neighbors(groups[group], groups[other], km) { near.meets(group, other) }
+  require near.covers(groups, criteria), 0 <= group < groups.size, 0 <= other < groups.size
+  claim if need_ruling(groups[group], groups[other], criteria) {
+    near.meets(group, other, :needing_ruling)
+  }
 
+  (km, ours, theirs) = (near.km, near.ranges[group].profile, near.ranges[other].profile)
   prove every a in groups[group].evidence {
     every b in groups[other].evidence {
-      if a.point.is_within(km, b.point) { near.meets(group, other) }
+      if a.point.is_within(km, b.point) and ours.needs_ruling(theirs, share_wolf: false) {
+        near.meets_among(group, other, theirs, :needing_ruling)
+      }
     }
   } by {
     location.near_points_have_touching_cells(a.point, b.point, km)
-    prove near.comes_close(group, a.point.cell(km), other, b.point.cell(km))
+    prove near.comes_close(group, a.point.cell(km), other, (theirs, b.point.cell(km)))
   }
 }
