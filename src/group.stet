@@ -2,6 +2,7 @@
 import codec
 import sha256
 import ./evidence { Evidence }
+import ./location
 import ./people { Country, Reach }
 import ./season { Criteria }
 
@@ -66,4 +67,8 @@ pub fn Group.scent_marks(self) -> Int { @evidence.count(item => item.sign is :sc
 // Whether it has too few wolves or too few scent marks to be a pack.
 pub fn Group.is_weak(self, criteria: Criteria) -> Bool {
   @wolves() < criteria.min_wolves or @scent_marks() < criteria.min_scent_marks
+}
+
+pub fn Group.km_to(self, other: Group) -> Int {
+  location.km_between(@evidence.map(item => item.point), other.evidence.map(item => item.point))
 }

@@ -50,9 +50,26 @@ pub fn Point.at(position: Hidden<Position>) -> Point {
 }
 
 // This goes by the straight line, which at 100 km is a meter shorter than the way over the ground.
+fn Point.squared_meters_to(self, other: Point) -> Int {
+  (x, y, z) = (@x - other.x, @y - other.y, @z - other.z)
+  x * x + y * y + z * z
+}
+
 pub fn Point.is_within(self, km: Kilometers, other: Point) -> Bool {
-  (x, y, z, limit) = (@x - other.x, @y - other.y, @z - other.z, km * 1_000)
-  x * x + y * y + z * z <= limit * limit
+  limit = km * 1_000
+  @squared_meters_to(other) <= limit * limit
+}
+
+// The distance between the nearest two points, one from each list, to the nearest kilometer.
+pub fn km_between(ours: [Point], theirs: [Point]) -> Int {
+  require not ours.is_empty(), not theirs.is_empty()
+
+  var least = Int.max_value()
+  for a in ours {
+    for b in theirs { least = min(least, a.squared_meters_to(b)) }
+  }
+
+  (least.isqrt() + 500) / 1_000
 }
 
 // A square of a grid that's laid over the globe, as seen from above the pole. Two points that are

@@ -13,6 +13,10 @@ expect is_apart(point(59.5, 12.0), point(60.5, 12.0), 112)
 expect is_apart(point(60.0, 12.0), point(60.0, 13.0), 56)
 expect is_apart(point(70.0, 25.0), point(70.0, 26.0), 39)
 
+// The nearest two of these are 0.16° apart, which is 17.8 km, and then 0.2°, which is 22.3 km.
+expect km_between([point(60.0, 11.0), point(60.07, 11.0)], [point(60.23, 11.0)]) == 18
+expect km_between([point(60.0, 11.0)], [point(59.8, 11.0), point(62.0, 11.0)]) == 22
+
 // The corners of the box are in range of the largest distance.
 expect point(55.0, 4.0).is_within(3_000, point(72.0, 32.0))
 

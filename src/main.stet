@@ -19,6 +19,7 @@ import ./routes/seasons
 import ./routes/reports
 import ./routes/groups
 import ./routes/rulings
+import ./routes/pairs
 import ./state { admin_role, database }
 
 // A stored position or note gets out in no other way, whichever route asks for it.
@@ -31,6 +32,7 @@ fn add_routes(edit router: http.Router<Text>) {
   reports.add_routes(edit router)
   groups.add_routes(edit router)
   rulings.add_routes(edit router)
+  pairs.add_routes(edit router)
   router.health("/healthz", () => true)
 }
 

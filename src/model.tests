@@ -207,11 +207,36 @@ fn World.case(self, decree: Decree, groups: [List<Int>]) -> Case {
   Case { standing: if is_contradicted { :contradicted } else { :in_force }, reach }
 }
 
+// A pair on the work list. Its groups are known by their first finds.
+pub data Chore { groups: (Int, Int), reach: Reach, shared_wolves: List<Text>, decrees: List<Int> }
+
+fn World.chore(self, a: List<Int>, b: List<Int>, groups: [List<Int>]) -> Chore {
+  var wolves = Set<Text>(), decrees = List<Int>()
+  for i in a {
+    if @finds[i].sign is :sample(it) and b.any(j => @finds[i].shares_wolf(@finds[j])) {
+      wolves.add(it.wolf)
+    }
+  }
+
+  for at, decree in @decrees {
+    cites_both = [a, b].all(group => group.has(decree.first) or group.has(decree.second))
+    if cites_both and not @is_signed(decree, groups) { decrees.push(at) }
+  }
+
+  Chore {
+    groups: (a[0], b[0]),
+    reach: @reach(a + b),
+    shared_wolves: wolves.keys().sorted(),
+    decrees,
+  }
+}
+
 pub data Outcome {
   count: Count,
   packs: List<Summary>,
   unresolved: List<Summary>,
   cases: List<Case>,  // by decree
+  chores: List<Chore>,
 }
 
 pub fn World.outcome(self) -> Outcome {
@@ -228,5 +253,8 @@ pub fn World.outcome(self) -> Outcome {
     packs,
     unresolved: summaries.filter(it => not it.obstacles.is_empty()),
     cases: @decrees.map(decree => @case(decree, groups)),
+    chores: groups.flat_map(a => {
+      groups.filter(b => a < b and @await_ruling(a, b, groups)).map(b => @chore(a, b, groups))
+    }),
   }
 }

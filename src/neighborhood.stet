@@ -212,27 +212,29 @@ fn Neighborhood.search_around(
   }
 }
 
-// The neighbors that come before this group. This is for listing every pair, which would take `of`
-// many seconds in a crowded season.
-pub fn Neighborhood.earlier_than(self, group: Int) -> BitSet {
+// A group's neighbors whose positions are in `start..end`. This is for listing every pair, which
+// would take `of` many seconds in a crowded season.
+pub fn Neighborhood.between(self, group: Int, scope: Scope, start: Int, end: Int) -> BitSet {
   range = @ranges[group]
   var found = BitSet()
   for profile in @profiles {
+    if not scope.includes(range.profile, profile, share_wolf: true) { continue }
     for wolf in range.wolves {
       sharing = @groups_by_wolf.get((profile, wolf)) else continue
       for other in sharing {
-        if other >= group { break }  // The groups were added in order.
-        found.add(other)
+        if other >= end { break }  // The groups were added in order.
+        if other >= start { found.add(other) }
       }
     }
 
+    if not scope.includes(range.profile, profile, share_wolf: false) { continue }
     for cell in range.cells {
       ours = @points_in(group, cell)
       for nearby in cell.surroundings() {
         by_group = @points.get((profile, nearby)) else continue
         for other, theirs in by_group {
-          if other >= group { break }
-          if found.has(other) { continue }
+          if other >= end { break }
+          if other < start or found.has(other) { continue }
           if ours.any(a => theirs.any(b => a.is_within(@km, b))) { found.add(other) }
         }
       }

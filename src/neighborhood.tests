@@ -24,7 +24,7 @@ test "the search stops at its limit" {
   expect crowd.of(0).size == 4 and crowd.of(0, limit: 2).size == 2
 }
 
-test "a group's earlier neighbors are those of its neighbors that come before it" (seed: u32) {
+test "the two searches find the same neighbors, before a group and after it" (seed: u32) {
   var rng = random.new(Int(seed))
   groups = List.filled_by(rng.below(40), _ => {
     List.filled_by(1 + rng.below(3), _ => seen(rng.below(900), 0, sample("G{rng.below(50)}")))
@@ -32,7 +32,9 @@ test "a group's earlier neighbors are those of its neighbors that come before it
 
   crowd = near(groups)
   for at in 0..groups.size {
-    expect crowd.earlier_than(at).list().map(other => Int(other))
-      == crowd.of(at).keys().filter(other => other < at).sorted()
+    for (start, end) in [(0, at), (at + 1, groups.size)] {
+      expect crowd.between(at, :every_neighbor, start, end).list().map(other => Int(other))
+        == crowd.of(at).keys().filter(other => start <= other < end).sorted()
+    }
   }
 }

@@ -136,6 +136,10 @@ pub fn Winter.pack(self, country: Country, km: Int) -> Text {
 pub fn Winter.census(self) -> Reply { @norway.coordinator.get("{@path}/census") }
 pub fn Winter.total(self) -> Int { @census().int_at("count.total") }
 
+pub fn Winter.pairs(self, query: Str = "") -> Reply {
+  @norway.coordinator.get("{@path}/pairs{query}")
+}
+
 // Signs for the group that has this report, as it stands now.
 pub fn Winter.sign(self, coordinator: TestClient, id: Str) -> Reply {
   listed = json.try_decode<Census>(@census().body) else panic("that is no census")

@@ -1,7 +1,8 @@
 import random { Rng }
 import ./census { Entry, Neighbor, Obstacle }
 import ./location { Hidden, Position }
-import ./model { Decree, Find, Outcome, Summary, World }
+import ./model { Chore, Decree, Find, Outcome, Summary, World }
+import ./pair { Pair }
 import ./ruling { Case, Standing, Verdict }
 import ./samples
 import ./season { Criteria, Plan }
@@ -403,6 +404,20 @@ fn summary(survey: Survey, entry: Entry) -> Summary {
   }
 }
 
+// The model's land is flat, so the distance is checked here.
+fn chore(survey: Survey, pair: Pair) -> Chore {
+  Pair { first_group, second_group, reach, km, shared_wolves, rulings } = pair
+  (some(first), some(second)) = (survey.find(first_group), survey.find(second_group))
+    else panic("a group is named after a report")
+  distances = survey.group(first).evidence.flat_map(a => {
+    survey.group(second).evidence.map(b => location.km_between([a.point], [b.point]))
+  })
+
+  expect distances.min() == km
+  groups = (number(first_group), number(second_group))
+  Chore { groups, reach, shared_wolves, decrees: rulings.map(id => number(id)) }
+}
+
 fn real_outcome(world: World) -> Outcome {
   state = stored(world)
   (survey, census) = (state.survey("winter"), state.census("winter"))
@@ -418,6 +433,7 @@ fn real_outcome(world: World) -> Outcome {
     cases: List.filled_by(world.decrees.size, at => {
       survey.case(at.zero_pad(2)) else panic("each ruling has a case")
     }),
+    chores: survey.pairs(("", ""), Int.max_value()).map(pair => chore(survey, pair)),
   }
 }
 

@@ -9,6 +9,7 @@ import ./group { Group }
 import ./linking
 import ./minutes { Minutes }
 import ./neighborhood { Neighborhood, need_ruling }
+import ./pair { Pair }
 import ./people { Reach }
 import ./ruling { Case, Holding, Verdict }
 import ./season { Criteria }
@@ -67,6 +68,7 @@ data Ruled {
 
 pub type Survey {
   criteria: Criteria,
+  rulings: List<(Text, Holding)>,
   pub readonly division: Division,
   set_apart: Set<Int>,
   neighborhood: Neighborhood,
@@ -186,6 +188,7 @@ pub fn Survey.new(dossier: Dossier) -> Survey {
   neighborhood = Neighborhood(division.groups, criteria)
   Survey {
     criteria,
+    rulings,
     division,
     set_apart,
     neighborhood,
@@ -295,10 +298,56 @@ pub fn Survey.census(self) -> Census {
   Census.of(candidates, @criteria)
 }
 
+// The ids of the unsigned rulings, by the two groups that they're about, the earlier first.
+fn Survey.unsigned_rulings(self) -> Map<(Int, Int), List<Text>> {
+  var found = Map<(Int, Int), List<Text>>()
+  for (id, made) in @rulings {
+    if @case(id)?.standing != :unsigned { continue }
+    (first, second) = @division.sides(made) else panic("it hasn't lapsed")
+    found.get_or_insert((min(first, second), max(first, second)), []).push(id)
+  }
+
+  found
+}
+
+// The first `limit` of the pairs that await a ruling and whose ids come after these, in order.
+pub fn Survey.pairs(self, after: (Str, Str), limit: Int) -> List<Pair> {
+  require limit >= 1
+
+  unsigned = @unsigned_rulings()
+  var found = List<Pair>()
+  for first, ours in @division.groups {
+    if ours.id() < after.0 { continue }
+    later = @neighborhood.between(first, :needing_ruling, first + 1, @division.groups.size)
+    for second in later.iter() {
+      theirs = @group(second)
+      if (ours.id(), theirs.id()) <= after or @are_distinct(first, second) { continue }
+      found.push(Pair {
+        first_group: ours.id(),
+        second_group: theirs.id(),
+        reach: @reach(first, :distinct, second),
+        km: ours.km_to(theirs),
+        shared_wolves: ours.identified_wolves()
+          .intersection(theirs.identified_wolves())
+          .keys()
+          .sorted(),
+        rulings: unsigned.get((first, second)) else [],
+      })
+
+      if found.size == limit { return found }
+    }
+  }
+
+  found
+}
+
 pub fn Survey.minutes(self) -> Minutes {
   Minutes {
     groups: @division.groups.map(group => group.id()),
-    earlier_neighbors: List.filled_by(@division.groups.size, at => @neighborhood.earlier_than(at)),
+    earlier_neighbors: List.filled_by(
+      @division.groups.size,
+      at => @neighborhood.between(at, :every_neighbor, 0, at),
+    ),
     cases: @cases,
   }
 }
