@@ -1,7 +1,7 @@
 // A verified report. Groups, rulings and counts are worked out from Evidence alone, and only this
 // module can make it, so an unverified report has no way into any of them.
 import time { Date }
-import ./location { Point }
+import ./location { Pin, Point }
 import ./people { Country }
 import ./report { Report, Sign }
 
@@ -11,6 +11,7 @@ pub type Evidence {
   pub readonly observed_on: Date,
   pub readonly sign: Sign,
   pub readonly point: Point,
+  pub readonly pin: Pin,
 }
 
 pub fn Evidence.of(id: Str, report: Report) -> Evidence? {
@@ -21,6 +22,7 @@ pub fn Evidence.of(id: Str, report: Report) -> Evidence? {
       and item.observed_on == report.observation.observed_on
       and item.sign == report.observation.sign
       and item.point == Point.at(report.observation.position)
+      and item.pin == Pin.at(report.observation.position)
   }
 
   if report.status() is not :verified { return none }
@@ -31,6 +33,7 @@ pub fn Evidence.of(id: Str, report: Report) -> Evidence? {
     observed_on: seen.observed_on,
     sign: seen.sign,
     point: Point.at(seen.position),
+    pin: Pin.at(seen.position),
   }
 }
 

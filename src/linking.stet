@@ -1,7 +1,19 @@
 // Gathers evidence into clusters, by the season's criteria for distance, timing and shared animals.
+part proofs/linking
+
 import ./evidence { Evidence }
 import ./location { Cell }
 import ./season { Criteria }
+
+// The clusters, each as its evidence.
+pub fn parts(evidence: [Evidence], criteria: Criteria) -> List<List<Evidence>> {
+  claim is_permutation(result.flat_map(part => part), evidence)
+
+  positions = clusters(evidence, criteria)
+  found = positions.map(cluster => cluster.map(at => evidence[at]))
+  proof picks_each_once(evidence, positions, found)
+  found
+}
 
 // Returns the clusters, each as its positions in `evidence`. Two reports are in the same one if a
 // chain of links joins them.

@@ -38,15 +38,21 @@ fn whole_meters(length: F64) -> Meters {
   length.round().to_int(-6_400_000, 6_400_000) else panic("that's larger than the earth")
 }
 
-pub fn Point.at(position: Hidden<Position>) -> Point {
-  latitude = position.value.latitude.to_radians()
-  longitude = position.value.longitude.to_radians()
+// In meters.
+fn from_center(position: Position) -> (F64, F64, F64) {
+  latitude = position.latitude.to_radians()
+  longitude = position.longitude.to_radians()
   radius = equator_radius / (1.0 - eccentricity_squared * latitude.sin().powi(2)).sqrt()
-  Point {
-    x: whole_meters(radius * latitude.cos() * longitude.cos()),
-    y: whole_meters(radius * latitude.cos() * longitude.sin()),
-    z: whole_meters(radius * (1.0 - eccentricity_squared) * latitude.sin()),
-  }
+  (
+    radius * latitude.cos() * longitude.cos(),
+    radius * latitude.cos() * longitude.sin(),
+    radius * (1.0 - eccentricity_squared) * latitude.sin(),
+  )
+}
+
+pub fn Point.at(position: Hidden<Position>) -> Point {
+  (x, y, z) = from_center(position.value)
+  Point { x: whole_meters(x), y: whole_meters(y), z: whole_meters(z) }
 }
 
 // This goes by the straight line, which at 100 km is a meter shorter than the way over the ground.
@@ -70,6 +76,25 @@ pub fn km_between(ours: [Point], theirs: [Point]) -> Int {
   }
 
   (least.isqrt() + 500) / 1_000
+}
+
+// Like a Point, but in nanometers, for telling which of two places is nearer. With whole meters a
+// tie would be settled by how they happened to be rounded.
+pub type Pin { x: Int, y: Int, z: Int }
+
+fn nanometers(meters: F64) -> Int {
+  (meters * 1e9).round().to_int() else panic("that's larger than the earth")
+}
+
+pub fn Pin.at(position: Hidden<Position>) -> Pin {
+  (x, y, z) = from_center(position.value)
+  Pin { x: nanometers(x), y: nanometers(y), z: nanometers(z) }
+}
+
+pub fn Pin.millimeters_to(self, other: Pin) -> Int {
+  (x, y, z) = (F64(@x - other.x), F64(@y - other.y), F64(@z - other.z))
+  ((x * x + y * y + z * z).sqrt() * 1e-6).floor().to_int()
+    else panic("that's larger than the earth")
 }
 
 // A square of a grid that's laid over the globe, as seen from above the pole. Two points that are

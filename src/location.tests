@@ -28,3 +28,8 @@ test "points within a cell's width are in cells that touch" (
   (first, second) = (Point.at(Hidden(a)), Point.at(Hidden(b)))
   if first.is_within(km, second) { expect first.cell(km).surroundings().has(second.cell(km)) }
 }
+
+test "pins and points measure alike, to within 2 m" (a: Position, b: Position) {
+  meters = F64(Point.at(Hidden(a)).squared_meters_to(Point.at(Hidden(b)))).sqrt()
+  expect (F64(Pin.at(Hidden(a)).millimeters_to(Pin.at(Hidden(b)))) / 1_000.0 - meters).abs() < 2.0
+}

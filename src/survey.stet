@@ -83,10 +83,7 @@ fn linked(evidence: [Evidence], criteria: Criteria) -> Division {
   proved require evidence.all_distinct(item => item.id)
   claim is_permutation(result.evidence(), evidence)
 
-  clusters = linking.clusters(evidence, criteria)
-  parts = clusters.map(cluster => cluster.map(at => evidence[at]))
-  proof picks_each_once(evidence, clusters, parts)
-  Division(parts)
+  Division(linking.parts(evidence, criteria))
 }
 
 fn support_in(division: Division, parts: Division, criteria: Criteria) -> Support {
