@@ -29,7 +29,7 @@ pub fn Archive.new(take census: Census, take minutes: Minutes?, take dossier: Do
   }
 
   for (_, made) in dossier.rulings {
-    if made.verdict is not :distinct or not made.is_signed_for(:border) { continue }
+    if made.verdict is :same or not made.is_signed_for(:border) { continue }
     (first, second) = sides(made, group_by_report) else continue
     set_apart.extend([first, second])
   }
@@ -50,7 +50,10 @@ fn Archive.position(self, report_id: Str) -> Int {
 
 // The countries that had to sign this verdict on these two groups.
 pub fn Archive.reach(self, first: Int, verdict: Verdict, second: Int) -> Reach {
-  if verdict is :same and (@set_apart.has(first) or @set_apart.has(second)) { return :border }
+  if verdict is :same | :split and (@set_apart.has(first) or @set_apart.has(second)) {
+    return :border
+  }
+
   @entries[first].reach.joined(@entries[second].reach)
 }
 

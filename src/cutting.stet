@@ -35,7 +35,7 @@ fn shares(part: [Evidence], anchors: [Pin]) -> List<List<Evidence>> {
 }
 
 // Returns the parts that this one becomes. Its reports have to be in the order that they were
-// filed.
+// filed, and each piece then starts with its earliest.
 pub fn pieces(part: [Evidence], anchor_ids: Set<Text>, criteria: Criteria) -> List<List<Evidence>> {
   anchors = part.filter(item => anchor_ids.has(item.id)).map(item => item.pin)
   if anchors.size < 2 { return [part] }

@@ -54,7 +54,7 @@ spec fn is_signed_by_both(ruling: Holding) -> Bool {
 // Whether both countries have ruled this group distinct from another.
 pub spec fn Division.is_set_apart(self, at: Int, rulings: [(Text, Holding)]) -> Bool {
   any (_, ruling) in rulings {
-    ruling.verdict is :distinct
+    ruling.verdict is :distinct | :split
       and is_signed_by_both(ruling)
       and @sides(ruling) is some((first, second))
       and (first == at or second == at)
@@ -151,7 +151,7 @@ pub fn Division.set_apart(self, rulings: [(Text, Holding)]) -> Set<Int> {
   for done, (_, ruling) in rulings {
     invariant every at: Int { groups.has(at) == @is_set_apart(at, rulings[..done]) }
 
-    if ruling.verdict is not :distinct or not ruling.is_signed_for(:border) { continue }
+    if ruling.verdict is :same or not ruling.is_signed_for(:border) { continue }
     (first, second) = @sides(ruling) else continue
     groups.add(first)
     groups.add(second)
@@ -160,7 +160,8 @@ pub fn Division.set_apart(self, rulings: [(Text, Holding)]) -> Set<Int> {
   groups
 }
 
-// The countries that have to sign this verdict on these two groups.
+// The countries that have to sign this verdict on these two groups. For a split, see also
+// `Uncut.split_reach`.
 pub fn Division.reach(
   self,
   first: Int,

@@ -1,10 +1,11 @@
-// A coordinator's ruling on two neighboring groups.
+// A coordinator's ruling on two neighboring groups, or on two packs that the criteria have fused.
 import json { Json }
 import ./location { Hidden, Note }
 import ./people { Country, Reach }
 import ./signatures { Signatures }
 
-pub type Verdict = same | distinct
+// A `split` cuts its reports' parts (see uncut.stet), and in every other way counts as `distinct`.
+pub type Verdict = same | distinct | split
 pub Verdict is Json
 
 // A ruling cites a report from each group. So it follows the groups as they grow, and it lapses if
@@ -48,11 +49,10 @@ pub data Case { standing: Standing, reach: Reach? } where (standing is :lapsed) 
 
 pub const lapsed = Case { standing: :lapsed, reach: none }
 
-// What a ruling with this reach comes to, unless it's contradicted. Only `same` needs support.
-pub fn Holding.case(self, reach: Reach, is_supported: Bool) -> Case {
+// What a ruling with this reach comes to. A `same` ruling holds if it's supported, and any other if
+// its reports are in two groups.
+pub fn Holding.case(self, reach: Reach, holds: Bool) -> Case {
   if not @is_signed_for(reach) { return Case { standing: :unsigned, reach } }
-  Case {
-    standing: if is_supported or @verdict is :distinct { :in_force } else { :unsupported },
-    reach,
-  }
+  if holds { return Case { standing: :in_force, reach } }
+  Case { standing: if @verdict is :same { :unsupported } else { :contradicted }, reach }
 }

@@ -80,7 +80,12 @@ fn report_body_at(country: Country, position: Position, sign: Sign) -> Text {
 
 // Has that country's tracker file a report, and returns its id.
 pub fn Winter.file(self, country: Country, km: Int, sign: Sign) -> Text {
-  @team(country).tracker.post("{@path}/reports", report_body(country, km, sign)).text_at("id")
+  @file_at(country, samples.position(km), sign)
+}
+
+pub fn Winter.file_at(self, country: Country, position: Position, sign: Sign) -> Text {
+  new = report_body_at(country, position, sign)
+  @team(country).tracker.post("{@path}/reports", new).text_at("id")
 }
 
 pub fn Winter.review(
@@ -101,8 +106,7 @@ pub fn Winter.verified(self, country: Country, km: Int, sign: Sign) -> Text {
 }
 
 pub fn Winter.verified_at(self, country: Country, position: Position, sign: Sign) -> Text {
-  body = report_body_at(country, position, sign)
-  id = @team(country).tracker.post("{@path}/reports", body).text_at("id")
+  id = @file_at(country, position, sign)
   expect @review(@team(country).officer, id, "verified").status() == 200
   id
 }

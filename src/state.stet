@@ -80,6 +80,7 @@ const max_seasons = 1_000
 const max_reports_per_person = 10_000
 const max_verified_reports = 20_000
 const max_rulings = 20_000
+const max_splits = 1_000  // among those rulings
 
 pub fn State.add_season(edit self, id: Str, season: Season) {
   if @seasons.size() >= max_seasons {
@@ -121,6 +122,11 @@ pub fn State.save_review(edit self, season_id: Str, id: Str, report: Report) {
 pub fn State.add_ruling(edit self, season_id: Str, id: Str, ruling: Ruling) {
   if @rulings.count_under(season_id) >= max_rulings {
     fail error.conflict("This season has too many rulings.", code: "over_quota")
+  }
+
+  if ruling.finding.verdict is :split
+      and @rulings_in(season_id).count(((_, made)) => made.verdict is :split) >= max_splits {
+    fail error.conflict("This season has too many splits.", code: "over_quota")
   }
 
   @revise(season_id)

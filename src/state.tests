@@ -275,8 +275,21 @@ test "a season takes 20,000 rulings, which can still be signed when it's full" {
   ruling = samples.ruling("a", :same, "b", [:norway])
   for at in 0..20_000 { state.add_ruling("winter", "{at}", ruling) }
   expect is_over_quota(state, full => full.add_ruling("winter", "extra", ruling))
+  split = samples.ruling("a", :split, "b", [:norway])
+  expect is_over_quota(state, full => full.add_ruling("winter", "extra", split))
   expect state.save_ruling("winter", "0", samples.ruling("a", :same, "b", Country.all)) succeeds
   expect state.add_ruling("winter 2", "extra", ruling) succeeds
+}
+
+test "a season takes 1,000 splits, withdrawn or not, and other rulings after that" {
+  var state = staffed()
+  state.add_season("winter 2", state.season("winter"))
+  (split, other) = (samples.ruling("a", :split, "b", []), samples.ruling("a", :distinct, "b", []))
+  state.add_ruling("winter", "other", other)
+  for at in 0..1_000 { state.add_ruling("winter", "{at}", split) }
+  expect is_over_quota(state, full => full.add_ruling("winter", "extra", split))
+  expect state.add_ruling("winter", "extra", other) succeeds
+  expect state.add_ruling("winter 2", "extra", split) succeeds
 }
 
 // ## Surveys
@@ -554,7 +567,7 @@ test "a new ruling comes to what was foreseen" {
 
     ruling = samples.ruling(a, Verdict.all[rng.below(2)], b, [Country.all[rng.below(2)]])
     reach = survey.reach(first, ruling.finding.verdict, second)
-    foreseen = ruling.holding().case(reach, survey.would_support(a, b))
+    foreseen = ruling.holding().case(reach, survey.would_hold(a, ruling.finding.verdict, b))
     state.add_ruling("winter", "new", ruling)
     expect state.survey("winter").case("new") == foreseen
     standings.add(foreseen.standing)

@@ -15,6 +15,7 @@ import ./ruling { Case, Holding, Verdict }
 import ./season { Criteria }
 import ./signatures { Signatures }
 import ./support { Support }
+import ./uncut { Uncut }
 
 // All that a survey goes by. Reports and rulings are in the order of their ids, which is the order
 // that they were made in.
@@ -26,7 +27,13 @@ pub data Dossier {
 } where every at in 1..evidence.size { evidence[at - 1].id < evidence[at].id }
 
 // What a ruling comes to, once all the merging is done.
-fn case_of(made: Holding, division: Division, set_apart: Set<Int>, support: Support) -> Case {
+fn case_of(
+  made: Holding,
+  uncut: Uncut,
+  division: Division,
+  set_apart: Set<Int>,
+  support: Support,
+) -> Case {
   claim if made.verdict is :distinct {
     (result.standing is :in_force | :contradicted) == division.upholds(made)
   }
@@ -49,12 +56,15 @@ fn case_of(made: Holding, division: Division, set_apart: Set<Int>, support: Supp
   }
 
   (first, second) = division.sides(made) else return ruling.lapsed
-  is_supported = support.connects(made.first_report, made.second_report)
-  case = made.case(division.reach(first, made.verdict, second, set_apart), is_supported)
-  if case.standing is :in_force and made.verdict is :distinct and first == second {
-    Case { ..case, standing: :contradicted }
-  } else {
-    case
+  reach = division.reach(first, made.verdict, second, set_apart)
+  match made.verdict {
+    :same => made.case(reach, holds: support.connects(made.first_report, made.second_report))
+    :distinct => made.case(reach, holds: first != second)
+    :split => {
+      // This should cover `reach` already. Joining them keeps the border rule from resting on that.
+      own = uncut.split_reach(made.first_report, made.second_report) else panic("it hasn't lapsed")
+      made.case(own.joined(reach), holds: first != second)
+    }
   }
 }
 
@@ -69,6 +79,7 @@ data Ruled {
 pub type Survey {
   criteria: Criteria,
   rulings: List<(Text, Holding)>,
+  pub readonly uncut: Uncut,
   pub readonly division: Division,
   set_apart: Set<Int>,
   neighborhood: Neighborhood,
@@ -131,18 +142,19 @@ fn note_ruling(
   edit ruled: List<Ruled>,
   id: Str,
   made: Holding,
+  uncut: Uncut,
   division: Division,
   set_apart: Set<Int>,
   support: Support,
 ) -> Case {
-  claim result == case_of(made, division, set_apart, support)
+  claim result == case_of(made, uncut, division, set_apart, support)
   claim notes(old ruled, ruled, made, division)
 
-  case = case_of(made, division, set_apart, support)
+  case = case_of(made, uncut, division, set_apart, support)
   (first, second) = division.sides(made) else return case
   match (case.standing, made.verdict) {
     (:in_force, :same) => {}
-    (:in_force, :distinct) => {
+    (:in_force, :distinct | :split) => {
       ruled[first].distinct_from.add(second)
       ruled[second].distinct_from.add(first)
     }
@@ -169,7 +181,8 @@ pub fn Survey.new(dossier: Dossier) -> Survey {
   }
 
   Dossier { criteria, evidence, rulings, pack_signatures } = dossier
-  parts = linked(evidence, criteria)
+  uncut = Uncut(linked(evidence, criteria), rulings)
+  parts = uncut.cut(uncut.anchors(rulings), criteria)
   division = parts.merged(rulings)
   support = support_in(division, parts, criteria)
   set_apart = division.set_apart(rulings)
@@ -178,7 +191,7 @@ pub fn Survey.new(dossier: Dossier) -> Survey {
     invariant follows_rulings(ruled, division, rulings[..done])
 
     spec earlier = ruled
-    cases[id] = note_ruling(edit ruled, id, made, division, set_apart, support)
+    cases[id] = note_ruling(edit ruled, id, made, uncut, division, set_apart, support)
     proof follows_one_more(earlier, ruled, division, rulings, done)
   }
 
@@ -186,6 +199,7 @@ pub fn Survey.new(dossier: Dossier) -> Survey {
   Survey {
     criteria,
     rulings,
+    uncut,
     division,
     set_apart,
     neighborhood,
@@ -203,14 +217,31 @@ pub fn Survey.neighbors(self, at: Int) -> Set<Int> { @neighborhood.of(at) }
 pub fn Survey.are_distinct(self, a: Int, b: Int) -> Bool { @ruled[a].distinct_from.has(b) }
 pub fn Survey.case(self, ruling_id: Str) -> Case? { @cases.get(ruling_id) }
 
-// The countries that have to sign this verdict on these two groups.
+// The countries that have to sign this verdict on these two groups, unless it's a split.
 pub fn Survey.reach(self, first: Int, verdict: Verdict, second: Int) -> Reach {
   @division.reach(first, verdict, second, @set_apart)
 }
 
-// Whether a new `same` ruling on these reports would be supported, given that their groups are
-// neighbors.
-pub fn Survey.would_support(self, first_report: Str, second_report: Str) -> Bool {
+// Whether a new ruling on these reports would hold, given that it isn't refused, and that its
+// maker's signature is all that it needs.
+pub fn Survey.would_hold(self, first_report: Str, verdict: Verdict, second_report: Str) -> Bool {
+  match verdict {
+    :same => @would_support(first_report, second_report)
+    :distinct => true
+    :split => @would_separate(first_report, second_report)
+  }
+}
+
+// An older `same` ruling may join the two pieces again, or another anchor may take both reports.
+fn Survey.would_separate(self, first_report: Str, second_report: Str) -> Bool {
+  var anchors = @uncut.anchors(@rulings)
+  anchors.add(first_report)
+  anchors.add(second_report)
+  division = @uncut.cut(anchors, @criteria).merged(@rulings)
+  division.find(first_report) != division.find(second_report)
+}
+
+fn Survey.would_support(self, first_report: Str, second_report: Str) -> Bool {
   (some(first), some(second)) = (@find(first_report), @find(second_report)) else return false
   if first == second { return false }
 

@@ -1,4 +1,4 @@
-// Coordinators' rulings on whether neighboring groups are distinct.
+// Coordinators' rulings on whether neighboring groups are distinct, and their splits of fused ones.
 import error
 import json { Json }
 import server/http { Created, Reply, Request, Response, SignedIn }
@@ -56,12 +56,33 @@ fn unverified() -> error.Error {
   error.conflict("A ruling has to cite two verified reports of its season.", code: "not_verified")
 }
 
+fn cannot_split() -> error.Error {
+  error.conflict(
+    "A split has to cite two reports of one part, from two places and not of one wolf.",
+    code: "cannot_split",
+  )
+}
+
 data NewRuling is Json { first_report: Text, second_report: Text, verdict: Verdict, reason: Note }
 
-fn NewRuling.is_supported(self, overview: Overview) -> Bool {
-  @verdict is :same
-    and overview is :open(survey)
-    and survey.would_support(@first_report, @second_report)
+fn NewRuling.would_hold(self, overview: Overview) -> Bool {
+  overview is :open(survey) and survey.would_hold(@first_report, @verdict, @second_report)
+}
+
+// Returns the countries that have to sign it, or refuses its two reports.
+fn NewRuling.checked_reach(self, overview: Overview) -> Reach {
+  first = overview.find(@first_report) else fail unverified()
+  second = overview.find(@second_report) else fail unverified()
+  if @verdict is not :split {
+    if not overview.neighbors(first).any(it => overview.find(it.id) == second) {
+      fail error.conflict("Those reports aren't in two neighboring groups.", code: "not_neighbors")
+    }
+  } else if overview is :open(survey) {  // A closed season has no parts to go by.
+    if not survey.uncut.can_split(@first_report, @second_report) { fail cannot_split() }
+    return survey.uncut.split_reach(@first_report, @second_report) else panic("both are verified")
+  }
+
+  overview.reach(first, @verdict, second)
 }
 
 // Making a ruling also signs it for the coordinator's own country.
@@ -69,24 +90,14 @@ fn make(caller: SignedIn<Text>, request: Request, season_id: Str, new: NewRuling
   prepared = surveying.prepare(caller, request, season_id)
 
   // This can take as long as the survey did, so it's done ahead of the change too.
-  was_supported = request.compute(() => new.is_supported(prepared.overview))
+  would_have_held = request.compute(() => new.would_hold(prepared.overview))
   database.write(request, caller, (state, tx) => {
     viewer = access.writer_for(state, tx)
     country = viewer.as_coordinator()
     overview = state.up_to_date(prepared)
-    first = overview.find(new.first_report) else fail unverified()
-    second = overview.find(new.second_report) else fail unverified()
-    if not overview.neighbors(first).any(it => overview.find(it.id) == second) {
-      fail error.conflict("Those reports aren't in two neighboring groups.", code: "not_neighbors")
-    }
-
-    reach = overview.reach(first, new.verdict, second)
+    reach = new.checked_reach(overview)
     viewer.check_has_say(reach)
-    is_supported = if state.is_current(prepared) {
-      was_supported
-    } else {
-      new.is_supported(overview)
-    }
+    holds = if state.is_current(prepared) { would_have_held } else { new.would_hold(overview) }
 
     NewRuling { first_report, second_report, verdict, reason } = new
     ruling = Ruling {
@@ -96,7 +107,7 @@ fn make(caller: SignedIn<Text>, request: Request, season_id: Str, new: NewRuling
 
     id = tx.new_id()
     state.add_ruling(season_id, id, ruling)
-    Created(view(viewer, id, ruling, ruling.holding().case(reach, is_supported))).respond()
+    Created(view(viewer, id, ruling, ruling.holding().case(reach, holds))).respond()
   })
 }
 

@@ -1,0 +1,194 @@
+// These tests split fused packs on the real server.
+import tasks
+import server/scenarios { Reply, kill, start }
+import ./main
+import ./people { Country }
+import ./samples { sample, trail }
+import ./scenes { Winter }
+
+with scenarios
+
+// Two packs, which the trail of a lone wolf links.
+data Chain { south: Text, south_mark: Text, link: Text, north: Text, north_mark: Text }
+
+fn with_chain(northern_country: Country, scene: fn(Winter, Chain)) {
+  scenarios.run(main.main, settings: scenes.settings, () => {
+    winter = scenes.open_winter()
+    scene(winter, Chain {
+      south: winter.found_at(60.0, trail(4)),
+      south_mark: winter.found_at(60.0, :scent_mark),
+      link: winter.found_at(60.07, trail(1)),
+      north: winter.found_at(60.15, trail(5), northern_country),
+      north_mark: winter.found_at(60.15, :scent_mark, northern_country),
+    })
+  })
+}
+
+fn split(winter: Winter, first: Str, second: Str) -> Reply {
+  winter.rule(winter.norway.coordinator, first, "split", second)
+}
+
+fn withdraw(winter: Winter, country: Country, id: Str) -> Reply {
+  winter.team(country).coordinator.delete("{winter.path}/rulings/{id}/signature")
+}
+
+// As in "201 in_force norway" or "409 cannot_split".
+fn outcome(made: Reply) -> Text {
+  if made.status() != 201 { return "{made.status()} {made.text_at("error")}" }
+  "201 {made.text_at("standing")} {made.text_at("reach")}"
+}
+
+// How many reports each pack has.
+fn pack_sizes(winter: Winter) -> List<Int> {
+  census = winter.census()
+  List.filled_by(census.int_at("count.total"), at => census.int_at("packs.{at}.evidence.size"))
+}
+
+test "a split makes two packs of one, while it's signed and its reports are verified" {
+  with_chain(:norway, (winter, chain) => {
+    expect pack_sizes(winter) == [5]
+    made = split(winter, chain.south, chain.north)
+    id = made.text_at("id")
+    expect outcome(made) == "201 in_force norway" and pack_sizes(winter) == [3, 2]
+    expect winter.pairs().json_at("pairs") == "[]"
+    for (ours, theirs) in [(chain.south, chain.north), (chain.north, chain.south)] {
+      page = winter.norway.coordinator.get("{winter.path}/groups/{ours}")
+      expect page.json_at("group.rulings") == "[\"{id}\"]"
+      expect page.text_at("neighbors.0.id") == theirs
+      expect page.json_at("neighbors.0.is_ruled_distinct") == "true"
+    }
+
+    _ = winter.review(winter.norway.officer, chain.north, "rejected")
+    expect winter.standing(id) == "lapsed" and pack_sizes(winter) == [4]
+    expect outcome(split(winter, chain.south, chain.north)) == "409 not_verified"
+    _ = winter.review(winter.norway.officer, chain.north, "verified")
+    expect winter.total() == 2
+
+    expect withdraw(winter, :norway, id).status() == 204
+    expect winter.standing(id) == "unsigned" and pack_sizes(winter) == [5]
+  })
+}
+
+test "a split mends a contradicted ruling, and a merger contradicts them both" {
+  with_chain(:norway, (winter, chain) => {
+    (officer, coordinator) = (winter.norway.officer, winter.norway.coordinator)
+    _ = winter.review(officer, chain.link, "rejected")
+    pending = winter.file_at(:norway, samples.place(60.07, 11.0), trail(1))
+    older = winter.rule(coordinator, chain.south, "distinct", chain.north).text_at("id")
+    expect winter.total() == 2
+    expect outcome(split(winter, chain.south, chain.north)) == "409 cannot_split"
+
+    _ = winter.review(officer, pending, "verified")
+    expect winter.standing(older) == "contradicted" and winter.total() == 0
+    ids = [older, split(winter, chain.south, chain.north).text_at("id")]
+    expect ids.all(id => winter.standing(id) == "in_force") and winter.total() == 2
+
+    merger = winter.rule(coordinator, chain.south_mark, "same", chain.north_mark)
+    expect outcome(merger) == "201 in_force norway"
+    expect ids.all(id => winter.standing(id) == "contradicted") and winter.total() == 0
+    expect outcome(split(winter, chain.south, chain.north)) == "201 contradicted norway"
+  })
+}
+
+test "a split keeps a wolf's samples together, and covers later reports" {
+  with_chain(:norway, (winter, chain) => {
+    (near, far) = (winter.found_at(60.01, sample("G1")), winter.found_at(60.12, sample("G1")))
+    for (first, second) in [
+      (near, far),
+      (chain.south, chain.south_mark),
+      (chain.link, chain.link),
+    ] {
+      expect outcome(split(winter, first, second)) == "409 cannot_split"
+    }
+
+    _ = split(winter, chain.south, chain.north)
+    expect pack_sizes(winter) == [5, 2]
+    _ = winter.found_at(60.1, :scent_mark)
+    expect pack_sizes(winter) == [5, 3]
+  })
+}
+
+test "two splits cut a part in three, and leave the outer two to be ruled on" {
+  with_chain(:norway, (winter, chain) => {
+    (last, _) = (winter.found_at(60.23, trail(3)), winter.found_at(60.23, :scent_mark))
+    id = split(winter, chain.south, chain.north).text_at("id")
+    _ = split(winter, chain.north, last)
+    census = winter.census()
+    expect census.int_at("packs.size") == 1 and census.int_at("unresolved.size") == 2
+    expect census.text_at("packs.0.id") == chain.north
+    expect winter.pairs().json_at("pairs")
+      == "[\{\"first_group\":\"{chain.south}\",\"second_group\":\"{last}\","
+        + `"reach":"norway","km":18,"shared_wolves":[],"rulings":[]}]`
+
+    _ = winter.rule(winter.norway.coordinator, chain.south, "distinct", last)
+    expect winter.total() == 3
+    _ = withdraw(winter, :norway, id)
+    expect pack_sizes(winter) == [5, 2]
+  })
+}
+
+test "it takes both countries to split a border pack" {
+  with_chain(:sweden, (winter, chain) => {
+    whole = `{"norway":0,"sweden":0,"border":1,"total":1}`
+    for team in [winter.norway, winter.sweden] { _ = winter.sign(team.coordinator, chain.south) }
+    made = split(winter, chain.south, chain.north)
+    expect outcome(made) == "201 unsigned border" and winter.census().json_at("count") == whole
+
+    expect winter.countersign(winter.sweden.coordinator, made.text_at("id")).status() == 200
+    expect winter.census().json_at("count") == `{"norway":1,"sweden":1,"border":0,"total":2}`
+
+    // Nor can Norway then move the line from its own side.
+    expect outcome(split(winter, chain.south, chain.link)) == "201 unsigned border"
+    expect pack_sizes(winter) == [3, 2]
+
+    _ = withdraw(winter, :sweden, made.text_at("id"))
+    expect winter.census().json_at("count") == whole
+  })
+}
+
+test "it takes both countries to split a group that both have ruled distinct" {
+  with_chain(:norway, (winter, chain) => {
+    (norway, sweden) = (winter.norway.coordinator, winter.sweden.coordinator)
+    expect outcome(winter.rule(sweden, chain.south, "split", chain.north)) == "403 other_country"
+
+    swedish = [trail(6), :scent_mark].map(sign => winter.found_at(60.35, sign, :sweden))
+    agreed = winter.rule(norway, chain.north, "distinct", swedish[0])
+    _ = winter.countersign(sweden, agreed.text_at("id"))
+    expect winter.total() == 2
+    made = split(winter, chain.south, chain.north)
+    expect outcome(made) == "201 unsigned border" and winter.total() == 2
+    _ = winter.countersign(sweden, made.text_at("id"))
+    expect winter.total() == 3
+  })
+}
+
+test "a closed season keeps its split" {
+  with_chain(:norway, (winter, chain) => {
+    id = split(winter, chain.south, chain.north).text_at("id")
+    winter.close()
+    kill()
+    start([])
+    expect winter.total() == 2 and winter.standing(id) == "in_force"
+    for refused in [
+      withdraw(winter, :norway, id),
+      winter.pairs(),
+      split(winter, chain.south, chain.north),
+    ] {
+      expect outcome(refused) == "409 season_closed"
+    }
+  })
+}
+
+test "a split that races a Swedish report doesn't cut the border group that this makes" {
+  with_chain(:norway, (winter, chain) => {
+    late = winter.file_at(:sweden, samples.place(60.2, 11.0), :scent_mark)
+    replies = simulate(only: [], () => tasks.map_index(2, i => {
+      if i == 0 { return split(winter, chain.south, chain.north) }
+      winter.review(winter.sweden.officer, late, "verified")
+    }))
+
+    expect outcome(replies[0]) is "201 in_force norway" | "201 unsigned border"
+    expect winter.standing(replies[0].text_at("id")) == "unsigned"
+    expect winter.census().int_at("unresolved.0.evidence.size") == 6
+  })
+}
