@@ -950,7 +950,11 @@ fn set_up_season(name: Str) -> Customer {
   id = winter.rule(norway.coordinator, west, "same", east).text_at("id")
   _ = winter.countersign(sweden.coordinator, id)
   _ = winter.sign(norway.coordinator, west)
-  _ = winter.rule(norway.coordinator, west, "split", winter.verified(:norway, 5, :scent_mark))
+  inland = winter.verified(:norway, -5, :scent_mark)
+  for verdict in ["split", "distinct"] {
+    _ = winter.rule(norway.coordinator, west, verdict, inland)
+  }
+
   _ = winter.consent(norway.coordinator, winter.revision())
   (stranger, _) = join("{name}-stranger")
   Customer {

@@ -1,8 +1,10 @@
 // A slow and plain census, written from README.md's rules. It shares no code with the real one.
 import ./census { Count, Obstacle }
+import ./location { Position }
 import ./people { Country, Reach }
 import ./report { Decision, Sign }
 import ./ruling { Case, Verdict }
+import ./samples
 import ./season { Criteria }
 
 // The land is flat here, and distances are in kilometers.
@@ -22,6 +24,26 @@ fn Find.is_within(self, km: Int, other: Find) -> Bool {
   (@east - other.east).pow(2) + (@north - other.north).pow(2) <= km * km
 }
 
+pub fn Find.position(self) -> Position {
+  latitude = samples.position(@north).latitude
+  Position { latitude, longitude: 12.0 + F64(@east) / (111.6 * latitude.to_radians().cos()) }
+}
+
+// Flat land would have ties between anchors that the real one doesn't, so this goes by the globe.
+fn Find.exact_km_to(self, other: Find) -> F64 {
+  (a, b) = (@position(), other.position())
+  ((a_out, a_up), (b_out, b_up)) = (on_meridian(a.latitude), on_meridian(b.latitude))
+  across = 2.0 * ((a.longitude - b.longitude).to_radians() / 2.0).sin()
+  ((a_out - b_out).powi(2) + (a_up - b_up).powi(2) + a_out * b_out * across.powi(2)).sqrt()
+}
+
+// How far a latitude is from the earth's axis, and from the plane of the equator.
+fn on_meridian(latitude: F64) -> (F64, F64) {
+  (to_equator, to_pole) = (6_378.137, 6_356.752_314)
+  angle = (to_pole / to_equator * latitude.to_radians().tan()).atan()
+  (to_equator * angle.cos(), to_pole * angle.sin())
+}
+
 fn Find.shares_wolf(self, other: Find) -> Bool { @sign is :sample(_) and @sign == other.sign }
 
 fn Find.is_linked(self, other: Find, criteria: Criteria) -> Bool {
@@ -31,6 +53,7 @@ fn Find.is_linked(self, other: Find, criteria: Criteria) -> Bool {
 
 // Puts the groups that have `a` and `b` together.
 fn join(edit groups: List<List<Int>>, a: Int, b: Int) {
+  if groups.any(group => group.has(a) and group.has(b)) { return }
   joined = groups.filter(group => group.has(a) or group.has(b)).flat_map(group => group).sorted()
   groups.retain(group => not group.has(a) and not group.has(b))
   groups.push(joined)
@@ -42,9 +65,13 @@ fn World.has_lapsed(self, decree: Decree) -> Bool {
 
 // Who has to sign a decree.
 fn World.concerned(self, decree: Decree, groups: [List<Int>]) -> Reach {
+  if decree.verdict is :split {
+    return @concerned(Decree { ..decree, verdict: :same }, @merged(@uncut_parts()))
+  }
+
   finds = groups.filter(it => it.has(decree.first) or it.has(decree.second)).flat_map(it => it)
   widens_agreement = decree.verdict is :same and @decrees.any(other => {
-    other.verdict is :distinct
+    other.verdict is :distinct | :split
       and other.signers == Country.all
       and not @has_lapsed(other)
       and (finds.has(other.first) or finds.has(other.second))
@@ -61,24 +88,48 @@ fn World.is_signed(self, decree: Decree, groups: [List<Int>]) -> Bool {
   }
 }
 
-// The groups that the criteria alone form.
-fn World.parts(self) -> List<List<Int>> {
+// The groups that the criteria form, if only finds with the same label can be linked.
+fn World.linked(self, labels: [Int?]) -> List<List<Int>> {
   var groups = List<List<Int>>()
   for a, find in @finds {
     if find.decision != :verified { continue }
     groups.push([a])
     for b in 0..a {
-      if @finds[b].decision == :verified and find.is_linked(@finds[b], @criteria) {
-        join(edit groups, a, b)
-      }
+      if @finds[b].decision != :verified or labels[a] != labels[b] { continue }
+      if find.is_linked(@finds[b], @criteria) { join(edit groups, a, b) }
     }
   }
 
   groups
 }
 
-pub fn World.groups(self) -> List<List<Int>> {
-  var groups = @parts()
+fn World.uncut_parts(self) -> List<List<Int>> { @linked(List.filled(@finds.size, none)) }
+
+pub fn World.can_split(self, a: Int, b: Int) -> Bool {
+  @uncut_parts().any(part => part.has(a) and part.has(b))
+    and not @finds[a].is_within(0, @finds[b])
+    and not @finds[a].shares_wolf(@finds[b])
+}
+
+// The parts once they've been cut.
+fn World.parts(self) -> List<List<Int>> {
+  uncut = @uncut_parts()
+  splits = @decrees.filter(it => it.verdict is :split and @is_signed(it, uncut))
+  @linked(List.filled_by(@finds.size, at => {
+    part = try uncut.first_where(it => it.has(at))
+    company = part.filter(it => it == at or @finds[it].shares_wolf(@finds[at]))
+    anchors = part.filter(it => splits.any(split => split.first == it or split.second == it))
+    anchors.min_by(anchor => {
+      distances = company.map(it => @finds[it].exact_km_to(@finds[anchor]))
+      (distances.sorted_by(it => it)[0], anchor)
+    })
+  }))
+}
+
+pub fn World.groups(self) -> List<List<Int>> { @merged(@parts()) }
+
+fn World.merged(self, take parts: List<List<Int>>) -> List<List<Int>> {
+  var groups = parts
 
   // One country's ruling is judged by the groups that both countries' rulings have made.
   for decree in @decrees.sorted_by(it => -it.signers.size) {
@@ -92,7 +143,7 @@ pub fn World.groups(self) -> List<List<Int>> {
 
 fn World.are_ruled_distinct(self, a: [Int], b: [Int], groups: [List<Int>]) -> Bool {
   @decrees.any(decree => {
-    decree.verdict is :distinct
+    decree.verdict is :distinct | :split
       and ((a.has(decree.first) and b.has(decree.second))
         or (b.has(decree.first) and a.has(decree.second)))
       and @is_signed(decree, groups)
@@ -203,7 +254,7 @@ fn World.case(self, decree: Decree, groups: [List<Int>]) -> Case {
   reach = @concerned(decree, groups)
   if not @is_signed(decree, groups) { return Case { standing: :unsigned, reach } }
   if @is_unsupported(decree, groups) { return Case { standing: :unsupported, reach } }
-  is_contradicted = decree.verdict is :distinct and sides.size == 1
+  is_contradicted = decree.verdict is :distinct | :split and sides.size == 1
   Case { standing: if is_contradicted { :contradicted } else { :in_force }, reach }
 }
 

@@ -1,6 +1,6 @@
 import random { Rng }
 import ./census { Entry, Neighbor, Obstacle }
-import ./location { Hidden, Position }
+import ./location { Hidden }
 import ./model { Chore, Decree, Find, Outcome, Summary, World }
 import ./pair { Pair }
 import ./ruling { Case, Standing, Verdict }
@@ -352,15 +352,23 @@ fn random_world(edit rng: Rng, criteria: Criteria) -> World {
     }
   })
 
-  decrees = List.filled_by(rng.below(10), _ => Decree {
+  decrees = List.filled_by(rng.below(14), _ => Decree {
     first: rng.below(finds.size),
     second: rng.below(finds.size),
-    verdict: if rng.below(2) == 0 { :same } else { :distinct },
+    verdict: Verdict.all[rng.below(3)],
     signers: random_signers(edit rng),
   })
 
-  // Both countries have also signed for each group with one find more, and with one fewer.
+  // Few of those are one country's split of its own part, so here are some that are more often.
   var world = World { criteria, finds, decrees, signers: Map() }
+  for _ in 0..rng.below(8) {
+    (first, second) = (rng.below(finds.size), rng.below(finds.size))
+    if world.can_split(first, second) {
+      world.decrees.push(Decree { first, second, verdict: :split, signers: [finds[first].country] })
+    }
+  }
+
+  // Both countries have also signed for each group with one find more, and with one fewer.
   for group in world.groups() {
     world.signers[group + [finds.size]] = Country.all
     world.signers[group[..group.size - 1]] = Country.all
@@ -368,6 +376,10 @@ fn random_world(edit rng: Rng, criteria: Criteria) -> World {
   }
 
   world
+}
+
+fn World.without_splits(self) -> World {
+  World { ..self, decrees: @decrees.filter(it => it.verdict is not :split) }
 }
 
 fn stored(world: World) -> State {
@@ -378,9 +390,7 @@ fn stored(world: World) -> State {
 
   for at, find in world.finds {
     var report = samples.report(find.country, find.north, find.sign, find.day)
-    latitude = samples.position(find.north).latitude
-    longitude = 12.0 + F64(find.east) / (111.6 * latitude.to_radians().cos())
-    report.observation.position = Hidden(Position { latitude, longitude })
+    report.observation.position = Hidden(find.position())
     if find.decision is some(decision) { report = samples.reviewed(report, decision) }
     state.reports.insert(("winter", at.zero_pad(2)), report)
   }
@@ -453,7 +463,7 @@ fn real_outcome(world: World) -> Outcome {
 test "the census agrees with a plain model" {
   set_time_limit(5m)
   varies_criteria = each(false, true)
-  var rng = random.new(1), border_packs = 0, separated_packs = 0
+  var rng = random.new(1), border_packs = 0, separated_packs = 0, cut_worlds = 0
   var obstacles = Set<Obstacle>(), standings = Set<Standing>()
   for _ in 0..10_000 {
     criteria = if varies_criteria { random_criteria(edit rng) } else { samples.criteria }
@@ -466,12 +476,13 @@ test "the census agrees with a plain model" {
       separated_packs += 1
     }
 
+    if world.groups() != world.without_splits().groups() { cut_worlds += 1 }
     obstacles.extend(found.unresolved.flat_map(group => group.obstacles))
     standings.extend(found.cases.map(case => case.standing))
   }
 
   // The worlds really do reach the cases that matter most.
-  expect border_packs >= 50 and separated_packs >= 50
+  expect border_packs >= 50 and separated_packs >= 50 and cut_worlds >= 1_000
   expect obstacles.size == Obstacle.all.size and standings.size == Standing.all.size
 }
 
@@ -524,12 +535,14 @@ test "a closed season reads for good as it did just before it closed" {
 
     expect pages(later, world) == at_closing
 
-    // Earlier versions kept no minutes, and had no unsupported rulings.
-    if at_closing.1.any(case => case?.standing == :unsupported) { continue }
-    state.count_strays_as_before()
-    as_counted = pages(state, world)
-    state.minutes.remove("winter")
-    expect pages(state, world) == as_counted
+    // Earlier versions kept no minutes, and had no splits or unsupported rulings.
+    var earlier = stored(world.without_splits())
+    for country in Country.all { earlier.consent(country) }
+    earlier.count_strays_as_before()
+    as_counted = pages(earlier, world)
+    if as_counted.1.any(case => case?.standing == :unsupported) { continue }
+    earlier.minutes.remove("winter")
+    expect pages(earlier, world) == as_counted
   }
 }
 
@@ -602,4 +615,79 @@ test "what's settled across the border doesn't depend on any ruling of one count
     agreed = World { ..world, decrees: world.decrees.filter(it => it.signers == Country.all) }
     expect border_verdicts(world) == border_verdicts(agreed)
   }
+}
+
+// ## Splits
+
+test "a new split is refused as in the model, or comes to what was foreseen" {
+  set_time_limit(5m)
+  var rng = random.new(6), standings = Set<Standing>()
+  for _ in 0..5_000 {
+    world = random_world(edit rng, samples.criteria)
+    var state = stored(world)
+    survey = state.survey("winter")
+    (first, second) = (rng.below(world.finds.size), rng.below(world.finds.size))
+    (a, b) = (first.zero_pad(2), second.zero_pad(2))
+    expect survey.uncut.can_split(a, b) == world.can_split(first, second)
+    if not world.can_split(first, second) { continue }
+
+    split = samples.ruling(a, :split, b, [world.finds[first].country])
+    reach = survey.uncut.split_reach(a, b) else panic("both are verified")
+    foreseen = split.holding().case(reach, survey.would_hold(a, :split, b))
+    state.add_ruling("winter", "new", split)
+    expect state.survey("winter").case("new") == foreseen
+    standings.add(foreseen.standing)
+  }
+
+  expect standings == Set.of([Standing.in_force, :unsigned, :contradicted])
+}
+
+test "no split parts two linked samples of one wolf" {
+  set_time_limit(5m)
+  var rng = random.new(7)
+  for _ in 0..5_000 {
+    criteria = random_criteria(edit rng)
+    state = stored(random_world(edit rng, criteria))
+    (survey, sampled) =
+      (state.survey("winter"), state.evidence("winter").filter(it => it.sign is :sample(_)))
+    for a in sampled {
+      for b in sampled.filter(it => it.sign == a.sign) {
+        days = (a.observed_on.day_number() - b.observed_on.day_number()).abs()
+        if a.point.is_within(criteria.same_wolf_km, b.point)
+            or (a.point.is_within(criteria.link_km, b.point) and days <= criteria.link_days) {
+          expect survey.find(a.id) == survey.find(b.id)
+        }
+      }
+    }
+  }
+}
+
+// The finds of each group that's in both countries, or that both have ruled distinct from another.
+fn shared_concerns(world: World) -> List<List<Int>> {
+  census = stored(world).census("winter")
+  entries = (census.packs + census.unresolved).filter(entry => {
+    decrees = entry.rulings.map(id => world.decrees[number(id)])
+    entry.reach is :border
+      or decrees.any(it => it.verdict is not :same and it.signers == Country.all)
+  })
+
+  entries.map(entry => entry.evidence.map(item => number(item.id))).sorted()
+}
+
+test "no split by one country alone changes a border group, or one that both have ruled distinct" {
+  set_time_limit(5m)
+  var rng = random.new(8), cuts_beside_one = 0
+  for _ in 0..10_000 {
+    world = random_world(edit rng, samples.criteria)
+    concerns = shared_concerns(world)
+    for at, decree in world.decrees {
+      if decree.verdict is not :split or decree.signers.size != 1 { continue }
+      var without = copy world
+      _ = without.decrees.remove(at)
+      expect shared_concerns(without) == concerns
+      if not concerns.is_empty() and without.groups() != world.groups() { cuts_beside_one += 1 }
+    }
+  }
+
+  expect cuts_beside_one >= 50
 }

@@ -123,6 +123,18 @@ test "a ruling needs the other country once a group has spread there" {
   expect dossier.count().total == 0 and dossier.standing("0") == :unsigned
 }
 
+test "a split's reports stay anchors when they're no longer in one part" {
+  var dossier = row_of_packs([])
+  for (id, km) in [("a", 0), ("b", 20), ("c", 28), ("d", 50)] {
+    dossier.add(id, :norway, km, :scent_mark)
+  }
+
+  dossier.rule("a", :split, "b", [:norway])
+  expect Survey(dossier).census().unresolved.map(entry => entry.id) == ["a", "b", "d"]
+  dossier.rule("c", :split, "d", [:norway])
+  expect Survey(dossier).census().unresolved.map(entry => entry.id) == ["a", "b", "c", "d"]
+}
+
 test "a ruling lapses with a report that it cites" {
   var dossier = row_of_packs([:norway, :norway])
   dossier.rule("a", each(Verdict.all), "no longer verified", [:norway])
