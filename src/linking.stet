@@ -21,6 +21,8 @@ pub fn clusters(evidence: [Evidence], criteria: Criteria) -> List<List<Int>> {
   // Each report is in exactly one cluster.
   claim is_permutation(result.flat_map(cluster => cluster), range_list(0, evidence.size))
 
+  // These are read for every pair that's compared, so they're packed tightly to stay in the cache.
+  points = evidence.map(item => item.point)
   days = evidence.map(item => Int(item.observed_on.day_number()))
   periods = days.map(day => day.floor_div(criteria.link_days + 1))
 
@@ -49,13 +51,13 @@ pub fn clusters(evidence: [Evidence], criteria: Criteria) -> List<List<Int>> {
       }
 
       cluster.push(at)
-      point = evidence[at].point
+      point = points[at]
       for cell in point.cell(criteria.link_km).surroundings() {
         for period in periods[at] - 1..=periods[at] + 1 {
           edit waiting = by_place.get((cell, period)) else continue
           search.add_linked(edit waiting, other => {
             (days[at] - days[other]).abs() <= criteria.link_days
-              and point.is_within(criteria.link_km, evidence[other].point)
+              and point.is_within(criteria.link_km, points[other])
           })
         }
       }
@@ -64,7 +66,7 @@ pub fn clusters(evidence: [Evidence], criteria: Criteria) -> List<List<Int>> {
       edit samples = by_wolf.get(wolf) else panic("every sample was listed")
       search.add_linked(
         edit samples,
-        other => point.is_within(criteria.same_wolf_km, evidence[other].point),
+        other => point.is_within(criteria.same_wolf_km, points[other]),
       )
     }
 
