@@ -1,4 +1,5 @@
 // Cuts a part between its anchors, which are the reports that signed splits cite.
+import ./division
 import ./evidence { Evidence }
 import ./linking
 import ./location { Pin }
@@ -18,6 +19,19 @@ fn nearest(item: Evidence, anchors: [Pin]) -> (Int, Int) {
 
 // The reports that go to each anchor.
 fn shares(part: [Evidence], anchors: [Pin]) -> List<List<Evidence>> {
+  claim is_permutation(result.flat_map(share => share), part)
+
+  // No two shares have samples of one wolf.
+  claim every i, ours in result {
+    every j, theirs in result {
+      every a in ours {
+        every b in theirs {
+          if a.sign is :sample(_) and a.sign == b.sign { i == j }
+        }
+      }
+    }
+  }
+
   var by_wolf = Map<Text, (Int, Int)>()
   for item in part {
     wolf = item.wolf() else continue
@@ -26,10 +40,31 @@ fn shares(part: [Evidence], anchors: [Pin]) -> List<List<Evidence>> {
     if own < best { best = own }
   }
 
-  by_anchor = part.group_by(item => match item.wolf() {
-    some(wolf) => (by_wolf.get(wolf) else panic("every wolf was listed")).1
-    none => nearest(item, anchors).1
-  })
+  var by_anchor = Map<Int, List<Evidence>>()
+  for done, item in part {
+    invariant every it: Evidence {
+      by_anchor.values().sum(share => share.count_of(it)) == part[..done].count_of(it)
+    }
+
+    invariant every anchor, share in by_anchor {
+      every it in share {
+        if it.sign is :sample(sample) { by_wolf.get(sample.wolf) is some((_, at)) and at == anchor }
+      }
+    }
+
+    (_, anchor) = match item.wolf() {
+      some(wolf) => by_wolf.get(wolf) else panic("every wolf was listed")
+      none => nearest(item, anchors)
+    }
+
+    by_anchor.get_or_insert(anchor, []).push(item)
+  }
+
+  prove every it: Evidence {
+    by_anchor.values().flat_map(share => share).count_of(it) == part.count_of(it)
+  } by {
+    division.counts_add_up(by_anchor.values(), it)
+  }
 
   by_anchor.values()
 }
@@ -37,7 +72,17 @@ fn shares(part: [Evidence], anchors: [Pin]) -> List<List<Evidence>> {
 // Returns the parts that this one becomes. Its reports have to be in the order that they were
 // filed, and each piece then starts with its earliest.
 pub fn pieces(part: [Evidence], anchor_ids: Set<Text>, criteria: Criteria) -> List<List<Evidence>> {
+  claim is_permutation(result.flat_map(piece => piece), part)
+
   anchors = part.filter(item => anchor_ids.has(item.id)).map(item => item.pin)
   if anchors.size < 2 { return [part] }
-  shares(part, anchors).flat_map(share => linking.parts(share, criteria))
+  divided = shares(part, anchors)
+  var found = List<List<Evidence>>()
+  for done, share in divided {
+    invariant is_permutation(found.flat_map(it => it), divided[..done].flat_map(it => it))
+
+    found.append(linking.parts(share, criteria))
+  }
+
+  found
 }

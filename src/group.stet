@@ -30,13 +30,28 @@ pub fn Group.reach(self) -> Reach {
   if in_norway and in_sweden { :border } else if in_norway { :norway } else { :sweden }
 }
 
+// How many different wolves these reports identify.
+spec fn count_identified(evidence: [Evidence]) -> Int {
+  last = evidence.last() else return 0
+  earlier = evidence[..evidence.size - 1]
+  is_new = last.sign is :sample(_) and not earlier.any(item => item.sign == last.sign)
+  count_identified(earlier) + if is_new { 1 } else { 0 }
+}
+
 pub fn Group.identified_wolves(self) -> Set<Text> {
+  claim result.size == count_identified(@evidence)
   claim every wolf: Text {
     result.has(wolf) == @evidence.any(item => item.sign is :sample(it) and it.wolf == wolf)
   }
 
   var wolves = Set<Text>()
-  for item in @evidence {
+  for done, item in @evidence {
+    invariant wolves.size == count_identified(@evidence[..done])
+    invariant every wolf: Text {
+      wolves.has(wolf)
+        == @evidence[..done].any(seen => seen.sign is :sample(it) and it.wolf == wolf)
+    }
+
     if item.wolf() is some(wolf) { wolves.add(wolf) }
   }
 
@@ -65,8 +80,11 @@ pub fn Group.wolves(self) -> Int {
 pub fn Group.scent_marks(self) -> Int { @evidence.count(item => item.sign is :scent_mark) }
 
 // Whether it has too few wolves or too few scent marks to be a pack.
-pub fn Group.is_weak(self, criteria: Criteria) -> Bool {
-  @wolves() < criteria.min_wolves or @scent_marks() < criteria.min_scent_marks
+pub spec fn Group.is_weak(self, criteria: Criteria) -> Bool {
+  has_enough_wolves = count_identified(@evidence) >= criteria.min_wolves
+    or @evidence.any(item => item.sign is :snow_trail(it) and it.wolves >= criteria.min_wolves)
+  not has_enough_wolves
+    or @evidence.count(item => item.sign is :scent_mark) < criteria.min_scent_marks
 }
 
 pub fn Group.km_to(self, other: Group) -> Int {

@@ -38,6 +38,11 @@ fn case_of(
     (result.standing is :in_force | :contradicted) == division.upholds(made)
   }
 
+  claim if made.verdict is :split {
+    (result.standing is :in_force | :contradicted)
+      == (uncut.upholds_split(made) and division.upholds(made))
+  }
+
   claim every rulings: List<(Text, Holding)> {
     if made.verdict is :same
         and every at: Int { set_apart.has(at) == division.is_set_apart(at, rulings) } {
@@ -47,7 +52,7 @@ fn case_of(
 
   claim (result.standing is :contradicted)
     == (division.upholds(made)
-      and made.verdict is :distinct
+      and (made.verdict is :distinct or uncut.upholds_split(made))
       and division.are_together(made.first_report, made.second_report))
 
   claim if result.standing is :in_force | :unsupported {
@@ -109,21 +114,32 @@ fn support_in(division: Division, parts: Division, criteria: Criteria) -> Suppor
 }
 
 // Whether a ruling that's signed by every country concerned calls these groups distinct.
-spec fn are_ruled_distinct(division: Division, rulings: [(Text, Holding)], a: Int, b: Int) -> Bool {
-  any (_, made) in rulings { separates(made, division, a, b) }
+spec fn are_ruled_distinct(
+  uncut: Uncut,
+  division: Division,
+  rulings: [(Text, Holding)],
+  a: Int,
+  b: Int,
+) -> Bool {
+  any (_, made) in rulings { separates(made, uncut, division, a, b) }
 }
 
-spec fn separates(made: Holding, division: Division, a: Int, b: Int) -> Bool {
-  made.verdict is :distinct
+spec fn separates(made: Holding, uncut: Uncut, division: Division, a: Int, b: Int) -> Bool {
+  (made.verdict is :distinct or uncut.upholds_split(made))
     and division.upholds(made)
     and division.sides(made) is some((first, second))
     and ((first == a and second == b) or (first == b and second == a))
 }
 
-spec fn follows_rulings(ruled: [Ruled], division: Division, rulings: [(Text, Holding)]) -> Bool {
+spec fn follows_rulings(
+  ruled: [Ruled],
+  uncut: Uncut,
+  division: Division,
+  rulings: [(Text, Holding)],
+) -> Bool {
   ruled.size == division.groups.size and every a, group in ruled {
     every b: Int {
-      group.is_apart(a, b) == are_ruled_distinct(division, rulings, a, b)
+      group.is_apart(a, b) == are_ruled_distinct(uncut, division, rulings, a, b)
     }
   }
 }
@@ -148,7 +164,7 @@ fn note_ruling(
   support: Support,
 ) -> Case {
   claim result == case_of(made, uncut, division, set_apart, support)
-  claim notes(old ruled, ruled, made, division)
+  claim notes(old ruled, ruled, made, uncut, division)
 
   case = case_of(made, uncut, division, set_apart, support)
   (first, second) = division.sides(made) else return case
@@ -170,12 +186,14 @@ fn note_ruling(
 
 pub fn Survey.new(dossier: Dossier) -> Survey {
   claim is_permutation(result.division.evidence(), dossier.evidence)
+  claim identical(result.uncut, Uncut(linked(dossier.evidence, dossier.criteria), dossier.rulings))
   claim identical(
     result.division,
-    linked(dossier.evidence, dossier.criteria).merged(dossier.rulings),
+    result.uncut.cut(result.uncut.anchors(dossier.rulings), dossier.criteria)
+      .merged(dossier.rulings),
   )
   claim result.criteria == dossier.criteria
-  claim follows_rulings(result.ruled, result.division, dossier.rulings)
+  claim follows_rulings(result.ruled, result.uncut, result.division, dossier.rulings)
   claim every fingerprint, signed in result.pack_signatures {
     dossier.pack_signatures.has((fingerprint, signed))
   }
@@ -188,11 +206,11 @@ pub fn Survey.new(dossier: Dossier) -> Survey {
   set_apart = division.set_apart(rulings)
   var cases = Map<Text, Case>(), ruled = List.filled(division.groups.size, Ruled {})
   for done, (id, made) in rulings {
-    invariant follows_rulings(ruled, division, rulings[..done])
+    invariant follows_rulings(ruled, uncut, division, rulings[..done])
 
     spec earlier = ruled
     cases[id] = note_ruling(edit ruled, id, made, uncut, division, set_apart, support)
-    proof follows_one_more(earlier, ruled, division, rulings, done)
+    proof follows_one_more(earlier, ruled, uncut, division, rulings, done)
   }
 
   neighborhood = Neighborhood(division.groups, criteria)
@@ -392,14 +410,15 @@ pub fn Dossier.census(self) -> Census {
 
   // One pack isn't counted as two, such as one in each country. A group counts only if a signed
   // ruling separates it from each neighbor that needs one, and none divides it.
+  spec uncut = Survey(self).uncut
   spec division = Survey(self).division
   claim every pack in result.packs {
     any at, group in division.groups {
       shows(pack, group)
-        and not are_ruled_distinct(division, @rulings, at, at)
+        and not are_ruled_distinct(uncut, division, @rulings, at, at)
         and every other, neighbor in division.groups {
           if other != at and need_ruling(group, neighbor, @criteria) {
-            are_ruled_distinct(division, @rulings, at, other)
+            are_ruled_distinct(uncut, division, @rulings, at, other)
           }
         }
     }

@@ -9,7 +9,21 @@ import ./season { Criteria }
 
 pub type Uncut { pub readonly parts: Division, pub readonly merged: Division, set_apart: Set<Int> }
 
+// Whether this is a split that has all the signatures that it needs, and hasn't lapsed.
+pub spec fn Uncut.upholds_split(self, made: Holding) -> Bool {
+  made.verdict is :split
+    and @split_reach(made.first_report, made.second_report) is some(reach)
+    and made.is_signed_for(reach)
+}
+
 pub fn Uncut.new(take parts: Division, rulings: [(Text, Holding)]) -> Uncut {
+  claim identical(result.parts, old parts) and identical(result.merged, (old parts).merged(rulings))
+  claim every made: Holding {
+    result.upholds_split(made)
+      == (made.verdict is :split
+        and result.merged.upholds_merger(Holding { ..made, verdict: :same }, rulings))
+  }
+
   merged = parts.merged(rulings)
   Uncut { set_apart: merged.set_apart(rulings), parts, merged }
 }
@@ -27,10 +41,19 @@ pub fn Uncut.split_reach(self, first_report: Str, second_report: Str) -> Reach? 
   @merged.reach(try @merged.find(first_report), :same, try @merged.find(second_report), @set_apart)
 }
 
-// The reports that are cited by a split with all the signatures that it needs.
+spec fn Uncut.is_anchor(self, id: Str, rulings: [(Text, Holding)]) -> Bool {
+  any (_, made) in rulings {
+    @upholds_split(made) and (made.first_report == id or made.second_report == id)
+  }
+}
+
 pub fn Uncut.anchors(self, rulings: [(Text, Holding)]) -> Set<Text> {
+  claim every id: Text { result.has(id) == @is_anchor(id, rulings) }
+
   var ids = Set<Text>()
-  for (_, made) in rulings {
+  for done, (_, made) in rulings {
+    invariant every id: Text { ids.has(id) == @is_anchor(id, rulings[..done]) }
+
     if made.verdict is not :split { continue }
     reach = @split_reach(made.first_report, made.second_report) else continue
     if not made.is_signed_for(reach) { continue }
@@ -43,8 +66,29 @@ pub fn Uncut.anchors(self, rulings: [(Text, Holding)]) -> Set<Text> {
 
 // The parts that are left once each has been cut between its anchors, in the order of their ids.
 pub fn Uncut.cut(self, anchors: Set<Text>, criteria: Criteria) -> Division {
+  claim is_permutation(result.evidence(), @parts.evidence())
+
   if anchors.is_empty() { return @parts }
-  var pieces = @parts.groups.flat_map(part => cutting.pieces(part.evidence, anchors, criteria))
+  var pieces = List<List<Evidence>>()
+  for done, part in @parts.groups {
+    invariant is_permutation(
+      pieces.flat_map(it => it),
+      @parts.groups[..done].flat_map(it => it.evidence),
+    )
+
+    pieces.append(cutting.pieces(part.evidence, anchors, criteria))
+  }
+
+  spec unsorted = pieces
   pieces.sort_by(piece => piece[0].id[..])
+  prove every item: Evidence {
+    pieces.flat_map(it => it).count_of(item) == unsorted.flat_map(it => it).count_of(item)
+  } by {
+    division.counts_add_up(pieces, item)
+    division.counts_add_up(unsorted, item)
+    permutation_sum(pieces, unsorted, piece => piece.count_of(item))
+  }
+
+  proof permutation_distinct(pieces.flat_map(it => it), @parts.evidence(), item => item.id)
   Division(pieces)
 }

@@ -1,7 +1,7 @@
 // Lemmas for the claims in division.stet.
 part of division
 
-proof fn counts_add_up(parts: [List<Evidence>], item: Evidence) {
+pub proof fn counts_add_up(parts: [List<Evidence>], item: Evidence) {
   claim parts.flat_map(part => part).count_of(item) == parts.sum(part => part.count_of(item))
 }
 

@@ -65,7 +65,7 @@ spec fn Neighborhood.lists(self, at: Int, group: Group) -> Bool {
 // Whether it was made from these groups.
 pub spec fn Neighborhood.covers(self, groups: [Group], criteria: Criteria) -> Bool {
   @km == criteria.neighbor_km and @ranges.size == groups.size and every at, group in groups {
-    @lists(at, group) and @ranges[at].profile == Profile.of(group, criteria)
+    @lists(at, group) and @ranges[at].profile.describes(group, criteria)
   }
 }
 

@@ -12,10 +12,16 @@ proof fn exhibits_in_order(candidates: [Candidate], groups: [Group]) {
   }
 }
 
-spec fn notes(earlier: [Ruled], later: [Ruled], made: Holding, division: Division) -> Bool {
+spec fn notes(
+  earlier: [Ruled],
+  later: [Ruled],
+  made: Holding,
+  uncut: Uncut,
+  division: Division,
+) -> Bool {
   later.size == earlier.size and every a, group in later {
     every b: Int {
-      group.is_apart(a, b) == (earlier[a].is_apart(a, b) or separates(made, division, a, b))
+      group.is_apart(a, b) == (earlier[a].is_apart(a, b) or separates(made, uncut, division, a, b))
     }
   }
 }
@@ -23,13 +29,14 @@ spec fn notes(earlier: [Ruled], later: [Ruled], made: Holding, division: Divisio
 proof fn follows_one_more(
   earlier: [Ruled],
   later: [Ruled],
+  uncut: Uncut,
   division: Division,
   rulings: [(Text, Holding)],
   done: Int,
 ) {
-  require 0 <= done < rulings.size, follows_rulings(earlier, division, rulings[..done])
-  require notes(earlier, later, rulings[done].1, division)
-  claim follows_rulings(later, division, rulings[..done + 1])
+  require 0 <= done < rulings.size, follows_rulings(earlier, uncut, division, rulings[..done])
+  require notes(earlier, later, rulings[done].1, uncut, division)
+  claim follows_rulings(later, uncut, division, rulings[..done + 1])
 }
 
 proof fn subset_is_no_larger(part: Set<Int>, whole: Set<Int>) {
