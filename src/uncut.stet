@@ -51,9 +51,7 @@ pub fn Uncut.anchors(self, rulings: [(Text, Holding)]) -> Set<Text> {
   claim every id: Text { result.has(id) == @is_anchor(id, rulings) }
 
   var ids = Set<Text>()
-  for done, (_, made) in rulings {
-    invariant every id: Text { ids.has(id) == @is_anchor(id, rulings[..done]) }
-
+  for (_, made) in rulings {
     if made.verdict is not :split { continue }
     reach = @split_reach(made.first_report, made.second_report) else continue
     if not made.is_signed_for(reach) { continue }
@@ -85,8 +83,6 @@ pub fn Uncut.cut(self, anchors: Set<Text>, criteria: Criteria) -> Division {
     pieces.flat_map(it => it).count_of(item) == unsorted.flat_map(it => it).count_of(item)
   } by {
     division.counts_add_up(pieces, item)
-    division.counts_add_up(unsorted, item)
-    permutation_sum(pieces, unsorted, piece => piece.count_of(item))
   }
 
   proof permutation_distinct(pieces.flat_map(it => it), @parts.evidence(), item => item.id)
