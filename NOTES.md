@@ -43,6 +43,8 @@ SPEC.md is silent on these. Each has the answer that the service uses until the 
   both are weak, or if one is, they share no wolf and all their reports are from one country.
 - Coordinators can list the pairs that still need a ruling, until the season closes. A page goes on after the
   last pair of the one before, and a `from` that isn't one of that list's gives the first page, as for rulings.
+- Both countries' `distinct` ruling can put one country's merger or split out of force, and so give groups other
+  ids. If a ruling enters or leaves that state between pages, the list starts over, so that it skips no pair.
 - Distances, including a pair's `km`, go by the straight line. At 1,000 km that's 1 km less than over the ground.
 - A signed split makes anchors of its two reports, and each report of a part goes to the part's nearest anchor.
   Ties, and whether two reports are at the same position, are judged to the millimeter.

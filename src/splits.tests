@@ -162,6 +162,23 @@ test "it takes both countries to split a group that both have ruled distinct" {
   })
 }
 
+test "no pair is skipped when a ruling between pages puts a split out of force" {
+  with_chain(:norway, (winter, chain) => {
+    strays = [60.35, 59.8].map(latitude => winter.found_at(latitude, :scent_mark, :sweden))
+    id = split(winter, chain.south, chain.north).text_at("id")
+    first = winter.pairs("?limit=1")
+    expect first.text_at("pairs.0.second_group") == strays[1]
+
+    agreed = winter.rule(winter.norway.coordinator, chain.south, "distinct", strays[1])
+    _ = winter.countersign(winter.sweden.coordinator, agreed.text_at("id"))
+    expect winter.standing(id) == "unsigned"
+
+    // The northern pair now has the southern group's id, and so comes before the first page's.
+    second = winter.pairs("?limit=1&from={first.text_at("next")}")
+    expect second.int_at("pairs.size") == 1 and second.text_at("pairs.0.second_group") == strays[0]
+  })
+}
+
 test "a closed season keeps its split" {
   with_chain(:norway, (winter, chain) => {
     id = split(winter, chain.south, chain.north).text_at("id")

@@ -691,3 +691,25 @@ test "no split by one country alone changes a border group, or one that both hav
 
   expect cuts_beside_one >= 50
 }
+
+// The list of pairs relies on this to skip none.
+test "a `distinct` ruling changes the groups only if it suspends an earlier ruling" {
+  set_time_limit(5m)
+  var rng = random.new(9), regrouped = 0
+  for _ in 0..5_000 {
+    var state = stored(random_world(edit rng, samples.criteria))
+    before = state.survey("winter")
+    pairs = before.pairs(("", ""), Int.max_value())
+    pair = rng.choice(pairs) else continue
+    ruling =
+      samples.ruling(pair.first_group, :distinct, pair.second_group, random_signers(edit rng))
+    state.add_ruling("winter", "new", ruling)
+    after = state.survey("winter")
+    if after.division.groups == before.division.groups { continue }
+    regrouped += 1
+    count = before.ruling_count()
+    expect after.suspended_rulings(count) != before.suspended_rulings(count)
+  }
+
+  expect regrouped >= 50
+}

@@ -356,6 +356,18 @@ fn Survey.unsigned_rulings(self) -> Map<(Int, Int), List<Text>> {
   found
 }
 
+pub fn Survey.ruling_count(self) -> Size { @rulings.size }
+
+// Of the first `count` rulings, the mergers and splits that await a country which their groups
+// aren't in. A `distinct` ruling can change the groups only by adding to these.
+pub fn Survey.suspended_rulings(self, count: Size) -> List<Text> {
+  @rulings.first_items(count).filter_map(((id, made)) => {
+    if made.verdict is :distinct or @case(id)?.standing != :unsigned { return none }
+    (first, second) = @division.sides(made) else panic("it hasn't lapsed")
+    if made.is_signed_for(@reach(first, :distinct, second)) { id } else { none }
+  })
+}
+
 // The first `limit` of the pairs that await a ruling and whose ids come after these, in order.
 pub fn Survey.pairs(self, after: (Str, Str), limit: Int) -> List<Pair> {
   require limit >= 1

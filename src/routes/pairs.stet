@@ -3,8 +3,10 @@ import json { Json }
 import server/http { Request, SignedIn }
 import server/verbs { Verbs }
 import /src/access
+import /src/group { fingerprint_of }
 import /src/pair { Pair }
 import /src/state { database }
+import /src/survey { Survey }
 import ./paging { PageSize }
 
 pub fn add_routes(edit router: http.Router<Text>) {
@@ -12,16 +14,23 @@ pub fn add_routes(edit router: http.Router<Text>) {
 }
 
 // A cursor names a page's last pair, and not its place in the list, which shrinks with each ruling.
-fn cursor_for(season_id: Str, last: Pair) -> Text {
-  "{season_id}.{last.first_group}.{last.second_group}"
+fn cursor_for(season_id: Str, survey: Survey, last: Pair) -> Text {
+  rulings = survey.ruling_count()
+  "{last.first_group}.{last.second_group}.{rulings}.{stamp(season_id, survey, rulings)}"
 }
 
-// Returns that pair's ids. Anything but a cursor of this season comes before every pair.
-fn read_cursor(season_id: Str, cursor: Str) -> (Str, Str) {
-  match cursor.split('.').list() {
-    [season, first, second] if season == season_id => (first, second)
-    else => ("", "")
-  }
+// Both countries' `distinct` ruling can put one country's merger or split out of force. Groups then
+// get other ids, and pairs move behind the cursor. So that changes the stamp, and the list
+// restarts.
+fn stamp(season_id: Str, survey: Survey, rulings: Size) -> Text {
+  fingerprint_of(survey.suspended_rulings(rulings) + [season_id])
+}
+
+// Returns the last pair's ids, or none unless the list can go on from there.
+fn read_cursor(season_id: Str, survey: Survey, cursor: Str) -> (Str, Str)? {
+  [first, second, count, stamped] = cursor.split('.').list() else return none
+  rulings = try Size.of(try count.to_int())
+  if stamped == stamp(season_id, survey, rulings) { (first, second) } else { none }
 }
 
 data Wanted is http.Query { from: Text = "", limit: PageSize = 50 }
@@ -33,11 +42,13 @@ fn list(caller: SignedIn<Text>, request: Request, season_id: Str, wanted: Wanted
   database.read(request, state => {
     _ = access.viewer_for(state, caller).as_coordinator()
     overview = state.overview(season_id)
+    survey = overview.open_survey()
+    after = read_cursor(season_id, survey, wanted.from) else ("", "")
 
     // One pair more than was asked for shows that there's another page.
-    var pairs = overview.open_survey().pairs(read_cursor(season_id, wanted.from), wanted.limit + 1)
+    var pairs = survey.pairs(after, wanted.limit + 1)
     if pairs.size <= wanted.limit { return PairPage { pairs, next: none } }
     pairs.truncate(wanted.limit)
-    PairPage { next: cursor_for(season_id, pairs[wanted.limit - 1]), pairs }
+    PairPage { next: cursor_for(season_id, survey, pairs[wanted.limit - 1]), pairs }
   })
 }
