@@ -950,9 +950,8 @@ fn set_up_season(name: Str) -> Customer {
   id = winter.rule(norway.coordinator, west, "same", east).text_at("id")
   _ = winter.countersign(sweden.coordinator, id)
   _ = winter.sign(norway.coordinator, west)
-  inland = winter.verified(:norway, -5, :scent_mark)
-  for verdict in ["split", "distinct"] {
-    _ = winter.rule(norway.coordinator, west, verdict, inland)
+  for (verdict, km) in [("split", -5), ("distinct", -25)] {
+    _ = winter.rule(norway.coordinator, west, verdict, winter.verified(:norway, km, :scent_mark))
   }
 
   _ = winter.consent(norway.coordinator, winter.revision())
