@@ -3,9 +3,9 @@
 ## Open questions
 SPEC.md is silent on these. Each has the answer that the service uses until the owner gives another.
 
-- **Should a split need both countries when its part merely neighbors a group over the border?** No, it needs
-  what a `same` ruling would. So one country can cut off the edge of its pack that lies near the other's stray.
-  If that edge is weak and the rest is out of range, the pack then counts with no border ruling.
+- **Is a dot coarse enough to show every tracker?** Yes. A group's exact middle would break rule 4, since it's a
+  lone report's position, and gives away the other of two. So a dot shows only a square of about 14 by 11 km,
+  which is nearly the largest that keeps it within 10 km. That's still new to someone who knew none of its reports.
 
 ## Rules that must always hold
 1. A border pack counts exactly once in the combined total.
@@ -23,6 +23,8 @@ SPEC.md is silent on these. Each has the answer that the service uses until the 
 11. A split never cuts a link between two samples of one wolf.
 12. No split by one country alone changes which reports are in a border group, or in one that both countries
     have ruled distinct from another.
+13. The map has exactly one dot for each group in the census, and no others.
+14. A report that isn't verified never adds or moves a dot.
 
 ## Other rules
 - The admin is wholly trusted, and can appoint their own accounts in both countries, to read every location
@@ -48,10 +50,18 @@ SPEC.md is silent on these. Each has the answer that the service uses until the 
 - Distances, including a pair's `km`, go by the straight line. At 1,000 km that's 1 km less than over the ground.
 - A signed split makes anchors of its two reports, and each report of a part goes to the part's nearest anchor.
   Ties, and whether two reports are at the same position, are judged to the millimeter.
+- A split needs both countries if, with no part cut anywhere, either cited report's group would have a neighbor
+  with a report from the other country. That holds even if both are weak, or they only share a wolf, and for
+  splits that were made earlier in a season that's still open. Either country may make such a split.
 - A split that both countries have signed is their ruling that its groups are distinct. So every other split of
   what would be that group uncut then needs both too, even one that was in force before.
 - In a closed season a new split never gets `cannot_split`, since the parts aren't stored. It gets
-  `season_closed`, unless `not_verified` or `other_country` comes first, going by the census's groups.
+  `season_closed`, unless `not_verified` or `other_country` comes first, going by the census's groups and not
+  their neighbors.
+- A dot is at the center of the square that its group's middle is in, on a fixed grid of 1/8° of latitude by 1/5°
+  of longitude. Everyone gets the same dots, coordinators too, and several groups' dots may coincide.
+- A closed season's map is drawn from its stored census and its reports. So the grid must never change: that
+  would move its dots, and two grids together would show more than either.
 - A group's id is that of its earliest filed report.
 - A signature for a pack counts again if its group goes back to the very reports that were signed for. So
   withdrawing from a group, border or not, also ends that country's signatures for every group in the season
