@@ -63,10 +63,22 @@ fn World.has_lapsed(self, decree: Decree) -> Bool {
   [decree.first, decree.second].any(at => @finds[at].decision != :verified)
 }
 
+// Whether this find's group has a neighbor with a find from the other country.
+fn World.has_foreign_neighbor(self, at: Int, groups: [List<Int>]) -> Bool {
+  own = groups.first_where(it => it.has(at)) else panic("it's verified")
+  groups.any(other => {
+    other != own
+      and other.any(it => @finds[it].country != @finds[at].country)
+      and @are_neighbors(own, other)
+  })
+}
+
 // Who has to sign a decree.
 fn World.concerned(self, decree: Decree, groups: [List<Int>]) -> Reach {
   if decree.verdict is :split {
-    return @concerned(Decree { ..decree, verdict: :same }, @merged(@uncut_parts()))
+    uncut = @merged(@uncut_parts())
+    if [decree.first, decree.second].any(at => @has_foreign_neighbor(at, uncut)) { return :border }
+    return @concerned(Decree { ..decree, verdict: :same }, uncut)
   }
 
   finds = groups.filter(it => it.has(decree.first) or it.has(decree.second)).flat_map(it => it)

@@ -21,11 +21,16 @@ pub type Neighborhood {
 // Where one group's evidence is, and from which wolves.
 data Range { profile: Profile, cells: Set<Cell>, wolves: Set<Text> }
 
-// Which of a group's neighbors a search is for.
-pub type Scope = every_neighbor | needing_ruling
+// Which of a group's neighbors a search is for. One is `over_border` if the two have reports from
+// both countries between them.
+pub type Scope = every_neighbor | needing_ruling | over_border
 
 fn Scope.includes(self, ours: Profile, theirs: Profile, share_wolf: Bool) -> Bool {
-  self is :every_neighbor or ours.needs_ruling(theirs, share_wolf)
+  match self {
+    :every_neighbor => true
+    :needing_ruling => ours.needs_ruling(theirs, share_wolf)
+    :over_border => ours.reach.joined(theirs.reach) is :border
+  }
 }
 
 spec fn come_close(ours: Group, theirs: Group, km: Kilometers) -> Bool {
@@ -115,6 +120,10 @@ pub fn Neighborhood.of(
   }
 
   found
+}
+
+pub fn Neighborhood.faces_border(self, group: Int) -> Bool {
+  not @of(group, :over_border, limit: 1).is_empty()
 }
 
 fn Neighborhood.search_among(

@@ -52,6 +52,12 @@ pub fn reviewed(report: Report, decision: Decision, officer: Str = "an officer")
   Report { ..report, review: Review { decision, officer, at: Moment.epoch(), note: Hidden("") } }
 }
 
+pub fn verified_at(country: Country, found: Position, sign: Sign) -> Report {
+  var made = reviewed(report(country, 0, sign), :verified)
+  made.observation.position = Hidden(found)
+  made
+}
+
 pub fn seen(km: Int, day_number: Int, sign: Sign = :scent_mark) -> Evidence {
   Evidence.of("id", reviewed(report(:norway, km, sign, day_number), :verified))
     else panic("it's verified")

@@ -179,6 +179,10 @@ pub fn Winter.standing(self, ruling_id: Str) -> Text {
   @norway.coordinator.get("{@path}/rulings/{ruling_id}").text_at("standing")
 }
 
+pub fn Winter.reach(self, ruling_id: Str) -> Text {
+  @norway.coordinator.get("{@path}/rulings/{ruling_id}").text_at("reach")
+}
+
 pub fn Winter.consent(self, coordinator: TestClient, revision: Int) -> Reply {
   coordinator.put("{@path}/closing", json.object().put("revision", revision).finish())
 }

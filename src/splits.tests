@@ -8,12 +8,15 @@ import ./scenes { Winter }
 
 with scenarios
 
+fn with_winter(scene: fn(Winter)) {
+  scenarios.run(main.main, settings: scenes.settings, () => scene(scenes.open_winter()))
+}
+
 // Two packs, which the trail of a lone wolf links.
 data Chain { south: Text, south_mark: Text, link: Text, north: Text, north_mark: Text }
 
 fn with_chain(northern_country: Country, scene: fn(Winter, Chain)) {
-  scenarios.run(main.main, settings: scenes.settings, () => {
-    winter = scenes.open_winter()
+  with_winter(winter => {
     scene(winter, Chain {
       south: winter.found_at(60.0, trail(4)),
       south_mark: winter.found_at(60.0, :scent_mark),
@@ -162,20 +165,79 @@ test "it takes both countries to split a group that both have ruled distinct" {
   })
 }
 
+test "it takes both countries to split a group once it has a neighbor over the border" {
+  with_winter(winter => {
+    (tracks, _) = (winter.found_at(60.0, trail(4)), winter.found_at(60.0, :scent_mark))
+    edge = winter.found_at(60.08, trail(1))
+    stray = winter.file_at(:sweden, samples.place(60.3, 11.0), :scent_mark)
+    made = split(winter, tracks, edge)
+    id = made.text_at("id")
+    expect outcome(made) == "201 in_force norway" and winter.total() == 1
+
+    _ = winter.review(winter.sweden.officer, stray, "verified")
+    expect winter.standing(id) == "unsigned" and winter.reach(id) == "border"
+    expect winter.total() == 0 and winter.pairs().int_at("pairs.size") == 1
+
+    expect winter.countersign(winter.sweden.coordinator, id).status() == 200
+    expect winter.total() == 1 and winter.pairs().json_at("pairs") == "[]"
+  })
+}
+
+test "two neighbors don't count just because each country has split off its own edge" {
+  with_winter(winter => {
+    sides = [(Country.norway, 60.0, 60.08), (Country.sweden, 60.4, 60.32)]
+    cited = sides.map(((country, middle, edge)) => {
+      _ = winter.found_at(middle, :scent_mark, country)
+      (
+        country,
+        winter.found_at(middle, trail(4), country),
+        winter.found_at(edge, trail(1), country),
+      )
+    })
+
+    for (country, middle, edge) in cited {
+      made = winter.rule(winter.team(country).coordinator, middle, "split", edge)
+      expect outcome(made) == "201 unsigned border"
+    }
+
+    expect winter.total() == 0 and winter.pairs().text_at("pairs.0.reach") == "border"
+  })
+}
+
+test "a weak group's split is a border case too, even if its neighbor only shares a wolf" {
+  with_winter(winter => {
+    (first, second) = (winter.found_at(60.0, sample("G1")), winter.found_at(60.05, trail(1)))
+    sweden = winter.sweden.coordinator
+    _ = winter.found_at(63.0, sample("G2"), :sweden)
+    expect outcome(winter.rule(sweden, first, "split", second)) == "403 other_country"
+
+    _ = winter.found_at(63.0, sample("G1"), :sweden)
+    expect outcome(winter.rule(sweden, first, "split", second)) == "201 unsigned border"
+  })
+}
+
 test "no pair is skipped when a ruling between pages puts a split out of force" {
   with_chain(:norway, (winter, chain) => {
-    strays = [60.35, 59.8].map(latitude => winter.found_at(latitude, :scent_mark, :sweden))
+    // Norway rules on a Swedish group, and can split alone once that stops being a neighbor.
+    _ = winter.found_at(60.0, sample("G1"))
+    swedish = [sample("G1"), :scent_mark].map(sign => winter.found_at(63.0, sign, :sweden))
+    agreed = winter.rule(winter.norway.coordinator, chain.south, "distinct", swedish[1])
+    _ = winter.review(winter.sweden.officer, swedish[0], "rejected")
+
+    packs = [60.35, 59.8].map(latitude => {
+      [trail(3), :scent_mark].map(sign => winter.found_at(latitude, sign))[0]
+    })
+
     id = split(winter, chain.south, chain.north).text_at("id")
     first = winter.pairs("?limit=1")
-    expect first.text_at("pairs.0.second_group") == strays[1]
+    expect first.text_at("pairs.0.second_group") == packs[1]
 
-    agreed = winter.rule(winter.norway.coordinator, chain.south, "distinct", strays[1])
     _ = winter.countersign(winter.sweden.coordinator, agreed.text_at("id"))
     expect winter.standing(id) == "unsigned"
 
     // The northern pair now has the southern group's id, and so comes before the first page's.
     second = winter.pairs("?limit=1&from={first.text_at("next")}")
-    expect second.int_at("pairs.size") == 1 and second.text_at("pairs.0.second_group") == strays[0]
+    expect second.int_at("pairs.size") == 1 and second.text_at("pairs.0.second_group") == packs[0]
   })
 }
 

@@ -677,7 +677,7 @@ fn shared_concerns(world: World) -> List<List<Int>> {
 test "no split by one country alone changes a border group, or one that both have ruled distinct" {
   set_time_limit(5m)
   var rng = random.new(8), cuts_beside_one = 0
-  for _ in 0..10_000 {
+  for _ in 0..15_000 {
     world = random_world(edit rng, samples.criteria)
     concerns = shared_concerns(world)
     for at, decree in world.decrees {
@@ -692,11 +692,36 @@ test "no split by one country alone changes a border group, or one that both hav
   expect cuts_beside_one >= 50
 }
 
+// The fingerprints of each two groups that await both countries' ruling.
+fn open_border_cases(world: World) -> List<List<Text>> {
+  survey = stored(world).survey("winter")
+  survey.pairs(("", ""), Int.max_value()).filter(pair => pair.reach is :border).map(pair => {
+    [pair.first_group, pair.second_group].map(id => {
+      survey.group(survey.find(id) else panic("a group is named after a report")).fingerprint()
+    })
+  })
+}
+
+test "no splits by one country alone get rid of a border case, even if each makes its own" {
+  set_time_limit(5m)
+  var rng = random.new(10), cases_seen = 0
+  for _ in 0..10_000 {
+    world = random_world(edit rng, samples.criteria)
+    decrees = world.decrees.filter(it => it.verdict is not :split or it.signers == Country.all)
+    (with_theirs, without) =
+      (open_border_cases(world), open_border_cases(World { ..world, decrees }))
+    expect with_theirs == without
+    cases_seen += without.size
+  }
+
+  expect cases_seen >= 1_000
+}
+
 // The list of pairs relies on this to skip none.
 test "a `distinct` ruling changes the groups only if it suspends an earlier ruling" {
   set_time_limit(5m)
   var rng = random.new(9), regrouped = 0
-  for _ in 0..5_000 {
+  for _ in 0..25_000 {
     var state = stored(random_world(edit rng, samples.criteria))
     before = state.survey("winter")
     pairs = before.pairs(("", ""), Int.max_value())

@@ -186,7 +186,10 @@ fn note_ruling(
 
 pub fn Survey.new(dossier: Dossier) -> Survey {
   claim is_permutation(result.division.evidence(), dossier.evidence)
-  claim identical(result.uncut, Uncut(linked(dossier.evidence, dossier.criteria), dossier.rulings))
+  claim identical(
+    result.uncut,
+    Uncut(linked(dossier.evidence, dossier.criteria), dossier.rulings, dossier.criteria),
+  )
   claim identical(
     result.division,
     result.uncut.cut(result.uncut.anchors(dossier.rulings), dossier.criteria)
@@ -199,7 +202,7 @@ pub fn Survey.new(dossier: Dossier) -> Survey {
   }
 
   Dossier { criteria, evidence, rulings, pack_signatures } = dossier
-  uncut = Uncut(linked(evidence, criteria), rulings)
+  uncut = Uncut(linked(evidence, criteria), rulings, criteria)
   parts = uncut.cut(uncut.anchors(rulings), criteria)
   division = parts.merged(rulings)
   support = support_in(division, parts, criteria)

@@ -3,11 +3,18 @@
 import ./cutting
 import ./division { Division }
 import ./evidence { Evidence }
+import ./neighborhood { Neighborhood }
 import ./people { Reach }
 import ./ruling { Holding }
 import ./season { Criteria }
 
-pub type Uncut { pub readonly parts: Division, pub readonly merged: Division, set_apart: Set<Int> }
+pub type Uncut {
+  criteria: Criteria,
+  pub readonly parts: Division,
+  pub readonly merged: Division,
+  set_apart: Set<Int>,
+  facing_border: Map<Int, Bool>,  // `faces_border`, for just the groups that splits cite
+}
 
 // Whether this is a split that has all the signatures that it needs, and hasn't lapsed.
 pub spec fn Uncut.upholds_split(self, made: Holding) -> Bool {
@@ -16,16 +23,43 @@ pub spec fn Uncut.upholds_split(self, made: Holding) -> Bool {
     and made.is_signed_for(reach)
 }
 
-pub fn Uncut.new(take parts: Division, rulings: [(Text, Holding)]) -> Uncut {
+pub fn Uncut.new(take parts: Division, rulings: [(Text, Holding)], criteria: Criteria) -> Uncut {
   claim identical(result.parts, old parts) and identical(result.merged, (old parts).merged(rulings))
   claim every made: Holding {
     result.upholds_split(made)
       == (made.verdict is :split
-        and result.merged.upholds_merger(Holding { ..made, verdict: :same }, rulings))
+        and result.merged.upholds_merger(Holding { ..made, verdict: :same }, rulings)
+        and result.merged.sides(made) is some((first, second))
+        and (made.is_signed_for(:border)
+          or not (result.faces_border(first) or result.faces_border(second))))
   }
 
   merged = parts.merged(rulings)
-  Uncut { set_apart: merged.set_apart(rulings), parts, merged }
+  facing_border = cited_facing_border(merged, rulings, criteria)
+  Uncut { criteria, set_apart: merged.set_apart(rulings), parts, merged, facing_border }
+}
+
+// A search can be slow in a crowded season, so it's done once for a group however often it's split.
+fn cited_facing_border(
+  merged: Division,
+  rulings: [(Text, Holding)],
+  criteria: Criteria,
+) -> Map<Int, Bool> {
+  var cited = Set<Int>()
+  for (_, made) in rulings {
+    if made.verdict is not :split { continue }
+    (first, second) = merged.sides(made) else continue
+    cited.extend([first, second])
+  }
+
+  if cited.is_empty() { return Map() }
+  near = Neighborhood(merged.groups, criteria)
+  Map.of(cited.keys(), at => (at, near.faces_border(at)))
+}
+
+// Whether a group has a neighbor over the border, weak or not.
+fn Uncut.faces_border(self, at: Int) -> Bool {
+  @facing_border.get(at) else Neighborhood(@merged.groups, @criteria).faces_border(at)
 }
 
 pub fn Uncut.can_split(self, first_report: Str, second_report: Str) -> Bool {
@@ -38,7 +72,11 @@ pub fn Uncut.can_split(self, first_report: Str, second_report: Str) -> Bool {
 
 // The countries that have to sign a split that cites these reports, or none if it has lapsed.
 pub fn Uncut.split_reach(self, first_report: Str, second_report: Str) -> Reach? {
-  @merged.reach(try @merged.find(first_report), :same, try @merged.find(second_report), @set_apart)
+  (first, second) = (try @merged.find(first_report), try @merged.find(second_report))
+
+  // Otherwise each country could cut off its own edge, and leave nothing for both to rule on.
+  if @faces_border(first) or (second != first and @faces_border(second)) { return :border }
+  @merged.reach(first, :same, second, @set_apart)
 }
 
 spec fn Uncut.is_anchor(self, id: Str, rulings: [(Text, Holding)]) -> Bool {

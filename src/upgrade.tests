@@ -6,12 +6,11 @@ import server/saved_state { Tx }
 import server/scenarios { kill, run_command, start, start_build }
 import server/store
 import ./census { Census, Count, Entry, Neighbor }
-import ./location { Hidden }
 import ./main
 import ./minutes { Minutes }
 import ./people { Country, Reach }
 import ./report { Report, Sign }
-import ./ruling { Ruling, Standing, Verdict }
+import ./ruling { Case, Ruling, Standing, Verdict }
 import ./samples { place, trail }
 import ./scenes { Winter }
 import ./season { Criteria, Season }
@@ -76,9 +75,7 @@ fn disputed(merger_signers: [Country]) -> State {
     ("3-trail", Country.sweden, 12.7, trail(4)),
     ("4-mark", Country.sweden, 12.7, Sign.scent_mark),
   ] {
-    var report = samples.reviewed(samples.report(country, 0, sign), :verified)
-    report.observation.position = Hidden(place(60.0, longitude))
-    rows.save_review("winter", id, report)
+    rows.save_review("winter", id, samples.verified_at(country, place(60.0, longitude), sign))
   }
 
   rows.add_ruling("winter", "merger", samples.ruling("1-trail", :same, "2-mark", merger_signers))
@@ -127,6 +124,13 @@ test "a season that an earlier version closed reads as its stored census has it"
   })
 }
 
+fn close(edit rows: State) {
+  for country in Country.all {
+    (revision, signature) = (rows.season("winter").revision, samples.signature(country.name))
+    rows.consent_to_close("winter", revision, rows.tally("winter"), country, signature)
+  }
+}
+
 // A pack and a stray, as 875edfe stored them. They needed a ruling then.
 fn pack_and_stray(is_closed: Bool) -> State {
   var rows = State {}
@@ -137,11 +141,7 @@ fn pack_and_stray(is_closed: Bool) -> State {
   }
 
   if not is_closed { return rows }
-  for country in Country.all {
-    (revision, signature) = (rows.season("winter").revision, samples.signature(country.name))
-    rows.consent_to_close("winter", revision, rows.tally("winter"), country, signature)
-  }
-
+  close(edit rows)
   today = rows.closed_census("winter")
   var unresolved = today.packs + today.unresolved
   for edit entry in unresolved { entry.obstacles.push(:unruled_neighbor) }
@@ -162,6 +162,49 @@ test "after an upgrade a stray stops holding back a pack, unless the season is c
       neighbor = Neighbor { id: census.unresolved[1 - at].id, is_ruled_distinct: false }
       expect json.decode<GroupPage>(page.body) == GroupPage { group: entry, neighbors: [neighbor] }
     }
+  })
+}
+
+// A pack whose edge lies near a Swedish stray, and is split off.
+fn pack_with_edge(split_signers: [Country]) -> State {
+  var rows = State {}
+  rows.add_season("winter", Season { plan: samples.plan() })
+  for (id, country, latitude, sign) in [
+    ("1-trail", Country.norway, 60.0, trail(4)),
+    ("2-mark", Country.norway, 60.0, Sign.scent_mark),
+    ("3-edge", Country.norway, 60.08, trail(1)),
+    ("4-stray", Country.sweden, 60.3, Sign.scent_mark),
+  ] {
+    rows.save_review("winter", id, samples.verified_at(country, place(latitude, 11.0), sign))
+  }
+
+  rows.add_ruling("winter", "split", samples.ruling("1-trail", :split, "3-edge", split_signers))
+  rows
+}
+
+// That season as 404de3d closed it. Norway's signature was enough for the split then.
+fn closed_with_norways_split() -> State {
+  var rows = pack_with_edge(Country.all)
+  close(edit rows)
+  rows.rulings.put(("winter", "split"), pack_with_edge([:norway]).ruling("winter", "split"))
+  _ = rows.minutes.update("winter", minutes => {
+    minutes.cases["split"] = Case { standing: :in_force, reach: :norway }
+  })
+
+  rows
+}
+
+test "after an upgrade a split near the border needs both countries" {
+  after_upgrade(pack_with_edge([:norway]), winter => {
+    expect winter.standing("split") == "unsigned" and winter.reach("split") == "border"
+    expect winter.total() == 0
+  })
+}
+
+test "a season that was closed on one country's split near the border keeps it" {
+  after_upgrade(closed_with_norways_split(), winter => {
+    expect winter.standing("split") == "in_force" and winter.reach("split") == "norway"
+    expect winter.total() == 1
   })
 }
 
