@@ -18,6 +18,32 @@ pub Hidden<T: store.Row> is store.Row
 pub fn Hidden.new<T>(take value: T) -> Hidden<T> { Hidden { value } }
 pub fn Hidden.disclose<T>(self) -> read T { @value }
 
+// ## Rough places
+
+// The map's grid. A square is 14 km high and at most 13 km wide, so all of it is within 10 km of
+// its center. Never change these: the two grids' squares would overlap in smaller ones.
+const rows_per_degree = 8.0
+const columns_per_degree = 5.0
+
+// The center of the square that has the mean of these positions. The mean itself is never given
+// out, since it's a lone report's exact position, and tells whoever made one of two the other's.
+pub fn rough_middle(positions: [Hidden<Position>]) -> Position {
+  require not positions.is_empty()
+
+  latitude = positions.sum(it => it.value.latitude) / F64(positions.size)
+  longitude = positions.sum(it => it.value.longitude) / F64(positions.size)
+  Position {
+    latitude: center_of_strip(latitude, rows_per_degree, far_edge: 72.0),
+    longitude: center_of_strip(longitude, columns_per_degree, far_edge: 32.0),
+  }
+}
+
+// The box's far edge goes with the last row or column. One of its own would give it away exactly.
+fn center_of_strip(degrees: F64, strips_per_degree: F64, far_edge: F64) -> F64 {
+  strip = min((degrees * strips_per_degree).floor(), far_edge * strips_per_degree - 1.0)
+  (strip + 0.5) / strips_per_degree
+}
+
 // ## Distances
 
 // No two places in Norway and Sweden are this many kilometers apart.

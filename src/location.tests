@@ -33,3 +33,48 @@ test "pins and points measure alike, to within 2 m" (a: Position, b: Position) {
   meters = F64(Point.at(Hidden(a)).squared_meters_to(Point.at(Hidden(b)))).sqrt()
   expect (F64(Pin.at(Hidden(a)).millimeters_to(Pin.at(Hidden(b)))) / 1_000.0 - meters).abs() < 2.0
 }
+
+// ## Rough places
+
+fn dot_for(places: [(Latitude, Longitude)]) -> (F64, F64) {
+  dot = rough_middle(places.map(((latitude, longitude)) => Hidden(Position {
+    latitude,
+    longitude,
+  })))
+
+  (dot.latitude, dot.longitude)
+}
+
+expect dot_for([(60.0, 11.0)]) == (60.0625, 11.1)
+expect dot_for([(60.124, 11.199)]) == (60.0625, 11.1)
+expect dot_for([(60.0, 11.0), (60.0, 11.0), (60.9, 11.9)]) == (60.3125, 11.3)
+
+// These places are about 1.5 km apart, and take in each square's corners and the box's edges.
+test "a lone report's dot is within 10 km, and is the same all over its square" {
+  var places_by_dot = Map<Text, Int>()
+  for row in 55 * 80..=72 * 80 {
+    for column in 4 * 40..=32 * 40 {
+      found = Position { latitude: F64(row) / 80.0, longitude: F64(column) / 40.0 }
+      dot = rough_middle([Hidden(found)])
+      expect Point.at(Hidden(dot)).is_within(10, Point.at(Hidden(found)))
+      places_by_dot.increment("{dot}")
+    }
+  }
+
+  expect places_by_dot.values().min() == 10 * 8
+}
+
+test "a dot shows no more of a group than it would of one report at its middle" (
+  first: Position,
+  others: List<Position>,
+) {
+  all = [first] + others
+  middle = Position {
+    latitude: all.sum(it => it.latitude) / F64(all.size),
+    longitude: all.sum(it => it.longitude) / F64(all.size),
+  }
+
+  dot = rough_middle(all.map(it => Hidden(it)))
+  expect dot == rough_middle([Hidden(middle)])
+  expect Point.at(Hidden(dot)).is_within(10, Point.at(Hidden(middle)))
+}
