@@ -1,7 +1,8 @@
 // Values for tests to start from.
 import time { Date }
+import ./dot { Dot }
 import ./evidence { Evidence }
-import ./location { Hidden, Latitude, Longitude, Position }
+import ./location { Hidden, Latitude, Longitude, Point, Position }
 import ./people { Country }
 import ./report { Decision, Observation, Report, Review, Sample, Sign, Trail, WolfCount, WolfId }
 import ./ruling { Finding, Ruling, Verdict }
@@ -28,6 +29,12 @@ pub fn plan() -> Plan {
 
 pub fn place(latitude: Latitude, longitude: Longitude) -> Position {
   Position { latitude, longitude }
+}
+
+// Whether a dot is within 10 km of this place.
+pub fn is_near(shown: Dot, latitude: Latitude, longitude: Longitude) -> Bool {
+  (east, north) = shown.geometry.coordinates
+  Point.at(Hidden(place(north, east))).is_within(10, Point.at(Hidden(place(latitude, longitude))))
 }
 
 // A place about `km` north of the first, to within 0.2%.

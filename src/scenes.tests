@@ -2,6 +2,7 @@
 import json
 import server/scenarios { Reply, TestClient, anonymous, as_user }
 import ./census { Census }
+import ./dot { Dot }
 import ./location { Latitude, Position }
 import ./people { Country }
 import ./report { Sign, Status }
@@ -139,6 +140,13 @@ pub fn Winter.pack(self, country: Country, km: Int) -> Text {
 
 pub fn Winter.census(self) -> Reply { @norway.coordinator.get("{@path}/census") }
 pub fn Winter.total(self) -> Int { @census().int_at("count.total") }
+
+pub fn Winter.map(self, reader: TestClient) -> Reply { reader.get("{@path}/map") }
+
+pub fn Winter.dots(self) -> List<Dot> {
+  json.try_decode<List<Dot>>(@map(@norway.coordinator).json_at("features"))
+    else panic("that is no map")
+}
 
 pub fn Winter.pairs(self, query: Str = "") -> Reply {
   @norway.coordinator.get("{@path}/pairs{query}")

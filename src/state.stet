@@ -1,11 +1,12 @@
 // The stored data. state_rules.stet has the rules that every change to it has to follow.
-part state_census, state_rules, proofs/state
+part state_census, state_map, state_rules, proofs/state
 
 import error
 import server/saved_state { Tx }
 import server/store
 import ./archive { Archive }
-import ./census { Census, Exhibit }
+import ./census { Census, Entry, Exhibit }
+import ./dot { Dot }
 import ./evidence { Evidence }
 import ./group { fingerprint_of }
 import ./minutes { Minutes }

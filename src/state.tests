@@ -1,5 +1,5 @@
 import random { Rng }
-import ./census { Entry, Neighbor, Obstacle }
+import ./census { Neighbor, Obstacle }
 import ./location { Hidden }
 import ./model { Chore, Decree, Find, Outcome, Summary, World }
 import ./pair { Pair }

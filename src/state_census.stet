@@ -69,6 +69,11 @@ pub fn State.closed_census(self, season_id: Str) -> Census {
   @censuses.get(season_id) else panic("closing a season stores its census")
 }
 
+// The census that readers get, which for a closed season is the one that was stored.
+pub fn State.shown_census(self, season_id: Str) -> Census {
+  if @season(season_id).is_closed() { @closed_census(season_id) } else { @census(season_id) }
+}
+
 pub fn State.overview(self, season_id: Str) -> Overview {
   claim if succeeds { (result is :open(_)) == @is_open(season_id) }
 

@@ -1,4 +1,4 @@
-// The count, and the groups that it's made from. A path names a group by any of its reports.
+// The count, the map, and the groups that they show. A path names a group by any of its reports.
 import error
 import format
 import json { Json }
@@ -6,6 +6,7 @@ import server/http { Request, Response, SignedIn }
 import server/verbs { Verbs }
 import /src/access
 import /src/census { Census, Entry, Neighbor }
+import /src/dot { Dot }
 import /src/location { Position }
 import /src/overview { Overview }
 import /src/signatures { Signature }
@@ -14,6 +15,7 @@ import ./surveying
 
 pub fn add_routes(edit router: http.Router<Text>) {
   router.read("GET /seasons/:season_id/census", show_census)
+  router.read("GET /seasons/:season_id/map", show_map)
   router.read("GET /seasons/:season_id/groups/:id", show)
   router.write("PUT /seasons/:season_id/groups/:id/signature", sign)
   router.write("DELETE /seasons/:season_id/groups/:id/signature", withdraw)
@@ -30,18 +32,22 @@ fn show_census(caller: SignedIn<Text>, request: Request, season_id: Str) -> Cens
   database.read(request, state => {
     access.viewer_for(state, caller).check_may_see_census(state, season_id)
     season = state.season(season_id)
-    census = if season.is_closed() {
-      state.closed_census(season_id)
-    } else {
-      state.census(season_id)
-    }
-
     CensusView {
       is_final: season.is_closed(),
       revision: season.revision,
       pending_reports: state.count_reports(season_id, :pending),
-      census: format.Flat(census),
+      census: format.Flat(state.shown_census(season_id)),
     }
+  })
+}
+
+data MapView { kind: Text = "FeatureCollection", features: List<Dot> }
+MapView is Json { kind as "type" }
+
+fn show_map(caller: SignedIn<Text>, request: Request, season_id: Str) -> MapView {
+  database.read(request, state => {
+    access.viewer_for(state, caller).check_may_see_census(state, season_id)
+    MapView { features: state.dots(season_id) }
   })
 }
 
