@@ -829,7 +829,8 @@ test "the pairs are for coordinators, and only while the season is open" {
 // ## Every route at once
 
 // The next five run in two worlds, which differ only in a place and the words that name it. The
-// outsiders then try every route, and a test fails if they're sent anything different.
+// outsiders then try every route, and a test fails if they're sent anything different. Where a
+// season is closed, its groups' middles are in the same squares of the map in both worlds.
 test "no route tells an outsider where a report was made" {
   set_time_limit(5m)
   is_closed = each(false, true)

@@ -1,6 +1,8 @@
 // These tests read the map from the real server.
 import server/scenarios { anonymous, kill, start }
+import server/two_worlds
 import ./dot { Label }
+import ./location { Position }
 import ./main
 import ./people { Country }
 import ./samples { is_near, place, sample, trail }
@@ -8,9 +10,8 @@ import ./scenes { Winter }
 
 with scenarios
 
-fn with_winter(scene: fn(Winter)) {
-  scenarios.run(main.main, settings: scenes.settings, () => scene(scenes.open_winter()))
-}
+fn with_server(scene: fn()) { scenarios.run(main.main, settings: scenes.settings, scene) }
+fn with_winter(scene: fn(Winter)) { with_server(() => scene(scenes.open_winter())) }
 
 // Verifies a pack whose middle is (60.2, 11.05), and returns its id.
 fn add_pack(winter: Winter, northern_country: Country = :norway) -> Text {
@@ -105,4 +106,31 @@ test "there's no map without an appointment, or of an unknown season" {
       expect reader.get("/seasons/other/map").status() == 404
     }
   })
+}
+
+// In each world the hidden report is at another corner of a square. It's alone, or else with one
+// that the Swedes know, from which the exact middle would give it away.
+test "a closed map tells nothing of where in its square a group lies" {
+  set_time_limit(5m)
+  is_alone = each(true, false)
+  two_worlds.run(with_server, worlds => {
+    winter = scenes.open_winter()
+    if not is_alone {
+      _ = winter.verified_at(:sweden, place(60.06, 11.1), sample("G1"))
+    }
+
+    _ = worlds.secretly_either(
+      owner: winter.norway.tracker,
+      outsiders: [winter.sweden.tracker, winter.sweden.officer],
+      () => add_sample(winter, place(60.001, 11.001)),
+      () => add_sample(winter, place(60.124, 11.199)),
+    )
+
+    winter.close()
+    expect winter.map(winter.sweden.tracker).int_at("features.size") == 1
+  })
+}
+
+fn add_sample(winter: Winter, found: Position) -> scenarios.Reply {
+  winter.review(winter.norway.officer, winter.file_at(:norway, found, sample("G1")), "verified")
 }

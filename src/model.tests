@@ -195,6 +195,13 @@ fn World.reach(self, finds: [Int]) -> Reach {
   if finds.all(at => @finds[at].country is :sweden) { :sweden } else { :border }
 }
 
+pub fn World.middle(self, group: [Int]) -> Position {
+  Position {
+    latitude: group.sum(at => @finds[at].position().latitude) / F64(group.size),
+    longitude: group.sum(at => @finds[at].position().longitude) / F64(group.size),
+  }
+}
+
 // All that's shown of a group. A neighbor is known by its first find.
 pub data Summary {
   finds: List<Int>,

@@ -1,5 +1,6 @@
 import random { Rng }
 import ./census { Neighbor, Obstacle }
+import ./dot { Label }
 import ./location { Hidden }
 import ./model { Chore, Decree, Find, Outcome, Summary, World }
 import ./pair { Pair }
@@ -737,4 +738,34 @@ test "a `distinct` ruling changes the groups only if it suspends an earlier ruli
   }
 
   expect regrouped >= 50
+}
+
+// ## The map
+
+test "the map has a dot near the middle of each of the model's groups, and closing moves none" {
+  set_time_limit(5m)
+  var rng = random.new(11)
+  for _ in 0..5_000 {
+    criteria = random_criteria(edit rng)
+    world = random_world(edit rng, criteria)
+    var state = stored(world)
+    (dots, outcome) = (state.dots("winter"), world.outcome())
+    groups = outcome.packs + outcome.unresolved
+    expect dots.size == groups.size
+    for at, Summary { finds, reach, wolves, obstacles, .. } in groups {
+      (id, middle) = (finds[0].zero_pad(2), world.middle(finds))
+      expect dots[at].label == Label { id, reach, wolves, is_pack: obstacles.is_empty() }
+      expect samples.is_near(dots[at], middle.latitude, middle.longitude)
+    }
+
+    for country in Country.all { state.consent(country) }
+    expect state.dots("winter") == dots
+
+    // Nor does taking away every report that isn't verified.
+    for at, find in world.finds {
+      if find.decision != :verified { state.reports.remove(("winter", at.zero_pad(2))) }
+    }
+
+    expect state.dots("winter") == dots
+  }
 }

@@ -6,12 +6,13 @@ import server/saved_state { Tx }
 import server/scenarios { kill, run_command, start, start_build }
 import server/store
 import ./census { Census, Count, Entry, Neighbor }
+import ./dot { Label }
 import ./main
 import ./minutes { Minutes }
 import ./people { Country, Reach }
 import ./report { Report, Sign }
 import ./ruling { Case, Ruling, Standing, Verdict }
-import ./samples { place, trail }
+import ./samples { is_near, place, trail }
 import ./scenes { Winter }
 import ./season { Criteria, Season }
 import ./signatures { Signatures }
@@ -205,6 +206,34 @@ test "a season that was closed on one country's split near the border keeps it" 
   after_upgrade(closed_with_norways_split(), winter => {
     expect winter.standing("split") == "in_force" and winter.reach("split") == "norway"
     expect winter.total() == 1
+
+    // Its map has the groups that were counted then, and not today's two.
+    [pack, edge, stray] = winter.dots() else panic("there are three groups")
+    expect pack.label == Label { id: "1-trail", reach: :norway, wolves: 4, is_pack: true }
+    expect is_near(pack, 60.0, 11.0) and is_near(edge, 60.08, 11.0) and is_near(stray, 60.3, 11.0)
+  })
+}
+
+test "a season that was closed before there were maps has one" {
+  var rows = State {}
+  rows.add_season("winter", Season { plan: samples.plan() })
+  for at, (found, sign) in [
+    (place(60.0, 11.0), samples.sample("G1")),
+    (place(60.0, 11.1), trail(4)),
+    (place(60.4, 11.0), samples.sample("G1")),
+    (place(60.4, 11.1), Sign.scent_mark),
+  ] {
+    rows.save_review("winter", "{at}", samples.verified_at(:norway, found, sign))
+  }
+
+  close(edit rows)
+  after_upgrade(rows, winter => {
+    expect winter.dots() is [pack]
+      and is_near(pack, 60.2, 11.05)
+      and pack.label == Label { id: "0", reach: :norway, wolves: 4, is_pack: true }
+    for reader in [winter.norway.officer, winter.norway.tracker] {
+      expect winter.map(reader).body == winter.map(winter.norway.coordinator).body
+    }
   })
 }
 
@@ -260,6 +289,10 @@ test "nothing shown of a closed season disagrees with its census, however that w
     coordinator = winter.norway.coordinator
     census = json.decode<Census>(winter.census().body)
     entries = census.packs + census.unresolved
+    expect winter.dots().map(it => it.label) == entries.map(it => {
+      Label { id: it.id, reach: it.reach, wolves: it.wolves, is_pack: census.packs.has(it) }
+    })
+
     rulings = json.decode<RulingPage>(coordinator.get("{winter.path}/rulings").body).rulings
     for entry in entries {
       for item in entry.evidence {
