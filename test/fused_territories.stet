@@ -1,11 +1,11 @@
 // Counts 100 packs from 20,000 reports, which the criteria have fused into ten rows of ten. A
-// split, a ruling, a census and a page of pairs each have to take under a second on average.
+// split, a ruling, a census, a map and a page of pairs each have to average under a second.
 import exec
 import json { Json }
 import random
 import tasks
 import web
-import ./support/served { Made, Team, put, sign_in, start, team }
+import ./support/served { Made, PackMap, Team, put, sign_in, start, team }
 
 const territories = 100
 const reports_each = 200
@@ -110,6 +110,11 @@ fn main() {
     if census.packs.any(pack => pack.evidence.size != reports_each) {
       panic("a report has strayed")
     }
+  })
+
+  repeat_timed("a map", 5, _ => {
+    dots = coordinator.get_json<PackMap>("/seasons/{season}/map").features.size
+    if dots != territories { panic("there are {dots} dots") }
   })
 
   if exec.stop(server, :term, 10s) is not :exited(0) { panic("the server didn't stop cleanly") }

@@ -5,7 +5,7 @@ import exec
 import json { Json }
 import tasks
 import web
-import ./support/served { Made, Team, put, sign_in, start, team }
+import ./support/served { Made, PackMap, Team, put, sign_in, start, team }
 
 const reports = 20_000
 
@@ -91,5 +91,7 @@ fn main() {
   census = sweden.tracker.get_json<Census>("/seasons/{season}/census")
   if not census.is_final or census.count.total != 2 { panic("the count is wrong") }
   if census.packs.sum(pack => pack.evidence.size) != reports { panic("evidence is missing") }
+  dots = sweden.tracker.get_json<PackMap>("/seasons/{season}/map").features.size
+  if dots != 2 { panic("there are {dots} dots") }
   if exec.stop(server, :term, 10s) is not :exited(0) { panic("the server didn't stop cleanly") }
 }

@@ -1,9 +1,9 @@
 // Closes a season in which each of 20,000 reports is a group of its own, and a neighbor of all the
-// rest. That makes the largest minutes.
+// rest. That makes the largest minutes, and the largest map.
 import exec
 import json { Json }
 import tasks
-import ./support/served { Made, Team, put, sign_in, start, team }
+import ./support/served { Made, PackMap, Team, put, sign_in, start, team }
 
 const reports = 20_000
 
@@ -61,5 +61,7 @@ fn main() {
 
   page = coordinator.get_json<Page>("/seasons/{season}/groups/{middle}")
   if page != at_closing { panic("the neighbors have changed") }
+  dots = coordinator.get_json<PackMap>("/seasons/{season}/map").features.size
+  if dots != reports { panic("there are {dots} dots") }
   if exec.stop(server, :term, 10s) is not :exited(0) { panic("the server didn't stop cleanly") }
 }

@@ -25,6 +25,8 @@ pub fn start() -> exec.Child {
 
 data Login is Json { id: Text, token: Text }
 pub data Made is Json { id: Text }
+pub data Feature { properties: Made }
+pub data PackMap is Json { features: List<Feature> }
 
 // Returns a signed-in client, and the member's id. `path` is /join or /login.
 pub fn sign_in(path: Url, name: Str) -> (web.Client, Text) {
