@@ -45,22 +45,41 @@ spec fn share_a_wolf(ours: Group, theirs: Group) -> Bool {
   }
 }
 
+spec fn span_border(ours: Group, theirs: Group) -> Bool {
+  (ours.is_in(:norway) or theirs.is_in(:norway)) and (ours.is_in(:sweden) or theirs.is_in(:sweden))
+}
+
 // Whether two groups are neighbors that need a ruling.
 pub spec fn need_ruling(ours: Group, theirs: Group, criteria: Criteria) -> Bool {
   are_both_weak = ours.is_weak(criteria) and theirs.is_weak(criteria)
   is_either_weak = ours.is_weak(criteria) or theirs.is_weak(criteria)
-  span_border = (ours.is_in(:norway) or theirs.is_in(:norway))
-    and (ours.is_in(:sweden) or theirs.is_in(:sweden))
   not are_both_weak
     and (share_a_wolf(ours, theirs)
-      or (come_close(ours, theirs, criteria.neighbor_km) and (span_border or not is_either_weak)))
+      or (come_close(ours, theirs, criteria.neighbor_km)
+        and (span_border(ours, theirs) or not is_either_weak)))
+}
+
+// Whether two groups are neighbors, and have reports from both countries between them.
+spec fn meet_over_border(ours: Group, theirs: Group, criteria: Criteria) -> Bool {
+  span_border(ours, theirs)
+    and (share_a_wolf(ours, theirs) or come_close(ours, theirs, criteria.neighbor_km))
+}
+
+pub spec fn has_border_neighbor(groups: [Group], at: Int, criteria: Criteria) -> Bool {
+  groups.get(at) is some(ours)
+    and any other, theirs in groups { other != at and meet_over_border(ours, theirs, criteria) }
 }
 
 pub fn Neighborhood.new(groups: [Group], criteria: Criteria) -> Neighborhood {
-  claim result.covers(groups, criteria)
+  claim result.covers(groups, criteria) and result.lists_only(groups)
 
   var near = Neighborhood { km: criteria.neighbor_km }
-  for group in groups { near.add(group, Profile.of(group, criteria)) }
+  for done, group in groups {
+    invariant near.covers(groups[..done], criteria)
+    invariant near.lists_only(groups[..done])
+
+    near.add(group, Profile.of(group, criteria))
+  }
 
   near
 }
@@ -68,11 +87,15 @@ pub fn Neighborhood.new(groups: [Group], criteria: Criteria) -> Neighborhood {
 fn Neighborhood.add(edit self, group: Group, profile: Profile) {
   claim @extends(old self) and @lists(old @ranges.size, group)
   claim @ranges[old @ranges.size].profile == profile
+  claim every wolf in @ranges[old @ranges.size].wolves { has_sample(group, wolf) }
+  claim adds_only_wolves(old @groups_by_wolf, @groups_by_wolf, old @ranges.size, group, profile)
+  claim adds_only_points(old @points, @points, old @ranges.size, group, profile)
 
   at = @ranges.size
   var range = Range { profile, cells: Set(), wolves: group.identified_wolves() }
   for wolf in range.wolves {
     invariant keeps_wolves(old @groups_by_wolf, @groups_by_wolf)
+    invariant adds_only_wolves(old @groups_by_wolf, @groups_by_wolf, at, group, profile)
     invariant every it in range.wolves {
       _rest.has(it) or has_wolf(@groups_by_wolf, (profile, it), at)
     }
@@ -82,6 +105,7 @@ fn Neighborhood.add(edit self, group: Group, profile: Profile) {
 
   for done, item in group.evidence {
     invariant keeps_points(old @points, @points)
+    invariant adds_only_points(old @points, @points, at, group, profile)
     invariant every it in group.evidence[..done] {
       range.cells.has(it.point.cell(@km))
         and has_point(@points, (profile, it.point.cell(@km)), at, it.point)
@@ -111,6 +135,8 @@ pub fn Neighborhood.of(
     }
   }
 
+  claim every other in result { other != group and @meets(group, other, scope) }
+
   var found = Set<Int>()
   for done, profile in @profiles {
     invariant every it in @profiles[..done] { @has_found_among(found, group, it, scope) }
@@ -123,6 +149,8 @@ pub fn Neighborhood.of(
 }
 
 pub fn Neighborhood.faces_border(self, group: Int) -> Bool {
+  claim result == any other: Int { other != group and @meets(group, other, :over_border) }
+
   not @of(group, :over_border, limit: 1).is_empty()
 }
 
@@ -136,6 +164,9 @@ fn Neighborhood.search_among(
 ) {
   claim found.has_all(old found)
   claim found.size == limit or @has_found_among(found, group, profile, scope)
+  claim every it in found {
+    (old found).has(it) or (it != group and @meets_among(group, it, profile, scope))
+  }
 
   range = @ranges[group]
   if not scope.includes(range.profile, profile, share_wolf: true) { return }
@@ -171,6 +202,9 @@ fn Neighborhood.search_by_wolf(
 ) {
   claim found.has_all(old found)
   claim found.size == limit or @has_found_by_wolf(found, group, key)
+  claim every it in found {
+    (old found).has(it) or (it != group and has_wolf(@groups_by_wolf, key, it))
+  }
 
   sharing = @groups_by_wolf.get(key) else return
   for done, other in sharing {
@@ -196,6 +230,9 @@ fn Neighborhood.search_around(
 ) {
   claim found.has_all(old found)
   claim found.size == limit or @has_found_around(found, group, profile, cell)
+  claim every it in found {
+    (old found).has(it) or (it != group and @meets_around(group, cell, it, profile))
+  }
 
   ours = @points_in(group, cell)
   surroundings = cell.surroundings()

@@ -3,7 +3,8 @@
 import ./cutting
 import ./division { Division }
 import ./evidence { Evidence }
-import ./neighborhood { Neighborhood }
+import ./group { Group }
+import ./neighborhood { Neighborhood, has_border_neighbor }
 import ./people { Reach }
 import ./ruling { Holding }
 import ./season { Criteria }
@@ -15,36 +16,58 @@ pub type Uncut {
   set_apart: Set<Int>,
   facing_border: Map<Int, Bool>,  // `faces_border`, for just the groups that splits cite
 }
+  claim every at, faces in @facing_border {
+    faces == has_border_neighbor(@merged.groups, at, @criteria)
+  }
 
 // Whether this is a split that has all the signatures that it needs, and hasn't lapsed.
 pub spec fn Uncut.upholds_split(self, made: Holding) -> Bool {
   made.verdict is :split
-    and @split_reach(made.first_report, made.second_report) is some(reach)
+    and @needed_reach(made.first_report, made.second_report) is some(reach)
     and made.is_signed_for(reach)
+}
+
+spec fn Uncut.needed_reach(self, first_report: Str, second_report: Str) -> Reach? {
+  (first, second) = (try @merged.find(first_report), try @merged.find(second_report))
+  if has_border_neighbor(@merged.groups, first, @criteria) { return :border }
+  if has_border_neighbor(@merged.groups, second, @criteria) { return :border }
+  @merged.reach(first, :same, second, @set_apart)
 }
 
 pub fn Uncut.new(take parts: Division, rulings: [(Text, Holding)], criteria: Criteria) -> Uncut {
   claim identical(result.parts, old parts) and identical(result.merged, (old parts).merged(rulings))
+  claim result.criteria == criteria
   claim every made: Holding {
     result.upholds_split(made)
       == (made.verdict is :split
         and result.merged.upholds_merger(Holding { ..made, verdict: :same }, rulings)
         and result.merged.sides(made) is some((first, second))
         and (made.is_signed_for(:border)
-          or not (result.faces_border(first) or result.faces_border(second))))
+          or not (has_border_neighbor(result.merged.groups, first, criteria)
+            or has_border_neighbor(result.merged.groups, second, criteria))))
   }
 
   merged = parts.merged(rulings)
-  facing_border = cited_facing_border(merged, rulings, criteria)
+  facing_border = search_for_border(merged.groups, groups_with_splits(merged, rulings), criteria)
   Uncut { criteria, set_apart: merged.set_apart(rulings), parts, merged, facing_border }
 }
 
-// A search can be slow in a crowded season, so it's done once for a group however often it's split.
-fn cited_facing_border(
-  merged: Division,
-  rulings: [(Text, Holding)],
-  criteria: Criteria,
-) -> Map<Int, Bool> {
+// Whether each of these groups has a neighbor over the border, weak or not.
+fn search_for_border(groups: [Group], wanted: [Int], criteria: Criteria) -> Map<Int, Bool> {
+  claim every at, faces in result { faces == has_border_neighbor(groups, at, criteria) }
+
+  var found = Map<Int, Bool>()
+  if wanted.is_empty() { return found }
+  near = Neighborhood(groups, criteria)
+  for at in wanted {
+    proof neighborhood.finds_border_neighbors(near, groups, criteria, at)
+    found[at] = near.faces_border(at)
+  }
+
+  found
+}
+
+fn groups_with_splits(merged: Division, rulings: [(Text, Holding)]) -> List<Int> {
   var cited = Set<Int>()
   for (_, made) in rulings {
     if made.verdict is not :split { continue }
@@ -52,14 +75,15 @@ fn cited_facing_border(
     cited.extend([first, second])
   }
 
-  if cited.is_empty() { return Map() }
-  near = Neighborhood(merged.groups, criteria)
-  Map.of(cited.keys(), at => (at, near.faces_border(at)))
+  cited.keys()
 }
 
-// Whether a group has a neighbor over the border, weak or not.
+// A search can be slow in a crowded season, so only a group's first split needs one here.
 fn Uncut.faces_border(self, at: Int) -> Bool {
-  @facing_border.get(at) else Neighborhood(@merged.groups, @criteria).faces_border(at)
+  claim result == has_border_neighbor(@merged.groups, at, @criteria)
+
+  if @facing_border.get(at) is some(known) { return known }
+  search_for_border(@merged.groups, [at], @criteria).get(at) else panic("it was searched for")
 }
 
 pub fn Uncut.can_split(self, first_report: Str, second_report: Str) -> Bool {
@@ -72,6 +96,8 @@ pub fn Uncut.can_split(self, first_report: Str, second_report: Str) -> Bool {
 
 // The countries that have to sign a split that cites these reports, or none if it has lapsed.
 pub fn Uncut.split_reach(self, first_report: Str, second_report: Str) -> Reach? {
+  claim result == @needed_reach(first_report, second_report)
+
   (first, second) = (try @merged.find(first_report), try @merged.find(second_report))
 
   // Otherwise each country could cut off its own edge, and leave nothing for both to rule on.

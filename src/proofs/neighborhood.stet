@@ -42,6 +42,44 @@ spec fn keeps_points(
   }
 }
 
+spec fn has_sample(group: Group, wolf: Str) -> Bool {
+  group.evidence.any(item => item.sign is :sample(it) and it.wolf == wolf)
+}
+
+spec fn adds_only_wolves(
+  earlier: Map<(Profile, Text), List<Int>>,
+  later: Map<(Profile, Text), List<Int>>,
+  at: Int,
+  group: Group,
+  profile: Profile,
+) -> Bool {
+  every key: (Profile, Text) {
+    every other: Int {
+      if has_wolf(later, key, other) and not has_wolf(earlier, key, other) {
+        other == at and key.0 == profile and has_sample(group, key.1)
+      }
+    }
+  }
+}
+
+spec fn adds_only_points(
+  earlier: Map<(Profile, Cell), Map<Int, List<Point>>>,
+  later: Map<(Profile, Cell), Map<Int, List<Point>>>,
+  at: Int,
+  group: Group,
+  profile: Profile,
+) -> Bool {
+  every key: (Profile, Cell) {
+    every other: Int {
+      every point: Point {
+        if has_point(later, key, other, point) and not has_point(earlier, key, other, point) {
+          other == at and key.0 == profile and group.evidence.any(item => item.point == point)
+        }
+      }
+    }
+  }
+}
+
 spec fn Neighborhood.extends(self, earlier: Neighborhood) -> Bool {
   @km == earlier.km
     and @ranges.size == earlier.ranges.size + 1
@@ -67,6 +105,32 @@ pub spec fn Neighborhood.covers(self, groups: [Group], criteria: Criteria) -> Bo
   @km == criteria.neighbor_km and @ranges.size == groups.size and every at, group in groups {
     @lists(at, group) and @ranges[at].profile.describes(group, criteria)
   }
+}
+
+// Whether each wolf and point that it lists for a group is really that group's.
+pub spec fn Neighborhood.lists_only(self, groups: [Group]) -> Bool {
+  @ranges.size == groups.size
+    and (every at, range in @ranges {
+      every wolf in range.wolves { has_sample(groups[at], wolf) }
+    })
+    and (every key: (Profile, Text) {
+      every at: Int {
+        if has_wolf(@groups_by_wolf, key, at) {
+          0 <= at < groups.size and @ranges[at].profile == key.0 and has_sample(groups[at], key.1)
+        }
+      }
+    })
+    and every key: (Profile, Cell) {
+      every at: Int {
+        every point: Point {
+          if has_point(@points, key, at, point) {
+            0 <= at < groups.size
+              and @ranges[at].profile == key.0
+              and groups[at].evidence.any(item => item.point == point)
+          }
+        }
+      }
+    }
 }
 
 spec fn Neighborhood.comes_close(
@@ -97,11 +161,20 @@ spec fn Neighborhood.meets_among(
   range = @ranges.get(group) else return false
   (scope.includes(range.profile, profile, share_wolf: true)
       and any wolf in range.wolves { has_wolf(@groups_by_wolf, (profile, wolf), other) })
-    or (scope.includes(range.profile, profile, share_wolf: false) and any cell in range.cells {
-      any nearby: Cell {
-        cell.touches(nearby) and @comes_close(group, cell, other, (profile, nearby))
-      }
-    })
+    or (scope.includes(range.profile, profile, share_wolf: false)
+      and any cell in range.cells { @meets_around(group, cell, other, profile) })
+}
+
+spec fn Neighborhood.meets_around(
+  self,
+  group: Int,
+  cell: Cell,
+  other: Int,
+  profile: Profile,
+) -> Bool {
+  any nearby: Cell {
+    cell.touches(nearby) and @comes_close(group, cell, other, (profile, nearby))
+  }
 }
 
 spec fn Neighborhood.has_found_among(
@@ -163,15 +236,59 @@ pub proof fn neighbors_meet(
     near.meets(group, other, :needing_ruling)
   }
 
+  claim if meet_over_border(groups[group], groups[other], criteria) {
+    near.meets(group, other, :over_border)
+  }
+
   (km, ours, theirs) = (near.km, near.ranges[group].profile, near.ranges[other].profile)
   prove every a in groups[group].evidence {
     every b in groups[other].evidence {
-      if a.point.is_within(km, b.point) and ours.needs_ruling(theirs, share_wolf: false) {
-        near.meets_among(group, other, theirs, :needing_ruling)
+      every scope: Scope {
+        if a.point.is_within(km, b.point) and scope.includes(ours, theirs, share_wolf: false) {
+          near.meets_among(group, other, theirs, scope)
+        }
       }
     }
   } by {
     location.near_points_have_touching_cells(a.point, b.point, km)
     prove near.comes_close(group, a.point.cell(km), other, (theirs, b.point.cell(km)))
+  }
+}
+
+proof fn border_meeting_is_real(
+  near: Neighborhood,
+  groups: [Group],
+  criteria: Criteria,
+  group: Int,
+  other: Int,
+) {
+  require near.covers(groups, criteria), near.lists_only(groups)
+  claim if near.meets(group, other, :over_border) {
+    0 <= group < groups.size
+      and 0 <= other < groups.size
+      and meet_over_border(groups[group], groups[other], criteria)
+  }
+}
+
+pub proof fn finds_border_neighbors(
+  near: Neighborhood,
+  groups: [Group],
+  criteria: Criteria,
+  group: Int,
+) {
+  require near.covers(groups, criteria), near.lists_only(groups)
+  claim has_border_neighbor(groups, group, criteria)
+    == any other: Int { other != group and near.meets(group, other, :over_border) }
+
+  prove every other: Int {
+    near.meets(group, other, :over_border)
+      == (0 <= group < groups.size
+        and 0 <= other < groups.size
+        and meet_over_border(groups[group], groups[other], criteria))
+  } by {
+    border_meeting_is_real(near, groups, criteria, group, other)
+    if 0 <= group < groups.size and 0 <= other < groups.size {
+      neighbors_meet(near, groups, criteria, group, other)
+    }
   }
 }
