@@ -6,6 +6,10 @@ import ./people { Reach }
 
 pub data Label { id: Text, reach: Reach, wolves: Int, is_pack: Bool }
 
+pub spec fn Label.describes(self, entry: Entry) -> Bool {
+  @id == entry.id and @reach == entry.reach and @wolves == entry.wolves
+}
+
 pub data Geometry { kind: Text = "Point", coordinates: (Longitude, Latitude) }
 pub Geometry is Json { kind as "type" }
 

@@ -22,8 +22,11 @@ import ./routes/rulings
 import ./routes/pairs
 import ./state { admin_role, database }
 
-// A stored position or note gets out in no other way, whichever route asks for it.
+// An exact position or a note gets out in no other way, whichever route asks for it.
 claim never uses location.Hidden.disclose except [access.read_report, access.read_reason]
+
+// Only the map shows rough places. The squares of many chosen sets of reports would pin one down.
+claim never uses location.rough_middle except [state.State.dots]
 
 fn add_routes(edit router: http.Router<Text>) {
   accounts.add_routes(edit router)

@@ -55,3 +55,12 @@ proof fn same_signatures(a: State, b: State, season_id: Str) {
     same_members_sorted(first, second, (x, y) => x.0 < y.0)
   }
 }
+
+proof fn same_dot(a: State, b: State, season_id: Str, entry: Entry, is_pack: Bool) {
+  require a.agrees_on(season_id, b)
+  require every item in entry.evidence { a.is_verified(season_id, item.id) }
+  claim if a.dot(season_id, entry, is_pack) returns first
+      and b.dot(season_id, entry, is_pack) returns second {
+    identical(first, second)
+  }
+}
