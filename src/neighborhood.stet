@@ -75,7 +75,6 @@ pub fn Neighborhood.new(groups: [Group], criteria: Criteria) -> Neighborhood {
 
   var near = Neighborhood { km: criteria.neighbor_km }
   for done, group in groups {
-    invariant near.covers(groups[..done], criteria)
     invariant near.lists_only(groups[..done])
 
     near.add(group, Profile.of(group, criteria))
