@@ -72,7 +72,7 @@ still stand. The cases have the same defaults as above.
 
 ### For the owner to decide
 
-I saw each happen. None breaks a rule in README.md or NOTES.md.
+I saw each happen. Each is documented, or is the server library's way, or is something that an owner could want.
 
 - **A ruling on one stray mark can let a border pack count twice.** Every latitude is 60.0. Norway has samples of
   G1, G2 and G3 and a scent mark, at longitude 11.7. Both countries rule them `distinct` from a lone Swedish mark at
