@@ -11,7 +11,7 @@ import ./pair { Pair }
 import ./people { Country }
 import ./report { Status }
 import ./samples { place, sample, trail }
-import ./scenes { admin, appoint, join, open_winter, report_body }
+import ./scenes { admin, appoint, join, open_winter, pairs_in, report_body }
 
 with scenarios
 
@@ -737,10 +737,6 @@ test "when a rejection races the closing, just one of them succeeds" {
 }
 
 // ## The work list
-
-fn pairs_in(page: scenarios.Reply) -> List<Pair> {
-  json.try_decode<List<Pair>>(page.json_at("pairs")) else panic("those are no pairs")
-}
 
 test "a pair is listed until a ruling on it has all its signatures" {
   with_server(() => {

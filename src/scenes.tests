@@ -4,6 +4,7 @@ import server/scenarios { Reply, TestClient, anonymous, as_user }
 import ./census { Census }
 import ./dot { Dot }
 import ./location { Latitude, Position }
+import ./pair { Pair }
 import ./people { Country }
 import ./report { Sign, Status }
 import ./samples
@@ -152,6 +153,10 @@ pub fn Winter.pairs(self, query: Str = "") -> Reply {
   @norway.coordinator.get("{@path}/pairs{query}")
 }
 
+pub fn pairs_in(page: Reply) -> List<Pair> {
+  json.try_decode<List<Pair>>(page.json_at("pairs")) else panic("those are no pairs")
+}
+
 // Signs for the group that has this report, as it stands now.
 pub fn Winter.sign(self, coordinator: TestClient, id: Str) -> Reply {
   listed = json.try_decode<Census>(@census().body) else panic("that is no census")
@@ -181,6 +186,10 @@ pub fn Winter.rule(
 
 pub fn Winter.countersign(self, coordinator: TestClient, ruling_id: Str) -> Reply {
   coordinator.put("{@path}/rulings/{ruling_id}/signature", "")
+}
+
+pub fn Winter.withdraw(self, country: Country, ruling_id: Str) -> Reply {
+  @team(country).coordinator.delete("{@path}/rulings/{ruling_id}/signature")
 }
 
 pub fn Winter.standing(self, ruling_id: Str) -> Text {

@@ -31,10 +31,6 @@ fn split(winter: Winter, first: Str, second: Str) -> Reply {
   winter.rule(winter.norway.coordinator, first, "split", second)
 }
 
-fn withdraw(winter: Winter, country: Country, id: Str) -> Reply {
-  winter.team(country).coordinator.delete("{winter.path}/rulings/{id}/signature")
-}
-
 // As in "201 in_force norway" or "409 cannot_split".
 fn outcome(made: Reply) -> Text {
   if made.status() != 201 { return "{made.status()} {made.text_at("error")}" }
@@ -67,7 +63,7 @@ test "a split makes two packs of one, while it's signed and its reports are veri
     _ = winter.review(winter.norway.officer, chain.north, "verified")
     expect winter.total() == 2
 
-    expect withdraw(winter, :norway, id).status() == 204
+    expect winter.withdraw(:norway, id).status() == 204
     expect winter.standing(id) == "unsigned" and pack_sizes(winter) == [5]
   })
 }
@@ -125,7 +121,7 @@ test "two splits cut a part in three, and leave the outer two to be ruled on" {
 
     _ = winter.rule(winter.norway.coordinator, chain.south, "distinct", last)
     expect winter.total() == 3
-    _ = withdraw(winter, :norway, id)
+    _ = winter.withdraw(:norway, id)
     expect pack_sizes(winter) == [5, 2]
   })
 }
@@ -144,7 +140,7 @@ test "it takes both countries to split a border pack" {
     expect outcome(split(winter, chain.south, chain.link)) == "201 unsigned border"
     expect pack_sizes(winter) == [3, 2]
 
-    _ = withdraw(winter, :sweden, made.text_at("id"))
+    _ = winter.withdraw(:sweden, made.text_at("id"))
     expect winter.census().json_at("count") == whole
   })
 }
@@ -249,7 +245,7 @@ test "a closed season keeps its split" {
     start([])
     expect winter.total() == 2 and winter.standing(id) == "in_force"
     for refused in [
-      withdraw(winter, :norway, id),
+      winter.withdraw(:norway, id),
       winter.pairs(),
       split(winter, chain.south, chain.north),
     ] {

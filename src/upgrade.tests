@@ -166,6 +166,30 @@ test "after an upgrade a stray stops holding back a pack, unless the season is c
   })
 }
 
+// Two packs that share a wolf, and a ruling that doesn't say which wolves it covers.
+fn packs_with_one_wolf() -> State {
+  var rows = State {}
+  rows.add_season("winter", Season { plan: samples.plan() })
+  for (pack, latitude) in [("a", 60.0), ("b", 62.0)] {
+    for at, sign in [trail(4), :scent_mark, samples.sample("G1")] {
+      report = samples.verified_at(:norway, place(latitude, 11.0), sign)
+      rows.save_review("winter", "{pack}{at}", report)
+    }
+  }
+
+  rows.add_ruling("winter", "older", samples.ruling("a0", :distinct, "b0", [:norway]))
+  rows
+}
+
+test "a ruling that an earlier version stored covers no wolf" {
+  after_upgrade(packs_with_one_wolf(), winter => {
+    expect winter.total() == 0 and winter.pairs().int_at("pairs.size") == 1
+    expect winter.standing("older") == "in_force"
+    _ = winter.rule(winter.norway.coordinator, "a0", "distinct", "b0")
+    expect winter.total() == 2
+  })
+}
+
 // A pack whose edge lies near a Swedish stray, and is split off.
 fn pack_with_edge(split_signers: [Country]) -> State {
   var rows = State {}
