@@ -6,7 +6,7 @@ import server/access_test { Customer }
 import server/request_search
 import server/scenarios { anonymous, kill, start, wait }
 import server/two_worlds
-import ./census { Census, Entry }
+import ./census { Entry }
 import ./pair { Pair }
 import ./people { Country }
 import ./report { Status }
@@ -319,11 +319,6 @@ test "a withdrawn signature doesn't come back when the group's evidence is as it
   })
 }
 
-fn groups_in(winter: scenes.Winter) -> List<Entry> {
-  listed = json.try_decode<Census>(winter.census().body) else panic("that is no census")
-  listed.packs + listed.unresolved
-}
-
 fn reports_in(group: Entry) -> List<Text> { group.evidence.map(item => item.id) }
 
 // The reports lie in a chain over the border, so their groups grow, split and join again.
@@ -334,7 +329,7 @@ test "a country's signature shows only if that's its last word on each report" (
     places = [(Country.norway, 0), (:sweden, 1), (:norway, 8), (:sweden, 16), (:norway, 17)]
     ids = places.map(((country, km)) => winter.verified(country, km, :scent_mark))
     var rng = random.new(Int(seed)), signed = List<(Country, List<Text>)>()
-    var groups = groups_in(winter)
+    var groups = winter.groups()
     for _ in 0..60 {
       (at, country, earlier) = (rng.below(ids.size), Country.all[rng.below(2)], groups)
       (id, coordinator) = (ids[at], winter.team(country).coordinator)
@@ -350,7 +345,7 @@ test "a country's signature shows only if that's its last word on each report" (
         signed.retain(((by, reports)) => by != country or not reports.any(it => named.has(it)))
       }
 
-      groups = groups_in(winter)
+      groups = winter.groups()
       for group in groups {
         was = earlier.first_where(it => it.fingerprint == group.fingerprint)
         for signer in Country.all {

@@ -1,12 +1,15 @@
 // These tests rule on groups that share wolves, on the real server.
+import json
+import random
 import server/scenarios { kill, start }
+import ./census { Entry, Neighbor }
 import ./location { Longitude }
 import ./main
 import ./pair { Pair }
 import ./people { Country }
 import ./report { Sign }
 import ./samples { place, sample, trail }
-import ./scenes { Winter, pairs_in }
+import ./scenes { GroupPage, Winter, pairs_in }
 
 with scenarios
 
@@ -94,5 +97,68 @@ test "in one country too, a ruling covers just the wolves that were shared when 
 
     _ = winter.review(winter.norway.officer, late, "rejected")
     expect winter.total() == 2
+  })
+}
+
+fn Entry.has(self, report_id: Str) -> Bool { @evidence.any(item => item.id == report_id) }
+
+fn shared_samples(ours: Entry, theirs: Entry) -> Set<Text> {
+  Set.of(ours.evidence.filter_map(item => {
+    :sample(found) = item.sign else return none
+    if theirs.evidence.any(it => it.sign == item.sign) { found.wolf } else { none }
+  }))
+}
+
+// `known` has, for each ruling, the wolves that the census showed its groups to share at the time.
+fn check_separations(winter: Winter, known: Map<Text, Set<Text>>) {
+  groups = winter.groups()
+  for ours in groups {
+    page = winter.norway.coordinator.get("{winter.path}/groups/{ours.id}")
+    neighbors = json.decode<GroupPage>(page.body).neighbors
+    for theirs in groups.filter(it => it != ours) {
+      shared = shared_samples(ours, theirs)
+      is_separated = known.any((id, wolves) => {
+        ours.rulings.has(id) and theirs.rulings.has(id) and wolves.has_all(shared)
+      })
+
+      expect neighbors.has(Neighbor { id: theirs.id, is_ruled_distinct: true }) == is_separated
+      if not shared.is_empty() and not is_separated { expect ours.obstacles.has(:unruled_neighbor) }
+    }
+  }
+}
+
+// Four packs gain and lose wolves, by new samples and rejections, and by mergers and splits.
+test "two groups are separated just by a ruling that knew of each wolf they share" (seed: u32) {
+  set_time_limit(5m)
+  with_winter(winter => {
+    places = [0, 8, 100, 200]
+    packs = places.map(km => winter.pack(:norway, km))
+    var rng = random.new(Int(seed)), sampled = List<Text>(), known = Map<Text, Set<Text>>()
+    for _ in 0..40 {
+      match rng.below(8) {
+        0 => _ = winter.review(winter.norway.officer, rng.choice(sampled) else continue, "rejected")
+        1 => _ = winter.withdraw(:norway, rng.choice(known.keys()) else continue)
+        2..=4 => {
+          sampled.push(winter.verified(:norway, places[rng.below(4)], sample("G{rng.below(4)}")))
+        }
+        else => {
+          (cited, groups) = ([packs[rng.below(4)], packs[rng.below(4)]], winter.groups())
+          sides = cited.map(id => groups.first_where(it => it.has(id)) else panic("it's verified"))
+          verdict = ["distinct", "distinct", "distinct", "same", "split"][rng.below(5)]
+          made = winter.rule(winter.norway.coordinator, cited[0], verdict, cited[1])
+          if made.status() != 201 { continue }
+          known[made.text_at("id")] = if verdict == "distinct" {
+            shared_samples(sides[0], sides[1])
+          } else {
+            Set()
+          }
+        }
+      }
+
+      check_separations(winter, known)
+    }
+
+    winter.close()
+    check_separations(winter, known)
   })
 }

@@ -1,7 +1,7 @@
 // Helpers for the tests that run the real server on a simulated network, disk and clock.
-import json
+import json { Json }
 import server/scenarios { Reply, TestClient, anonymous, as_user }
-import ./census { Census }
+import ./census { Census, Entry, Neighbor }
 import ./dot { Dot }
 import ./location { Latitude, Position }
 import ./pair { Pair }
@@ -142,6 +142,13 @@ pub fn Winter.pack(self, country: Country, km: Int) -> Text {
 pub fn Winter.census(self) -> Reply { @norway.coordinator.get("{@path}/census") }
 pub fn Winter.total(self) -> Int { @census().int_at("count.total") }
 
+pub fn Winter.groups(self) -> List<Entry> {
+  listed = json.try_decode<Census>(@census().body) else panic("that is no census")
+  listed.packs + listed.unresolved
+}
+
+pub data GroupPage is Json { group: Entry, neighbors: List<Neighbor> }
+
 pub fn Winter.map(self, reader: TestClient) -> Reply { reader.get("{@path}/map") }
 
 pub fn Winter.dots(self) -> List<Dot> {
@@ -159,10 +166,8 @@ pub fn pairs_in(page: Reply) -> List<Pair> {
 
 // Signs for the group that has this report, as it stands now.
 pub fn Winter.sign(self, coordinator: TestClient, id: Str) -> Reply {
-  listed = json.try_decode<Census>(@census().body) else panic("that is no census")
-  entry = (listed.packs + listed.unresolved).first_where(
-    it => it.evidence.any(item => item.id == id)
-  ) else panic("that report isn't in a group")
+  entry = @groups().first_where(it => it.evidence.any(item => item.id == id))
+    else panic("that report isn't in a group")
   reviewed = json.object().put("fingerprint", entry.fingerprint).finish()
   coordinator.put("{@path}/groups/{id}/signature", reviewed)
 }

@@ -5,7 +5,7 @@ import server/rules
 import server/saved_state { Tx }
 import server/scenarios { kill, run_command, start, start_build }
 import server/store
-import ./census { Census, Count, Entry, Neighbor }
+import ./census { Census, Count, Neighbor }
 import ./dot { Label }
 import ./main
 import ./minutes { Minutes }
@@ -13,7 +13,7 @@ import ./people { Country, Reach }
 import ./report { Report, Sign }
 import ./ruling { Case, Ruling, Standing, Verdict }
 import ./samples { is_near, place, trail }
-import ./scenes { Winter }
+import ./scenes { GroupPage, Winter }
 import ./season { Criteria, Season }
 import ./signatures { Signatures }
 import ./state { Key, State }
@@ -300,7 +300,6 @@ fn closed_by_another_version(edit rng: Rng) -> State {
   rows
 }
 
-data GroupPage is Json { group: Entry, neighbors: List<Neighbor> }
 data Listed { id: Text, standing: Standing, reach: Reach?, signatures: Signatures }
 data RulingPage is Json { rulings: List<Listed> }
 
