@@ -1,11 +1,7 @@
 # Notes
 
 ## Open questions
-SPEC.md is silent on these. Each has the answer that the service uses until the owner gives another.
-
-- **Is a dot coarse enough to show every tracker?** Yes. A group's exact middle would break rule 4, since it's a
-  lone report's position, and gives away the other of two. So a dot shows only a square of about 14 by 11 km,
-  which is nearly the largest that keeps it within 10 km. That's still new to someone who knew none of its reports.
+None.
 
 ## Rules that must always hold
 1. A border pack counts exactly once in the combined total.
@@ -25,6 +21,7 @@ SPEC.md is silent on these. Each has the answer that the service uses until the 
     have ruled distinct from another.
 13. The map has exactly one dot for each group in the census, and no others.
 14. A report that isn't verified never adds or moves a dot.
+15. Two groups that share a wolf never both count, unless a ruling in force was made while they shared it.
 
 ## Other rules
 - The admin is wholly trusted, and can appoint their own accounts in both countries, to read every location
@@ -69,7 +66,11 @@ SPEC.md is silent on these. Each has the answer that the service uses until the 
 - Making a ruling signs it for that coordinator's country. Only a country that the case concerns may sign.
 - A ruling follows its groups as they grow. It lapses while a report that it cites isn't verified, and
   needs the other country's signature once either group reaches over the border.
-- A border ruling covers reports that are verified after it's signed. The other country's next say is at closing.
+- A border ruling applies to reports that are verified after it's signed, unless they make its groups share a wolf
+  that it doesn't cover. Otherwise the other country's next say is at closing.
+- What a ruling covers is fixed when it's made, and a later signature adds nothing to it. One that no longer
+  separates its groups is still in their `rulings`, and still makes their mergers and splits need both countries
+  if both signed it.
 - A `same` ruling that adds to a border group, or to one that both countries have ruled distinct from another,
   needs both countries, whichever ruling was made first. Either country may make it. Until both have signed,
   its two sides are neighbors again.

@@ -69,7 +69,8 @@ pub fn Archive.neighbors(self, at: Int) -> List<Neighbor> {
 
 // Only a `distinct` ruling that's in force is listed under two groups.
 fn Archive.ruled_distinct_from(self, at: Int) -> Set<Int> {
-  rulings = Set.of(@entries[at].rulings)
+  var rulings = Set.of(@entries[at].rulings)
+  if @minutes is some(minutes) { rulings.remove_all(minutes.outgrown_rulings) }
   var found = Set<Int>()
   for other, entry in @entries {
     if other != at and entry.rulings.any(id => rulings.has(id)) { found.add(other) }

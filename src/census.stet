@@ -80,8 +80,7 @@ spec fn Candidate.is_in(self, country: Country) -> Bool {
 }
 
 pub spec fn Candidate.is_pack(self, criteria: Criteria) -> Bool {
-  @group.wolves() >= criteria.min_wolves
-    and @group.evidence.count(item => item.sign is :scent_mark) >= criteria.min_scent_marks
+  not @group.is_weak(criteria)
     and not @has_unruled_neighbor
     and not @has_contradicted_ruling
     and not @has_unsupported_ruling

@@ -8,6 +8,9 @@ pub data Minutes {
   groups: List<Text>,               // their ids, in order
   earlier_neighbors: List<BitSet>,  // by position in `groups`
   cases: Map<Text, Case>,           // by ruling
+
+  // These were in force, but their groups shared a wolf that kept them from being separated.
+  outgrown_rulings: Set<Text> = Set(),
 }
 
 pub fn Minutes.neighbors_of(self, group_id: Str) -> List<Text> {

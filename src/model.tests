@@ -11,7 +11,13 @@ import ./season { Criteria }
 pub data Find { east: Int, north: Int, day: Int, country: Country, sign: Sign, decision: Decision? }
 
 // `first` and `second` are positions in `finds`.
-pub data Decree { first: Int, second: Int, verdict: Verdict, signers: List<Country> }
+pub data Decree {
+  first: Int,
+  second: Int,
+  verdict: Verdict,
+  signers: List<Country>,
+  covered: List<Text> = [],
+}
 
 pub data World {
   criteria: Criteria,
@@ -159,7 +165,19 @@ fn World.are_ruled_distinct(self, a: [Int], b: [Int], groups: [List<Int>]) -> Bo
       and ((a.has(decree.first) and b.has(decree.second))
         or (b.has(decree.first) and a.has(decree.second)))
       and @is_signed(decree, groups)
+      and (a == b or @shared_wolves(a, b).all(wolf => decree.covered.has(wolf)))
   })
+}
+
+fn World.shared_wolves(self, a: [Int], b: [Int]) -> List<Text> {
+  var wolves = Set<Text>()
+  for i in a {
+    if @finds[i].sign is :sample(it) and b.any(j => @finds[i].shares_wolf(@finds[j])) {
+      wolves.add(it.wolf)
+    }
+  }
+
+  wolves.keys().sorted()
 }
 
 fn World.are_neighbors(self, a: [Int], b: [Int]) -> Bool {
@@ -281,24 +299,13 @@ fn World.case(self, decree: Decree, groups: [List<Int>]) -> Case {
 pub data Chore { groups: (Int, Int), reach: Reach, shared_wolves: List<Text>, decrees: List<Int> }
 
 fn World.chore(self, a: List<Int>, b: List<Int>, groups: [List<Int>]) -> Chore {
-  var wolves = Set<Text>(), decrees = List<Int>()
-  for i in a {
-    if @finds[i].sign is :sample(it) and b.any(j => @finds[i].shares_wolf(@finds[j])) {
-      wolves.add(it.wolf)
-    }
-  }
-
+  var decrees = List<Int>()
   for at, decree in @decrees {
     cites_both = [a, b].all(group => group.has(decree.first) or group.has(decree.second))
     if cites_both and not @is_signed(decree, groups) { decrees.push(at) }
   }
 
-  Chore {
-    groups: (a[0], b[0]),
-    reach: @reach(a + b),
-    shared_wolves: wolves.keys().sorted(),
-    decrees,
-  }
+  Chore { groups: (a[0], b[0]), reach: @reach(a + b), shared_wolves: @shared_wolves(a, b), decrees }
 }
 
 pub data Outcome {

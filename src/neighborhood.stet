@@ -72,6 +72,7 @@ pub spec fn has_border_neighbor(groups: [Group], at: Int, criteria: Criteria) ->
 
 pub fn Neighborhood.new(groups: [Group], criteria: Criteria) -> Neighborhood {
   claim result.covers(groups, criteria) and result.lists_only(groups)
+  claim result.has_wolves_of(groups)
 
   var near = Neighborhood { km: criteria.neighbor_km }
   for done, group in groups {
@@ -145,6 +146,14 @@ pub fn Neighborhood.of(
   }
 
   found
+}
+
+pub fn Neighborhood.shared_wolves(self, first: Int, second: Int) -> Set<Text> {
+  claim every wolf: Text {
+    result.has(wolf) == (@has_wolf(first, wolf) and @has_wolf(second, wolf))
+  }
+
+  @ranges[first].wolves.intersection(@ranges[second].wolves)
 }
 
 pub fn Neighborhood.faces_border(self, group: Int) -> Bool {

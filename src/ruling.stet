@@ -10,7 +10,16 @@ pub Verdict is Json
 
 // A ruling cites a report from each group. So it follows the groups as they grow, and it lapses if
 // one of those reports is no longer verified.
-pub data Finding { first_report: Text, second_report: Text, verdict: Verdict, reason: Hidden<Note> }
+pub data Finding {
+  first_report: Text,
+  second_report: Text,
+  verdict: Verdict,
+  reason: Hidden<Note>,
+
+  // The wolves that a `distinct` ruling's groups shared when it was made. Earlier versions stored
+  // none. A season's rulings can list millions, so the ids are one text, with spaces between them.
+  covered_wolves: Text = "",
+}
 
 pub data Ruling { finding: Finding, signatures: Signatures }
 
@@ -20,12 +29,29 @@ pub data Holding {
   first_report: Text,
   second_report: Text,
   verdict: Verdict,
+  covered_wolves: Frozen<Text>,
   signatures: Signatures,
 }
 
 pub fn Ruling.holding(self) -> Holding {
-  Finding { first_report, second_report, verdict, .. } = @finding
-  Holding { first_report, second_report, verdict, signatures: @signatures }
+  Holding {
+    first_report: @finding.first_report,
+    second_report: @finding.second_report,
+    verdict: @finding.verdict,
+    covered_wolves: Frozen.of(@finding.covered_wolves),
+    signatures: @signatures,
+  }
+}
+
+pub spec fn Holding.covers(self, wolf: Str) -> Bool {
+  @covered_wolves.words().remaining().has(wolf)
+}
+
+pub fn Holding.covers_all(self, wolves: Set<Text>) -> Bool {
+  claim result == every wolf in wolves { @covers(wolf) }
+
+  covered = Set.of(@covered_wolves.words().list())
+  wolves.all(wolf => covered.has(wolf))
 }
 
 // Returns whether the ruling can settle a case that concerns these countries.

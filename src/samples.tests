@@ -87,7 +87,8 @@ pub fn ruling(
   verdict: Verdict,
   second_report: Str,
   signers: [Country],
+  covered_wolves: Str = "",
 ) -> Ruling {
-  finding = Finding { first_report, second_report, verdict, reason: Hidden("") }
+  finding = Finding { first_report, second_report, verdict, reason: Hidden(""), covered_wolves }
   Ruling { finding, signatures: signatures(signers) }
 }

@@ -311,6 +311,8 @@ test "a tally isn't stored once the evidence has changed" {
 
 // ## The census, against a plain model
 
+const all_wolves: List<Text> = ["G0", "G1", "G2", "G3", "G4"]
+
 fn random_signers(edit rng: Rng) -> List<Country> { Country.all.filter(_ => rng.below(4) > 0) }
 
 fn one_of(edit rng: Rng, choices: [Int]) -> Int { choices[rng.below(choices.size)] }
@@ -369,6 +371,11 @@ fn random_world(edit rng: Rng, criteria: Criteria) -> World {
     }
   }
 
+  for edit decree in world.decrees {
+    if decree.verdict is not :distinct { continue }
+    decree.covered = all_wolves.filter(_ => rng.below(3) > 0)
+  }
+
   // Both countries have also signed for each group with one find more, and with one fewer.
   for group in world.groups() {
     world.signers[group + [finds.size]] = Country.all
@@ -396,8 +403,9 @@ fn stored(world: World) -> State {
     state.reports.insert(("winter", at.zero_pad(2)), report)
   }
 
-  for at, Decree { first, second, verdict, signers } in world.decrees {
-    ruling = samples.ruling(first.zero_pad(2), verdict, second.zero_pad(2), signers)
+  for at, Decree { first, second, verdict, signers, covered } in world.decrees {
+    ruling =
+      samples.ruling(first.zero_pad(2), verdict, second.zero_pad(2), signers, covered.join(" "))
     state.add_ruling("winter", at.zero_pad(2), ruling)
   }
 
@@ -536,8 +544,11 @@ test "a closed season reads for good as it did just before it closed" {
 
     expect pages(later, world) == at_closing
 
-    // Earlier versions kept no minutes, and had no splits or unsupported rulings.
-    var earlier = stored(world.without_splits())
+    // Earlier versions kept no minutes, and had no splits or unsupported rulings. Their rulings
+    // separated groups whichever wolves those shared.
+    var older_world = world.without_splits()
+    for edit decree in older_world.decrees { decree.covered = all_wolves }
+    var earlier = stored(older_world)
     for country in Country.all { earlier.consent(country) }
     earlier.count_strays_as_before()
     as_counted = pages(earlier, world)

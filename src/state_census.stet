@@ -92,6 +92,7 @@ fn State.rulings_in(self, season_id: Str) -> List<(Text, Holding)> {
       and held.first_report == finding.first_report
       and held.second_report == finding.second_report
       and held.verdict == finding.verdict
+      and held.covered_wolves.value == finding.covered_wolves
       and held.signatures == signatures
   }
 

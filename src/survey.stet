@@ -8,7 +8,7 @@ import ./evidence { Evidence }
 import ./group { Group }
 import ./linking
 import ./minutes { Minutes }
-import ./neighborhood { Neighborhood, need_ruling }
+import ./neighborhood { Neighborhood, has_sample, need_ruling }
 import ./pair { Pair }
 import ./people { Reach }
 import ./ruling { Case, Holding, Verdict }
@@ -113,7 +113,9 @@ fn support_in(division: Division, parts: Division, criteria: Criteria) -> Suppor
   support
 }
 
-// Whether a ruling that's signed by every country concerned calls these groups distinct.
+// Whether a ruling that's signed by every country concerned calls these groups distinct, and
+// covers each wolf that they share. If they're one group, that's a contradiction whatever it
+// covers.
 spec fn are_ruled_distinct(
   uncut: Uncut,
   division: Division,
@@ -129,6 +131,37 @@ spec fn separates(made: Holding, uncut: Uncut, division: Division, a: Int, b: In
     and division.upholds(made)
     and division.sides(made) is some((first, second))
     and ((first == a and second == b) or (first == b and second == a))
+    and (first == second or covers_shared_wolves(made, division, first, second))
+}
+
+spec fn covers_shared_wolves(made: Holding, division: Division, a: Int, b: Int) -> Bool {
+  every wolf: Text {
+    if share(division, a, b, wolf) { made.covers(wolf) }
+  }
+}
+
+spec fn share(division: Division, a: Int, b: Int, wolf: Str) -> Bool {
+  division.groups.get(a) is some(ours)
+    and division.groups.get(b) is some(theirs)
+    and has_sample(ours, wolf)
+    and has_sample(theirs, wolf)
+}
+
+spec fn accounts_for_wolves(
+  uncut: Uncut,
+  division: Division,
+  rulings: [(Text, Holding)],
+  at: Int,
+) -> Bool {
+  every other: Int {
+    every wolf: Text {
+      if other != at and share(division, at, other, wolf) {
+        any (_, made) in rulings {
+          separates(made, uncut, division, at, other) and made.covers(wolf)
+        }
+      }
+    }
+  }
 }
 
 spec fn follows_rulings(
@@ -162,7 +195,9 @@ fn note_ruling(
   division: Division,
   set_apart: Set<Int>,
   support: Support,
+  near: Neighborhood,
 ) -> Case {
+  proved require near.has_wolves_of(division.groups)
   claim result == case_of(made, uncut, division, set_apart, support)
   claim notes(old ruled, ruled, made, uncut, division)
 
@@ -171,8 +206,10 @@ fn note_ruling(
   match (case.standing, made.verdict) {
     (:in_force, :same) => {}
     (:in_force, :distinct | :split) => {
-      ruled[first].distinct_from.add(second)
-      ruled[second].distinct_from.add(first)
+      if made.covers_all(near.shared_wolves(first, second)) {
+        ruled[first].distinct_from.add(second)
+        ruled[second].distinct_from.add(first)
+      }
     }
     (:contradicted, _) => ruled[first].is_contradicted = true
     (:unsupported, _) => ruled[first].is_unsupported = true
@@ -207,16 +244,16 @@ pub fn Survey.new(dossier: Dossier) -> Survey {
   division = parts.merged(rulings)
   support = support_in(division, parts, criteria)
   set_apart = division.set_apart(rulings)
+  neighborhood = Neighborhood(division.groups, criteria)
   var cases = Map<Text, Case>(), ruled = List.filled(division.groups.size, Ruled {})
   for done, (id, made) in rulings {
     invariant follows_rulings(ruled, uncut, division, rulings[..done])
 
     spec earlier = ruled
-    cases[id] = note_ruling(edit ruled, id, made, uncut, division, set_apart, support)
+    cases[id] = note_ruling(edit ruled, id, made, uncut, division, set_apart, support, neighborhood)
     proof follows_one_more(earlier, ruled, uncut, division, rulings, done)
   }
 
-  neighborhood = Neighborhood(division.groups, criteria)
   Survey {
     criteria,
     rulings,
@@ -237,6 +274,10 @@ pub fn Survey.group(self, at: Int) -> read Group { @division.groups[at] }
 pub fn Survey.neighbors(self, at: Int) -> Set<Int> { @neighborhood.of(at) }
 pub fn Survey.are_distinct(self, a: Int, b: Int) -> Bool { @ruled[a].distinct_from.has(b) }
 pub fn Survey.case(self, ruling_id: Str) -> Case? { @cases.get(ruling_id) }
+
+pub fn Survey.shared_wolves(self, a: Int, b: Int) -> List<Text> {
+  @neighborhood.shared_wolves(a, b).into_list().sorted()
+}
 
 // The countries that have to sign this verdict on these two groups, unless it's a split.
 pub fn Survey.reach(self, first: Int, verdict: Verdict, second: Int) -> Reach {
@@ -339,7 +380,9 @@ pub fn Survey.census(self) -> Census {
   }
 
   claim every pack in result.packs {
-    any at, group in @division.groups { shows(pack, group) and @is_settled(at) }
+    any at, group in @division.groups {
+      shows(pack, group) and not group.is_weak(@criteria) and @is_settled(at)
+    }
   }
 
   candidates = List.filled_by(@division.groups.size, at => @candidate(at))
@@ -388,10 +431,7 @@ pub fn Survey.pairs(self, after: (Str, Str), limit: Int) -> List<Pair> {
         second_group: theirs.id(),
         reach: @reach(first, :distinct, second),
         km: ours.km_to(theirs),
-        shared_wolves: ours.identified_wolves()
-          .intersection(theirs.identified_wolves())
-          .keys()
-          .sorted(),
+        shared_wolves: @shared_wolves(first, second),
         rulings: unsigned.get((first, second)) else [],
       })
 
@@ -402,6 +442,15 @@ pub fn Survey.pairs(self, after: (Str, Str), limit: Int) -> List<Pair> {
   found
 }
 
+// The rulings that are in force on two groups which still aren't separated.
+fn Survey.outgrown_rulings(self) -> Set<Text> {
+  Set.of(@rulings.filter_map(((id, made)) => {
+    if made.verdict is :same or @case(id)?.standing != :in_force { return none }
+    (first, second) = @division.sides(made) else panic("it hasn't lapsed")
+    if @are_distinct(first, second) { none } else { id }
+  }))
+}
+
 pub fn Survey.minutes(self) -> Minutes {
   Minutes {
     groups: @division.groups.map(group => group.id()),
@@ -410,6 +459,7 @@ pub fn Survey.minutes(self) -> Minutes {
       at => @neighborhood.between(at, :every_neighbor, 0, at),
     ),
     cases: @cases,
+    outgrown_rulings: @outgrown_rulings(),
   }
 }
 
@@ -439,6 +489,21 @@ pub fn Dossier.census(self) -> Census {
     }
   }
 
+  // A pack's wolf is in no other group, unless a ruling on the two covers that wolf.
+  claim every pack in result.packs {
+    any at, group in division.groups {
+      shows(pack, group) and accounts_for_wolves(uncut, division, @rulings, at)
+    }
+  }
+
   survey = Survey(self)
+  prove every at, group in survey.division.groups {
+    if not group.is_weak(@criteria) and survey.is_settled(at) {
+      accounts_for_wolves(survey.uncut, survey.division, @rulings, at)
+    }
+  } by {
+    settled_pack_accounts_for_wolves(survey, @rulings, at)
+  }
+
   survey.census()
 }

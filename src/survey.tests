@@ -154,3 +154,12 @@ test "a group that was also ruled to be two is unresolved" {
 
   expect dossier.obstacles() == [[:contradicted_ruling]] and dossier.standing("0") == :contradicted
 }
+
+test "a ruling covers a wolf only by its whole id" {
+  (covered, total) = each(("G1", 2), ("A G1 G2", 2), ("G12", 0), ("XG1", 0), ("G 1", 0), ("", 0))
+  var dossier = row_of_packs([:norway, :norway])
+  dossier.criteria.same_wolf_km = 10
+  for (id, km) in [("c", 0), ("d", 20)] { dossier.add(id, :norway, km, samples.sample("G1")) }
+  dossier.rulings.push(("0", samples.ruling("a", :distinct, "b", [:norway], covered).holding()))
+  expect dossier.count().total == total and dossier.standing("0") == :in_force
+}

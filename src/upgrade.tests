@@ -166,8 +166,8 @@ test "after an upgrade a stray stops holding back a pack, unless the season is c
   })
 }
 
-// Two packs that share a wolf, and a ruling that doesn't say which wolves it covers.
-fn packs_with_one_wolf() -> State {
+// Two packs that share G1, and are ruled distinct.
+fn packs_with_one_wolf(covered_wolves: Str) -> State {
   var rows = State {}
   rows.add_season("winter", Season { plan: samples.plan() })
   for (pack, latitude) in [("a", 60.0), ("b", 62.0)] {
@@ -177,16 +177,32 @@ fn packs_with_one_wolf() -> State {
     }
   }
 
-  rows.add_ruling("winter", "older", samples.ruling("a0", :distinct, "b0", [:norway]))
+  rows.add_ruling(
+    "winter",
+    "older",
+    samples.ruling("a0", :distinct, "b0", [:norway], covered_wolves),
+  )
   rows
 }
 
 test "a ruling that an earlier version stored covers no wolf" {
-  after_upgrade(packs_with_one_wolf(), winter => {
+  after_upgrade(packs_with_one_wolf(""), winter => {
     expect winter.total() == 0 and winter.pairs().int_at("pairs.size") == 1
     expect winter.standing("older") == "in_force"
     _ = winter.rule(winter.norway.coordinator, "a0", "distinct", "b0")
     expect winter.total() == 2
+  })
+}
+
+test "in a season that an earlier version closed, such a ruling still separates its packs" {
+  var rows = packs_with_one_wolf("G1")
+  close(edit rows)
+  rows.rulings.put(("winter", "older"), packs_with_one_wolf("").ruling("winter", "older"))
+  after_upgrade(rows, winter => {
+    expect winter.total() == 2
+    page = winter.norway.coordinator.get("{winter.path}/groups/a0")
+    expect page.json_at("group") == winter.census().json_at("packs.0")
+    expect page.json_at("neighbors") == `[{"id":"b0","is_ruled_distinct":true}]`
   })
 }
 

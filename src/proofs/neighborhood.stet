@@ -42,7 +42,7 @@ spec fn keeps_points(
   }
 }
 
-spec fn has_sample(group: Group, wolf: Str) -> Bool {
+pub spec fn has_sample(group: Group, wolf: Str) -> Bool {
   group.evidence.any(item => item.sign is :sample(it) and it.wolf == wolf)
 }
 
@@ -131,6 +131,16 @@ pub spec fn Neighborhood.lists_only(self, groups: [Group]) -> Bool {
         }
       }
     }
+}
+
+pub spec fn Neighborhood.has_wolf(self, group: Int, wolf: Str) -> Bool {
+  @ranges.get(group) is some(range) and range.wolves.has(wolf)
+}
+
+pub spec fn Neighborhood.has_wolves_of(self, groups: [Group]) -> Bool {
+  every at, group in groups {
+    every wolf: Text { @has_wolf(at, wolf) == has_sample(group, wolf) }
+  }
 }
 
 spec fn Neighborhood.comes_close(

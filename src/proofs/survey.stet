@@ -45,3 +45,17 @@ proof fn subset_is_no_larger(part: Set<Int>, whole: Set<Int>) {
   // Each member of the part is a different member of the whole.
   if whole.has_all(part) { pigeonhole(part.keys(), at => at, whole.keys()) }
 }
+
+proof fn settled_pack_accounts_for_wolves(survey: Survey, rulings: [(Text, Holding)], at: Int) {
+  require follows_rulings(survey.ruled, survey.uncut, survey.division, rulings)
+  require survey.is_settled(at), not survey.division.groups[at].is_weak(survey.criteria)
+  claim accounts_for_wolves(survey.uncut, survey.division, rulings, at)
+
+  prove every other: Int {
+    every wolf: Text {
+      if other != at and share(survey.division, at, other, wolf) {
+        are_ruled_distinct(survey.uncut, survey.division, rulings, at, other)
+      }
+    }
+  }
+}

@@ -10,6 +10,7 @@ import /src/people { Reach }
 import /src/ruling { Case, Finding, Ruling, Standing, Verdict }
 import /src/signatures { Signature, Signatures }
 import /src/state { database }
+import /src/survey { Survey }
 import ./paging { PageSize }
 import ./surveying
 
@@ -85,6 +86,20 @@ fn NewRuling.checked_reach(self, overview: Overview) -> Reach {
   overview.reach(first, @verdict, second)
 }
 
+// Its reports have to be verified.
+fn NewRuling.finding(self, survey: Survey) -> Finding {
+  NewRuling { first_report, second_report, verdict, reason } = self
+  (some(first), some(second)) =
+    (survey.find(first_report), survey.find(second_report)) else panic("both are verified")
+  covered_wolves = if verdict is :distinct {
+    survey.shared_wolves(first, second).join(" ")
+  } else {
+    ""
+  }
+
+  Finding { first_report, second_report, verdict, reason: Hidden(reason), covered_wolves }
+}
+
 // Making a ruling also signs it for the coordinator's own country.
 fn make(caller: SignedIn<Text>, request: Request, season_id: Str, new: NewRuling) -> Response {
   prepared = surveying.prepare(caller, request, season_id)
@@ -99,9 +114,8 @@ fn make(caller: SignedIn<Text>, request: Request, season_id: Str, new: NewRuling
     viewer.check_has_say(reach)
     holds = if state.is_current(prepared) { would_have_held } else { new.would_hold(overview) }
 
-    NewRuling { first_report, second_report, verdict, reason } = new
     ruling = Ruling {
-      finding: Finding { first_report, second_report, verdict, reason: Hidden(reason) },
+      finding: new.finding(overview.open_survey()),
       signatures: Signatures {}.signed(country, Signature { coordinator: tx.user_id, at: tx.now }),
     }
 
