@@ -1,4 +1,5 @@
 // These tests split fused packs on the real server.
+import json
 import tasks
 import server/scenarios { Reply, kill, start }
 import ./main
@@ -265,5 +266,73 @@ test "a split that races a Swedish report doesn't cut the border group that this
     expect outcome(replies[0]) is "201 in_force norway" | "201 unsigned border"
     expect winter.standing(replies[0].text_at("id")) == "unsigned"
     expect winter.census().int_at("unresolved.0.evidence.size") == 6
+  })
+}
+
+// ## Splits that are waiting
+
+fn expect_waiting(winter: Winter, ids: List<Text>) {
+  for team in [winter.norway, winter.sweden] {
+    refused = winter.consent(team.coordinator, winter.revision())
+    expect refused.status() == 409 and refused.text_at("error") == "split_waiting"
+    expect refused.text_at("message").contains("sign or withdraw")
+  }
+
+  expect winter.pairs().json_at("waiting_splits") == json.encode(ids)
+}
+
+test "a split that has come to need Sweden holds up the closing until it's signed or withdrawn" {
+  is_signed = each(true, false)
+  with_chain(:norway, (winter, chain) => {
+    id = split(winter, chain.south, chain.north).text_at("id")
+    (earlier, earlier_page) = (winter.revision(), winter.pairs())
+    stray = winter.found_at(60.35, :scent_mark, :sweden)
+    agreed = winter.rule(winter.norway.coordinator, stray, "distinct", chain.north)
+    _ = winter.countersign(winter.sweden.coordinator, agreed.text_at("id"))
+    expect winter.total() == 1 and winter.pairs().json_at("pairs") == "[]"
+    expect_waiting(winter, [id])
+    expect earlier_page.json_at("waiting_splits") == "[]"
+    for team in [winter.norway, winter.sweden] {
+      expect outcome(winter.consent(team.coordinator, earlier)) == "409 out_of_date"
+    }
+
+    if is_signed {
+      _ = winter.countersign(winter.sweden.coordinator, id)
+    } else {
+      _ = winter.withdraw(:norway, id)
+    }
+
+    expect winter.pairs().json_at("waiting_splits") == "[]"
+    winter.close()
+    expect winter.total() == if is_signed { 2 } else { 1 }
+  })
+}
+
+test "a split that has lapsed holds up the closing, even once another has taken its place" {
+  with_chain(:norway, (winter, chain) => {
+    id = split(winter, chain.south, chain.north).text_at("id")
+    other = winter.found_at(60.16, trail(3))
+    _ = winter.review(winter.norway.officer, chain.north, "rejected")
+    expect winter.standing(id) == "lapsed" and winter.total() == 1
+    expect_waiting(winter, [id])
+
+    _ = split(winter, chain.south, other)
+    expect winter.total() == 2
+    expect_waiting(winter, [id])
+
+    _ = winter.withdraw(:norway, id)
+    winter.close()
+    expect winter.total() == 2
+  })
+}
+
+test "every page of pairs has all the waiting splits, oldest first" {
+  with_chain(:norway, (winter, chain) => {
+    ids = [chain.north, chain.link].map(other => split(winter, chain.south, other).text_at("id"))
+    for latitude in [59.8, 60.35] { _ = winter.found_at(latitude, :scent_mark, :sweden) }
+    first = winter.pairs("?limit=1")
+    for page in [first, winter.pairs("?limit=1&from={first.text_at("next")}")] {
+      expect page.int_at("pairs.size") == 1 and page.json_at("waiting_splits") == json.encode(ids)
+    }
   })
 }
