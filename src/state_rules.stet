@@ -71,10 +71,11 @@ pub State is saved_state.Stored {
     )
     proved require kept_census
 
-    // These two are only proved, since testing them would group the season inside a change.
+    // These are only proved, since testing them would group the season inside a change.
     if not tx.skips_proof {
       proved require stores_agreed_census(before, after)
       proved require revises_with_dossier(before, after)
+      proved require leaves_no_split_waiting(before, after)
     }
   }
 }
@@ -209,6 +210,14 @@ spec fn stores_agreed_census(before: State, after: State) -> Bool {
 // While a season keeps its revision, all that its census depends on stays the same.
 spec fn revises_with_dossier(before: State, after: State) -> Bool {
   every id: Text { is_revised(before, after, id) or before.agrees_on(id, after) }
+}
+
+spec fn leaves_no_split_waiting(before: State, after: State) -> Bool {
+  every id: Text {
+    if before.is_open(id) and not after.is_open(id) and before.survey(id) returns survey {
+      not survey.has_waiting_split()
+    }
+  }
 }
 
 pub fn State.is_open(self, season_id: Str) -> Bool {

@@ -73,6 +73,17 @@ fn case_of(
   }
 }
 
+// Whether this is a split that some country still signs, and that has no force.
+spec fn is_waiting(made: Holding, uncut: Uncut, division: Division) -> Bool {
+  made.verdict is :split
+    and (made.signatures.norway is not none or made.signatures.sweden is not none)
+    and not (uncut.upholds_split(made) and division.upholds(made))
+}
+
+pub spec fn Survey.has_waiting_split(self) -> Bool {
+  any (_, made) in @rulings { is_waiting(made, @uncut, @division) }
+}
+
 // What the signed rulings say about one group.
 data Ruled {
   ids: List<Text> = [],
@@ -232,7 +243,7 @@ pub fn Survey.new(dossier: Dossier) -> Survey {
     result.uncut.cut(result.uncut.anchors(dossier.rulings), dossier.criteria)
       .merged(dossier.rulings),
   )
-  claim result.criteria == dossier.criteria
+  claim result.criteria == dossier.criteria and result.rulings == dossier.rulings
   claim follows_rulings(result.ruled, result.uncut, result.division, dossier.rulings)
   claim every fingerprint, signed in result.pack_signatures {
     dossier.pack_signatures.has((fingerprint, signed))
