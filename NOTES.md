@@ -22,6 +22,7 @@ None.
 13. The map has exactly one dot for each group in the census, and no others.
 14. A report that isn't verified never adds or moves a dot.
 15. Two groups that share a wolf never both count, unless a ruling in force was made while they shared it.
+16. A season never closes while a split is waiting.
 
 ## Other rules
 - The admin is wholly trusted, and can appoint their own accounts in both countries, to read every location
@@ -52,6 +53,8 @@ None.
   splits that were made earlier in a season that's still open. Either country may make such a split.
 - A split that both countries have signed is their ruling that its groups are distinct. So every other split of
   what would be that group uncut then needs both too, even one that was in force before.
+- A split waits until it has the signatures that it needs and its reports are verified, or until every country
+  that signed it has withdrawn. Another split of the same packs doesn't end that.
 - In a closed season a new split never gets `cannot_split`, since the parts aren't stored. It gets
   `season_closed`, unless `not_verified` or `other_country` comes first, going by the census's groups and not
   their neighbors.

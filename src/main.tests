@@ -736,7 +736,8 @@ test "when a rejection races the closing, just one of them succeeds" {
 test "a pair is listed until a ruling on it has all its signatures" {
   with_server(() => {
     winter = open_winter()
-    (norway, none_left) = (winter.norway.coordinator, `{"pairs":[],"next":null}`)
+    (norway, none_left) =
+      (winter.norway.coordinator, `{"pairs":[],"next":null,"waiting_splits":[]}`)
     pack = [trail(4), :scent_mark, sample("G1")].map(sign => winter.found_at(60.0, sign))
     _ = winter.found_at(60.2, sample("G2"))
     expect winter.pairs().body == none_left
@@ -943,10 +944,13 @@ fn set_up_season(name: Str) -> Customer {
   _ = winter.countersign(sweden.coordinator, id)
   _ = winter.sign(norway.coordinator, west)
   for (verdict, km) in [("split", -5), ("distinct", -25)] {
-    _ = winter.rule(norway.coordinator, west, verdict, winter.verified(:norway, km, :scent_mark))
+    made = winter.rule(norway.coordinator, west, verdict, winter.verified(:norway, km, :scent_mark))
+    if verdict == "split" {
+      _ = winter.countersign(sweden.coordinator, made.text_at("id"))
+    }
   }
 
-  _ = winter.consent(norway.coordinator, winter.revision())
+  expect winter.consent(norway.coordinator, winter.revision()).status() == 200
   (stranger, _) = join("{name}-stranger")
   Customer {
     people: [

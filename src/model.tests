@@ -295,6 +295,15 @@ fn World.case(self, decree: Decree, groups: [List<Int>]) -> Case {
   Case { standing: if is_contradicted { :contradicted } else { :in_force }, reach }
 }
 
+pub fn World.waiting_splits(self) -> List<Int> {
+  groups = @groups()
+  List.filled_by(@decrees.size, at => at).filter(at => {
+    @decrees[at].verdict is :split
+      and not @decrees[at].signers.is_empty()
+      and @case(@decrees[at], groups).standing is :unsigned | :lapsed
+  })
+}
+
 // A pair on the work list. Its groups are known by their first finds.
 pub data Chore { groups: (Int, Int), reach: Reach, shared_wolves: List<Text>, decrees: List<Int> }
 
@@ -314,6 +323,7 @@ pub data Outcome {
   unresolved: List<Summary>,
   cases: List<Case>,  // by decree
   chores: List<Chore>,
+  waiting_splits: List<Int>,
 }
 
 pub fn World.outcome(self) -> Outcome {
@@ -333,5 +343,6 @@ pub fn World.outcome(self) -> Outcome {
     chores: groups.flat_map(a => {
       groups.filter(b => a < b and @await_ruling(a, b, groups)).map(b => @chore(a, b, groups))
     }),
+    waiting_splits: @waiting_splits(),
   }
 }

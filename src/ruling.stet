@@ -82,3 +82,8 @@ pub fn Holding.case(self, reach: Reach, holds: Bool) -> Case {
   if holds { return Case { standing: :in_force, reach } }
   Case { standing: if @verdict is :same { :unsupported } else { :contradicted }, reach }
 }
+
+// Whether it's a split that holds up the season's closing, given that this is its case.
+pub fn Holding.waits(self, case: Case) -> Bool {
+  @verdict is :split and case.standing is :unsigned | :lapsed and @signatures != Signatures {}
+}

@@ -336,3 +336,16 @@ test "every page of pairs has all the waiting splits, oldest first" {
     }
   })
 }
+
+test "when a split that would wait races the closing, just one of them succeeds" {
+  with_chain(:sweden, (winter, chain) => {
+    seen = winter.revision()
+    _ = winter.consent(winter.norway.coordinator, seen)
+    statuses = simulate(only: [], () => tasks.map_index(2, i => {
+      if i == 0 { return split(winter, chain.south, chain.north).status() }
+      winter.consent(winter.sweden.coordinator, seen).status()
+    }))
+
+    expect statuses is [201, 409] | [409, 200]
+  })
+}

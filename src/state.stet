@@ -176,14 +176,25 @@ pub fn State.consent_to_close(
     @minutes.row(season_id) == survey.minutes()
   }
 
+  claim if succeeds and (old self).survey(season_id) returns survey {
+    not survey.has_waiting_split()
+  }
+
   var season = @open_season(season_id)
   if season.revision != seen_revision {
     fail error.conflict("The census has changed. Look again.", code: "out_of_date")
   }
 
   season.closing = season.closing.signed(country, signature)
+  agreed = @current_tally(season_id, tally)
+  if agreed.has_waiting_split {
+    fail error.conflict(
+      "A split is waiting, so sign or withdraw it. The list of pairs has its id.",
+      code: "split_waiting",
+    )
+  }
+
   if season.is_closed() {
-    agreed = @current_tally(season_id, tally)
     @censuses.insert(season_id, agreed.census)
     @minutes.insert(season_id, agreed.minutes)
   }

@@ -390,6 +390,13 @@ fn World.without_splits(self) -> World {
   World { ..self, decrees: @decrees.filter(it => it.verdict is not :split) }
 }
 
+// The same world, once its waiting splits have been withdrawn.
+fn World.ready_to_close(self) -> World {
+  var ready = self
+  for at in @waiting_splits() { ready.decrees[at].signers = [] }
+  ready
+}
+
 fn stored(world: World) -> State {
   var state = State {}
   state.seasons.insert("winter", Season {
@@ -466,6 +473,7 @@ fn real_outcome(world: World) -> Outcome {
       survey.case(at.zero_pad(2)) else panic("each ruling has a case")
     }),
     chores: survey.pairs(("", ""), Int.max_value()).map(pair => chore(survey, pair)),
+    waiting_splits: survey.waiting_splits.map(id => number(id)),
   }
 }
 
@@ -528,7 +536,7 @@ test "a closed season reads for good as it did just before it closed" {
   var rng = random.new(5)
   for _ in 0..5_000 {
     criteria = random_criteria(edit rng)
-    world = random_world(edit rng, criteria)
+    world = random_world(edit rng, criteria).ready_to_close()
     var state = stored(world)
     at_closing = pages(state, world)
     for country in Country.all { state.consent(country) }
@@ -758,7 +766,7 @@ test "the map has a dot near the middle of each of the model's groups, and closi
   var rng = random.new(11)
   for _ in 0..5_000 {
     criteria = random_criteria(edit rng)
-    world = random_world(edit rng, criteria)
+    world = random_world(edit rng, criteria).ready_to_close()
     var state = stored(world)
     (dots, outcome) = (state.dots("winter"), world.outcome())
     groups = outcome.packs + outcome.unresolved

@@ -165,20 +165,24 @@ pub fn State.up_to_date(self, prepared: Prepared) -> Overview {
 
 // A census and its minutes, made ahead of the change that may store them for good. It keeps its
 // dossier, so that the change can tell from the rows themselves whether it still holds.
-pub type Tally { dossier: Dossier, census: Census, minutes: Minutes }
+pub type Tally { dossier: Dossier, census: Census, minutes: Minutes, has_waiting_split: Bool }
   claim @census == @dossier.census()
   claim @minutes == Survey(@dossier).minutes()
+  claim @has_waiting_split == Survey(@dossier).has_waiting_split()
 
 pub fn State.tally(self, season_id: Str) -> Tally {
   dossier = @dossier(season_id)
   survey = Survey(dossier)
-  Tally { census: survey.census(), minutes: survey.minutes(), dossier }
+  has_waiting_split = not survey.waiting_splits.is_empty()
+  Tally { census: survey.census(), minutes: survey.minutes(), has_waiting_split, dossier }
 }
 
 // Returns the tally, or a new one if the season's dossier has changed since.
 fn State.current_tally(self, season_id: Str, tally: Tally) -> Tally {
   claim if succeeds and @census(season_id) returns current { result.census == current }
-  claim if succeeds and @survey(season_id) returns current { result.minutes == current.minutes() }
+  claim if succeeds and @survey(season_id) returns current {
+    result.minutes == current.minutes() and result.has_waiting_split == current.has_waiting_split()
+  }
 
   if @dossier(season_id) == tally.dossier { tally } else { @tally(season_id) }
 }

@@ -80,8 +80,8 @@ spec fn is_waiting(made: Holding, uncut: Uncut, division: Division) -> Bool {
     and not (uncut.upholds_split(made) and division.upholds(made))
 }
 
-pub spec fn Survey.has_waiting_split(self) -> Bool {
-  any (_, made) in @rulings { is_waiting(made, @uncut, @division) }
+spec fn waiting_among(rulings: [(Text, Holding)], uncut: Uncut, division: Division) -> List<Text> {
+  rulings.filter(row => is_waiting(row.1, uncut, division)).map(row => row.0)
 }
 
 // What the signed rulings say about one group.
@@ -102,8 +102,14 @@ pub type Survey {
   ruled: List<Ruled>,      // by group
   cases: Map<Text, Case>,  // by ruling
   pack_signatures: Map<Text, Signatures>,
+  pub readonly waiting_splits: List<Text>,
 }
   claim @neighborhood.covers(@division.groups, @criteria)
+  claim @waiting_splits == waiting_among(@rulings, @uncut, @division)
+
+pub spec fn Survey.has_waiting_split(self) -> Bool {
+  any (_, made) in @rulings { is_waiting(made, @uncut, @division) }
+}
 
 // The parts, which are the groups that the criteria form before any ruling.
 fn linked(evidence: [Evidence], criteria: Criteria) -> Division {
@@ -210,6 +216,7 @@ fn note_ruling(
 ) -> Case {
   proved require near.has_wolves_of(division.groups)
   claim result == case_of(made, uncut, division, set_apart, support)
+  claim made.waits(result) == is_waiting(made, uncut, division)
   claim notes(old ruled, ruled, made, uncut, division)
 
   case = case_of(made, uncut, division, set_apart, support)
@@ -257,12 +264,17 @@ pub fn Survey.new(dossier: Dossier) -> Survey {
   set_apart = division.set_apart(rulings)
   neighborhood = Neighborhood(division.groups, criteria)
   var cases = Map<Text, Case>(), ruled = List.filled(division.groups.size, Ruled {})
+  var waiting_splits = List<Text>()
   for done, (id, made) in rulings {
     invariant follows_rulings(ruled, uncut, division, rulings[..done])
+    invariant waiting_splits == waiting_among(rulings[..done], uncut, division)
 
     spec earlier = ruled
-    cases[id] = note_ruling(edit ruled, id, made, uncut, division, set_apart, support, neighborhood)
+    case = note_ruling(edit ruled, id, made, uncut, division, set_apart, support, neighborhood)
     proof follows_one_more(earlier, ruled, uncut, division, rulings, done)
+    cases[id] = case
+    if made.waits(case) { waiting_splits.push(id) }
+    proof waiting_one_more(rulings, done, uncut, division)
   }
 
   Survey {
@@ -275,6 +287,7 @@ pub fn Survey.new(dossier: Dossier) -> Survey {
     ruled,
     cases,
     pack_signatures: Map.of_pairs(pack_signatures),
+    waiting_splits,
   }
 }
 

@@ -59,3 +59,10 @@ proof fn settled_pack_accounts_for_wolves(survey: Survey, rulings: [(Text, Holdi
     }
   }
 }
+
+proof fn waiting_one_more(rulings: [(Text, Holding)], done: Int, uncut: Uncut, division: Division) {
+  require 0 <= done < rulings.size
+  claim waiting_among(rulings[..done + 1], uncut, division)
+    == waiting_among(rulings[..done], uncut, division)
+      + if is_waiting(rulings[done].1, uncut, division) { [rulings[done].0] } else { [] }
+}

@@ -35,7 +35,7 @@ fn read_cursor(season_id: Str, survey: Survey, cursor: Str) -> (Str, Str)? {
 
 data Wanted is http.Query { from: Text = "", limit: PageSize = 50 }
 
-data PairPage { pairs: List<Pair>, next: Text? }
+data PairPage { pairs: List<Pair>, next: Text?, waiting_splits: List<Text> }
 PairPage is Json { writes_null = true }
 
 fn list(caller: SignedIn<Text>, request: Request, season_id: Str, wanted: Wanted) -> PairPage {
@@ -47,8 +47,13 @@ fn list(caller: SignedIn<Text>, request: Request, season_id: Str, wanted: Wanted
 
     // One pair more than was asked for shows that there's another page.
     var pairs = survey.pairs(after, wanted.limit + 1)
-    if pairs.size <= wanted.limit { return PairPage { pairs, next: none } }
+    next = if pairs.size > wanted.limit {
+      cursor_for(season_id, survey, pairs[wanted.limit - 1])
+    } else {
+      none
+    }
+
     pairs.truncate(wanted.limit)
-    PairPage { next: cursor_for(season_id, survey, pairs[wanted.limit - 1]), pairs }
+    PairPage { pairs, next, waiting_splits: survey.waiting_splits }
   })
 }
