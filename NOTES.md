@@ -23,10 +23,15 @@ None.
 14. A report that isn't verified never adds or moves a dot.
 15. Two groups that share a wolf never both count, unless a ruling in force was made while they shared it.
 16. A season never closes while a split is waiting.
+17. Once the admin's name or password is replaced, the old ones and their sessions give no access.
 
 ## Other rules
 - The admin is wholly trusted, and can appoint their own accounts in both countries, to read every location
   and sign for both. No route changes a password or removes the admin.
+- A new `ADMIN_NAME` renames the admin's account, which keeps its id and any appointment. Anyone may then join
+  under the old name, as an ordinary account. An empty setting counts as one that isn't set.
+- If earlier versions added several admins, the others lose their passwords and sessions. Their names stay taken,
+  and `ADMIN_NAME` may choose one of them again.
 - A report's authorized reviewers are the officers and coordinators of its country. Once it's verified, so
   are the other country's coordinators.
 - A report is in the country that its tracker names and an officer there confirms. There's no map of the border.

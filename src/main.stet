@@ -12,6 +12,7 @@ import server/members
 import server/rules
 import server/saved_state
 import ./access
+import ./admin_account
 import ./location
 import ./routes/accounts
 import ./routes/appointments
@@ -61,9 +62,10 @@ fn main() {
 
   // Check the settings first, since opening the data may upgrade it, and that can't be undone.
   http_config.validate(host)
+  admin_settings = admin_account.read_settings()
   with saved_state.Store = database.open() {
+    if admin_settings is some(given) { given.apply() }  // This may still refuse to start.
     take_over_data()
-    members.add_admin_from_env("ADMIN_NAME", "ADMIN_PASSWORD", database, admin_role)
     cores.each(config.core_count(port), _ => {
       http.serve(
         host,
