@@ -1,0 +1,53 @@
+// These tests put an earlier copy of its data back under the real server.
+import io
+import server/scenarios { send_sigterm, start }
+import ./main
+import ./samples { place, trail }
+import ./scenes
+
+with scenarios
+
+fn with_server(scene: fn()) { scenarios.run(main.main, settings: scenes.settings, scene) }
+
+type Backup = List<(Text, List<u8>)>
+
+fn data_files() -> List<Text> { io.list_names("data").map(name => "data/{name}") }
+
+// This and `restore` leave the server stopped.
+fn back_up() -> Backup {
+  send_sigterm()
+  data_files().map(path => (path, scenarios.read_file_bytes(path) else panic("it was listed")))
+}
+
+fn restore(backup: Backup) {
+  send_sigterm()
+  for path in data_files() { scenarios.remove_file(path) }
+  for (path, contents) in backup { scenarios.write_file(path, contents) }
+}
+
+test "a consent to a revision that a restore has undone is out of date" {
+  with_server(() => {
+    winter = scenes.open_winter()
+    (norway, sweden) = (winter.norway.coordinator, winter.sweden.coordinator)
+    _ = winter.found_at(60.0, trail(4))
+    marks =
+      [60.0, 65.0].map(latitude => winter.file_at(:norway, place(latitude, 11.0), :scent_mark))
+    backup = back_up()
+    start([])
+    _ = winter.review(winter.norway.officer, marks[0], "verified")
+    undone = winter.revision()
+    expect winter.total() == 1
+
+    restore(backup)
+    start([])
+    _ = winter.review(winter.norway.officer, marks[1], "verified")
+    current = winter.revision()
+    expect winter.total() == 0 and winter.consent(sweden, current).status() == 200
+    refused = winter.consent(norway, undone)
+    expect refused.status() == 409 and refused.text_at("error") == "out_of_date"
+    expect winter.census().json_at("is_final") == "false"
+
+    start([])
+    expect winter.consent(norway, current).json_at("is_closed") == "true"
+  })
+}
