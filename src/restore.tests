@@ -1,6 +1,8 @@
 // These tests put an earlier copy of its data back under the real server.
 import io
-import server/scenarios { send_sigterm, start }
+import random
+import server/scenarios { send_sigterm, start, start_build }
+import ./census { Entry }
 import ./main
 import ./samples { place, trail }
 import ./scenes
@@ -49,5 +51,39 @@ test "a consent to a revision that a restore has undone is out of date" {
 
     start([])
     expect winter.consent(norway, current).json_at("is_closed") == "true"
+  })
+}
+
+test "a revision stands for one census, through any restores, restarts and upgrades" (seed: u32) {
+  set_time_limit(5m)
+  with_server(() => {
+    winter = scenes.open_winter()
+    ids = [0, 100, 200, 300].map(km => winter.file(:norway, km, :scent_mark))
+    var rng = random.new(Int(seed)), backups: List<Backup> = [back_up()], build = 0
+    var censuses = Map<Int, List<Entry>>()
+    start_build(build, [])
+    for _ in 0..30 {
+      match rng.below(6) {
+        0 => {
+          before = winter.revision()
+          backups.push(back_up())
+          start_build(build, [])
+          expect winter.revision() == before
+        }
+        1 | 2 => {
+          restore(backups[rng.below(backups.size)])
+          build = rng.below(2)
+          start_build(build, [])
+        }
+        else => {
+          decision = ["verified", "rejected"][rng.below(2)]
+          expect winter.review(winter.norway.officer, ids[rng.below(4)], decision).status() == 200
+        }
+      }
+
+      (revision, groups) = (winter.revision(), winter.groups())
+      expect 0 <= revision < 1 << 53
+      expect censuses.get_or_insert(revision, groups) == groups
+    }
   })
 }
