@@ -13,7 +13,7 @@ None.
 7. Nothing that an officer or a tracker is shown of an open season depends on the position of a report that
    they may not read.
 8. A pack counted in an open season hangs together by its own verified reports.
-9. A season closes only on a census that both countries consented to, and afterward nothing shown of it
+9. A season closes only on a census that both countries read and consented to, and afterward nothing shown of it
    disagrees with that census.
 10. Whatever is split, the census lists each verified report exactly once.
 11. A split never cuts a link between two samples of one wolf.
@@ -95,7 +95,9 @@ None.
 - Any review, ruling or pack signature ends a country's consent to close. A new report or a restart doesn't.
 - Starting another build, for an upgrade or a rollback, ends the consents in each open season and gives it a
   new revision, even if the census is as it was. So a coordinator who looked before that has to look again.
-- Data from the versions that didn't record their build loses those consents too, but keeps its revisions, so a
-  new consent to one is taken. Have the coordinators read the census again after that upgrade.
+- A revision only goes up, unless a backup is restored. A season's first new one after each start skips a random
+  count of numbers, up to 2^32. So one that a restore has undone gets `out_of_date`, but for a chance of 1 in 4
+  billion. That leaves room below 2^53 for a million starts that are each followed by a new revision.
+- Each start saves that count, and the admin's settings. So the service won't start on a disk that takes no writes.
 - Quotas, which get 409 `over_quota`: 1,000 seasons, and in each 10,000 reports a person, 20,000 verified
   reports and 20,000 rulings. Of those 1,000 may be splits, withdrawn or not. A note takes 1,000 characters.

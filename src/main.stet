@@ -44,12 +44,17 @@ fn sign_in(request: http.SignInRequest) -> auth.SignIn<Text> {
   members.identify_caller(request, database.members())
 }
 
-// The linker makes a build's id from its code, so nobody has to say that the counting has changed.
 fn take_over_data() {
+  // The linker makes a build's id from its code, so nobody has to say that the counting has
+  // changed.
   build = runtime.read(:build_id) else panic("a native build has an id")
-  if database.state().build == build { return }
+
+  // Any start may be on a restored copy, which can't know what revisions were read after it was
+  // made.
+  skipped = Random.below(1 << 32)
   database.change(rules.no_caller(), (state, tx) => {
     tx.allow_when_full()
+    state.skip_revisions(skipped)
     state.hand_over(build)
   })
 }

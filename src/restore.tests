@@ -87,3 +87,18 @@ test "a revision stands for one census, through any restores, restarts and upgra
     }
   })
 }
+
+test "a start that can't save anything refuses to serve, and loses nothing" {
+  admin_settings = each("", "ADMIN_NAME= ADMIN_PASSWORD=")
+  with_server(() => {
+    winter = scenes.open_winter()
+    _ = winter.pack(:norway, 0)
+    send_sigterm()
+    scenarios.set_disk_fault(:full)
+    expect scenarios.run_command(admin_settings).exit_code == 1
+
+    scenarios.set_disk_fault(:ok)
+    start([])
+    expect winter.total() == 1
+  })
+}

@@ -34,6 +34,11 @@ pub data Plan is Json { name: Name, first_day: Date, last_day: Date, criteria: C
 // the countries' consent to close the season at this revision.
 pub data Season { plan: Plan, revision: Size = 0, closing: Signatures = Signatures {} }
 
+// Nobody has seen the new revision, so any consent to close the season ends here.
+pub fn Season.revised(self, at_least: Size) -> Season {
+  Season { ..self, revision: max(@revision + 1, at_least), closing: Signatures {} }
+}
+
 pub fn Season.is_closed(self) -> Bool {
   // The routes and the rules on the stored data both call this, so only this claim would notice a
   // slip.

@@ -47,7 +47,13 @@ pub type State {
 
   // The id of the build that last opened the data. Earlier versions stored none.
   pub build: Int? = none,
+
+  // No new revision is below this, which each start chooses afresh.
+  pub revision_floor: RevisionFloor = 0,
 }
+
+// That leaves room for as many revisions again, before a client's JSON could round one.
+pub type RevisionFloor = Int where 0 <= it < 1 << 52
 
 pub State is store.Tables
 
@@ -102,14 +108,8 @@ pub fn State.add_report(edit self, season_id: Str, id: Str, report: Report) {
 
 // ## Changes to a season's census
 
-// Nobody has seen the new revision, so any consent to close the season ends here.
 fn State.revise(edit self, season_id: Str) {
-  season = @open_season(season_id)
-  @seasons.put(season_id, Season {
-    ..season,
-    revision: season.revision + 1,
-    closing: Signatures {},
-  })
+  @seasons.put(season_id, @open_season(season_id).revised(@revision_floor))
 }
 
 pub fn State.save_review(edit self, season_id: Str, id: Str, report: Report) {
@@ -202,6 +202,12 @@ pub fn State.consent_to_close(
   @seasons.put(season_id, season)
 }
 
+// Leaves every season at its revision, but has the next ones skip this many numbers.
+pub fn State.skip_revisions(edit self, count: Size) {
+  highest = @seasons.all().values().map(season => season.revision).max() else 0
+  @revision_floor = highest + 1 + count
+}
+
 // Another build may make another census of the same rows, so no consent carries over to it. Nor
 // does a revision, or a coordinator could look at one build's census and consent to the other's.
 pub fn State.hand_over(edit self, build: Int) {
@@ -214,11 +220,7 @@ pub fn State.hand_over(edit self, build: Int) {
     }
 
     season = @season(id)
-    if season.is_closed() { continue }
-
-    // Data that names no build keeps its revisions (see NOTES.md).
-    revision = if @build is none { season.revision } else { season.revision + 1 }
-    @seasons.put(id, Season { ..season, revision, closing: Signatures {} })
+    if not season.is_closed() { @seasons.put(id, season.revised(@revision_floor)) }
   }
 
   @build = build

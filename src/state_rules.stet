@@ -16,6 +16,7 @@ pub State is saved_state.Stored {
       censuses: _,
       minutes: _,
       build: _,
+      revision_floor: _,
     } = after
 
     by_admin = appointments.all_changes(before.appointments, (_, _, _) => tx.role >= admin_role)
@@ -136,12 +137,11 @@ fn signs_fairly(before: State, after: State, author: Author) -> Bool {
     )
 }
 
-// No consent to close carries over from one revision or build to another.
+// No consent to close carries over from one revision to another.
 fn consents_fairly(before: State, after: State, author: Author) -> Bool {
   after.seasons.all_changes(before.seasons, (_, was, now) => {
     season = now else return true
-    is_same_census = was?.revision == season.revision and before.build == after.build
-    earlier = if is_same_census { was?.closing } else { none }
+    earlier = if was?.revision == season.revision { was?.closing } else { none }
     season.revision >= (was?.revision else 0) and author.may_change(earlier, season.closing)
   })
 }
@@ -156,7 +156,7 @@ fn hands_over(before: State, after: State) -> Bool {
 fn starts_afresh(before: State, after: State, season_id: Str) -> Bool {
   not before.is_open(season_id)
     or (after.seasons.get(season_id)?.closing == Signatures {}
-      and (before.build is none or is_revised(before, after, season_id)))
+      and is_revised(before, after, season_id))
 }
 
 // Each change to a review, a ruling or a pack's signatures makes a new revision.

@@ -365,7 +365,11 @@ test "a consent that an earlier version stored neither shows nor counts" {
     expect winter.total() == 1 and norway.get(winter.path).json_at("closing") == `{}`
     expect norway.get("/seasons").json_at("seasons.0.closing") == `{}`
 
-    revision = earlier.season("winter").revision
+    // Whoever read that revision saw a total of 2.
+    expect winter.consent(sweden, earlier.season("winter").revision).text_at("error")
+      == "out_of_date"
+
+    revision = winter.revision()
     expect winter.consent(sweden, revision).json_at("is_closed") == "false"
     expect winter.consent(norway, revision).json_at("is_closed") == "true"
     expect winter.total() == 1
