@@ -238,6 +238,20 @@ test "no pair is skipped when a ruling between pages puts a split out of force" 
   })
 }
 
+test "a merger that puts a split out of force is shown in its reply as in the next read" {
+  with_winter(winter => {
+    coordinator = winter.norway.coordinator
+    (a, b) = (winter.found_at(60.0, trail(4)), winter.found_at(60.08, trail(4)))
+    (x, y) = (winter.found_at(59.75, :scent_mark), winter.found_at(60.33, :scent_mark))
+    _ = winter.found_at(60.55, :scent_mark, :sweden)
+    _ = winter.rule(coordinator, b, "same", x)
+    _ = split(winter, a, b)
+    made = winter.rule(coordinator, x, "same", y)
+    expect outcome(made) == "201 in_force norway"
+    expect made.body == coordinator.get("{winter.path}/rulings/{made.text_at("id")}").body
+  })
+}
+
 test "a closed season keeps its split" {
   with_chain(:norway, (winter, chain) => {
     id = split(winter, chain.south, chain.north).text_at("id")
