@@ -1,3 +1,4 @@
+import random
 import ./census { Count, Obstacle }
 import ./people { Country }
 import ./report { Sign }
@@ -162,4 +163,46 @@ test "a ruling covers a wolf only by its whole id" {
   for (id, km) in [("c", 0), ("d", 20)] { dossier.add(id, :norway, km, samples.sample("G1")) }
   dossier.rulings.push(("0", samples.ruling("a", :distinct, "b", [:norway], covered).holding()))
   expect dossier.count().total == total and dossier.standing("0") == :in_force
+}
+
+// The countries that may make this ruling, or none if it's refused.
+fn Survey.allows(self, a: Str, verdict: Verdict, b: Str) -> Reach? {
+  if verdict is :split {
+    return if @uncut.can_split(a, b) { @uncut.split_reach(a, b) } else { none }
+  }
+
+  (first, second) = (try @find(a), try @find(b))
+  if @neighbors(first).has(second) { @reach(first, verdict, second) } else { none }
+}
+
+// The reports lie in a row that ends in Sweden, and each is linked to the next or is its neighbor.
+// So a new ruling often changes who has to sign the earlier ones.
+test "each of a run of rulings comes to what was foreseen, whatever it does to the others" {
+  set_time_limit(5m)
+  var rng = random.new(1), upsets = 0
+  for _ in 0..5_000 {
+    var dossier = row_of_packs([]), km = 0
+    size = 5 + rng.below(3)
+    for at in 0..size {
+      km += [8, 25, 25][rng.below(3)]
+      dossier.add("{at}", if at == size - 1 { :sweden } else { :norway }, km, :scent_mark)
+    }
+
+    var before = Survey(dossier)
+    for _ in 0..60 {
+      (a, verdict, b) = ("{rng.below(size)}", Verdict.all[rng.below(3)], "{rng.below(size)}")
+      reach = before.allows(a, verdict, b) else continue
+      maker = rng.choice(Country.all.filter(it => reach.includes(it))) else panic("it has one")
+      dossier.rule(a, verdict, b, [maker])
+      (id, made) = dossier.rulings[dossier.rulings.size - 1]
+      after = Survey(dossier)
+      expect after.case(id) == made.case(reach, before.would_hold(a, verdict, b))
+      if before.cases.any((other, case) => after.case(other)?.reach != case.reach) { upsets += 1 }
+
+      if reach is :border and rng.below(8) == 0 { dossier.rule(a, verdict, b, Country.all) }
+      before = Survey(dossier)
+    }
+  }
+
+  expect upsets >= 100
 }
