@@ -598,10 +598,10 @@ test "a new ruling comes to what was foreseen" {
     second = rng.choice(survey.neighbors(first).keys()) else continue
     b = rng.choice(survey.group(second).evidence)?.id else panic("a group has evidence")
 
-    ruling = samples.ruling(a, Verdict.all[rng.below(2)], b, [Country.all[rng.below(2)]])
-    reach = survey.reach(first, ruling.finding.verdict, second)
-    foreseen = ruling.holding().case(reach, survey.would_hold(a, ruling.finding.verdict, b))
-    state.add_ruling("winter", "new", ruling)
+    (verdict, maker) = (Verdict.all[rng.below(2)], Country.all[rng.below(2)])
+    foreseen = survey.foresee(a, verdict, b, maker)
+    expect foreseen.reach == survey.reach(first, verdict, second)
+    state.add_ruling("winter", "new", samples.ruling(a, verdict, b, [maker]))
     expect state.survey("winter").case("new") == foreseen
     standings.add(foreseen.standing)
   }
@@ -652,8 +652,8 @@ test "a new split is refused as in the model, or comes to what was foreseen" {
     if not world.can_split(first, second) { continue }
 
     split = samples.ruling(a, :split, b, [world.finds[first].country])
-    reach = survey.uncut.split_reach(a, b) else panic("both are verified")
-    foreseen = split.holding().case(reach, survey.would_hold(a, :split, b))
+    foreseen = survey.foresee(a, :split, b, world.finds[first].country)
+    expect foreseen.reach == survey.uncut.split_reach(a, b)
     state.add_ruling("winter", "new", split)
     expect state.survey("winter").case("new") == foreseen
     standings.add(foreseen.standing)

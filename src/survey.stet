@@ -10,10 +10,10 @@ import ./linking
 import ./minutes { Minutes }
 import ./neighborhood { Neighborhood, has_sample, need_ruling }
 import ./pair { Pair }
-import ./people { Reach }
+import ./people { Country, Reach }
 import ./ruling { Case, Holding, Verdict }
 import ./season { Criteria }
-import ./signatures { Signatures }
+import ./signatures { Signature, Signatures }
 import ./support { Support }
 import ./uncut { Uncut }
 
@@ -308,35 +308,38 @@ pub fn Survey.reach(self, first: Int, verdict: Verdict, second: Int) -> Reach {
   @division.reach(first, verdict, second, @set_apart)
 }
 
-// Whether a new ruling on these reports would hold, given that it isn't refused, and that its
-// maker's signature is all that it needs.
-pub fn Survey.would_hold(self, first_report: Str, verdict: Verdict, second_report: Str) -> Bool {
-  match verdict {
-    :same => @would_support(first_report, second_report)
-    :distinct => true
-    :split => @would_separate(first_report, second_report)
+// What a new ruling would come to, with just its maker's signature.
+pub fn Survey.foresee(
+  self,
+  first_report: Str,
+  verdict: Verdict,
+  second_report: Str,
+  maker: Country,
+) -> Case {
+  // A case doesn't depend on the wolves that are covered, or on who signed and when.
+  signature = Signature { coordinator: "", at: Moment.epoch() }
+  signatures = match maker {
+    :norway => Signatures { norway: signature }
+    :sweden => Signatures { sweden: signature }
   }
-}
 
-// An older `same` ruling may join the two pieces again, or another anchor may take both reports.
-fn Survey.would_separate(self, first_report: Str, second_report: Str) -> Bool {
-  var anchors = @uncut.anchors(@rulings)
-  anchors.add(first_report)
-  anchors.add(second_report)
-  division = @uncut.cut(anchors, @criteria).merged(@rulings)
-  division.find(first_report) != division.find(second_report)
-}
+  made = Holding { first_report, second_report, verdict, covered_wolves: Frozen.of(""), signatures }
 
-fn Survey.would_support(self, first_report: Str, second_report: Str) -> Bool {
-  (some(first), some(second)) = (@find(first_report), @find(second_report)) else return false
-  if first == second { return false }
+  // One country's `distinct` ruling changes no group. A merger or a split can change many, by
+  // putting other rulings in or out of force, so they're all formed again.
+  if verdict is :distinct {
+    return case_of(made, @uncut, @division, @set_apart, Support())
+  }
 
-  // Two neighbors that each hang together do so as one group too.
-  if not @ruled[first].is_unsupported and not @ruled[second].is_unsupported { return true }
-
+  rulings = @rulings + [("", made)]
+  uncut = Uncut(@uncut.parts, rulings, @criteria)
+  division = uncut.cut(uncut.anchors(rulings), @criteria).merged(rulings)
   var support = Support()
-  support.add_group(@group(first).evidence + @group(second).evidence, @criteria)
-  support.connects(first_report, second_report)
+  if verdict is :same and division.find(first_report) is some(at) {
+    support.add_group(division.groups[at].evidence, @criteria)
+  }
+
+  case_of(made, uncut, division, division.set_apart(rulings), support)
 }
 
 pub fn Survey.fingerprints_except(self, at: Int) -> Set<Text> {

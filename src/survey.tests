@@ -194,9 +194,9 @@ test "each of a run of rulings comes to what was foreseen, whatever it does to t
       reach = before.allows(a, verdict, b) else continue
       maker = rng.choice(Country.all.filter(it => reach.includes(it))) else panic("it has one")
       dossier.rule(a, verdict, b, [maker])
-      (id, made) = dossier.rulings[dossier.rulings.size - 1]
+      (id, _) = dossier.rulings[dossier.rulings.size - 1]
       after = Survey(dossier)
-      expect after.case(id) == made.case(reach, before.would_hold(a, verdict, b))
+      expect after.case(id) == before.foresee(a, verdict, b, maker)
       if before.cases.any((other, case) => after.case(other)?.reach != case.reach) { upsets += 1 }
 
       if reach is :border and rng.below(8) == 0 { dossier.rule(a, verdict, b, Country.all) }

@@ -6,7 +6,7 @@ import server/verbs { Verbs }
 import /src/access { Viewer }
 import /src/location { Hidden, Note }
 import /src/overview { Overview }
-import /src/people { Reach }
+import /src/people { Country, Reach }
 import /src/ruling { Case, Finding, Ruling, Standing, Verdict }
 import /src/signatures { Signature, Signatures }
 import /src/state { database }
@@ -66,8 +66,10 @@ fn cannot_split() -> error.Error {
 
 data NewRuling is Json { first_report: Text, second_report: Text, verdict: Verdict, reason: Note }
 
-fn NewRuling.would_hold(self, overview: Overview) -> Bool {
-  overview is :open(survey) and survey.would_hold(@first_report, @verdict, @second_report)
+// Returns none if the season is closed.
+fn NewRuling.foresee(self, overview: Overview, maker: Country) -> Case? {
+  :open(survey) = overview else return none
+  survey.foresee(@first_report, @verdict, @second_report, maker)
 }
 
 // Returns the countries that have to sign it, or refuses its two reports.
@@ -105,23 +107,25 @@ fn make(caller: SignedIn<Text>, request: Request, season_id: Str, new: NewRuling
   prepared = surveying.prepare(caller, request, season_id)
 
   // This can take as long as the survey did, so it's done ahead of the change too.
-  would_have_held = request.compute(() => new.would_hold(prepared.overview))
+  maker = database.read(request, state => access.viewer_for(state, caller).as_coordinator())
+  foreseen = request.compute(() => new.foresee(prepared.overview, maker))
   database.write(request, caller, (state, tx) => {
     viewer = access.writer_for(state, tx)
     country = viewer.as_coordinator()
     overview = state.up_to_date(prepared)
-    reach = new.checked_reach(overview)
-    viewer.check_has_say(reach)
-    holds = if state.is_current(prepared) { would_have_held } else { new.would_hold(overview) }
-
+    viewer.check_has_say(new.checked_reach(overview))
     ruling = Ruling {
       finding: new.finding(overview.open_survey()),
       signatures: Signatures {}.signed(country, Signature { coordinator: tx.user_id, at: tx.now }),
     }
 
+    is_as_foreseen = state.is_current(prepared) and country == maker
+    case = (if is_as_foreseen { foreseen } else { new.foresee(overview, country) })
+      else panic("the season is open")
+
     id = tx.new_id()
     state.add_ruling(season_id, id, ruling)
-    Created(view(viewer, id, ruling, ruling.holding().case(reach, holds))).respond()
+    Created(view(viewer, id, ruling, case)).respond()
   })
 }
 
