@@ -110,7 +110,8 @@ fn shared_samples(ours: Entry, theirs: Entry) -> Set<Text> {
 }
 
 // `known` has, for each ruling, the wolves that the census showed its groups to share at the time.
-fn check_separations(winter: Winter, known: Map<Text, Set<Text>>) {
+// `close` has a report from each of the only two places that are near each other.
+fn check_separations(winter: Winter, close: [Text], known: Map<Text, Set<Text>>) {
   groups = winter.groups()
   for ours in groups {
     page = winter.norway.coordinator.get("{winter.path}/groups/{ours.id}")
@@ -121,7 +122,9 @@ fn check_separations(winter: Winter, known: Map<Text, Set<Text>>) {
         ours.rulings.has(id) and theirs.rulings.has(id) and wolves.has_all(shared)
       })
 
-      expect neighbors.has(Neighbor { id: theirs.id, is_ruled_distinct: true }) == is_separated
+      are_neighbors = not shared.is_empty() or [ours, theirs].all(it => close.any(id => it.has(id)))
+      expect neighbors.first_where(it => it.id == theirs.id)?.is_ruled_distinct
+        == if are_neighbors { is_separated } else { none }
       if not shared.is_empty() and not is_separated { expect ours.obstacles.has(:unruled_neighbor) }
     }
   }
@@ -155,10 +158,10 @@ test "two groups are separated just by a ruling that knew of each wolf they shar
         }
       }
 
-      check_separations(winter, known)
+      check_separations(winter, packs[..2], known)
     }
 
     winter.close()
-    check_separations(winter, known)
+    check_separations(winter, packs[..2], known)
   })
 }
