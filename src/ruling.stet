@@ -47,11 +47,20 @@ pub spec fn Holding.covers(self, wolf: Str) -> Bool {
   @covered_wolves.words().remaining().has(wolf)
 }
 
-pub fn Holding.covers_all(self, wolves: Set<Text>) -> Bool {
-  claim result == every wolf in wolves { @covers(wolf) }
+pub fn Holding.covers_all(self, take wolves: Set<Text>) -> Bool {
+  claim result == every wolf in old wolves { @covers(wolf) }
 
-  covered = Set.of(@covered_wolves.words().list())
-  wolves.all(wolf => covered.has(wolf))
+  for covered in @covered_wolves.words() {
+    invariant every wolf in _rest.remaining() { @covers(wolf) }
+    invariant every wolf in old wolves { wolves.has(wolf) or @covers(wolf) }
+    invariant every wolf in wolves {
+      (old wolves).has(wolf) and (not @covers(wolf) or _rest.remaining().has(wolf))
+    }
+
+    wolves.swap_remove(covered)
+  }
+
+  wolves.is_empty()
 }
 
 // Returns whether the ruling can settle a case that concerns these countries.
