@@ -1,29 +1,22 @@
 # Notes
 
-## Open questions
-None.
-
 ## Rules that must always hold
 1. A border pack counts exactly once in the combined total.
-2. No border pack is counted, and no border case is settled, until both countries have signed.
-3. An unverified report never establishes a pack, and never separates two packs.
-4. An exact location is shown only to the person who reported it and to authorized reviewers.
+2. No border pack is counted, and no border case is settled, until both countries have signed. So no split by one
+   country alone changes which reports are in a border group, or in one that both have ruled distinct from another.
+3. An unverified report never establishes a pack, separates two packs, or adds or moves a dot on the map.
+4. An exact location is shown only to the person who reported it and to authorized reviewers. Nothing that an
+   officer or a tracker is shown of an open season depends on the position of a report that they may not read.
 5. A report is verified only by a field officer of its country, and never by its own reporter.
-6. Nobody alters what a tracker reported, and nothing in a closed season ever changes.
-7. Nothing that an officer or a tracker is shown of an open season depends on the position of a report that
-   they may not read.
+6. Nobody alters what a tracker reported.
+7. Whatever is merged or split, the census lists each verified report exactly once. The map has exactly one dot for
+   each group in the census, and no others.
 8. A pack counted in an open season hangs together by its own verified reports.
-9. A season closes only on a census that both countries read and consented to, and afterward nothing shown of it
-   disagrees with that census.
-10. Whatever is split, the census lists each verified report exactly once.
-11. A split never cuts a link between two samples of one wolf.
-12. No split by one country alone changes which reports are in a border group, or in one that both countries
-    have ruled distinct from another.
-13. The map has exactly one dot for each group in the census, and no others.
-14. A report that isn't verified never adds or moves a dot.
-15. Two groups that share a wolf never both count, unless a ruling in force was made while they shared it.
-16. A season never closes while a split is waiting.
-17. Once the admin's name or password is replaced, the old ones and their sessions give no access.
+9. A split never cuts a link between two samples of one wolf.
+10. Two groups that share a wolf never both count, unless a ruling in force was made while they shared it.
+11. A season closes only on a census that both countries read and consented to, and never while a split is waiting.
+12. Nothing in a closed season ever changes, and nothing shown of it disagrees with the census that it closed on.
+13. Once the admin's name or password is replaced, the old ones and their sessions give no access.
 
 ## Other rules
 - The admin is wholly trusted, and can appoint their own accounts in both countries, to read every location
