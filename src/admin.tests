@@ -5,17 +5,15 @@ import server/members
 import server/saved_state
 import server/scenarios { Reply, TestClient, anonymous, as_user, kill, run_command, start }
 import ./main
-import ./scenes
+import ./scenes { with_server }
 import ./state { admin_role, database }
 
 with scenarios
 
 data Login { name: Text, password: Text }
 
-const first = Login { name: "admin", password: "the admin's password" }
+const first = Login { name: "admin", password: "the admin's password" }  // `with_server`'s
 const neither = Login { name: "", password: "" }  // An empty setting is one that isn't set.
-
-fn with_server(scene: fn()) { scenarios.run(main.main, settings: first.settings(), scene) }
 
 fn Login.settings(self) -> List<Text> { ["ADMIN_NAME={@name}", "ADMIN_PASSWORD={@password}"] }
 

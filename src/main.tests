@@ -11,11 +11,11 @@ import ./pair { Pair }
 import ./people { Country }
 import ./report { Status }
 import ./samples { place, sample, trail }
-import ./scenes { admin, appoint, join, open_winter, pairs_in, report_body }
+import ./scenes {
+  admin, appoint, join, open_winter, pairs_in, report_body, with_server, with_winter,
+}
 
 with scenarios
-
-fn with_server(scene: fn()) { scenarios.run(main, settings: scenes.settings, scene) }
 
 test "only the admin appoints and dismisses, and an appointment survives a crash" {
   with_server(() => {
@@ -40,8 +40,7 @@ test "only the admin appoints and dismisses, and an appointment survives a crash
 }
 
 test "a coordinator opens a season, which everyone with an appointment can see" {
-  with_server(() => {
-    winter = open_winter()
+  with_winter(winter => {
     expect winter.sweden.tracker.get(winter.path).int_at("criteria.link_km") == 10
     expect winter.sweden.tracker.get("/seasons").text_at("seasons.0.name") == "2026/27"
     expect winter.sweden.tracker.get("/seasons/other").status() == 404
@@ -79,8 +78,7 @@ test "a plan that makes no sense is refused" {
 }
 
 test "a report is shown to its reporter and its country's reviewers, and nobody else" {
-  with_server(() => {
-    winter = open_winter()
+  with_winter(winter => {
     (norway, sweden) = (winter.norway, winter.sweden)
     path = "{winter.path}/reports/{winter.file(:norway, 0, :scent_mark)}"
     for reader in [norway.tracker, norway.officer, norway.coordinator] {
@@ -100,8 +98,8 @@ test "a report is shown to its reporter and its country's reviewers, and nobody 
 }
 
 test "a dismissed officer loses sight of the reports" {
-  with_server(() => {
-    (winter, (officer, id)) = (open_winter(), join("ola"))
+  with_winter(winter => {
+    (officer, id) = join("ola")
     appoint(id, "officer", "norway")
     path = "{winter.path}/reports/{winter.file(:norway, 0, :scent_mark)}"
     expect officer.get(path).status() == 200
@@ -112,8 +110,8 @@ test "a dismissed officer loses sight of the reports" {
 
 test "repeating a review doesn't show the report to an officer who has lost sight of it" {
   is_dismissed = each(true, false)
-  with_server(() => {
-    (winter, (client, member)) = (open_winter(), join("ola"))
+  with_winter(winter => {
+    (client, member) = join("ola")
     appoint(member, "officer", "norway")
     officer = client.with_header("idempotency-key", "review")
     id = winter.file(:norway, 0, :scent_mark)
@@ -133,8 +131,7 @@ test "repeating a review doesn't show the report to an officer who has lost sigh
 }
 
 test "reports come in pages, in the order that they were filed" {
-  with_server(() => {
-    winter = open_winter()
+  with_winter(winter => {
     ids = [0, 1, 2].map(km => winter.file(:sweden, km, trail(2)))
     first = winter.sweden.officer.get("{winter.path}/reports?limit=2")
     expect first.text_at("reports.1.id") == ids[1]
@@ -144,8 +141,7 @@ test "reports come in pages, in the order that they were filed" {
 }
 
 test "a report that can't be true is refused" {
-  with_server(() => {
-    winter = open_winter()
+  with_winter(winter => {
     body = report_body(:norway, 0, sample("G1-26"))
     for (good, bad) in [
       ("2027-01-09", "2026-09-30"),  // before the season
@@ -170,8 +166,7 @@ test "a report that can't be true is refused" {
 }
 
 test "a report is reviewed by an officer of its country, who didn't make it" {
-  with_server(() => {
-    winter = open_winter()
+  with_winter(winter => {
     (norway, sweden) = (winter.norway, winter.sweden)
     id = winter.file(:norway, 0, :scent_mark)
     expect winter.review(norway.tracker, id, "verified").text_at("error") == "not_officer"
@@ -192,8 +187,7 @@ test "a report is reviewed by an officer of its country, who didn't make it" {
 }
 
 test "the other country's coordinator sees a report only while it's verified" {
-  with_server(() => {
-    winter = open_winter()
+  with_winter(winter => {
     id = winter.verified(:norway, 0, :scent_mark)
     path = "{winter.path}/reports/{id}"
     expect winter.sweden.coordinator.get(path).status() == 200
@@ -205,8 +199,7 @@ test "the other country's coordinator sees a report only while it's verified" {
 }
 
 test "a group is a pack only while its verified reports meet the criteria" {
-  with_server(() => {
-    winter = open_winter()
+  with_winter(winter => {
     officer = winter.sweden.officer
     (tracks, mark) = (winter.file(:sweden, 0, trail(3)), winter.file(:sweden, 5, :scent_mark))
     expect winter.total() == 0 and winter.census().int_at("unresolved.size") == 0
@@ -226,8 +219,8 @@ test "a group is a pack only while its verified reports meet the criteria" {
 }
 
 test "an open season's census is for coordinators, and has only that season's evidence" {
-  with_server(() => {
-    (winter, other) = (open_winter(), open_winter("other-"))
+  with_winter(winter => {
+    other = open_winter("other-")
     _ = winter.pack(:norway, 0)
     expect winter.sweden.coordinator.get("{winter.path}/census").int_at("count.norway") == 1
     expect winter.norway.tracker.get("{winter.path}/census").status() == 403
@@ -236,8 +229,7 @@ test "an open season's census is for coordinators, and has only that season's ev
 }
 
 test "a season's census and groups are for coordinators alone until it's closed" {
-  with_server(() => {
-    winter = open_winter()
+  with_winter(winter => {
     (norway, sweden) = (winter.norway, winter.sweden)
     id = winter.verified_at(:sweden, place(60.7, 12.65), :scent_mark)
     (census, page) = ("{winter.path}/census", "{winter.path}/groups/{id}")
@@ -264,8 +256,7 @@ test "a season's census and groups are for coordinators alone until it's closed"
 }
 
 test "a border pack counts once, and only while both countries have signed" {
-  with_server(() => {
-    winter = open_winter()
+  with_winter(winter => {
     (west, east) = (winter.pack(:norway, 0), winter.pack(:sweden, 5))
     expect winter.census().json_at("unresolved.0.obstacles")
       == `["unsigned_by_norway","unsigned_by_sweden"]`
@@ -279,14 +270,13 @@ test "a border pack counts once, and only while both countries have signed" {
     expect winter.sign(winter.sweden.coordinator, east).status() == 200
     expect winter.census().json_at("count") == `{"norway":0,"sweden":0,"border":1,"total":1}`
 
-    expect winter.norway.coordinator.delete("{winter.path}/groups/{east}/signature").status() == 204
+    expect winter.withdraw_from_group(:norway, east).status() == 204
     expect winter.census().json_at("unresolved.0.obstacles") == `["unsigned_by_norway"]`
   })
 }
 
 test "a signature covers only the evidence that the coordinator saw" {
-  with_server(() => {
-    winter = open_winter()
+  with_winter(winter => {
     (id, _) = (winter.pack(:norway, 0), winter.pack(:sweden, 5))
     for country in Country.all { _ = winter.sign(winter.team(country).coordinator, id) }
     seen = json.object().put("fingerprint", winter.census().text_at("packs.0.fingerprint")).finish()
@@ -302,15 +292,14 @@ test "a signature covers only the evidence that the coordinator saw" {
 
 test "a withdrawn signature doesn't come back when the group's evidence is as it was" {
   is_domestic_meanwhile = each(false, true)
-  with_server(() => {
-    winter = open_winter()
+  with_winter(winter => {
     (norway, sweden) = (winter.norway, winter.sweden)
     (west, east) = (winter.pack(:norway, 0), winter.verified(:sweden, 5, :scent_mark))
     for team in [norway, sweden] { _ = winter.sign(team.coordinator, west) }
 
     late = winter.verified(:norway, 3, :scent_mark)
     if is_domestic_meanwhile { _ = winter.review(sweden.officer, east, "rejected") }
-    expect sweden.coordinator.delete("{winter.path}/groups/{west}/signature").status() == 204
+    expect winter.withdraw_from_group(:sweden, west).status() == 204
 
     _ = winter.review(sweden.officer, east, "verified")
     _ = winter.review(norway.officer, late, "rejected")
@@ -324,8 +313,7 @@ fn reports_in(group: Entry) -> List<Text> { group.evidence.map(item => item.id) 
 // The reports lie in a chain over the border, so their groups grow, split and join again.
 test "a country's signature shows only if that's its last word on each report" (seed: u32) {
   set_time_limit(5m)
-  with_server(() => {
-    winter = open_winter()
+  with_winter(winter => {
     places = [(Country.norway, 0), (:sweden, 1), (:norway, 8), (:sweden, 16), (:norway, 17)]
     ids = places.map(((country, km)) => winter.verified(country, km, :scent_mark))
     var rng = random.new(Int(seed)), signed = List<(Country, List<Text>)>()
@@ -341,7 +329,7 @@ test "a country's signature shows only if that's its last word on each report" (
       } else if rng.below(2) == 0 {
         if winter.sign(coordinator, id).status() == 200 { signed.push((country, named)) }
       } else {
-        _ = coordinator.delete("{winter.path}/groups/{id}/signature")
+        _ = winter.withdraw_from_group(country, id)
         signed.retain(((by, reports)) => by != country or not reports.any(it => named.has(it)))
       }
 
@@ -362,8 +350,8 @@ test "a country's signature shows only if that's its last word on each report" (
 }
 
 test "one person can't sign for both countries, and nobody signs for a domestic pack" {
-  with_server(() => {
-    (winter, (mover, member)) = (open_winter(), join("mover"))
+  with_winter(winter => {
+    (mover, member) = join("mover")
     id = winter.pack(:norway, 0)
     appoint(member, "coordinator", "norway")
     expect winter.sign(mover, id).text_at("error") == "not_border"
@@ -376,8 +364,7 @@ test "one person can't sign for both countries, and nobody signs for a domestic 
 }
 
 test "when both countries sign at once, neither signature is lost" {
-  with_server(() => {
-    winter = open_winter()
+  with_winter(winter => {
     (id, _) = (winter.pack(:norway, 0), winter.pack(:sweden, 5))
     simulate(only: [], () => {
       _ = tasks.map(Country.all, country => winter.sign(winter.team(country).coordinator, id))
@@ -388,14 +375,13 @@ test "when both countries sign at once, neither signature is lost" {
 }
 
 test "a withdrawal holds, whichever side of it a review and the other signature fall" {
-  with_server(() => {
-    winter = open_winter()
+  with_winter(winter => {
     (norway, sweden) = (winter.norway, winter.sweden)
     (id, _) = (winter.pack(:norway, 0), winter.pack(:sweden, 5))
     for team in [norway, sweden] { _ = winter.sign(team.coordinator, id) }
     late = winter.verified(:norway, 3, :scent_mark)
     statuses = simulate(only: [], () => tasks.map_index(3, i => match i {
-      0 => sweden.coordinator.delete("{winter.path}/groups/{id}/signature").status()
+      0 => winter.withdraw_from_group(:sweden, id).status()
       1 => winter.review(norway.officer, late, "rejected").status()
       else => winter.sign(norway.coordinator, id).status()
     }))
@@ -406,8 +392,7 @@ test "a withdrawal holds, whichever side of it a review and the other signature 
 }
 
 test "neighbors aren't counted before a ruling, since they may be one pack" {
-  with_server(() => {
-    winter = open_winter()
+  with_winter(winter => {
     (west, east) = (winter.pack(:norway, 0), winter.pack(:sweden, 20))
     _ = winter.pack(:sweden, 100)
     expect winter.total() == 1
@@ -418,8 +403,7 @@ test "neighbors aren't counted before a ruling, since they may be one pack" {
 }
 
 test "a stray in a pack's own country doesn't hold it back, but can still be ruled on" {
-  with_server(() => {
-    winter = open_winter()
+  with_winter(winter => {
     coordinator = winter.norway.coordinator
     pack = [trail(4), :scent_mark, sample("G1")].map(sign => winter.found_at(60.0, sign))
     stray = winter.found_at(60.2, sample("G2"))
@@ -434,8 +418,7 @@ test "a stray in a pack's own country doesn't hold it back, but can still be rul
 }
 
 test "a group shows only the positions that its viewer may read" {
-  with_server(() => {
-    winter = open_winter()
+  with_winter(winter => {
     (west, east) = (winter.pack(:norway, 0), winter.pack(:sweden, 5))
     path = "{winter.path}/groups/{east}"
     (in_norway, in_sweden) = (json.encode(samples.position(0)), json.encode(samples.position(5)))
@@ -451,8 +434,7 @@ test "a group shows only the positions that its viewer may read" {
 }
 
 test "a border case is settled only while both countries have signed one ruling" {
-  with_server(() => {
-    winter = open_winter()
+  with_winter(winter => {
     (norway, sweden) = (winter.norway.coordinator, winter.sweden.coordinator)
     (west, east) = (winter.pack(:norway, 0), winter.pack(:sweden, 20))
 
@@ -466,22 +448,20 @@ test "a border case is settled only while both countries have signed one ruling"
     expect winter.census().json_at("count") == `{"norway":1,"sweden":1,"border":0,"total":2}`
     expect sweden.get("{winter.path}/rulings?standing=unsigned").int_at("rulings.size") == 1
 
-    expect norway.delete("{winter.path}/rulings/{id}/signature").status() == 204
+    expect winter.withdraw(:norway, id).status() == 204
     expect winter.total() == 0
   })
 }
 
 test "one country can't add to a border group by reviving an older ruling" {
   is_withdrawn = each(true, false)
-  with_server(() => {
-    winter = open_winter()
+  with_winter(winter => {
     (norway, sweden) = (winter.norway, winter.sweden)
     (inland, west) = (winter.pack(:norway, 0), winter.pack(:norway, 20))
     east = winter.pack(:sweden, 40)
     older = winter.rule(norway.coordinator, inland, "same", west).text_at("id")
-    path = "{winter.path}/rulings/{older}"
     if is_withdrawn {
-      expect norway.coordinator.delete("{path}/signature").status() == 204
+      expect winter.withdraw(:norway, older).status() == 204
     } else {
       expect winter.review(norway.officer, inland, "rejected").status() == 200
     }
@@ -491,18 +471,17 @@ test "one country can't add to a border group by reviving an older ruling" {
 
     expect winter.review(norway.officer, inland, "verified").status() == 200
     expect winter.countersign(norway.coordinator, older).status() == 200
-    expect norway.coordinator.get(path).text_at("standing") == "unsigned"
+    expect winter.standing(older) == "unsigned"
     expect winter.census().int_at("unresolved.size") == 2
 
     expect winter.countersign(sweden.coordinator, older).status() == 200
-    expect norway.coordinator.get(path).text_at("standing") == "in_force"
+    expect winter.standing(older) == "in_force"
     expect winter.census().int_at("unresolved.size") == 1
   })
 }
 
 test "one country can't settle a border case by adding to a group that both have ruled on" {
-  with_server(() => {
-    winter = open_winter()
+  with_winter(winter => {
     (norway, sweden) = (winter.norway.coordinator, winter.sweden.coordinator)
     (stray, west) = (winter.verified(:norway, 0, :scent_mark), winter.pack(:norway, 15))
     east = winter.pack(:sweden, 28)
@@ -521,8 +500,7 @@ test "one country can't settle a border case by adding to a group that both have
 }
 
 test "an unverified report doesn't separate two packs" {
-  with_server(() => {
-    winter = open_winter()
+  with_winter(winter => {
     team = winter.norway
     (south, north) = (winter.pack(:norway, 0), winter.pack(:norway, 20))
     cited = winter.file(:norway, 21, trail(4))
@@ -535,15 +513,14 @@ test "an unverified report doesn't separate two packs" {
 
     _ = winter.review(team.officer, cited, "rejected")
     expect winter.total() == 0
-    expect team.coordinator.get("{winter.path}/rulings/{id}").text_at("standing") == "lapsed"
+    expect winter.standing(id) == "lapsed"
     expect winter.countersign(team.coordinator, id).text_at("error") == "not_verified"
     expect winter.rule(team.coordinator, south, "distinct", north).text_at("standing") == "in_force"
   })
 }
 
 test "a rejected report doesn't hold a pack together" {
-  with_server(() => {
-    winter = open_winter()
+  with_winter(winter => {
     (team, south, north) = (winter.norway, place(60.0, 11.0), place(64.0, 11.0))
     tracks = winter.verified_at(:norway, south, trail(4))
     _ = winter.verified_at(:norway, south, sample("G1"))
@@ -569,18 +546,17 @@ test "a rejected report doesn't hold a pack together" {
 }
 
 test "two packs that an unsupported ruling holds together count once it's withdrawn" {
-  with_server(() => {
-    winter = open_winter()
+  with_winter(winter => {
     (team, signs) = (winter.norway, [trail(4), :scent_mark, sample("G1")])
-    south = signs.map(sign => winter.verified_at(:norway, place(60.0, 11.0), sign))
-    north = signs.map(sign => winter.verified_at(:norway, place(64.0, 11.0), sign))
+    south = signs.map(sign => winter.found_at(60.0, sign))
+    north = signs.map(sign => winter.found_at(64.0, sign))
     id = winter.rule(team.coordinator, south[0], "same", north[0]).text_at("id")
     expect winter.total() == 1
 
     _ = winter.review(team.officer, north[2], "rejected")
     expect winter.total() == 0
 
-    expect team.coordinator.delete("{winter.path}/rulings/{id}/signature").status() == 204
+    expect winter.withdraw(:norway, id).status() == 204
     expect winter.standing(id) == "unsigned" and winter.total() == 2
 
     expect winter.countersign(team.coordinator, id).status() == 200
@@ -589,16 +565,15 @@ test "two packs that an unsupported ruling holds together count once it's withdr
 }
 
 test "a ruling is supported only through parts of its own group" {
-  with_server(() => {
-    winter = open_winter()
+  with_winter(winter => {
     coordinator = winter.norway.coordinator
-    tracks = winter.verified_at(:norway, place(60.0, 11.0), trail(4))
-    middle = winter.verified_at(:norway, place(60.2, 11.0), sample("G2"))
-    mark = winter.verified_at(:norway, place(60.4, 11.0), :scent_mark)
+    tracks = winter.found_at(60.0, trail(4))
+    middle = winter.found_at(60.2, sample("G2"))
+    mark = winter.found_at(60.4, :scent_mark)
     ids = [middle, mark].map(other => winter.rule(coordinator, tracks, "same", other).text_at("id"))
     expect ids.all(id => winter.standing(id) == "in_force") and winter.total() == 1
 
-    expect coordinator.delete("{winter.path}/rulings/{ids[0]}/signature").status() == 204
+    expect winter.withdraw(:norway, ids[0]).status() == 204
     expect winter.standing(ids[1]) == "unsupported" and winter.total() == 0
     census = winter.census()
     expect census.text_at("unresolved.0.evidence.1.id") == mark
@@ -609,8 +584,7 @@ test "a ruling is supported only through parts of its own group" {
 // The trail and the mark are one group, but 50 km apart. The last report is near the mark.
 test "a new ruling's reply says whether it's supported" {
   (km, standing) = each((25, "in_force"), (75, "unsupported"))
-  with_server(() => {
-    winter = open_winter()
+  with_winter(winter => {
     team = winter.norway
     (tracks, mark) =
       (winter.verified(:norway, 0, trail(4)), winter.verified(:norway, 50, :scent_mark))
@@ -624,8 +598,7 @@ test "a new ruling's reply says whether it's supported" {
 }
 
 test "a ruling is on two neighbors, by a coordinator of a country that they're in" {
-  with_server(() => {
-    winter = open_winter()
+  with_winter(winter => {
     (norway, sweden) = (winter.norway, winter.sweden)
     (a, b, far) = (winter.pack(:norway, 0), winter.pack(:norway, 20), winter.pack(:norway, 100))
     expect winter.rule(norway.coordinator, a, "same", far).text_at("error") == "not_neighbors"
@@ -641,8 +614,7 @@ test "a ruling is on two neighbors, by a coordinator of a country that they're i
 }
 
 test "closing a season yields its count, each pack's evidence and the unresolved groups" {
-  with_server(() => {
-    winter = open_winter()
+  with_winter(winter => {
     (norway, sweden) = (winter.norway, winter.sweden)
     (west, east) = (winter.pack(:norway, 0), winter.pack(:sweden, 20))
     id = winter.rule(norway.coordinator, west, "same", east).text_at("id")
@@ -666,8 +638,8 @@ test "closing a season yields its count, each pack's evidence and the unresolved
       norway.tracker.post("{winter.path}/reports", report_body(:norway, 0, :scent_mark)),
       winter.review(norway.officer, pending, "verified"),
       winter.sign(sweden.coordinator, west),
-      sweden.coordinator.delete("{winter.path}/groups/{west}/signature"),
-      sweden.coordinator.delete("{winter.path}/rulings/{id}/signature"),
+      winter.withdraw_from_group(:sweden, west),
+      winter.withdraw(:sweden, id),
       sweden.coordinator.delete("{winter.path}/closing"),
     ] {
       expect refused.text_at("error") == "season_closed"
@@ -678,8 +650,7 @@ test "closing a season yields its count, each pack's evidence and the unresolved
 }
 
 test "a season closes only when both countries agree to the same census" {
-  with_server(() => {
-    winter = open_winter()
+  with_winter(winter => {
     (norway, sweden) = (winter.norway.coordinator, winter.sweden.coordinator)
     seen = winter.revision()
     expect winter.consent(winter.norway.officer, seen).status() == 403
@@ -699,9 +670,8 @@ test "a season closes only when both countries agree to the same census" {
 }
 
 test "a consent outlasts a pending report and a restart" {
-  with_server(() => {
-    winter = open_winter()
-    for sign in [trail(4), :scent_mark] { _ = winter.verified_at(:norway, place(60.0, 11.0), sign) }
+  with_winter(winter => {
+    for sign in [trail(4), :scent_mark] { _ = winter.found_at(60.0, sign) }
     seen = winter.revision()
     given = winter.consent(winter.norway.coordinator, seen).json_at("closing.norway")
     _ = winter.file(:norway, 0, :scent_mark)
@@ -715,8 +685,7 @@ test "a consent outlasts a pending report and a restart" {
 }
 
 test "when a rejection races the closing, just one of them succeeds" {
-  with_server(() => {
-    winter = open_winter()
+  with_winter(winter => {
     (id, seen) = (winter.pack(:norway, 0), winter.revision())
     _ = winter.consent(winter.norway.coordinator, seen)
     statuses = simulate(only: [], () => tasks.map_index(2, i => {
@@ -734,8 +703,7 @@ test "when a rejection races the closing, just one of them succeeds" {
 // ## The work list
 
 test "a pair is listed until a ruling on it has all its signatures" {
-  with_server(() => {
-    winter = open_winter()
+  with_winter(winter => {
     (norway, none_left) =
       (winter.norway.coordinator, `{"pairs":[],"next":null,"waiting_splits":[]}`)
     pack = [trail(4), :scent_mark, sample("G1")].map(sign => winter.found_at(60.0, sign))
@@ -778,8 +746,7 @@ test "a pair is listed until a ruling on it has all its signatures" {
 
 test "each pair is on one page, whichever are ruled on in between" {
   (limit, ruled_per_page) = each((1, 0), (1, 1), (2, 1), (4, 4))
-  with_server(() => {
-    winter = open_winter()
+  with_winter(winter => {
     ids = [0, 100, 200, 300].map(km => winter.pack(:norway, km))
     for km in [0, 100, 200, 300] { _ = winter.verified(:norway, km, sample("G1")) }
 
@@ -804,8 +771,7 @@ test "each pair is on one page, whichever are ruled on in between" {
 
 test "the pairs are for coordinators, and only while the season is open" {
   is_closed = each(false, true)
-  with_server(() => {
-    winter = open_winter()
+  with_winter(winter => {
     if is_closed { winter.close() }
     for outsider in [winter.norway.officer, winter.norway.tracker] {
       refused = outsider.get("{winter.path}/pairs")
@@ -991,8 +957,7 @@ test "no sequence of requests breaks a rule" (seed: request_search.Seed) {
 
 test "whatever fails, an acknowledged report is kept and a retry doesn't file it twice" {
   set_time_limit(5m)
-  with_server(() => {
-    winter = open_winter()
+  with_winter(winter => {
     replies = simulate(() => tasks.map_index(2, i => file_once(winter, i)))
     saved = winter.norway.tracker.get("{winter.path}/reports")
     for reply in replies {
@@ -1011,8 +976,7 @@ fn file_once(winter: scenes.Winter, number: Int) -> scenarios.Reply {
 
 test "whatever fails, a season is either still open or closed with its census" {
   set_time_limit(5m)
-  with_server(() => {
-    winter = open_winter()
+  with_winter(winter => {
     _ = winter.pack(:norway, 0)
     seen = winter.revision()
     _ = winter.consent(winter.norway.coordinator, seen)

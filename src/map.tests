@@ -3,15 +3,11 @@ import server/scenarios { anonymous, kill, start }
 import server/two_worlds
 import ./dot { Label }
 import ./location { Position }
-import ./main
 import ./people { Country }
 import ./samples { is_near, place, sample, trail }
-import ./scenes { Winter }
+import ./scenes { Winter, with_server, with_winter }
 
 with scenarios
-
-fn with_server(scene: fn()) { scenarios.run(main.main, settings: scenes.settings, scene) }
-fn with_winter(scene: fn(Winter)) { with_server(() => scene(scenes.open_winter())) }
 
 // Verifies a pack whose middle is (60.2, 11.05), and returns its id.
 fn add_pack(winter: Winter, northern_country: Country = :norway) -> Text {

@@ -3,13 +3,10 @@ import io
 import random
 import server/scenarios { send_sigterm, start, start_build }
 import ./census { Entry }
-import ./main
 import ./samples { place, trail }
-import ./scenes
+import ./scenes { with_winter }
 
 with scenarios
-
-fn with_server(scene: fn()) { scenarios.run(main.main, settings: scenes.settings, scene) }
 
 type Backup = List<(Text, List<u8>)>
 
@@ -28,8 +25,7 @@ fn restore(backup: Backup) {
 }
 
 test "a consent to a revision that a restore has undone is out of date" {
-  with_server(() => {
-    winter = scenes.open_winter()
+  with_winter(winter => {
     (norway, sweden) = (winter.norway.coordinator, winter.sweden.coordinator)
     _ = winter.found_at(60.0, trail(4))
     marks =
@@ -56,8 +52,7 @@ test "a consent to a revision that a restore has undone is out of date" {
 
 test "a revision stands for one census, through any restores, restarts and upgrades" (seed: u32) {
   set_time_limit(5m)
-  with_server(() => {
-    winter = scenes.open_winter()
+  with_winter(winter => {
     ids = [0, 100, 200, 300].map(km => winter.file(:norway, km, :scent_mark))
     var rng = random.new(Int(seed)), backups: List<Backup> = [back_up()], build = 0
     var censuses = Map<Int, List<Entry>>()
@@ -90,8 +85,7 @@ test "a revision stands for one census, through any restores, restarts and upgra
 
 test "a start that can't save anything refuses to serve, and loses nothing" {
   admin_settings = each("", "ADMIN_NAME= ADMIN_PASSWORD=")
-  with_server(() => {
-    winter = scenes.open_winter()
+  with_winter(winter => {
     _ = winter.pack(:norway, 0)
     send_sigterm()
     scenarios.set_disk_fault(:full)

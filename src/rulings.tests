@@ -4,18 +4,13 @@ import random
 import server/scenarios { kill, start }
 import ./census { Entry, Neighbor }
 import ./location { Longitude }
-import ./main
 import ./pair { Pair }
 import ./people { Country }
 import ./report { Sign }
 import ./samples { place, sample, trail }
-import ./scenes { GroupPage, Winter, pairs_in }
+import ./scenes { GroupPage, Winter, pairs_in, with_winter }
 
 with scenarios
-
-fn with_winter(scene: fn(Winter)) {
-  scenarios.run(main.main, settings: scenes.settings, () => scene(scenes.open_winter()))
-}
 
 fn at_60_north(winter: Winter, country: Country, longitude: Longitude, sign: Sign) -> Text {
   winter.verified_at(country, place(60.0, longitude), sign)

@@ -4,12 +4,16 @@ import server/scenarios { Reply, TestClient, anonymous, as_user }
 import ./census { Census, Entry, Neighbor }
 import ./dot { Dot }
 import ./location { Latitude, Position }
+import ./main
 import ./pair { Pair }
 import ./people { Country }
 import ./report { Sign, Status }
 import ./samples
 
 pub const settings: List<Text> = ["ADMIN_NAME=admin", "ADMIN_PASSWORD=the admin's password"]
+
+pub fn with_server(scene: fn()) { scenarios.run(main.main, settings: settings, scene) }
+pub fn with_winter(scene: fn(Winter)) { with_server(() => scene(open_winter())) }
 
 pub fn admin() -> TestClient {
   login = `{"name":"admin","password":"the admin's password"}`
@@ -170,6 +174,10 @@ pub fn Winter.sign(self, coordinator: TestClient, id: Str) -> Reply {
     else panic("that report isn't in a group")
   reviewed = json.object().put("fingerprint", entry.fingerprint).finish()
   coordinator.put("{@path}/groups/{id}/signature", reviewed)
+}
+
+pub fn Winter.withdraw_from_group(self, country: Country, report_id: Str) -> Reply {
+  @team(country).coordinator.delete("{@path}/groups/{report_id}/signature")
 }
 
 pub fn Winter.rule(

@@ -2,16 +2,11 @@
 import json
 import tasks
 import server/scenarios { Reply, kill, start }
-import ./main
 import ./people { Country }
 import ./samples { sample, trail }
-import ./scenes { Winter }
+import ./scenes { Winter, with_winter }
 
 with scenarios
-
-fn with_winter(scene: fn(Winter)) {
-  scenarios.run(main.main, settings: scenes.settings, () => scene(scenes.open_winter()))
-}
 
 // Two packs, which the trail of a lone wolf links.
 data Chain { south: Text, south_mark: Text, link: Text, north: Text, north_mark: Text }

@@ -13,7 +13,7 @@ import ./people { Country, Reach }
 import ./report { Report, Sign }
 import ./ruling { Case, Ruling, Standing, Verdict }
 import ./samples { is_near, place, trail }
-import ./scenes { GroupPage, Winter }
+import ./scenes { GroupPage, Winter, with_winter }
 import ./season { Criteria, Season }
 import ./signatures { Signatures }
 import ./state { Key, State }
@@ -380,8 +380,7 @@ test "a consent that an earlier version stored neither shows nor counts" {
 // the build last changed, by an upgrade or a rollback.
 test "a season closes just when both countries have seen its census and consented" (seed: u32) {
   set_time_limit(5m)
-  scenarios.run(main.main, settings: scenes.settings, () => {
-    winter = scenes.open_winter()
+  with_winter(winter => {
     var rng = random.new(Int(seed)), build = 0
     var revisions = Map.of(Country.all, country => (country, winter.revision()))
     var have_seen = Set.of(Country.all), have_agreed = Set<Country>()
