@@ -405,8 +405,9 @@ test "neighbors aren't counted before a ruling, since they may be one pack" {
 test "a stray in a pack's own country doesn't hold it back, but can still be ruled on" {
   with_winter(winter => {
     coordinator = winter.norway.coordinator
-    pack = [trail(4), :scent_mark, sample("G1")].map(sign => winter.found_at(60.0, sign))
-    stray = winter.found_at(60.2, sample("G2"))
+    pack =
+      [trail(4), :scent_mark, sample("G1")].map(sign => winter.verified_at_latitude(60.0, sign))
+    stray = winter.verified_at_latitude(60.2, sample("G2"))
     expect winter.total() == 1
     expect winter.census().json_at("unresolved.0.obstacles")
       == `["too_few_wolves","too_few_scent_marks"]`
@@ -548,8 +549,8 @@ test "a rejected report doesn't hold a pack together" {
 test "two packs that an unsupported ruling holds together count once it's withdrawn" {
   with_winter(winter => {
     (team, signs) = (winter.norway, [trail(4), :scent_mark, sample("G1")])
-    south = signs.map(sign => winter.found_at(60.0, sign))
-    north = signs.map(sign => winter.found_at(64.0, sign))
+    south = signs.map(sign => winter.verified_at_latitude(60.0, sign))
+    north = signs.map(sign => winter.verified_at_latitude(64.0, sign))
     id = winter.rule(team.coordinator, south[0], "same", north[0]).text_at("id")
     expect winter.total() == 1
 
@@ -567,9 +568,9 @@ test "two packs that an unsupported ruling holds together count once it's withdr
 test "a ruling is supported only through parts of its own group" {
   with_winter(winter => {
     coordinator = winter.norway.coordinator
-    tracks = winter.found_at(60.0, trail(4))
-    middle = winter.found_at(60.2, sample("G2"))
-    mark = winter.found_at(60.4, :scent_mark)
+    tracks = winter.verified_at_latitude(60.0, trail(4))
+    middle = winter.verified_at_latitude(60.2, sample("G2"))
+    mark = winter.verified_at_latitude(60.4, :scent_mark)
     ids = [middle, mark].map(other => winter.rule(coordinator, tracks, "same", other).text_at("id"))
     expect ids.all(id => winter.standing(id) == "in_force") and winter.total() == 1
 
@@ -671,7 +672,7 @@ test "a season closes only when both countries agree to the same census" {
 
 test "a consent outlasts a pending report and a restart" {
   with_winter(winter => {
-    for sign in [trail(4), :scent_mark] { _ = winter.found_at(60.0, sign) }
+    for sign in [trail(4), :scent_mark] { _ = winter.verified_at_latitude(60.0, sign) }
     seen = winter.revision()
     given = winter.consent(winter.norway.coordinator, seen).json_at("closing.norway")
     _ = winter.file(:norway, 0, :scent_mark)
@@ -706,11 +707,15 @@ test "a pair is listed until a ruling on it has all its signatures" {
   with_winter(winter => {
     (norway, none_left) =
       (winter.norway.coordinator, `{"pairs":[],"next":null,"waiting_splits":[]}`)
-    pack = [trail(4), :scent_mark, sample("G1")].map(sign => winter.found_at(60.0, sign))
-    _ = winter.found_at(60.2, sample("G2"))
+    pack =
+      [trail(4), :scent_mark, sample("G1")].map(sign => winter.verified_at_latitude(60.0, sign))
+    _ = winter.verified_at_latitude(60.2, sample("G2"))
     expect winter.pairs().body == none_left
 
-    (far, mark) = (winter.found_at(62.0, sample("G1")), winter.found_at(59.8, :scent_mark, :sweden))
+    (far, mark) = (
+      winter.verified_at_latitude(62.0, sample("G1")),
+      winter.verified_at_latitude(59.8, :scent_mark, :sweden),
+    )
     expect winter.total() == 0
     first = winter.pairs("?limit=1")
     expect pairs_in(first) == [

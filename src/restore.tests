@@ -27,7 +27,7 @@ fn restore(backup: Backup) {
 test "a consent to a revision that a restore has undone is out of date" {
   with_winter(winter => {
     (norway, sweden) = (winter.norway.coordinator, winter.sweden.coordinator)
-    _ = winter.found_at(60.0, trail(4))
+    _ = winter.verified_at_latitude(60.0, trail(4))
     marks =
       [60.0, 65.0].map(latitude => winter.file_at(:norway, place(latitude, 11.0), :scent_mark))
     backup = back_up()

@@ -68,16 +68,16 @@ test "a ruling on a stray mark doesn't let a border pack count twice" {
 test "in one country too, a ruling covers just the wolves that were shared when it was made" {
   with_winter(winter => {
     signs = [trail(4), :scent_mark, sample("G1")]
-    south = signs.map(sign => winter.found_at(60.0, sign))
-    north = signs.map(sign => winter.found_at(62.0, sign))
+    south = signs.map(sign => winter.verified_at_latitude(60.0, sign))
+    north = signs.map(sign => winter.verified_at_latitude(62.0, sign))
     _ = winter.rule(winter.norway.coordinator, south[0], "distinct", north[0])
     expect winter.total() == 2
-    _ = winter.found_at(62.0, sample("G1"))
+    _ = winter.verified_at_latitude(62.0, sample("G1"))
     expect winter.total() == 2
-    _ = winter.found_at(60.0, sample("G2"))
+    _ = winter.verified_at_latitude(60.0, sample("G2"))
     expect winter.total() == 2
 
-    late = winter.found_at(62.0, sample("G2"))
+    late = winter.verified_at_latitude(62.0, sample("G2"))
     expect winter.total() == 0
     expect pairs_in(winter.pairs()) == [
       Pair {

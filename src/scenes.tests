@@ -106,7 +106,8 @@ pub fn Winter.review(
   officer.put("{@path}/reports/{id}/review", body.finish())
 }
 
-// Files a report, has it verified, and returns its id.
+// These three file a report, have it verified, and return its id. They differ in how its place is
+// given, which here is as a distance north of `samples.position(0)`.
 pub fn Winter.verified(self, country: Country, km: Int, sign: Sign) -> Text {
   @verified_at(country, samples.position(km), sign)
 }
@@ -117,8 +118,13 @@ pub fn Winter.verified_at(self, country: Country, position: Position, sign: Sign
   id
 }
 
-// The same, on the meridian of 11° E.
-pub fn Winter.found_at(self, latitude: Latitude, sign: Sign, country: Country = :norway) -> Text {
+// Its longitude is 11° E.
+pub fn Winter.verified_at_latitude(
+  self,
+  latitude: Latitude,
+  sign: Sign,
+  country: Country = :norway,
+) -> Text {
   @verified_at(country, samples.place(latitude, 11.0), sign)
 }
 

@@ -14,11 +14,11 @@ data Chain { south: Text, south_mark: Text, link: Text, north: Text, north_mark:
 fn with_chain(northern_country: Country, scene: fn(Winter, Chain)) {
   with_winter(winter => {
     scene(winter, Chain {
-      south: winter.found_at(60.0, trail(4)),
-      south_mark: winter.found_at(60.0, :scent_mark),
-      link: winter.found_at(60.07, trail(1)),
-      north: winter.found_at(60.15, trail(5), northern_country),
-      north_mark: winter.found_at(60.15, :scent_mark, northern_country),
+      south: winter.verified_at_latitude(60.0, trail(4)),
+      south_mark: winter.verified_at_latitude(60.0, :scent_mark),
+      link: winter.verified_at_latitude(60.07, trail(1)),
+      north: winter.verified_at_latitude(60.15, trail(5), northern_country),
+      north_mark: winter.verified_at_latitude(60.15, :scent_mark, northern_country),
     })
   })
 }
@@ -87,7 +87,10 @@ test "a split mends a contradicted ruling, and a merger contradicts them both" {
 
 test "a split keeps a wolf's samples together, and covers later reports" {
   with_chain(:norway, (winter, chain) => {
-    (near, far) = (winter.found_at(60.01, sample("G1")), winter.found_at(60.12, sample("G1")))
+    (near, far) = (
+      winter.verified_at_latitude(60.01, sample("G1")),
+      winter.verified_at_latitude(60.12, sample("G1")),
+    )
     for (first, second) in [
       (near, far),
       (chain.south, chain.south_mark),
@@ -98,14 +101,17 @@ test "a split keeps a wolf's samples together, and covers later reports" {
 
     _ = split(winter, chain.south, chain.north)
     expect pack_sizes(winter) == [5, 2]
-    _ = winter.found_at(60.1, :scent_mark)
+    _ = winter.verified_at_latitude(60.1, :scent_mark)
     expect pack_sizes(winter) == [5, 3]
   })
 }
 
 test "two splits cut a part in three, and leave the outer two to be ruled on" {
   with_chain(:norway, (winter, chain) => {
-    (last, _) = (winter.found_at(60.23, trail(3)), winter.found_at(60.23, :scent_mark))
+    (last, _) = (
+      winter.verified_at_latitude(60.23, trail(3)),
+      winter.verified_at_latitude(60.23, :scent_mark),
+    )
     id = split(winter, chain.south, chain.north).text_at("id")
     _ = split(winter, chain.north, last)
     census = winter.census()
@@ -146,7 +152,7 @@ test "it takes both countries to split a group that both have ruled distinct" {
     (norway, sweden) = (winter.norway.coordinator, winter.sweden.coordinator)
     expect outcome(winter.rule(sweden, chain.south, "split", chain.north)) == "403 other_country"
 
-    swedish = [trail(6), :scent_mark].map(sign => winter.found_at(60.35, sign, :sweden))
+    swedish = [trail(6), :scent_mark].map(sign => winter.verified_at_latitude(60.35, sign, :sweden))
     agreed = winter.rule(norway, chain.north, "distinct", swedish[0])
     _ = winter.countersign(sweden, agreed.text_at("id"))
     expect winter.total() == 2
@@ -159,8 +165,9 @@ test "it takes both countries to split a group that both have ruled distinct" {
 
 test "it takes both countries to split a group once it has a neighbor over the border" {
   with_winter(winter => {
-    (tracks, _) = (winter.found_at(60.0, trail(4)), winter.found_at(60.0, :scent_mark))
-    edge = winter.found_at(60.08, trail(1))
+    (tracks, _) =
+      (winter.verified_at_latitude(60.0, trail(4)), winter.verified_at_latitude(60.0, :scent_mark))
+    edge = winter.verified_at_latitude(60.08, trail(1))
     stray = winter.file_at(:sweden, samples.place(60.3, 11.0), :scent_mark)
     made = split(winter, tracks, edge)
     id = made.text_at("id")
@@ -179,11 +186,11 @@ test "two neighbors don't count just because each country has split off its own 
   with_winter(winter => {
     sides = [(Country.norway, 60.0, 60.08), (Country.sweden, 60.4, 60.32)]
     cited = sides.map(((country, middle, edge)) => {
-      _ = winter.found_at(middle, :scent_mark, country)
+      _ = winter.verified_at_latitude(middle, :scent_mark, country)
       (
         country,
-        winter.found_at(middle, trail(4), country),
-        winter.found_at(edge, trail(1), country),
+        winter.verified_at_latitude(middle, trail(4), country),
+        winter.verified_at_latitude(edge, trail(1), country),
       )
     })
 
@@ -198,12 +205,15 @@ test "two neighbors don't count just because each country has split off its own 
 
 test "a weak group's split is a border case too, even if its neighbor only shares a wolf" {
   with_winter(winter => {
-    (first, second) = (winter.found_at(60.0, sample("G1")), winter.found_at(60.05, trail(1)))
+    (first, second) = (
+      winter.verified_at_latitude(60.0, sample("G1")),
+      winter.verified_at_latitude(60.05, trail(1)),
+    )
     sweden = winter.sweden.coordinator
-    _ = winter.found_at(63.0, sample("G2"), :sweden)
+    _ = winter.verified_at_latitude(63.0, sample("G2"), :sweden)
     expect outcome(winter.rule(sweden, first, "split", second)) == "403 other_country"
 
-    _ = winter.found_at(63.0, sample("G1"), :sweden)
+    _ = winter.verified_at_latitude(63.0, sample("G1"), :sweden)
     expect outcome(winter.rule(sweden, first, "split", second)) == "201 unsigned border"
   })
 }
@@ -211,13 +221,14 @@ test "a weak group's split is a border case too, even if its neighbor only share
 test "no pair is skipped when a ruling between pages puts a split out of force" {
   with_chain(:norway, (winter, chain) => {
     // Norway rules on a Swedish group, and can split alone once that stops being a neighbor.
-    _ = winter.found_at(60.0, sample("G1"))
-    swedish = [sample("G1"), :scent_mark].map(sign => winter.found_at(63.0, sign, :sweden))
+    _ = winter.verified_at_latitude(60.0, sample("G1"))
+    swedish =
+      [sample("G1"), :scent_mark].map(sign => winter.verified_at_latitude(63.0, sign, :sweden))
     agreed = winter.rule(winter.norway.coordinator, chain.south, "distinct", swedish[1])
     _ = winter.review(winter.sweden.officer, swedish[0], "rejected")
 
     packs = [60.35, 59.8].map(latitude => {
-      [trail(3), :scent_mark].map(sign => winter.found_at(latitude, sign))[0]
+      [trail(3), :scent_mark].map(sign => winter.verified_at_latitude(latitude, sign))[0]
     })
 
     id = split(winter, chain.south, chain.north).text_at("id")
@@ -236,9 +247,13 @@ test "no pair is skipped when a ruling between pages puts a split out of force" 
 test "a merger that puts a split out of force is shown in its reply as in the next read" {
   with_winter(winter => {
     coordinator = winter.norway.coordinator
-    (a, b) = (winter.found_at(60.0, trail(4)), winter.found_at(60.08, trail(4)))
-    (x, y) = (winter.found_at(59.75, :scent_mark), winter.found_at(60.33, :scent_mark))
-    _ = winter.found_at(60.55, :scent_mark, :sweden)
+    (a, b) =
+      (winter.verified_at_latitude(60.0, trail(4)), winter.verified_at_latitude(60.08, trail(4)))
+    (x, y) = (
+      winter.verified_at_latitude(59.75, :scent_mark),
+      winter.verified_at_latitude(60.33, :scent_mark),
+    )
+    _ = winter.verified_at_latitude(60.55, :scent_mark, :sweden)
     _ = winter.rule(coordinator, b, "same", x)
     _ = split(winter, a, b)
     made = winter.rule(coordinator, x, "same", y)
@@ -295,7 +310,7 @@ test "a split that has come to need Sweden holds up the closing until it's signe
   with_chain(:norway, (winter, chain) => {
     id = split(winter, chain.south, chain.north).text_at("id")
     (earlier, earlier_page) = (winter.revision(), winter.pairs())
-    stray = winter.found_at(60.35, :scent_mark, :sweden)
+    stray = winter.verified_at_latitude(60.35, :scent_mark, :sweden)
     agreed = winter.rule(winter.norway.coordinator, stray, "distinct", chain.north)
     _ = winter.countersign(winter.sweden.coordinator, agreed.text_at("id"))
     expect winter.total() == 1 and winter.pairs().json_at("pairs") == "[]"
@@ -320,7 +335,7 @@ test "a split that has come to need Sweden holds up the closing until it's signe
 test "a split that has lapsed holds up the closing, even once another has taken its place" {
   with_chain(:norway, (winter, chain) => {
     id = split(winter, chain.south, chain.north).text_at("id")
-    other = winter.found_at(60.16, trail(3))
+    other = winter.verified_at_latitude(60.16, trail(3))
     _ = winter.review(winter.norway.officer, chain.north, "rejected")
     expect winter.standing(id) == "lapsed" and winter.total() == 1
     expect_waiting(winter, [id])
@@ -338,7 +353,10 @@ test "a split that has lapsed holds up the closing, even once another has taken 
 test "every page of pairs has all the waiting splits, oldest first" {
   with_chain(:norway, (winter, chain) => {
     ids = [chain.north, chain.link].map(other => split(winter, chain.south, other).text_at("id"))
-    for latitude in [59.8, 60.35] { _ = winter.found_at(latitude, :scent_mark, :sweden) }
+    for latitude in [59.8, 60.35] {
+      _ = winter.verified_at_latitude(latitude, :scent_mark, :sweden)
+    }
+
     first = winter.pairs("?limit=1")
     for page in [first, winter.pairs("?limit=1&from={first.text_at("next")}")] {
       expect page.int_at("pairs.size") == 1 and page.json_at("waiting_splits") == json.encode(ids)
