@@ -11,7 +11,7 @@ import ./pair { Pair }
 import ./people { Country }
 import ./report { Status }
 import ./samples { place, sample, trail }
-import ./scenes {
+import ./scenes/helpers {
   admin, appoint, join, open_winter, pairs_in, report_body, with_server, with_winter,
 }
 
@@ -52,7 +52,7 @@ test "a coordinator opens a season, which everyone with an appointment can see" 
 test "there may be 1,000 seasons" {
   set_time_limit(120s)
   with_server(() => {
-    coordinator = scenes.appointed("kari", "coordinator", "norway")
+    coordinator = helpers.appointed("kari", "coordinator", "norway")
     plan = json.encode(samples.plan())
     for _ in 0..1_000 { expect coordinator.post("/seasons", plan).status() == 201 }
     refused = coordinator.post("/seasons", plan)
@@ -63,7 +63,7 @@ test "there may be 1,000 seasons" {
 
 test "a plan that makes no sense is refused" {
   with_server(() => {
-    coordinator = scenes.appointed("kari", "coordinator", "norway")
+    coordinator = helpers.appointed("kari", "coordinator", "norway")
     for (good, bad) in [
       ("2027-03-31", "2026-09-30"),
       (`"link_km":10`, `"link_km":31`),
@@ -86,7 +86,7 @@ test "a report is shown to its reporter and its country's reviewers, and nobody 
       expect reader.get("{winter.path}/reports").text_at("reports.0.note") == "by the old mill"
     }
 
-    colleague = scenes.appointed("colleague", "tracker", "norway")
+    colleague = helpers.appointed("colleague", "tracker", "norway")
     for outsider in [colleague, sweden.tracker, sweden.officer, sweden.coordinator] {
       expect outsider.get(path).status() == 404
       expect outsider.get("{winter.path}/reports").int_at("reports.size") == 0
@@ -160,7 +160,7 @@ test "a report that can't be true is refused" {
 
     wait(40 * 24h)
     (tracker, late) =
-      (scenes.appointed("late", "tracker", "norway"), today.replace("03-01", "04-01"))
+      (helpers.appointed("late", "tracker", "norway"), today.replace("03-01", "04-01"))
     expect tracker.post("{winter.path}/reports", late).text_at("error") == "outside_season"
   })
 }
@@ -264,7 +264,7 @@ test "a border pack counts once, and only while both countries have signed" {
 
     // A second Norwegian doesn't stand in for Sweden.
     expect winter.sign(winter.norway.coordinator, west).status() == 200
-    expect winter.sign(scenes.appointed("kari", "coordinator", "norway"), west).status() == 200
+    expect winter.sign(helpers.appointed("kari", "coordinator", "norway"), west).status() == 200
     expect winter.census().json_at("unresolved.0.obstacles") == `["unsigned_by_sweden"]`
 
     expect winter.sign(winter.sweden.coordinator, east).status() == 200
@@ -800,7 +800,7 @@ test "no route tells an outsider where a report was made" {
   two_worlds.run(with_server, worlds => {
     winter = open_winter()
     (norway, sweden) = (winter.norway, winter.sweden)
-    colleague = scenes.appointed("colleague", "tracker", "norway")
+    colleague = helpers.appointed("colleague", "tracker", "norway")
     _ = winter.pack(:norway, 0)
     _ = worlds.secretly_either(
       owner: norway.tracker,
@@ -834,7 +834,7 @@ test "nothing that an officer or a tracker sees of an open season depends on a h
 }
 
 // Sends the requests that two_worlds can't make up, so that their refusals are compared too.
-fn try_signing(winter: scenes.Winter, outsider: scenarios.TestClient, id: Str, ruling_id: Str) {
+fn try_signing(winter: helpers.Winter, outsider: scenarios.TestClient, id: Str, ruling_id: Str) {
   _ = outsider.put("{winter.path}/groups/{id}/signature", `{"fingerprint":"a guess"}`)
   _ = outsider.delete("{winter.path}/groups/{id}/signature")
   _ = outsider.delete("{winter.path}/rulings/{ruling_id}/signature")
@@ -974,7 +974,7 @@ test "whatever fails, an acknowledged report is kept and a retry doesn't file it
   })
 }
 
-fn file_once(winter: scenes.Winter, number: Int) -> scenarios.Reply {
+fn file_once(winter: helpers.Winter, number: Int) -> scenarios.Reply {
   tracker = winter.norway.tracker.with_header("idempotency-key", "key-{number}")
   tracker.post("{winter.path}/reports", report_body(:norway, number, :scent_mark))
 }

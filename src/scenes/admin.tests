@@ -4,9 +4,9 @@ import random
 import server/members
 import server/saved_state
 import server/scenarios { Reply, TestClient, anonymous, as_user, kill, run_command, start }
-import ./main
-import ./scenes { with_server }
-import ./state { admin_role, database }
+import ../main
+import ./helpers { with_server }
+import ../state { admin_role, database }
 
 with scenarios
 
@@ -37,8 +37,8 @@ fn Login.refusal(self) -> Text {
 
 test "a start replaces the admin's name and password, and leaves other accounts alone" {
   with_server(() => {
-    coordinator = scenes.appointed("kari", "coordinator", "norway")
-    (_, id) = scenes.join("tor")
+    coordinator = helpers.appointed("kari", "coordinator", "norway")
+    (_, id) = helpers.join("tor")
     var current = first, session = first.session()
     for next in [
       Login { name: "admin", password: "a second password" },
@@ -71,7 +71,7 @@ test "a start with bad settings for the admin says why, and changes nothing" {
   )
 
   with_server(() => {
-    (tracker, session) = (scenes.appointed("tor", "tracker", "norway"), first.session())
+    (tracker, session) = (helpers.appointed("tor", "tracker", "norway"), first.session())
     expect Login { name, password }.refusal().contains(reason)
 
     start(neither.settings())

@@ -2,9 +2,9 @@
 import io
 import random
 import server/scenarios { send_sigterm, start, start_build }
-import ./census { Entry }
-import ./samples { place, trail }
-import ./scenes { with_winter }
+import ../census { Entry }
+import ../samples { place, trail }
+import ./helpers { with_winter }
 
 with scenarios
 

@@ -5,18 +5,18 @@ import server/rules
 import server/saved_state { Tx }
 import server/scenarios { kill, run_command, start, start_build }
 import server/store
-import ./census { Census, Count, Neighbor }
-import ./dot { Label }
-import ./main
-import ./minutes { Minutes }
-import ./people { Country, Reach }
-import ./report { Report, Sign }
-import ./ruling { Case, Ruling, Standing, Verdict }
-import ./samples { is_near, place, trail }
-import ./scenes { GroupPage, Winter, with_winter }
-import ./season { Criteria, Season }
-import ./signatures { Signatures }
-import ./state { Key, State }
+import ../census { Census, Count, Neighbor }
+import ../dot { Label }
+import ../main
+import ../minutes { Minutes }
+import ../people { Country, Reach }
+import ../report { Report, Sign }
+import ../ruling { Case, Ruling, Standing, Verdict }
+import ../samples { is_near, place, trail }
+import ./helpers { GroupPage, Winter, with_winter }
+import ../season { Criteria, Season }
+import ../signatures { Signatures }
+import ../state { Key, State }
 
 with scenarios
 
@@ -58,10 +58,10 @@ fn either_version(rows: State) -> u8 {
 }
 
 fn after_upgrade(rows: State, scene: fn(Winter)) {
-  scenarios.run(() => either_version(rows), autostart: false, settings: scenes.settings, () => {
+  scenarios.run(() => either_version(rows), autostart: false, settings: helpers.settings, () => {
     expect run_command("VERSION=earlier").exit_code == 0
     start([])
-    scene(scenes.staff("winter"))
+    scene(helpers.staff("winter"))
   })
 }
 

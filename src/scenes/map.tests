@@ -1,11 +1,11 @@
 // These tests read the map from the real server.
 import server/scenarios { anonymous, kill, start }
 import server/two_worlds
-import ./dot { Label }
-import ./location { Position }
-import ./people { Country }
-import ./samples { is_near, place, sample, trail }
-import ./scenes { Winter, with_server, with_winter }
+import ../dot { Label }
+import ../location { Position }
+import ../people { Country }
+import ../samples { is_near, place, sample, trail }
+import ./helpers { Winter, with_server, with_winter }
 
 with scenarios
 
@@ -95,7 +95,7 @@ test "there's no map without an appointment, or of an unknown season" {
   is_closed = each(false, true)
   with_winter(winter => {
     if is_closed { winter.close() }
-    refused = winter.map(scenes.admin())
+    refused = winter.map(helpers.admin())
     expect refused.status() == 403 and refused.text_at("error") == "not_appointed"
     expect winter.map(anonymous()).status() == 401
     for reader in [winter.norway.coordinator, winter.norway.tracker] {
@@ -110,7 +110,7 @@ test "a closed map tells nothing of where in its square a group lies" {
   set_time_limit(5m)
   is_alone = each(true, false)
   two_worlds.run(with_server, worlds => {
-    winter = scenes.open_winter()
+    winter = helpers.open_winter()
     if not is_alone {
       _ = winter.verified_at(:sweden, place(60.06, 11.1), sample("G1"))
     }

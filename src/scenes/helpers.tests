@@ -1,14 +1,14 @@
 // Helpers for the tests that run the real server on a simulated network, disk and clock.
 import json { Json }
 import server/scenarios { Reply, TestClient, anonymous, as_user }
-import ./census { Census, Entry, Neighbor }
-import ./dot { Dot }
-import ./location { Latitude, Position }
-import ./main
-import ./pair { Pair }
-import ./people { Country }
-import ./report { Sign, Status }
-import ./samples
+import ../census { Census, Entry, Neighbor }
+import ../dot { Dot }
+import ../location { Latitude, Position }
+import ../main
+import ../pair { Pair }
+import ../people { Country }
+import ../report { Sign, Status }
+import ../samples
 
 pub const settings: List<Text> = ["ADMIN_NAME=admin", "ADMIN_PASSWORD=the admin's password"]
 

@@ -2,13 +2,13 @@
 import json
 import random
 import server/scenarios { kill, start }
-import ./census { Entry, Neighbor }
-import ./location { Longitude }
-import ./pair { Pair }
-import ./people { Country }
-import ./report { Sign }
-import ./samples { place, sample, trail }
-import ./scenes { GroupPage, Winter, pairs_in, with_winter }
+import ../census { Entry, Neighbor }
+import ../location { Longitude }
+import ../pair { Pair }
+import ../people { Country }
+import ../report { Sign }
+import ../samples { place, sample, trail }
+import ./helpers { GroupPage, Winter, pairs_in, with_winter }
 
 with scenarios
 

@@ -2,9 +2,9 @@
 import json
 import tasks
 import server/scenarios { Reply, kill, start }
-import ./people { Country }
-import ./samples { sample, trail }
-import ./scenes { Winter, with_winter }
+import ../people { Country }
+import ../samples { sample, trail }
+import ./helpers { Winter, with_winter }
 
 with scenarios
 
