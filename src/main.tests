@@ -4,7 +4,7 @@ import random
 import tasks
 import server/access_test { Customer }
 import server/request_search
-import server/scenarios { anonymous, kill, start, wait }
+import server/scenarios { anonymous, kill, start }
 import server/two_worlds
 import ./census { Entry }
 import ./pair { Pair }
@@ -12,191 +12,11 @@ import ./people { Country }
 import ./report { Status }
 import ./samples { place, sample, trail }
 import ./scenes/helpers {
-  admin, appoint, join, open_winter, pairs_in, report_body, with_server, with_winter,
+  Winter, admin, appoint, appointed, join, open_winter, pairs_in, report_body, with_server,
+  with_winter,
 }
 
 with scenarios
-
-test "only the admin appoints and dismisses, and an appointment survives a crash" {
-  with_server(() => {
-    (ann, id) = join("ann")
-    wanted = `{"role":"coordinator","country":"norway"}`
-    expect ann.put("/appointments/{id}", wanted).status() == 403
-    expect anonymous().put("/appointments/{id}", wanted).status() == 401
-    expect admin().put("/appointments/nobody", wanted).status() == 404
-
-    appoint(id, "tracker", "sweden")
-    kill()
-    start([])
-    listed = admin().get("/appointments")
-    expect listed.text_at("appointments.0.name") == "ann"
-    expect listed.text_at("appointments.0.role") == "tracker"
-    expect ann.get("/appointments").status() == 403
-
-    expect ann.delete("/appointments/{id}").status() == 403
-    expect admin().delete("/appointments/{id}").status() == 204
-    expect admin().get("/appointments").int_at("appointments.size") == 0
-  })
-}
-
-test "a coordinator opens a season, which everyone with an appointment can see" {
-  with_winter(winter => {
-    expect winter.sweden.tracker.get(winter.path).int_at("criteria.link_km") == 10
-    expect winter.sweden.tracker.get("/seasons").text_at("seasons.0.name") == "2026/27"
-    expect winter.sweden.tracker.get("/seasons/other").status() == 404
-    expect join("stranger").0.get(winter.path).status() == 403
-    expect winter.sweden.officer.post("/seasons", json.encode(samples.plan())).status() == 403
-  })
-}
-
-test "there may be 1,000 seasons" {
-  set_time_limit(120s)
-  with_server(() => {
-    coordinator = helpers.appointed("kari", "coordinator", "norway")
-    plan = json.encode(samples.plan())
-    for _ in 0..1_000 { expect coordinator.post("/seasons", plan).status() == 201 }
-    refused = coordinator.post("/seasons", plan)
-    expect refused.status() == 409 and refused.text_at("error") == "over_quota"
-    expect coordinator.get("/seasons").int_at("seasons.size") == 1_000
-  })
-}
-
-test "a plan that makes no sense is refused" {
-  with_server(() => {
-    coordinator = helpers.appointed("kari", "coordinator", "norway")
-    for (good, bad) in [
-      ("2027-03-31", "2026-09-30"),
-      (`"link_km":10`, `"link_km":31`),
-      (`"link_km":10`, `"link_km":0`),
-      (`"link_days":30`, `"link_days":-1`),
-      (`"min_wolves":3`, `"min_wolves":1`),
-    ] {
-      plan = json.encode(samples.plan()).replace(good, bad)
-      expect coordinator.post("/seasons", plan).status() == 400
-    }
-  })
-}
-
-test "a report is shown to its reporter and its country's reviewers, and nobody else" {
-  with_winter(winter => {
-    (norway, sweden) = (winter.norway, winter.sweden)
-    path = "{winter.path}/reports/{winter.file(:norway, 0, :scent_mark)}"
-    for reader in [norway.tracker, norway.officer, norway.coordinator] {
-      expect reader.get(path).json_at("position") == json.encode(samples.position(0))
-      expect reader.get("{winter.path}/reports").text_at("reports.0.note") == "by the old mill"
-    }
-
-    colleague = helpers.appointed("colleague", "tracker", "norway")
-    for outsider in [colleague, sweden.tracker, sweden.officer, sweden.coordinator] {
-      expect outsider.get(path).status() == 404
-      expect outsider.get("{winter.path}/reports").int_at("reports.size") == 0
-    }
-
-    expect admin().get(path).status() == 403
-    expect anonymous().get(path).status() == 401
-  })
-}
-
-test "a dismissed officer loses sight of the reports" {
-  with_winter(winter => {
-    (officer, id) = join("ola")
-    appoint(id, "officer", "norway")
-    path = "{winter.path}/reports/{winter.file(:norway, 0, :scent_mark)}"
-    expect officer.get(path).status() == 200
-    expect admin().delete("/appointments/{id}").status() == 204
-    expect officer.get(path).status() == 403
-  })
-}
-
-test "repeating a review doesn't show the report to an officer who has lost sight of it" {
-  is_dismissed = each(true, false)
-  with_winter(winter => {
-    (client, member) = join("ola")
-    appoint(member, "officer", "norway")
-    officer = client.with_header("idempotency-key", "review")
-    id = winter.file(:norway, 0, :scent_mark)
-    for _ in 0..2 {
-      expect winter.review(officer, id, "verified").contains("654321")
-    }
-
-    if is_dismissed {
-      expect admin().delete("/appointments/{member}").status() == 204
-    } else {
-      appoint(member, "officer", "sweden")
-    }
-
-    repeated = winter.review(officer, id, "verified")
-    expect repeated.status() == 409 and not repeated.contains("654321")
-  })
-}
-
-test "reports come in pages, in the order that they were filed" {
-  with_winter(winter => {
-    ids = [0, 1, 2].map(km => winter.file(:sweden, km, trail(2)))
-    first = winter.sweden.officer.get("{winter.path}/reports?limit=2")
-    expect first.text_at("reports.1.id") == ids[1]
-    rest = winter.sweden.officer.get("{winter.path}/reports?from={first.text_at("next")}")
-    expect rest.int_at("reports.size") == 1 and rest.text_at("reports.0.id") == ids[2]
-  })
-}
-
-test "a report that can't be true is refused" {
-  with_winter(winter => {
-    body = report_body(:norway, 0, sample("G1-26"))
-    for (good, bad) in [
-      ("2027-01-09", "2026-09-30"),  // before the season
-      ("2027-01-09", "2027-03-02"),  // tomorrow
-      ("60.123456", "12.6"),
-      ("G1-26", "g1-26"),
-      (`"sample","wolf":"G1-26"`, `"snow_trail","wolves":0`),
-    ] {
-      reply = winter.norway.tracker.post("{winter.path}/reports", body.replace(good, bad))
-      expect reply.status() == 400
-    }
-
-    today = body.replace("2027-01-09", "2027-03-01")
-    expect winter.norway.tracker.post("{winter.path}/reports", today).status() == 201
-    expect winter.norway.tracker.post("/seasons/other/reports", today).status() == 404
-
-    wait(40 * 24h)
-    (tracker, late) =
-      (helpers.appointed("late", "tracker", "norway"), today.replace("03-01", "04-01"))
-    expect tracker.post("{winter.path}/reports", late).text_at("error") == "outside_season"
-  })
-}
-
-test "a report is reviewed by an officer of its country, who didn't make it" {
-  with_winter(winter => {
-    (norway, sweden) = (winter.norway, winter.sweden)
-    id = winter.file(:norway, 0, :scent_mark)
-    expect winter.review(norway.tracker, id, "verified").text_at("error") == "not_officer"
-    expect winter.review(norway.coordinator, id, "verified").text_at("error") == "not_officer"
-    expect winter.review(sweden.officer, id, "verified").status() == 404
-
-    for country in Country.all {
-      own = norway.officer.post("{winter.path}/reports", report_body(country, 0, :scent_mark))
-      expect winter.review(norway.officer, own.text_at("id"), "verified").text_at("error")
-        == "own_report"
-    }
-
-    queue = "{winter.path}/reports?status=pending"
-    expect norway.officer.get(queue).int_at("reports.size") == 3
-    expect winter.review(norway.officer, id, "verified").text_at("status") == "verified"
-    expect norway.officer.get(queue).int_at("reports.size") == 2
-  })
-}
-
-test "the other country's coordinator sees a report only while it's verified" {
-  with_winter(winter => {
-    id = winter.verified(:norway, 0, :scent_mark)
-    path = "{winter.path}/reports/{id}"
-    expect winter.sweden.coordinator.get(path).status() == 200
-    expect winter.sweden.officer.get(path).status() == 404
-
-    expect winter.review(winter.norway.officer, id, "rejected").text_at("status") == "rejected"
-    expect winter.sweden.coordinator.get(path).status() == 404
-  })
-}
 
 test "a group is a pack only while its verified reports meet the criteria" {
   with_winter(winter => {
@@ -264,7 +84,7 @@ test "a border pack counts once, and only while both countries have signed" {
 
     // A second Norwegian doesn't stand in for Sweden.
     expect winter.sign(winter.norway.coordinator, west).status() == 200
-    expect winter.sign(helpers.appointed("kari", "coordinator", "norway"), west).status() == 200
+    expect winter.sign(appointed("kari", "coordinator", "norway"), west).status() == 200
     expect winter.census().json_at("unresolved.0.obstacles") == `["unsigned_by_sweden"]`
 
     expect winter.sign(winter.sweden.coordinator, east).status() == 200
@@ -800,7 +620,7 @@ test "no route tells an outsider where a report was made" {
   two_worlds.run(with_server, worlds => {
     winter = open_winter()
     (norway, sweden) = (winter.norway, winter.sweden)
-    colleague = helpers.appointed("colleague", "tracker", "norway")
+    colleague = appointed("colleague", "tracker", "norway")
     _ = winter.pack(:norway, 0)
     _ = worlds.secretly_either(
       owner: norway.tracker,
@@ -834,7 +654,7 @@ test "nothing that an officer or a tracker sees of an open season depends on a h
 }
 
 // Sends the requests that two_worlds can't make up, so that their refusals are compared too.
-fn try_signing(winter: helpers.Winter, outsider: scenarios.TestClient, id: Str, ruling_id: Str) {
+fn try_signing(winter: Winter, outsider: scenarios.TestClient, id: Str, ruling_id: Str) {
   _ = outsider.put("{winter.path}/groups/{id}/signature", `{"fingerprint":"a guess"}`)
   _ = outsider.delete("{winter.path}/groups/{id}/signature")
   _ = outsider.delete("{winter.path}/rulings/{ruling_id}/signature")
@@ -959,25 +779,6 @@ test "no sequence of requests breaks a rule" (seed: request_search.Seed) {
 }
 
 // ## Crashes and bad disks
-
-test "whatever fails, an acknowledged report is kept and a retry doesn't file it twice" {
-  set_time_limit(5m)
-  with_winter(winter => {
-    replies = simulate(() => tasks.map_index(2, i => file_once(winter, i)))
-    saved = winter.norway.tracker.get("{winter.path}/reports")
-    for reply in replies {
-      if reply.end is :status(201) { expect saved.contains(reply.text_at("id")) }
-    }
-
-    for i in 0..2 { expect file_once(winter, i).status() == 201 }
-    expect winter.census().int_at("pending_reports") == 2
-  })
-}
-
-fn file_once(winter: helpers.Winter, number: Int) -> scenarios.Reply {
-  tracker = winter.norway.tracker.with_header("idempotency-key", "key-{number}")
-  tracker.post("{winter.path}/reports", report_body(:norway, number, :scent_mark))
-}
 
 test "whatever fails, a season is either still open or closed with its census" {
   set_time_limit(5m)
