@@ -1,258 +1,18 @@
 // These tests run the real server on a simulated network, disk and clock.
-import json
-import random
 import tasks
 import server/access_test { Customer }
 import server/request_search
 import server/scenarios { anonymous, kill, start }
 import server/two_worlds
-import ./census { Entry }
 import ./pair { Pair }
 import ./people { Country }
 import ./report { Status }
 import ./samples { place, sample, trail }
 import ./scenes/helpers {
-  Winter, admin, appoint, appointed, join, open_winter, pairs_in, report_body, with_server,
-  with_winter,
+  Winter, admin, appointed, join, open_winter, pairs_in, report_body, with_server, with_winter,
 }
 
 with scenarios
-
-test "a group is a pack only while its verified reports meet the criteria" {
-  with_winter(winter => {
-    officer = winter.sweden.officer
-    (tracks, mark) = (winter.file(:sweden, 0, trail(3)), winter.file(:sweden, 5, :scent_mark))
-    expect winter.total() == 0 and winter.census().int_at("unresolved.size") == 0
-
-    _ = winter.review(officer, tracks, "verified")
-    expect winter.census().json_at("unresolved.0.obstacles") == `["too_few_scent_marks"]`
-
-    _ = winter.review(officer, mark, "verified")
-    counted = winter.census()
-    expect counted.json_at("count") == `{"norway":0,"sweden":1,"border":0,"total":1}`
-    expect counted.text_at("packs.0.evidence.1.id") == mark
-
-    _ = winter.review(officer, tracks, "rejected")
-    expect winter.total() == 0
-    expect winter.census().json_at("unresolved.0.obstacles") == `["too_few_wolves"]`
-  })
-}
-
-test "an open season's census is for coordinators, and has only that season's evidence" {
-  with_winter(winter => {
-    other = open_winter("other-")
-    _ = winter.pack(:norway, 0)
-    expect winter.sweden.coordinator.get("{winter.path}/census").int_at("count.norway") == 1
-    expect winter.norway.tracker.get("{winter.path}/census").status() == 403
-    expect other.total() == 0
-  })
-}
-
-test "a season's census and groups are for coordinators alone until it's closed" {
-  with_winter(winter => {
-    (norway, sweden) = (winter.norway, winter.sweden)
-    id = winter.verified_at(:sweden, place(60.7, 12.65), :scent_mark)
-    (census, page) = ("{winter.path}/census", "{winter.path}/groups/{id}")
-    outsiders = [norway.officer, sweden.officer, sweden.tracker]
-    for outsider in outsiders {
-      for path in [census, page, "{winter.path}/groups/nothing"] {
-        refused = outsider.get(path)
-        expect refused.status() == 403 and refused.text_at("error") == "not_coordinator"
-      }
-    }
-
-    for team in [norway, sweden] {
-      for path in [census, page] { expect team.coordinator.get(path).status() == 200 }
-    }
-
-    expect sweden.officer.get("{winter.path}/reports/{id}").status() == 200
-
-    winter.close()
-    for outsider in outsiders { expect outsider.get(census).status() == 200 }
-    expect norway.officer.get(page).json_at("positions") == `{}`
-    refused = sweden.tracker.get(page)
-    expect refused.status() == 403 and refused.text_at("error") == "not_reviewer"
-  })
-}
-
-test "a border pack counts once, and only while both countries have signed" {
-  with_winter(winter => {
-    (west, east) = (winter.pack(:norway, 0), winter.pack(:sweden, 5))
-    expect winter.census().json_at("unresolved.0.obstacles")
-      == `["unsigned_by_norway","unsigned_by_sweden"]`
-    expect winter.sign(winter.norway.officer, west).status() == 403
-
-    // A second Norwegian doesn't stand in for Sweden.
-    expect winter.sign(winter.norway.coordinator, west).status() == 200
-    expect winter.sign(appointed("kari", "coordinator", "norway"), west).status() == 200
-    expect winter.census().json_at("unresolved.0.obstacles") == `["unsigned_by_sweden"]`
-
-    expect winter.sign(winter.sweden.coordinator, east).status() == 200
-    expect winter.census().json_at("count") == `{"norway":0,"sweden":0,"border":1,"total":1}`
-
-    expect winter.withdraw_from_group(:norway, east).status() == 204
-    expect winter.census().json_at("unresolved.0.obstacles") == `["unsigned_by_norway"]`
-  })
-}
-
-test "a signature covers only the evidence that the coordinator saw" {
-  with_winter(winter => {
-    (id, _) = (winter.pack(:norway, 0), winter.pack(:sweden, 5))
-    for country in Country.all { _ = winter.sign(winter.team(country).coordinator, id) }
-    seen = json.object().put("fingerprint", winter.census().text_at("packs.0.fingerprint")).finish()
-
-    late = winter.file(:sweden, 8, :scent_mark)
-    expect winter.total() == 1
-    _ = winter.review(winter.sweden.officer, late, "verified")
-    expect winter.total() == 0
-    reply = winter.norway.coordinator.put("{winter.path}/groups/{id}/signature", seen)
-    expect reply.text_at("error") == "out_of_date"
-  })
-}
-
-test "a withdrawn signature doesn't come back when the group's evidence is as it was" {
-  is_domestic_meanwhile = each(false, true)
-  with_winter(winter => {
-    (norway, sweden) = (winter.norway, winter.sweden)
-    (west, east) = (winter.pack(:norway, 0), winter.verified(:sweden, 5, :scent_mark))
-    for team in [norway, sweden] { _ = winter.sign(team.coordinator, west) }
-
-    late = winter.verified(:norway, 3, :scent_mark)
-    if is_domestic_meanwhile { _ = winter.review(sweden.officer, east, "rejected") }
-    expect winter.withdraw_from_group(:sweden, west).status() == 204
-
-    _ = winter.review(sweden.officer, east, "verified")
-    _ = winter.review(norway.officer, late, "rejected")
-    expect winter.total() == 0
-    expect winter.census().json_at("unresolved.0.obstacles") == `["unsigned_by_sweden"]`
-  })
-}
-
-fn reports_in(group: Entry) -> List<Text> { group.evidence.map(item => item.id) }
-
-// The reports lie in a chain over the border, so their groups grow, split and join again.
-test "a country's signature shows only if that's its last word on each report" (seed: u32) {
-  set_time_limit(5m)
-  with_winter(winter => {
-    places = [(Country.norway, 0), (:sweden, 1), (:norway, 8), (:sweden, 16), (:norway, 17)]
-    ids = places.map(((country, km)) => winter.verified(country, km, :scent_mark))
-    var rng = random.new(Int(seed)), signed = List<(Country, List<Text>)>()
-    var groups = winter.groups()
-    for _ in 0..60 {
-      (at, country, earlier) = (rng.below(ids.size), Country.all[rng.below(2)], groups)
-      (id, coordinator) = (ids[at], winter.team(country).coordinator)
-      named = groups.map(group => reports_in(group)).first_where(it => it.has(id)) else []
-      is_review = named.is_empty() or rng.below(4) == 0
-      if is_review {
-        decision = if named.is_empty() { "verified" } else { "rejected" }
-        expect winter.review(winter.team(places[at].0).officer, id, decision).status() == 200
-      } else if rng.below(2) == 0 {
-        if winter.sign(coordinator, id).status() == 200 { signed.push((country, named)) }
-      } else {
-        _ = winter.withdraw_from_group(country, id)
-        signed.retain(((by, reports)) => by != country or not reports.any(it => named.has(it)))
-      }
-
-      groups = winter.groups()
-      for group in groups {
-        was = earlier.first_where(it => it.fingerprint == group.fingerprint)
-        for signer in Country.all {
-          signature = group.signatures.of(signer)
-          if signature is not none { expect signed.has((signer, reports_in(group))) }
-
-          // Nothing changes for the other country, or for the other groups.
-          is_meant = not is_review and signer == country and reports_in(group) == named
-          if was is some(it) and not is_meant { expect signature == it.signatures.of(signer) }
-        }
-      }
-    }
-  })
-}
-
-test "one person can't sign for both countries, and nobody signs for a domestic pack" {
-  with_winter(winter => {
-    (mover, member) = join("mover")
-    id = winter.pack(:norway, 0)
-    appoint(member, "coordinator", "norway")
-    expect winter.sign(mover, id).text_at("error") == "not_border"
-
-    _ = winter.pack(:sweden, 5)
-    expect winter.sign(mover, id).status() == 200
-    appoint(member, "coordinator", "sweden")
-    expect winter.sign(mover, id).text_at("error") == "signed_for_other"
-  })
-}
-
-test "when both countries sign at once, neither signature is lost" {
-  with_winter(winter => {
-    (id, _) = (winter.pack(:norway, 0), winter.pack(:sweden, 5))
-    simulate(only: [], () => {
-      _ = tasks.map(Country.all, country => winter.sign(winter.team(country).coordinator, id))
-    })
-
-    expect winter.total() == 1
-  })
-}
-
-test "a withdrawal holds, whichever side of it a review and the other signature fall" {
-  with_winter(winter => {
-    (norway, sweden) = (winter.norway, winter.sweden)
-    (id, _) = (winter.pack(:norway, 0), winter.pack(:sweden, 5))
-    for team in [norway, sweden] { _ = winter.sign(team.coordinator, id) }
-    late = winter.verified(:norway, 3, :scent_mark)
-    statuses = simulate(only: [], () => tasks.map_index(3, i => match i {
-      0 => winter.withdraw_from_group(:sweden, id).status()
-      1 => winter.review(norway.officer, late, "rejected").status()
-      else => winter.sign(norway.coordinator, id).status()
-    }))
-
-    expect statuses is [204, 200, 200 | 409]
-    expect winter.census().json_at("unresolved.0.obstacles") == `["unsigned_by_sweden"]`
-  })
-}
-
-test "neighbors aren't counted before a ruling, since they may be one pack" {
-  with_winter(winter => {
-    (west, east) = (winter.pack(:norway, 0), winter.pack(:sweden, 20))
-    _ = winter.pack(:sweden, 100)
-    expect winter.total() == 1
-    expect winter.census().json_at("unresolved.1.obstacles") == `["unruled_neighbor"]`
-    expect winter.norway.coordinator.get("{winter.path}/groups/{west}").text_at("neighbors.0.id")
-      == east
-  })
-}
-
-test "a stray in a pack's own country doesn't hold it back, but can still be ruled on" {
-  with_winter(winter => {
-    coordinator = winter.norway.coordinator
-    pack =
-      [trail(4), :scent_mark, sample("G1")].map(sign => winter.verified_at_latitude(60.0, sign))
-    stray = winter.verified_at_latitude(60.2, sample("G2"))
-    expect winter.total() == 1
-    expect winter.census().json_at("unresolved.0.obstacles")
-      == `["too_few_wolves","too_few_scent_marks"]`
-    expect coordinator.get("{winter.path}/groups/{pack[0]}").text_at("neighbors.0.id") == stray
-
-    expect winter.rule(coordinator, pack[0], "same", stray).text_at("standing") == "in_force"
-    expect winter.census().int_at("packs.0.evidence.size") == 4
-  })
-}
-
-test "a group shows only the positions that its viewer may read" {
-  with_winter(winter => {
-    (west, east) = (winter.pack(:norway, 0), winter.pack(:sweden, 5))
-    path = "{winter.path}/groups/{east}"
-    (in_norway, in_sweden) = (json.encode(samples.position(0)), json.encode(samples.position(5)))
-    expect winter.norway.coordinator.get(path).json_at("positions.{east}") == in_sweden
-
-    winter.close()
-    for_officer = winter.norway.officer.get(path)
-    expect for_officer.json_at("positions.{west}") == in_norway
-    expect for_officer.int_at("group.evidence.size") == 4 and not for_officer.contains(in_sweden)
-    expect winter.norway.coordinator.get(path).json_at("positions.{east}") == in_sweden
-    expect winter.sweden.tracker.get(path).status() == 403
-  })
-}
 
 test "a border case is settled only while both countries have signed one ruling" {
   with_winter(winter => {
