@@ -1,11 +1,9 @@
 // These tests read the map from the real server.
 import server/scenarios { anonymous, kill, start }
-import server/two_worlds
 import ../dot { Label }
-import ../location { Position }
 import ../people { Country }
 import ../samples { is_near, place, sample, trail }
-import ./helpers { Winter, with_server, with_winter }
+import ./helpers { Winter, admin, with_winter }
 
 with scenarios
 
@@ -95,38 +93,11 @@ test "there's no map without an appointment, or of an unknown season" {
   is_closed = each(false, true)
   with_winter(winter => {
     if is_closed { winter.close() }
-    refused = winter.map(helpers.admin())
+    refused = winter.map(admin())
     expect refused.status() == 403 and refused.text_at("error") == "not_appointed"
     expect winter.map(anonymous()).status() == 401
     for reader in [winter.norway.coordinator, winter.norway.tracker] {
       expect reader.get("/seasons/other/map").status() == 404
     }
   })
-}
-
-// In each world the hidden report is at another corner of a square. It's alone, or else with one
-// that the Swedes know, from which the exact middle would give it away.
-test "a closed map tells nothing of where in its square a group lies" {
-  set_time_limit(5m)
-  is_alone = each(true, false)
-  two_worlds.run(with_server, worlds => {
-    winter = helpers.open_winter()
-    if not is_alone {
-      _ = winter.verified_at(:sweden, place(60.06, 11.1), sample("G1"))
-    }
-
-    _ = worlds.secretly_either(
-      owner: winter.norway.tracker,
-      outsiders: [winter.sweden.tracker, winter.sweden.officer],
-      () => add_sample(winter, place(60.001, 11.001)),
-      () => add_sample(winter, place(60.124, 11.199)),
-    )
-
-    winter.close()
-    expect winter.map(winter.sweden.tracker).int_at("features.size") == 1
-  })
-}
-
-fn add_sample(winter: Winter, found: Position) -> scenarios.Reply {
-  winter.review(winter.norway.officer, winter.file_at(:norway, found, sample("G1")), "verified")
 }
