@@ -1,11 +1,11 @@
 // A slow and plain census, written from README.md's rules. It shares no code with the real one.
-import ./census { Count, Obstacle }
-import ./location { Position }
-import ./people { Country, Reach }
-import ./report { Decision, Sign }
-import ./ruling { Case, Verdict }
-import ./samples
-import ./season { Criteria }
+import ../census { Count, Obstacle }
+import ../location { Position }
+import ../people { Country, Reach }
+import ../report { Decision, Sign }
+import ../ruling { Case, Verdict }
+import ../samples
+import ../season { Criteria }
 
 // The land is flat here, and distances are in kilometers.
 pub data Find { east: Int, north: Int, day: Int, country: Country, sign: Sign, decision: Decision? }
