@@ -10,19 +10,20 @@ import ../dot { Label }
 import ../main
 import ../minutes { Minutes }
 import ../people { Country, Reach }
-import ../report { Report, Sign }
+import ../report { Report }
 import ../ruling { Case, Ruling, Standing, Verdict }
-import ../samples { is_near, place, trail }
+import ../samples { is_near, place, position, sample, trail, verified_at }
 import ./helpers { GroupPage, Winter, with_winter }
-import ../season { Criteria, Season }
+import ../season { Criteria, Plan, Season }
 import ../signatures { Signatures }
-import ../state { Key, State }
+import ../state { Key, State, close_winter }
 
 with scenarios
 
-// The tables that these tests fill, as earlier versions had them. They have no rules, since
-// today's would refuse a census that was counted in another way.
-data Earlier {
+// The tables that these tests fill, without the rules that would refuse a census that was counted
+// in another way. Their rows are of today's types, so it's only the values that are an earlier
+// version's. saved/ has the earlier layouts.
+data Unchecked {
   seasons: store.Table<Text, Season> = store.Table(),
   reports: store.Table<Key, Report> = store.Table(),
   rulings: store.Table<Key, Ruling> = store.Table(),
@@ -30,21 +31,21 @@ data Earlier {
   minutes: store.Table<Text, Minutes> = store.Table(),
 }
 
-Earlier is store.Tables
+Unchecked is store.Tables
 
-Earlier is saved_state.Stored {
-  fn rules(_before: Earlier, _after: Earlier, edit _tx: Tx) {}
+Unchecked is saved_state.Stored {
+  fn rules(_before: Unchecked, _after: Unchecked, edit _tx: Tx) {}
 }
 
 fn save(rows: State) {
-  database = saved_state.Database<Earlier>.new()
+  database = saved_state.Database<Unchecked>.new()
   with saved_state.Store = database.open_in("data") {
-    database.change(rules.no_caller(), (earlier, _) => {
-      for (key, row) in rows.seasons.all().to_list() { earlier.seasons.put(key, row) }
-      for (key, row) in rows.reports.all().to_list() { earlier.reports.put(key, row) }
-      for (key, row) in rows.rulings.all().to_list() { earlier.rulings.put(key, row) }
-      for (key, row) in rows.censuses.all().to_list() { earlier.censuses.put(key, row) }
-      for (key, row) in rows.minutes.all().to_list() { earlier.minutes.put(key, row) }
+    database.change(rules.no_caller(), (tables, _) => {
+      for (key, row) in rows.seasons.all().to_list() { tables.seasons.put(key, row) }
+      for (key, row) in rows.reports.all().to_list() { tables.reports.put(key, row) }
+      for (key, row) in rows.rulings.all().to_list() { tables.rulings.put(key, row) }
+      for (key, row) in rows.censuses.all().to_list() { tables.censuses.put(key, row) }
+      for (key, row) in rows.minutes.all().to_list() { tables.minutes.put(key, row) }
     })
 
     database.close()
@@ -65,19 +66,23 @@ fn after_upgrade(rows: State, scene: fn(Winter)) {
   })
 }
 
+// The open season "winter", with these reviewed reports under their ids.
+fn season_of(reports: List<(Text, Report)>, plan: Plan = samples.plan()) -> State {
+  var rows = State {}
+  rows.add_season("winter", Season { plan })
+  for (id, report) in reports { rows.save_review("winter", id, report) }
+  rows
+}
+
 // Norway's trail and mark are ruled the same, and both countries rule the mark distinct from a
 // Swedish pack.
 fn disputed(merger_signers: [Country]) -> State {
-  var rows = State {}
-  rows.add_season("winter", Season { plan: samples.plan() })
-  for (id, country, longitude, sign) in [
-    ("1-trail", Country.norway, 12.0, trail(4)),
-    ("2-mark", Country.norway, 12.35, Sign.scent_mark),
-    ("3-trail", Country.sweden, 12.7, trail(4)),
-    ("4-mark", Country.sweden, 12.7, Sign.scent_mark),
-  ] {
-    rows.save_review("winter", id, samples.verified_at(country, place(60.0, longitude), sign))
-  }
+  var rows = season_of([
+    ("1-trail", verified_at(:norway, place(60.0, 12.0), trail(4))),
+    ("2-mark", verified_at(:norway, place(60.0, 12.35), :scent_mark)),
+    ("3-trail", verified_at(:sweden, place(60.0, 12.7), trail(4))),
+    ("4-mark", verified_at(:sweden, place(60.0, 12.7), :scent_mark)),
+  ])
 
   rows.add_ruling("winter", "merger", samples.ruling("1-trail", :same, "2-mark", merger_signers))
   rows.add_ruling(
@@ -125,24 +130,17 @@ test "a season that an earlier version closed reads as its stored census has it"
   })
 }
 
-fn close(edit rows: State) {
-  for country in Country.all {
-    (revision, signature) = (rows.season("winter").revision, samples.signature(country.name))
-    rows.consent_to_close("winter", revision, rows.tally("winter"), country, signature)
-  }
-}
-
 // A pack and a stray, as 875edfe stored them. They needed a ruling then.
 fn pack_and_stray(is_closed: Bool) -> State {
-  var rows = State {}
-  rows.add_season("winter", Season { plan: samples.plan() })
-  for at, sign in [trail(4), :scent_mark, samples.sample("G1"), samples.sample("G2")] {
-    report = samples.report(:norway, if at < 3 { 0 } else { 22 }, sign)
-    rows.save_review("winter", "{at}", samples.reviewed(report, :verified))
-  }
+  var rows = season_of([
+    ("0", verified_at(:norway, position(0), trail(4))),
+    ("1", verified_at(:norway, position(0), :scent_mark)),
+    ("2", verified_at(:norway, position(0), sample("G1"))),
+    ("3", verified_at(:norway, position(22), sample("G2"))),
+  ])
 
   if not is_closed { return rows }
-  close(edit rows)
+  close_winter(edit rows)
   today = rows.closed_census("winter")
   var unresolved = today.packs + today.unresolved
   for edit entry in unresolved { entry.obstacles.push(:unruled_neighbor) }
@@ -168,14 +166,15 @@ test "after an upgrade a stray stops holding back a pack, unless the season is c
 
 // Two packs that share G1, and are ruled distinct.
 fn packs_with_one_wolf(covered_wolves: Str) -> State {
-  var rows = State {}
-  rows.add_season("winter", Season { plan: samples.plan() })
-  for (pack, latitude) in [("a", 60.0), ("b", 62.0)] {
-    for at, sign in [trail(4), :scent_mark, samples.sample("G1")] {
-      report = samples.verified_at(:norway, place(latitude, 11.0), sign)
-      rows.save_review("winter", "{pack}{at}", report)
-    }
-  }
+  (south, north) = (place(60.0, 11.0), place(62.0, 11.0))
+  var rows = season_of([
+    ("a0", verified_at(:norway, south, trail(4))),
+    ("a1", verified_at(:norway, south, :scent_mark)),
+    ("a2", verified_at(:norway, south, sample("G1"))),
+    ("b0", verified_at(:norway, north, trail(4))),
+    ("b1", verified_at(:norway, north, :scent_mark)),
+    ("b2", verified_at(:norway, north, sample("G1"))),
+  ])
 
   rows.add_ruling(
     "winter",
@@ -196,7 +195,7 @@ test "a ruling that an earlier version stored covers no wolf" {
 
 test "in a season that an earlier version closed, such a ruling still separates its packs" {
   var rows = packs_with_one_wolf("G1")
-  close(edit rows)
+  close_winter(edit rows)
   rows.rulings.put(("winter", "older"), packs_with_one_wolf("").ruling("winter", "older"))
   after_upgrade(rows, winter => {
     expect winter.total() == 2
@@ -208,16 +207,12 @@ test "in a season that an earlier version closed, such a ruling still separates 
 
 // A pack whose edge lies near a Swedish stray, and is split off.
 fn pack_with_edge(split_signers: [Country]) -> State {
-  var rows = State {}
-  rows.add_season("winter", Season { plan: samples.plan() })
-  for (id, country, latitude, sign) in [
-    ("1-trail", Country.norway, 60.0, trail(4)),
-    ("2-mark", Country.norway, 60.0, Sign.scent_mark),
-    ("3-edge", Country.norway, 60.08, trail(1)),
-    ("4-stray", Country.sweden, 60.3, Sign.scent_mark),
-  ] {
-    rows.save_review("winter", id, samples.verified_at(country, place(latitude, 11.0), sign))
-  }
+  var rows = season_of([
+    ("1-trail", verified_at(:norway, place(60.0, 11.0), trail(4))),
+    ("2-mark", verified_at(:norway, place(60.0, 11.0), :scent_mark)),
+    ("3-edge", verified_at(:norway, place(60.08, 11.0), trail(1))),
+    ("4-stray", verified_at(:sweden, place(60.3, 11.0), :scent_mark)),
+  ])
 
   rows.add_ruling("winter", "split", samples.ruling("1-trail", :split, "3-edge", split_signers))
   rows
@@ -226,7 +221,7 @@ fn pack_with_edge(split_signers: [Country]) -> State {
 // That season as 404de3d closed it. Norway's signature was enough for the split then.
 fn closed_with_norways_split() -> State {
   var rows = pack_with_edge(Country.all)
-  close(edit rows)
+  close_winter(edit rows)
   rows.rulings.put(("winter", "split"), pack_with_edge([:norway]).ruling("winter", "split"))
   _ = rows.minutes.update("winter", minutes => {
     minutes.cases["split"] = Case { standing: :in_force, reach: :norway }
@@ -255,18 +250,14 @@ test "a season that was closed on one country's split near the border keeps it" 
 }
 
 test "a season that was closed before there were maps has one" {
-  var rows = State {}
-  rows.add_season("winter", Season { plan: samples.plan() })
-  for at, (found, sign) in [
-    (place(60.0, 11.0), samples.sample("G1")),
-    (place(60.0, 11.1), trail(4)),
-    (place(60.4, 11.0), samples.sample("G1")),
-    (place(60.4, 11.1), Sign.scent_mark),
-  ] {
-    rows.save_review("winter", "{at}", samples.verified_at(:norway, found, sign))
-  }
+  var rows = season_of([
+    ("0", verified_at(:norway, place(60.0, 11.0), sample("G1"))),
+    ("1", verified_at(:norway, place(60.0, 11.1), trail(4))),
+    ("2", verified_at(:norway, place(60.4, 11.0), sample("G1"))),
+    ("3", verified_at(:norway, place(60.4, 11.1), :scent_mark)),
+  ])
 
-  close(edit rows)
+  close_winter(edit rows)
   after_upgrade(rows, winter => {
     expect winter.dots() is [pack]
       and is_near(pack, 60.2, 11.05)
@@ -279,25 +270,20 @@ test "a season that was closed before there were maps has one" {
 
 // Any other version is played by today's, counting by other criteria than the season's.
 fn closed_by_another_version(edit rng: Rng) -> State {
-  var plan = samples.plan(), rows = State {}
-  plan.criteria = Criteria {
-    ..plan.criteria,
+  criteria = Criteria {
+    ..samples.criteria,
     link_km: 1 + rng.below(20),
     neighbor_km: 20 + rng.below(20),
   }
 
-  rows.add_season("winter", Season { plan })
-  for number in 0..9 {
+  reports = List.filled_by(9, number => {
     km = rng.below(120)
-    sign = [trail(3), :scent_mark, samples.sample("G{rng.below(4)}")][rng.below(3)]
+    sign = [trail(3), :scent_mark, sample("G{rng.below(4)}")][rng.below(3)]
     report = samples.report(if km < 70 { :norway } else { :sweden }, km, sign)
-    rows.save_review(
-      "winter",
-      "{number}",
-      samples.reviewed(report, if number == 0 { :rejected } else { :verified }),
-    )
-  }
+    ("{number}", samples.reviewed(report, if number == 0 { :rejected } else { :verified }))
+  })
 
+  var rows = season_of(reports, Plan { ..samples.plan(), criteria })
   for number in 0..6 {
     (verdict, signers) = (Verdict.all[rng.below(2)], Country.all.filter(_ => rng.below(3) > 0))
     rows.add_ruling(
