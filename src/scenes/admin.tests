@@ -59,6 +59,20 @@ test "a start replaces the admin's name and password, and leaves other accounts 
   })
 }
 
+test "a renamed admin keeps their id and their appointment" {
+  with_server(() => {
+    id = first.send().text_at("id")
+    helpers.appoint(id, "tracker", "norway")
+
+    renamed = Login { ..first, name: "chief" }
+    start(renamed.settings())
+    chief = renamed.session()
+    expect chief.get("/appointments").json_at("appointments")
+      == `[{"member":"ID","name":"chief","role":"tracker","country":"norway"}]`.replace("ID", id)
+    expect chief.get("/seasons").status() == 200
+  })
+}
+
 test "a start with bad settings for the admin says why, and changes nothing" {
   (name, password, reason) = each(
     ("tor", "a second password", "ordinary account"),

@@ -1,6 +1,6 @@
 // Appointing people, and what they lose when they're dismissed.
 import server/scenarios { anonymous, kill, start }
-import ./helpers { admin, appoint, join, with_server, with_winter }
+import ./helpers { admin, appoint, join, outcome, with_server, with_winter }
 
 with scenarios
 
@@ -34,6 +34,26 @@ test "a dismissed officer loses sight of the reports" {
     expect officer.get(path).status() == 200
     expect admin().delete("/appointments/{id}").status() == 204
     expect officer.get(path).status() == 403
+  })
+}
+
+test "dismissed people's reviews and signatures stand, but they can't read their own reports" {
+  with_winter(winter => {
+    (south, north) = (winter.pack_at_latitude(60.0), winter.pack_at_latitude(60.2, :sweden))
+    id = winter.rule(winter.norway.coordinator, south, "distinct", north).text_at("id")
+    expect winter.countersign(winter.sweden.coordinator, id).status() == 200
+
+    listed = admin().get("/appointments")
+    for at in 0..listed.int_at("appointments.size") {
+      if listed.text_at("appointments.{at}.country") != "sweden" { continue }
+      member = listed.text_at("appointments.{at}.member")
+      expect admin().delete("/appointments/{member}").status() == 204
+    }
+
+    expect admin().get("/appointments").int_at("appointments.size") == 3
+    expect winter.standing(id) == "in_force" and winter.total() == 2
+    expect outcome(winter.sweden.tracker.get("{winter.path}/reports/{north}"))
+      == "403 not_appointed"
   })
 }
 

@@ -77,6 +77,25 @@ test "a consent outlasts a pending report and a restart" {
   })
 }
 
+test "a consent outlasts a signature or a withdrawal that changes nothing, but no review" {
+  with_winter(winter => {
+    norway = winter.norway
+    (south, north) = (winter.pack_at_latitude(60.0), winter.pack_at_latitude(60.2))
+    id = winter.rule(norway.coordinator, south, "distinct", north).text_at("id")
+    seen = winter.revision()
+    given = winter.consent(norway.coordinator, seen).json_at("closing.norway")
+
+    expect winter.countersign(norway.coordinator, id).status() == 200
+    expect winter.withdraw(:sweden, id).status() == 204
+    expect winter.revision() == seen
+    expect norway.coordinator.get(winter.path).json_at("closing.norway") == given
+
+    expect winter.review(norway.officer, south, "verified").status() == 200
+    expect winter.revision() > seen and winter.total() == 2
+    expect norway.coordinator.get(winter.path).json_at("closing") == `{}`
+  })
+}
+
 test "when a rejection races the closing, just one of them succeeds" {
   with_winter(winter => {
     (id, seen) = (winter.pack(:norway, 0), winter.revision())

@@ -149,6 +149,13 @@ pub fn Winter.pack(self, country: Country, km: Int) -> Text {
   id
 }
 
+// Verifies a trail of 4 and a scent mark, and returns the trail's id.
+pub fn Winter.pack_at_latitude(self, latitude: Latitude, country: Country = :norway) -> Text {
+  id = @verified_at_latitude(latitude, samples.trail(4), country)
+  _ = @verified_at_latitude(latitude, :scent_mark, country)
+  id
+}
+
 pub fn Winter.census(self) -> Reply { @norway.coordinator.get("{@path}/census") }
 pub fn Winter.total(self) -> Int { @census().int_at("count.total") }
 
@@ -201,6 +208,12 @@ pub fn Winter.rule(
     .put("reason", reason)
     .finish()
   coordinator.post("{@path}/rulings", body)
+}
+
+// A new ruling or a refusal, as in "201 in_force norway" or "409 cannot_split".
+pub fn outcome(made: Reply) -> Text {
+  if made.status() != 201 { return "{made.status()} {made.text_at("error")}" }
+  "201 {made.text_at("standing")} {made.text_at("reach")}"
 }
 
 pub fn Winter.countersign(self, coordinator: TestClient, ruling_id: Str) -> Reply {

@@ -32,6 +32,17 @@ test "a report that can't be true is refused" {
   })
 }
 
+test "a note takes up to 1,000 characters, and a wolf's id 1 to 32" {
+  (letters_in_note, letters_in_id, status) =
+    each((1_000, 1, 201), (1_001, 1, 400), (0, 32, 201), (0, 33, 400), (0, 0, 400))
+  with_winter(winter => {
+    body = report_body(:norway, 0, sample("G1-26"))
+      .replace("by the old mill", "å".repeat(letters_in_note))
+      .replace("G1-26", "G".repeat(letters_in_id))
+    expect winter.norway.tracker.post("{winter.path}/reports", body).status() == status
+  })
+}
+
 test "reports come in pages, in the order that they were filed" {
   with_winter(winter => {
     ids = [0, 1, 2].map(km => winter.file(:sweden, km, trail(2)))
@@ -39,6 +50,17 @@ test "reports come in pages, in the order that they were filed" {
     expect first.text_at("reports.1.id") == ids[1]
     rest = winter.sweden.officer.get("{winter.path}/reports?from={first.text_at("next")}")
     expect rest.int_at("reports.size") == 1 and rest.text_at("reports.0.id") == ids[2]
+  })
+}
+
+test "a page of reports, rulings or pairs takes a limit of 1 to 200" {
+  with_winter(winter => {
+    for list in ["reports", "rulings", "pairs"] {
+      for (limit, status) in [(0, 400), (1, 200), (200, 200), (201, 400)] {
+        page = winter.norway.coordinator.get("{winter.path}/{list}?limit={limit}")
+        expect page.status() == status
+      }
+    }
   })
 }
 

@@ -1,7 +1,8 @@
 // Ruling two neighbors the same or distinct. splits.tests and shared_wolves.tests have more.
 import server/scenarios
+import ../pair { Pair }
 import ../samples { place, sample, trail }
-import ./helpers { with_winter }
+import ./helpers { pairs_in, with_winter }
 
 with scenarios
 
@@ -38,6 +39,29 @@ test "an unverified report doesn't separate two packs" {
     expect winter.standing(id) == "lapsed"
     expect winter.countersign(team.coordinator, id).text_at("error") == "not_verified"
     expect winter.rule(team.coordinator, south, "distinct", north).text_at("standing") == "in_force"
+  })
+}
+
+test "a ruling that was sent twice has to be withdrawn twice" {
+  with_winter(winter => {
+    (south, north) = (winter.pack_at_latitude(60.0), winter.pack_at_latitude(60.2))
+    ids = List.filled_by(2, _ => {
+      winter.rule(winter.norway.coordinator, south, "distinct", north).text_at("id")
+    })
+
+    expect ids[0] != ids[1]
+    expect winter.withdraw(:norway, ids[0]).status() == 204 and winter.total() == 2
+    expect winter.withdraw(:norway, ids[1]).status() == 204 and winter.total() == 0
+    expect pairs_in(winter.pairs()) == [
+      Pair {
+        first_group: south,
+        second_group: north,
+        reach: :norway,
+        km: 22,
+        shared_wolves: [],
+        rulings: ids,
+      },
+    ]
   })
 }
 

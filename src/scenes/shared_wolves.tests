@@ -2,7 +2,7 @@
 import json
 import random
 import server/scenarios { kill, start }
-import ../census { Entry, Neighbor }
+import ../census { Entry }
 import ../location { Longitude }
 import ../pair { Pair }
 import ../people { Country }
@@ -93,6 +93,33 @@ test "in one country too, a ruling covers just the wolves that were shared when 
     _ = winter.review(winter.norway.officer, late, "rejected")
     expect winter.total() == 2
   })
+}
+
+test "the second country's signature adds no wolf to what a ruling covers" {
+  with_winter(winter => {
+    (south, north) = (winter.pack_at_latitude(60.0), winter.pack_at_latitude(62.0, :sweden))
+    add_to_both(winter, sample("G1"))
+    id = winter.rule(winter.norway.coordinator, south, "distinct", north).text_at("id")
+    add_to_both(winter, sample("G2"))
+    expect winter.countersign(winter.sweden.coordinator, id).status() == 200
+
+    expect winter.standing(id) == "in_force" and winter.total() == 0
+    expect pairs_in(winter.pairs()) == [
+      Pair {
+        first_group: south,
+        second_group: north,
+        reach: :border,
+        km: 223,
+        shared_wolves: ["G1", "G2"],
+        rulings: [],
+      },
+    ]
+  })
+}
+
+fn add_to_both(winter: Winter, sign: Sign) {
+  _ = winter.verified_at_latitude(60.0, sign)
+  _ = winter.verified_at_latitude(62.0, sign, :sweden)
 }
 
 fn Entry.has(self, report_id: Str) -> Bool { @evidence.any(item => item.id == report_id) }

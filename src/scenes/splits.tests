@@ -3,8 +3,8 @@ import json
 import tasks
 import server/scenarios { Reply, kill, start }
 import ../people { Country }
-import ../samples { sample, trail }
-import ./helpers { Winter, with_winter }
+import ../samples { place, sample, trail }
+import ./helpers { Winter, outcome, with_winter }
 
 with scenarios
 
@@ -25,12 +25,6 @@ fn with_chain(northern_country: Country, scene: fn(Winter, Chain)) {
 
 fn split(winter: Winter, first: Str, second: Str) -> Reply {
   winter.rule(winter.norway.coordinator, first, "split", second)
-}
-
-// As in "201 in_force norway" or "409 cannot_split".
-fn outcome(made: Reply) -> Text {
-  if made.status() != 201 { return "{made.status()} {made.text_at("error")}" }
-  "201 {made.text_at("standing")} {made.text_at("reach")}"
 }
 
 // How many reports each pack has.
@@ -68,7 +62,7 @@ test "a split mends a contradicted ruling, and a merger contradicts them both" {
   with_chain(:norway, (winter, chain) => {
     (officer, coordinator) = (winter.norway.officer, winter.norway.coordinator)
     _ = winter.review(officer, chain.link, "rejected")
-    pending = winter.file_at(:norway, samples.place(60.07, 11.0), trail(1))
+    pending = winter.file_at(:norway, place(60.07, 11.0), trail(1))
     older = winter.rule(coordinator, chain.south, "distinct", chain.north).text_at("id")
     expect winter.total() == 2
     expect outcome(split(winter, chain.south, chain.north)) == "409 cannot_split"
@@ -168,7 +162,7 @@ test "it takes both countries to split a group once it has a neighbor over the b
     (tracks, _) =
       (winter.verified_at_latitude(60.0, trail(4)), winter.verified_at_latitude(60.0, :scent_mark))
     edge = winter.verified_at_latitude(60.08, trail(1))
-    stray = winter.file_at(:sweden, samples.place(60.3, 11.0), :scent_mark)
+    stray = winter.file_at(:sweden, place(60.3, 11.0), :scent_mark)
     made = split(winter, tracks, edge)
     id = made.text_at("id")
     expect outcome(made) == "201 in_force norway" and winter.total() == 1
@@ -279,9 +273,27 @@ test "a closed season keeps its split" {
   })
 }
 
+test "a closed season refuses a split as not verified, as the other country's, or else as too late" {
+  with_winter(winter => {
+    (tracks, mark) =
+      (winter.verified_at_latitude(60.0, trail(4)), winter.verified_at_latitude(60.0, :scent_mark))
+    _ = winter.pack_at_latitude(60.2)
+    pending = winter.file_at(:norway, place(60.05, 11.0), :scent_mark)
+    expect outcome(split(winter, tracks, mark)) == "409 cannot_split"
+
+    winter.close()
+    (norway, sweden) = (winter.norway.coordinator, winter.sweden.coordinator)
+    expect outcome(winter.rule(norway, tracks, "split", mark)) == "409 season_closed"
+    expect outcome(winter.rule(sweden, tracks, "split", mark)) == "403 other_country"
+    for coordinator in [norway, sweden] {
+      expect outcome(winter.rule(coordinator, tracks, "split", pending)) == "409 not_verified"
+    }
+  })
+}
+
 test "a split that races a Swedish report doesn't cut the border group that this makes" {
   with_chain(:norway, (winter, chain) => {
-    late = winter.file_at(:sweden, samples.place(60.2, 11.0), :scent_mark)
+    late = winter.file_at(:sweden, place(60.2, 11.0), :scent_mark)
     replies = simulate(only: [], () => tasks.map_index(2, i => {
       if i == 0 { return split(winter, chain.south, chain.north) }
       winter.review(winter.sweden.officer, late, "verified")
