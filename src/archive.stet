@@ -67,7 +67,7 @@ pub fn Archive.neighbors(self, at: Int) -> List<Neighbor> {
   others.map(other => Neighbor { id: @entries[other].id, is_ruled_distinct: distinct.has(other) })
 }
 
-// Only a `distinct` ruling that's in force is listed under two groups.
+// Only a `distinct` ruling or a split that's in force is listed under two groups.
 fn Archive.ruled_distinct_from(self, at: Int) -> Set<Int> {
   var rulings = Set.of(@entries[at].rulings)
   if @minutes is some(minutes) { rulings.remove_all(minutes.outgrown_rulings) }

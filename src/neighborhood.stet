@@ -71,7 +71,7 @@ pub spec fn has_border_neighbor(groups: [Group], at: Int, criteria: Criteria) ->
 }
 
 pub fn Neighborhood.new(groups: [Group], criteria: Criteria) -> Neighborhood {
-  claim result.covers(groups, criteria) and result.lists_only(groups)
+  claim result.lists_all(groups, criteria) and result.lists_only(groups)
   claim result.has_wolves_of(groups)
 
   var near = Neighborhood { km: criteria.neighbor_km }

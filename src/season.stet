@@ -16,7 +16,8 @@ pub data Criteria is Json {
   // So are two samples of one wolf that are at most this far apart, whenever they were found.
   same_wolf_km: Kilometers,
 
-  // Two groups that come this close, or that share a wolf, need a coordinator's ruling.
+  // Two groups that come this close, or that share a wolf, are neighbors. profile.stet says which
+  // neighbors need a coordinator's ruling.
   neighbor_km: Kilometers,
 
   // A group needs at least this much to be a pack.

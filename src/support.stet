@@ -21,7 +21,8 @@ fn as_neighbors(criteria: Criteria) -> Criteria {
   }
 }
 
-const any_time: Size = 1 << 56
+// No two dates are this many days apart, since their years go from 0 to 9999.
+const any_time = 10_000 * 366
 
 pub fn Support.add_group(edit self, evidence: [Evidence], criteria: Criteria) {
   stretches = linking.clusters(evidence, as_neighbors(criteria))

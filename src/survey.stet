@@ -104,7 +104,7 @@ pub type Survey {
   pack_signatures: Map<Text, Signatures>,
   pub readonly waiting_splits: List<Text>,
 }
-  claim @neighborhood.covers(@division.groups, @criteria)
+  claim @neighborhood.lists_all(@division.groups, @criteria)
   claim @waiting_splits == waiting_among(@rulings, @uncut, @division)
 
 pub spec fn Survey.has_waiting_split(self) -> Bool {

@@ -100,8 +100,8 @@ spec fn Neighborhood.lists(self, at: Int, group: Group) -> Bool {
   }
 }
 
-// Whether it was made from these groups.
-pub spec fn Neighborhood.covers(self, groups: [Group], criteria: Criteria) -> Bool {
+// Whether it lists each of these groups, with all its wolves and points.
+pub spec fn Neighborhood.lists_all(self, groups: [Group], criteria: Criteria) -> Bool {
   @km == criteria.neighbor_km and @ranges.size == groups.size and every at, group in groups {
     @lists(at, group) and @ranges[at].profile.describes(group, criteria)
   }
@@ -241,7 +241,7 @@ pub proof fn neighbors_meet(
   group: Int,
   other: Int,
 ) {
-  require near.covers(groups, criteria), 0 <= group < groups.size, 0 <= other < groups.size
+  require near.lists_all(groups, criteria), 0 <= group < groups.size, 0 <= other < groups.size
   claim if need_ruling(groups[group], groups[other], criteria) {
     near.meets(group, other, :needing_ruling)
   }
@@ -272,7 +272,7 @@ proof fn border_meeting_is_real(
   group: Int,
   other: Int,
 ) {
-  require near.covers(groups, criteria), near.lists_only(groups)
+  require near.lists_all(groups, criteria), near.lists_only(groups)
   claim if near.meets(group, other, :over_border) {
     0 <= group < groups.size
       and 0 <= other < groups.size
@@ -286,7 +286,7 @@ pub proof fn finds_border_neighbors(
   criteria: Criteria,
   group: Int,
 ) {
-  require near.covers(groups, criteria), near.lists_only(groups)
+  require near.lists_all(groups, criteria), near.lists_only(groups)
   claim has_border_neighbor(groups, group, criteria)
     == any other: Int { other != group and near.meets(group, other, :over_border) }
 

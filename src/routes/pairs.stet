@@ -1,9 +1,10 @@
 // The coordinators' work list, of the pairs of groups that await a ruling.
+import codec
 import json { Json }
+import sha256
 import server/http { Request, SignedIn }
 import server/verbs { Verbs }
 import /src/access
-import /src/group { fingerprint_of }
 import /src/pair { Pair }
 import /src/state { database }
 import /src/survey { Survey }
@@ -23,7 +24,8 @@ fn cursor_for(season_id: Str, survey: Survey, last: Pair) -> Text {
 // get other ids, and pairs move behind the cursor. So that changes the stamp, and the list
 // restarts.
 fn stamp(season_id: Str, survey: Survey, rulings: Size) -> Text {
-  fingerprint_of(survey.suspended_rulings(rulings) + [season_id])
+  ids = survey.suspended_rulings(rulings) + [season_id]
+  codec.hex(sha256.sha256(ids.join(" ")))
 }
 
 // Returns the last pair's ids, or none unless the list can go on from there.

@@ -33,7 +33,7 @@ data RulingView is Json {
   reach: Reach?,
 }
 
-fn case_of(overview: Overview, id: Str) -> Case {
+fn look_up_case(overview: Overview, id: Str) -> Case {
   overview.case(id) else panic("an overview has each of its season's rulings")
 }
 
@@ -141,7 +141,7 @@ fn list(caller: SignedIn<Text>, request: Request, season_id: Str, wanted: Wanted
     overview = state.overview(season_id)
     rows = state.rulings.all().under(season_id)
     page = rows.page(wanted.from, wanted.limit, ((_, id), ruling) => {
-      case = case_of(overview, id)
+      case = look_up_case(overview, id)
       if wanted.standing is some(standing) and case.standing != standing { return none }
 
       view(viewer, id, ruling, case)
@@ -156,7 +156,7 @@ fn show(caller: SignedIn<Text>, request: Request, season_id: Str, id: Str) -> Ru
     viewer = access.viewer_for(state, caller)
     _ = viewer.as_coordinator()
     ruling = state.ruling(season_id, id)
-    view(viewer, id, ruling, case_of(state.overview(season_id), id))
+    view(viewer, id, ruling, look_up_case(state.overview(season_id), id))
   })
 }
 
@@ -166,7 +166,7 @@ fn sign(caller: SignedIn<Text>, request: Request, season_id: Str, id: Str) -> Re
     viewer = access.writer_for(state, tx)
     country = viewer.as_coordinator()
     var ruling = state.ruling(season_id, id)
-    viewer.check_has_say(case_of(state.up_to_date(prepared), id).reach else fail unverified())
+    viewer.check_has_say(look_up_case(state.up_to_date(prepared), id).reach else fail unverified())
     ruling.signatures =
       ruling.signatures.signed(country, Signature { coordinator: tx.user_id, at: tx.now })
     state.save_ruling(season_id, id, ruling)
