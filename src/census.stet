@@ -75,17 +75,13 @@ pub spec fn Candidate.exhibits(self) -> List<Exhibit> {
   @group.evidence.map(item => Exhibit.of(item))
 }
 
-spec fn Candidate.is_in(self, country: Country) -> Bool {
-  @group.evidence.any(item => item.country == country)
-}
-
 pub spec fn Candidate.is_pack(self, criteria: Criteria) -> Bool {
   not @group.is_weak(criteria)
     and not @has_unruled_neighbor
     and not @has_contradicted_ruling
     and not @has_unsupported_ruling
-    and (not @is_in(:norway)
-      or not @is_in(:sweden)
+    and (not @group.is_in(:norway)
+      or not @group.is_in(:sweden)
       or (@signatures.norway is not none and @signatures.sweden is not none))
 }
 
@@ -124,8 +120,8 @@ pub spec fn Entry.is_signed_if_shared(self) -> Bool {
 
 pub fn Candidate.entry(self, criteria: Criteria) -> Entry {
   claim result.obstacles.is_empty() == @is_pack(criteria)
-  claim every country: Country { result.reach.includes(country) == @is_in(country) }
-  claim every country: Country { result.is_in(country) == @is_in(country) }
+  claim every country: Country { result.reach.includes(country) == @group.is_in(country) }
+  claim every country: Country { result.is_in(country) == @group.is_in(country) }
   claim result.stands_for(self) and result.has_own_fingerprint()
   claim if result.obstacles.is_empty() { result.is_signed_if_shared() }
 
@@ -146,21 +142,21 @@ pub fn Candidate.entry(self, criteria: Criteria) -> Entry {
 pub fn Census.of(candidates: [Candidate], criteria: Criteria) -> Census {
   // Each pack adds exactly one to the total, wherever it lives, and every other group is listed.
   claim result.count.total == candidates.count(it => it.is_pack(criteria))
-  claim result.packs.size == result.count.total
   claim result.packs.size + result.unresolved.size == candidates.size
 
   // A country's own count is of the packs that have no evidence from the other.
   claim result.count.norway
-    == candidates.count(it => it.is_pack(criteria) and not it.is_in(:sweden))
+    == candidates.count(it => it.is_pack(criteria) and not it.group.is_in(:sweden))
   claim result.count.sweden
-    == candidates.count(it => it.is_pack(criteria) and not it.is_in(:norway))
+    == candidates.count(it => it.is_pack(criteria) and not it.group.is_in(:norway))
 
   // A border pack isn't in either country's own count as well.
-  claim result.count.border
-    == candidates.count(it => it.is_pack(criteria) and it.is_in(:norway) and it.is_in(:sweden))
+  claim result.count.border == candidates.count(
+    it => it.is_pack(criteria) and it.group.is_in(:norway) and it.group.is_in(:sweden)
+  )
   claim result.count.total == result.count.norway + result.count.sweden + result.count.border
 
-  // The same figures come from the packs as they're listed.
+  // The same figures, and the total, come from the packs as they're listed.
   claim result.count.is_of(result.packs)
 
   // No pack is listed with evidence from both countries unless both have signed.
@@ -179,12 +175,12 @@ pub fn Census.of(candidates: [Candidate], criteria: Criteria) -> Census {
   for done, candidate in candidates {
     invariant packs.size == candidates[..done].count(it => it.is_pack(criteria))
     invariant norway
-      == candidates[..done].count(it => it.is_pack(criteria) and not it.is_in(:sweden))
+      == candidates[..done].count(it => it.is_pack(criteria) and not it.group.is_in(:sweden))
     invariant sweden
-      == candidates[..done].count(it => it.is_pack(criteria) and not it.is_in(:norway))
+      == candidates[..done].count(it => it.is_pack(criteria) and not it.group.is_in(:norway))
     invariant Count { norway, sweden, border, total: packs.size }.is_of(packs)
     invariant border == candidates[..done].count(
-      it => it.is_pack(criteria) and it.is_in(:norway) and it.is_in(:sweden)
+      it => it.is_pack(criteria) and it.group.is_in(:norway) and it.group.is_in(:sweden)
     )
     invariant is_permutation(
       packs.flat_map(it => it.evidence) + unresolved.flat_map(it => it.evidence),

@@ -20,6 +20,10 @@ pub spec fn Group.is_in(self, country: Country) -> Bool {
   @evidence.any(item => item.country == country)
 }
 
+pub spec fn Group.has_sample(self, wolf: Str) -> Bool {
+  @evidence.any(item => item.sign is :sample(it) and it.wolf == wolf)
+}
+
 pub fn Group.reach(self) -> Reach {
   claim every country: Country {
     result.includes(country) == @evidence.any(item => item.country == country)

@@ -87,7 +87,7 @@ pub fn Neighborhood.new(groups: [Group], criteria: Criteria) -> Neighborhood {
 fn Neighborhood.add(edit self, group: Group, profile: Profile) {
   claim @extends(old self) and @lists(old @ranges.size, group)
   claim @ranges[old @ranges.size].profile == profile
-  claim every wolf in @ranges[old @ranges.size].wolves { has_sample(group, wolf) }
+  claim every wolf in @ranges[old @ranges.size].wolves { group.has_sample(wolf) }
   claim adds_only_wolves(old @groups_by_wolf, @groups_by_wolf, old @ranges.size, group, profile)
   claim adds_only_points(old @points, @points, old @ranges.size, group, profile)
 

@@ -8,7 +8,7 @@ import ./evidence { Evidence }
 import ./group { Group }
 import ./linking
 import ./minutes { Minutes }
-import ./neighborhood { Neighborhood, has_sample, need_ruling }
+import ./neighborhood { Neighborhood, need_ruling }
 import ./pair { Pair }
 import ./people { Country, Reach }
 import ./ruling { Case, Holding, Verdict }
@@ -160,8 +160,8 @@ spec fn covers_shared_wolves(made: Holding, division: Division, a: Int, b: Int) 
 spec fn share(division: Division, a: Int, b: Int, wolf: Str) -> Bool {
   division.groups.get(a) is some(ours)
     and division.groups.get(b) is some(theirs)
-    and has_sample(ours, wolf)
-    and has_sample(theirs, wolf)
+    and ours.has_sample(wolf)
+    and theirs.has_sample(wolf)
 }
 
 spec fn accounts_for_wolves(

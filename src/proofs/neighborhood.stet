@@ -42,10 +42,6 @@ spec fn keeps_points(
   }
 }
 
-pub spec fn has_sample(group: Group, wolf: Str) -> Bool {
-  group.evidence.any(item => item.sign is :sample(it) and it.wolf == wolf)
-}
-
 spec fn adds_only_wolves(
   earlier: Map<(Profile, Text), List<Int>>,
   later: Map<(Profile, Text), List<Int>>,
@@ -56,7 +52,7 @@ spec fn adds_only_wolves(
   every key: (Profile, Text) {
     every other: Int {
       if has_wolf(later, key, other) and not has_wolf(earlier, key, other) {
-        other == at and key.0 == profile and has_sample(group, key.1)
+        other == at and key.0 == profile and group.has_sample(key.1)
       }
     }
   }
@@ -111,12 +107,12 @@ pub spec fn Neighborhood.lists_all(self, groups: [Group], criteria: Criteria) ->
 pub spec fn Neighborhood.lists_only(self, groups: [Group]) -> Bool {
   @ranges.size == groups.size
     and (every at, range in @ranges {
-      every wolf in range.wolves { has_sample(groups[at], wolf) }
+      every wolf in range.wolves { groups[at].has_sample(wolf) }
     })
     and (every key: (Profile, Text) {
       every at: Int {
         if has_wolf(@groups_by_wolf, key, at) {
-          0 <= at < groups.size and @ranges[at].profile == key.0 and has_sample(groups[at], key.1)
+          0 <= at < groups.size and @ranges[at].profile == key.0 and groups[at].has_sample(key.1)
         }
       }
     })
@@ -139,7 +135,7 @@ pub spec fn Neighborhood.has_wolf(self, group: Int, wolf: Str) -> Bool {
 
 pub spec fn Neighborhood.has_wolves_of(self, groups: [Group]) -> Bool {
   every at, group in groups {
-    every wolf: Text { @has_wolf(at, wolf) == has_sample(group, wolf) }
+    every wolf: Text { @has_wolf(at, wolf) == group.has_sample(wolf) }
   }
 }
 
