@@ -41,19 +41,17 @@ spec fn Division.is_in(self, id: Str, country: Country) -> Bool {
 pub spec fn Division.upholds(self, ruling: Holding) -> Bool {
   (first, second) = (ruling.first_report, ruling.second_report)
   @find(first) is not none and @find(second) is not none and every country: Country {
-    if @is_in(first, country) or @is_in(second, country) {
-      ruling.signatures.of(country) is not none
-    }
+    if @is_in(first, country) or @is_in(second, country) { ruling.signers.has(country) }
   }
 }
 
 spec fn is_signed_by_both(ruling: Holding) -> Bool {
-  ruling.signatures.norway is not none and ruling.signatures.sweden is not none
+  ruling.signers.norway and ruling.signers.sweden
 }
 
 // Whether both countries have ruled this group distinct from another.
-pub spec fn Division.is_set_apart(self, at: Int, rulings: [(Text, Holding)]) -> Bool {
-  any (_, ruling) in rulings {
+pub spec fn Division.is_set_apart(self, at: Int, rulings: [Holding]) -> Bool {
+  any ruling in rulings {
     ruling.verdict is :distinct | :split
       and is_signed_by_both(ruling)
       and @sides(ruling) is some((first, second))
@@ -63,7 +61,7 @@ pub spec fn Division.is_set_apart(self, at: Int, rulings: [(Text, Holding)]) -> 
 
 // Whether this is a `same` ruling that has all the signatures that it needs. To add to a group
 // that's set apart takes both, since their ruling on it would then cover what was added.
-pub spec fn Division.upholds_merger(self, ruling: Holding, rulings: [(Text, Holding)]) -> Bool {
+pub spec fn Division.upholds_merger(self, ruling: Holding, rulings: [Holding]) -> Bool {
   ruling.verdict is :same
     and @upholds(ruling)
     and @sides(ruling) is some((first, second))
@@ -144,11 +142,11 @@ pub fn Division.sides(self, ruling: Holding) -> (Int, Int)? {
 }
 
 // The groups that both countries have ruled distinct from another.
-pub fn Division.set_apart(self, rulings: [(Text, Holding)]) -> Set<Int> {
+pub fn Division.set_apart(self, rulings: [Holding]) -> Set<Int> {
   claim every at: Int { result.has(at) == @is_set_apart(at, rulings) }
 
   var groups = Set<Int>()
-  for done, (_, ruling) in rulings {
+  for done, ruling in rulings {
     invariant every at: Int { groups.has(at) == @is_set_apart(at, rulings[..done]) }
 
     if ruling.verdict is :same or not ruling.is_signed_for(:border) { continue }
@@ -227,12 +225,12 @@ fn Division.merger(self, ruling: Holding, needs_both: Bool, set_apart: Set<Int>)
   if first != second and ruling.is_signed_for(reach) { (first, second) } else { none }
 }
 
-fn Division.with_mergers(take self, rulings: [(Text, Holding)], needs_both: Bool) -> Division {
+fn Division.with_mergers(take self, rulings: [Holding], needs_both: Bool) -> Division {
   claim result.applies(old self, rulings, needs_both)
 
   set_apart = @set_apart(rulings)
-  pairs = rulings.filter_map(((_, ruling)) => @merger(ruling, needs_both, set_apart))
-  prove every (_, ruling) in rulings {
+  pairs = rulings.filter_map(ruling => @merger(ruling, needs_both, set_apart))
+  prove every ruling in rulings {
     @merger(ruling, needs_both, set_apart)
       == if @is_merged_by(ruling, needs_both, rulings) { @sides(ruling) } else { none }
   }
@@ -246,14 +244,14 @@ fn Division.with_mergers(take self, rulings: [(Text, Holding)], needs_both: Bool
 // Joins the groups that are ruled to be the same. The rulings that both countries have signed go
 // first, since only they can take a group over the border, or add to one that's set apart. So the
 // rest are judged by what their groups end up as, and the order of the rulings doesn't matter.
-pub fn Division.merged(take self, rulings: [(Text, Holding)]) -> Division {
+pub fn Division.merged(take self, rulings: [Holding]) -> Division {
   claim is_permutation(result.evidence(), (old self).evidence())
 
   // No group is split.
   claim result.keeps_together(old self)
 
   // A ruling that's signed by every country concerned does merge its groups.
-  claim every (_, ruling) in rulings {
+  claim every ruling in rulings {
     if result.upholds_merger(ruling, rulings) {
       result.are_together(ruling.first_report, ruling.second_report)
     }
@@ -263,7 +261,7 @@ pub fn Division.merged(take self, rulings: [(Text, Holding)]) -> Division {
   // report on each side.
   claim every ids: Set<Text> {
     if (old self).keeps_apart(ids) and not result.keeps_apart(ids) {
-      any (_, ruling) in rulings {
+      any ruling in rulings {
         result.upholds_merger(ruling, rulings) and crosses(ruling, ids)
       }
     }

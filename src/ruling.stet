@@ -2,7 +2,7 @@
 import json { Json }
 import ./location { Hidden, Note }
 import ./people { Country, Reach }
-import ./signatures { Signatures }
+import ./signatures { Signatures, Signers }
 
 // A `split` cuts its reports' parts (see uncut.stet), and in every other way counts as `distinct`.
 pub type Verdict = same | distinct | split
@@ -23,25 +23,27 @@ pub data Finding {
 
 pub data Ruling { finding: Finding, signatures: Signatures }
 
-// A ruling without its reason, which is all that a survey needs. A season's reasons can come to
+// All that a survey needs of a ruling. That leaves out its reason, since a season's can come to
 // 80 MB, which is too much to copy into each dossier.
 pub data Holding {
   first_report: Text,
   second_report: Text,
   verdict: Verdict,
   covered_wolves: Frozen<Text>,
-  signatures: Signatures,
+  signers: Signers,
 }
 
-pub fn Ruling.holding(self) -> Holding {
+pub fn Finding.holding(self, signers: Signers) -> Holding {
   Holding {
-    first_report: @finding.first_report,
-    second_report: @finding.second_report,
-    verdict: @finding.verdict,
-    covered_wolves: Frozen.of(@finding.covered_wolves),
-    signatures: @signatures,
+    first_report: @first_report,
+    second_report: @second_report,
+    verdict: @verdict,
+    covered_wolves: Frozen.of(@covered_wolves),
+    signers,
   }
 }
+
+pub fn Ruling.holding(self) -> Holding { @finding.holding(@signatures.signers()) }
 
 pub spec fn Holding.covers(self, wolf: Str) -> Bool {
   @covered_wolves.words().remaining().has(wolf)
@@ -66,11 +68,10 @@ pub fn Holding.covers_all(self, take wolves: Set<Text>) -> Bool {
 // Returns whether the ruling can settle a case that concerns these countries.
 pub fn Holding.is_signed_for(self, reach: Reach) -> Bool {
   claim result == every country: Country {
-    if reach.includes(country) { @signatures.of(country) is not none }
+    if reach.includes(country) { @signers.has(country) }
   }
 
-  (reach is :sweden or @signatures.norway is not none)
-    and (reach is :norway or @signatures.sweden is not none)
+  (reach is :sweden or @signers.norway) and (reach is :norway or @signers.sweden)
 }
 
 // `contradicted` means that it calls two groups distinct, and they've since become one.
@@ -94,5 +95,7 @@ pub fn Holding.case(self, reach: Reach, holds: Bool) -> Case {
 
 // Whether it's a split that holds up the season's closing, given that this is its case.
 pub fn Holding.waits(self, case: Case) -> Bool {
-  @verdict is :split and case.standing is :unsigned | :lapsed and @signatures != Signatures {}
+  @verdict is :split
+    and case.standing is :unsigned | :lapsed
+    and (@signers.norway or @signers.sweden)
 }

@@ -38,3 +38,23 @@ pub fn Signatures.signed(self, country: Country, signature: Signature) -> Signat
 }
 
 pub fn Signatures.withdrawn(self, country: Country) -> Signatures { @replacing(country, none) }
+
+// Which countries have signed, without who did so or when.
+pub data Signers { norway: Bool, sweden: Bool }
+
+pub fn Signers.only(country: Country) -> Signers {
+  Signers { norway: country is :norway, sweden: country is :sweden }
+}
+
+pub spec fn Signers.has(self, country: Country) -> Bool {
+  match country {
+    :norway => @norway
+    :sweden => @sweden
+  }
+}
+
+pub fn Signatures.signers(self) -> Signers {
+  claim every country: Country { result.has(country) == (@of(country) is not none) }
+
+  Signers { norway: @norway is not none, sweden: @sweden is not none }
+}

@@ -93,7 +93,7 @@ fn State.rulings_in(self, season_id: Str) -> List<(Text, Holding)> {
       and held.second_report == finding.second_report
       and held.verdict == finding.verdict
       and held.covered_wolves.value == finding.covered_wolves
-      and held.signatures == signatures
+      and held.signers == signatures.signers()
   }
 
   @rulings.all().under(season_id).keys().map(key => {

@@ -13,7 +13,7 @@ import ./pair { Pair }
 import ./people { Country, Reach }
 import ./ruling { Case, Holding, Verdict }
 import ./season { Criteria }
-import ./signatures { Signature, Signatures }
+import ./signatures { Signatures, Signers }
 import ./support { Support }
 import ./uncut { Uncut }
 
@@ -25,6 +25,8 @@ pub data Dossier {
   rulings: List<(Text, Holding)>,
   pack_signatures: List<(Text, Signatures)>,  // by fingerprint
 } where every at in 1..evidence.size { evidence[at - 1].id < evidence[at].id }
+
+fn holdings_of(rulings: [(Text, Holding)]) -> List<Holding> { rulings.map(row => row.1) }
 
 // What a ruling comes to, once all the merging is done.
 fn case_of(
@@ -43,7 +45,7 @@ fn case_of(
       == (uncut.upholds_split(made) and division.upholds(made))
   }
 
-  claim every rulings: List<(Text, Holding)> {
+  claim every rulings: List<Holding> {
     if made.verdict is :same
         and every at: Int { set_apart.has(at) == division.is_set_apart(at, rulings) } {
       (result.standing is :in_force | :unsupported) == division.upholds_merger(made, rulings)
@@ -76,7 +78,7 @@ fn case_of(
 // Whether this is a split that some country still signs, and that has no force.
 spec fn is_waiting(made: Holding, uncut: Uncut, division: Division) -> Bool {
   made.verdict is :split
-    and (made.signatures.norway is not none or made.signatures.sweden is not none)
+    and (made.signers.norway or made.signers.sweden)
     and not (uncut.upholds_split(made) and division.upholds(made))
 }
 
@@ -243,12 +245,16 @@ pub fn Survey.new(dossier: Dossier) -> Survey {
   claim is_permutation(result.division.evidence(), dossier.evidence)
   claim identical(
     result.uncut,
-    Uncut(linked(dossier.evidence, dossier.criteria), dossier.rulings, dossier.criteria),
+    Uncut(
+      linked(dossier.evidence, dossier.criteria),
+      holdings_of(dossier.rulings),
+      dossier.criteria,
+    ),
   )
   claim identical(
     result.division,
-    result.uncut.cut(result.uncut.anchors(dossier.rulings), dossier.criteria)
-      .merged(dossier.rulings),
+    result.uncut.cut(result.uncut.anchors(holdings_of(dossier.rulings)), dossier.criteria)
+      .merged(holdings_of(dossier.rulings)),
   )
   claim result.criteria == dossier.criteria and result.rulings == dossier.rulings
   claim follows_rulings(result.ruled, result.uncut, result.division, dossier.rulings)
@@ -257,11 +263,12 @@ pub fn Survey.new(dossier: Dossier) -> Survey {
   }
 
   Dossier { criteria, evidence, rulings, pack_signatures } = dossier
-  uncut = Uncut(linked(evidence, criteria), rulings, criteria)
-  parts = uncut.cut(uncut.anchors(rulings), criteria)
-  division = parts.merged(rulings)
+  holdings = holdings_of(rulings)
+  uncut = Uncut(linked(evidence, criteria), holdings, criteria)
+  parts = uncut.cut(uncut.anchors(holdings), criteria)
+  division = parts.merged(holdings)
   support = support_in(division, parts, criteria)
-  set_apart = division.set_apart(rulings)
+  set_apart = division.set_apart(holdings)
   neighborhood = Neighborhood(division.groups, criteria)
   var cases = Map<Text, Case>(), ruled = List.filled(division.groups.size, Ruled {})
   var waiting_splits = List<Text>()
@@ -316,14 +323,9 @@ pub fn Survey.foresee(
   second_report: Str,
   maker: Country,
 ) -> Case {
-  // A case doesn't depend on the wolves that are covered, or on who signed and when.
-  signature = Signature { coordinator: "", at: Moment.epoch() }
-  signatures = match maker {
-    :norway => Signatures { norway: signature }
-    :sweden => Signatures { sweden: signature }
-  }
-
-  made = Holding { first_report, second_report, verdict, covered_wolves: Frozen.of(""), signatures }
+  // A case doesn't depend on the wolves that are covered.
+  signers = Signers.only(maker)
+  made = Holding { first_report, second_report, verdict, covered_wolves: Frozen.of(""), signers }
 
   // One country's `distinct` ruling changes no group. A merger or a split can change many, by
   // putting other rulings in or out of force, so they're all formed again.
@@ -331,7 +333,7 @@ pub fn Survey.foresee(
     return case_of(made, @uncut, @division, @set_apart, Support())
   }
 
-  rulings = @rulings + [("", made)]
+  rulings = holdings_of(@rulings) + [made]
   uncut = Uncut(@uncut.parts, rulings, @criteria)
   division = uncut.cut(uncut.anchors(rulings), @criteria).merged(rulings)
   var support = Support()

@@ -34,7 +34,7 @@ spec fn Uncut.needed_reach(self, first_report: Str, second_report: Str) -> Reach
   @merged.reach(first, :same, second, @set_apart)
 }
 
-pub fn Uncut.new(take parts: Division, rulings: [(Text, Holding)], criteria: Criteria) -> Uncut {
+pub fn Uncut.new(take parts: Division, rulings: [Holding], criteria: Criteria) -> Uncut {
   claim identical(result.parts, old parts) and identical(result.merged, (old parts).merged(rulings))
   claim result.criteria == criteria
   claim every made: Holding {
@@ -67,9 +67,9 @@ fn search_for_border(groups: [Group], wanted: [Int], criteria: Criteria) -> Map<
   found
 }
 
-fn groups_with_splits(merged: Division, rulings: [(Text, Holding)]) -> List<Int> {
+fn groups_with_splits(merged: Division, rulings: [Holding]) -> List<Int> {
   var cited = Set<Int>()
-  for (_, made) in rulings {
+  for made in rulings {
     if made.verdict is not :split { continue }
     (first, second) = merged.sides(made) else continue
     cited.extend([first, second])
@@ -105,17 +105,17 @@ pub fn Uncut.split_reach(self, first_report: Str, second_report: Str) -> Reach? 
   @merged.reach(first, :same, second, @set_apart)
 }
 
-spec fn Uncut.is_anchor(self, id: Str, rulings: [(Text, Holding)]) -> Bool {
-  any (_, made) in rulings {
+spec fn Uncut.is_anchor(self, id: Str, rulings: [Holding]) -> Bool {
+  any made in rulings {
     @upholds_split(made) and (made.first_report == id or made.second_report == id)
   }
 }
 
-pub fn Uncut.anchors(self, rulings: [(Text, Holding)]) -> Set<Text> {
+pub fn Uncut.anchors(self, rulings: [Holding]) -> Set<Text> {
   claim every id: Text { result.has(id) == @is_anchor(id, rulings) }
 
   var ids = Set<Text>()
-  for (_, made) in rulings {
+  for made in rulings {
     if made.verdict is not :split { continue }
     reach = @split_reach(made.first_report, made.second_report) else continue
     if not made.is_signed_for(reach) { continue }

@@ -134,12 +134,7 @@ proof fn root_is_alike<T: Exact>(pairs: [(Int, Int)], at: Int, feature: fn(Int) 
 
 // ## Applying rulings
 
-spec fn Division.is_merged_by(
-  self,
-  ruling: Holding,
-  needs_both: Bool,
-  rulings: [(Text, Holding)],
-) -> Bool {
+spec fn Division.is_merged_by(self, ruling: Holding, needs_both: Bool, rulings: [Holding]) -> Bool {
   @upholds_merger(ruling, rulings)
     and (not needs_both or is_signed_by_both(ruling))
     and not @are_together(ruling.first_report, ruling.second_report)
@@ -151,7 +146,7 @@ spec fn Division.has_reaches_of(self, earlier: Division) -> Bool {
   }
 }
 
-spec fn Division.sets_apart_as(self, earlier: Division, rulings: [(Text, Holding)]) -> Bool {
+spec fn Division.sets_apart_as(self, earlier: Division, rulings: [Holding]) -> Bool {
   every id: Text {
     if earlier.find(id) is some(was) and @find(id) is some(at) {
       @is_set_apart(at, rulings) == earlier.is_set_apart(was, rulings)
@@ -159,48 +154,42 @@ spec fn Division.sets_apart_as(self, earlier: Division, rulings: [(Text, Holding
   }
 }
 
-spec fn Division.applies(
-  self,
-  earlier: Division,
-  rulings: [(Text, Holding)],
-  needs_both: Bool,
-) -> Bool {
+spec fn Division.applies(self, earlier: Division, rulings: [Holding], needs_both: Bool) -> Bool {
   @has_evidence_of(earlier)
     and @keeps_together(earlier)
-    and (every (_, ruling) in rulings {
+    and (every ruling in rulings {
       if earlier.is_merged_by(ruling, needs_both, rulings) {
         @are_together(ruling.first_report, ruling.second_report)
       }
     })
     and (every ids: Set<Text> {
       if earlier.keeps_apart(ids) and not @keeps_apart(ids) {
-        any (_, ruling) in rulings {
+        any ruling in rulings {
           earlier.is_merged_by(ruling, needs_both, rulings) and crosses(ruling, ids)
         }
       }
     })
-    and ((@has_reaches_of(earlier) and @sets_apart_as(earlier, rulings))
-      or any (_, ruling) in rulings {
-        earlier.is_merged_by(ruling, needs_both, rulings) and is_signed_by_both(ruling)
-      })
+    and ((@has_reaches_of(earlier) and @sets_apart_as(earlier, rulings)) or any ruling in rulings {
+      earlier.is_merged_by(ruling, needs_both, rulings) and is_signed_by_both(ruling)
+    })
 }
 
 proof fn applies_by_pairs(
   earlier: Division,
   later: Division,
-  rulings: [(Text, Holding)],
+  rulings: [Holding],
   needs_both: Bool,
   pairs: [(Int, Int)],
 ) {
   require later.joins(earlier, pairs)
-  require every (_, ruling) in rulings {
+  require every ruling in rulings {
     if earlier.is_merged_by(ruling, needs_both, rulings) {
       any pair in pairs { earlier.sides(ruling) == pair }
     }
   }
 
   require every pair in pairs {
-    any (_, ruling) in rulings {
+    any ruling in rulings {
       earlier.is_merged_by(ruling, needs_both, rulings) and earlier.sides(ruling) == pair
     }
   }
@@ -209,7 +198,7 @@ proof fn applies_by_pairs(
 
   pairs_share_a_root(pairs)
   prove every ids: Set<Text> {
-    if earlier.keeps_apart(ids) and not any (_, ruling) in rulings {
+    if earlier.keeps_apart(ids) and not any ruling in rulings {
       earlier.is_merged_by(ruling, needs_both, rulings) and crosses(ruling, ids)
     } {
       later.keeps_apart(ids)
@@ -224,7 +213,7 @@ proof fn applies_by_pairs(
     stays_apart(earlier, later, pairs, ids)
   }
 
-  if not any (_, ruling) in rulings {
+  if not any ruling in rulings {
     earlier.is_merged_by(ruling, needs_both, rulings) and is_signed_by_both(ruling)
   } {
     // A ruling that one country can uphold alone is on two groups in that country, and neither is
@@ -310,7 +299,7 @@ proof fn keeps_set_apart(
   earlier: Division,
   later: Division,
   pairs: [(Int, Int)],
-  rulings: [(Text, Holding)],
+  rulings: [Holding],
 ) {
   require later.joins(earlier, pairs)
   require every (first, second) in pairs {
@@ -332,10 +321,10 @@ proof fn upholds_the_same(
   linked: Division,
   halfway: Division,
   merged: Division,
-  rulings: [(Text, Holding)],
+  rulings: [Holding],
 ) {
   require halfway.applies(linked, rulings, true), merged.applies(halfway, rulings, false)
-  claim every (_, ruling) in rulings {
+  claim every ruling in rulings {
     merged.upholds_merger(ruling, rulings) == halfway.upholds_merger(ruling, rulings)
   }
 }
