@@ -3,10 +3,10 @@
 import ./census { Census, Entry, Neighbor }
 import ./evidence { Evidence }
 import ./group { Group }
+import ./jurisdiction { Jurisdiction }
 import ./minutes { Minutes }
 import ./neighborhood { Neighborhood }
-import ./people { Reach }
-import ./ruling { Case, Holding, Verdict }
+import ./ruling { Case }
 import ./survey { Dossier }
 
 // A group is known by its position in `entries`.
@@ -16,29 +16,21 @@ pub type Archive {
   minutes: Minutes?,
   group_by_report: Map<Text, Int>,
   listed_rulings: Set<Text>,
-  set_apart: Set<Int>,  // the groups that both countries ruled distinct from another
+  pub readonly jurisdiction: Jurisdiction,
 }
 
 pub fn Archive.new(take census: Census, take minutes: Minutes?, take dossier: Dossier) -> Archive {
   var entries = census.packs + census.unresolved
   entries.sort_by(entry => entry.id[..])
-  var group_by_report = Map<Text, Int>(), listed_rulings = Set<Text>(), set_apart = Set<Int>()
+  var group_by_report = Map<Text, Int>(), listed_rulings = Set<Text>()
   for at, entry in entries {
     for item in entry.evidence { group_by_report[item.id] = at }
     listed_rulings.extend(entry.rulings)
   }
 
-  for (_, made) in dossier.rulings {
-    if made.verdict is :same or not made.is_signed_for(:border) { continue }
-    (first, second) = sides(made, group_by_report) else continue
-    set_apart.extend([first, second])
-  }
-
-  Archive { dossier, entries, minutes, group_by_report, listed_rulings, set_apart }
-}
-
-fn sides(made: Holding, group_by_report: Map<Text, Int>) -> (Int, Int)? {
-  (try group_by_report.get(made.first_report), try group_by_report.get(made.second_report))
+  reaches = entries.map(entry => entry.reach)
+  jurisdiction = Jurisdiction(reaches, group_by_report, dossier.holdings())
+  Archive { dossier, entries, minutes, group_by_report, listed_rulings, jurisdiction }
 }
 
 pub fn Archive.find(self, report_id: Str) -> Int? { @group_by_report.get(report_id) }
@@ -46,15 +38,6 @@ pub fn Archive.entry(self, at: Int) -> read Entry { @entries[at] }
 
 fn Archive.position(self, report_id: Str) -> Int {
   @find(report_id) else panic("a census lists each verified report")
-}
-
-// The countries that had to sign this verdict on these two groups.
-pub fn Archive.reach(self, first: Int, verdict: Verdict, second: Int) -> Reach {
-  if verdict is :same | :split and (@set_apart.has(first) or @set_apart.has(second)) {
-    return :border
-  }
-
-  @entries[first].reach.joined(@entries[second].reach)
 }
 
 pub fn Archive.neighbors(self, at: Int) -> List<Neighbor> {
@@ -106,8 +89,8 @@ fn Archive.inferred_case(self, ruling_id: Str) -> Case? {
   (id, made) = try @dossier.rulings.get(@dossier.rulings.partition_point(row => row.0 < ruling_id))
   if id != ruling_id { return none }
 
-  (first, second) = sides(made, @group_by_report) else return ruling.lapsed
-  var reach = @reach(first, made.verdict, second)
+  (first, second) = made.sides(@group_by_report) else return ruling.lapsed
+  var reach = @jurisdiction.reach(first, made.verdict, second)
   if not @listed_rulings.has(id) { return Case { standing: :unsigned, reach } }
 
   // The first versions let one country make some mergers that later took both.

@@ -4,8 +4,9 @@ part proofs/division
 import graph { UnionFind }
 import ./evidence { Evidence }
 import ./group { Group }
+import ./jurisdiction { Jurisdiction, is_set_apart }
 import ./people { Country, Reach }
-import ./ruling { Holding, Verdict }
+import ./ruling { Holding }
 
 // A group is known by its position in these lists.
 pub type Division {
@@ -45,18 +46,8 @@ pub spec fn Division.upholds(self, ruling: Holding) -> Bool {
   }
 }
 
-spec fn is_signed_by_both(ruling: Holding) -> Bool {
-  ruling.signers.norway and ruling.signers.sweden
-}
-
-// Whether both countries have ruled this group distinct from another.
 pub spec fn Division.is_set_apart(self, at: Int, rulings: [Holding]) -> Bool {
-  any ruling in rulings {
-    ruling.verdict is :distinct | :split
-      and is_signed_by_both(ruling)
-      and @sides(ruling) is some((first, second))
-      and (first == at or second == at)
-  }
+  is_set_apart(at, @group_by_report, rulings)
 }
 
 // Whether this is a `same` ruling that has all the signatures that it needs. To add to a group
@@ -65,7 +56,7 @@ pub spec fn Division.upholds_merger(self, ruling: Holding, rulings: [Holding]) -
   ruling.verdict is :same
     and @upholds(ruling)
     and @sides(ruling) is some((first, second))
-    and (is_signed_by_both(ruling)
+    and (ruling.is_signed_by_both()
       or not (@is_set_apart(first, rulings) or @is_set_apart(second, rulings)))
 }
 
@@ -136,39 +127,10 @@ fn add_part(edit group_by_report: Map<Text, Int>, part: [Evidence], at: Int) {
 // The position of the group that has this report.
 pub fn Division.find(self, report_id: Str) -> Int? { @group_by_report.get(report_id) }
 
-// The two groups that a ruling is about, or none if it has lapsed.
-pub fn Division.sides(self, ruling: Holding) -> (Int, Int)? {
-  (try @find(ruling.first_report), try @find(ruling.second_report))
-}
+pub fn Division.sides(self, ruling: Holding) -> (Int, Int)? { ruling.sides(@group_by_report) }
 
-// The groups that both countries have ruled distinct from another.
-pub fn Division.set_apart(self, rulings: [Holding]) -> Set<Int> {
-  claim every at: Int { result.has(at) == @is_set_apart(at, rulings) }
-
-  var groups = Set<Int>()
-  for done, ruling in rulings {
-    invariant every at: Int { groups.has(at) == @is_set_apart(at, rulings[..done]) }
-
-    if ruling.verdict is :same or not ruling.is_signed_for(:border) { continue }
-    (first, second) = @sides(ruling) else continue
-    groups.add(first)
-    groups.add(second)
-  }
-
-  groups
-}
-
-// The countries that have to sign this verdict on these two groups. For a split, see also
-// `Uncut.split_reach`.
-pub fn Division.reach(
-  self,
-  first: Int,
-  verdict: Verdict,
-  second: Int,
-  set_apart: Set<Int>,
-) -> Reach {
-  if verdict is :same and (set_apart.has(first) or set_apart.has(second)) { return :border }
-  @reaches[first].joined(@reaches[second])
+pub fn Division.jurisdiction(self, rulings: [Holding]) -> Jurisdiction {
+  Jurisdiction(@reaches, @group_by_report, rulings)
 }
 
 // Makes one group of all those that have the same label.
@@ -218,20 +180,25 @@ fn Division.joined(take self, pairs: [(Int, Int)]) -> Division {
 }
 
 // The two groups that a ruling makes one, if they're still apart and it's signed for them.
-fn Division.merger(self, ruling: Holding, needs_both: Bool, set_apart: Set<Int>) -> (Int, Int)? {
+fn Division.merger(
+  self,
+  ruling: Holding,
+  needs_both: Bool,
+  jurisdiction: Jurisdiction,
+) -> (Int, Int)? {
   if ruling.verdict is not :same { return none }
   (first, second) = try @sides(ruling)
-  reach = if needs_both { Reach.border } else { @reach(first, :same, second, set_apart) }
+  reach = if needs_both { Reach.border } else { jurisdiction.reach(first, :same, second) }
   if first != second and ruling.is_signed_for(reach) { (first, second) } else { none }
 }
 
 fn Division.with_mergers(take self, rulings: [Holding], needs_both: Bool) -> Division {
   claim result.applies(old self, rulings, needs_both)
 
-  set_apart = @set_apart(rulings)
-  pairs = rulings.filter_map(ruling => @merger(ruling, needs_both, set_apart))
+  jurisdiction = @jurisdiction(rulings)
+  pairs = rulings.filter_map(ruling => @merger(ruling, needs_both, jurisdiction))
   prove every ruling in rulings {
-    @merger(ruling, needs_both, set_apart)
+    @merger(ruling, needs_both, jurisdiction)
       == if @is_merged_by(ruling, needs_both, rulings) { @sides(ruling) } else { none }
   }
 

@@ -59,6 +59,6 @@ pub fn Overview.case(self, ruling_id: Str) -> Case? {
 pub fn Overview.reach(self, first: Int, verdict: Verdict, second: Int) -> Reach {
   match self {
     :open(survey) => survey.reach(first, verdict, second)
-    :closed(archive) => archive.reach(first, verdict, second)
+    :closed(archive) => archive.jurisdiction.reach(first, verdict, second)
   }
 }

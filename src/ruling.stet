@@ -45,6 +45,11 @@ pub fn Finding.holding(self, signers: Signers) -> Holding {
 
 pub fn Ruling.holding(self) -> Holding { @finding.holding(@signatures.signers()) }
 
+// The two groups that a ruling is about, or none if it has lapsed.
+pub fn Holding.sides(self, group_by_report: Map<Text, Int>) -> (Int, Int)? {
+  (try group_by_report.get(@first_report), try group_by_report.get(@second_report))
+}
+
 pub spec fn Holding.covers(self, wolf: Str) -> Bool {
   @covered_wolves.words().remaining().has(wolf)
 }
@@ -64,6 +69,8 @@ pub fn Holding.covers_all(self, take wolves: Set<Text>) -> Bool {
 
   wolves.is_empty()
 }
+
+pub spec fn Holding.is_signed_by_both(self) -> Bool { @signers.norway and @signers.sweden }
 
 // Returns whether the ruling can settle a case that concerns these countries.
 pub fn Holding.is_signed_for(self, reach: Reach) -> Bool {

@@ -6,6 +6,7 @@ import ./census { Candidate, Census, Entry, Exhibit }
 import ./division { Division }
 import ./evidence { Evidence }
 import ./group { Group }
+import ./jurisdiction { Jurisdiction }
 import ./linking
 import ./minutes { Minutes }
 import ./neighborhood { Neighborhood, need_ruling }
@@ -28,12 +29,14 @@ pub data Dossier {
 
 fn holdings_of(rulings: [(Text, Holding)]) -> List<Holding> { rulings.map(row => row.1) }
 
+pub fn Dossier.holdings(self) -> List<Holding> { holdings_of(@rulings) }
+
 // What a ruling comes to, once all the merging is done.
 fn case_of(
   made: Holding,
   uncut: Uncut,
   division: Division,
-  set_apart: Set<Int>,
+  jurisdiction: Jurisdiction,
   support: Support,
 ) -> Case {
   claim if made.verdict is :distinct {
@@ -46,8 +49,7 @@ fn case_of(
   }
 
   claim every rulings: List<Holding> {
-    if made.verdict is :same
-        and every at: Int { set_apart.has(at) == division.is_set_apart(at, rulings) } {
+    if made.verdict is :same and identical(jurisdiction, division.jurisdiction(rulings)) {
       (result.standing is :in_force | :unsupported) == division.upholds_merger(made, rulings)
     }
   }
@@ -63,7 +65,7 @@ fn case_of(
   }
 
   (first, second) = division.sides(made) else return ruling.lapsed
-  reach = division.reach(first, made.verdict, second, set_apart)
+  reach = jurisdiction.reach(first, if made.verdict is :same { :same } else { :distinct }, second)
   match made.verdict {
     :same => made.case(reach, holds: support.connects(made.first_report, made.second_report))
     :distinct => made.case(reach, holds: first != second)
@@ -99,7 +101,7 @@ pub type Survey {
   rulings: List<(Text, Holding)>,
   pub readonly uncut: Uncut,
   pub readonly division: Division,
-  set_apart: Set<Int>,
+  jurisdiction: Jurisdiction,
   neighborhood: Neighborhood,
   ruled: List<Ruled>,      // by group
   cases: Map<Text, Case>,  // by ruling
@@ -212,16 +214,16 @@ fn note_ruling(
   made: Holding,
   uncut: Uncut,
   division: Division,
-  set_apart: Set<Int>,
+  jurisdiction: Jurisdiction,
   support: Support,
   near: Neighborhood,
 ) -> Case {
   proved require near.has_wolves_of(division.groups)
-  claim result == case_of(made, uncut, division, set_apart, support)
+  claim result == case_of(made, uncut, division, jurisdiction, support)
   claim made.waits(result) == is_waiting(made, uncut, division)
   claim notes(old ruled, ruled, made, uncut, division)
 
-  case = case_of(made, uncut, division, set_apart, support)
+  case = case_of(made, uncut, division, jurisdiction, support)
   (first, second) = division.sides(made) else return case
   match (case.standing, made.verdict) {
     (:in_force, :same) => {}
@@ -268,7 +270,7 @@ pub fn Survey.new(dossier: Dossier) -> Survey {
   parts = uncut.cut(uncut.anchors(holdings), criteria)
   division = parts.merged(holdings)
   support = support_in(division, parts, criteria)
-  set_apart = division.set_apart(holdings)
+  jurisdiction = division.jurisdiction(holdings)
   neighborhood = Neighborhood(division.groups, criteria)
   var cases = Map<Text, Case>(), ruled = List.filled(division.groups.size, Ruled {})
   var waiting_splits = List<Text>()
@@ -277,7 +279,7 @@ pub fn Survey.new(dossier: Dossier) -> Survey {
     invariant waiting_splits == waiting_among(rulings[..done], uncut, division)
 
     spec earlier = ruled
-    case = note_ruling(edit ruled, id, made, uncut, division, set_apart, support, neighborhood)
+    case = note_ruling(edit ruled, id, made, uncut, division, jurisdiction, support, neighborhood)
     proof follows_one_more(earlier, ruled, uncut, division, rulings, done)
     cases[id] = case
     if made.waits(case) { waiting_splits.push(id) }
@@ -289,7 +291,7 @@ pub fn Survey.new(dossier: Dossier) -> Survey {
     rulings,
     uncut,
     division,
-    set_apart,
+    jurisdiction,
     neighborhood,
     ruled,
     cases,
@@ -312,7 +314,7 @@ pub fn Survey.shared_wolves(self, a: Int, b: Int) -> List<Text> {
 
 // The countries that have to sign this verdict on these two groups, unless it's a split.
 pub fn Survey.reach(self, first: Int, verdict: Verdict, second: Int) -> Reach {
-  @division.reach(first, verdict, second, @set_apart)
+  @jurisdiction.reach(first, verdict, second)
 }
 
 // What a new ruling would come to, with just its maker's signature.
@@ -330,7 +332,7 @@ pub fn Survey.foresee(
   // One country's `distinct` ruling changes no group. A merger or a split can change many, by
   // putting other rulings in or out of force, so they're all formed again.
   if verdict is :distinct {
-    return case_of(made, @uncut, @division, @set_apart, Support())
+    return case_of(made, @uncut, @division, @jurisdiction, Support())
   }
 
   rulings = holdings_of(@rulings) + [made]
@@ -341,7 +343,7 @@ pub fn Survey.foresee(
     support.add_group(division.groups[at].evidence, @criteria)
   }
 
-  case_of(made, uncut, division, division.set_apart(rulings), support)
+  case_of(made, uncut, division, division.jurisdiction(rulings), support)
 }
 
 pub fn Survey.fingerprints_except(self, at: Int) -> Set<Text> {

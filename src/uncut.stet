@@ -4,6 +4,7 @@ import ./cutting
 import ./division { Division }
 import ./evidence { Evidence }
 import ./group { Group }
+import ./jurisdiction { Jurisdiction }
 import ./neighborhood { Neighborhood, has_border_neighbor }
 import ./people { Reach }
 import ./ruling { Holding }
@@ -13,7 +14,7 @@ pub type Uncut {
   criteria: Criteria,
   pub readonly parts: Division,
   pub readonly merged: Division,
-  set_apart: Set<Int>,
+  jurisdiction: Jurisdiction,     // over the merged groups
   facing_border: Map<Int, Bool>,  // `faces_border`, for just the groups that splits cite
 }
   claim every at, faces in @facing_border {
@@ -31,7 +32,7 @@ spec fn Uncut.needed_reach(self, first_report: Str, second_report: Str) -> Reach
   (first, second) = (try @merged.find(first_report), try @merged.find(second_report))
   if has_border_neighbor(@merged.groups, first, @criteria) { return :border }
   if has_border_neighbor(@merged.groups, second, @criteria) { return :border }
-  @merged.reach(first, :same, second, @set_apart)
+  @jurisdiction.reach(first, :split, second)
 }
 
 pub fn Uncut.new(take parts: Division, rulings: [Holding], criteria: Criteria) -> Uncut {
@@ -49,7 +50,7 @@ pub fn Uncut.new(take parts: Division, rulings: [Holding], criteria: Criteria) -
 
   merged = parts.merged(rulings)
   facing_border = search_for_border(merged.groups, groups_with_splits(merged, rulings), criteria)
-  Uncut { criteria, set_apart: merged.set_apart(rulings), parts, merged, facing_border }
+  Uncut { criteria, jurisdiction: merged.jurisdiction(rulings), parts, merged, facing_border }
 }
 
 // Whether each of these groups has a neighbor over the border, weak or not.
@@ -102,7 +103,7 @@ pub fn Uncut.split_reach(self, first_report: Str, second_report: Str) -> Reach? 
 
   // Otherwise each country could cut off its own edge, and leave nothing for both to rule on.
   if @faces_border(first) or (second != first and @faces_border(second)) { return :border }
-  @merged.reach(first, :same, second, @set_apart)
+  @jurisdiction.reach(first, :split, second)
 }
 
 spec fn Uncut.is_anchor(self, id: Str, rulings: [Holding]) -> Bool {

@@ -136,7 +136,7 @@ proof fn root_is_alike<T: Exact>(pairs: [(Int, Int)], at: Int, feature: fn(Int) 
 
 spec fn Division.is_merged_by(self, ruling: Holding, needs_both: Bool, rulings: [Holding]) -> Bool {
   @upholds_merger(ruling, rulings)
-    and (not needs_both or is_signed_by_both(ruling))
+    and (not needs_both or ruling.is_signed_by_both())
     and not @are_together(ruling.first_report, ruling.second_report)
 }
 
@@ -170,7 +170,7 @@ spec fn Division.applies(self, earlier: Division, rulings: [Holding], needs_both
       }
     })
     and ((@has_reaches_of(earlier) and @sets_apart_as(earlier, rulings)) or any ruling in rulings {
-      earlier.is_merged_by(ruling, needs_both, rulings) and is_signed_by_both(ruling)
+      earlier.is_merged_by(ruling, needs_both, rulings) and ruling.is_signed_by_both()
     })
 }
 
@@ -214,7 +214,7 @@ proof fn applies_by_pairs(
   }
 
   if not any ruling in rulings {
-    earlier.is_merged_by(ruling, needs_both, rulings) and is_signed_by_both(ruling)
+    earlier.is_merged_by(ruling, needs_both, rulings) and ruling.is_signed_by_both()
   } {
     // A ruling that one country can uphold alone is on two groups in that country, and neither is
     // set apart.
