@@ -50,6 +50,11 @@ pub spec fn Division.is_set_apart(self, at: Int, rulings: [Holding]) -> Bool {
   is_set_apart(at, @group_by_report, rulings)
 }
 
+pub spec fn Division.has_jurisdiction(self, given: Jurisdiction, rulings: [Holding]) -> Bool {
+  given.reaches == @reaches
+    and every at: Int { given.set_apart.has(at) == @is_set_apart(at, rulings) }
+}
+
 // Whether this is a `same` ruling that has all the signatures that it needs. To add to a group
 // that's set apart takes both, since their ruling on it would then cover what was added.
 pub spec fn Division.upholds_merger(self, ruling: Holding, rulings: [Holding]) -> Bool {
@@ -130,6 +135,8 @@ pub fn Division.find(self, report_id: Str) -> Int? { @group_by_report.get(report
 pub fn Division.sides(self, ruling: Holding) -> (Int, Int)? { ruling.sides(@group_by_report) }
 
 pub fn Division.jurisdiction(self, rulings: [Holding]) -> Jurisdiction {
+  claim @has_jurisdiction(result, rulings)
+
   Jurisdiction(@reaches, @group_by_report, rulings)
 }
 

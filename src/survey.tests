@@ -168,7 +168,7 @@ test "a ruling covers a wolf only by its whole id" {
 // The countries that may make this ruling, or none if it's refused.
 fn Survey.allows(self, a: Str, verdict: Verdict, b: Str) -> Reach? {
   if verdict is :split {
-    return if @uncut.can_split(a, b) { @uncut.split_reach(a, b) } else { none }
+    return if @grouping.uncut.can_split(a, b) { @grouping.uncut.split_reach(a, b) } else { none }
   }
 
   (first, second) = (try @find(a), try @find(b))

@@ -12,31 +12,19 @@ proof fn exhibits_in_order(candidates: [Candidate], groups: [Group]) {
   }
 }
 
-spec fn notes(
-  earlier: [Ruled],
-  later: [Ruled],
-  made: Holding,
-  uncut: Uncut,
-  division: Division,
-) -> Bool {
+spec fn notes(earlier: [Ruled], later: [Ruled], made: Holding, grouping: Grouping) -> Bool {
   later.size == earlier.size and every a, group in later {
     every b: Int {
-      group.is_apart(a, b) == (earlier[a].is_apart(a, b) or separates(made, uncut, division, a, b))
+      group.is_apart(a, b) == (earlier[a].is_apart(a, b) or grouping.separates(made, a, b))
     }
   }
 }
 
-proof fn follows_one_more(
-  earlier: [Ruled],
-  later: [Ruled],
-  uncut: Uncut,
-  division: Division,
-  rulings: [(Text, Holding)],
-  done: Int,
-) {
-  require 0 <= done < rulings.size, follows_rulings(earlier, uncut, division, rulings[..done])
-  require notes(earlier, later, rulings[done].1, uncut, division)
-  claim follows_rulings(later, uncut, division, rulings[..done + 1])
+proof fn follows_one_more(earlier: [Ruled], later: [Ruled], grouping: Grouping, done: Int) {
+  require 0 <= done < grouping.rulings.size
+  require follows_rulings(earlier, grouping, grouping.rulings[..done])
+  require notes(earlier, later, grouping.rulings[done], grouping)
+  claim follows_rulings(later, grouping, grouping.rulings[..done + 1])
 }
 
 proof fn subset_is_no_larger(part: Set<Int>, whole: Set<Int>) {
@@ -46,23 +34,17 @@ proof fn subset_is_no_larger(part: Set<Int>, whole: Set<Int>) {
   if whole.has_all(part) { pigeonhole(part.keys(), at => at, whole.keys()) }
 }
 
-proof fn settled_pack_accounts_for_wolves(survey: Survey, rulings: [(Text, Holding)], at: Int) {
-  require follows_rulings(survey.ruled, survey.uncut, survey.division, rulings)
-  require survey.is_settled(at), not survey.division.groups[at].is_weak(survey.criteria)
-  claim accounts_for_wolves(survey.uncut, survey.division, rulings, at)
+proof fn settled_pack_accounts_for_wolves(survey: Survey, at: Int) {
+  require follows_rulings(survey.ruled, survey.grouping, survey.grouping.rulings)
+  require survey.is_settled(at)
+  require not survey.grouping.division.groups[at].is_weak(survey.grouping.criteria)
+  claim survey.grouping.accounts_for_wolves(at)
 
   prove every other: Int {
     every wolf: Text {
-      if other != at and share(survey.division, at, other, wolf) {
-        are_ruled_distinct(survey.uncut, survey.division, rulings, at, other)
+      if other != at and survey.grouping.share(at, other, wolf) {
+        survey.grouping.are_ruled_distinct(at, other)
       }
     }
   }
-}
-
-proof fn waiting_one_more(rulings: [(Text, Holding)], done: Int, uncut: Uncut, division: Division) {
-  require 0 <= done < rulings.size
-  claim waiting_among(rulings[..done + 1], uncut, division)
-    == waiting_among(rulings[..done], uncut, division)
-      + if is_waiting(rulings[done].1, uncut, division) { [rulings[done].0] } else { [] }
 }

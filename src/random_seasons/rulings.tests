@@ -91,7 +91,7 @@ test "a `distinct` ruling changes the groups only if it suspends an earlier ruli
       samples.ruling(pair.first_group, :distinct, pair.second_group, random_signers(edit rng))
     state.add_ruling("winter", "new", ruling)
     after = survey_of(state)
-    if after.division.groups == before.division.groups { continue }
+    if after.grouping.division.groups == before.grouping.division.groups { continue }
     regrouped += 1
     count = before.ruling_count()
     expect after.suspended_rulings(count) != before.suspended_rulings(count)

@@ -15,12 +15,12 @@ test "a new split is refused as in the model, or comes to what was foreseen" {
     survey = survey_of(state)
     (first, second) = (rng.below(world.finds.size), rng.below(world.finds.size))
     (a, b) = (first.zero_pad(2), second.zero_pad(2))
-    expect survey.uncut.can_split(a, b) == world.can_split(first, second)
+    expect survey.grouping.uncut.can_split(a, b) == world.can_split(first, second)
     if not world.can_split(first, second) { continue }
 
     split = samples.ruling(a, :split, b, [world.finds[first].country])
     foreseen = survey.foresee(a, :split, b, world.finds[first].country)
-    expect foreseen.reach == survey.uncut.split_reach(a, b)
+    expect foreseen.reach == survey.grouping.uncut.split_reach(a, b)
     state.add_ruling("winter", "new", split)
     expect survey_of(state).case("new") == foreseen
     standings.add(foreseen.standing)
@@ -35,7 +35,9 @@ test "no split parts two linked samples of one wolf" {
   for _ in 0..5_000 {
     criteria = random_criteria(edit rng)
     survey = survey_of(stored(random_world(edit rng, criteria)))
-    sampled = survey.division.groups.flat_map(it => it.evidence).filter(it => it.sign is :sample(_))
+    sampled = survey.grouping.division.groups
+      .flat_map(it => it.evidence)
+      .filter(it => it.sign is :sample(_))
     for a in sampled {
       for b in sampled.filter(it => it.sign == a.sign) {
         days = (a.observed_on.day_number() - b.observed_on.day_number()).abs()

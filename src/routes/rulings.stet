@@ -81,8 +81,9 @@ fn NewRuling.checked_reach(self, overview: Overview) -> Reach {
       fail error.conflict("Those reports aren't in two neighboring groups.", code: "not_neighbors")
     }
   } else if overview is :open(survey) {  // A closed season has no parts to go by.
-    if not survey.uncut.can_split(@first_report, @second_report) { fail cannot_split() }
-    return survey.uncut.split_reach(@first_report, @second_report) else panic("both are verified")
+    if not survey.grouping.uncut.can_split(@first_report, @second_report) { fail cannot_split() }
+    return survey.grouping.uncut.split_reach(@first_report, @second_report)
+      else panic("both are verified")
   }
 
   overview.reach(first, @verdict, second)
