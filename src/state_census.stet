@@ -173,7 +173,7 @@ pub type Tally { dossier: Dossier, census: Census, minutes: Minutes, has_waiting
 pub fn State.tally(self, season_id: Str) -> Tally {
   dossier = @dossier(season_id)
   survey = Survey(dossier)
-  has_waiting_split = not survey.waiting_splits.is_empty()
+  has_waiting_split = not survey.docket.waiting_splits.is_empty()
   Tally { census: survey.census(), minutes: survey.minutes(), has_waiting_split, dossier }
 }
 

@@ -4,6 +4,7 @@ part proofs/survey
 
 import ./census { Candidate, Census, Entry, Exhibit }
 import ./division { Division }
+import ./docket { Docket }
 import ./evidence { Evidence }
 import ./group { Group }
 import ./grouping { Grouping }
@@ -27,42 +28,14 @@ pub data Dossier {
 
 pub fn Dossier.holdings(self) -> List<Holding> { @rulings.map(row => row.1) }
 
-// Of these ids, which are those of the first rulings, the waiting splits'.
-spec fn waiting_among(ids: [Text], grouping: Grouping) -> List<Text> {
-  claim result.is_empty() == not any at in 0..ids.size {
-    grouping.rulings.get(at) is some(made) and grouping.is_waiting(made)
-  }
-
-  last = ids.last() else return []
-  earlier = waiting_among(ids[..ids.size - 1], grouping)
-  is_waiting = grouping.rulings.get(ids.size - 1) is some(made) and grouping.is_waiting(made)
-  if is_waiting { earlier + [last] } else { earlier }
-}
-
-// What the signed rulings say about one group.
-data Ruled {
-  ids: List<Text> = [],
-  distinct_from: Set<Int> = Set(),
-  is_contradicted: Bool = false,
-  is_unsupported: Bool = false,
-}
-
 pub type Survey {
   pub readonly grouping: Grouping,
-  neighborhood: Neighborhood,
-  ruling_ids: List<Text>,
-  ruled: List<Ruled>,      // by group
-  cases: Map<Text, Case>,  // by ruling
+  pub readonly neighborhood: Neighborhood,
+  pub readonly docket: Docket,
   pack_signatures: Map<Text, Signatures>,
-  pub readonly waiting_splits: List<Text>,
 }
   claim @neighborhood.lists_all(@grouping.division.groups, @grouping.criteria)
-  claim @ruling_ids.size == @grouping.rulings.size
-  claim @waiting_splits == waiting_among(@ruling_ids, @grouping)
-
-pub spec fn Survey.has_waiting_split(self) -> Bool {
-  any made in @grouping.rulings { @grouping.is_waiting(made) }
-}
+  claim @docket.is_of(@grouping)
 
 // The parts, which are the groups that the criteria form before any ruling.
 fn linked(evidence: [Evidence], criteria: Criteria) -> Division {
@@ -72,61 +45,13 @@ fn linked(evidence: [Evidence], criteria: Criteria) -> Division {
   Division(linking.parts(evidence, criteria))
 }
 
-spec fn follows_rulings(ruled: [Ruled], grouping: Grouping, rulings: [Holding]) -> Bool {
-  ruled.size == grouping.division.groups.size and every a, group in ruled {
-    every b: Int {
-      group.is_apart(a, b) == any made in rulings { grouping.separates(made, a, b) }
-    }
-  }
-}
-
-// Whether the group at `own` is ruled distinct from `other`. From itself, that's a contradiction.
-spec fn Ruled.is_apart(self, own: Int, other: Int) -> Bool {
-  if own == other {
-    @is_contradicted
-  } else {
-    any at in @distinct_from { at == other }
-  }
-}
-
-// Notes what a ruling with this case says about its groups.
-fn note_ruling(
-  edit ruled: List<Ruled>,
-  id: Str,
-  made: Holding,
-  case: Case,
-  grouping: Grouping,
-  near: Neighborhood,
-) {
-  proved require near.has_wolves_of(grouping.division.groups), grouping.agrees_with(made, case)
-  claim notes(old ruled, ruled, made, grouping)
-
-  (first, second) = grouping.division.sides(made) else return
-  match (case.standing, made.verdict) {
-    (:in_force, :same) => {}
-    (:in_force, :distinct | :split) => {
-      if made.covers_all(near.shared_wolves(first, second)) {
-        ruled[first].distinct_from.add(second)
-        ruled[second].distinct_from.add(first)
-      }
-    }
-    (:contradicted, _) => ruled[first].is_contradicted = true
-    (:unsupported, _) => ruled[first].is_unsupported = true
-    (:unsigned | :lapsed, _) => return
-  }
-
-  ruled[first].ids.push(id)
-  if second != first { ruled[second].ids.push(id) }
-}
-
 pub fn Survey.new(dossier: Dossier) -> Survey {
   claim is_permutation(result.grouping.division.evidence(), dossier.evidence)
   claim identical(
     result.grouping,
     Grouping(linked(dossier.evidence, dossier.criteria), dossier.holdings(), dossier.criteria),
   )
-  claim result.ruling_ids == dossier.rulings.map(row => row.0)
-  claim follows_rulings(result.ruled, result.grouping, result.grouping.rulings)
+  claim result.docket.ids == dossier.rulings.map(row => row.0)
   claim every fingerprint, signed in result.pack_signatures {
     dossier.pack_signatures.has((fingerprint, signed))
   }
@@ -134,30 +59,8 @@ pub fn Survey.new(dossier: Dossier) -> Survey {
   Dossier { criteria, evidence, rulings, pack_signatures } = dossier
   grouping = Grouping(linked(evidence, criteria), dossier.holdings(), criteria)
   neighborhood = Neighborhood(grouping.division.groups, criteria)
-  (ruling_ids, judged) = (rulings.map(row => row.0), grouping.cases(grouping.rulings))
-  var cases = Map<Text, Case>(), ruled = List.filled(grouping.division.groups.size, Ruled {})
-  var waiting_splits = List<Text>()
-  for done, made in grouping.rulings {
-    invariant follows_rulings(ruled, grouping, grouping.rulings[..done])
-    invariant waiting_splits == waiting_among(ruling_ids[..done], grouping)
-
-    (id, case) = (ruling_ids[done], judged[done])
-    spec earlier = ruled
-    note_ruling(edit ruled, id, made, case, grouping, neighborhood)
-    proof follows_one_more(earlier, ruled, grouping, done)
-    cases[id] = case
-    if made.waits(case) { waiting_splits.push(id) }
-  }
-
-  Survey {
-    grouping,
-    neighborhood,
-    ruling_ids,
-    ruled,
-    cases,
-    pack_signatures: Map.of_pairs(pack_signatures),
-    waiting_splits,
-  }
+  docket = Docket(rulings.map(row => row.0), grouping, neighborhood)
+  Survey { grouping, neighborhood, docket, pack_signatures: Map.of_pairs(pack_signatures) }
 }
 
 // The position of the group that has this report. It's none unless the report is verified.
@@ -165,8 +68,12 @@ pub fn Survey.find(self, report_id: Str) -> Int? { @grouping.division.find(repor
 
 pub fn Survey.group(self, at: Int) -> read Group { @grouping.division.groups[at] }
 pub fn Survey.neighbors(self, at: Int) -> Set<Int> { @neighborhood.of(at) }
-pub fn Survey.are_distinct(self, a: Int, b: Int) -> Bool { @ruled[a].distinct_from.has(b) }
-pub fn Survey.case(self, ruling_id: Str) -> Case? { @cases.get(ruling_id) }
+
+pub fn Survey.are_distinct(self, a: Int, b: Int) -> Bool {
+  @docket.by_group[a].distinct_from.has(b)
+}
+
+pub fn Survey.case(self, ruling_id: Str) -> Case? { @docket.cases.get(ruling_id) }
 
 pub fn Survey.shared_wolves(self, a: Int, b: Int) -> List<Text> {
   @neighborhood.shared_wolves(a, b).into_list().sorted()
@@ -205,24 +112,12 @@ fn Survey.signatures_for(self, fingerprint: Str) -> Signatures {
   @pack_signatures.get(fingerprint) else Signatures {}
 }
 
-// Whether a group is ruled distinct from each neighbor that needs that, and not from itself.
-spec fn Survey.is_settled(self, at: Int) -> Bool {
-  @grouping.division.groups.get(at) is some(group)
-    and @ruled.get(at) is some(ruled)
-    and not ruled.is_apart(at, at)
-    and every other, neighbor in @grouping.division.groups {
-      if other != at and need_ruling(group, neighbor, @grouping.criteria) {
-        ruled.is_apart(at, other)
-      }
-    }
-}
-
 fn Survey.candidate(self, at: Int) -> Candidate {
   claim result.group == @grouping.division.groups[at]
   claim result.signatures == @signatures_for(result.group.fingerprint())
   claim result.has_unruled_neighbor or result.has_contradicted_ruling or @is_settled(at)
 
-  (group, ruled) = (@group(at), @ruled[at])
+  (group, ruled) = (@group(at), @docket.by_group[at])
 
   // Among one more neighbor than there are rulings, one is bound to have none.
   neighbors = @neighborhood.of(at, :needing_ruling, limit: ruled.distinct_from.size + 1)
@@ -248,10 +143,6 @@ fn Survey.candidate(self, at: Int) -> Candidate {
 }
 
 pub fn Survey.entry(self, at: Int) -> Entry { @candidate(at).entry(@grouping.criteria) }
-
-spec fn shows(entry: Entry, group: Group) -> Bool {
-  entry.evidence == group.evidence.map(item => Exhibit.of(item))
-}
 
 pub fn Survey.census(self) -> Census {
   claim result.count.is_of(result.packs)
@@ -280,7 +171,7 @@ pub fn Survey.census(self) -> Census {
 fn Survey.unsigned_rulings(self) -> Map<(Int, Int), List<Text>> {
   var found = Map<(Int, Int), List<Text>>()
   for at, made in @grouping.rulings {
-    id = @ruling_ids[at]
+    id = @docket.ids[at]
     if @case(id)?.standing != :unsigned { continue }
     (first, second) = @grouping.division.sides(made) else panic("it hasn't lapsed")
     found.get_or_insert((min(first, second), max(first, second)), []).push(id)
@@ -289,14 +180,14 @@ fn Survey.unsigned_rulings(self) -> Map<(Int, Int), List<Text>> {
   found
 }
 
-pub fn Survey.ruling_count(self) -> Size { @ruling_ids.size }
+pub fn Survey.ruling_count(self) -> Size { @docket.ids.size }
 
 // Of the first `count` rulings, the mergers and splits that await a country which their groups
 // aren't in. A `distinct` ruling can change the groups only by adding to these.
 pub fn Survey.suspended_rulings(self, count: Size) -> List<Text> {
   var found = List<Text>()
   for at, made in @grouping.rulings.first_items(count) {
-    id = @ruling_ids[at]
+    id = @docket.ids[at]
     if made.verdict is :distinct or @case(id)?.standing != :unsigned { continue }
     (first, second) = @grouping.division.sides(made) else panic("it hasn't lapsed")
     if made.is_signed_for(@reach(first, :distinct, second)) { found.push(id) }
@@ -337,7 +228,7 @@ pub fn Survey.pairs(self, after: (Str, Str), limit: Int) -> List<Pair> {
 fn Survey.outgrown_rulings(self) -> Set<Text> {
   var found = Set<Text>()
   for at, made in @grouping.rulings {
-    id = @ruling_ids[at]
+    id = @docket.ids[at]
     if made.verdict is :same or @case(id)?.standing != :in_force { continue }
     (first, second) = @grouping.division.sides(made) else panic("it hasn't lapsed")
     if not @are_distinct(first, second) { found.add(id) }
@@ -353,7 +244,7 @@ pub fn Survey.minutes(self) -> Minutes {
       @grouping.division.groups.size,
       at => @neighborhood.between(at, :every_neighbor, 0, at),
     ),
-    cases: @cases,
+    cases: @docket.cases,
     outgrown_rulings: @outgrown_rulings(),
   }
 }

@@ -197,7 +197,9 @@ test "each of a run of rulings comes to what was foreseen, whatever it does to t
       (id, _) = dossier.rulings[dossier.rulings.size - 1]
       after = Survey(dossier)
       expect after.case(id) == before.foresee(a, verdict, b, maker)
-      if before.cases.any((other, case) => after.case(other)?.reach != case.reach) { upsets += 1 }
+      if before.docket.cases.any((other, case) => after.case(other)?.reach != case.reach) {
+        upsets += 1
+      }
 
       if reach is :border and rng.below(8) == 0 { dossier.rule(a, verdict, b, Country.all) }
       before = Survey(dossier)

@@ -1,5 +1,25 @@
-// Lemmas for the claims in survey.stet.
+// Terms and lemmas for the claims in survey.stet.
 part of survey
+
+pub spec fn Survey.has_waiting_split(self) -> Bool {
+  any made in @grouping.rulings { @grouping.is_waiting(made) }
+}
+
+// Whether a group is ruled distinct from each neighbor that needs that, and not from itself.
+spec fn Survey.is_settled(self, at: Int) -> Bool {
+  @grouping.division.groups.get(at) is some(group)
+    and @docket.by_group.get(at) is some(ruled)
+    and not ruled.is_apart(at, at)
+    and every other, neighbor in @grouping.division.groups {
+      if other != at and need_ruling(group, neighbor, @grouping.criteria) {
+        ruled.is_apart(at, other)
+      }
+    }
+}
+
+spec fn shows(entry: Entry, group: Group) -> Bool {
+  entry.evidence == group.evidence.map(item => Exhibit.of(item))
+}
 
 proof fn exhibits_in_order(candidates: [Candidate], groups: [Group]) {
   require candidates.size == groups.size,
@@ -12,21 +32,6 @@ proof fn exhibits_in_order(candidates: [Candidate], groups: [Group]) {
   }
 }
 
-spec fn notes(earlier: [Ruled], later: [Ruled], made: Holding, grouping: Grouping) -> Bool {
-  later.size == earlier.size and every a, group in later {
-    every b: Int {
-      group.is_apart(a, b) == (earlier[a].is_apart(a, b) or grouping.separates(made, a, b))
-    }
-  }
-}
-
-proof fn follows_one_more(earlier: [Ruled], later: [Ruled], grouping: Grouping, done: Int) {
-  require 0 <= done < grouping.rulings.size
-  require follows_rulings(earlier, grouping, grouping.rulings[..done])
-  require notes(earlier, later, grouping.rulings[done], grouping)
-  claim follows_rulings(later, grouping, grouping.rulings[..done + 1])
-}
-
 proof fn subset_is_no_larger(part: Set<Int>, whole: Set<Int>) {
   claim if whole.has_all(part) { part.size <= whole.size }
 
@@ -35,7 +40,6 @@ proof fn subset_is_no_larger(part: Set<Int>, whole: Set<Int>) {
 }
 
 proof fn settled_pack_accounts_for_wolves(survey: Survey, at: Int) {
-  require follows_rulings(survey.ruled, survey.grouping, survey.grouping.rulings)
   require survey.is_settled(at)
   require not survey.grouping.division.groups[at].is_weak(survey.grouping.criteria)
   claim survey.grouping.accounts_for_wolves(at)

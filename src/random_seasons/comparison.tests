@@ -61,7 +61,7 @@ fn real_outcome(world: World) -> Outcome {
       survey.case(at.zero_pad(2)) else panic("each ruling has a case")
     }),
     chores: survey.pairs(("", ""), Int.max_value()).map(pair => chore(survey, pair)),
-    waiting_splits: survey.waiting_splits.map(id => number(id)),
+    waiting_splits: survey.docket.waiting_splits.map(id => number(id)),
   }
 }
 

@@ -56,6 +56,6 @@ fn list(caller: SignedIn<Text>, request: Request, season_id: Str, wanted: Wanted
     }
 
     pairs.truncate(wanted.limit)
-    PairPage { pairs, next, waiting_splits: survey.waiting_splits }
+    PairPage { pairs, next, waiting_splits: survey.docket.waiting_splits }
   })
 }

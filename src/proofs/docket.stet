@@ -1,0 +1,53 @@
+// Terms and lemmas for the claims in docket.stet.
+part of docket
+
+// Whether it has just the separations, contradictions and waiting splits of this grouping.
+pub spec fn Docket.is_of(self, grouping: Grouping) -> Bool {
+  @ids.size == grouping.rulings.size
+    and follows_rulings(@by_group, grouping, grouping.rulings)
+    and @waiting_splits == waiting_among(@ids, grouping)
+}
+
+spec fn follows_rulings(ruled: [Ruled], grouping: Grouping, rulings: [Holding]) -> Bool {
+  ruled.size == grouping.division.groups.size and every a, group in ruled {
+    every b: Int {
+      group.is_apart(a, b) == any made in rulings { grouping.separates(made, a, b) }
+    }
+  }
+}
+
+// Whether the group at `own` is ruled distinct from `other`. From itself, that's a contradiction.
+pub spec fn Ruled.is_apart(self, own: Int, other: Int) -> Bool {
+  if own == other {
+    @is_contradicted
+  } else {
+    any at in @distinct_from { at == other }
+  }
+}
+
+// `ids` are those of the grouping's first rulings. This keeps the ones that are waiting splits.
+spec fn waiting_among(ids: [Text], grouping: Grouping) -> List<Text> {
+  claim result.is_empty() == not any at in 0..ids.size {
+    grouping.rulings.get(at) is some(made) and grouping.is_waiting(made)
+  }
+
+  last = ids.last() else return []
+  earlier = waiting_among(ids[..ids.size - 1], grouping)
+  is_waiting = grouping.rulings.get(ids.size - 1) is some(made) and grouping.is_waiting(made)
+  if is_waiting { earlier + [last] } else { earlier }
+}
+
+spec fn notes(earlier: [Ruled], later: [Ruled], made: Holding, grouping: Grouping) -> Bool {
+  later.size == earlier.size and every a, group in later {
+    every b: Int {
+      group.is_apart(a, b) == (earlier[a].is_apart(a, b) or grouping.separates(made, a, b))
+    }
+  }
+}
+
+proof fn follows_one_more(earlier: [Ruled], later: [Ruled], grouping: Grouping, done: Int) {
+  require 0 <= done < grouping.rulings.size
+  require follows_rulings(earlier, grouping, grouping.rulings[..done])
+  require notes(earlier, later, grouping.rulings[done], grouping)
+  claim follows_rulings(later, grouping, grouping.rulings[..done + 1])
+}
