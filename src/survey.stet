@@ -11,7 +11,6 @@ import ./grouping { Grouping }
 import ./linking
 import ./minutes { Minutes }
 import ./neighborhood { Neighborhood, need_ruling }
-import ./pair { Pair }
 import ./people { Country, Reach }
 import ./ruling { Case, Holding, Verdict }
 import ./season { Criteria }
@@ -165,63 +164,6 @@ pub fn Survey.census(self) -> Census {
   candidates = List.filled_by(@grouping.division.groups.size, at => @candidate(at))
   proof exhibits_in_order(candidates, @grouping.division.groups)
   Census.of(candidates, @grouping.criteria)
-}
-
-// The ids of the unsigned rulings, by the two groups that they're about, the earlier first.
-fn Survey.unsigned_rulings(self) -> Map<(Int, Int), List<Text>> {
-  var found = Map<(Int, Int), List<Text>>()
-  for at, made in @grouping.rulings {
-    id = @docket.ids[at]
-    if @case(id)?.standing != :unsigned { continue }
-    (first, second) = @grouping.division.sides(made) else panic("it hasn't lapsed")
-    found.get_or_insert((min(first, second), max(first, second)), []).push(id)
-  }
-
-  found
-}
-
-pub fn Survey.ruling_count(self) -> Size { @docket.ids.size }
-
-// Of the first `count` rulings, the mergers and splits that await a country which their groups
-// aren't in. A `distinct` ruling can change the groups only by adding to these.
-pub fn Survey.suspended_rulings(self, count: Size) -> List<Text> {
-  var found = List<Text>()
-  for at, made in @grouping.rulings.first_items(count) {
-    id = @docket.ids[at]
-    if made.verdict is :distinct or @case(id)?.standing != :unsigned { continue }
-    (first, second) = @grouping.division.sides(made) else panic("it hasn't lapsed")
-    if made.is_signed_for(@reach(first, :distinct, second)) { found.push(id) }
-  }
-
-  found
-}
-
-// The first `limit` of the pairs that await a ruling and whose ids come after these, in order.
-pub fn Survey.pairs(self, after: (Str, Str), limit: Int) -> List<Pair> {
-  require limit >= 1
-
-  unsigned = @unsigned_rulings()
-  var found = List<Pair>()
-  for first, ours in @grouping.division.groups {
-    if ours.id() < after.0 { continue }
-    later = @neighborhood.between(first, :needing_ruling, first + 1, @grouping.division.groups.size)
-    for second in later.iter() {
-      theirs = @group(second)
-      if (ours.id(), theirs.id()) <= after or @are_distinct(first, second) { continue }
-      found.push(Pair {
-        first_group: ours.id(),
-        second_group: theirs.id(),
-        reach: @reach(first, :distinct, second),
-        km: ours.km_to(theirs),
-        shared_wolves: @shared_wolves(first, second),
-        rulings: unsigned.get((first, second)) else [],
-      })
-
-      if found.size == limit { return found }
-    }
-  }
-
-  found
 }
 
 // The rulings that are in force on two groups which still aren't separated.

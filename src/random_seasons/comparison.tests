@@ -3,12 +3,12 @@ import random
 import ../census { Entry, Exhibit, Obstacle }
 import ../dot { Label }
 import ../location
-import ../pair { Pair }
 import ../people { Country }
 import ../ruling { Standing }
 import ../samples
 import ../state { close_winter }
 import ../survey { Survey }
+import ../work_list { Pair }
 import ./drawing {
   number, random_criteria, random_world, ready_to_close, stored, survey_of, without_splits,
 }
@@ -60,7 +60,7 @@ fn real_outcome(world: World) -> Outcome {
     cases: List.filled_by(world.decrees.size, at => {
       survey.case(at.zero_pad(2)) else panic("each ruling has a case")
     }),
-    chores: survey.pairs(("", ""), Int.max_value()).map(pair => chore(survey, pair)),
+    chores: work_list.pairs(survey, ("", ""), Int.max_value()).map(pair => chore(survey, pair)),
     waiting_splits: survey.docket.waiting_splits.map(id => number(id)),
   }
 }

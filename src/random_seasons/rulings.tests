@@ -4,6 +4,7 @@ import ../people { Country }
 import ../ruling { Standing, Verdict }
 import ../samples
 import ../season { Criteria }
+import ../work_list
 import ./drawing { number, random_criteria, random_signers, random_world, stored, survey_of }
 import ./model { World }
 
@@ -85,7 +86,7 @@ test "a `distinct` ruling changes the groups only if it suspends an earlier ruli
   for _ in 0..25_000 {
     var state = stored(random_world(edit rng, samples.criteria))
     before = survey_of(state)
-    pairs = before.pairs(("", ""), Int.max_value())
+    pairs = work_list.pairs(before, ("", ""), Int.max_value())
     pair = rng.choice(pairs) else continue
     ruling =
       samples.ruling(pair.first_group, :distinct, pair.second_group, random_signers(edit rng))
@@ -93,8 +94,8 @@ test "a `distinct` ruling changes the groups only if it suspends an earlier ruli
     after = survey_of(state)
     if after.grouping.division.groups == before.grouping.division.groups { continue }
     regrouped += 1
-    count = before.ruling_count()
-    expect after.suspended_rulings(count) != before.suspended_rulings(count)
+    count = before.docket.ids.size
+    expect work_list.suspended_rulings(after, count) != work_list.suspended_rulings(before, count)
   }
 
   expect regrouped >= 50

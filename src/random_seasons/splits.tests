@@ -3,6 +3,7 @@ import random
 import ../people { Country }
 import ../ruling { Standing }
 import ../samples
+import ../work_list
 import ./drawing { number, random_criteria, random_world, stored, survey_of }
 import ./model { World }
 
@@ -83,11 +84,13 @@ test "no split by one country alone changes a border group, or one that both hav
 // The fingerprints of each two groups that await both countries' ruling.
 fn open_border_cases(world: World) -> List<List<Text>> {
   survey = survey_of(stored(world))
-  survey.pairs(("", ""), Int.max_value()).filter(pair => pair.reach is :border).map(pair => {
-    [pair.first_group, pair.second_group].map(id => {
-      survey.group(survey.find(id) else panic("a group is named after a report")).fingerprint()
+  work_list.pairs(survey, ("", ""), Int.max_value())
+    .filter(pair => pair.reach is :border)
+    .map(pair => {
+      [pair.first_group, pair.second_group].map(id => {
+        survey.group(survey.find(id) else panic("a group is named after a report")).fingerprint()
+      })
     })
-  })
 }
 
 test "no splits by one country alone get rid of a border case, even if each makes its own" {

@@ -5,10 +5,10 @@ import ../census { Census, Entry, Neighbor }
 import ../dot { Dot }
 import ../location { Latitude, Position }
 import ../main
-import ../pair { Pair }
 import ../people { Country }
 import ../report { Sign, Status }
 import ../samples
+import ../work_list { Pair }
 
 pub const settings: List<Text> = ["ADMIN_NAME=admin", "ADMIN_PASSWORD=the admin's password"]
 

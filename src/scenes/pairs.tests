@@ -1,7 +1,7 @@
 // The coordinators' work list.
 import server/scenarios
-import ../pair { Pair }
 import ../samples { sample, trail }
+import ../work_list { Pair }
 import ./helpers { pairs_in, with_winter }
 
 with scenarios

@@ -1,7 +1,7 @@
 // Ruling two neighbors the same or distinct. splits.tests and shared_wolves.tests have more.
 import server/scenarios
-import ../pair { Pair }
 import ../samples { place, sample, trail }
+import ../work_list { Pair }
 import ./helpers { pairs_in, with_winter }
 
 with scenarios

@@ -4,10 +4,10 @@ import random
 import server/scenarios { kill, start }
 import ../census { Entry }
 import ../location { Longitude }
-import ../pair { Pair }
 import ../people { Country }
 import ../report { Sign }
 import ../samples { place, sample, trail }
+import ../work_list { Pair }
 import ./helpers { GroupPage, Winter, pairs_in, with_winter }
 
 with scenarios
