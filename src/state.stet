@@ -173,7 +173,7 @@ pub fn State.consent_to_close(
 ) {
   claim if succeeds { (old self).seasons.row(season_id)?.revision == seen_revision }
   claim if succeeds and not @is_open(season_id) and (old self).survey(season_id) returns survey {
-    @minutes.row(season_id) == survey.minutes()
+    @minutes.row(season_id) == Minutes.of(survey)
   }
 
   claim if succeeds and (old self).survey(season_id) returns survey {

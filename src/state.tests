@@ -223,7 +223,7 @@ test "a census and minutes are stored just when their season closes" {
     state.censuses.remove("winter")
   })
 
-  minutes = before.survey("winter").minutes()
+  minutes = Minutes.of(before.survey("winter"))
   expect not is_allowed(before, "sweden coordinator", state => state.minutes.put("winter", minutes))
   expect not is_allowed(before, "sweden coordinator", state => {
     state.consent(:sweden)

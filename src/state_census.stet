@@ -167,21 +167,22 @@ pub fn State.up_to_date(self, prepared: Prepared) -> Overview {
 // dossier, so that the change can tell from the rows themselves whether it still holds.
 pub type Tally { dossier: Dossier, census: Census, minutes: Minutes, has_waiting_split: Bool }
   claim @census == @dossier.census()
-  claim @minutes == Survey(@dossier).minutes()
+  claim @minutes == Minutes.of(Survey(@dossier))
   claim @has_waiting_split == Survey(@dossier).has_waiting_split()
 
 pub fn State.tally(self, season_id: Str) -> Tally {
   dossier = @dossier(season_id)
   survey = Survey(dossier)
   has_waiting_split = not survey.docket.waiting_splits.is_empty()
-  Tally { census: survey.census(), minutes: survey.minutes(), has_waiting_split, dossier }
+  Tally { census: survey.census(), minutes: Minutes.of(survey), has_waiting_split, dossier }
 }
 
 // Returns the tally, or a new one if the season's dossier has changed since.
 fn State.current_tally(self, season_id: Str, tally: Tally) -> Tally {
   claim if succeeds and @census(season_id) returns current { result.census == current }
   claim if succeeds and @survey(season_id) returns current {
-    result.minutes == current.minutes() and result.has_waiting_split == current.has_waiting_split()
+    result.minutes == Minutes.of(current)
+      and result.has_waiting_split == current.has_waiting_split()
   }
 
   if @dossier(season_id) == tally.dossier { tally } else { @tally(season_id) }

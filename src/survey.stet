@@ -9,7 +9,6 @@ import ./evidence { Evidence }
 import ./group { Group }
 import ./grouping { Grouping }
 import ./linking
-import ./minutes { Minutes }
 import ./neighborhood { Neighborhood, need_ruling }
 import ./people { Country, Reach }
 import ./ruling { Case, Holding, Verdict }
@@ -164,31 +163,6 @@ pub fn Survey.census(self) -> Census {
   candidates = List.filled_by(@grouping.division.groups.size, at => @candidate(at))
   proof exhibits_in_order(candidates, @grouping.division.groups)
   Census.of(candidates, @grouping.criteria)
-}
-
-// The rulings that are in force on two groups which still aren't separated.
-fn Survey.outgrown_rulings(self) -> Set<Text> {
-  var found = Set<Text>()
-  for at, made in @grouping.rulings {
-    id = @docket.ids[at]
-    if made.verdict is :same or @case(id)?.standing != :in_force { continue }
-    (first, second) = @grouping.division.sides(made) else panic("it hasn't lapsed")
-    if not @are_distinct(first, second) { found.add(id) }
-  }
-
-  found
-}
-
-pub fn Survey.minutes(self) -> Minutes {
-  Minutes {
-    groups: @grouping.division.groups.map(group => group.id()),
-    earlier_neighbors: List.filled_by(
-      @grouping.division.groups.size,
-      at => @neighborhood.between(at, :every_neighbor, 0, at),
-    ),
-    cases: @docket.cases,
-    outgrown_rulings: @outgrown_rulings(),
-  }
 }
 
 pub fn Dossier.census(self) -> Census {
