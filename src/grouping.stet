@@ -3,6 +3,7 @@
 part proofs/grouping
 
 import ./division { Division }
+import ./group { Group }
 import ./jurisdiction { Jurisdiction }
 import ./people { Reach }
 import ./ruling { Case, Holding, Verdict }
@@ -49,6 +50,11 @@ fn groups_with_several(piece_ids: [Text], division: Division) -> Set<Int> {
     at = division.find(id) else panic("merging keeps every report")
     if division.groups[at].id() != id { at } else { none }
   }))
+}
+
+// The part that the criteria alone put this report in. It has to be verified.
+pub fn Grouping.uncut_part(self, report_id: Str) -> read Group {
+  @uncut.parts.groups[@uncut.parts.find(report_id) else panic("it's verified")]
 }
 
 // The countries that have to sign this verdict on these reports, or none unless both are verified.

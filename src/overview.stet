@@ -3,7 +3,7 @@
 import ./archive { Archive }
 import ./census { Entry, Neighbor }
 import ./people { Reach }
-import ./ruling { Case, Verdict }
+import ./ruling { Case }
 import ./season
 import ./survey { Survey }
 
@@ -48,17 +48,16 @@ pub fn Overview.neighbors(self, at: Int) -> List<Neighbor> {
   }
 }
 
+pub fn Overview.are_neighbors(self, first: Int, second: Int) -> Bool {
+  match self {
+    :open(survey) => survey.neighbors(first).has(second)
+    :closed(archive) => archive.neighbors(first).any(it => it.id == archive.entry(second).id)
+  }
+}
+
 pub fn Overview.case(self, ruling_id: Str) -> Case? {
   match self {
     :open(survey) => survey.case(ruling_id)
     :closed(archive) => archive.case(ruling_id)
-  }
-}
-
-// The countries that have to sign this verdict on these two groups.
-pub fn Overview.reach(self, first: Int, verdict: Verdict, second: Int) -> Reach {
-  match self {
-    :open(survey) => survey.reach(first, verdict, second)
-    :closed(archive) => archive.jurisdiction.reach(first, verdict, second)
   }
 }

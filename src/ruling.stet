@@ -1,4 +1,5 @@
 // A coordinator's ruling on two neighboring groups, or on two packs that the criteria have fused.
+import error
 import json { Json }
 import ./location { Hidden, Note }
 import ./people { Country, Reach }
@@ -105,4 +106,8 @@ pub fn Holding.waits(self, case: Case) -> Bool {
   @verdict is :split
     and case.standing is :unsigned | :lapsed
     and (@signers.norway or @signers.sweden)
+}
+
+pub fn not_verified_error() -> error.Error {
+  error.conflict("A ruling has to cite two verified reports of its season.", code: "not_verified")
 }

@@ -4,6 +4,7 @@ import ./dot { Dot }
 import ./evidence { Evidence }
 import ./location { Hidden, Latitude, Longitude, Point, Position }
 import ./people { Country }
+import ./proposal { Proposal }
 import ./report { Decision, Observation, Report, Review, Sample, Sign, Trail, WolfCount, WolfId }
 import ./ruling { Finding, Ruling, Verdict }
 import ./season { Criteria, Plan }
@@ -80,6 +81,10 @@ pub fn signatures(signers: [Country]) -> Signatures {
     norway: if signers.has(:norway) { signature("norway coordinator") } else { none },
     sweden: if signers.has(:sweden) { signature("sweden coordinator") } else { none },
   }
+}
+
+pub fn proposal(first_report: Str, verdict: Verdict, second_report: Str) -> Proposal {
+  Proposal { first_report, second_report, verdict, reason: "" }
 }
 
 pub fn ruling(

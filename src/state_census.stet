@@ -148,19 +148,16 @@ pub proof fn unverified_reports_change_nothing(a: State, b: State, season_id: St
 
 // An overview that's made ahead of a change. A crowded season's can take a second, which is longer
 // than a change may keep other writers waiting.
-pub type Prepared { season_id: Text, revision: Int, pub readonly overview: Overview }
+pub type Prepared { season_id: Text, revision: Int, overview: Overview }
 
 pub fn State.prepare(self, season_id: Str) -> Prepared {
   Prepared { season_id, revision: @season(season_id).revision, overview: @overview(season_id) }
 }
 
-pub fn State.is_current(self, prepared: Prepared) -> Bool {
-  @season(prepared.season_id).revision == prepared.revision
-}
-
 // Returns the prepared overview, or a new one if another change has revised the season since.
 pub fn State.up_to_date(self, prepared: Prepared) -> Overview {
-  if @is_current(prepared) { prepared.overview } else { @overview(prepared.season_id) }
+  is_current = @season(prepared.season_id).revision == prepared.revision
+  if is_current { prepared.overview } else { @overview(prepared.season_id) }
 }
 
 // A census and its minutes, made ahead of the change that may store them for good. It keeps its

@@ -10,10 +10,9 @@ import ./group { Group }
 import ./grouping { Grouping }
 import ./linking
 import ./neighborhood { Neighborhood, need_ruling }
-import ./people { Country, Reach }
-import ./ruling { Case, Holding, Verdict }
+import ./ruling { Case, Holding }
 import ./season { Criteria }
-import ./signatures { Signatures, Signers }
+import ./signatures { Signatures }
 
 // All that a survey goes by. Reports and rulings are in the order of their ids, which is the order
 // that they were made in.
@@ -75,26 +74,6 @@ pub fn Survey.case(self, ruling_id: Str) -> Case? { @docket.cases.get(ruling_id)
 
 pub fn Survey.shared_wolves(self, a: Int, b: Int) -> List<Text> {
   @neighborhood.shared_wolves(a, b).into_list().sorted()
-}
-
-// The countries that have to sign this verdict on these two groups, unless it's a split.
-pub fn Survey.reach(self, first: Int, verdict: Verdict, second: Int) -> Reach {
-  @grouping.jurisdiction.reach(first, verdict, second)
-}
-
-// What a new ruling would come to, with just its maker's signature.
-pub fn Survey.foresee(
-  self,
-  first_report: Str,
-  verdict: Verdict,
-  second_report: Str,
-  maker: Country,
-) -> Case {
-  // A case doesn't depend on the wolves that are covered.
-  signers = Signers.only(maker)
-  made = Holding { first_report, second_report, verdict, covered_wolves: Frozen.of(""), signers }
-
-  @grouping.foresee(made)
 }
 
 pub fn Survey.fingerprints_except(self, at: Int) -> Set<Text> {
@@ -178,6 +157,7 @@ pub fn Dossier.census(self) -> Census {
   // One pack isn't counted as two, such as one in each country. A group counts only if a signed
   // ruling separates it from each neighbor that needs one, and none divides it.
   spec grouping = Survey(self).grouping
+  claim grouping.rulings == @holdings()
   claim every pack in result.packs {
     any at, group in grouping.division.groups {
       shows(pack, group)

@@ -1,5 +1,6 @@
 import random
 import ./census { Count, Obstacle }
+import ./overview { Overview }
 import ./people { Country }
 import ./report { Sign }
 import ./ruling { Standing, Verdict }
@@ -165,16 +166,6 @@ test "a ruling covers a wolf only by its whole id" {
   expect dossier.count().total == total and dossier.standing("0") == :in_force
 }
 
-// The countries that may make this ruling, or none if it's refused.
-fn Survey.allows(self, a: Str, verdict: Verdict, b: Str) -> Reach? {
-  if verdict is :split {
-    return if @grouping.uncut.can_split(a, b) { @grouping.uncut.split_reach(a, b) } else { none }
-  }
-
-  (first, second) = (try @find(a), try @find(b))
-  if @neighbors(first).has(second) { @reach(first, verdict, second) } else { none }
-}
-
 // The reports lie in a row that ends in Sweden, and each is linked to the next or is its neighbor.
 // So a new ruling often changes who has to sign the earlier ones.
 test "each of a run of rulings comes to what was foreseen, whatever it does to the others" {
@@ -188,21 +179,22 @@ test "each of a run of rulings comes to what was foreseen, whatever it does to t
       dossier.add("{at}", if at == size - 1 { :sweden } else { :norway }, km, :scent_mark)
     }
 
-    var before = Survey(dossier)
+    var overview = Overview.open(Survey(dossier))
     for _ in 0..60 {
       (a, verdict, b) = ("{rng.below(size)}", Verdict.all[rng.below(3)], "{rng.below(size)}")
-      reach = before.allows(a, verdict, b) else continue
+      proposal = samples.proposal(a, verdict, b)
+      reach = proposal.checked_reach(overview) catch _ { continue }
       maker = rng.choice(Country.all.filter(it => reach.includes(it))) else panic("it has one")
       dossier.rule(a, verdict, b, [maker])
       (id, _) = dossier.rulings[dossier.rulings.size - 1]
-      after = Survey(dossier)
-      expect after.case(id) == before.foresee(a, verdict, b, maker)
+      (before, after) = (overview.open_survey(), Survey(dossier))
+      expect after.case(id) == proposal.draft(before, maker).case
       if before.docket.cases.any((other, case) => after.case(other)?.reach != case.reach) {
         upsets += 1
       }
 
       if reach is :border and rng.below(8) == 0 { dossier.rule(a, verdict, b, Country.all) }
-      before = Survey(dossier)
+      overview = :open(Survey(dossier))
     }
   }
 

@@ -87,14 +87,6 @@ fn Uncut.faces_border(self, at: Int) -> Bool {
   search_for_border(@merged.groups, [at], @criteria).get(at) else panic("it was searched for")
 }
 
-pub fn Uncut.can_split(self, first_report: Str, second_report: Str) -> Bool {
-  part = @parts.groups[@parts.find(first_report) else return false].evidence
-  first = part.first_where(item => item.id == first_report) else panic("that's its part")
-  second = part.first_where(item => item.id == second_report) else return false
-  are_one_wolf = first.sign is :sample(_) and first.sign == second.sign
-  first.pin.millimeters_to(second.pin) > 0 and not are_one_wolf
-}
-
 // The countries that have to sign a split that cites these reports, or none if it has lapsed.
 pub fn Uncut.split_reach(self, first_report: Str, second_report: Str) -> Reach? {
   claim result == @needed_reach(first_report, second_report)

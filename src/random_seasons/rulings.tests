@@ -41,8 +41,9 @@ test "a new ruling comes to what was foreseen" {
     b = rng.choice(survey.group(second).evidence)?.id else panic("a group has evidence")
 
     (verdict, maker) = (Verdict.all[rng.below(2)], Country.all[rng.below(2)])
-    foreseen = survey.foresee(a, verdict, b, maker)
-    expect foreseen.reach == survey.reach(first, verdict, second)
+    proposal = samples.proposal(a, verdict, b)
+    foreseen = proposal.draft(survey, maker).case
+    expect foreseen.reach == proposal.checked_reach(:open(survey))
     state.add_ruling("winter", "new", samples.ruling(a, verdict, b, [maker]))
     expect survey_of(state).case("new") == foreseen
     standings.add(foreseen.standing)

@@ -13,15 +13,17 @@ test "a new split is refused as in the model, or comes to what was foreseen" {
   for _ in 0..5_000 {
     world = random_world(edit rng, samples.criteria)
     var state = stored(world)
-    survey = survey_of(state)
+    overview = state.overview("winter")
     (first, second) = (rng.below(world.finds.size), rng.below(world.finds.size))
     (a, b) = (first.zero_pad(2), second.zero_pad(2))
-    expect survey.grouping.uncut.can_split(a, b) == world.can_split(first, second)
-    if not world.can_split(first, second) { continue }
+    proposal = samples.proposal(a, :split, b)
+    reach = some(proposal.checked_reach(overview)) catch _ { none }
+    expect (reach is not none) == world.can_split(first, second)
+    if reach is none { continue }
 
     split = samples.ruling(a, :split, b, [world.finds[first].country])
-    foreseen = survey.foresee(a, :split, b, world.finds[first].country)
-    expect foreseen.reach == survey.grouping.uncut.split_reach(a, b)
+    foreseen = proposal.draft(overview.open_survey(), world.finds[first].country).case
+    expect foreseen.reach == reach
     state.add_ruling("winter", "new", split)
     expect survey_of(state).case("new") == foreseen
     standings.add(foreseen.standing)

@@ -1,16 +1,15 @@
 // Coordinators' rulings on whether neighboring groups are distinct, and their splits of fused ones.
-import error
 import json { Json }
 import server/http { Created, Reply, Request, Response, SignedIn }
 import server/verbs { Verbs }
 import /src/access { Viewer }
-import /src/location { Hidden, Note }
+import /src/location { Note }
 import /src/overview { Overview }
-import /src/people { Country, Reach }
-import /src/ruling { Case, Finding, Ruling, Standing, Verdict }
+import /src/people { Reach }
+import /src/proposal { Draft, Hearing, Proposal }
+import /src/ruling { Case, Finding, Ruling, Standing, Verdict, not_verified_error }
 import /src/signatures { Signature, Signatures }
 import /src/state { database }
-import /src/survey { Survey }
 import ./paging { PageSize }
 import ./surveying
 
@@ -53,78 +52,18 @@ fn view(viewer: Viewer, id: Str, ruling: Ruling, case: Case) -> RulingView {
   }
 }
 
-fn unverified() -> error.Error {
-  error.conflict("A ruling has to cite two verified reports of its season.", code: "not_verified")
-}
-
-fn cannot_split() -> error.Error {
-  error.conflict(
-    "A split has to cite two reports of one part, from two places and not of one wolf.",
-    code: "cannot_split",
-  )
-}
-
-data NewRuling is Json { first_report: Text, second_report: Text, verdict: Verdict, reason: Note }
-
-// Returns none if the season is closed.
-fn NewRuling.foresee(self, overview: Overview, maker: Country) -> Case? {
-  :open(survey) = overview else return none
-  survey.foresee(@first_report, @verdict, @second_report, maker)
-}
-
-// Returns the countries that have to sign it, or refuses its two reports.
-fn NewRuling.checked_reach(self, overview: Overview) -> Reach {
-  first = overview.find(@first_report) else fail unverified()
-  second = overview.find(@second_report) else fail unverified()
-  if @verdict is not :split {
-    if not overview.neighbors(first).any(it => overview.find(it.id) == second) {
-      fail error.conflict("Those reports aren't in two neighboring groups.", code: "not_neighbors")
-    }
-  } else if overview is :open(survey) {  // A closed season has no parts to go by.
-    if not survey.grouping.uncut.can_split(@first_report, @second_report) { fail cannot_split() }
-    return survey.grouping.uncut.split_reach(@first_report, @second_report)
-      else panic("both are verified")
-  }
-
-  overview.reach(first, @verdict, second)
-}
-
-// Its reports have to be verified.
-fn NewRuling.finding(self, survey: Survey) -> Finding {
-  NewRuling { first_report, second_report, verdict, reason } = self
-  (some(first), some(second)) =
-    (survey.find(first_report), survey.find(second_report)) else panic("both are verified")
-  covered_wolves = if verdict is :distinct {
-    survey.shared_wolves(first, second).join(" ")
-  } else {
-    ""
-  }
-
-  Finding { first_report, second_report, verdict, reason: Hidden(reason), covered_wolves }
-}
-
 // Making a ruling also signs it for the coordinator's own country.
-fn make(caller: SignedIn<Text>, request: Request, season_id: Str, new: NewRuling) -> Response {
-  prepared = surveying.prepare(caller, request, season_id)
+fn make(caller: SignedIn<Text>, request: Request, season_id: Str, proposal: Proposal) -> Response {
+  hearing = database.read(request, state => {
+    Hearing(state, season_id, proposal, access.viewer_for(state, caller))
+  })
 
-  // This can take as long as the survey did, so it's done ahead of the change too.
-  maker = database.read(request, state => access.viewer_for(state, caller).as_coordinator())
-  foreseen = request.compute(() => new.foresee(prepared.overview, maker))
   database.write(request, caller, (state, tx) => {
     viewer = access.writer_for(state, tx)
     country = viewer.as_coordinator()
-    overview = state.up_to_date(prepared)
-    viewer.check_has_say(new.checked_reach(overview))
-    ruling = Ruling {
-      finding: new.finding(overview.open_survey()),
-      signatures: Signatures {}.signed(country, Signature { coordinator: tx.user_id, at: tx.now }),
-    }
-
-    is_as_foreseen = state.is_current(prepared) and country == maker
-    case = (if is_as_foreseen { foreseen } else { new.foresee(overview, country) })
-      else panic("the season is open")
-
-    id = tx.new_id()
+    Draft { finding, case } = hearing.conclude(state, viewer)
+    signatures = Signatures {}.signed(country, Signature { coordinator: tx.user_id, at: tx.now })
+    (id, ruling) = (tx.new_id(), Ruling { finding, signatures })
     state.add_ruling(season_id, id, ruling)
     Created(view(viewer, id, ruling, case)).respond()
   })
@@ -167,7 +106,8 @@ fn sign(caller: SignedIn<Text>, request: Request, season_id: Str, id: Str) -> Re
     viewer = access.writer_for(state, tx)
     country = viewer.as_coordinator()
     var ruling = state.ruling(season_id, id)
-    viewer.check_has_say(look_up_case(state.up_to_date(prepared), id).reach else fail unverified())
+    case = look_up_case(state.up_to_date(prepared), id)
+    viewer.check_has_say(case.reach else fail not_verified_error())
     ruling.signatures =
       ruling.signatures.signed(country, Signature { coordinator: tx.user_id, at: tx.now })
     state.save_ruling(season_id, id, ruling)

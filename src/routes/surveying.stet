@@ -1,4 +1,4 @@
-// The first step of a coordinator's write about a group or a ruling.
+// The first step of a coordinator's write about the signatures on a group or a ruling.
 import server/http { Request, SignedIn }
 import /src/access
 import /src/state { database, Prepared }

@@ -2,7 +2,7 @@
 import server/scenarios
 import ../samples { place, sample, trail }
 import ../work_list { Pair }
-import ./helpers { pairs_in, with_winter }
+import ./helpers { outcome, pairs_in, with_winter }
 
 with scenarios
 
@@ -62,6 +62,18 @@ test "a ruling that was sent twice has to be withdrawn twice" {
         rulings: ids,
       },
     ]
+  })
+}
+
+test "repeating an idempotency key gets the first reply, even once the ruling would be refused" {
+  with_winter(winter => {
+    coordinator = winter.norway.coordinator.with_header("idempotency-key", "merger")
+    (south, north) = (winter.pack_at_latitude(60.0), winter.pack_at_latitude(60.2))
+    made = winter.rule(coordinator, south, "same", north)
+    expect outcome(made) == "201 in_force norway"
+    expect outcome(winter.rule(winter.norway.coordinator, south, "same", north))
+      == "409 not_neighbors"
+    expect winter.rule(coordinator, south, "same", north).body == made.body
   })
 }
 
