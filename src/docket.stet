@@ -28,7 +28,9 @@ pub fn Docket.new(take ids: List<Text>, grouping: Grouping, near: Neighborhood) 
   var by_group = List.filled(grouping.division.groups.size, Ruled {})
   for done, case in grouping.cases(grouping.rulings) {
     invariant follows_rulings(by_group, grouping, grouping.rulings[..done])
-    invariant waiting_splits == waiting_among(ids[..done], grouping)
+    invariant waiting_splits == waiting_among(done, ids, grouping)
+    invariant waiting_splits.is_empty()
+      == not grouping.rulings[..done].any(it => grouping.is_waiting(it))
 
     (id, made) = (ids[done], grouping.rulings[done])
     spec earlier = by_group

@@ -48,6 +48,8 @@ pub fn Survey.new(dossier: Dossier) -> Survey {
     result.grouping,
     Grouping(linked(dossier.evidence, dossier.criteria), dossier.holdings(), dossier.criteria),
   )
+  claim result.grouping.criteria == dossier.criteria
+  claim result.grouping.rulings == dossier.holdings()
   claim result.docket.ids == dossier.rulings.map(row => row.0)
   claim every fingerprint, signed in result.pack_signatures {
     dossier.pack_signatures.has((fingerprint, signed))

@@ -5,7 +5,8 @@ part of docket
 pub spec fn Docket.is_of(self, grouping: Grouping) -> Bool {
   @ids.size == grouping.rulings.size
     and follows_rulings(@by_group, grouping, grouping.rulings)
-    and @waiting_splits == waiting_among(@ids, grouping)
+    and @waiting_splits == waiting_among(@ids.size, @ids, grouping)
+    and @waiting_splits.is_empty() == not grouping.rulings.any(made => grouping.is_waiting(made))
 }
 
 spec fn follows_rulings(ruled: [Ruled], grouping: Grouping, rulings: [Holding]) -> Bool {
@@ -25,16 +26,11 @@ pub spec fn Ruled.is_apart(self, own: Int, other: Int) -> Bool {
   }
 }
 
-// `ids` are those of the grouping's first rulings. This keeps the ones that are waiting splits.
-spec fn waiting_among(ids: [Text], grouping: Grouping) -> List<Text> {
-  claim result.is_empty() == not any at in 0..ids.size {
-    grouping.rulings.get(at) is some(made) and grouping.is_waiting(made)
-  }
-
-  last = ids.last() else return []
-  earlier = waiting_among(ids[..ids.size - 1], grouping)
-  is_waiting = grouping.rulings.get(ids.size - 1) is some(made) and grouping.is_waiting(made)
-  if is_waiting { earlier + [last] } else { earlier }
+// The ids of the waiting splits, among the first `count` rulings.
+spec fn waiting_among(count: Int, ids: [Text], grouping: Grouping) -> List<Text> {
+  range_list(0, count).filter_map(at => {
+    if grouping.is_waiting(try grouping.rulings.get(at)) { ids.get(at) } else { none }
+  })
 }
 
 spec fn notes(earlier: [Ruled], later: [Ruled], made: Holding, grouping: Grouping) -> Bool {
