@@ -1,5 +1,5 @@
-// Helpers for the scripts that run the built server. They're run in an empty folder, with the
-// program's path in PROGRAM and its address in URL.
+// Runs the built server for a script, and signs people in to it. A script is run in an empty
+// folder, with the program's path in PROGRAM and its address in URL.
 import exec
 import json { Json }
 import settings
@@ -7,7 +7,21 @@ import web
 
 const password = "a long enough password"
 
-pub fn start() -> exec.Child {
+pub type Server { process: exec.Child }
+
+pub fn Server.start() -> Server { Server { process: launch() } }
+
+// Whatever it shows afterward was really on the disk.
+pub fn Server.kill_and_restart(edit self) {
+  _ = exec.stop(@process, :kill, 0s)
+  @process = launch()
+}
+
+pub fn Server.stop(self) {
+  if exec.stop(@process, :term, 10s) is not :exited(0) { panic("the server didn't stop cleanly") }
+}
+
+fn launch() -> exec.Child {
   program = settings.program("PROGRAM") else panic("PROGRAM isn't set")
   options = exec.Start {
     output: :pipe,
@@ -24,9 +38,6 @@ pub fn start() -> exec.Child {
 }
 
 data Login is Json { id: Text, token: Text }
-pub data Made is Json { id: Text }
-pub data Feature { properties: Made }
-pub data PackMap is Json { features: List<Feature> }
 
 // Returns a signed-in client, and the member's id. `path` is /join or /login.
 pub fn sign_in(path: Url, name: Str) -> (web.Client, Text) {
