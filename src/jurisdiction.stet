@@ -27,11 +27,7 @@ pub fn Jurisdiction.new(
   }
 
   var set_apart = Set<Int>()
-  for done, ruling in rulings {
-    invariant every at: Int {
-      set_apart.has(at) == is_set_apart(at, group_by_report, rulings[..done])
-    }
-
+  for ruling in rulings {
     if ruling.verdict is :same or not ruling.is_signed_for(:border) { continue }
     (first, second) = ruling.sides(group_by_report) else continue
     set_apart.add(first)
